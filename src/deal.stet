@@ -1,0 +1,66 @@
+// What a deal can say. Whether anyone can afford it, or wants it, is decided elsewhere.
+
+// Day 0 is today, and the season ends on this day.
+pub const last_day = 90
+
+pub type Day = Int where 0 <= it <= last_day
+
+// Both ranges are far beyond what anyone in the market owns.
+pub type Head = Int where 0 <= it <= 10_000
+pub type Dollars = Int where 0 <= it <= 10_000_000
+
+pub type Side = seller | buyer
+
+pub table Side.other(self) -> Side {
+  :seller => :buyer
+  :buyer  => :seller
+}
+
+// `litres` is the milk that one gives in a day, and `worth` is its price in the open market.
+pub table Animal | noun: Str     | worth: Dollars | litres: u8 {
+  milk_camel     | "milk camel"  | 900            | 6
+  young_camel    | "young camel" | 400            | 0
+  pack_camel     | "pack camel"  | 600            | 0
+  goat           | "goat"        | 50             | 1
+}
+
+// Animals that change hands for good.
+pub data Sale { count: Head = 0, day: Day = 0 }
+
+// Animals that the borrower has from the first of these days through the last.
+pub data Loan { count: Head = 0, first: Day = 0, last: Day = last_day }
+
+// What a trader promises of one kind of animal.
+pub data Lot { sale: Sale = Sale {}, loan: Loan = Loan {} }
+
+// What one trader promises the other, apart from money.
+pub data Pledge {
+  lots: [Lot; 4] = [Lot {}; 4],  // One for each Animal, in order.
+  gives_lift: Bool = false,
+  vouches: Bool = false,  // If an animal that was sold falls sick, a sound one replaces it.
+}
+
+// Money only ever goes from the buyer to the seller.
+pub data Deal {
+  seller: Pledge = Pledge {},
+  buyer: Pledge = Pledge {},
+  paid_today: Dollars = 0,
+  paid_later: Dollars = 0,
+  due: Day = 0,  // The day of the later payment.
+  is_guaranteed: Bool = false,  // The broker makes the later payment if the buyer doesn't.
+  advance: Dollars = 0,  // The broker lends this to the buyer, who repays it on the last day.
+}
+
+pub fn Deal.pledge(self, side: Side) -> Pledge {
+  match side {
+    :seller => @seller
+    :buyer => @buyer
+  }
+}
+
+pub fn Pledge.lot(self, animal: Animal) -> Lot { @lots[Int(animal)] }
+
+// Returns all that the seller has been paid by the end of this day.
+pub fn Deal.paid_by(self, day: Day) -> Int {
+  @paid_today + if @due <= day { @paid_later } else { 0 }
+}
