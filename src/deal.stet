@@ -51,7 +51,7 @@ pub data Deal {
   advance: Dollars = 0,  // The broker lends this to the buyer, who repays it on the last day.
 }
 
-pub fn Deal.pledge(self, side: Side) -> Pledge {
+pub fn Deal.pledge(self, side: Side) -> edit Pledge {
   match side {
     :seller => @seller
     :buyer => @buyer
@@ -63,4 +63,14 @@ pub fn Pledge.lot(self, animal: Animal) -> Lot { @lots[Int(animal)] }
 // Returns all that the seller has been paid by the end of this day.
 pub fn Deal.paid_by(self, day: Day) -> Int {
   @paid_today + if @due <= day { @paid_later } else { 0 }
+}
+
+pub fn Deal.with_sale(take self, side: Side, animal: Animal, sale: Sale) -> Deal {
+  @pledge(side).lots[Int(animal)].sale = sale
+  self
+}
+
+pub fn Deal.with_loan(take self, side: Side, animal: Animal, loan: Loan) -> Deal {
+  @pledge(side).lots[Int(animal)].loan = loan
+  self
 }

@@ -1,0 +1,49 @@
+// A tale is one morning at the market: two traders, what they need, and all that they can say.
+import ./bargain { Facts }
+import ./deal { Deal, Side }
+import ./means { Means }
+import ./needs { Need }
+
+// What anyone can be asked about.
+pub type Topic = milk | time | money | trust | family | road | herd | price
+
+// A need, and the story behind it.
+pub data Concern {
+  need: Need,
+  purpose: Text,             // Finishes the sentence "I need this ...".
+  topics: List<Topic>,       // Questions on these lead to it.
+  cues: List<Text>,          // So do these words. The hint has the first one in square brackets.
+  is_private: Bool = false,  // The reason is only told to a broker with good manners.
+  hint: Text,
+  reason: Text,
+  outcome: Text,  // What has come of it a season after a deal.
+}
+
+pub data Trader {
+  name: Text,
+  look: Text,
+  demand: Text,
+  stated_terms: Deal,  // The demand, as a deal.
+  over_tea: Text,
+  concerns: List<Concern>,
+  answers: List<(Topic, Text)>,  // For the topics that lead to no concern.
+  gossip: Text,                  // About the other trader. It has the cue of their private concern.
+  without_deal: Text,            // How the season goes if there's no deal.
+}
+
+pub data Tale { title: Text, opening: Text, means: Means, seller: Trader, buyer: Trader }
+
+pub fn Tale.trader(self, side: Side) -> read Trader {
+  match side {
+    :seller => @seller
+    :buyer => @buyer
+  }
+}
+
+pub fn Tale.facts(self) -> Facts {
+  Facts {
+    means: @means,
+    seller_needs: @seller.concerns.map(concern => concern.need),
+    buyer_needs: @buyer.concerns.map(concern => concern.need),
+  }
+}

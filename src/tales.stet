@@ -1,0 +1,5 @@
+// Every tale, from the easiest to the hardest.
+import ./tale { Tale }
+import ./tales/wedding
+
+pub const all: List<Tale> = [wedding.story]
