@@ -5,6 +5,8 @@ const width = 78
 
 pub type Page { pub readonly lines: List<Text> = [] }
 
+pub fn Page.new() -> Page { Page {} }
+
 // The source's own line breaks in `text` are ignored.
 fn Page.wrap(edit self, first_margin: Str, text: Str) {
   room = F64(width - first_margin.size)
@@ -28,7 +30,7 @@ pub fn Page.speak(edit self, name: Str, speech: Str) { @tell("{name}: \"{speech}
 pub fn Page.item(edit self, text: Str) { @wrap("  - ", text) }
 
 test "paragraphs are set apart, and a long item hangs under its first word" {
-  var page = Page {}
+  var page = Page()
   page.speak("Hodan", "Sit\ndown.")
   page.tell("Notes:")
   page.item("camel ".repeat(13))

@@ -4,8 +4,8 @@ import ./deal { Deal, Side }
 import ./means { Means }
 import ./needs { Need }
 
-// What anyone can be asked about.
-pub type Topic = milk | time | money | trust | family | road | herd | price
+// What anyone can be asked about. A question that touches on several is taken to be on the first.
+pub type Topic = milk | time | money | trust | family | road | price | herd
 
 // A need, and the story behind it.
 pub data Concern {
