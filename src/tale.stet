@@ -1,6 +1,6 @@
 // A tale is one morning at the market: two traders, what they need, and all that they can say.
 import ./bargain { Facts }
-import ./deal { Deal, Side }
+import ./deal { Animal, Deal, Side }
 import ./means { Means }
 import ./needs { Need }
 
@@ -31,7 +31,14 @@ pub data Trader {
   without_deal: Text,            // How the season goes if there's no deal.
 }
 
-pub data Tale { title: Text, opening: Text, means: Means, seller: Trader, buyer: Trader }
+pub data Tale {
+  title: Text,
+  opening: Text,
+  means: Means,
+  seller: Trader,
+  buyer: Trader,
+  pet: (Text, Animal)? = none,  // An animal that has a name, which is in lower case here.
+}
 
 pub fn Tale.trader(self, side: Side) -> read Trader {
   match side {
@@ -46,4 +53,9 @@ pub fn Tale.facts(self) -> Facts {
     seller_needs: @seller.concerns.map(concern => concern.need),
     buyer_needs: @buyer.concerns.map(concern => concern.need),
   }
+}
+
+// Returns the trader that a lower-case word refers to, by name or as the buyer or the seller.
+pub fn Tale.side_named(self, word: Str) -> Side? {
+  Side.all.first_where(side => word == side.name or word == @trader(side).name.lower_ascii())
 }

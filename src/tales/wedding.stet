@@ -21,6 +21,7 @@ pub const story = Tale {
   },
   seller: hodan,
   buyer: warsame,
+  pet: ("subax", :milk_camel),
 }
 
 const hodan = Trader {

@@ -1,0 +1,151 @@
+// Picks out the parts of one clause of a proposal, such as "Hodan lends 2 goats until day 30".
+import ./deal { Animal, Day, Side, last_day }
+import ./tale { Tale }
+import ./words { is_among }
+
+// What to tell a player whose terms can't be understood.
+pub data Muddle { message: Text }
+
+pub type Verb = give | lend | pay | guarantee | vouch
+
+pub data Clause {
+  verb: Verb? = none,
+  is_dropped: Bool = false,
+  giver: Side? = none,
+  is_by_broker: Bool = false,
+  number: Int? = none,
+  animal: Animal? = none,
+  has_camel: Bool = false,  // The word is there, with or without its kind.
+  is_plural: Bool = false,
+  has_money: Bool = false,
+  has_lift: Bool = false,
+  is_later: Bool = false,
+  day: Day? = none,
+  until: Day? = none,
+}
+
+const fillers = "a an the his her their s ll will would to from by on in at for of as also "
+  + "until till through it that is be she he home over good health day days"
+
+// The subject of these verbs receives, and doesn't give.
+const receiving_verbs = "buy buys get gets take takes borrow borrows"
+
+pub fn verb_of(word: Str) -> Verb? {
+  if is_among(word, "give gives sell sells trade trades hand hands buy buys get gets take takes") {
+    return :give
+  }
+
+  if is_among(word, "lend lends loan loans borrow borrows advance advances") { return :lend }
+  if is_among(word, "pay pays payment payments") { return :pay }
+  if is_among(word, "guarantee guarantees guaranteed") { return :guarantee }
+  if is_among(word, "vouch vouches vouching vouched") { :vouch } else { none }
+}
+
+pub fn is_drop(word: Str) -> Bool { is_among(word, "drop remove") }
+
+pub fn is_lift(word: Str) -> Bool { is_among(word, "lift ride drive drives") }
+
+const small_numbers: List<Text> = [
+  "zero", "one", "two", "three", "four", "five", "six", "seven", "eight", "nine", "ten",
+]
+
+pub fn number_of(word: Str) -> Int? {
+  word.to_int() else small_numbers.find_where(name => name == word)
+}
+
+fn animal_of(tale: Tale, word: Str) -> Animal? {
+  if tale.pet is some((name, animal)) and name == word { return animal }
+  match word {
+    "milk" | "milking" => :milk_camel
+    "young" => :young_camel
+    "pack" => :pack_camel
+    "goat" | "goats" => :goat
+    else => none
+  }
+}
+
+fn to_day(number: Int) -> Day {
+  Day.of(number)
+    else fail Muddle { message: "The season runs from today, day 0, to day {last_day}." }
+}
+
+pub fn Clause.read(tale: Tale, words: [Text]) -> Clause {
+  var clause = Clause {}
+  for at, word in words {
+    (before, after) = (words[..at], words[at + 1..])
+    if tale.side_named(word) is some(side) {
+      clause.giver = if is_receiver(words, at) { side.other() } else { side }
+    } else if number_of(word) is some(number) {
+      clause.add_number(number, before, after)
+    } else if verb_of(word) is some(verb) {
+      clause.add_verb(verb)
+    } else if animal_of(tale, word) is some(animal) {
+      clause.animal = animal
+    } else {
+      clause.add_word(word, before)
+    }
+
+    if word is "goats" | "camels" { clause.is_plural = true }
+    if word is "advance" | "advances" { clause.has_money = true }
+  }
+
+  clause
+}
+
+// Says whether the trader who is named at this position is the one who receives.
+fn is_receiver(words: [Text], at: Size) -> Bool {
+  (before, after) = (words[..at], words[at + 1..])
+  if after is ["s", ..] or before is [.., "from" | "by"] { return false }
+  before is [.., "to"]
+    or before.any(word => verb_of(word) is not none or is_lift(word))
+    or after.any(word => is_among(word, receiving_verbs))
+}
+
+// In "guarantee the payment", the payment is what's guaranteed.
+fn Clause.add_verb(edit self, verb: Verb) {
+  if verb == :pay { @has_money = true }
+  if @verb is none or verb is :guarantee | :vouch { @verb = verb }
+}
+
+fn Clause.add_number(edit self, number: Int, before: [Text], after: [Text]) {
+  if before is [.., "day"] {
+    @add_day(to_day(number), before)
+  } else if after is ["day" | "days", ..] and before is [.., "for"] {
+    if number < 1 {
+      fail Muddle { message: "A loan has to last at least a day." }
+    }
+
+    @until = to_day((@day else 0) + to_day(number - 1))
+  } else if after is ["day" | "days", ..] {
+    @add_day(to_day(number), before)
+  } else if @number is none {
+    @number = number
+  } else {
+    fail Muddle { message: "Put a comma between terms, and write a date as in \"on day 30\"." }
+  }
+}
+
+// The word that leads up to a day says whether it's a beginning or an end.
+fn Clause.add_day(edit self, day: Day, before: [Text]) {
+  lead = before.last_where(word => not is_among(word, "day the"))
+  is_end = lead is some(word) and is_among(word, "until till through to for")
+  if is_end { @until = day } else { @day = day }
+}
+
+fn Clause.add_word(edit self, word: Str, before: [Text]) {
+  match word {
+    "i" | "my" | "broker" => @is_by_broker = true
+    "camel" | "camels" => @has_camel = true
+    "$" | "dollar" | "dollars" | "money" | "cash" => @has_money = true
+    "today" | "now" => @add_day(0, before)
+    "tomorrow" => @add_day(1, before)
+    "rains" | "season" => @add_day(last_day, before)
+    "later" => @is_later = true
+    _ if is_drop(word) => @is_dropped = true
+    _ if is_lift(word) or word == "lorry" => @has_lift = true
+    _ if is_among(word, fillers) => {}
+    else => fail Muddle {
+      message: "You can't write \"{word}\" into a deal. Type help for examples.",
+    }
+  }
+}
