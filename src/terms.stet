@@ -1,0 +1,244 @@
+// Turns a line such as "sell a milk camel for $600 and 5 goats" into changes to a deal.
+import ./clause { Clause, Muddle, is_drop, is_lift, number_of, verb_of }
+import ./deal { Animal, Deal, Dollars, Head, Loan, Sale, Side, last_day }
+import ./tale { Tale }
+import ./words { is_among }
+
+// Tells terms from questions, by the first word after any subject.
+pub fn are_terms(tale: Tale, line: [Text]) -> Bool {
+  first = line.first_where(word => {
+    tale.side_named(word) is none and not is_among(word, "i ll will a the ,")
+  }) else return false
+
+  verb_of(first) is not none
+    or number_of(first) is not none
+    or first == "$"
+    or is_drop(first)
+    or is_lift(first)
+}
+
+// Returns the deal with these terms added. Each replaces any earlier term on the same thing.
+pub fn amend(tale: Tale, slate: Deal, line: [Text]) -> Deal {
+  var deal = slate, start = 0, previous = Clause {}, later_payments = 0
+  for end in 0..=line.size {
+    if end < line.size and not is_separator(line, end) { continue }
+    if end > start {
+      var clause = Clause.read(tale, line[start..end])
+
+      // In "lend 2 goats and a camel" both are lent, but not in "lend a camel for 2 goats".
+      if previous.verb == :lend and clause.verb is none and line[start - 1] != "for" {
+        if names_animal(previous) and names_animal(clause) { clause.verb = :lend }
+      }
+
+      if is_later_payment(clause) { later_payments += 1 }
+      if later_payments > 1 {
+        fail muddle("A deal has one payment today, and one on a later day.")
+      }
+
+      if clause.is_dropped { strike(tale, clause, edit deal) } else { add(tale, clause, edit deal) }
+      previous = clause
+    }
+
+    start = end + 1
+  }
+
+  tidy(deal)
+}
+
+// "For" separates in "a camel for $900", but not in "for 30 days" or "vouch for a camel".
+fn is_separator(line: [Text], at: Size) -> Bool {
+  if line[at] != "for" { return is_among(line[at], ", ; and plus but then") }
+  if line[..at].last() is some(word) and verb_of(word) == :vouch { return false }
+  match line[at + 1..] {
+    [_, "day" | "days", ..] | [] => false
+    [next, ..] => next is "$" | "a" or number_of(next) is not none
+  }
+}
+
+fn muddle(message: Str) -> Muddle { Muddle { message } }
+
+fn names_animal(clause: Clause) -> Bool { clause.animal is not none or clause.has_camel }
+
+fn is_later_payment(clause: Clause) -> Bool {
+  is_payment = clause.verb is none | some(:pay | :give) and not names_animal(clause)
+  is_payment and not clause.is_dropped and not clause.has_lift and (clause.day else 0) > 0
+}
+
+fn add(tale: Tale, clause: Clause, edit deal: Deal) {
+  if clause.verb is some(:guarantee | :vouch) {
+    add_guarantee(clause, edit deal)
+  } else if clause.has_lift {
+    side = clause.giver else if tale.means.seller.has_lorry { Side.seller } else { Side.buyer }
+    deal.pledge(side).gives_lift = true
+  } else if names_animal(clause) {
+    add_animals(tale, clause, edit deal)
+  } else if clause.verb == :lend {
+    add_advance(clause, edit deal)
+  } else {
+    add_payment(clause, edit deal)
+  }
+}
+
+// A trader vouches for animals, and the broker guarantees money.
+fn is_about_animals(clause: Clause) -> Bool {
+  if clause.has_money or clause.is_by_broker { return names_animal(clause) }
+  names_animal(clause) or clause.verb == :vouch or clause.giver is not none
+}
+
+fn add_guarantee(clause: Clause, edit deal: Deal) {
+  if is_about_animals(clause) {
+    if clause.is_by_broker { fail muddle("Only a trader can vouch for an animal.") }
+    edit pledge = deal.pledge(clause.giver else :seller)
+    if pledge.lots.all(lot => lot.sale.count == 0) {
+      fail muddle("A trader can only vouch for animals that they sell. Write the sale first.")
+    }
+
+    pledge.vouches = true
+    return
+  }
+
+  if clause.giver is not none and not clause.is_by_broker {
+    fail muddle("Only you can guarantee a payment. Say \"I guarantee the payment\".")
+  }
+
+  if deal.paid_later == 0 {
+    fail muddle("There's no later payment to guarantee. Write that first.")
+  }
+
+  if clause.number is some(amount) and amount != deal.paid_later {
+    fail muddle("A guarantee covers the whole of the later payment.")
+  }
+
+  deal.is_guaranteed = true
+}
+
+fn animal_in(tale: Tale, clause: Clause) -> Animal {
+  if clause.animal is some(animal) { return animal }
+  kinds = Animal.all.filter(animal => {
+    animal != :goat and owners(tale, animal).any(side => side == (clause.giver else side))
+  })
+
+  [kind] = kinds else fail muddle("Which kind of camel: milk, young or pack?")
+  kind
+}
+
+fn owners(tale: Tale, animal: Animal) -> List<Side> {
+  Side.all.filter(side => tale.means.stock(side).count(animal) > 0)
+}
+
+fn giver_in(tale: Tale, clause: Clause, animal: Animal) -> Side {
+  if clause.giver is some(side) { return side }
+  match owners(tale, animal) {
+    [] => fail muddle("Neither of them has a {animal.noun}.")
+    [owner] => owner
+    else => fail muddle("Whose {animal.noun}s? Put the giver's name first.")
+  }
+}
+
+fn add_animals(tale: Tale, clause: Clause, edit deal: Deal) {
+  if clause.is_by_broker {
+    fail muddle("You have no animals of your own. Name the trader.")
+  }
+
+  if clause.has_money and clause.verb != :pay or clause.is_later and clause.day is none {
+    fail muddle("Give animals and money separately, as in \"sell 1 camel on day 9, pay $500\".")
+  }
+
+  animal = animal_in(tale, clause)
+  side = giver_in(tale, clause, animal)
+  if clause.is_plural and clause.number is none { fail muddle("How many {animal.noun}s?") }
+  count = Head.of(clause.number else 1) else fail muddle("Nobody has that many {animal.noun}s.")
+  first = clause.day else 0
+  if clause.verb == :lend {
+    last = clause.until else last_day
+    if last < first { fail muddle("A loan can't end before it begins.") }
+    deal = deal.with_loan(side, animal, Loan { count, first, last })
+  } else {
+    if clause.until is not none {
+      fail muddle("A sale is for good. Lend an animal that's to come back.")
+    }
+
+    deal = deal.with_sale(side, animal, Sale { count, day: first })
+  }
+}
+
+fn dollars_in(clause: Clause) -> Dollars {
+  number = clause.number else fail muddle("How much, or how many of what? Type help for examples.")
+  Dollars.of(number) else fail muddle("Nobody has that many dollars.")
+}
+
+fn add_advance(clause: Clause, edit deal: Deal) {
+  amount = dollars_in(clause)
+
+  // A loan to the buyer reads as if the seller gave it, so the broker has to be named as well.
+  if clause.giver == :buyer or clause.giver == :seller and not clause.is_by_broker {
+    fail muddle("Only you lend money, and only to the buyer, as in \"I lend $100\".")
+  }
+
+  if (clause.day else 0) != 0 or (clause.until else last_day) != last_day {
+    fail muddle("Your loan is always made today, and repaid on day {last_day}.")
+  }
+
+  deal.advance = amount
+}
+
+fn add_payment(clause: Clause, edit deal: Deal) {
+  amount = dollars_in(clause)
+  if clause.giver == :seller or clause.is_by_broker { fail muddle("It's the buyer who pays.") }
+  if clause.until is not none or clause.is_later and clause.day is none {
+    fail muddle("Give the day of the payment, as in \"pay $300 on day 40\".")
+  }
+
+  day = clause.day else 0
+  if day == 0 {
+    deal.paid_today = amount
+  } else {
+    deal.paid_later = amount
+    deal.due = day
+  }
+}
+
+fn strike(tale: Tale, clause: Clause, edit deal: Deal) {
+  sides = Side.all.filter(side => side == (clause.giver else side))
+  if clause.verb is some(:guarantee | :vouch) {
+    if is_about_animals(clause) {
+      for side in sides { deal.pledge(side).vouches = false }
+    } else {
+      deal.is_guaranteed = false
+    }
+  } else if clause.has_lift {
+    for side in sides { deal.pledge(side).gives_lift = false }
+  } else if names_animal(clause) {
+    animal = animal_in(tale, clause)
+    for side in sides {
+      if clause.verb != :lend { deal = deal.with_sale(side, animal, Sale {}) }
+      if clause.verb != :give { deal = deal.with_loan(side, animal, Loan {}) }
+    }
+  } else if clause.verb == :lend and (clause.is_by_broker or clause.has_money) {
+    deal.advance = 0
+  } else if clause.has_money {
+    if not clause.is_later and (clause.day else 0) == 0 { deal.paid_today = 0 }
+    if clause.day != 0 { deal.paid_later = 0 }
+  } else {
+    fail muddle(
+      "Drop what? Name an animal, the payment, my loan, the lift, the guarantee or the vouching."
+    )
+  }
+}
+
+// Clears what's left over from terms that now promise nothing, so that two deals that read alike
+// are equal.
+fn tidy(take deal: Deal) -> Deal {
+  if deal.paid_later == 0 { deal = Deal { ..deal, due: 0, is_guaranteed: false } }
+  for side in Side.all {
+    edit pledge = deal.pledge(side)
+    for edit lot in pledge.lots {
+      if lot.sale.count == 0 { lot.sale = Sale {} }
+      if lot.loan.count == 0 { lot.loan = Loan {} }
+    }
+
+    if pledge.lots.all(lot => lot.sale.count == 0) { pledge.vouches = false }
+  }
+
+  deal
+}

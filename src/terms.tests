@@ -1,0 +1,98 @@
+import ./deal { Pledge }
+import ./tales/wedding
+import ./words as typed
+
+fn written(line: Str, slate: Deal = Deal {}) -> Deal {
+  amend(wedding.story, slate, typed.split(line))
+}
+
+const camel_sold = Deal {}.with_sale(:seller, :milk_camel, Sale { count: 1 })
+
+test "terms are told from questions" {
+  expect are_terms(
+    wedding.story,
+    typed.split(each("Hodan sells it", "I'll lend 5", "$5", "a lift")),
+  )
+  expect not are_terms(wedding.story, typed.split(each("why sell?", "Hodan", "the twins", "")))
+}
+
+test "one deal can be worded in many ways" {
+  line = each(
+    "sell a milk camel for $600 and 5 goats",
+    "Warsame buys Subax for 600 dollars plus five goats",
+    "Hodan gives Warsame the camel; Warsame pays Hodan 600 today, Warsame gives 5 goats to Hodan.",
+    "5 goats and $600 for a camel",
+  )
+  expect written(line)
+    == Deal { ..camel_sold, paid_today: 600 }.with_sale(:buyer, :goat, Sale { count: 5 })
+}
+
+test "timing, loans and guarantees" {
+  deal = written(
+    "sell the camel on day 20, lend 4 goats for 60 days, pay 500 now and 300 on day 40, "
+      + "I guarantee it, I lend Warsame $100, Hodan vouches for a camel, give Hodan a lift"
+  )
+  expected = Deal {
+    seller: Pledge { vouches: true },
+    buyer: Pledge { gives_lift: true },
+    paid_today: 500,
+    paid_later: 300,
+    due: 40,
+    is_guaranteed: true,
+    advance: 100,
+  }
+
+  expect deal
+    == expected.with_sale(:seller, :milk_camel, Sale { count: 1, day: 20 })
+      .with_loan(:buyer, :goat, Loan { count: 4, last: 59 })
+}
+
+test "lending carries over an and, but not over a for" {
+  expect written("lend a camel and 2 goats").buyer.lot(:goat).loan.count == 2
+  expect written("lend a camel for 2 goats").buyer.lot(:goat).sale.count == 2
+}
+
+test "a term replaces the earlier one on the same thing, and leaves the rest" {
+  expect written("pay 500", written("sell the camel for 900"))
+    == Deal { ..camel_sold, paid_today: 500 }
+}
+
+test "dropping a term leaves no trace of it, or of its guarantee" {
+  (added, dropped) = each(
+    ("pay 300 on day 40, guarantee", each("drop the later payment", "pay 0 on day 9")),
+    ("pay 300", each("drop the payment", "drop the money")),
+    ("give 2 goats on day 3, Warsame vouches", each("drop the goats", "give 0 goats on day 3")),
+    ("lend 2 goats", "drop the loan of goats"),
+    ("I lend 50", each("drop my loan", "remove the advance")),
+    ("vouch", "drop the vouching"),
+    ("lift", "drop the lift"),
+  )
+  expect written(added, camel_sold) != camel_sold
+  expect written(dropped, written(added, camel_sold)) == camel_sold
+}
+
+test "terms that a deal can't hold are refused, and not bent to fit" {
+  line = each(
+    "give goats",
+    "give -1 goats",
+    "pay -5",
+    "pay 10000001",
+    "pay 300 later",
+    "pay 100 on day 5 and 100 on day 6",
+    "Hodan pays 50",
+    "sell a camel until day 9",
+    "sell a pack camel",
+    "sell camel $900",
+    "lend a goat from day 9 until day 8",
+    "I give a goat",
+    "I lend Hodan 50",
+    "Warsame lends 50",
+    "I lend 50 on day 5",
+    "guarantee",
+    "pay 300 on day 9, guarantee 100",
+    "pay 300 on day 9, Warsame guarantees the payment",
+    "vouch",
+    "drop",
+  )
+  expect written(line) fails Muddle { .. }
+}
