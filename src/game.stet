@@ -1,14 +1,20 @@
 // Plays one tale, a line at a time.
-import ./deal { Side }
+import ./bargain { Bargain }
+import ./clause { verb_of }
+import ./deal { Deal, Side }
 import ./page { Page }
+import ./reply
+import ./slate
 import ./tale { Tale }
 import ./talk { Talk }
+import ./terms
 import ./wording
 import ./words { is_among, mention }
 
 pub type Game {
   tale: Tale,
   talk: Talk,
+  bargain: Bargain,
   table: Side = :seller,  // Whose table the broker is sitting at.
 }
 
@@ -25,7 +31,7 @@ pub fn Game.start(take tale: Tale, edit page: Page) -> Game {
     You seat them at opposite ends of the tea shop, and sit down with {tale.seller.name}. You might
     pour some tea, and ask why. (Type help to see what you can say.)
     """)
-  Game { talk: Talk.new(tale), tale }
+  Game { talk: Talk.new(tale), bargain: Bargain.new(tale.facts()), tale }
 }
 
 // Returns the name of the trader whom the broker is sitting with.
@@ -36,8 +42,54 @@ pub fn Game.play(edit self, line: [Text], edit page: Page) {
     [] => {}
     ["help"] => help(@tale, edit page)
     ["notes"] => @show_notes(edit page)
+    ["prices"] => slate.show_prices(@tale, edit page)
+    ["slate"] => slate.show(@tale, @bargain.slate, edit page)
+    ["clear"] => _ = @write(Deal {}, edit page)
+    _ if terms.are_terms(@tale, line) => _ = @amend(line, edit page)
     else => @converse(line, edit page)
   }
+}
+
+// Returns false, and leaves the slate alone, if anyone would be promising more than they have.
+fn Game.write(edit self, deal: Deal, edit page: Page) -> Bool {
+  @bargain.write(deal) catch overreach {
+    page.tell("{slate.excuse(@tale, deal, overreach)} You leave the slate as it was.")
+    return false
+  }
+
+  slate.show(@tale, @bargain.slate, edit page)
+  true
+}
+
+fn Game.amend(edit self, line: [Text], edit page: Page) -> Bool {
+  deal = terms.amend(@tale, @bargain.slate, line) catch muddle {
+    page.tell("{muddle.message} You leave the slate as it was.")
+    return false
+  }
+
+  @write(deal, edit page)
+}
+
+// `line` is what followed the word "offer", which may be a trader's name, new terms or both.
+fn Game.offer(edit self, line: [Text], edit page: Page) {
+  var new_terms = line
+  if addressee(@tale, line) is some((side, rest)) and not is_subject_of(rest) {
+    if side != @table { @sit_with(side, edit page) }
+    new_terms = rest
+  }
+
+  if new_terms is not [] | ["it" | "this"] and not @amend(new_terms, edit page) { return }
+  if @bargain.slate == Deal {} {
+    page.tell("There's nothing to offer yet. Write some terms first, or type help for examples.")
+    return
+  }
+
+  reply.hear_offer(@tale, @table, edit @bargain, edit @talk.rapport(@table), edit page)
+}
+
+// Says whether a name that comes before these words belongs to them, as in "Hodan sells".
+fn is_subject_of(words: [Text]) -> Bool {
+  words.first() is some(word) and (word is "s" | "ll" | "will" or verb_of(word) is not none)
 }
 
 fn Game.converse(edit self, line: [Text], edit page: Page) {
@@ -67,7 +119,12 @@ fn Game.sit_with(edit self, side: Side, edit page: Page) {
 }
 
 fn Game.say(edit self, line: [Text], edit page: Page) {
-  if mention(line, "tea pour shaah") {
+  if line is ["offer" | "propose" | "suggest", ..] {
+    @offer(line[1..], edit page)
+  } else if line is ["what", "if", ..] | ["how", "about", ..]
+      and terms.are_terms(@tale, line[2..]) {
+    @offer(line[2..], edit page)
+  } else if mention(line, "tea pour shaah") {
     @talk.pour(@tale, @table, edit page)
   } else if not @talk.ask(@tale, @table, line, edit page) {
     page.tell("""
@@ -103,7 +160,23 @@ fn help(tale: Tale, edit page: Page) {
     time, trust or the other trader.
     """)
   page.item("Follow up a word in [brackets] by asking about it, or just ask why.")
+  page.tell("Writing terms on your slate, one at a time or joined by commas")
+  page.item("sell a milk camel for $500 and 2 goats")
+  page.item("give 2 young camels on day 20")
+  page.item("lend 3 goats, or lend a pack camel from day 5 until day 30")
+  page.item("pay $300 today, or pay $300 on day 40")
+  page.item("I lend $100: the buyer can spend it today, and repays you at the rains")
+  page.item("I guarantee the payment: you stand behind the later payment")
+  page.item("{tale.seller.name} vouches: an animal that sickens will be replaced")
+  page.item("lift: a trader with a lorry drives the other home")
+  page.item(
+    "A term stays until you rewrite it or drop it, as in drop the goats. Clear wipes the slate."
+  )
+  page.tell("Dealing")
+  page.item("offer: read the slate to the trader beside you. You can add a name, or new terms.")
   page.tell("Also")
+  page.item("slate: the terms so far")
+  page.item("prices: what things are worth")
   page.item("notes: what you've learned")
   page.item("quit: stop playing")
 }

@@ -36,3 +36,47 @@ test "the notes have what's been learned, and nothing else" {
   )
   expect notes.ends_with("I lead her away today.\"")
 }
+
+test "the slate reads back every promise" {
+  var game = new_game()
+  _ = game.reply(["I lend 100, pay 700, pay 100 on day 40, guarantee"])
+  expect game.reply(["sell Subax on day 20 for 2 goats, lend 3 goats until day 59"])
+    == "Your slate says: - Hodan gives 1 milk camel on day 20, for good. "
+      + "- Warsame gives 2 goats today, for good. - Warsame lends 3 goats from today through day 59. "
+      + "- Warsame pays $700 today. - Warsame pays $100 on day 40. "
+      + "- You guarantee that payment from your own purse. - You lend Warsame $100 until day 90."
+  expect game.reply(["clear"]) == "Your slate is blank."
+}
+
+test "a promise that can't be kept is explained, and none of its line is written or offered" {
+  (line, excuse) = each(
+    ("give 5 goats, lend 4 goats", "Warsame has 8 goats, and that would promise 9."),
+    ("sell Subax, vouch", "would promise 2, counting the replacement that vouching takes."),
+    ("sell Subax for $700", "would be $50 short today."),
+    ("I lend 300, pay 900, pay 100 on day 50", "$50 short on day 90, after repaying you."),
+    ("I lend 301", "Your purse holds $300, to cover all that you lend and guarantee."),
+    ("lift", "Warsame has no lorry."),
+  )
+  var game = new_game()
+  expect game.reply([each(line, "offer {line}")])
+    .ends_with("{excuse} You leave the slate as it was.")
+  expect game.bargain.slate == Deal {}
+}
+
+test "a refusal hints at a need that isn't known, and spells out one that is" {
+  var game = new_game()
+  vague = game.reply(["offer a camel for $550 and 3 goats"])
+  expect vague.contains("[twins]") and not vague.contains("litres")
+  expect game.reply(["why", "offer"]).starts_with(
+    "Hodan: \"I'd have 3 litres of milk today, and I need 4 litres of milk for the twins.\""
+  )
+  expect game.reply(["why", "what if Warsame gives 4 goats?"]).contains(
+    "There's milk enough for the twins. But no. I come out $150 behind, and I can't lose more than $50"
+  )
+}
+
+test "an offer can be accepted by a trader whose needs aren't known" {
+  var game = new_game()
+  expect game.reply(["offer Warsame a camel for $550"]).ends_with("(Warsame accepts these terms.)")
+  expect game.reply(["offer to Hodan"]).ends_with("(Hodan refuses these terms.)")
+}

@@ -10,7 +10,7 @@ pub type Topic = milk | time | money | trust | family | road | price | herd
 // A need, and the story behind it.
 pub data Concern {
   need: Need,
-  purpose: Text,             // Finishes the sentence "I need this ...".
+  purpose: Text,             // Follows the need in a sentence, as "for the twins" does.
   topics: List<Topic>,       // Questions on these lead to it.
   cues: List<Text>,          // So do these words. The hint has the first one in square brackets.
   is_private: Bool = false,  // The reason is only told to a broker with good manners.
@@ -25,6 +25,7 @@ pub data Trader {
   demand: Text,
   stated_terms: Deal,  // The demand, as a deal.
   over_tea: Text,
+  assent: Text,  // What they say when they accept an offer.
   concerns: List<Concern>,
   answers: List<(Topic, Text)>,  // For the topics that lead to no concern.
   gossip: Text,                  // About the other trader. It has the cue of their private concern.

@@ -33,6 +33,7 @@ const hodan = Trader {
     day: 60,
   }),
   over_tea: "Cardamom, and not too mean with the sugar. Somebody raised you properly.",
+  assent: "Yes. I could sleep on that, and I haven't been sleeping.",
   concerns: [
     Concern {
       need: Need { count: :milk, at_least: 4, first: 0, last: 59 },
@@ -68,7 +69,7 @@ const hodan = Trader {
     },
     Concern {
       need: Need { count: :gain, at_least: -50, first: 90, last: 90 },
-      purpose: "to face my sister",
+      purpose: "with a sister counting every dollar",
       topics: [:price, :trust],
       cues: ["sister"],
       hint: "Whatever I get for her, my [sister] will know it by sunset.",
@@ -103,6 +104,7 @@ const warsame = Trader {
   demand: "Five hundred and fifty dollars, not one more. And I lead her away today.",
   stated_terms: Deal { paid_today: 550 }.with_sale(:seller, :milk_camel, Sale { count: 1 }),
   over_tea: "Thank you. I walked in before dawn, and I forgot to eat. Is there more?",
+  assent: "Yes! Yes. Quickly, before somebody thinks of something.",
   concerns: [
     Concern {
       need: Need { count: :she_camels, at_least: 1, first: 20, last: 90 },
@@ -136,7 +138,7 @@ const warsame = Trader {
     },
     Concern {
       need: Need { count: :gain, at_least: -50, first: 90, last: 90 },
-      purpose: "to start a household",
+      purpose: "with a household to start",
       topics: [:price, :trust],
       cues: ["fool"],
       hint: "I know that she's worth more than I said. I only don't want to be the market's [fool].",
