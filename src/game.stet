@@ -2,8 +2,10 @@
 import ./bargain { Bargain }
 import ./clause { verb_of }
 import ./deal { Deal, Side }
+import ./fortune { Fortune }
 import ./page { Page }
 import ./reply
+import ./season
 import ./slate
 import ./tale { Tale }
 import ./talk { Talk }
@@ -13,12 +15,14 @@ import ./words { is_among, mention }
 
 pub type Game {
   tale: Tale,
+  fortune: Fortune,
   talk: Talk,
   bargain: Bargain,
   table: Side = :seller,  // Whose table the broker is sitting at.
+  pub readonly is_over: Bool = false,
 }
 
-pub fn Game.start(take tale: Tale, edit page: Page) -> Game {
+pub fn Game.start(take tale: Tale, fortune: Fortune, edit page: Page) -> Game {
   page.tell(tale.title.upper_ascii())
   page.tell(tale.opening)
   for side in Side.all {
@@ -31,7 +35,7 @@ pub fn Game.start(take tale: Tale, edit page: Page) -> Game {
     You seat them at opposite ends of the tea shop, and sit down with {tale.seller.name}. You might
     pour some tea, and ask why. (Type help to see what you can say.)
     """)
-  Game { talk: Talk.new(tale), bargain: Bargain.new(tale.facts()), tale }
+  Game { talk: Talk.new(tale), bargain: Bargain.new(tale.facts()), tale, fortune }
 }
 
 // Returns the name of the trader whom the broker is sitting with.
@@ -45,6 +49,8 @@ pub fn Game.play(edit self, line: [Text], edit page: Page) {
     ["prices"] => slate.show_prices(@tale, edit page)
     ["slate"] => slate.show(@tale, @bargain.slate, edit page)
     ["clear"] => _ = @write(Deal {}, edit page)
+    ["shake"] | ["shake", "hands"] | ["shake", "on", "it"] => @shake(edit page)
+    ["leave"] | ["give", "up"] => @leave(edit page)
     _ if terms.are_terms(@tale, line) => _ = @amend(line, edit page)
     else => @converse(line, edit page)
   }
@@ -85,6 +91,31 @@ fn Game.offer(edit self, line: [Text], edit page: Page) {
   }
 
   reply.hear_offer(@tale, @table, edit @bargain, edit @talk.rapport(@table), edit page)
+  if @bargain.agreement() is not none {
+    page.tell("Both have accepted. Type shake to close the deal, or keep working on it.")
+  }
+}
+
+fn Game.shake(edit self, edit page: Page) {
+  deal = @bargain.agreement() else {
+    waiting = Side.all.filter(side => not @bargain.has_accepted(side))
+    names = wording.listed(waiting.map(side => @tale.trader(side).name))
+    page.tell("Not yet. {names} must first hear these very terms, and accept them.")
+    return
+  }
+
+  page.tell("""
+    You bring {@tale.seller.name} and {@tale.buyer.name} to one table, and say the terms aloud. Under
+    a shawl, as it's always done, each presses your fingers. It's a deal.
+    """)
+  season.tell(@tale, @fortune, deal, @talk, edit page)
+  @is_over = true
+}
+
+fn Game.leave(edit self, edit page: Page) {
+  page.tell("You pay for the tea, and tell them both that it can't be done.")
+  season.tell_without_deal(@tale, @fortune, edit page)
+  @is_over = true
 }
 
 // Says whether a name that comes before these words belongs to them, as in "Hodan sells".
@@ -126,10 +157,12 @@ fn Game.say(edit self, line: [Text], edit page: Page) {
     @offer(line[2..], edit page)
   } else if mention(line, "tea pour shaah") {
     @talk.pour(@tale, @table, edit page)
+  } else if mention(line, "news rain rains weather season") {
+    page.speak(@companion(), @fortune.omen())
   } else if not @talk.ask(@tale, @table, line, edit page) {
     page.tell("""
       {@companion()} doesn't follow you. Try asking about the price, family, money, milk, the herd,
-      the road, time or trust, or type help.
+      the road, time, trust or the news, or type help.
       """)
   }
 }
@@ -157,7 +190,7 @@ fn help(tale: Tale, edit page: Page) {
   page.item("tea: pour a glass")
   page.item("""
     Ask in your own words, or in one word, about the price, family, money, milk, the herd, the road,
-    time, trust or the other trader.
+    time, trust, the news or the other trader.
     """)
   page.item("Follow up a word in [brackets] by asking about it, or just ask why.")
   page.tell("Writing terms on your slate, one at a time or joined by commas")
@@ -174,6 +207,8 @@ fn help(tale: Tale, edit page: Page) {
   )
   page.tell("Dealing")
   page.item("offer: read the slate to the trader beside you. You can add a name, or new terms.")
+  page.item("shake: close the deal, once both have accepted the same terms")
+  page.item("leave: give up, and hear what became of them")
   page.tell("Also")
   page.item("slate: the terms so far")
   page.item("prices: what things are worth")

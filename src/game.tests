@@ -1,9 +1,9 @@
 import ./tales/wedding
 import ./words as typed
 
-fn new_game(tale: Tale = wedding.story) -> Game {
+fn new_game(tale: Tale = wedding.story, fortune: Fortune = :kind) -> Game {
   var page = Page()
-  Game.start(tale, edit page)
+  Game.start(tale, fortune, edit page)
 }
 
 // Plays the lines, and returns the reply to the last of them as one line.
@@ -79,4 +79,42 @@ test "an offer can be accepted by a trader whose needs aren't known" {
   var game = new_game()
   expect game.reply(["offer Warsame a camel for $550"]).ends_with("(Warsame accepts these terms.)")
   expect game.reply(["offer to Hodan"]).ends_with("(Hodan refuses these terms.)")
+}
+
+test "hands are shaken only on terms that both have accepted" {
+  var game = new_game()
+  expect game.reply(["shake"]).starts_with("Not yet. Hodan and Warsame must")
+  expect game.reply(["offer a camel for $550 and 7 goats", "shake"])
+    .starts_with("Not yet. Warsame must")
+  expect game.reply(["offer Warsame 6 goats", "shake"]).starts_with("Not yet. Hodan must")
+  expect not game.is_over
+  expect game.reply(["offer Hodan"]).contains("Both have accepted.")
+  expect game.reply(["shake"]).contains("A SEASON LATER") and game.is_over
+}
+
+test "the season tells what the deal's own terms led to" {
+  (fortune, omen, outcome) = each(
+    (Fortune.kind, "The wells are holding", "They both speak well of you."),
+    (Fortune.dry, "a litre a day to spare", "your deal had left Hodan none to spare"),
+    (Fortune.late_money, "20 days late", "Hodan came for $300 on day 40"),
+  )
+  var game = new_game(fortune: fortune)
+  expect game.reply(["what's the news?"]).contains(omen)
+  ending = game.reply([
+    "why",
+    "why",
+    "offer a camel for $550, pay 300 on day 40, lend 4 goats until day 59",
+    "offer Warsame",
+    "shake",
+  ])
+  expect ending.contains(outcome)
+  expect ending.contains("Hodan sent back Warsame's 4 goats after day 59.")
+  expect ending.contains("Warsame had the better of it, by $50.")
+  expect ending.contains("Hodan needed $500") and not ending.contains("Hodan needed 4 litres")
+}
+
+test "a broker who gives up hears what became of them" {
+  var game = new_game()
+  expect game.reply([each("leave", "give up")]).contains("The wedding has been put off")
+    and game.is_over
 }

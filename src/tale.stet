@@ -1,6 +1,7 @@
 // A tale is one morning at the market: two traders, what they need, and all that they can say.
 import ./bargain { Facts }
 import ./deal { Animal, Deal, Side }
+import ./fortune { Fortune }
 import ./means { Means }
 import ./needs { Need }
 
@@ -36,6 +37,7 @@ pub data Tale {
   title: Text,
   opening: Text,
   means: Means,
+  fortunes: List<Fortune>,  // The seasons that may follow. Some deal is proof against them all.
   seller: Trader,
   buyer: Trader,
   pet: (Text, Animal)? = none,  // An animal that has a name, which is in lower case here.

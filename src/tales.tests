@@ -9,11 +9,13 @@ const solutions: List<Deal> = [
     .with_sale(:buyer, :goat, Sale { count: 6 }),
 ]
 
-test "each tale has a deal that can be kept and suits both" {
+test "each tale has a deal that can be kept, suits both and hurts neither in any season" {
   index = each(0..all.size)
   facts = all[index].facts()
   expect facts.means.overreach(solutions[index]) is none
-  expect facts.suits(each(Side.all), solutions[index])
+  side = each(Side.all)
+  expect facts.suits(side, solutions[index])
+  expect all[index].fortunes.all(fortune => fortune.luck(facts, solutions[index], side) != :hurt)
 }
 
 test "each trader would accept their own stated terms, and the other wouldn't" {

@@ -19,6 +19,7 @@ pub const story = Tale {
     savings_day: 40,
     purse: 300,
   },
+  fortunes: [:kind, :dry, :late_money],
   seller: hodan,
   buyer: warsame,
   pet: ("subax", :milk_camel),
