@@ -6,6 +6,8 @@ fn with_game(scene: fn()) { scenarios.run(main, autostart: false, scene) }
 test "each line is answered before the next is read, until the player quits" with scenarios {
   with_game(() => {
     process = start_command("")
+    expect becomes_true(1s, () => process.stdout().contains("1: The Wedding Camel"))
+    process.type_text("1\n")
     expect becomes_true(1s, () => process.stdout().contains("THE WEDDING CAMEL"))
     process.type_text("tea\n")
     expect becomes_true(1s, () => process.stdout().contains("Cardamom"))
@@ -16,8 +18,29 @@ test "each line is answered before the next is read, until the player quits" wit
 
 test "bytes that aren't text are shrugged off, and so is the end of the input" with scenarios {
   with_game(() => {
-    result = run_command("", input: [0xff, 0x1b, '\n', '\n'])
+    result = run_command("", input: ['1', '\n', 0xff, 0x1b, '\n', '\n'])
     expect result.exit_code == 0 and result.stderr == ""
     expect result.stdout.contains("doesn't follow you")
+  })
+}
+
+test "the menu asks again after a wrong number, and comes back after a tale" with scenarios {
+  with_game(() => {
+    printed = run_command("", input: "0\n99\nsalaam\n1\nleave\n\n2\n").stdout
+    expect printed.count("Type a number from 1 to") == 3
+    expect printed.contains("A SEASON LATER") and printed.contains("THE ROAD HOME")
+  })
+}
+
+test "a seed fixes the luck, and seeds differ" with scenarios {
+  with_game(() => {
+    var games = Set<Text>()
+    for seed in 0..12 {
+      first = run_command("--seed {seed}", input: "1\nnews\n")
+      expect run_command("--seed {seed}", input: "1\nnews\n") == first
+      games.add(first.stdout)
+    }
+
+    expect games.size == tales.all[0].fortunes.size
   })
 }

@@ -1,5 +1,6 @@
 // Every tale, from the easiest to the hardest.
 import ./tale { Tale }
+import ./tales/road
 import ./tales/wedding
 
-pub const all: List<Tale> = [wedding.story]
+pub const all: List<Tale> = [wedding.story, road.story]

@@ -1,5 +1,5 @@
 // What every tale has to get right, which is mostly rule 6.
-import ./deal { Deal, Sale, Side }
+import ./deal { Deal, Pledge, Sale, Side }
 import ./tale { Topic }
 
 // A deal that suits both traders, for each tale in order.
@@ -7,6 +7,12 @@ const solutions: List<Deal> = [
   Deal { paid_today: 550 }
     .with_sale(:seller, :milk_camel, Sale { count: 1 })
     .with_sale(:buyer, :goat, Sale { count: 6 }),
+  Deal {
+    seller: Pledge { vouches: true },
+    buyer: Pledge { gives_lift: true },
+    paid_today: 550,
+    advance: 150,
+  }.with_sale(:seller, :pack_camel, Sale { count: 1 }),
 ]
 
 test "each tale has a deal that can be kept, suits both and hurts neither in any season" {
