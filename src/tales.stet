@@ -1,6 +1,7 @@
 // Every tale, from the easiest to the hardest.
 import ./tale { Tale }
 import ./tales/road
+import ./tales/taxi
 import ./tales/wedding
 
-pub const all: List<Tale> = [wedding.story, road.story]
+pub const all: List<Tale> = [wedding.story, road.story, taxi.story]

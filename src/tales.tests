@@ -1,5 +1,5 @@
 // What every tale has to get right, which is mostly rule 6.
-import ./deal { Deal, Pledge, Sale, Side }
+import ./deal { Deal, Loan, Pledge, Sale, Side }
 import ./tale { Topic }
 
 // A deal that suits both traders, for each tale in order.
@@ -13,6 +13,14 @@ const solutions: List<Deal> = [
     paid_today: 550,
     advance: 150,
   }.with_sale(:seller, :pack_camel, Sale { count: 1 }),
+  Deal {
+    seller: Pledge { vouches: true },
+    paid_today: 400,
+    paid_later: 500,
+    due: 45,
+    is_guaranteed: true,
+  }.with_sale(:seller, :milk_camel, Sale { count: 1, day: 30 })
+    .with_loan(:seller, :goat, Loan { count: 4, last: 29 }),
 ]
 
 test "each tale has a deal that can be kept, suits both and hurts neither in any season" {
