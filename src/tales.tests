@@ -21,6 +21,16 @@ const solutions: List<Deal> = [
     is_guaranteed: true,
   }.with_sale(:seller, :milk_camel, Sale { count: 1, day: 30 })
     .with_loan(:seller, :goat, Loan { count: 4, last: 29 }),
+  Deal {
+    seller: Pledge { vouches: true },
+    paid_today: 600,
+    paid_later: 200,
+    due: 80,
+    advance: 150,
+  }.with_sale(:seller, :young_camel, Sale { count: 2 })
+    .with_loan(:seller, :milk_camel, Loan { count: 1 })
+    .with_loan(:seller, :goat, Loan { count: 1 })
+    .with_loan(:buyer, :pack_camel, Loan { count: 1, last: 9 }),
 ]
 
 test "each tale has a deal that can be kept, suits both and hurts neither in any season" {
