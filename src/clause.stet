@@ -31,7 +31,10 @@ const fillers = "a an the his her their s ll will would to from by on in at for 
 const receiving_verbs = "buy buys get gets take takes borrow borrows"
 
 pub fn verb_of(word: Str) -> Verb? {
-  if is_among(word, "give gives sell sells trade trades hand hands buy buys get gets take takes") {
+  if is_among(
+    word,
+    "give gives sell sells trade trades hand hands buy buys get gets take takes accept",
+  ) {
     return :give
   }
 

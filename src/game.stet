@@ -1,6 +1,6 @@
 // Plays one tale, a line at a time.
 import ./bargain { Bargain }
-import ./clause { verb_of }
+import ./clause { number_of, verb_of }
 import ./deal { Deal, Side }
 import ./fortune { Fortune }
 import ./page { Page }
@@ -149,15 +149,24 @@ fn Game.sit_with(edit self, side: Side, edit page: Page) {
   page.tell("You take the stool beside {@companion()}.")
 }
 
+// Recognizes an offer that's put as a question, as in "would you take $800?"
+fn is_suggestion(tale: Tale, line: [Text]) -> Bool {
+  match line {
+    ["what", "if", ..] | ["how", "about", ..] => terms.are_terms(tale, line[2..])
+    ["would" | "will" | "could" | "can", "you", ..] => terms.are_terms(tale, line[2..])
+      and line.any(word => word == "a" or number_of(word) is not none)
+    else => false
+  }
+}
+
 fn Game.say(edit self, line: [Text], edit page: Page) {
   if line is ["offer" | "propose" | "suggest", ..] {
     @offer(line[1..], edit page)
-  } else if line is ["what", "if", ..] | ["how", "about", ..]
-      and terms.are_terms(@tale, line[2..]) {
+  } else if is_suggestion(@tale, line) {
     @offer(line[2..], edit page)
   } else if mention(line, "tea pour shaah") {
     @talk.pour(@tale, @table, edit page)
-  } else if mention(line, "news rain rains weather season") {
+  } else if mention(line, "news rain rains weather") {
     page.speak(@companion(), @fortune.omen())
   } else if not @talk.ask(@tale, @table, line, edit page) {
     page.tell("""

@@ -50,8 +50,8 @@ test "the slate reads back every promise" {
 
 test "a promise that can't be kept is explained, and none of its line is written or offered" {
   (line, excuse) = each(
-    ("give 5 goats, lend 4 goats", "Warsame has 8 goats, and that would promise 9."),
-    ("sell Subax, vouch", "would promise 2, counting the replacement that vouching takes."),
+    ("give 5 goats, lend 4 goats", "Warsame has 8 goats, and that would promise 9 in all."),
+    ("sell Subax, vouch", "would promise 2 in all, counting the replacement that vouching takes."),
     ("sell Subax for $700", "would be $50 short today."),
     ("I lend 300, pay 900, pay 100 on day 50", "$50 short on day 90, after repaying you."),
     ("I lend 301", "Your purse holds $300, to cover all that you lend and guarantee."),
@@ -117,4 +117,17 @@ test "a broker who gives up hears what became of them" {
   var game = new_game()
   expect game.reply([each("leave", "give up")]).contains("The wedding has been put off")
     and game.is_over
+}
+
+test "an offer can be put as a question, if it names an amount" {
+  var game = new_game()
+  expect game.reply(["Would you take less?"]).contains("[twins]")
+  expect game.reply(["Would you take $600 for a camel?"]).contains("Warsame pays $600 today.")
+}
+
+test "money that's been spent on a need can't be promised again" {
+  var game = new_game()
+  _ = game.reply(["Warsame", "tea", "how are you?", "money", "why"])
+  expect game.reply(["offer a camel for $550, pay 60 on day 30"])
+    .contains("Once I've put down $100 for the feast, I'm $60 short on day 30.")
 }

@@ -26,6 +26,11 @@ fn objection(concern: Concern, short: Shortfall) -> Text {
       + "{dollars(-need.at_least)}, {concern.purpose}."
   }
 
+  if need.count == :cash and short.day > need.first {
+    return "Once I've put down {dollars(need.at_least)} {concern.purpose}, I'm "
+      + "{dollars(need.at_least - short.level)} short {on_day(short.day)}."
+  }
+
   "I'd have {amount(need.count, short.level)} {on_day(short.day)}, and I need "
     + "{amount(need.count, need.at_least)} {concern.purpose}."
 }

@@ -65,7 +65,7 @@ pub fn excuse(tale: Tale, deal: Deal, overreach: Overreach) -> Text {
       has_spare = pledge.vouches and pledge.lot(animal).sale.count > 0
       counting = if has_spare { ", counting the replacement that vouching takes" } else { "" }
       "{tale.trader(side).name} has {animals(means.stock(side).count(animal), animal)}, and that "
-        + "would promise {promised(pledge, animal)}{counting}."
+        + "would promise {promised(pledge, animal)} in all{counting}."
     }
     :lorry(side) => "{tale.trader(side).name} has no lorry."
     :money(day) => {

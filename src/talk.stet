@@ -40,13 +40,13 @@ table keywords(topic: Topic) -> Str {
   :time   => "time when today day days hurry wait soon deadline timing urgent"
   :money  => "money cash dollars debt debts owe savings pay afford credit"
   :trust  => "trust past cheated worry worries worried afraid fear guarantee risk fair"
-  :family => "family children child wife husband household mother father people who yourself"
+  :family => "family children child wife husband household mother father people who yourself son daughter kin"
   :road   => "road home travel journey transport lorry truck carry far live where village"
-  :price  => "price terms demand demands want need needs much cheap expensive sell selling buy buying"
-  :herd   => "herd animal animals camel camels goat goats livestock own have"
+  :price  => "price terms demand demands want need needs much cheap expensive sell selling buy buying less lower high low reasons"
+  :herd   => "herd animal animals camel camels goat goats livestock own have offer spare"
 }
 
-type Question = cue(Int) | topic(Topic) | gossip | others_business | why
+type Question = cue(Int) | topic(Topic) | gossip | others_business | greeting | why
 
 fn find_cue(trader: Trader, words: [Text]) -> Int? {
   trader.concerns.find_where(concern => concern.cues.any(cue => words.has(cue)))
@@ -65,6 +65,11 @@ fn read_question(tale: Tale, side: Side, words: [Text]) -> Question? {
   }
 
   if find_cue(other, words) is not none { return :others_business }
+  if words is ["how", "are", "you", ..] { return :topic(:family) }
+  if mention(words, "hello hi salaam salam greetings morning peace nabad thanks thank") {
+    return :greeting
+  }
+
   if mention(words, "why more on explain reason continue how") { :why } else { none }
 }
 
@@ -90,6 +95,7 @@ pub fn Talk.ask(edit self, tale: Tale, side: Side, words: [Text], edit page: Pag
     :gossip => @gossip(tale, side, edit page)
     :others_business =>
       page.speak(trader.name, "That's {tale.trader(side.other()).name}'s affair. Ask there.")
+    :greeting => page.speak(trader.name, "Peace be with you, broker. Ask what you came to ask.")
     :why => if @rapport(side).open_hint is some(index) {
       @rapport(side).probe(trader, index, edit page)
     } else {
@@ -151,15 +157,20 @@ pub fn Rapport.drop_hint(edit self, trader: Trader, index: Int, edit page: Page)
 // The first question on a concern gets its hint, and the next gets its reason.
 fn Rapport.probe(edit self, trader: Trader, index: Int, edit page: Page) {
   concern = trader.concerns[index]
+  if concern.topics.has(:family) { @has_chatted = true }
   if @grasp[index] == :unheard {
     @drop_hint(trader, index, edit page)
   } else if concern.is_private and @rebuke() is some(rebuke) {
     @open_hint = index
     page.speak(trader.name, rebuke)
   } else {
+    is_repeat = @grasp[index] == :known
+    page.speak(
+      trader.name,
+      if is_repeat { "It's as I told you. Nothing has changed." } else { concern.reason },
+    )
     @grasp[index] = :known
     @open_hint = none
-    page.speak(trader.name, concern.reason)
     page.tell("(Noted: {trader.name} needs {wording.need(concern.need)}.)")
   }
 }

@@ -64,3 +64,16 @@ test "a polite broker learns every need from the topics alone, or from the cues 
 
   expect talk.rapport(side).grasp.all(grasp => grasp == :known)
 }
+
+test "a story is told once, and talking of it counts as asking after the family" {
+  var talk = Talk.new(wedding.story)
+  talk.serve(:buyer)
+  for line in ["ayaan", "ayaan", "feast"] { _ = talk.reply(:buyer, line) }
+  expect talk.reply(:buyer, "feast").contains("needs $100 in hand")
+  expect talk.reply(:buyer, "ayaan").starts_with("Warsame: \"It's as I told you.")
+}
+
+test "a greeting is returned" {
+  var talk = Talk.new(wedding.story)
+  expect talk.reply(:seller, each("Hello!", "good morning")).contains("Peace be with you")
+}
