@@ -46,6 +46,7 @@ pub fn Game.play(edit self, line: [Text], edit page: Page) {
     [] => {}
     ["help"] => help(@tale, edit page)
     ["notes"] => @show_notes(edit page)
+    ["hint"] => page.tell(@hint())
     ["prices"] => slate.show_prices(@tale, edit page)
     ["slate"] => slate.show(@tale, @bargain.slate, edit page)
     ["clear"] => _ = @write(Deal {}, edit page)
@@ -176,6 +177,13 @@ fn Game.say(edit self, line: [Text], edit page: Page) {
   }
 }
 
+fn Game.hint(self) -> Text {
+  if @talk.rapport(@table).next_step(@tale.trader(@table)) is some(step) { return step }
+  other = @tale.trader(@table.other())
+  if @talk.rapport(@table.other()).next_step(other) is none { return @tale.advice }
+  "You know all that {@companion()} needs. Go and sit with {other.name}."
+}
+
 fn Game.show_notes(self, edit page: Page) {
   for side in Side.all {
     (trader, rapport) = (@tale.trader(side), @talk.rapport(side))
@@ -222,5 +230,6 @@ fn help(tale: Tale, edit page: Page) {
   page.item("slate: the terms so far")
   page.item("prices: what things are worth")
   page.item("notes: what you've learned")
+  page.item("hint: what to try next")
   page.item("quit: stop playing")
 }

@@ -1,3 +1,4 @@
+import ./tales
 import ./tales/wedding
 import ./words as typed
 
@@ -130,4 +131,23 @@ test "money that's been spent on a need can't be promised again" {
   _ = game.reply(["Warsame", "tea", "how are you?", "money", "why"])
   expect game.reply(["offer a camel for $550, pay 60 on day 30"])
     .contains("Once I've put down $100 for the feast, I'm $60 short on day 30.")
+}
+
+test "following the hints uncovers every need in every tale" {
+  tale = tales.all[each(0..tales.all.size)]
+  var game = new_game(tale)
+  for _ in 0..30 {
+    hint = game.reply(["hint"])
+    if hint.starts_with("Pour") {
+      _ = game.reply(["tea"])
+    } else if hint.contains("Go and sit") {
+      _ = game.reply([game.table.other().name])
+    } else if hint.split('"').get(1) is some(word) {
+      _ = game.reply([word])
+    }
+  }
+
+  expect game.hint() == tale.advice
+  expect game.reply(["notes"]).count("- needs")
+    == tale.seller.concerns.size + tale.buyer.concerns.size
 }

@@ -36,6 +36,7 @@ pub data Trader {
 pub data Tale {
   title: Text,
   opening: Text,
+  advice: Text,  // For a player who knows every need, and is still stuck.
   means: Means,
   fortunes: List<Fortune>,  // The seasons that may follow. Some deal is proof against them all.
   seller: Trader,

@@ -73,6 +73,22 @@ fn read_question(tale: Tale, side: Side, words: [Text]) -> Question? {
   if mention(words, "why more on explain reason continue how") { :why } else { none }
 }
 
+// Suggests the next thing to ask one trader, or returns none if all their needs are known.
+pub fn Rapport.next_step(self, trader: Trader) -> Text? {
+  index = try @grasp.find_where(grasp => grasp != :known)
+  concern = trader.concerns[index]
+  if not @has_tea { return "Pour {trader.name} some tea." }
+  subject = if concern.is_private and not @has_chatted {
+    "family"
+  } else if @grasp[index] == :hinted {
+    concern.cues[0]
+  } else {
+    "{concern.topics[0].name}"
+  }
+
+  "{trader.name} has more to tell. Try the word \"{subject}\"."
+}
+
 pub fn Talk.pour(edit self, tale: Tale, side: Side, edit page: Page) {
   trader = tale.trader(side)
   if @rapport(side).has_tea {

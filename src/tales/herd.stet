@@ -11,6 +11,10 @@ pub const story = Tale {
     won't sell. He wants the one that she won't. They've been sitting ten paces apart since dawn,
     each waiting for the other to go home.
     """,
+  advice: """
+    What Ifrah owns and what she milks needn't be the same camels, and her pack camel is idle until
+    day 20. You may have to lend something yourself.
+    """,
   means: Means {
     seller: Stock { milk_camels: 2, young_camels: 3, goats: 2 },
     buyer: Stock { pack_camels: 1 },

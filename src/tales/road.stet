@@ -11,6 +11,10 @@ pub const story = Tale {
     a man with two pack camels is refusing, very politely, to sell one of them to a woman who has
     stopped being polite.
     """,
+  advice: """
+    A lorry can give a lift, and a second camel can stand behind the first. As for the cash, you have
+    a purse of your own.
+    """,
   means: Means {
     seller: Stock { pack_camels: 2 },
     buyer: Stock { has_lorry: true },

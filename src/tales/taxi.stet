@@ -11,6 +11,10 @@ pub const story = Tale {
     to the mosque. Its driver won't move until he has bought a camel. The dairywoman won't sell him
     one. It's the cart drivers who send for you.
     """,
+  advice: """
+    The camel can change hands later, if something else is lent until then. And Sahra would trust
+    your word, where she won't trust his.
+    """,
   means: Means {
     seller: Stock { milk_camels: 2, goats: 5 },
     buyer: Stock {},

@@ -11,6 +11,7 @@ pub const story = Tale {
     A milk camel called Subax stands between two people who have stopped speaking to each other.
     Both have sent for you.
     """,
+  advice: "Warsame has more than money. What else gives milk, and what is it worth?",
   means: Means {
     seller: Stock { milk_camels: 1 },
     buyer: Stock { goats: 8 },
