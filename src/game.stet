@@ -21,6 +21,9 @@ pub type Game {
   table: Side = :seller,  // Whose table the broker is sitting at.
   pub readonly is_over: Bool = false,
 }
+  // Rule 1: offers are judged by the tale's own needs, whatever is said.
+  claim @bargain.facts == @tale.facts()
+  claim every method { @tale == old @tale }
 
 pub fn Game.start(take tale: Tale, fortune: Fortune, edit page: Page) -> Game {
   page.tell(tale.title.upper_ascii())
@@ -42,6 +45,9 @@ pub fn Game.start(take tale: Tale, fortune: Fortune, edit page: Page) -> Game {
 pub fn Game.companion(self) -> Str { @tale.trader(@table).name }
 
 pub fn Game.play(edit self, line: [Text], edit page: Page) {
+  // Rule 4: the deal that's played out is the one that both accepted.
+  claim before season.tell(deal: closed) { last Bargain.agreement returned some(closed) }
+
   match line {
     [] => {}
     ["help"] => help(@tale, edit page)
