@@ -151,3 +151,20 @@ test "following the hints uncovers every need in every tale" {
   expect game.reply(["notes"]).count("- needs")
     == tale.seller.concerns.size + tale.buyer.concerns.size
 }
+
+const vocabulary = """
+  sell lend pay buys guarantee vouch drop lift offer i seller buyer to for and , $ 0 1 2 5 90 91 400
+  -1 9223372036854775807 day days until from today later a milk young pack camel goats what if you
+  would why tea money family notes hint clear shake
+  """
+
+test "no jumble of words breaks the game" (lines: List<List<u8>>) {
+  choices = vocabulary.words().list()
+  for tale in tales.all {
+    var game = new_game(tale)
+    for line in lines {
+      typed_line = line.map(pick => choices[Int(pick) % choices.size]).join(" ")
+      expect game.reply([typed_line]).is_empty() == line.is_empty()
+    }
+  }
+}

@@ -1,0 +1,150 @@
+// Rule 5, checked against a model that walks through the season and moves each animal and dollar.
+import ./deal { Animal, Day, Deal, Loan, Sale }
+import ./needs { Count }
+import ./tales
+import ./talk { Talk }
+
+type Household {
+  owned: List<Int>,
+  kept: List<Int>,
+  bought_camels: Int = 0,
+  cash: Int = 0,
+  sure: Int = 0,
+}
+
+// Returns what this side has on each day of the season.
+fn diary(tale: Tale, deal: Deal, side: Side, count: Count) -> List<Int> {
+  is_seller = side == :seller
+  stock = if is_seller { tale.means.seller } else { tale.means.buyer }
+  (mine, theirs) = if is_seller { (deal.seller, deal.buyer) } else { (deal.buyer, deal.seller) }
+  herd: List<Int> = [stock.milk_camels, stock.young_camels, stock.pack_camels, stock.goats]
+  var home = Household { owned: herd, kept: herd }
+  var gain = (deal.paid_today + deal.paid_later) * if is_seller { 1 } else { -1 }
+  for kind, price in [900, 400, 600, 50] {
+    gain += price * (theirs.lots[kind].sale.count - mine.lots[kind].sale.count)
+  }
+
+  var days = List<Int>()
+  for day in 0..=90 {
+    for (pledge, sign) in [(theirs, 1), (mine, -1)] {
+      for kind, lot in pledge.lots {
+        if lot.sale.day == day {
+          home.owned[kind] += sign * lot.sale.count
+          home.kept[kind] += sign * lot.sale.count
+          if sign == 1 and kind < 3 { home.bought_camels += lot.sale.count }
+        }
+
+        if lot.loan.first == day { home.kept[kind] += sign * lot.loan.count }
+        if lot.loan.last + 1 == day { home.kept[kind] -= sign * lot.loan.count }
+      }
+    }
+
+    paid = (if day == 0 { deal.paid_today } else { 0 })
+      + if day == deal.due { deal.paid_later } else { 0 }
+    if is_seller {
+      home.cash += paid
+      if deal.is_guaranteed { home.sure += paid } else { home.sure = deal.paid_today }
+    } else {
+      home.cash -= paid
+      if day == 0 { home.cash += tale.means.cash + deal.advance }
+      if day == tale.means.savings_day { home.cash += tale.means.savings }
+      if day == 90 { home.cash -= deal.advance }
+      home.sure = home.cash
+    }
+
+    days.push(match count {
+      :milk => 6 * home.kept[0] + home.kept[3]
+      :loads => home.kept[2] + if theirs.gives_lift { 3 } else { 0 }
+      :she_camels => home.owned[0] + home.owned[1]
+      :vouched_camels => if theirs.vouches { home.bought_camels } else { 0 }
+      :cash => home.cash
+      :sure_cash => home.sure
+      :gain => gain
+    })
+  }
+
+  days
+}
+
+type Few = Int where 0 <= it <= 6
+type Fifties = Int where 0 <= it <= 14
+
+type Term =
+  | sell(Side, Animal, Few, Day)
+  | lend(Side, Animal, Few, Day, Day)
+  | pay_today(Fifties)
+  | pay_later(Fifties, Day, is_guaranteed: Bool)
+  | advance(Few)
+  | lift(Side)
+  | vouch(Side)
+
+fn with_term(take deal: Deal, term: Term) -> Deal {
+  match term {
+    :sell(side, animal, count, day) => return deal.with_sale(side, animal, Sale { count, day })
+    :lend(side, animal, count, a, b) => {
+      return deal.with_loan(side, animal, Loan { count, first: min(a, b), last: max(a, b) })
+    }
+    :pay_today(fifties) => deal.paid_today = 50 * fifties
+    :pay_later(fifties, due, is_guaranteed) => {
+      return Deal { ..deal, paid_later: 50 * fifties, due, is_guaranteed }
+    }
+    :advance(fifties) => deal.advance = 50 * fifties
+    :lift(side) => deal.pledge(side).gives_lift = true
+    :vouch(side) => deal.pledge(side).vouches = true
+  }
+
+  deal
+}
+
+fn one_line(text: Str) -> Text { text.words().list().join(" ") }
+
+fn check_reply(tale: Tale, side: Side, terms: [Term], is_told: Bool) {
+  trader = tale.trader(side)
+  var bargain = Bargain.new(tale.facts()), talk = Talk.new(tale), chatter = Page()
+  bargain.write(tale.buyer.stated_terms)
+
+  // A term that nobody could keep is left out.
+  for term in terms {
+    bargain.write(with_term(bargain.slate, term)) catch _ {}
+  }
+
+  if is_told {
+    talk.pour(tale, side, edit chatter)
+    for word in ["family"]
+        + trader.concerns.flat_map(concern => [concern.cues[0], concern.cues[0]]) {
+      expect talk.ask(tale, side, [word], edit chatter)
+    }
+  }
+
+  var page = Page(), unmet = List<Concern>()
+  hear_offer(tale, side, edit bargain, edit talk.rapport(side), edit page)
+  said = one_line(page.lines.join(" "))
+  for concern in trader.concerns {
+    need = concern.need
+    days = diary(tale, bargain.slate, side, need.count)
+    short_day = days[need.first..=need.last].find_where(level => level < need.at_least)
+    if short_day is some(offset) {
+      unmet.push(concern)
+      day = need.first + offset
+      expect said.contains(objection(concern, Shortfall { day, level: days[day] })) == is_told
+    }
+
+    expect said.contains(approval(concern)) == (is_told and short_day is none)
+  }
+
+  expect said.ends_with("accepts these terms.)") == unmet.is_empty()
+  for concern in trader.concerns {
+    expect said.contains(one_line(concern.hint)) == (not is_told and unmet.first() == concern)
+  }
+}
+
+test "verdicts and reasons match the model, whether or not the needs are known" (
+  terms: List<Term>,
+) {
+  for tale in tales.all {
+    for side in Side.all {
+      check_reply(tale, side, terms, is_told: true)
+      check_reply(tale, side, terms, is_told: false)
+    }
+  }
+}
