@@ -1,7 +1,7 @@
 // Picks out the parts of one clause of a proposal, such as "Hodan lends 2 goats until day 30".
 import ./deal { Animal, Day, Side, last_day }
 import ./tale { Tale }
-import ./words { is_among }
+import ./words { is_among, mention }
 
 // What to tell a player whose terms can't be understood.
 pub data Muddle { message: Text }
@@ -74,10 +74,16 @@ fn to_day(number: Int) -> Day {
 
 pub fn Clause.read(tale: Tale, words: [Text]) -> Clause {
   var clause = Clause {}
+  subject_receives = mention(words, receiving_verbs)
   for at, word in words {
     (before, after) = (words[..at], words[at + 1..])
     if tale.side_named(word) is some(side) {
-      clause.giver = if is_receiver(words, at) { side.other() } else { side }
+      follows_verb = clause.verb is not none or clause.has_lift
+      clause.giver = if is_receiver(before, after, follows_verb, subject_receives) {
+        side.other()
+      } else {
+        side
+      }
     } else if number_of(word) is some(number) {
       clause.add_number(number, before, after)
     } else if verb_of(word) is some(verb) {
@@ -95,13 +101,10 @@ pub fn Clause.read(tale: Tale, words: [Text]) -> Clause {
   clause
 }
 
-// Says whether the trader who is named at this position is the one who receives.
-fn is_receiver(words: [Text], at: Size) -> Bool {
-  (before, after) = (words[..at], words[at + 1..])
+// Says whether a trader who is named between these words is the one who receives.
+fn is_receiver(before: [Text], after: [Text], follows_verb: Bool, subject_receives: Bool) -> Bool {
   if after is ["s", ..] or before is [.., "from" | "by"] { return false }
-  before is [.., "to"]
-    or before.any(word => verb_of(word) is not none or is_lift(word))
-    or after.any(word => is_among(word, receiving_verbs))
+  before is [.., "to"] or follows_verb or subject_receives
 }
 
 // In "guarantee the payment", the payment is what's guaranteed.

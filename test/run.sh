@@ -2,5 +2,32 @@
 # Plays the built program, $PROGRAM. It runs in an empty folder.
 set -e
 
-printf '1\ntea\nwhy\ntwins\n' | "$PROGRAM" > out
-grep -q 'Noted: Hodan needs 4 litres' out
+# Prints the lines that learn all of both traders' needs.
+listen() {
+  for side in seller buyer; do
+    printf '%s\n' "$side" tea
+    for topic in family milk road herd money trust price price; do printf '%s\n' "$topic" "$topic"; done
+  done
+}
+
+# Plays a tale with these terms, under several seeds, and expects the best ending each time.
+win() {
+  for seed in 1 2 3 4 5 6; do
+    { echo "$1"; listen; printf '%s\n' "$2" 'offer seller' 'offer buyer' shake; } \
+      | "$PROGRAM" --seed "$seed" > out
+    grep -q 'They both send their cousins' out || { cat out; exit 1; }
+  done
+}
+
+win 1 'sell Subax for $550 and 6 goats'
+win 2 'sell a camel for $550, I lend 150, Jama vouches, Amina gives Jama a lift'
+win 3 'sell a camel on day 30, vouch, lend 4 goats for 30 days, pay 400, pay 500 on day 45, guarantee'
+win 4 'sell 2 young camels, Dualeh vouches, lend a milk camel and a goat; '\
+'Ifrah lends her pack camel until day 9; I lend 150, pay 600 now and 200 on day 80'
+
+# A line of a million words is answered like any other.
+for word in hodan 'goat,' the 1; do
+  { echo 1; yes "$word" | head -n 1000000 | tr '\n' ' '; printf 'gives\ntea\n'; } \
+    | timeout 30 "$PROGRAM" > out
+  grep -q Cardamom out
+done
