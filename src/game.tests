@@ -168,3 +168,8 @@ test "no jumble of words breaks the game" (lines: List<List<u8>>) {
     }
   }
 }
+
+test "a trader who would have none of something says so" {
+  var game = new_game()
+  expect game.reply(["why", "why", "offer a camel for $550"]).contains("I'd have no milk today")
+}

@@ -1,5 +1,5 @@
 // Tells how a bargain worked out, a season later.
-import ./deal { Animal, Deal, Side }
+import ./deal { Animal, Deal, Side, last_day }
 import ./fortune { Fortune, delay }
 import ./needs { gain }
 import ./page { Page }
@@ -84,11 +84,10 @@ fn settlement(tale: Tale, deal: Deal) -> List<Text> {
     pledge = deal.pledge(side)
     for animal in Animal.all {
       loan = pledge.lot(animal).loan
-      if loan.count > 0 {
-        sentences.push(
-          "{other} sent back {name}'s {animals(loan.count, animal)} after day {loan.last}."
-        )
-      }
+      if loan.count == 0 { continue }
+      lent = if loan.count == 1 { "{animal.noun}" } else { animals(loan.count, animal) }
+      when = if loan.last == last_day { "with the first rain" } else { "after day {loan.last}" }
+      sentences.push("{other} sent back {name}'s {lent} {when}.")
     }
 
     if pledge.gives_lift {

@@ -26,6 +26,10 @@ pub fn listed(items: [Text]) -> Text {
 
 pub fn amount(count: Count, level: Int) -> Text {
   match count {
+    :milk if level == 0 => "no milk"
+    :loads if level == 0 => "no carriage"
+    :she_camels if level == 0 => "no she-camel"
+    :vouched_camels if level == 0 => "no camel vouched for"
     :milk => "{level.with_noun("litre", "litres")} of milk"
     :loads => "carriage for {level.with_noun("load", "loads")}"
     :she_camels => level.with_noun("she-camel", "she-camels")
