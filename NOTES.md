@@ -11,3 +11,16 @@
 4. A deal is closed only when both traders have accepted those very terms.
 5. A trader who refuses has a real need that the offer leaves unmet, and that's the reason I hear.
 6. The stated terms can't both be met, but there's always a deal that suits both, and questions can uncover every need.
+
+## Other rules
+- There's no limit on questions or offers, and a trader never loses patience.
+- Terms that promise more than someone has are stopped at the slate, so no trader hears them, however good they'd be. If any part of a line is stopped or can't be understood, none of it is written.
+- An animal can be promised once: sold, lent, or kept as a replacement. Vouching keeps back one of each kind that's sold. A trader can't lend on an animal that they get in the same deal.
+- Only the buyer pays, once today and once on a later day. Only the broker lends money or guarantees it, and one purse has to cover both.
+- A sold animal is the receiver's from the day of the sale. A loan includes its first and last days, and lasts through day 90 unless an end is given.
+- Money that a trader needs on some day is spent then, so it can't be promised for later.
+- Every trader has a limit on what they'll lose at market prices. Loans, lifts, guarantees and delays have no price.
+- Each trader has one private need, which they tell only after tea and a question about their family.
+- A refusal spells out each unmet need that the broker knows, and hints at the first that they don't.
+- The season's luck is drawn when a tale begins, and the news always foretells it truly. It changes the ending, and never what's accepted.
+- `quit`, or the end of the input, stops the game with no ending, and exits with 0.
