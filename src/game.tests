@@ -173,3 +173,52 @@ test "a trader who would have none of something says so" {
   var game = new_game()
   expect game.reply(["why", "why", "offer a camel for $550"]).contains("I'd have no milk today")
 }
+
+// Plays the lines in a fresh tale, and returns the terms that are then on the slate.
+fn slate_after(lines: [Str], tale_number: Int = 1) -> List<Text> {
+  var game = new_game(tales.all[tale_number - 1])
+  _ = game.reply(lines)
+  game.reply(["slate"]).split_text(" - ").list()[1..].map(term => "{term}")
+}
+
+const camel_today = "Hodan gives 1 milk camel today, for good."
+
+test "paying for the camel buys it" {
+  expect slate_after([each("Warsame pays $550 for the camel", "pay $550 for the camel")])
+    == [camel_today, "Warsame pays $550 today."]
+  expect slate_after(["give 6 goats for the camel"])
+    == [camel_today, "Warsame gives 6 goats today, for good."]
+  trade = "trade the pack camel for the milk camel"
+  expect slate_after([each(trade, "would you {trade}?")], tale_number: 4)
+    == ["Dualeh gives 1 milk camel today, for good.", "Ifrah gives 1 pack camel today, for good."]
+}
+
+test "an offer for an animal by its name can close the deal" {
+  var game = new_game()
+  answer = game.reply(["offer $550 and 6 goats for Subax"])
+  expect answer.starts_with(
+    "Your slate says: - {camel_today} - Warsame gives 6 goats today, for good. "
+      + "- Warsame pays $550 today. Hodan:"
+  )
+  expect answer.ends_with("(Hodan accepts these terms.)")
+  expect game.reply(["offer Warsame"]).contains("(Warsame accepts these terms.)")
+  expect game.reply(["shake"]).contains("It's a deal.") and game.is_over
+}
+
+test "a question about the camel is an offer only if it says what's given for it" {
+  var game = new_game()
+  expect game.reply(["would you take less for the camel?"]).contains("[twins]")
+  answer = game.reply(["would you take $600 for the camel?"])
+  expect answer.starts_with("Your slate says: - {camel_today} - Warsame pays $600 today. Hodan:")
+  expect answer.ends_with("(Hodan refuses these terms.)")
+}
+
+test "vouching for the camel and lending for the season aren't trades" {
+  expect slate_after(["sell a camel for $400", "Jama vouches for the camel"], tale_number: 2) == [
+    "Jama gives 1 pack camel today, for good.",
+    "Jama vouches for what's sold, and will replace an animal that sickens.",
+    "Amina pays $400 today.",
+  ]
+  expect slate_after(["lend 4 goats for the season"])
+    == ["Warsame lends 4 goats from today until the rains."]
+}
