@@ -1,4 +1,5 @@
 import ./deal { Pledge }
+import ./tales
 import ./tales/wedding
 import ./words as typed
 
@@ -95,4 +96,87 @@ test "terms that a deal can't hold are refused, and not bent to fit" {
     "drop",
   )
   expect written(line) fails Muddle { .. }
+}
+
+fn written_in(tale: Tale, line: Str, slate: Deal = Deal {}) -> Deal {
+  amend(tale, slate, typed.split(line))
+}
+
+// Returns each animal in the tale, with its owner.
+fn herd_of(tale: Tale) -> List<(Side, Animal)> {
+  Side.all.flat_map(side => {
+    Animal.all.filter(animal => tale.means.stock(side).count(animal) > 0).map(kind => (side, kind))
+  })
+}
+
+// Returns the ways to speak of one animal.
+fn names_for(tale: Tale, side: Side, animal: Animal) -> List<Text> {
+  var nouns: List<Text> = [animal.noun]
+  if animal != :goat and herd_of(tale).count(((_, kind)) => kind != :goat) == 1 {
+    nouns.push("camel")
+  }
+
+  var names = List<Text>()
+  for lead in [
+    "a",
+    "1",
+    "the",
+    "his",
+    "her",
+    "that",
+    "{tale.trader(side).name}'s",
+    "the {side}'s",
+  ] {
+    for noun in nouns { names.push("{lead} {noun}") }
+  }
+
+  if tale.pet is some((name, kind)) and kind == animal {
+    names.extend([name, "her camel {name}", "{name} the milk camel"])
+  }
+
+  names
+}
+
+test "both sides of a trade reach the slate, whatever the animal is called" {
+  tale = tales.all[each(0..tales.all.size)]
+  for (side, animal) in herd_of(tale) {
+    var prices: List<(Text, Deal)> = [
+      ("pay $550", Deal { paid_today: 550 }),
+      ("pay 1", Deal { paid_today: 1 }),
+      ("give $300 on day 40", Deal { paid_later: 300, due: 40 }),
+      ("the buyer gives a lift", Deal { buyer: Pledge { gives_lift: true } }),
+    ]
+    for (owner, kind) in herd_of(tale) {
+      if kind == animal { continue }
+      prices.push(("trade the {kind.noun}", Deal {}.with_sale(owner, kind, Sale { count: 1 })))
+      prices.push(
+        (
+          "lend 2 {kind.noun}s for 30 days",
+          Deal {}.with_loan(owner, kind, Loan { count: 2, last: 29 }),
+        )
+      )
+    }
+
+    for (price, deal) in prices {
+      for name in names_for(tale, side, animal) {
+        expect written_in(tale, "{price} for {name}")
+          == deal.with_sale(side, animal, Sale { count: 1 })
+        expect written_in(tale, "{price} for {name} on day 20")
+          == deal.with_sale(side, animal, Sale { count: 1, day: 20 })
+      }
+    }
+  }
+}
+
+test "vouching for an animal leaves its sale alone, whatever it's called" {
+  tale = tales.all[each(0..tales.all.size)]
+  vouching = each("vouches", "vouches to the buyer", "gives a guarantee")
+  for (side, animal) in herd_of(tale) {
+    if side != :seller { continue }
+    sold = Deal {}.with_sale(side, animal, Sale { count: 1, day: 20 })
+    for name in names_for(tale, side, animal) {
+      expect written_in(tale, "the seller {vouching} for {name}", sold)
+        == Deal { ..sold, seller: Pledge { ..sold.seller, vouches: true } }
+    }
+  }
 }
