@@ -67,6 +67,29 @@ fn animal_of(tale: Tale, word: Str) -> Animal? {
   }
 }
 
+const determiners = "a an the his her their my that s"
+
+// Returns the words after any opening such as "the", "her" or "Hodan's".
+pub fn without_determiners(tale: Tale, words: [Text]) -> [Text] {
+  from words
+
+  for at, word in words {
+    is_owner = tale.side_named(word) is not none and words[at + 1..] is ["s", ..]
+    if not is_owner and not is_among(word, determiners) { return words[at..] }
+  }
+
+  words[words.size..]
+}
+
+fn is_kind(word: Str) -> Bool { is_among(word, "milk milking young pack") }
+
+// Says whether these words begin as "the camel", "her 2 young camels" and "Subax" do.
+pub fn begins_with_animal(tale: Tale, words: [Text]) -> Bool {
+  noun = without_determiners(tale, words)
+    .first_where(word => number_of(word) is none and not is_kind(word) and word != "good")
+  noun is some(word) and (is_among(word, "camel camels") or animal_of(tale, word) is not none)
+}
+
 fn to_day(number: Int) -> Day {
   Day.of(number)
     else fail Muddle { message: "The season runs from today, day 0, to day {last_day}." }

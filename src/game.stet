@@ -161,7 +161,8 @@ fn is_suggestion(tale: Tale, line: [Text]) -> Bool {
   match line {
     ["what", "if", ..] | ["how", "about", ..] => terms.are_terms(tale, line[2..])
     ["would" | "will" | "could" | "can", "you", ..] => terms.are_terms(tale, line[2..])
-      and line.any(word => word == "a" or number_of(word) is not none)
+      and (line.any(word => word == "a" or number_of(word) is not none)
+        or terms.is_trade(tale, line[2..]))
     else => false
   }
 }

@@ -1,5 +1,7 @@
 // Turns a line such as "sell a milk camel for $600 and 5 goats" into changes to a deal.
-import ./clause { Clause, Muddle, is_drop, is_lift, number_of, verb_of }
+import ./clause {
+  Clause, Muddle, begins_with_animal, is_drop, is_lift, number_of, verb_of, without_determiners,
+}
 import ./deal { Animal, Deal, Dollars, Head, Loan, Sale, Side, last_day }
 import ./tale { Tale }
 import ./words { is_among }
@@ -21,7 +23,7 @@ pub fn are_terms(tale: Tale, line: [Text]) -> Bool {
 pub fn amend(tale: Tale, slate: Deal, line: [Text]) -> Deal {
   var deal = slate, start = 0, previous = Clause {}, later_payments = 0
   for end in 0..=line.size {
-    if end < line.size and not is_separator(line, end) { continue }
+    if end < line.size and not is_separator(tale, line[start..], end - start) { continue }
     if end > start {
       var clause = Clause.read(tale, line[start..end])
 
@@ -45,14 +47,31 @@ pub fn amend(tale: Tale, slate: Deal, line: [Text]) -> Deal {
   tidy(deal)
 }
 
-// "For" separates in "a camel for $900", but not in "for 30 days" or "vouch for a camel".
-fn is_separator(line: [Text], at: Size) -> Bool {
-  if line[at] != "for" { return is_among(line[at], ", ; and plus but then") }
-  if line[..at].last() is some(word) and verb_of(word) == :vouch { return false }
-  match line[at + 1..] {
-    [_, "day" | "days", ..] | [] => false
-    [next, ..] => next is "$" | "a" or number_of(next) is not none
+// Says whether the word at `at` ends the clause that `words` begin with. "For" does in "a camel for
+// $900" and "$900 for the camel", but not in "for 30 days" or "vouch for the camel".
+fn is_separator(tale: Tale, words: [Text], at: Size) -> Bool {
+  if words[at] != "for" { return is_among(words[at], ", ; and plus but then") }
+  (before, after) = (words[..at], words[at + 1..])
+  if before.last() is some(word) and verb_of(word) == :vouch { return false }
+  if begins_with_animal(tale, after) { return not lacks_object(Clause.read(tale, before)) }
+  match without_determiners(tale, after) {
+    ["day" | "days", ..] | [_, "day" | "days", ..] | [] => false
+    [next, ..] => after is ["a", ..] or next == "$" or number_of(next) is not none or is_lift(next)
   }
+}
+
+// Recognizes a clause such as "Jama gives a guarantee", which has yet to say what it's about.
+fn lacks_object(clause: Clause) -> Bool {
+  clause.verb is not none
+    and clause.number is none
+    and not (names_animal(clause) or clause.has_money or clause.has_lift)
+}
+
+// Says whether the line is a whole trade, as "the goat for the camel" is and "less for it" isn't.
+pub fn is_trade(tale: Tale, line: [Text]) -> Bool {
+  at = line.find_where(word => word == "for") else return false
+  _ = amend(tale, Deal {}, line) catch _ { return false }
+  is_separator(tale, line, at) catch _ { false }
 }
 
 fn muddle(message: Str) -> Muddle { Muddle { message } }
