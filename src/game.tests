@@ -222,3 +222,15 @@ test "vouching for the camel and lending for the season aren't trades" {
   expect slate_after(["lend 4 goats for the season"])
     == ["Warsame lends 4 goats from today until the rains."]
 }
+
+const camel_later = "Hodan gives 1 milk camel on day 20, for good."
+
+test "drop covers each thing in a list, until a part has a verb of its own" {
+  deal = "sell the camel on day 20 for $550 and 6 goats"
+  expect slate_after([deal, "drop the goats and the camel"]) == ["Warsame pays $550 today."]
+  expect slate_after([deal, "drop the goats, the payment"]) == [camel_later]
+  expect slate_after([deal, "drop the goats, pay $500"])
+    == [camel_later, "Warsame pays $500 today."]
+  expect slate_after(["give 6 goats and $550", "drop the goats and the camel"])
+    == ["Warsame pays $550 today."]
+}
