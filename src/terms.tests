@@ -180,3 +180,95 @@ test "vouching for an animal leaves its sale alone, whatever it's called" {
     }
   }
 }
+
+// The things on a full slate.
+type Thing = camel | goats | payment | guarantee | advance | vouching | lift
+
+fn phrases_for(thing: Thing) -> List<Str> {
+  match thing {
+    :camel => ["the camel", "Subax", "a camel", "Hodan's camel", "the camel that Hodan sells"]
+    :goats => [
+      "the goats",
+      "goats",
+      "2 goats",
+      "the goat loan",
+      "loan of goats",
+      "the loan for the goats",
+    ]
+    :payment => ["the payment", "payments", "the money", "the buyer's payment", "the pay"]
+    :guarantee => ["the guarantee", "guarantee", "my guarantee", "guarantee of the payment"]
+    :advance => ["my loan", "the advance", "advance", "the $100 loan", "the broker's loan"]
+    :vouching => ["the vouching", "vouching", "Hodan's guarantee", "the vouching for the camel"]
+    :lift => ["the lift", "lift", "a lift", "the ride home", "the drive", "the lorry"]
+  }
+}
+
+fn slate_without(gone: [Thing]) -> Deal {
+  var deal = Deal {}
+  if not gone.has(:camel) {
+    deal = deal.with_sale(:seller, :milk_camel, Sale { count: 1, day: 20 })
+    deal.seller.vouches = not gone.has(:vouching)
+  }
+
+  if not gone.has(:goats) {
+    deal = deal.with_loan(:buyer, :goat, Loan { count: 2, first: 5, last: 30 })
+  }
+
+  if not gone.has(:payment) {
+    is_guaranteed = not gone.has(:guarantee)
+    deal = Deal { ..deal, paid_today: 500, paid_later: 300, due: 40, is_guaranteed }
+  }
+
+  if not gone.has(:advance) { deal.advance = 100 }
+  deal.buyer.gives_lift = not gone.has(:lift)
+  deal
+}
+
+const joiners: List<Text> = [" and ", ", ", ", and ", "; ", " plus ", " and then "]
+
+fn pick<T: Copy>(choices: [T], number: u8) -> T { choices[Int(number) % choices.size] }
+
+test "a line of drops takes away just what it lists" (first: Thing, rest: List<(Thing, u8, u8)>) {
+  var line = "drop {phrases_for(first)[0]}", gone: List<Thing> = [first]
+  for (thing, phrase, joiner) in rest {
+    line += pick(joiners, joiner) + pick(phrases_for(thing), phrase)
+    gone.push(thing)
+    expect written(line, slate_without([])) == slate_without(gone)
+  }
+}
+
+test "a drop of any two things adds neither" {
+  for first in Thing.all.flat_map(thing => phrases_for(thing)) {
+    for second in Thing.all.flat_map(thing => phrases_for(thing)) {
+      expect written("drop {first} and {second}") == Deal {}
+    }
+  }
+}
+
+test "a part with a verb of its own ends the drop" {
+  terms = each(
+    "pay $200 and 3 goats",
+    "the buyer pays $200",
+    "on day 9 give 3 goats",
+    "Warsame loans 3 goats",
+    "loan 3 goats",
+    "advance $50",
+    "the broker advances $50",
+    "I guarantee",
+    "guarantee it",
+    "the payment is guaranteed",
+    "vouch",
+    "Hodan guarantees the camel",
+    "give Hodan a lift",
+    "Warsame drives",
+  )
+  slate = slate_without([:guarantee, :vouching, :lift])
+  expect written("drop the goats, {terms}", slate)
+    == written(terms, written("drop the goats", slate))
+}
+
+test "dropping one thing for another isn't guessed at" {
+  expect written(each("drop the payment for the camel", "drop the goats for $300")) fails Muddle {
+    ..,
+  }
+}
