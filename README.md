@@ -20,7 +20,7 @@ Type `help` in a tale for everything that you can say, or `hint` if you're stuck
     offer Hodan
     notes
 
-Questions are understood by their key words. Terms go on your slate, where they stay until you rewrite or `drop` them. `offer` reads the slate to one trader, and `shake` closes the deal once both have accepted it.
+Questions are understood by their key words. Terms go on your slate, where they stay until you rewrite or `drop` them. `drop` covers each thing listed after it, until a part has a verb of its own, as in `drop the goats and the camel, pay $500`. `offer` reads the slate to one trader, and `shake` closes the deal once both have accepted it.
 
 ## What's proved
 - Nothing that you type in a tale changes a trader's needs, and a trader accepts an offer exactly when it meets all of them on every day that they cover.

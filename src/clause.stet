@@ -124,6 +124,35 @@ pub fn Clause.read(tale: Tale, words: [Text]) -> Clause {
   clause
 }
 
+pub fn Clause.names_animal(self) -> Bool { @animal is not none or @has_camel }
+
+pub fn Clause.names_thing(self) -> Bool { @names_animal() or @has_money or @has_lift }
+
+// Tells a clause such as "pay $5" or "I guarantee it" from one that only names a thing, such as
+// "the payment", "my loan" or "the camel that Hodan sells".
+pub fn has_own_verb(tale: Tale, words: [Text]) -> Bool {
+  at = words.find_where(word => {
+    (verb_of(word) is not none or is_lift(word)) and not is_among(word, "payment payments vouching")
+  }) else return false
+
+  (before, word, after) = (words[..at], words[at], words[at + 1..])
+  if before is [.., "is" | "be"] { return true }
+  if is_among(word, "guaranteed vouched") or Clause.read(tale, before).names_thing() {
+    return false
+  }
+
+  if before.last() is some(last) {
+    if is_among(last, determiners) { return false }
+    if tale.side_named(last) is not none or is_among(last, "i broker he she ll will would") {
+      return true
+    }
+  }
+
+  // With no subject, a word that can be a noun is a verb only if it has an object.
+  not is_among(word, "loan loans advance advances guarantee guarantees lift ride")
+    or after.first() is some(next) and not is_among(next, "of on for to from by until home")
+}
+
 // Says whether a trader who is named between these words is the one who receives.
 fn is_receiver(before: [Text], after: [Text], follows_verb: Bool, subject_receives: Bool) -> Bool {
   if after is ["s", ..] or before is [.., "from" | "by"] { return false }

@@ -1,6 +1,7 @@
 // Turns a line such as "sell a milk camel for $600 and 5 goats" into changes to a deal.
 import ./clause {
-  Clause, Muddle, begins_with_animal, is_drop, is_lift, number_of, verb_of, without_determiners,
+  Clause, Muddle, begins_with_animal, has_own_verb, is_drop, is_lift, number_of, verb_of,
+  without_determiners,
 }
 import ./deal { Animal, Deal, Dollars, Head, Loan, Sale, Side, last_day }
 import ./tale { Tale }
@@ -27,9 +28,17 @@ pub fn amend(tale: Tale, slate: Deal, line: [Text]) -> Deal {
     if end > start {
       var clause = Clause.read(tale, line[start..end])
 
+      follows_for = line[..start] is [.., "for"]
+      if previous.is_dropped
+          and not clause.is_dropped
+          and not has_own_verb(tale, line[start..end]) {
+        if follows_for { fail muddle("Join the things to drop with \"and\".") }
+        clause.is_dropped = true
+      }
+
       // In "lend 2 goats and a camel" both are lent, but not in "lend a camel for 2 goats".
-      if previous.verb == :lend and clause.verb is none and line[start - 1] != "for" {
-        if names_animal(previous) and names_animal(clause) { clause.verb = :lend }
+      if previous.verb == :lend and clause.verb is none and not (follows_for or clause.is_dropped) {
+        if previous.names_animal() and clause.names_animal() { clause.verb = :lend }
       }
 
       if is_later_payment(clause) { later_payments += 1 }
@@ -62,9 +71,7 @@ fn is_separator(tale: Tale, words: [Text], at: Size) -> Bool {
 
 // Recognizes a clause such as "Jama gives a guarantee", which has yet to say what it's about.
 fn lacks_object(clause: Clause) -> Bool {
-  clause.verb is not none
-    and clause.number is none
-    and not (names_animal(clause) or clause.has_money or clause.has_lift)
+  clause.verb is not none and clause.number is none and not clause.names_thing()
 }
 
 // Says whether the line is a whole trade, as "the goat for the camel" is and "less for it" isn't.
@@ -76,10 +83,8 @@ pub fn is_trade(tale: Tale, line: [Text]) -> Bool {
 
 fn muddle(message: Str) -> Muddle { Muddle { message } }
 
-fn names_animal(clause: Clause) -> Bool { clause.animal is not none or clause.has_camel }
-
 fn is_later_payment(clause: Clause) -> Bool {
-  is_payment = clause.verb is none | some(:pay | :give) and not names_animal(clause)
+  is_payment = clause.verb is none | some(:pay | :give) and not clause.names_animal()
   is_payment and not clause.is_dropped and not clause.has_lift and (clause.day else 0) > 0
 }
 
@@ -89,7 +94,7 @@ fn add(tale: Tale, clause: Clause, edit deal: Deal) {
   } else if clause.has_lift {
     side = clause.giver else if tale.means.seller.has_lorry { Side.seller } else { Side.buyer }
     deal.pledge(side).gives_lift = true
-  } else if names_animal(clause) {
+  } else if clause.names_animal() {
     add_animals(tale, clause, edit deal)
   } else if clause.verb == :lend {
     add_advance(clause, edit deal)
@@ -100,8 +105,8 @@ fn add(tale: Tale, clause: Clause, edit deal: Deal) {
 
 // A trader vouches for animals, and the broker guarantees money.
 fn is_about_animals(clause: Clause) -> Bool {
-  if clause.has_money or clause.is_by_broker { return names_animal(clause) }
-  names_animal(clause) or clause.verb == :vouch or clause.giver is not none
+  if clause.has_money or clause.is_by_broker { return clause.names_animal() }
+  clause.names_animal() or clause.verb == :vouch or clause.giver is not none
 }
 
 fn add_guarantee(clause: Clause, edit deal: Deal) {
@@ -227,7 +232,7 @@ fn strike(tale: Tale, clause: Clause, edit deal: Deal) {
     }
   } else if clause.has_lift {
     for side in sides { deal.pledge(side).gives_lift = false }
-  } else if names_animal(clause) {
+  } else if clause.names_animal() {
     animal = animal_in(tale, clause)
     for side in sides {
       if clause.verb != :lend { deal = deal.with_sale(side, animal, Sale {}) }
