@@ -62,16 +62,21 @@ fn is_separator(tale: Tale, words: [Text], at: Size) -> Bool {
   if words[at] != "for" { return is_among(words[at], ", ; and plus but then") }
   (before, after) = (words[..at], words[at + 1..])
   if before.last() is some(word) and verb_of(word) == :vouch { return false }
-  if begins_with_animal(tale, after) { return not lacks_object(Clause.read(tale, before)) }
-  match without_determiners(tale, after) {
-    ["day" | "days", ..] | [_, "day" | "days", ..] | [] => false
-    [next, ..] => after is ["a", ..] or next == "$" or number_of(next) is not none or is_lift(next)
+  is_thing = begins_with_animal(tale, after) or match without_determiners(tale, after) {
+    ["day" | "days", ..] | [_, "day" | "days", ..] | [] => return false
+    [next, ..] => next == "$" or number_of(next) is not none or is_lift(next)
   }
+
+  if is_thing { not lacks_object(tale, before) } else { after is ["a", ..] }
 }
 
-// Recognizes a clause such as "Jama gives a guarantee", which has yet to say what it's about.
-fn lacks_object(clause: Clause) -> Bool {
-  clause.verb is not none and clause.number is none and not clause.names_thing()
+// Recognizes a guarantee or a loan that has yet to say what it's for, as in "Jama gives a
+// guarantee".
+fn lacks_object(tale: Tale, words: [Text]) -> Bool {
+  clause = Clause.read(tale, words)
+  (clause.verb is some(:guarantee | :vouch) or words is [.., "loan"])
+    and clause.number is none
+    and not clause.names_thing()
 }
 
 // Says whether the line is a whole trade, as "the goat for the camel" is and "less for it" isn't.

@@ -272,3 +272,12 @@ test "dropping one thing for another isn't guessed at" {
     ..,
   }
 }
+
+test "a guarantee for a sum isn't a payment, and an unnamed thing isn't traded for one" {
+  owed = Deal { paid_later: 300, due: 40 }
+  expect written("I give a guarantee for {each("the $300", "$300")}", owed)
+    == Deal { ..owed, is_guaranteed: true }
+  expect written(
+    "{each("lend her", "sell it")} for {each("2 goats", "the goat", "$50")}"
+  ) fails Muddle { .. }
+}
