@@ -234,3 +234,14 @@ test "drop covers each thing in a list, until a part has a verb of its own" {
   expect slate_after(["give 6 goats and $550", "drop the goats and the camel"])
     == ["Warsame pays $550 today."]
 }
+
+test "a loan's length counts from its first day" {
+  var game = new_game()
+  expect game.reply(["lend 4 goats for 30 days from day 10"])
+    == "Your slate says: - Warsame lends 4 goats from day 10 through day 39."
+  written = "Your slate says: - Warsame lends 4 goats from day 20 through day 29."
+  expect game.reply(["lend 4 goats for 10 days from day 20"]) == written
+  expect game.reply(["lend 4 goats for 30 days from day 70"])
+    == "The season runs from today, day 0, to day 90. You leave the slate as it was."
+  expect game.reply(["slate"]) == written
+}
