@@ -281,3 +281,27 @@ test "a guarantee for a sum isn't a payment, and an unnamed thing isn't traded f
     "{each("lend her", "sell it")} for {each("2 goats", "the goat", "$50")}"
   ) fails Muddle { .. }
 }
+
+test "a loan covers as many days as it was given, in any order, or runs past the season" {
+  order = each(
+    "lend 4 goats START LENGTH",
+    "lend 4 goats LENGTH START",
+    "lend LENGTH START 4 goats",
+    "START lend 4 goats LENGTH",
+    "LENGTH lend 4 goats START",
+  )
+  (start, lead) = (each("from day N", "in N days"), each("for", "for the"))
+  for first in 0..=last_day {
+    for days in [1, 2, 30, 90 - first, 91 - first, 92 - first].filter(days => days > 0) {
+      line = order
+        .replace("LENGTH", "{lead} {days} days")
+        .replace("START", start.replace("N", "{first}"))
+      if first + days > 91 {
+        expect written(line) fails Muddle { .. }
+      } else {
+        loan = written(line).buyer.lot(:goat).loan
+        expect (loan.count, loan.first, loan.last - loan.first + 1) == (4, first, days)
+      }
+    }
+  }
+}
