@@ -20,7 +20,7 @@
 - In a list after `drop`, a word that could be a noun or a verb, such as a bare "guarantee" or "lift", is a thing to drop. "Drop the payment for the camel" is turned away, since it could mean one thing or both.
 - An animal can be promised once: sold, lent, or kept as a replacement. Vouching keeps back one of each kind that's sold. A trader can't lend on an animal that they get in the same deal.
 - Only the buyer pays, once today and once on a later day. Only the broker lends money or guarantees it, and one purse has to cover both.
-- A sold animal is the receiver's from the day of the sale. A loan includes its first and last days, and lasts through day 90 unless an end is given.
+- A sold animal is the receiver's from the day of the sale. A loan includes its first and last days, and lasts through day 90 unless an end is given. Its length counts from its first day, and a loan that would run past day 90 is turned away.
 - Money that a trader needs on some day is spent then, so it can't be promised for later.
 - Every trader has a limit on what they'll lose at market prices. Loans, lifts, guarantees and delays have no price.
 - Each trader has one private need, which they tell only after tea and a question about their family.

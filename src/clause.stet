@@ -96,7 +96,7 @@ fn to_day(number: Int) -> Day {
 }
 
 pub fn Clause.read(tale: Tale, words: [Text]) -> Clause {
-  var clause = Clause {}
+  var clause = Clause {}, lengths = List<Int>()
   subject_receives = mention(words, receiving_verbs)
   for at, word in words {
     (before, after) = (words[..at], words[at + 1..])
@@ -108,7 +108,8 @@ pub fn Clause.read(tale: Tale, words: [Text]) -> Clause {
         side
       }
     } else if number_of(word) is some(number) {
-      clause.add_number(number, before, after)
+      is_length = before is [.., "for"] | [.., "for", "the"] and after is ["day" | "days", ..]
+      if is_length { lengths.push(number) } else { clause.add_number(number, before, after) }
     } else if verb_of(word) is some(verb) {
       clause.add_verb(verb)
     } else if animal_of(tale, word) is some(animal) {
@@ -121,6 +122,8 @@ pub fn Clause.read(tale: Tale, words: [Text]) -> Clause {
     if word is "advance" | "advances" { clause.has_money = true }
   }
 
+  // A length counts from the first day, which may have come after it.
+  for length in lengths { clause.add_length(length) }
   clause
 }
 
@@ -166,21 +169,21 @@ fn Clause.add_verb(edit self, verb: Verb) {
 }
 
 fn Clause.add_number(edit self, number: Int, before: [Text], after: [Text]) {
-  if before is [.., "day"] {
-    @add_day(to_day(number), before)
-  } else if after is ["day" | "days", ..] and before is [.., "for"] {
-    if number < 1 {
-      fail Muddle { message: "A loan has to last at least a day." }
-    }
-
-    @until = to_day((@day else 0) + to_day(number - 1))
-  } else if after is ["day" | "days", ..] {
+  if before is [.., "day"] or after is ["day" | "days", ..] {
     @add_day(to_day(number), before)
   } else if @number is none {
     @number = number
   } else {
     fail Muddle { message: "Put a comma between terms, and write a date as in \"on day 30\"." }
   }
+}
+
+fn Clause.add_length(edit self, days: Int) {
+  if days < 1 {
+    fail Muddle { message: "A loan has to last at least a day." }
+  }
+
+  @until = to_day((@day else 0) + to_day(days - 1))
 }
 
 // The word that leads up to a day says whether it's a beginning or an end.
