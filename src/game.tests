@@ -245,3 +245,30 @@ test "a loan's length counts from its first day" {
     == "The season runs from today, day 0, to day 90. You leave the slate as it was."
   expect game.reply(["slate"]) == written
 }
+
+test "a line that would lose a part is turned away, with its reason" {
+  (line, tale_number, reason) = each(
+    ("give 2 goats today and 4 goats on day 20", 1, "That line sets the sale of goats twice."),
+    ("pay $300 and $200", 1, "That line sets today's payment twice."),
+    ("sell a camel on day 30 and lend 3 goats until then", 3, "Until when?"),
+  )
+  var game = new_game(tales.all[tale_number - 1])
+  answer = game.reply([line])
+  expect game.bargain.slate == Deal {}
+  expect answer.starts_with(reason) and answer.ends_with("You leave the slate as it was.")
+}
+
+test "a later line replaces a term, and a sale and a loan are different terms" {
+  expect slate_after(["pay $300", "pay $200", "give 3 goats, lend 2 goats"]) == [
+    "Warsame gives 3 goats today, for good.",
+    "Warsame lends 2 goats from today until the rains.",
+    "Warsame pays $200 today.",
+  ]
+}
+
+test "a day belongs only to the term that it stands beside" {
+  expect slate_after(["lend a camel and 2 goats until day 30"]) == [
+    "Hodan lends 1 milk camel from today until the rains.",
+    "Warsame lends 2 goats from today through day 30.",
+  ]
+}
