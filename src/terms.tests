@@ -1,4 +1,4 @@
-import ./deal { Pledge }
+import ./deal { Day, Pledge }
 import ./tales
 import ./tales/wedding
 import ./words as typed
@@ -304,4 +304,107 @@ test "a loan covers as many days as it was given, in any order, or runs past the
       }
     }
   }
+}
+
+type Few = Int where 1 <= it <= 9
+
+// Something that a player means to say, in tale 1.
+type Meaning =
+  | sell(is_camel: Bool, Few, Day)
+  | lend(is_camel: Bool, Few, Day, Day)
+  | pay(Few, Day)
+  | advance(Few)
+  | lift
+  | drop_goats
+
+fn animal_of(is_camel: Bool) -> (Side, Animal) {
+  if is_camel { (:seller, :milk_camel) } else { (:buyer, :goat) }
+}
+
+// Returns the words for a meaning, the name of the term that it sets, and the deal that it leaves.
+fn model(meaning: Meaning, deal: Deal) -> (Text, Text, Deal) {
+  match meaning {
+    :sell(is_camel, count, day) => {
+      (side, animal) = animal_of(is_camel)
+      sold = deal.with_sale(side, animal, Sale { count, day })
+      ("give {count} {animal.noun}s on day {day}", "{animal} sale", sold)
+    }
+    :lend(is_camel, count, a, b) => {
+      (side, animal) = animal_of(is_camel)
+      (first, last) = (min(a, b), max(a, b))
+      lent = deal.with_loan(side, animal, Loan { count, first, last })
+      ("lend {count} {animal.noun}s from day {first} until day {last}", "{animal} loan", lent)
+    }
+    :pay(amount, 0) => ("pay ${amount} today", "today", Deal { ..deal, paid_today: amount })
+    :pay(amount, due) =>
+      ("pay ${amount} on day {due}", "later", Deal { ..deal, paid_later: amount, due })
+    :advance(amount) => ("I lend ${amount}", "advance", Deal { ..deal, advance: amount })
+    :lift =>
+      ("give a lift", "lift", Deal { ..deal, buyer: Pledge { ..deal.buyer, gives_lift: true } })
+    :drop_goats => {
+      cleared = deal.with_sale(:buyer, :goat, Sale {}).with_loan(:buyer, :goat, Loan {})
+      ("drop the goats", "", cleared)
+    }
+  }
+}
+
+test "every part of a line reaches the slate, unless a later part would undo it" (
+  lines: List<List<(Meaning, u8)>>,
+) {
+  var slate = Deal {}
+  for meanings in lines {
+    var line = "", deal = slate, terms = List<Text>()
+    for (meaning, joiner) in meanings {
+      (phrase, term, next) = model(meaning, deal)
+      line += if line.is_empty() { phrase } else { pick(joiners, joiner) + phrase }
+      is_undone = if meaning is :drop_goats {
+        terms.has("goat sale") or terms.has("goat loan")
+      } else {
+        terms.has(term)
+      }
+
+      if is_undone {
+        expect written(line, slate) fails Muddle { .. }
+        break
+      }
+
+      expect written(line, slate) == next
+      terms.push(term)
+      deal = next
+    }
+
+    slate = deal
+  }
+}
+
+test "a day that's promised has to be given" {
+  term = each("lend 3 goats", "lend 3 goats for 9 days", "lend a goat", "pay $5", "I lend $5")
+  dangling = each(
+    "until",
+    "until then",
+    "till then",
+    "through then",
+    "until that day",
+    "until the day",
+    "until 30",
+    "until Hodan",
+    "until on day 30",
+    "from day 5 to then",
+    "from then",
+    "by then",
+    "on that day",
+    "in a day",
+    "for a day",
+    "later",
+  )
+  expect written("sell a camel on day 30 and {term} {dangling}") fails Muddle { .. }
+}
+
+test "a loan's end can be worded in many ways" {
+  (ending, last) = each(
+    (each("until day 30", "till the day 30", "through to day 30"), 30),
+    (each("until the rains", "through the season", "for the season", "from now on"), 90),
+    ("until tomorrow", 1),
+  )
+  expect written("lend 3 goats {ending}").buyer.lot(:goat).loan == Loan { count: 3, last }
 }
