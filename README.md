@@ -22,6 +22,12 @@ Type `help` in a tale for everything that you can say, or `hint` if you're stuck
 
 Questions are understood by their key words. Terms go on your slate, where they stay until you rewrite or `drop` them. `drop` covers each thing listed after it, until a part has a verb of its own, as in `drop the goats and the camel, pay $500`. `offer` reads the slate to one trader, and `shake` closes the deal once both have accepted it.
 
+A line of terms has some limits. If it breaks one, it's turned away with the reason, and the slate stays as it was.
+- It can set each term once, so `pay $300 and $200` and `give 2 goats today and 4 goats on day 20` are turned away. So is a line that sets a term and then drops it. A later line replaces an earlier term. A sale and a loan are different terms, and so are today's payment and the later one.
+- An "until" needs its day, as in `until day 30` or `until the rains`. `until then` is turned away.
+
+A day belongs only to the term that it stands beside. In `lend a camel and 2 goats until day 30`, the goats come back on day 30, and the camel at the rains.
+
 ## What's proved
 - Nothing that you type in a tale changes a trader's needs, and a trader accepts an offer exactly when it meets all of them on every day that they cover.
 - A trader who accepts one offer accepts any that leaves them at least as much of each thing they need. They also accept any that's no worse for them on each term: animals, money, days, loans, lifts and guarantees.

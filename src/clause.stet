@@ -95,7 +95,48 @@ fn to_day(number: Int) -> Day {
     else fail Muddle { message: "The season runs from today, day 0, to day {last_day}." }
 }
 
+// Returns the day that a word such as "tomorrow" stands for.
+table day_named(word: Str) -> Day? {
+  "today" or "now"    => 0
+  "tomorrow"          => 1
+  "rains" or "season" => last_day
+  else                => none
+}
+
+fn begins_with_day(words: [Text]) -> Bool {
+  match words {
+    ["day", number, ..] | [number, "day" | "days", ..] => number_of(number) is not none
+    [word, ..] => day_named(word) is not none
+    [] => false
+  }
+}
+
+// Fails if the words lead up to a day and never give it, as "until then" and "on that day" do.
+fn check_days_are_given(words: [Text]) {
+  if words.find_last_where(word => is_among(word, "until till through")) is some(at) {
+    after = words[at + 1..]
+    gap = after.find_where(word => not is_among(word, "to the")) else after.size
+    if not begins_with_day(after[gap..]) {
+      fail Muddle { message: "Until when? Give the day, as in \"until day 30\"." }
+    }
+  }
+
+  for at, word in words {
+    is_missing = match word {
+      "day" | "days" =>
+        not begins_with_day(words[at..]) and not (at > 0 and number_of(words[at - 1]) is not none)
+      "from" | "to" | "by" => at == words.size - 1
+      else => false
+    }
+
+    if is_missing {
+      fail Muddle { message: "Give the day as a number, as in \"on day 30\" or \"for 1 day\"." }
+    }
+  }
+}
+
 pub fn Clause.read(tale: Tale, words: [Text]) -> Clause {
+  check_days_are_given(words)
   var clause = Clause {}, lengths = List<Int>()
   subject_receives = mention(words, receiving_verbs)
   for at, word in words {
@@ -198,10 +239,8 @@ fn Clause.add_word(edit self, word: Str, before: [Text]) {
     "i" | "my" | "broker" => @is_by_broker = true
     "camel" | "camels" => @has_camel = true
     "$" | "dollar" | "dollars" | "money" | "cash" => @has_money = true
-    "today" | "now" => @add_day(0, before)
-    "tomorrow" => @add_day(1, before)
-    "rains" | "season" => @add_day(last_day, before)
     "later" => @is_later = true
+    _ if day_named(word) is some(day) => @add_day(day, before)
     _ if is_drop(word) => @is_dropped = true
     _ if is_lift(word) or word == "lorry" => @has_lift = true
     _ if is_among(word, fillers) => {}

@@ -7,6 +7,30 @@ import ./deal { Animal, Deal, Dollars, Head, Loan, Sale, Side, last_day }
 import ./tale { Tale }
 import ./words { is_among }
 
+// A place on the slate, which holds one promise.
+type Term =
+  | sale(Side, Animal)
+  | loan(Side, Animal)
+  | payment_today
+  | later_payment
+  | advance
+  | guarantee
+  | vouching(Side)
+  | lift(Side)
+
+fn Term.title(self) -> Text {
+  match self {
+    :sale(_, animal) => "the sale of {animal.noun}s"
+    :loan(_, animal) => "the loan of {animal.noun}s"
+    :payment_today => "today's payment"
+    :later_payment => "the later payment"
+    :advance => "your loan"
+    :guarantee => "your guarantee"
+    :vouching(_) => "the vouching"
+    :lift(_) => "the lift"
+  }
+}
+
 // Tells terms from questions, by the first word after any subject.
 pub fn are_terms(tale: Tale, line: [Text]) -> Bool {
   first = line.first_where(word => {
@@ -20,9 +44,10 @@ pub fn are_terms(tale: Tale, line: [Text]) -> Bool {
     or is_lift(first)
 }
 
-// Returns the deal with these terms added. Each replaces any earlier term on the same thing.
+// Returns the deal with these terms added. Each replaces any earlier line's term on the same thing,
+// but no part of the line may undo another.
 pub fn amend(tale: Tale, slate: Deal, line: [Text]) -> Deal {
-  var deal = slate, start = 0, previous = Clause {}, later_payments = 0
+  var deal = slate, start = 0, previous = Clause {}, written = List<Term>()
   for end in 0..=line.size {
     if end < line.size and not is_separator(tale, line[start..], end - start) { continue }
     if end > start {
@@ -41,12 +66,20 @@ pub fn amend(tale: Tale, slate: Deal, line: [Text]) -> Deal {
         if previous.names_animal() and clause.names_animal() { clause.verb = :lend }
       }
 
-      if is_later_payment(clause) { later_payments += 1 }
-      if later_payments > 1 {
-        fail muddle("A deal has one payment today, and one on a later day.")
+      if clause.is_dropped {
+        for term in dropped_terms(tale, clause) {
+          if written.has(term) {
+            fail muddle("That line sets {term.title()}, and then drops it.")
+          }
+
+          strike(term, edit deal)
+        }
+      } else {
+        term = add(tale, clause, edit deal)
+        if written.has(term) { fail set_twice(term) }
+        written.push(term)
       }
 
-      if clause.is_dropped { strike(tale, clause, edit deal) } else { add(tale, clause, edit deal) }
       previous = clause
     }
 
@@ -88,17 +121,22 @@ pub fn is_trade(tale: Tale, line: [Text]) -> Bool {
 
 fn muddle(message: Str) -> Muddle { Muddle { message } }
 
-fn is_later_payment(clause: Clause) -> Bool {
-  is_payment = clause.verb is none | some(:pay | :give) and not clause.names_animal()
-  is_payment and not clause.is_dropped and not clause.has_lift and (clause.day else 0) > 0
+fn set_twice(term: Term) -> Muddle {
+  if term == :later_payment {
+    return muddle("A deal has one payment today, and one on a later day.")
+  }
+
+  muddle("That line sets {term.title()} twice.")
 }
 
-fn add(tale: Tale, clause: Clause, edit deal: Deal) {
+// Writes one clause into the deal, and returns the term that it set.
+fn add(tale: Tale, clause: Clause, edit deal: Deal) -> Term {
   if clause.verb is some(:guarantee | :vouch) {
     add_guarantee(clause, edit deal)
   } else if clause.has_lift {
     side = clause.giver else if tale.means.seller.has_lorry { Side.seller } else { Side.buyer }
     deal.pledge(side).gives_lift = true
+    :lift(side)
   } else if clause.names_animal() {
     add_animals(tale, clause, edit deal)
   } else if clause.verb == :lend {
@@ -114,16 +152,17 @@ fn is_about_animals(clause: Clause) -> Bool {
   clause.names_animal() or clause.verb == :vouch or clause.giver is not none
 }
 
-fn add_guarantee(clause: Clause, edit deal: Deal) {
+fn add_guarantee(clause: Clause, edit deal: Deal) -> Term {
   if is_about_animals(clause) {
     if clause.is_by_broker { fail muddle("Only a trader can vouch for an animal.") }
-    edit pledge = deal.pledge(clause.giver else :seller)
+    side = clause.giver else :seller
+    edit pledge = deal.pledge(side)
     if pledge.lots.all(lot => lot.sale.count == 0) {
       fail muddle("A trader can only vouch for animals that they sell. Write the sale first.")
     }
 
     pledge.vouches = true
-    return
+    return :vouching(side)
   }
 
   if clause.giver is not none and not clause.is_by_broker {
@@ -139,6 +178,7 @@ fn add_guarantee(clause: Clause, edit deal: Deal) {
   }
 
   deal.is_guaranteed = true
+  :guarantee
 }
 
 fn animal_in(tale: Tale, clause: Clause) -> Animal {
@@ -164,7 +204,7 @@ fn giver_in(tale: Tale, clause: Clause, animal: Animal) -> Side {
   }
 }
 
-fn add_animals(tale: Tale, clause: Clause, edit deal: Deal) {
+fn add_animals(tale: Tale, clause: Clause, edit deal: Deal) -> Term {
   if clause.is_by_broker {
     fail muddle("You have no animals of your own. Name the trader.")
   }
@@ -182,12 +222,14 @@ fn add_animals(tale: Tale, clause: Clause, edit deal: Deal) {
     last = clause.until else last_day
     if last < first { fail muddle("A loan can't end before it begins.") }
     deal = deal.with_loan(side, animal, Loan { count, first, last })
+    :loan(side, animal)
   } else {
     if clause.until is not none {
       fail muddle("A sale is for good. Lend an animal that's to come back.")
     }
 
     deal = deal.with_sale(side, animal, Sale { count, day: first })
+    :sale(side, animal)
   }
 }
 
@@ -196,7 +238,7 @@ fn dollars_in(clause: Clause) -> Dollars {
   Dollars.of(number) else fail muddle("Nobody has that many dollars.")
 }
 
-fn add_advance(clause: Clause, edit deal: Deal) {
+fn add_advance(clause: Clause, edit deal: Deal) -> Term {
   amount = dollars_in(clause)
 
   // A loan to the buyer reads as if the seller gave it, so the broker has to be named as well.
@@ -204,14 +246,17 @@ fn add_advance(clause: Clause, edit deal: Deal) {
     fail muddle("Only you lend money, and only to the buyer, as in \"I lend $100\".")
   }
 
-  if (clause.day else 0) != 0 or (clause.until else last_day) != last_day {
+  if (clause.day else 0) != 0
+      or clause.is_later and clause.day is none
+      or (clause.until else last_day) != last_day {
     fail muddle("Your loan is always made today, and repaid on day {last_day}.")
   }
 
   deal.advance = amount
+  :advance
 }
 
-fn add_payment(clause: Clause, edit deal: Deal) {
+fn add_payment(clause: Clause, edit deal: Deal) -> Term {
   amount = dollars_in(clause)
   if clause.giver == :seller or clause.is_by_broker { fail muddle("It's the buyer who pays.") }
   if clause.until is not none or clause.is_later and clause.day is none {
@@ -221,37 +266,55 @@ fn add_payment(clause: Clause, edit deal: Deal) {
   day = clause.day else 0
   if day == 0 {
     deal.paid_today = amount
+    :payment_today
   } else {
     deal.paid_later = amount
     deal.due = day
+    :later_payment
   }
 }
 
-fn strike(tale: Tale, clause: Clause, edit deal: Deal) {
+fn dropped_terms(tale: Tale, clause: Clause) -> List<Term> {
   sides = Side.all.filter(side => side == (clause.giver else side))
+  var terms = List<Term>()
   if clause.verb is some(:guarantee | :vouch) {
     if is_about_animals(clause) {
-      for side in sides { deal.pledge(side).vouches = false }
+      for side in sides { terms.push(:vouching(side)) }
     } else {
-      deal.is_guaranteed = false
+      terms.push(:guarantee)
     }
   } else if clause.has_lift {
-    for side in sides { deal.pledge(side).gives_lift = false }
+    for side in sides { terms.push(:lift(side)) }
   } else if clause.names_animal() {
     animal = animal_in(tale, clause)
     for side in sides {
-      if clause.verb != :lend { deal = deal.with_sale(side, animal, Sale {}) }
-      if clause.verb != :give { deal = deal.with_loan(side, animal, Loan {}) }
+      if clause.verb != :lend { terms.push(:sale(side, animal)) }
+      if clause.verb != :give { terms.push(:loan(side, animal)) }
     }
   } else if clause.verb == :lend and (clause.is_by_broker or clause.has_money) {
-    deal.advance = 0
+    terms.push(:advance)
   } else if clause.has_money {
-    if not clause.is_later and (clause.day else 0) == 0 { deal.paid_today = 0 }
-    if clause.day != 0 { deal.paid_later = 0 }
+    if not clause.is_later and (clause.day else 0) == 0 { terms.push(:payment_today) }
+    if clause.day != 0 { terms.push(:later_payment) }
   } else {
     fail muddle(
       "Drop what? Name an animal, the payment, my loan, the lift, the guarantee or the vouching."
     )
+  }
+
+  terms
+}
+
+fn strike(term: Term, edit deal: Deal) {
+  match term {
+    :sale(side, animal) => deal = deal.with_sale(side, animal, Sale {})
+    :loan(side, animal) => deal = deal.with_loan(side, animal, Loan {})
+    :payment_today => deal.paid_today = 0
+    :later_payment => deal.paid_later = 0
+    :advance => deal.advance = 0
+    :guarantee => deal.is_guaranteed = false
+    :vouching(side) => deal.pledge(side).vouches = false
+    :lift(side) => deal.pledge(side).gives_lift = false
   }
 }
 
