@@ -272,3 +272,22 @@ test "a day belongs only to the term that it stands beside" {
     "Warsame lends 2 goats from today through day 30.",
   ]
 }
+
+test "a clause that says more than its term can hold is turned away" {
+  line = each(
+    "give 6 goats & the camel",
+    "pay $5. Give a goat",
+    "give a goat on 5",
+    "pay $300 30 days from now",
+    "lend 4 goats for 30 days until day 59",
+    "lend 4 goats over 30 days",
+  )
+  var game = new_game()
+  expect game.reply([line]).ends_with("You leave the slate as it was.")
+  expect game.bargain.slate == Deal {}
+}
+
+test "giving a loan isn't a sale" {
+  expect slate_after([each("give Hodan a loan of 2 goats", "give 2 goats on loan")])
+    == ["Warsame lends 2 goats from today until the rains."]
+}
