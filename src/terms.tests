@@ -408,3 +408,80 @@ test "a loan's end can be worded in many ways" {
   )
   expect written("lend 3 goats {ending}").buyer.lot(:goat).loan == Loan { count: 3, last }
 }
+
+// Returns the deal, or none if the line is turned away.
+fn outcome(line: Str, slate: Deal = Deal {}) -> Deal? {
+  written(line, slate) catch _ { return none }
+}
+
+test "two things that run together are both written, or the line is turned away" {
+  things = ["the camel", "Subax", "a goat", "3 goats", "$2", "$7 on day 9", "a lift"]
+  glue = each("", "&", "to", "for", "for the", "as", "on", "by", "of", "also", ". Give", ". Pay")
+  verb = each("give", "pay", "trade")
+  for first in things {
+    for second in things {
+      if outcome("{verb} {first} {glue} {second}") is some(deal) {
+        // Two names for one thing may be run together, as in "the camel Subax".
+        is_one_thing = first == "a lift" and second == first
+          or [first, second].sorted() == ["Subax", "the camel"]
+        expect deal == outcome(if is_one_thing { first } else { "{first}, {second}" })
+      }
+    }
+  }
+}
+
+test "a term has one first day and one last day" {
+  starts = [("today", 0), ("tomorrow", 1), ("from day 10", 10), ("in 10 days", 10)]
+  ends = [("until day 29", 29), ("to day 59", 59), ("for 30 days", 29), ("for the season", 90)]
+  (first, first_day) = each(starts)
+  (second, second_day) = each(starts)
+  term = each("give 2 goats", "lend 2 goats", "pay $5")
+  expect outcome("{term} {first} {second}")
+    == if first_day == second_day { outcome("{term} {first}") } else { none }
+  for (one, one_day) in ends {
+    for (other, other_day) in ends {
+      expect outcome("lend 2 goats {one} {other}")
+        == if one_day == other_day { outcome("lend 2 goats {one}") } else { none }
+    }
+  }
+}
+
+test "a stretch of time isn't taken for a loan's first day" {
+  line = each(
+    "lend 4 goats 30 days",
+    "lend 4 goats over the season",
+    "lend a camel and 4 goats over 30 days",
+    "give a 30-day loan of 4 goats",
+  )
+  expect written(line) fails Muddle { .. }
+}
+
+test "words that describe an animal aren't a second one" {
+  expect written(
+    "give {each("2 young goats", "2 good milking goats", "goats: 2", "2 of his goats")}"
+  ) == written("give 2 goats")
+  expect written("sell {each("1 young milk camel", "the milk camel Subax")}") == camel_sold
+}
+
+test "a guarantee covers just what's on the slate, in whatever order the line has them" {
+  slate = written("sell 2 camels on day 20, pay $300 on day 40")
+  (line, is_true) = each(
+    ("vouch for 2 camels on day 20", true),
+    ("vouch for 3 camels", false),
+    ("vouch for the goats", false),
+    ("vouch for the young camel", false),
+    ("vouch for the camels on day 30", false),
+    ("vouch for the camels until day 30", false),
+    ("vouch for the camels $400", false),
+    ("vouch for the camels, drop the camel", false),
+    ("vouch for 2 camels, sell 1 camel", false),
+    ("guarantee $300 on day 40", true),
+    ("I guarantee the payment now until day 40", true),
+    ("guarantee $300 on day 50", false),
+    ("pay $300 today guaranteed", false),
+    ("guarantee $300 until day 30", false),
+    ("guarantee $300, pay $500 on day 40", false),
+    ("guarantee $300, drop the later payment", false),
+  )
+  expect (outcome(line, slate) is not none) == is_true
+}
