@@ -11,6 +11,8 @@
 4. A deal is closed only when both traders have accepted those very terms.
 5. A trader who refuses has a real need that the offer leaves unmet, and that's the reason I hear.
 6. The stated terms can't both be met, but there's always a deal that suits both, and questions can uncover every need.
+7. Each animal and each sum that I name in a line of terms reaches the slate with the count and days that I gave it, or else the line is turned away and the slate is as it was.
+8. A line that only drops things never adds a promise, or changes one that it leaves.
 
 ## Other rules
 - There's no limit on questions or offers, and a trader never loses patience.
@@ -18,6 +20,7 @@
 - In a trade, "for the camel", "for her camel" and "for Subax" all mean "for a camel", so they write its sale. Vouching for the camel doesn't.
 - "Would you…" is an offer if it names an amount or a whole trade. Otherwise it's a question.
 - In a list after `drop`, a word that could be a noun or a verb, such as a bare "guarantee" or "lift", is a thing to drop. "Drop the payment for the camel" is turned away, since it could mean one thing or both.
+- A loan "over 30 days", or just "30 days", is turned away, since that could be its length or its first day.
 - An animal can be promised once: sold, lent, or kept as a replacement. Vouching keeps back one of each kind that's sold. A trader can't lend on an animal that they get in the same deal.
 - Only the buyer pays, once today and once on a later day. Only the broker lends money or guarantees it, and one purse has to cover both.
 - A sold animal is the receiver's from the day of the sale. A loan includes its first and last days, and lasts through day 90 unless an end is given. Its length counts from its first day, and a loan that would run past day 90 is turned away.

@@ -21,11 +21,14 @@ pub data Clause {
   has_lift: Bool = false,
   is_later: Bool = false,
   day: Day? = none,
+  is_day_vague: Bool = false,  // As in "over 30 days", it may be meant as a length.
   until: Day? = none,
 }
 
 const fillers = "a an the his her their s ll will would to from by on in at for of as also "
   + "until till through it that is be she he home over good health day days"
+
+const money_words = "$ dollar dollars money cash"
 
 // The subject of these verbs receives, and doesn't give.
 const receiving_verbs = "buy buys get gets take takes borrow borrows"
@@ -81,13 +84,15 @@ pub fn without_determiners(tale: Tale, words: [Text]) -> [Text] {
   words[words.size..]
 }
 
+const animal_nouns = "camel camels goat goats"
+
 fn is_kind(word: Str) -> Bool { is_among(word, "milk milking young pack") }
 
 // Says whether these words begin as "the camel", "her 2 young camels" and "Subax" do.
 pub fn begins_with_animal(tale: Tale, words: [Text]) -> Bool {
   noun = without_determiners(tale, words)
     .first_where(word => number_of(word) is none and not is_kind(word) and word != "good")
-  noun is some(word) and (is_among(word, "camel camels") or animal_of(tale, word) is not none)
+  noun is some(word) and (is_among(word, animal_nouns) or animal_of(tale, word) is not none)
 }
 
 fn to_day(number: Int) -> Day {
@@ -165,7 +170,56 @@ pub fn Clause.read(tale: Tale, words: [Text]) -> Clause {
 
   // A length counts from the first day, which may have come after it.
   for length in lengths { clause.add_length(length) }
+  if clause.verb == :give and words.has("loan") { clause.verb = :lend }
+  if clause.names_animal() and mention(words, money_words) { fail mixed_terms() }
+  if clause.names_animal() or clause.has_lift { check_is_one_thing(tale, clause, words) }
   clause
+}
+
+pub fn mixed_terms() -> Muddle {
+  Muddle {
+    message: "Give animals and money separately, as in \"sell 1 camel on day 9, pay $500\".",
+  }
+}
+
+fn run_on() -> Muddle {
+  Muddle { message: "Put a comma between terms, and write a date as in \"on day 30\"." }
+}
+
+// A clause about an animal or a lift has no room for a second thing, or for a number that isn't a
+// count or a day.
+fn check_is_one_thing(tale: Tale, clause: Clause, words: [Text]) {
+  if clause.has_lift and (clause.names_animal() or mention(words, money_words)) { fail run_on() }
+  if words.count(word => is_among(word, animal_nouns)) > 1 { fail run_on() }
+  for at, word in words {
+    (before, after) = (words[..at], words[at + 1..])
+    is_adjective = is_kind(word)
+      and after.first() is some(next)
+      and (is_kind(next) or is_among(next, "goat goats"))
+    if animal_of(tale, word) is some(animal) and animal != clause.animal and not is_adjective {
+      fail run_on()
+    }
+
+    if number_of(word) is not none
+        and not is_day(before, after)
+        and not is_count(tale, before, after) {
+      fail run_on()
+    }
+  }
+}
+
+// These two say what a number is, by the words on each side of it.
+fn is_day(before: [Text], after: [Text]) -> Bool {
+  before is [.., "day"] or after is ["day" | "days", ..]
+}
+
+fn is_count(tale: Tale, before: [Text], after: [Text]) -> Bool {
+  if before.last() is some(word) and is_among(word, animal_nouns) { return true }
+  match after {
+    [] | ["a" | "an" | "the", ..] => false
+    ["of", ..] => begins_with_animal(tale, after[1..])
+    [next, ..] => is_kind(next) or is_lift(next) or begins_with_animal(tale, after)
+  }
 }
 
 pub fn Clause.names_animal(self) -> Bool { @animal is not none or @has_camel }
@@ -210,12 +264,14 @@ fn Clause.add_verb(edit self, verb: Verb) {
 }
 
 fn Clause.add_number(edit self, number: Int, before: [Text], after: [Text]) {
-  if before is [.., "day"] or after is ["day" | "days", ..] {
+  if is_day(before, after) {
     @add_day(to_day(number), before)
+    is_clear = before is [.., "day" | "in" | "from"] or after is [_, "later", ..]
+    if not is_clear and not leads_to_end(before) { @is_day_vague = true }
   } else if @number is none {
     @number = number
   } else {
-    fail Muddle { message: "Put a comma between terms, and write a date as in \"on day 30\"." }
+    fail run_on()
   }
 }
 
@@ -224,23 +280,38 @@ fn Clause.add_length(edit self, days: Int) {
     fail Muddle { message: "A loan has to last at least a day." }
   }
 
-  @until = to_day((@day else 0) + to_day(days - 1))
+  settle(edit @until, to_day((@day else 0) + to_day(days - 1)))
 }
 
 // The word that leads up to a day says whether it's a beginning or an end.
-fn Clause.add_day(edit self, day: Day, before: [Text]) {
+fn leads_to_end(before: [Text]) -> Bool {
   lead = before.last_where(word => not is_among(word, "day the"))
-  is_end = lead is some(word) and is_among(word, "until till through to for")
-  if is_end { @until = day } else { @day = day }
+  lead is some(word) and is_among(word, "until till through to for")
+}
+
+fn Clause.add_day(edit self, day: Day, before: [Text]) {
+  if leads_to_end(before) { settle(edit @until, day) } else { settle(edit @day, day) }
+}
+
+// A day may be repeated, but not changed.
+fn settle(edit known: Day?, day: Day) {
+  if known is some(other) and other != day {
+    fail Muddle { message: "That gives one term both day {other} and day {day}. Choose one." }
+  }
+
+  known = day
 }
 
 fn Clause.add_word(edit self, word: Str, before: [Text]) {
   match word {
     "i" | "my" | "broker" => @is_by_broker = true
     "camel" | "camels" => @has_camel = true
-    "$" | "dollar" | "dollars" | "money" | "cash" => @has_money = true
     "later" => @is_later = true
-    _ if day_named(word) is some(day) => @add_day(day, before)
+    _ if is_among(word, money_words) => @has_money = true
+    _ if day_named(word) is some(day) => {
+      @add_day(day, before)
+      if word == "season" and not leads_to_end(before) { @is_day_vague = true }
+    }
     _ if is_drop(word) => @is_dropped = true
     _ if is_lift(word) or word == "lorry" => @has_lift = true
     _ if is_among(word, fillers) => {}

@@ -1,9 +1,9 @@
 // Turns a line such as "sell a milk camel for $600 and 5 goats" into changes to a deal.
 import ./clause {
-  Clause, Muddle, begins_with_animal, has_own_verb, is_drop, is_lift, number_of, verb_of,
-  without_determiners,
+  Clause, Muddle, begins_with_animal, has_own_verb, is_drop, is_lift, mixed_terms, number_of,
+  verb_of, without_determiners,
 }
-import ./deal { Animal, Deal, Dollars, Head, Loan, Sale, Side, last_day }
+import ./deal { Animal, Day, Deal, Dollars, Head, Loan, Sale, Side, last_day }
 import ./tale { Tale }
 import ./words { is_among }
 
@@ -47,7 +47,11 @@ pub fn are_terms(tale: Tale, line: [Text]) -> Bool {
 // Returns the deal with these terms added. Each replaces any earlier line's term on the same thing,
 // but no part of the line may undo another.
 pub fn amend(tale: Tale, slate: Deal, line: [Text]) -> Deal {
-  var deal = slate, start = 0, previous = Clause {}, written = List<Term>()
+  var deal = slate
+  var start = 0
+  var previous = Clause {}
+  var written = List<Term>()
+  var guarantees = List<Clause>()
   for end in 0..=line.size {
     if end < line.size and not is_separator(tale, line[start..], end - start) { continue }
     if end > start {
@@ -78,12 +82,22 @@ pub fn amend(tale: Tale, slate: Deal, line: [Text]) -> Deal {
         term = add(tale, clause, edit deal)
         if written.has(term) { fail set_twice(term) }
         written.push(term)
+        if term is :guarantee | :vouching(_) { guarantees.push(clause) }
       }
 
       previous = clause
     }
 
     start = end + 1
+  }
+
+  // A later part of the line may have changed what's guaranteed.
+  for clause in guarantees {
+    if is_about_animals(clause) {
+      check_vouching(clause, deal)
+    } else {
+      check_guarantee(clause, deal)
+    }
   }
 
   tidy(deal)
@@ -173,12 +187,43 @@ fn add_guarantee(clause: Clause, edit deal: Deal) -> Term {
     fail muddle("There's no later payment to guarantee. Write that first.")
   }
 
-  if clause.number is some(amount) and amount != deal.paid_later {
+  deal.is_guaranteed = true
+  :guarantee
+}
+
+// Says whether any day in a guarantee is this one. In "I guarantee it now", the day is the
+// promise's.
+fn agrees_on_day(clause: Clause, day: Day) -> Bool {
+  (clause.day else day) == day or clause.day == 0 and clause.number is none
+}
+
+// The slate only notes that there's a guarantee, so any sum or day in it has to be the payment's.
+fn check_guarantee(clause: Clause, deal: Deal) {
+  if deal.paid_later == 0 or (clause.number else deal.paid_later) != deal.paid_later {
     fail muddle("A guarantee covers the whole of the later payment.")
   }
 
-  deal.is_guaranteed = true
-  :guarantee
+  if not agrees_on_day(clause, deal.due) or (clause.until else last_day) < deal.due {
+    fail muddle("A guarantee covers the later payment, which is on day {deal.due}.")
+  }
+}
+
+// In the same way, any animal, count or day that's vouched for has to be a sale's.
+fn check_vouching(clause: Clause, deal: Deal) {
+  pledge = deal.pledge(clause.giver else :seller)
+  sales = Animal.all
+    .filter(
+      animal => animal == (clause.animal else animal) and not (clause.has_camel and animal == :goat)
+    )
+    .map(animal => pledge.lot(animal).sale)
+    .filter(sale => sale.count > 0)
+  count = sales.sum(sale => Int(sale.count))
+  if count == 0
+      or (clause.number else count) != count
+      or not sales.all(sale => agrees_on_day(clause, sale.day))
+      or (clause.until else last_day) != last_day {
+    fail muddle("Vouching covers just what that trader sells on the slate, for the whole season.")
+  }
 }
 
 fn animal_in(tale: Tale, clause: Clause) -> Animal {
@@ -210,7 +255,7 @@ fn add_animals(tale: Tale, clause: Clause, edit deal: Deal) -> Term {
   }
 
   if clause.has_money and clause.verb != :pay or clause.is_later and clause.day is none {
-    fail muddle("Give animals and money separately, as in \"sell 1 camel on day 9, pay $500\".")
+    fail mixed_terms()
   }
 
   animal = animal_in(tale, clause)
@@ -219,6 +264,12 @@ fn add_animals(tale: Tale, clause: Clause, edit deal: Deal) -> Term {
   count = Head.of(clause.number else 1) else fail muddle("Nobody has that many {animal.noun}s.")
   first = clause.day else 0
   if clause.verb == :lend {
+    if clause.is_day_vague {
+      fail muddle(
+        "Give a loan's days as in \"from day 10\", \"for 30 days\" or \"for the season\"."
+      )
+    }
+
     last = clause.until else last_day
     if last < first { fail muddle("A loan can't end before it begins.") }
     deal = deal.with_loan(side, animal, Loan { count, first, last })

@@ -422,7 +422,7 @@ test "two things that run together are both written, or the line is turned away"
     for second in things {
       if outcome("{verb} {first} {glue} {second}") is some(deal) {
         // Two names for one thing may be run together, as in "the camel Subax".
-        is_one_thing = first == "a lift" and second == first
+        is_one_thing = first is "a lift" | "Subax" and second == first
           or [first, second].sorted() == ["Subax", "the camel"]
         expect deal == outcome(if is_one_thing { first } else { "{first}, {second}" })
       }
