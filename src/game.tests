@@ -291,3 +291,11 @@ test "giving a loan isn't a sale" {
   expect slate_after([each("give Hodan a loan of 2 goats", "give 2 goats on loan")])
     == ["Warsame lends 2 goats from today until the rains."]
 }
+
+test "a yes to money alone comes with a warning that no animal is on the slate" {
+  var game = new_game()
+  expect game.reply(["would you take $600?"])
+    == "Your slate says: - Warsame pays $600 today. (None of Hodan's animals is on the slate.) "
+      + "Hodan: \"{wedding.story.seller.assent}\" (Hodan accepts these terms.)"
+  expect not game.reply(["would you take $600 for the camel?"]).contains("None of")
+}
