@@ -98,10 +98,10 @@ fn with_term(take deal: Deal, term: Term) -> Deal {
 
 fn one_line(text: Str) -> Text { text.words().list().join(" ") }
 
-fn check_reply(tale: Tale, side: Side, terms: [Term], is_told: Bool) {
+fn check_reply(tale: Tale, side: Side, opening: Deal, terms: [Term], is_told: Bool) {
   trader = tale.trader(side)
   var bargain = Bargain.new(tale.facts()), talk = Talk.new(tale), chatter = Page()
-  bargain.write(tale.buyer.stated_terms)
+  bargain.write(opening)
 
   // A term that nobody could keep is left out.
   for term in terms {
@@ -119,6 +119,14 @@ fn check_reply(tale: Tale, side: Side, terms: [Term], is_told: Bool) {
   var page = Page(), unmet = List<Concern>()
   hear_offer(tale, side, edit bargain, edit talk.rapport(side), edit page)
   said = one_line(page.lines.join(" "))
+  handed_over = bargain.slate.seller.lots.sum(lot => Int(lot.sale.count) + lot.loan.count)
+  warning = if handed_over == 0 {
+    "(None of {tale.seller.name}'s animals is on the slate.) "
+  } else {
+    ""
+  }
+
+  expect said.starts_with("{warning}{trader.name}: \"")
   for concern in trader.concerns {
     need = concern.need
     days = diary(tale, bargain.slate, side, need.count)
@@ -143,8 +151,10 @@ test "verdicts and reasons match the model, whether or not the needs are known" 
 ) {
   for tale in tales.all {
     for side in Side.all {
-      check_reply(tale, side, terms, is_told: true)
-      check_reply(tale, side, terms, is_told: false)
+      for opening in [tale.buyer.stated_terms, Deal {}] {
+        check_reply(tale, side, opening, terms, is_told: true)
+        check_reply(tale, side, opening, terms, is_told: false)
+      }
     }
   }
 }
