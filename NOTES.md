@@ -27,6 +27,7 @@
 - Money that a trader needs on some day is spent then, so it can't be promised for later.
 - Every trader has a limit on what they'll lose at market prices. Loans, lifts, guarantees and delays have no price.
 - Each trader has one private need, which they tell only after tea and a question about their family.
+- Whenever either trader hears a slate on which the seller neither sells nor lends an animal, a line says so just before the reply. The reply is the same, so the seller may accept a gift.
 - A refusal spells out each unmet need that the broker knows, and hints at the first that they don't.
 - The season's luck is drawn when a tale begins, and the news always foretells it truly. It changes the ending, and never what's accepted.
 - `quit`, or the end of the input, stops the game with no ending, and exits with 0.

@@ -44,6 +44,10 @@ pub fn hear_offer(
   edit rapport: Rapport,
   edit page: Page,
 ) {
+  if bargain.slate.seller.lots.all(lot => lot.sale.count == 0 and lot.loan.count == 0) {
+    page.tell("(None of {tale.seller.name}'s animals is on the slate.)")
+  }
+
   trader = tale.trader(side)
   is_accepted = bargain.offer(side)
   var approvals = List<Text>(), objections = List<Text>(), unspoken = List<Int>()
