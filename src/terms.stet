@@ -114,7 +114,7 @@ fn is_separator(tale: Tale, words: [Text], at: Size) -> Bool {
     [next, ..] => next == "$" or number_of(next) is not none or is_lift(next)
   }
 
-  if is_thing { not lacks_object(tale, before) } else { after is ["a", ..] }
+  if is_thing { not lacks_object(tale, before) } else { after is ["a", ..] | ["the", "loan", ..] }
 }
 
 // Recognizes a guarantee or a loan that has yet to say what it's for, as in "Jama gives a

@@ -485,3 +485,8 @@ test "a guarantee covers just what's on the slate, in whatever order the line ha
   )
   expect (outcome(line, slate) is not none) == is_true
 }
+
+test "the loan of an animal can be paid for" {
+  expect written("pay $50 for {each("a", "the")} loan of the camel")
+    == Deal { paid_today: 50 }.with_loan(:seller, :milk_camel, Loan { count: 1 })
+}
