@@ -31,3 +31,17 @@ for word in hodan 'goat,' the 1; do
     | timeout 30 "$PROGRAM" > out
   grep -q Cardamom out
 done
+
+# So is a line of terms in which each word could send the reader back over the rest.
+long_terms() {
+  { printf '1\n%s ' "$1"; yes "$2" | head -n 300000 | tr '\n' ' '; printf '%s\ntea\n' "$3"; } \
+    | timeout 30 "$PROGRAM" > out
+  grep -q Cardamom out && grep -q "$4" out || { cat out; exit 1; }
+}
+
+long_terms 'drop the goats' 'and the camel' ', pay $5' 'pays $5 today'
+long_terms 'lend 4 goats' 'for 30 days' 'from day 10' 'through day 39'
+long_terms 'lend 4 goats' 'until the' 'day 30' 'through day 30'
+long_terms 'pay $5 for' 'the' 'camel' 'gives 1 milk camel'
+long_terms 'sell the camel, vouch' 'for the' 'camel' 'would promise 2'
+long_terms 'would you take $5' 'for the camel' '' 'twice'
