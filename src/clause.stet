@@ -241,9 +241,9 @@ pub fn has_own_verb(tale: Tale, words: [Text]) -> Bool {
 
   if before.last() is some(last) {
     if is_among(last, determiners) { return false }
-    if tale.side_named(last) is not none or is_among(last, "i broker he she ll will would") {
-      return true
-    }
+    if is_among(last, "i ll will would") { return true }
+    is_subject = tale.side_named(last) is not none or is_among(last, "broker he she")
+    if is_subject and word.ends_with("s") { return true }
   }
 
   // With no subject, a word that can be a noun is a verb only if it has an object.

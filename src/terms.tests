@@ -196,9 +196,21 @@ fn phrases_for(thing: Thing) -> List<Str> {
       "the loan for the goats",
     ]
     :payment => ["the payment", "payments", "the money", "the buyer's payment", "the pay"]
-    :guarantee => ["the guarantee", "guarantee", "my guarantee", "guarantee of the payment"]
+    :guarantee => [
+      "the guarantee",
+      "guarantee",
+      "my guarantee",
+      "the broker guarantee",
+      "guarantee of the payment",
+    ]
     :advance => ["my loan", "the advance", "advance", "the $100 loan", "the broker's loan"]
-    :vouching => ["the vouching", "vouching", "Hodan's guarantee", "the vouching for the camel"]
+    :vouching => [
+      "the vouching",
+      "vouching",
+      "Hodan's guarantee",
+      "the seller guarantee",
+      "the vouching for the camel",
+    ]
     :lift => ["the lift", "lift", "a lift", "the ride home", "the drive", "the lorry"]
   }
 }
