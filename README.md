@@ -35,10 +35,11 @@ A day belongs only to the term that it stands beside. In `lend a camel and 2 goa
 - A trader who accepts one offer accepts any that leaves them at least as much of each thing they need. They also accept any that's no worse for them on each term: animals, money, days, loans, lifts and guarantees.
 - A deal goes on the slate exactly when nobody in it, including you, promises more animals or money than they have. The buyer is never overdrawn on any day.
 - The deal that you shake on is the one on the slate, and both traders have accepted those very terms.
+- A line in which every part is read as a drop adds no promise, and changes none that it leaves. Reading a part as a drop is only tested.
 
 ## What's only tested
 - How much milk, carriage or cash a deal leaves a trader with, and that the reasons they give are true. Both are compared with a model that walks through the season.
-- Reading your words as questions and terms, and wording the slate and the replies.
+- Reading your words as questions and terms, and wording the slate and the replies. That each animal and sum reaches the slate with its count and days, or else the line is turned away, is tested on generated lines.
 - In each tale, each trader refuses the other's stated terms, questions can uncover every need, and some deal suits both and comes through any season unharmed.
 - What the season's luck does to a deal.
 

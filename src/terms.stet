@@ -3,7 +3,7 @@ import ./clause {
   Clause, Muddle, begins_with_animal, has_own_verb, is_drop, is_lift, mixed_terms, number_of,
   verb_of, without_determiners,
 }
-import ./deal { Animal, Day, Deal, Dollars, Head, Loan, Sale, Side, last_day }
+import ./deal { Animal, Day, Deal, Dollars, Head, Loan, Pledge, Sale, Side, last_day }
 import ./tale { Tale }
 import ./words { is_among }
 
@@ -47,29 +47,19 @@ pub fn are_terms(tale: Tale, line: [Text]) -> Bool {
 // Returns the deal with these terms added. Each replaces any earlier line's term on the same thing,
 // but no part of the line may undo another.
 pub fn amend(tale: Tale, slate: Deal, line: [Text]) -> Deal {
+  claim if succeeds and add never called { is_left_of(result, slate) }
+
   var deal = slate
   var start = 0
   var previous = Clause {}
   var written = List<Term>()
   var guarantees = List<Clause>()
   for end in 0..=line.size {
+    invariant if add never called { is_left_of(deal, slate) }
+
     if end < line.size and not is_separator(tale, line[start..], end - start) { continue }
     if end > start {
-      var clause = Clause.read(tale, line[start..end])
-
-      follows_for = line[..start] is [.., "for"]
-      if previous.is_dropped
-          and not clause.is_dropped
-          and not has_own_verb(tale, line[start..end]) {
-        if follows_for { fail muddle("Join the things to drop with \"and\".") }
-        clause.is_dropped = true
-      }
-
-      // In "lend 2 goats and a camel" both are lent, but not in "lend a camel for 2 goats".
-      if previous.verb == :lend and clause.verb is none and not (follows_for or clause.is_dropped) {
-        if previous.names_animal() and clause.names_animal() { clause.verb = :lend }
-      }
-
+      clause = read_after(tale, previous, line[start..end], line[..start] is [.., "for"])
       if clause.is_dropped {
         for term in dropped_terms(tale, clause) {
           if written.has(term) {
@@ -101,6 +91,22 @@ pub fn amend(tale: Tale, slate: Deal, line: [Text]) -> Deal {
   }
 
   tidy(deal)
+}
+
+// Reads a clause, and carries a "drop" or a "lend" over to it from the one before.
+fn read_after(tale: Tale, previous: Clause, words: [Text], follows_for: Bool) -> Clause {
+  var clause = Clause.read(tale, words)
+  if previous.is_dropped and not clause.is_dropped and not has_own_verb(tale, words) {
+    if follows_for { fail muddle("Join the things to drop with \"and\".") }
+    clause.is_dropped = true
+  }
+
+  // In "lend 2 goats and a camel" both are lent, but not in "lend a camel for 2 goats".
+  if previous.verb == :lend and clause.verb is none and not (follows_for or clause.is_dropped) {
+    if previous.names_animal() and clause.names_animal() { clause.verb = :lend }
+  }
+
+  clause
 }
 
 // Says whether the word at `at` ends the clause that `words` begin with. "For" does in "a camel for
@@ -356,7 +362,29 @@ fn dropped_terms(tale: Tale, clause: Clause) -> List<Term> {
   terms
 }
 
+// Rule 8: each promise in `left` is in `deal`, with the same count and days.
+spec fn is_left_of(left: Deal, deal: Deal) -> Bool {
+  is_pledge_left_of(left.seller, deal.seller)
+    and is_pledge_left_of(left.buyer, deal.buyer)
+    and (left.paid_today == 0 or left.paid_today == deal.paid_today)
+    and (left.paid_later == 0 or left.paid_later == deal.paid_later and left.due == deal.due)
+    and (if left.is_guaranteed { deal.is_guaranteed })
+    and (left.advance == 0 or left.advance == deal.advance)
+}
+
+spec fn is_pledge_left_of(left: Pledge, pledge: Pledge) -> Bool {
+  (if left.gives_lift { pledge.gives_lift })
+    and (if left.vouches { pledge.vouches })
+    and every kind in 0..4 {
+      (lot, original) = (left.lots[kind], pledge.lots[kind])
+      (lot.sale.count == 0 or lot.sale == original.sale)
+        and (lot.loan.count == 0 or lot.loan == original.loan)
+    }
+}
+
 fn strike(term: Term, edit deal: Deal) {
+  claim is_left_of(deal, old deal)
+
   match term {
     :sale(side, animal) => deal = deal.with_sale(side, animal, Sale {})
     :loan(side, animal) => deal = deal.with_loan(side, animal, Loan {})
@@ -372,6 +400,8 @@ fn strike(term: Term, edit deal: Deal) {
 // Clears what's left over from terms that now promise nothing, so that two deals that read alike
 // are equal.
 fn tidy(take deal: Deal) -> Deal {
+  claim is_left_of(result, old deal)
+
   if deal.paid_later == 0 { deal = Deal { ..deal, due: 0, is_guaranteed: false } }
   for side in Side.all {
     edit pledge = deal.pledge(side)
