@@ -1,15 +1,38 @@
 // The broker's slate, and who has accepted what's on it. Every offer goes through this module.
 import ./deal { Deal, Side }
 import ./means { Means, is_backed }
-import ./needs { Need, accepts }
+import ./needs { Need, accepts, is_as_good, is_met, no_worse_on_any_term_is_accepted }
 
 // All that decides a trader's answer, apart from the offer.
 pub data Facts { means: Means, seller_needs: List<Need>, buyer_needs: List<Need> }
 
 pub fn Facts.suits(self, side: Side, deal: Deal) -> Bool {
+  // Each trader judges by all of their own needs, and by none of the other's.
+  claim if side == :seller {
+    result == every need in @seller_needs { is_met(@means, deal, :seller, need) }
+  }
+
+  claim if side == :buyer {
+    result == every need in @buyer_needs { is_met(@means, deal, :buyer, need) }
+  }
+
   match side {
     :seller => accepts(@means, deal, :seller, @seller_needs)
     :buyer => accepts(@means, deal, :buyer, @buyer_needs)
+  }
+}
+
+// Rule 2, for the very judgment that an offer gets.
+pub proof fn a_better_offer_still_suits(facts: Facts, side: Side, accepted: Deal, offer: Deal) {
+  require facts.suits(side, accepted), is_as_good(side, offer, accepted)
+
+  claim facts.suits(side, offer)
+
+  match side {
+    :seller =>
+      no_worse_on_any_term_is_accepted(facts.means, side, facts.seller_needs, accepted, offer)
+    :buyer =>
+      no_worse_on_any_term_is_accepted(facts.means, side, facts.buyer_needs, accepted, offer)
   }
 }
 

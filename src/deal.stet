@@ -16,6 +16,8 @@ pub table Side.other(self) -> Side {
   :buyer  => :seller
 }
 
+claim every side: Side { side.other() != side }
+
 // `litres` is the milk that one gives in a day, and `worth` is its price in the open market.
 pub table Animal | noun: Str     | worth: Dollars | litres: u8 {
   milk_camel     | "milk camel"  | 900            | 6

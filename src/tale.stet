@@ -45,13 +45,24 @@ pub data Tale {
 }
 
 pub fn Tale.trader(self, side: Side) -> read Trader {
+  claim result == if side == :seller { @seller } else { @buyer }
+
   match side {
     :seller => @seller
     :buyer => @buyer
   }
 }
 
+spec fn are_needs_of(needs: [Need], trader: Trader) -> Bool {
+  needs.size == trader.concerns.size
+    and every index in 0..needs.size { needs[index] == trader.concerns[index].need }
+}
+
 pub fn Tale.facts(self) -> Facts {
+  // A trader's needs are the ones that they have a story for: no more, and no fewer.
+  claim result.means == @means
+  claim are_needs_of(result.seller_needs, @seller) and are_needs_of(result.buyer_needs, @buyer)
+
   Facts {
     means: @means,
     seller_needs: @seller.concerns.map(concern => concern.need),
