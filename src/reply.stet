@@ -1,10 +1,11 @@
 // A trader's reasons for accepting or refusing an offer.
 import ./bargain { Bargain }
-import ./deal { Side }
-import ./needs { Shortfall, shortfall }
+import ./deal { Deal, Side }
+import ./means { Means }
+import ./needs { Need, Shortfall, is_met, level, shortfall }
 import ./page { Page }
-import ./tale { Concern, Tale }
-import ./talk { Rapport }
+import ./tale { Concern, Tale, Trader }
+import ./talk { Grasp, Rapport }
 import ./wording { amount, dollars, on_day }
 
 fn approval(concern: Concern) -> Text {
@@ -35,8 +36,96 @@ fn objection(concern: Concern, short: Shortfall) -> Text {
     + "{amount(need.count, need.at_least)} {concern.purpose}."
 }
 
-// Reads the slate to a trader. They speak plainly of the needs that the broker knows, and hint at
-// one other that's unmet.
+// What a trader has to say about an offer. Each Size is a position among their concerns.
+data Reasons {
+  approved: List<Size> = [],
+  objections: List<(Size, Shortfall)> = [],
+  hinted: Size? = none,
+}
+
+// Says whether the need really is unmet on that day, with just that much.
+spec fn falls_short(means: Means, deal: Deal, side: Side, need: Need, short: Shortfall) -> Bool {
+  need.first <= short.day <= need.last
+    and short.level == level(means, deal, side, need.count, short.day)
+    and short.level < need.at_least
+}
+
+// Says whether the concern at this position is spelled out, if it's known. If it isn't, the hint
+// has to be about it or an earlier one.
+spec fn Reasons.cover(self, index: Int, grasp: Grasp) -> Bool {
+  if grasp == :known {
+    any objection in @objections { objection.0 == index }
+  } else {
+    @hinted is some(first) and first <= index
+  }
+}
+
+// A trader speaks plainly of the needs that the broker knows, and hints at one other that's unmet.
+fn reasons_for(tale: Tale, deal: Deal, side: Side, grasp: [Grasp]) -> Reasons {
+  spec concerns = tale.trader(side).concerns
+
+  // Rule 5: every reason is true, and no need is spelled out before it has been uncovered.
+  claim every index in result.approved {
+    grasp[index] == :known and is_met(tale.means, deal, side, concerns[index].need)
+  }
+
+  claim every (index, short) in result.objections {
+    index < concerns.size
+      and grasp[index] == :known
+      and falls_short(tale.means, deal, side, concerns[index].need, short)
+  }
+
+  claim if result.hinted is some(index) {
+    grasp[index] != :known and not is_met(tale.means, deal, side, concerns[index].need)
+  }
+
+  // No unmet need is passed over.
+  claim every index, concern in concerns {
+    is_met(tale.means, deal, side, concern.need) or result.cover(index, grasp[index])
+  }
+
+  var reasons = Reasons {}
+  for index, concern in tale.trader(side).concerns {
+    invariant if reasons.hinted is some(first) { first < index }
+    invariant every done in 0..index {
+      is_met(tale.means, deal, side, concerns[done].need) or reasons.cover(done, grasp[done])
+    }
+
+    is_known = grasp[index] == :known
+    match shortfall(tale.means, deal, side, concern.need) {
+      some(short) if is_known => reasons.objections.push((index, short))
+      some(_) => if reasons.hinted is none { reasons.hinted = index }
+      none => if is_known { reasons.approved.push(index) }
+    }
+  }
+
+  reasons
+}
+
+fn accept(trader: Trader, reasons: Reasons, edit page: Page) {
+  approvals = reasons.approved.map(index => approval(trader.concerns[index]))
+  page.speak(trader.name, (approvals + [trader.assent]).join(" "))
+  page.tell("({trader.name} accepts these terms.)")
+}
+
+fn refuse(trader: Trader, reasons: Reasons, edit rapport: Rapport, edit page: Page) {
+  var sentences = reasons.approved.map(index => approval(trader.concerns[index]))
+  if not sentences.is_empty() { sentences.push("But no.") }
+  for (index, short) in reasons.objections {
+    sentences.push(objection(trader.concerns[index], short))
+  }
+
+  if reasons.objections.is_empty() { sentences.push("It won't do.") }
+  page.speak(trader.name, sentences.join(" "))
+  if reasons.hinted is some(index) {
+    page.tell("Something hasn't been said. You wait.")
+    rapport.drop_hint(trader, index, edit page)
+  }
+
+  page.tell("({trader.name} refuses these terms.)")
+}
+
+// Reads the slate to a trader, who answers with their reasons.
 pub fn hear_offer(
   tale: Tale,
   side: Side,
@@ -44,35 +133,34 @@ pub fn hear_offer(
   edit rapport: Rapport,
   edit page: Page,
 ) {
+  proved require bargain.facts == tale.facts()
+
+  // Rule 5: there's one answer, which is a yes only if all of this trader's needs are met, and a no
+  // only with a true reason.
+  claim accept.calls.size + refuse.calls.size == 1
+  claim before accept(trader, _, _) {
+    trader == tale.trader(side) and every concern in trader.concerns {
+      is_met(tale.means, old bargain.slate, side, concern.need)
+    }
+  }
+
+  claim before refuse(trader, reasons, _, _) {
+    trader == tale.trader(side)
+      and reasons == reasons_for(tale, old bargain.slate, side, old rapport.grasp)
+      and (reasons.objections.size > 0 or reasons.hinted is not none)
+  }
+
+  // The answer that's spoken is the one that counts toward closing the deal.
+  claim bargain.has_accepted(side) == accept called
+
   if bargain.slate.seller.lots.all(lot => lot.sale.count == 0 and lot.loan.count == 0) {
     page.tell("(None of {tale.seller.name}'s animals is on the slate.)")
   }
 
-  trader = tale.trader(side)
-  is_accepted = bargain.offer(side)
-  var approvals = List<Text>(), objections = List<Text>(), unspoken = List<Int>()
-  for index, concern in trader.concerns {
-    is_known = rapport.grasp[index] == :known
-    match shortfall(tale.means, bargain.slate, side, concern.need) {
-      some(short) if is_known => objections.push(objection(concern, short))
-      some(_) => unspoken.push(index)
-      none => if is_known { approvals.push(approval(concern)) }
-    }
+  reasons = reasons_for(tale, bargain.slate, side, rapport.grasp)
+  if bargain.offer(side) {
+    accept(tale.trader(side), reasons, edit page)
+  } else {
+    refuse(tale.trader(side), reasons, edit rapport, edit page)
   }
-
-  if is_accepted {
-    page.speak(trader.name, (approvals + [trader.assent]).join(" "))
-    page.tell("({trader.name} accepts these terms.)")
-    return
-  }
-
-  if objections.is_empty() { objections.push("It won't do.") }
-  if not approvals.is_empty() { approvals.push("But no.") }
-  page.speak(trader.name, (approvals + objections).join(" "))
-  if unspoken.first() is some(index) {
-    page.tell("Something hasn't been said. You wait.")
-    rapport.drop_hint(trader, index, edit page)
-  }
-
-  page.tell("({trader.name} refuses these terms.)")
 }
