@@ -1,37 +1,5 @@
 // What every tale has to get right, which is mostly rule 6.
-import ./deal { Deal, Loan, Pledge, Sale, Side }
 import ./tale { Topic }
-
-// A deal that suits both traders, for each tale in order.
-const solutions: List<Deal> = [
-  Deal { paid_today: 550 }
-    .with_sale(:seller, :milk_camel, Sale { count: 1 })
-    .with_sale(:buyer, :goat, Sale { count: 6 }),
-  Deal {
-    seller: Pledge { vouches: true },
-    buyer: Pledge { gives_lift: true },
-    paid_today: 550,
-    advance: 150,
-  }.with_sale(:seller, :pack_camel, Sale { count: 1 }),
-  Deal {
-    seller: Pledge { vouches: true },
-    paid_today: 400,
-    paid_later: 500,
-    due: 45,
-    is_guaranteed: true,
-  }.with_sale(:seller, :milk_camel, Sale { count: 1, day: 30 })
-    .with_loan(:seller, :goat, Loan { count: 4, last: 29 }),
-  Deal {
-    seller: Pledge { vouches: true },
-    paid_today: 600,
-    paid_later: 200,
-    due: 80,
-    advance: 150,
-  }.with_sale(:seller, :young_camel, Sale { count: 2 })
-    .with_loan(:seller, :milk_camel, Loan { count: 1 })
-    .with_loan(:seller, :goat, Loan { count: 1 })
-    .with_loan(:buyer, :pack_camel, Loan { count: 1, last: 9 }),
-]
 
 test "each tale has a deal that can be kept, suits both and hurts neither in any season" {
   index = each(0..all.size)
