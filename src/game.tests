@@ -133,23 +133,54 @@ test "money that's been spent on a need can't be promised again" {
     .contains("Once I've put down $100 for the feast, I'm $60 short on day 30.")
 }
 
+fn Game.follow_hints(edit self) {
+  for _ in 0..30 {
+    hint = @reply(["hint"])
+    if hint.starts_with("Pour") {
+      _ = @reply(["tea"])
+    } else if hint.contains("Go and sit") {
+      _ = @reply([@table.other().name])
+    } else if hint.split('"').get(1) is some(word) {
+      _ = @reply([word])
+    }
+  }
+}
+
 test "following the hints uncovers every need in every tale" {
   tale = tales.all[each(0..tales.all.size)]
   var game = new_game(tale)
-  for _ in 0..30 {
-    hint = game.reply(["hint"])
-    if hint.starts_with("Pour") {
-      _ = game.reply(["tea"])
-    } else if hint.contains("Go and sit") {
-      _ = game.reply([game.table.other().name])
-    } else if hint.split('"').get(1) is some(word) {
-      _ = game.reply([word])
-    }
-  }
-
+  game.follow_hints()
   expect game.hint() == tale.advice
   expect game.reply(["notes"]).count("- needs")
     == tale.seller.concerns.size + tale.buyer.concerns.size
+}
+
+const openings: List<Text> = [
+  "seller", "buyer", "tea", "family", "money", "price", "herd", "trust", "why", "gossip",
+  "offer $50",
+]
+
+test "the hints uncover every need, however the talk began" (picks: List<u8>) {
+  for tale in tales.all {
+    var game = new_game(tale)
+    for pick in picks { _ = game.reply([openings[Int(pick) % openings.size]]) }
+    game.follow_hints()
+    expect game.hint() == tale.advice
+  }
+}
+
+// The proof starts at a question, so this checks that no cue is taken for a command or for terms.
+test "typing any of a concern's cues uncovers it, and a private one only after tea and family" {
+  (tale, side) = (tales.all[each(0..tales.all.size)], each(Side.all))
+  courtesies = each<List<Str>>([], ["tea"], ["family"], ["tea", "family"], ["family", "tea"])
+  for index, concern in tale.trader(side).concerns {
+    for cue in concern.cues {
+      var game = new_game(tale)
+      _ = game.reply([side.name] + courtesies + [cue, cue])
+      expect (game.talk.rapport(side).grasp[index] == :known)
+        == (courtesies.size == 2 or not concern.is_private)
+    }
+  }
 }
 
 const vocabulary = """

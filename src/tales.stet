@@ -3,6 +3,7 @@ import ./deal { Deal, Loan, Pledge, Sale, Side }
 import ./means { is_backed }
 import ./needs { is_as_good, is_met }
 import ./tale { Tale }
+import ./talk { can_be_asked }
 import ./tales/herd
 import ./tales/road
 import ./tales/taxi
@@ -94,3 +95,8 @@ fn settles(deal: Deal, tale: Tale) -> Bool {
 const can_settle_every_tale = all.all(tale => solutions.any(deal => settles(deal, tale)))
 
 claim can_settle_every_tale
+
+// Rule 6: every need meets the condition under which `talk.uncovers` is proved to find it.
+const can_ask_about_every_need = all.all(tale => Side.all.all(side => { can_be_asked(tale, side) }))
+
+claim can_ask_about_every_need

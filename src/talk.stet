@@ -18,6 +18,25 @@ pub type Rapport {
   // The concern that they last hinted at, which is what a bare "why" asks about.
   open_hint: Int? = none,
 }
+  // What has been learned stays learned.
+  claim every method { @keeps(old self) }
+
+spec fn Rapport.keeps(self, earlier: Rapport) -> Bool {
+  (if earlier.has_tea { @has_tea })
+    and (if earlier.has_chatted { @has_chatted })
+    and @grasp.size == earlier.grasp.size
+    and every index, grasp in earlier.grasp { Int(@grasp[index]) >= Int(grasp) }
+}
+
+// Says whether a question on this concern got its hint, or its reason if that was due.
+spec fn Rapport.advances(self, earlier: Rapport, index: Int) -> Bool {
+  0 <= index < earlier.grasp.size
+    and @grasp.size == earlier.grasp.size
+    and @grasp[index] != :unheard
+    and if earlier.has_tea and earlier.has_chatted and earlier.grasp[index] != :unheard {
+      @grasp[index] == :known
+    }
+}
 
 pub type Talk { seller: Rapport, buyer: Rapport }
 
@@ -90,6 +109,8 @@ pub fn Rapport.next_step(self, trader: Trader) -> Text? {
 }
 
 pub fn Talk.pour(edit self, tale: Tale, side: Side, edit page: Page) {
+  claim @rapport(side).has_tea
+
   trader = tale.trader(side)
   if @rapport(side).has_tea {
     page.tell("You top up the glass. {trader.name} nods, and waits for your question.")
@@ -103,6 +124,12 @@ pub fn Talk.pour(edit self, tale: Tale, side: Side, edit page: Page) {
 
 // Returns false, and does nothing, if the words aren't a question that the trader can follow.
 pub fn Talk.ask(edit self, tale: Tale, side: Side, words: [Text], edit page: Page) -> Bool {
+  claim @seller.keeps(old @seller) and @buyer.keeps(old @buyer)
+  claim if read_question(tale, side, words) == :topic(:family) { @rapport(side).has_chatted }
+  claim if read_question(tale, side, words) is some(:cue(index)) {
+    @rapport(side).advances((old self).rapport(side), index)
+  }
+
   trader = tale.trader(side)
   question = read_question(tale, side, words) else return false
   match question {
@@ -172,6 +199,8 @@ pub fn Rapport.drop_hint(edit self, trader: Trader, index: Int, edit page: Page)
 
 // The first question on a concern gets its hint, and the next gets its reason.
 fn Rapport.probe(edit self, trader: Trader, index: Int, edit page: Page) {
+  claim @advances(old self, index)
+
   concern = trader.concerns[index]
   if concern.topics.has(:family) { @has_chatted = true }
   if @grasp[index] == :unheard {
@@ -202,4 +231,26 @@ fn Rapport.rebuke(self) -> Text? {
   }
 
   none
+}
+
+// Says whether "family", and the cue that each hint shows, are understood as they're meant.
+pub fn can_be_asked(tale: Tale, side: Side) -> Bool {
+  read_question(tale, side, ["family"]) == :topic(:family)
+    and every index, concern in tale.trader(side).concerns {
+      read_question(tale, side, [concern.cues[0]]) == :cue(index)
+    }
+}
+
+// Rule 6: however the talk has gone so far, tea and three questions uncover a concern. This is
+// here to be proved, and the game never calls it.
+pub fn uncovers(take talk: Talk, tale: Tale, side: Side, index: Size) -> Bool {
+  claim if can_be_asked(tale, side) { result }
+
+  cue = tale.trader(side).concerns[index].cues[0]
+  var page = Page()
+  talk.pour(tale, side, edit page)
+  _ = talk.ask(tale, side, ["family"], edit page)
+  _ = talk.ask(tale, side, [cue], edit page)
+  _ = talk.ask(tale, side, [cue], edit page)
+  talk.rapport(side).grasp[index] == :known
 }

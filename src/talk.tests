@@ -77,3 +77,8 @@ test "a greeting is returned" {
   var talk = Talk.new(wedding.story)
   expect talk.reply(:seller, each("Hello!", "good morning")).contains("Peace be with you")
 }
+
+test "tea and three questions uncover any one concern" {
+  (tale, side) = (tales.all[each(0..tales.all.size)], each(Side.all))
+  expect uncovers(Talk.new(tale), tale, side, each(0..tale.trader(side).concerns.size))
+}
