@@ -1,0 +1,83 @@
+// Reads what the game prints as a player would, and turns it back into deals and needs. None of
+// this uses the code that words them, so a slip there changes what's read here.
+import ./deal { Deal, Loan, Sale }
+import ./page { Page }
+import ./tale { Tale }
+import ./words { split }
+
+pub fn one_line(page: Page) -> Text { page.lines.join(" ").words().list().join(" ") }
+
+// Returns the items of a list that's been joined into one line.
+pub fn items(text: Str) -> List<Text> { text.split_text(" - ").list()[1..].map(item => "{item}") }
+
+// Returns the words in lower case and in the singular, with N for each number, and the numbers too.
+// "Today" and "the rains" count as days.
+pub fn shape_of(sentence: Str) -> (Text, List<Int>) {
+  dated = sentence
+    .replace("from today", "from day 0")
+    .replace("today", "on day 0")
+    .replace("until the rains", "through day 90")
+  words = split(dated)
+  shape = words.map(word => match word {
+    "camels" | "goats" | "litres" | "loads" => "{word.trim_suffix("s")}"
+    else => if word.to_int() is none { word } else { "N" }
+  })
+
+  (shape.join(" "), words.filter_map(word => word.to_int()))
+}
+
+const nouns: List<Text> = ["milk camel", "young camel", "pack camel", "goat"]
+
+// Returns the deal with one more of the slate's sentences in it.
+fn with_promise(take deal: Deal, tale: Tale, sentence: Str) -> Deal {
+  (shape, n) = shape_of(sentence)
+  (seller, buyer) = (tale.seller.name.lower_ascii(), tale.buyer.name.lower_ascii())
+  for (giver, taker) in [(seller, buyer), (buyer, seller)] {
+    edit pledge = if giver == seller { deal.seller } else { deal.buyer }
+    for kind, noun in nouns {
+      if shape == "{giver} gives N {noun} on day N , for good" {
+        pledge.lots[kind].sale = Sale { count: n[0], day: n[1] }
+      } else if shape == "{giver} lends N {noun} from day N through day N" {
+        pledge.lots[kind].loan = Loan { count: n[0], first: n[1], last: n[2] }
+      }
+    }
+
+    if shape == "{giver} vouches for what s sold , and will replace an animal that sickens" {
+      pledge.vouches = true
+    } else if shape == "{giver} drives {taker} and the load home by lorry" {
+      pledge.gives_lift = true
+    }
+  }
+
+  if shape == "{buyer} pays $ N on day N" {
+    if n[1] == 0 {
+      deal.paid_today = n[0]
+    } else {
+      deal = Deal { ..deal, paid_later: n[0], due: n[1] }
+    }
+  } else if shape == "you lend {buyer} $ N until day N" and n[1] == 90 {
+    deal.advance = n[0]
+  }
+
+  deal
+}
+
+// Returns the deal that a slate describes. Each of its sentences has to promise something new.
+pub fn read_slate(tale: Tale, text: Str) -> Deal {
+  var deal = Deal {}, follows_later_payment = false
+  expect text == "Your slate is blank." or text.starts_with("Your slate says: - ")
+  for sentence in items(text) {
+    next = if follows_later_payment
+        and sentence == "You guarantee that payment from your own purse." {
+      Deal { ..deal, is_guaranteed: true }
+    } else {
+      with_promise(deal, tale, sentence)
+    }
+
+    if next == deal { panic("this promises nothing new: {sentence}") }
+    follows_later_payment = next.paid_later != deal.paid_later
+    deal = next
+  }
+
+  deal
+}
