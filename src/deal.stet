@@ -53,6 +53,24 @@ pub data Deal {
   advance: Dollars = 0,  // The broker lends this to the buyer, who repays it on the last day.
 }
 
+// Says whether the deal holds nothing that the slate would leave out or misword: no day for a
+// promise that wasn't made, no guarantee of nothing, and no later payment that's due today.
+pub spec fn is_tidy(deal: Deal) -> Bool {
+  is_pledge_tidy(deal.seller)
+    and is_pledge_tidy(deal.buyer)
+    and (deal.paid_later > 0) == (deal.due > 0)
+    and (if deal.is_guaranteed { deal.paid_later > 0 })
+}
+
+spec fn is_pledge_tidy(pledge: Pledge) -> Bool {
+  (if pledge.vouches {
+    any lot in pledge.lots { lot.sale.count > 0 }
+  })
+    and every lot in pledge.lots {
+      (lot.sale.count > 0 or lot.sale == Sale {}) and (lot.loan.count > 0 or lot.loan == Loan {})
+    }
+}
+
 pub fn Deal.pledge(self, side: Side) -> edit Pledge {
   match side {
     :seller => @seller

@@ -1,7 +1,7 @@
 // Plays one tale, a line at a time.
 import ./bargain { Bargain }
 import ./clause { number_of, verb_of }
-import ./deal { Deal, Side }
+import ./deal { Deal, Side, is_tidy }
 import ./fortune { Fortune }
 import ./page { Page }
 import ./reply
@@ -24,6 +24,8 @@ pub type Game {
   // Rule 1: offers are judged by the tale's own needs, whatever is said.
   claim @bargain.facts == @tale.facts()
   claim every method { @tale == old @tale }
+  // Rule 4: there's nothing in the terms that isn't read out with them.
+  claim is_tidy(@bargain.slate)
 
 pub fn Game.start(take tale: Tale, fortune: Fortune, edit page: Page) -> Game {
   page.tell(tale.title.upper_ascii())
@@ -48,6 +50,9 @@ pub fn Game.play(edit self, line: [Text], edit page: Page) {
   // Rule 4: the deal that's played out is the one that both accepted.
   claim before season.tell(deal: closed) { last Bargain.agreement returned some(closed) }
 
+  // The slate never changes without being read back.
+  claim @bargain.slate == old @bargain.slate or slate.show(deal: @bargain.slate) called
+
   match line {
     [] => {}
     ["help"] => help(@tale, edit page)
@@ -65,6 +70,11 @@ pub fn Game.play(edit self, line: [Text], edit page: Page) {
 
 // Returns false, and leaves the slate alone, if anyone would be promising more than they have.
 fn Game.write(edit self, deal: Deal, edit page: Page) -> Bool {
+  proved require is_tidy(deal)
+
+  // Rule 7: the slate takes the whole deal, or is left as it was.
+  claim @bargain.slate == if result { deal } else { old @bargain.slate }
+
   @bargain.write(deal) catch overreach {
     page.tell("{slate.excuse(@tale, deal, overreach)} You leave the slate as it was.")
     return false
@@ -75,6 +85,8 @@ fn Game.write(edit self, deal: Deal, edit page: Page) -> Bool {
 }
 
 fn Game.amend(edit self, line: [Text], edit page: Page) -> Bool {
+  claim result or @bargain.slate == old @bargain.slate
+
   deal = terms.amend(@tale, @bargain.slate, line) catch muddle {
     page.tell("{muddle.message} You leave the slate as it was.")
     return false

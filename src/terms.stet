@@ -3,7 +3,7 @@ import ./clause {
   Clause, Muddle, begins_with_animal, has_own_verb, is_drop, is_lift, mixed_terms, number_of,
   verb_of, without_determiners,
 }
-import ./deal { Animal, Day, Deal, Dollars, Head, Loan, Pledge, Sale, Side, last_day }
+import ./deal { Animal, Day, Deal, Dollars, Head, Loan, Pledge, Sale, Side, is_tidy, last_day }
 import ./tale { Tale }
 import ./words { is_among }
 
@@ -48,6 +48,7 @@ pub fn are_terms(tale: Tale, line: [Text]) -> Bool {
 // but no part of the line may undo another.
 pub fn amend(tale: Tale, slate: Deal, line: [Text]) -> Deal {
   claim if succeeds and add never called { is_left_of(result, slate) }
+  claim if succeeds and is_tidy(slate) { is_tidy(result) }
 
   var deal = slate
   var start = 0
@@ -56,6 +57,7 @@ pub fn amend(tale: Tale, slate: Deal, line: [Text]) -> Deal {
   var guarantees = List<Clause>()
   for end in 0..=line.size {
     invariant if add never called { is_left_of(deal, slate) }
+    invariant if is_tidy(slate) and deal.paid_later > 0 { deal.due > 0 }
 
     if end < line.size and not is_separator(tale, line[start..], end - start) { continue }
     if end > start {
@@ -401,6 +403,7 @@ fn strike(term: Term, edit deal: Deal) {
 // are equal.
 fn tidy(take deal: Deal) -> Deal {
   claim is_left_of(result, old deal)
+  claim if old deal.paid_later == 0 or old deal.due > 0 { is_tidy(result) }
 
   if deal.paid_later == 0 { deal = Deal { ..deal, due: 0, is_guaranteed: false } }
   for side in Side.all {
