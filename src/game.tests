@@ -1,3 +1,4 @@
+import ./player { between, items, one_line, read_need, read_stock, shape_of }
 import ./tales
 import ./tales/wedding
 import ./words as typed
@@ -15,7 +16,7 @@ fn Game.reply(edit self, lines: [Str]) -> Text {
     @play(typed.split(line), edit page)
   }
 
-  page.lines.join(" ").words().list().join(" ")
+  one_line(page)
 }
 
 test "the broker moves between tables, and can ask a question on arriving" {
@@ -36,6 +37,50 @@ test "the notes have what's been learned, and nothing else" {
       + "- might say more about [letter] Warsame, the buyer"
   )
   expect notes.ends_with("I lead her away today.\"")
+}
+
+test "what's noted, at the time and in the notes, is just what that trader judges by" {
+  (tale, side) = (tales.all[each(0..tales.all.size)], each(Side.all))
+  trader = tale.trader(side)
+  var game = new_game(tale)
+  _ = game.reply([side.name, "tea", "family"])
+  for concern in trader.concerns {
+    told = game.reply([concern.cues[0], concern.cues[0]])
+    expect read_need(between(told, "(Noted: {trader.name} needs ", ".)")) == concern.need
+  }
+
+  notes = between(
+    game.reply(["notes"]),
+    "{trader.name}, the {side.name}",
+    " {tale.buyer.name}, the buyer",
+  )
+  listed = items(notes)
+  expect listed.size == 1 + trader.concerns.size and listed[0] == "says: \"{trader.demand}\""
+  for index, concern in trader.concerns {
+    expect listed[index + 1].ends_with(", {concern.purpose}")
+    expect read_need(between(listed[index + 1], "needs ", ", {concern.purpose}")) == concern.need
+  }
+}
+
+test "what a trader is noted to have is what they can promise" {
+  (tale, side) = (tales.all[each(0..tales.all.size)], each(Side.all))
+  (name, means) = (tale.trader(side).name, tale.means)
+  var game = new_game(tale)
+  herd = between(game.reply([side.name, "herd"]), "(Noted: {name} has ", ".)")
+  expect read_stock(herd) == if side == :seller { means.seller } else { means.buyer }
+  var noted: List<Text> = ["has {herd}"]
+  about_money = game.reply(["money"])
+  if side == :buyer {
+    money = between(about_money, "(Noted: {name} has ", ".)")
+    expect shape_of(money)
+      == ("$ N in hand , and $ N more on day N", [means.cash, means.savings, means.savings_day])
+    noted.push("has {money}")
+  } else {
+    expect not about_money.contains("(Noted:")
+  }
+
+  notes = between(game.reply(["notes"]), "{name}, the {side.name}", " {tale.buyer.name}, the buyer")
+  expect items(notes).filter(item => item.starts_with("has ")) == noted
 }
 
 test "the slate reads back every promise" {

@@ -1,6 +1,8 @@
 // Reads what the game prints as a player would, and turns it back into deals and needs. None of
 // this uses the code that words them, so a slip there changes what's read here.
 import ./deal { Deal, Loan, Sale }
+import ./means { Stock }
+import ./needs { Need }
 import ./page { Page }
 import ./tale { Tale }
 import ./words { split }
@@ -80,4 +82,74 @@ pub fn read_slate(tale: Tale, text: Str) -> Deal {
   }
 
   deal
+}
+
+// Returns the need in words such as "4 litres of milk a day from today through day 59". One that
+// gives no last day lasts until the rains.
+pub fn read_need(text: Str) -> Need {
+  (shape, n) = shape_of(text)
+  match shape {
+    "N litre of milk a day from day N through day N" => Need {
+      count: :milk,
+      at_least: n[0],
+      first: n[1],
+      last: n[2],
+    }
+    "carriage for N load from day N through day N" => Need {
+      count: :loads,
+      at_least: n[0],
+      first: n[1],
+      last: n[2],
+    }
+    "to own N she camel on day N" => Need {
+      count: :she_camels,
+      at_least: n[0],
+      first: n[1],
+      last: 90,
+    }
+    "N camel vouched for by day N" => Need {
+      count: :vouched_camels,
+      at_least: n[0],
+      first: n[1],
+      last: 90,
+    }
+    "$ N in hand on day N" => Need { count: :cash, at_least: n[0], first: n[1], last: 90 }
+    "$ N paid or guaranteed by day N" => Need {
+      count: :sure_cash,
+      at_least: n[0],
+      first: n[1],
+      last: 90,
+    }
+    "to lose no more than $ N at market prices" => Need {
+      count: :gain,
+      at_least: -n[0],
+      first: 90,
+      last: 90,
+    }
+    else => panic("this isn't a need: {text}")
+  }
+}
+
+// Returns the belongings in words such as "2 milk camels, 5 goats and a lorry".
+pub fn read_stock(text: Str) -> Stock {
+  var stock = Stock {}
+  for thing in text.replace(" and ", ", ").split_text(", ") {
+    (shape, n) = shape_of(thing)
+    match shape {
+      "N milk camel" => stock.milk_camels += n[0]
+      "N young camel" => stock.young_camels += n[0]
+      "N pack camel" => stock.pack_camels += n[0]
+      "N goat" => stock.goats += n[0]
+      "a lorry" => stock.has_lorry = true
+      else => expect text == "nothing"
+    }
+  }
+
+  stock
+}
+
+// Returns what the text has after `opening`, as far as `closing`.
+pub fn between(text: Str, opening: Str, closing: Str) -> Text {
+  rest = text.cut_text(opening).1 else panic("\"{opening}\" isn't in: {text}")
+  "{rest.cut_text(closing).0}"
 }
