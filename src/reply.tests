@@ -98,6 +98,33 @@ fn with_term(take deal: Deal, term: Term) -> Deal {
 
 fn one_line(text: Str) -> Text { text.words().list().join(" ") }
 
+// These two are the model's own wording, so that a slip in the game's isn't made in both.
+fn expected_approval(concern: Concern) -> Text {
+  opening = match concern.need.count {
+    :milk => "There's milk enough"
+    :loads => "There's carriage enough"
+    :she_camels => "I'd own what I must"
+    :vouched_camels => "I'd have a guarantee"
+    :cash => "The money is there in time"
+    :sure_cash => "The money is safe"
+    :gain => return "The price is one that I can live with."
+  }
+
+  "{opening} {concern.purpose}."
+}
+
+fn expected_objection(concern: Concern, day: Int, had: Int) -> Text {
+  (count, needed) = (concern.need.count, concern.need.at_least)
+  when = if day == 0 { "today" } else { "on day {day}" }
+  match count {
+    :gain => "I come out ${(-had).with_commas()} behind, and I can't lose more than ${-needed}, {concern.purpose}."
+    :cash if day != concern.need.first =>
+      "Once I've put down ${needed} {concern.purpose}, I'm ${needed - had} short {when}."
+    else =>
+      "I'd have {amount(count, had)} {when}, and I need {amount(count, needed)} {concern.purpose}."
+  }
+}
+
 fn check_reply(tale: Tale, side: Side, opening: Deal, terms: [Term], is_told: Bool) {
   trader = tale.trader(side)
   var bargain = Bargain.new(tale.facts()), talk = Talk.new(tale), chatter = Page()
@@ -126,24 +153,33 @@ fn check_reply(tale: Tale, side: Side, opening: Deal, terms: [Term], is_told: Bo
     ""
   }
 
-  expect said.starts_with("{warning}{trader.name}: \"")
+  var approvals = List<Text>(), objections = List<Text>()
   for concern in trader.concerns {
     need = concern.need
     days = diary(tale, bargain.slate, side, need.count)
-    short_day = days[need.first..=need.last].find_where(level => level < need.at_least)
-    if short_day is some(offset) {
+    if days[need.first..=need.last].find_where(level => level < need.at_least) is some(offset) {
       unmet.push(concern)
       day = need.first + offset
-      expect said.contains(objection(concern, Shortfall { day, level: days[day] })) == is_told
+      if is_told { objections.push(expected_objection(concern, day, days[day])) }
+    } else if is_told {
+      approvals.push(expected_approval(concern))
     }
-
-    expect said.contains(approval(concern)) == (is_told and short_day is none)
   }
 
-  expect said.ends_with("accepts these terms.)") == unmet.is_empty()
-  for concern in trader.concerns {
-    expect said.contains(one_line(concern.hint)) == (not is_told and unmet.first() == concern)
+  name = trader.name
+  (speech, ending) = if unmet.is_empty() {
+    (approvals + [trader.assent], "({name} accepts these terms.)")
+  } else if not is_told {
+    (
+      ["It won't do."],
+      "Something hasn't been said. You wait. {name}: \"{unmet[0].hint}\" ({name} refuses these terms.)",
+    )
+  } else {
+    if not approvals.is_empty() { approvals.push("But no.") }
+    (approvals + objections, "({name} refuses these terms.)")
   }
+
+  expect said == one_line("{warning}{name}: \"{speech.join(" ")}\" {ending}")
 }
 
 test "verdicts and reasons match the model, whether or not the needs are known" (
@@ -154,6 +190,37 @@ test "verdicts and reasons match the model, whether or not the needs are known" 
       for opening in [tale.buyer.stated_terms, Deal {}] {
         check_reply(tale, side, opening, terms, is_told: true)
         check_reply(tale, side, opening, terms, is_told: false)
+      }
+    }
+  }
+}
+
+// Drawn terms seldom add up to a deal that anyone would take, so these start from one that both do.
+test "they match it too when a deal that suits both is changed a little" (term: Term) {
+  for index, tale in tales.all {
+    for side in Side.all {
+      check_reply(tale, side, tales.solutions[index], [term], is_told: true)
+      check_reply(tale, side, tales.solutions[index], [term], is_told: false)
+    }
+  }
+}
+
+test "the model agrees on every count and every day, whatever the deal" (deal: Deal) {
+  // A loan can't be written to end before it begins.
+  var ordered = deal
+  for side in Side.all {
+    for edit lot in ordered.pledge(side).lots {
+      (first, last) = (lot.loan.first, lot.loan.last)
+      lot.loan = Loan { ..lot.loan, first: min(first, last), last: max(first, last) }
+    }
+  }
+
+  for tale in tales.all {
+    for side in Side.all {
+      for count in Count.all {
+        for day, had in diary(tale, ordered, side, count) {
+          expect level(tale.means, ordered, side, count, day) == had
+        }
       }
     }
   }

@@ -52,7 +52,7 @@ pub proof fn selling_for_money_settles_no_tale(deal: Deal) {
 }
 
 // A deal that suits both traders, for each tale in order.
-const solutions: List<Deal> = [
+pub const solutions: List<Deal> = [
   Deal { paid_today: 550 }
     .with_sale(:seller, :milk_camel, Sale { count: 1 })
     .with_sale(:buyer, :goat, Sale { count: 6 }),
