@@ -1,4 +1,4 @@
-import ./player { between, items, one_line, read_need, read_stock, shape_of }
+import ./player { between, items, one_line, read_need, read_slate, read_stock, shape_of }
 import ./tales
 import ./tales/wedding
 import ./words as typed
@@ -374,4 +374,103 @@ test "a yes to money alone comes with a warning that no animal is on the slate" 
     == "Your slate says: - Warsame pays $600 today. (None of Hodan's animals is on the slate.) "
       + "Hodan: \"{wedding.story.seller.assent}\" (Hodan accepts these terms.)"
   expect not game.reply(["would you take $600 for the camel?"]).contains("None of")
+}
+
+// The solution to each tale, as a player would type it.
+const winning_lines: List<Text> = [
+  "sell Subax for $550 and 6 goats",
+  "sell a camel for $550, I lend 150, Jama vouches, Amina gives Jama a lift",
+  "sell a camel on day 30, vouch, lend 4 goats for 30 days, pay 400, pay 500 on day 45, guarantee",
+  "sell 2 young camels, Dualeh vouches, lend a milk camel and a goat; "
+    + "Ifrah lends her pack camel until day 9; I lend 150, pay 600 now and 200 on day 80",
+]
+
+test "each tale's solution can be typed, accepted and closed" {
+  index = each(0..tales.all.size)
+  var game = new_game(tales.all[index])
+  expect read_slate(tales.all[index], game.reply([winning_lines[index]])) == tales.solutions[index]
+  expect game.reply(["offer seller", "offer buyer", "shake"]).contains("It's a deal.")
+}
+
+type Change = win | pay_less | pay_too_much | lend_more | drop_payment | muddle | clear
+type Move = write(Change) | offer | offer_to(Side) | offer_both | sit(Side) | chat | shake
+
+fn typed_for(change: Change, tale_index: Int) -> Text {
+  match change {
+    :win => winning_lines[tale_index]
+    :pay_less => "pay $350"
+    :pay_too_much => "sell 1 milk camel on day 3, pay $5000"
+    :lend_more => "I lend $151"
+    :drop_payment => "drop the payment"
+    :muddle => "pay $1, give 3 sheep"
+    :clear => "clear"
+  }
+}
+
+// A player who knows only what the game has printed.
+type Onlooker {
+  slate: Deal = Deal {},
+  table: Side = :seller,
+  accepted: [Deal?; 2] = [none, none],  // The latest terms that each side said yes to.
+}
+
+fn Onlooker.offer(edit self, edit game: Game, line: Str) {
+  answer = game.reply([line])
+  if @slate == Deal {} {
+    expect answer.contains("There's nothing to offer yet.")
+    return
+  }
+
+  suits = game.tale.facts().suits(@table, @slate)
+  verdict =
+    "({game.tale.trader(@table).name} {if suits { "accepts" } else { "refuses" }} these terms.)"
+  if suits { @accepted[Int(@table)] = @slate }
+  expect answer.ends_with(
+    if @has_agreement() {
+      "{verdict} Both have accepted. Type shake to close the deal, or keep working on it."
+    } else {
+      verdict
+    }
+  )
+}
+
+fn Onlooker.has_agreement(self) -> Bool { @accepted.all(deal => deal == @slate) }
+
+test "the terms that were last read out are the ones that are judged and closed" (
+  moves: List<Move>,
+) {
+  for index, tale in tales.all {
+    var game = new_game(tale), onlooker = Onlooker {}
+    for move in [Move.write(:win)] + moves + [Move.shake] {
+      match move {
+        :write(change) => {
+          answer = game.reply([typed_for(change, index)])
+          if not answer.ends_with("You leave the slate as it was.") {
+            onlooker.slate = read_slate(tale, answer)
+          }
+        }
+        :offer => onlooker.offer(edit game, "offer")
+        :offer_to(side) => {
+          onlooker.table = side
+          onlooker.offer(edit game, "offer {tale.trader(side).name}")
+        }
+        :offer_both => for side in Side.all {
+          onlooker.table = side
+          onlooker.offer(edit game, "{side}, offer it")
+        }
+        :sit(side) => {
+          onlooker.table = side
+          _ = game.reply([side.name])
+        }
+        :chat => _ = game.reply(["tea", "family", "money", "why", "news"])
+        :shake => {
+          expect game.reply(["shake"]).contains("It's a deal.") == onlooker.has_agreement()
+          expect game.is_over == onlooker.has_agreement()
+          if game.is_over { break }
+        }
+      }
+
+      expect read_slate(tale, game.reply(["slate"])) == onlooker.slate
+    }
+  }
 }
