@@ -84,6 +84,15 @@ fn stock_overreach(stock: Stock, pledge: Pledge, side: Side) -> Overreach? {
 pub fn Means.overreach(self, deal: Deal) -> Overreach? {
   claim (result is none) == is_backed(self, deal)
 
+  // The promise that the player is told of is one that really can't be kept.
+  claim match result {
+    some(:animals(side, animal)) => promised(deal.pledge(side), animal) > @stock(side).count(animal)
+    some(:lorry(side)) => deal.pledge(side).gives_lift and not @stock(side).has_lorry
+    some(:money(day)) => @buyer_balance(deal, day) < 0
+    some(:purse) => deal.advance + (if deal.is_guaranteed { deal.paid_later } else { 0 }) > @purse
+    none => true
+  }
+
   if stock_overreach(@seller, deal.seller, :seller) is some(found) { return found }
   if stock_overreach(@buyer, deal.buyer, :buyer) is some(found) { return found }
 

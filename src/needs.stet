@@ -1,6 +1,6 @@
 // What a trader needs, which is all that they judge an offer by.
 import ./deal { Animal, Day, Deal, Pledge, Side }
-import ./means { Means }
+import ./means { Means, is_backed }
 
 // A lorry carries as much as this many pack camels.
 const lorry_loads = 3
@@ -76,6 +76,16 @@ pub fn level(means: Means, deal: Deal, side: Side, count: Count, day: Day) -> In
     :sure_cash => if deal.is_guaranteed { deal.paid_by(day) } else { deal.paid_today }
     :gain => gain(deal, side)
   }
+}
+
+// The harm that rule 3 is there to prevent, for animals: on no day is one handed over that its
+// giver hasn't got, and none is ever made or lost.
+pub proof fn no_animal_comes_from_nowhere(means: Means, deal: Deal, animal: Animal, day: Day) {
+  require is_backed(means, deal)
+
+  claim every side: Side { in_care(means, deal, side, animal, day) >= 0 }
+  claim in_care(means, deal, :seller, animal, day) + in_care(means, deal, :buyer, animal, day)
+    == means.seller.count(animal) + means.buyer.count(animal)
 }
 
 pub spec fn is_met(means: Means, deal: Deal, side: Side, need: Need) -> Bool {

@@ -1,5 +1,6 @@
 import ./deal { Loan, Lot, Pledge, Sale }
-import ./player { one_line, read_slate }
+import ./needs { gain, level }
+import ./player { items, one_line, read_slate, shape_of }
 import ./tales
 
 // Leaves out what no line of terms can write, such as a day for a sale of nothing.
@@ -59,4 +60,62 @@ test "the slate names the driver before the passenger" {
   var page = Page()
   show(tales.all[1], Deal { buyer: Pledge { gives_lift: true } }, edit page)
   expect one_line(page) == "Your slate says: - Amina drives Jama and the loads home by lorry."
+}
+
+test "the prices page gives the figures that traders judge by" {
+  var page = Page()
+  tale = tales.all[each(0..tales.all.size)]
+  show_prices(tale, edit page)
+  prices = items(one_line(page))
+  for kind, animal in Animal.all {
+    sold = Deal {}.with_sale(:seller, animal, Sale { count: 1 })
+    milk = level(tale.means, sold, :buyer, :milk, 0) - level(tale.means, Deal {}, :buyer, :milk, 0)
+    expect prices[kind].starts_with("A {animal.noun} is worth $")
+    expect shape_of(prices[kind]).1 == [gain(sold, :buyer), milk].filter(number => number > 0)
+  }
+
+  expect prices[2].ends_with("carries one load. A lorry takes three.")
+  lift = Deal { buyer: Pledge { gives_lift: true } }
+  camel = Deal {}.with_sale(:buyer, :pack_camel, Sale { count: 1 })
+  loads = [Deal {}, camel, lift].map(deal => level(tale.means, deal, :seller, :loads, 0))
+  expect (loads[1] - loads[0], loads[2] - loads[0]) == (1, 3)
+  expect prices[4..] == [
+    "Loans, lifts and guarantees are favours, and have no price.",
+    "Today is day 0, and the rains come on day 90.",
+    "You have ${tale.means.purse} of your own, to lend or to stand guarantee with.",
+  ]
+}
+
+test "an excuse names whoever would overreach, with what they have and what they'd promise" {
+  (deal, expected) = each(
+    (
+      Deal {}.with_loan(:seller, :young_camel, Loan { count: 4 }),
+      "Dualeh has 3 young camels, and that would promise 4 in all.",
+    ),
+    (
+      Deal { seller: Pledge { vouches: true } }.with_sale(:seller, :goat, Sale { count: 1 })
+        .with_loan(:seller, :milk_camel, Loan { count: 3 }),
+      "Dualeh has 2 milk camels, and that would promise 3 in all.",
+    ),
+    (
+      Deal {}.with_sale(:buyer, :goat, Sale { count: 1 }),
+      "Ifrah has 0 goats, and that would promise 1 in all.",
+    ),
+    (Deal { seller: Pledge { gives_lift: true } }, "Dualeh has no lorry."),
+    (
+      Deal { paid_later: 500, due: 59, advance: 20 },
+      "Ifrah has $450 in hand, and $400 more on day 60, and would be $30 short on day 59.",
+    ),
+    (
+      Deal { paid_later: 851, due: 90 },
+      "Ifrah has $450 in hand, and $400 more on day 60, and would be $1 short on day 90.",
+    ),
+    (
+      Deal { paid_later: 301, due: 9, is_guaranteed: true },
+      "Your purse holds $300, to cover all that you lend and guarantee.",
+    ),
+  )
+  tale = tales.all[3]
+  overreach = tale.means.overreach(deal) else panic("none of these can be kept")
+  expect excuse(tale, deal, overreach) == expected
 }
