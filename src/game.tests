@@ -142,6 +142,7 @@ test "the season tells what the deal's own terms led to" {
   (fortune, omen, outcome) = each(
     (Fortune.kind, "The wells are holding", "They both speak well of you."),
     (Fortune.dry, "a litre a day to spare", "your deal had left Hodan none to spare"),
+    (Fortune.cough, "a cough going through", "a camel that Warsame bought caught the cough"),
     (Fortune.late_money, "20 days late", "Hodan came for $300 on day 40"),
   )
   var game = new_game(fortune: fortune)

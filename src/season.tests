@@ -1,0 +1,101 @@
+import ./deal { Loan, Pledge, Sale }
+import ./player { items, one_line, read_need, between }
+import ./tales
+
+// Returns the ending for a broker who has learned every need, or none of them.
+fn ending(tale: Tale, fortune: Fortune, deal: Deal, has_listened: Bool = true) -> Text {
+  var talk = Talk.new(tale), page = Page()
+  if has_listened {
+    for side in Side.all {
+      talk.pour(tale, side, edit page)
+      cues = tale.trader(side).concerns.flat_map(concern => [concern.cues[0], concern.cues[0]])
+      for word in ["family"] + cues { expect talk.ask(tale, side, [word], edit page) }
+    }
+  }
+
+  page = Page()
+  tell(tale, fortune, deal, talk, edit page)
+  one_line(page)
+}
+
+test "a careful deal earns the best ending in every season, with what came of each need" {
+  index = each(0..tales.all.size)
+  tale = tales.all[index]
+  told = ending(tale, each(tale.fortunes), tales.solutions[index])
+  expect told.ends_with("and they bring the tea.") and not told.contains("never found out")
+  for concern in tale.seller.concerns + tale.buyer.concerns {
+    expect told.contains(concern.outcome.replace("\n", " "))
+  }
+}
+
+test "a broker who never asked hears each need afterward, as it was judged" {
+  index = each(0..tales.all.size)
+  tale = tales.all[index]
+  told = ending(tale, :kind, tales.solutions[index], has_listened: false)
+  var missed = items(told)
+  for trader in [tale.seller, tale.buyer] {
+    for concern in trader.concerns {
+      words = between(missed.remove(0), "{trader.name} needed ", ", {concern.purpose}.")
+      expect read_need(words) == concern.need
+    }
+  }
+
+  expect missed.is_empty() and told.ends_with("You know that some of it was luck.")
+}
+
+test "the season's luck is told of the right trader, who is named at the end if it hurt" {
+  careful = tales.solutions[2]
+  careless = Deal { ..careful, seller: Pledge { ..careful.seller, vouches: false } }.with_loan(
+    :seller,
+    :goat,
+    Loan { count: 3, last: 29 },
+  )
+  (fortune, deal, opening, mishap, hurt) = each(
+    (Fortune.dry, careful, "shrank every well", "the litre that you'd left Guled to spare", ""),
+    (Fortune.dry, careless, "shrank every well", "had left Guled none to spare", "Guled"),
+    (Fortune.cough, careful, "the cough", "Guled bought caught the cough. Sahra had vouched", ""),
+    (Fortune.cough, careless, "the cough", "Guled bought caught the cough, and nobody", "Guled"),
+    (
+      Fortune.late_money,
+      careful,
+      "everybody's money",
+      "Guled's money was 20 days late. On day 45 you counted $500 out of your own purse for Sahra",
+      "",
+    ),
+    (
+      Fortune.late_money,
+      Deal { ..careful, is_guaranteed: false },
+      "everybody's money",
+      "Guled's money was 20 days late, and nobody had guaranteed it. Sahra came for $500 on day 45",
+      "Sahra",
+    ),
+  )
+  told = ending(tales.all[2], fortune, deal)
+  expect between(told, "A SEASON LATER ", ".").contains(opening)
+  expect told.contains(mishap)
+  expect told.ends_with(
+    if hurt == "" {
+      "they bring the tea."
+    } else {
+      "it cost {hurt} more than it had to, and the news had warned of it."
+    }
+  )
+}
+
+test "what was lent comes back to its owner, and the market names who did better" {
+  expect settlement(tales.all[3], tales.solutions[3]) == [
+    "Ifrah sent back Dualeh's milk camel with the first rain.",
+    "Ifrah sent back Dualeh's goat with the first rain.",
+    "Dualeh sent back Ifrah's pack camel after day 9.",
+    "Ifrah has paid the last $200.",
+    "Your $150 came back, wrapped in a cloth.",
+    "The market reckons that the bargain was even, to the dollar.",
+  ]
+  lift =
+    Deal { buyer: Pledge { gives_lift: true } }.with_sale(:seller, :pack_camel, Sale { count: 1 })
+  (price, winner) = each((599, "Amina"), (601, "Jama"))
+  expect settlement(tales.all[1], Deal { ..lift, paid_today: price }) == [
+    "Amina's lorry made the trip, with one puncture.",
+    "The market reckons that {winner} had the better of it, by $1.",
+  ]
+}
