@@ -502,3 +502,62 @@ test "the loan of an animal can be paid for" {
   expect written("pay $50 for {each("a", "the")} loan of the camel")
     == Deal { paid_today: 50 }.with_loan(:seller, :milk_camel, Loan { count: 1 })
 }
+
+// Lines that each set one term in tale 4, and a drop that names that term and no other.
+const single_terms: List<(Text, Text)> = [
+  ("Dualeh gives 2 goats on day 3", "drop the goats that Dualeh gives"),
+  ("Ifrah gives 3 goats on day 4", "drop the goats that Ifrah gives"),
+  ("Dualeh lends 4 goats until day 5", "drop Dualeh's loan of goats"),
+  ("Ifrah lends 5 goats until day 6", "drop Ifrah's loan of goats"),
+  ("Dualeh vouches", "drop Dualeh's vouching"),
+  ("Ifrah vouches", "drop Ifrah's vouching"),
+  ("Dualeh gives a lift", "drop Dualeh's lift"),
+  ("Ifrah gives a lift", "drop Ifrah's lift"),
+  ("pay $1 today", "drop today's payment"),
+  ("pay $1 on day 1", "drop the later payment"),
+  ("I lend $7", "drop my loan"),
+]
+
+// Each trader sells a camel here, so that there's always something to vouch for.
+const camel_swap = "sell a milk camel for a pack camel"
+
+test "a drop that names one term of one trader takes that away, and leaves all the others" {
+  (tale, (term, drop)) = (tales.all[3], each(single_terms))
+  terms = single_terms.map(pair => pair.0)
+  full = written_in(tale, "{camel_swap}, {terms.join(", ")}")
+  rest = written_in(tale, "{camel_swap}, {terms.filter(other => other != term).join(", ")}")
+  expect rest != full and written_in(tale, drop, full) == rest
+}
+
+test "a line can't set and drop the same term, but can set one and drop any other" {
+  tale = tales.all[3]
+  swap = written_in(tale, camel_swap)
+  for (term, own_drop) in single_terms {
+    for (_, drop) in single_terms {
+      if drop == own_drop {
+        expect written_in(tale, "{term}, {drop}", swap) fails Muddle { .. }
+      } else {
+        expect written_in(tale, "{term}, {drop}", swap) == written_in(tale, term, swap)
+      }
+    }
+  }
+}
+
+test "a payment can be dropped by its day, and its guarantee by itself" {
+  slate = written("pay $5, pay $1 on day 1, guarantee")
+  expect written("drop the payment on day 1", slate) == Deal { paid_today: 5 }
+  expect written("drop my guarantee", slate) == Deal { ..slate, is_guaranteed: false }
+}
+
+test "money isn't lent by a trader, nor because it follows a loan of animals" {
+  expect written("Hodan lends $50") fails Muddle { .. }
+  expect written("lend 2 goats and $50")
+    == Deal { paid_today: 50 }.with_loan(:buyer, :goat, Loan { count: 2 })
+}
+
+test "a lift that names no driver is given by whoever has the lorry" {
+  var tale = tales.all[1]
+  expect written_in(tale, "lift") == Deal { buyer: Pledge { gives_lift: true } }
+  swap(edit tale.means.seller, edit tale.means.buyer)
+  expect written_in(tale, "lift") == Deal { seller: Pledge { gives_lift: true } }
+}
