@@ -37,3 +37,15 @@ test "late money hurts a seller who is waiting for it without a guarantee" {
 test "money that was spent on a need can't stand in for late savings" {
   expect luck(:late_money, Deal { ..with_goats_lent(4), paid_later: 100 }) == [:hurt, :untouched]
 }
+
+test "late money hurts nobody who isn't owed any, or whose buyer has enough without it" {
+  deal = Deal { ..with_goats_lent(4), paid_today: 400, paid_later: each(0, 150), due: 40 }
+  expect luck(:late_money, deal) == [:untouched, :untouched]
+  expect luck(:late_money, Deal { paid_today: 900, advance: 300 }) == [:untouched, :untouched]
+}
+
+test "the cough doesn't touch a deal in which no camel is sold" {
+  deal = Deal {}.with_sale(:seller, :goat, Sale { count: 1 })
+    .with_loan(:seller, :milk_camel, Loan { count: 1 })
+  expect luck(:cough, deal) == [:untouched, :untouched]
+}

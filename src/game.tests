@@ -475,3 +475,33 @@ test "the terms that were last read out are the ones that are judged and closed"
     }
   }
 }
+
+test "a tale opens with each trader's own demand" {
+  tale = tales.all[each(0..tales.all.size)]
+  var page = Page()
+  _ = Game.start(tale, :kind, edit page)
+  for (role, trader) in [("seller", tale.seller), ("buyer", tale.buyer)] {
+    expect one_line(page)
+      .contains("The {role} is {trader.name}, {trader.look}. {trader.name}: \"{trader.demand}\"")
+  }
+}
+
+test "an offer that can't be understood doesn't put the old slate to the trader" {
+  var game = new_game()
+  expect game.reply([winning_lines[0], "offer 3 sheep"]).ends_with("You leave the slate as it was.")
+  expect not game.bargain.has_accepted(:seller)
+}
+
+test "an offer that's put as a question keeps its first word" {
+  opening = each("what if", "how about", "would you")
+  expect slate_after(["{opening} lend 2 goats"])
+    == ["Warsame lends 2 goats from today until the rains."]
+}
+
+test "a hint sends the broker on to the other trader, and then names the cue to follow" {
+  var game = new_game()
+  expect game.reply(["tea", "twins", "twins", "letter", "letter", "sister", "sister", "hint"])
+    == "You know all that Hodan needs. Go and sit with Warsame."
+  expect game.reply(["Warsame", "tea", "hint"]).ends_with("Try the word \"price\".")
+  expect game.reply(["price", "hint"]).ends_with("Try the word \"ayaan\".")
+}

@@ -44,3 +44,13 @@ test "a seed fixes the luck, and seeds differ" with scenarios {
     expect games.size == tales.all[0].fortunes.size
   })
 }
+
+test "each number on the menu starts the tale that it's listed with" with scenarios {
+  with_game(() => {
+    for index, tale in tales.all {
+      printed = run_command("", input: "{index + 1}\n").stdout
+      expect printed.contains("- {index + 1}: {tale.title}\n")
+      expect printed.contains(tale.title.upper_ascii())
+    }
+  })
+}

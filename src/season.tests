@@ -53,6 +53,13 @@ test "the season's luck is told of the right trader, who is named at the end if 
   (fortune, deal, opening, mishap, hurt) = each(
     (Fortune.dry, careful, "shrank every well", "the litre that you'd left Guled to spare", ""),
     (Fortune.dry, careless, "shrank every well", "had left Guled none to spare", "Guled"),
+    (
+      Fortune.dry,
+      careless,
+      "shrank every well",
+      "the litre that you'd left Sahra to spare",
+      "Guled",
+    ),
     (Fortune.cough, careful, "the cough", "Guled bought caught the cough. Sahra had vouched", ""),
     (Fortune.cough, careless, "the cough", "Guled bought caught the cough, and nobody", "Guled"),
     (

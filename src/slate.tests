@@ -70,6 +70,7 @@ test "the prices page gives the figures that traders judge by" {
   for kind, animal in Animal.all {
     sold = Deal {}.with_sale(:seller, animal, Sale { count: 1 })
     milk = level(tale.means, sold, :buyer, :milk, 0) - level(tale.means, Deal {}, :buyer, :milk, 0)
+    expect milk == Int(animal.litres)
     expect prices[kind].starts_with("A {animal.noun} is worth $")
     expect shape_of(prices[kind]).1 == [gain(sold, :buyer), milk].filter(number => number > 0)
   }

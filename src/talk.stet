@@ -41,6 +41,10 @@ spec fn Rapport.advances(self, earlier: Rapport, index: Int) -> Bool {
 pub type Talk { seller: Rapport, buyer: Rapport }
 
 pub fn Talk.new(tale: Tale) -> Talk {
+  claim every side: Side {
+    result.rapport(side).grasp.size == tale.trader(side).concerns.size
+  }
+
   Talk {
     seller: Rapport { grasp: List.filled(tale.seller.concerns.size, Grasp.unheard) },
     buyer: Rapport { grasp: List.filled(tale.buyer.concerns.size, Grasp.unheard) },

@@ -82,3 +82,13 @@ test "tea and three questions uncover any one concern" {
   (tale, side) = (tales.all[each(0..tales.all.size)], each(Side.all))
   expect uncovers(Talk.new(tale), tale, side, each(0..tale.trader(side).concerns.size))
 }
+
+// In the real tales, both traders happen to keep their private concern in the same place.
+test "gossip hints at the other trader's private concern, wherever that is in their list" {
+  var tale = wedding.story
+  tale.buyer.concerns.swap(1, 2)
+  var talk = Talk.new(tale)
+  expect talk.reply(:seller, "and the buyer?", tale).starts_with("Hodan: \"Warsame? A decent boy.")
+  expect talk.buyer.grasp == [:unheard, :unheard, :hinted]
+  expect talk.seller.grasp == [:unheard, :unheard, :unheard]
+}
