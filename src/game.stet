@@ -3,6 +3,7 @@ import ./bargain { Bargain }
 import ./clause { number_of, verb_of }
 import ./deal { Deal, Side, is_tidy }
 import ./fortune { Fortune }
+import ./means { is_backed }
 import ./page { Page }
 import ./reply
 import ./season
@@ -72,7 +73,8 @@ pub fn Game.play(edit self, line: [Text], edit page: Page) {
 fn Game.write(edit self, deal: Deal, edit page: Page) -> Bool {
   proved require is_tidy(deal)
 
-  // Rule 7: the slate takes the whole deal, or is left as it was.
+  // Rules 3 and 7: the slate takes the whole deal if it can be kept, or else is left as it was.
+  claim result == is_backed(@tale.means, deal)
   claim @bargain.slate == if result { deal } else { old @bargain.slate }
 
   @bargain.write(deal) catch overreach {

@@ -20,8 +20,9 @@ spec fn meets_needs(tale: Tale, side: Side, deal: Deal) -> Bool {
   every concern in tale.trader(side).concerns { is_met(tale.means, deal, side, concern.need) }
 }
 
-// Rule 6: either trader's stated terms can be met, but no deal meets both.
+// Rule 6: no deal meets both traders' stated terms.
 pub proof fn stated_terms_clash(deal: Deal) {
+  // Without this, the next claim would hold if no deal counted as meeting anyone's terms.
   claim every tale in all {
     meets_stated_terms(tale, :seller, tale.seller.stated_terms)
       and meets_stated_terms(tale, :buyer, tale.buyer.stated_terms)
@@ -97,6 +98,6 @@ const can_settle_every_tale = all.all(tale => solutions.any(deal => settles(deal
 claim can_settle_every_tale
 
 // Rule 6: every need meets the condition under which `talk.uncovers` is proved to find it.
-const can_ask_about_every_need = all.all(tale => Side.all.all(side => { can_be_asked(tale, side) }))
+const can_ask_about_every_need = all.all(tale => Side.all.all(side => can_be_asked(tale, side)))
 
 claim can_ask_about_every_need
