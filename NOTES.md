@@ -15,9 +15,12 @@
 6. The stated terms can't both be met, but there's always a deal that suits both, and questions can uncover every need.
 7. Each animal and each sum that I name in a line of terms reaches the slate with the count and days that I gave it, or else the line is turned away and the slate is as it was.
 8. A line that only drops things never adds a promise, or changes one that it leaves.
+9. What a trader tells me of their terms and needs is what they judge by.
+10. The slate says just what's in the deal, and my notes say just what each trader needs and has.
 
 ## Other rules
 - There's no limit on questions or offers, and a trader never loses patience.
+- A trader's yes stands only for the latest terms that they accepted. If they accept others, the earlier ones have to be offered again.
 - Terms that promise more than someone has are stopped at the slate, so no trader hears them, however good they'd be. If any part of a line is stopped or can't be understood, none of it is written.
 - In a trade, "for the camel", "for her camel" and "for Subax" all mean "for a camel", so they write its sale. Vouching for the camel doesn't.
 - "Would you…" is an offer if it names an amount or a whole trade. Otherwise it's a question.
@@ -27,6 +30,7 @@
 - Only the buyer pays, once today and once on a later day. Only the broker lends money or guarantees it, and one purse has to cover both.
 - A sold animal is the receiver's from the day of the sale. A loan includes its first and last days, and lasts through day 90 unless an end is given. Its length counts from its first day, and a loan that would run past day 90 is turned away.
 - Money that a trader needs on some day is spent then, so it can't be promised for later.
+- A need that's given with no last day lasts until the rains. Amina names no day for her vouched camel, and needs it by day 3, when the resin starts.
 - Every trader has a limit on what they'll lose at market prices. Loans, lifts, guarantees and delays have no price.
 - Each trader has one private need, which they tell only after tea and a question about their family.
 - Whenever either trader hears a slate on which the seller neither sells nor lends an animal, a line says so just before the reply. The reply is the same, so the seller may accept a gift.

@@ -31,24 +31,35 @@ A line of terms has some limits. If it breaks one, it's turned away with the rea
 A day belongs only to the term that it stands beside. In `lend a camel and 2 goats until day 30`, the goats come back on day 30, and the camel at the rains.
 
 ## What's proved
-- Nothing that you type in a tale changes a trader's needs, and a trader accepts an offer exactly when it meets all of them on every day that they cover.
+The proofs are about deals and needs. None is about the words that are printed, or about how yours are read. Each one that speaks of a need takes as given how much milk, carriage or cash a deal leaves a trader with, which is only tested.
+
+- Nothing that you type in a tale changes a trader's needs. A trader accepts an offer exactly when it meets all of their own needs, on every day that they cover, and the other's needs play no part.
 - A trader who accepts one offer accepts any that leaves them at least as much of each thing they need. They also accept any that's no worse for them on each term: animals, money, days, loans, lifts and guarantees.
-- A deal goes on the slate exactly when nobody in it, including you, promises more animals or money than they have. The buyer is never overdrawn on any day.
+- Once a line has been read as a deal, it goes on the slate exactly when nobody in it, including you, promises more animals or money than they have. If not, the slate stays as it was, and the promise that's blamed is one that can't be kept. The buyer is never overdrawn, and no trader hands over an animal that they haven't got.
+- Whenever the slate changes, the new deal is read back. It never has a day or a guarantee that belongs to no promise.
 - The deal that you shake on is the one on the slate, and both traders have accepted those very terms.
-- A line in which every part is read as a drop adds no promise, and changes none that it leaves. Reading a part as a drop is only tested.
+- Every refusal has a reason, and every reason that's chosen is true: the need is that trader's, and it's unmet on that day, by that much. Each unmet need that you know is among the reasons, and so is a hint at the first that you don't. Putting the reasons into words is only tested.
+- In each tale, no deal meets both traders' stated terms, where a deal meets them if it's no worse for that trader on each term. One that meets either's leaves a need of the other's unmet. No deal that can be kept suits both if the buyer gives only money, and the seller lends nothing and gives no lift.
+- Each tale has a deal that can be kept, suits both, and hurts neither in any of its seasons. What counts as being hurt is only tested.
+- However the talk has gone, tea, a question on family and two on a need's cue uncover that need, and no question makes you lose one. That the game takes those typed lines as questions is only tested.
+- A line in which every part is read as a drop adds no promise, and changes none that it leaves. Reading a part as a drop, and dropping the right thing, are only tested.
 
 ## What's only tested
-- How much milk, carriage or cash a deal leaves a trader with, and that the reasons they give are true. Both are compared with a model that walks through the season.
-- Reading your words as questions and terms, and wording the slate and the replies. That each animal and sum reaches the slate with its count and days, or else the line is turned away, is tested on generated lines.
-- In each tale, each trader refuses the other's stated terms, questions can uncover every need, and some deal suits both and comes through any season unharmed.
-- What the season's luck does to a deal.
+- How much milk, carriage or cash a deal leaves a trader with, and the whole of each reply. Both are compared with a model that walks through the season.
+- That traders say what they judge by. The numbers in each demand and reason are read out of the speech, and compared with the stated terms or the need. A sum, a day or an amount of milk or animals in any other line of a tale has to be checked too. What the words around a number mean is written down by hand, in the tests.
+- That the slate and the notes say what's so. A separate reader turns their sentences back into deals, needs and belongings. Generated games check that the terms last read out are the ones that are judged and closed.
+- Reading your words as questions and terms. That each animal and sum reaches the slate with its count and days, or else the line is turned away, is tested on generated lines.
+- That each trader would accept their own stated terms, that each tale's solution can be typed, and that `hint` leads to every need.
+- What the season's luck does to a deal, and how the ending tells it.
 
 ## The code
 | In src/ | What it has |
 |-|-|
 | deal, means, needs, bargain | The rules, and their proofs |
 | tale, tales/ | The traders, their needs and their lines |
+| tales.stet | The list of tales, their solutions, and the proof that each is fair |
 | words, clause, terms | Reading what you type |
 | talk, reply, slate, wording, page | Answering it |
 | fortune, season | The ending |
 | game, main | Commands, input and output |
+| player.tests, tales/listener.tests | The tests' own readers, for what's printed and what's spoken |
