@@ -153,6 +153,8 @@ fn set_twice(term: Term) -> Muddle {
 
 // Writes one clause into the deal, and returns the term that it set.
 fn add(tale: Tale, clause: Clause, edit deal: Deal) -> Term {
+  claim if old deal.paid_later == 0 or old deal.due > 0 { deal.paid_later == 0 or deal.due > 0 }
+
   if clause.verb is some(:guarantee | :vouch) {
     add_guarantee(clause, edit deal)
   } else if clause.has_lift {
