@@ -505,3 +505,21 @@ test "a hint sends the broker on to the other trader, and then names the cue to 
   expect game.reply(["Warsame", "tea", "hint"]).ends_with("Try the word \"price\".")
   expect game.reply(["price", "hint"]).ends_with("Try the word \"ayaan\".")
 }
+
+// Expects that the last line is turned away, and leaves the slate as the others wrote it.
+fn expect_turned_away(lines: [Str], tale_number: Int = 1) {
+  var game = new_game(tales.all[tale_number - 1])
+  expect game.reply(lines).ends_with("You leave the slate as it was.")
+  expect slate_after(lines, tale_number) == slate_after(lines[..lines.size - 1], tale_number)
+}
+
+test "two sentences aren't read as one drop, or one guarantee" {
+  line = each(
+    "Pay $500. Drop my loan.",
+    "Drop my loan. Pay $500.",
+    "Drop the payment. Give 2 goats.",
+    "Pay $200. I guarantee it.",
+    "drop the goats the payment",
+  )
+  expect_turned_away(["give 6 goats, I lend $100, pay $600, pay $200 on day 40", line])
+}
