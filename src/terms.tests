@@ -561,3 +561,55 @@ test "a lift that names no driver is given by whoever has the lorry" {
   swap(edit tale.means.seller, edit tale.means.buyer)
   expect written_in(tale, "lift") == Deal { seller: Pledge { gives_lift: true } }
 }
+
+const sentences: List<Text> = [
+  "drop the camel",
+  "drop the goats",
+  "drop the payment",
+  "drop the guarantee",
+  "drop my loan",
+  "drop the vouching",
+  "remove the lift",
+  "sell the camel",
+  "give 2 goats",
+  "lend 2 goats",
+  "Warsame loans 3 goats",
+  "pay $300",
+  "pay 500",
+  "the buyer pays $300 on day 40",
+  "I lend $100",
+  "advance $300",
+  "I guarantee it",
+  "guarantee the payment",
+  "the payment is guaranteed",
+  "vouch",
+  "Hodan vouches for the camel",
+  "give a lift",
+  "Warsame drives",
+]
+
+test "two sentences that run together do what both say, or the line is turned away" {
+  slate = slate_without(each<List<Thing>>([], [:guarantee, :vouching, :lift, :advance]))
+  gap = each(". ", " ")
+  for first in sentences {
+    for second in sentences {
+      if outcome("{first}{gap}{second}", slate) is some(deal) {
+        expect (first, second, deal) == (first, second, written(second, written(first, slate)))
+      }
+    }
+  }
+}
+
+test "a verb that only describes a thing isn't a second sentence" {
+  (line, plain) = each(
+    ("drop the goats Warsame lends", "drop the goats"),
+    ("drop the camel that Hodan will sell to Warsame", "drop the camel"),
+    ("drop vouch", "drop the vouching"),
+    ("I guarantee Warsame will pay", "guarantee"),
+    ("I guarantee that the buyer pays $300", "guarantee"),
+    ("give 3 goats on loan to Hodan", "lend 3 goats"),
+    ("give a $50 loan today", "I lend $50"),
+  )
+  slate = slate_without([:guarantee])
+  expect written(line, slate) == written(plain, slate)
+}
