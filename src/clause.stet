@@ -142,6 +142,7 @@ fn check_days_are_given(words: [Text]) {
 
 pub fn Clause.read(tale: Tale, words: [Text]) -> Clause {
   check_days_are_given(words)
+  if count_actions(tale, words) > 1 { fail run_on() }
   var clause = Clause {}, lengths = List<Int>()
   subject_receives = mention(words, receiving_verbs)
   for at, word in words {
@@ -229,18 +230,21 @@ pub fn Clause.names_thing(self) -> Bool { @names_animal() or @has_money or @has_
 // Tells a clause such as "pay $5" or "I guarantee it" from one that only names a thing, such as
 // "the payment", "my loan" or "the camel that Hodan sells".
 pub fn has_own_verb(tale: Tale, words: [Text]) -> Bool {
-  at = words.find_where(word => {
-    (verb_of(word) is not none or is_lift(word)) and not is_among(word, "payment payments vouching")
-  }) else return false
-
+  at = words.find_where(word => can_be_verb(word)) else return false
   (before, word, after) = (words[..at], words[at], words[at + 1..])
-  if before is [.., "is" | "be"] { return true }
-  if is_among(word, "guaranteed vouched") or Clause.read(tale, before).names_thing() {
-    return false
-  }
+  is_used_as_verb(tale, before, word, after)
+    and (before is [.., "is" | "be"] or not Clause.read(tale, before).names_thing())
+}
 
+fn can_be_verb(word: Str) -> Bool {
+  (verb_of(word) is not none or is_lift(word)) and not is_among(word, "payment payments vouching")
+}
+
+fn is_used_as_verb(tale: Tale, before: [Text], word: Str, after: [Text]) -> Bool {
+  if before is [.., "is" | "be"] { return true }
+  if is_among(word, "guaranteed vouched") { return false }
   if before.last() is some(last) {
-    if is_among(last, determiners) { return false }
+    if is_among(last, determiners) or is_among(last, "on in as") or is_drop(last) { return false }
     if is_among(last, "i ll will would") { return true }
     is_subject = tale.side_named(last) is not none or is_among(last, "broker he she")
     if is_subject and word.ends_with("s") { return true }
@@ -248,7 +252,29 @@ pub fn has_own_verb(tale: Tale, words: [Text]) -> Bool {
 
   // With no subject, a word that can be a noun is a verb only if it has an object.
   not is_among(word, "loan loans advance advances guarantee guarantees lift ride")
-    or after.first() is some(next) and not is_among(next, "of on for to from by until home")
+    or after.first() is some(next)
+      and not is_among(next, "of on for to from by until home today now")
+}
+
+// Returns how many things the words say to do, which is two in "pay $5 drop my loan".
+fn count_actions(tale: Tale, words: [Text]) -> Int {
+  var count = 0
+  for at, word in words {
+    (before, after) = (words[..at], words[at + 1..])
+    is_verb = is_drop(word) or can_be_verb(word) and is_used_as_verb(tale, before, word, after)
+    if is_verb and not (count > 0 and only_describes(tale, before, word, after)) { count += 1 }
+  }
+
+  count
+}
+
+// Recognizes the last verb in "drop the camel that Hodan sells to him" or "I guarantee he'll pay".
+fn only_describes(tale: Tale, before: [Text], verb: Str, after: [Text]) -> Bool {
+  lead = before.last_where(word => {
+    tale.side_named(word) is none and not is_among(word, "the i he she broker ll will would is be")
+  })
+
+  lead is some("that") or after.is_empty() and verb_of(verb) is some(:give | :lend | :pay)
 }
 
 // Says whether a trader who is named between these words is the one who receives.
@@ -312,7 +338,10 @@ fn Clause.add_word(edit self, word: Str, before: [Text]) {
       @add_day(day, before)
       if word == "season" and not leads_to_end(before) { @is_day_vague = true }
     }
-    _ if is_drop(word) => @is_dropped = true
+    _ if is_drop(word) => {
+      if @number is not none or @names_thing() { fail run_on() }
+      @is_dropped = true
+    }
     _ if is_lift(word) or word == "lorry" => @has_lift = true
     _ if is_among(word, fillers) => {}
     else => fail Muddle {

@@ -99,7 +99,7 @@ pub fn amend(tale: Tale, slate: Deal, line: [Text]) -> Deal {
 fn read_after(tale: Tale, previous: Clause, words: [Text], follows_for: Bool) -> Clause {
   var clause = Clause.read(tale, words)
   if previous.is_dropped and not clause.is_dropped and not has_own_verb(tale, words) {
-    if follows_for { fail muddle("Join the things to drop with \"and\".") }
+    if follows_for { fail unjoined_drops() }
     clause.is_dropped = true
   }
 
@@ -142,6 +142,8 @@ pub fn is_trade(tale: Tale, line: [Text]) -> Bool {
 }
 
 fn muddle(message: Str) -> Muddle { Muddle { message } }
+
+fn unjoined_drops() -> Muddle { muddle("Join the things to drop with \"and\".") }
 
 fn set_twice(term: Term) -> Muddle {
   if term == :later_payment {
@@ -336,6 +338,7 @@ fn add_payment(clause: Clause, edit deal: Deal) -> Term {
 }
 
 fn dropped_terms(tale: Tale, clause: Clause) -> List<Term> {
+  if clause.has_money and (clause.names_animal() or clause.has_lift) { fail unjoined_drops() }
   sides = Side.all.filter(side => side == (clause.giver else side))
   var terms = List<Term>()
   if clause.verb is some(:guarantee | :vouch) {

@@ -593,9 +593,8 @@ test "two sentences that run together do what both say, or the line is turned aw
   gap = each(". ", " ")
   for first in sentences {
     for second in sentences {
-      if outcome("{first}{gap}{second}", slate) is some(deal) {
-        expect (first, second, deal) == (first, second, written(second, written(first, slate)))
-      }
+      deal = outcome("{first}{gap}{second}", slate)
+      expect deal is none or deal == outcome(second, written(first, slate))
     }
   }
 }
