@@ -523,3 +523,18 @@ test "two sentences aren't read as one drop, or one guarantee" {
   )
   expect_turned_away(["give 6 goats, I lend $100, pay $600, pay $200 on day 40", line])
 }
+
+test "money that's paid in advance isn't lent by the broker" {
+  expect slate_after(["sell the camel for $200 in advance and $300 on day 40"])
+    == [camel_today, "Warsame pays $200 today.", "Warsame pays $300 on day 40."]
+}
+
+test "a sale isn't taken for a loan, nor a loan for a sale" {
+  line = each("lend 4 goats, and the camel for good", "give 4 goats on loan and the camel")
+  expect slate_after([line]) == [camel_today, "Warsame lends 4 goats from today until the rains."]
+  expect_turned_away([each("pay 4 goats on loan", "lend 4 goats for good")])
+}
+
+test "an offer of milk doesn't sell the milk camel" {
+  expect_turned_away(["would you take $550 and milk?"])
+}
