@@ -612,3 +612,36 @@ test "a verb that only describes a thing isn't a second sentence" {
   slate = slate_without([:guarantee])
   expect written(line, slate) == written(plain, slate)
 }
+
+test "an animal is lent only if that's said of it, and sold only if it isn't" {
+  lead = each("", "lend a camel and", "give a camel on loan and", "sell a camel and")
+  verb = each("", "give", "pay", "lend", "Hodan gets")
+  manner = each("", "on loan", "as loans", "to borrow", "for good")
+  is_lent = verb == "lend"
+    or manner is "on loan" | "as loans" | "to borrow"
+    or (lead, verb, manner) == ("lend a camel and", "", "")
+  deal = outcome("{lead} {verb} 4 goats {manner}")
+  if deal is some(kept) {
+    expect kept.buyer.lot(:goat).loan.count == if is_lent { 4 } else { 0 }
+    expect kept.buyer.lot(:goat).sale.count == if is_lent { 0 } else { 4 }
+  }
+
+  // Only a part that's of two minds may be turned away, and one that contradicts itself must be.
+  if verb == "lend" and manner == "for good" {
+    expect deal is none
+  } else if manner != "to borrow" and not (verb == "pay" and is_lent) {
+    expect deal is not none
+  }
+}
+
+test "a payment never becomes the broker's loan, however it's worded" {
+  lead = each("", "give", "Hodan gets", "drop the goats, give", "lend 0 goats and")
+  payment = each("$200", "$200 in advance", "200 dollars in advance", "an advance payment of $200")
+  expect written("{lead} {payment}") == Deal { paid_today: 200 }
+}
+
+test "milk isn't an animal" {
+  lead = each("give", "lend", "give the", "pay $5 and", "give 2 goats and their", "drop the")
+  expect outcome("{lead} milk {each("", "today", "to Hodan", "until day 59")}") is none
+  expect written("sell {each("a", "1")} milk") == camel_sold
+}
