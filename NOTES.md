@@ -23,6 +23,7 @@
 - A trader's yes stands only for the latest terms that they accepted. If they accept others, the earlier ones have to be offered again.
 - Terms that promise more than someone has are stopped at the slate, so no trader hears them, however good they'd be. If any part of a line is stopped or can't be understood, none of it is written.
 - In a trade, "for the camel", "for her camel" and "for Subax" all mean "for a camel", so they write its sale. Vouching for the camel doesn't.
+- "Lend" covers the animals listed after it, unless one is "for good". "On loan" covers only the animal before it. Money "in advance" is paid today, and "an advance" is the broker's loan.
 - "Would you…" is an offer if it names an amount or a whole trade. Otherwise it's a question.
 - In a list after `drop`, a word that could be a noun or a verb, such as a bare "guarantee" or "lift", is a thing to drop. "Drop the payment for the camel" is turned away, since it could mean one thing or both.
 - A loan "over 30 days", or just "30 days", is turned away, since that could be its length or its first day.

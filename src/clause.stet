@@ -17,6 +17,9 @@ pub data Clause {
   animal: Animal? = none,
   has_camel: Bool = false,  // The word is there, with or without its kind.
   is_plural: Bool = false,
+  is_for_good: Bool = false,
+  // The loan comes after the animal, and so says nothing of the next one.
+  is_on_loan: Bool = false,
   has_money: Bool = false,
   has_lift: Bool = false,
   is_later: Bool = false,
@@ -157,8 +160,11 @@ pub fn Clause.read(tale: Tale, words: [Text]) -> Clause {
     } else if number_of(word) is some(number) {
       is_length = before is [.., "for"] | [.., "for", "the"] and after is ["day" | "days", ..]
       if is_length { lengths.push(number) } else { clause.add_number(number, before, after) }
+    } else if word == "advance" and (before is [.., "in"] or after is ["payment", ..]) {
+      clause.add_day(0, before)
     } else if verb_of(word) is some(verb) {
       clause.add_verb(verb)
+      if word is "advance" | "advances" { clause.has_money = true }
     } else if animal_of(tale, word) is some(animal) {
       clause.animal = animal
     } else {
@@ -166,15 +172,27 @@ pub fn Clause.read(tale: Tale, words: [Text]) -> Clause {
     }
 
     if word is "goats" | "camels" { clause.is_plural = true }
-    if word is "advance" | "advances" { clause.has_money = true }
+    if word == "good" and before is [.., "for"] { clause.is_for_good = true }
   }
 
   // A length counts from the first day, which may have come after it.
   for length in lengths { clause.add_length(length) }
-  if clause.verb == :give and words.has("loan") { clause.verb = :lend }
   if clause.names_animal() and mention(words, money_words) { fail mixed_terms() }
   if clause.names_animal() or clause.has_lift { check_is_one_thing(tale, clause, words) }
+  if is_just_milk(tale, clause, words) {
+    fail Muddle { message: "Milk comes with an animal. Give or lend a milk camel, or goats." }
+  }
+
   clause
+}
+
+// "A milk" and "2 milk" are short for milk camels, but "milk" and "the milk" aren't.
+fn is_just_milk(tale: Tale, clause: Clause, words: [Text]) -> Bool {
+  at = words.find_where(word => word == "milk") else return false
+  names_pet = tale.pet is some((name, _)) and words.has(name)
+  clause.number is none
+    and words[..at] is not [.., "a"]
+    and not (names_pet or mention(words, animal_nouns))
 }
 
 pub fn mixed_terms() -> Muddle {
@@ -283,10 +301,17 @@ fn is_receiver(before: [Text], after: [Text], follows_verb: Bool, subject_receiv
   before is [.., "to"] or follows_verb or subject_receives
 }
 
-// In "guarantee the payment", the payment is what's guaranteed.
+// In "guarantee the payment", the payment is what's guaranteed, and to give a loan is to lend.
 fn Clause.add_verb(edit self, verb: Verb) {
+  if verb == :lend and @verb == :pay {
+    fail Muddle { message: "A payment isn't a loan. Say either \"pay\" or \"lend\"." }
+  }
+
   if verb == :pay { @has_money = true }
-  if @verb is none or verb is :guarantee | :vouch { @verb = verb }
+  if verb == :lend and @names_animal() { @is_on_loan = true }
+  if @verb is none or verb is :guarantee | :vouch or verb == :lend and @verb == :give {
+    @verb = verb
+  }
 }
 
 fn Clause.add_number(edit self, number: Int, before: [Text], after: [Text]) {

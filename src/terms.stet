@@ -104,8 +104,9 @@ fn read_after(tale: Tale, previous: Clause, words: [Text], follows_for: Bool) ->
   }
 
   // In "lend 2 goats and a camel" both are lent, but not in "lend a camel for 2 goats".
-  if previous.verb == :lend and clause.verb is none and not (follows_for or clause.is_dropped) {
-    if previous.names_animal() and clause.names_animal() { clause.verb = :lend }
+  lends_list = previous.verb == :lend and previous.names_animal() and not previous.is_on_loan
+  if lends_list and clause.verb is none and clause.names_animal() {
+    if not (follows_for or clause.is_dropped or clause.is_for_good) { clause.verb = :lend }
   }
 
   clause
@@ -276,6 +277,10 @@ fn add_animals(tale: Tale, clause: Clause, edit deal: Deal) -> Term {
   count = Head.of(clause.number else 1) else fail muddle("Nobody has that many {animal.noun}s.")
   first = clause.day else 0
   if clause.verb == :lend {
+    if clause.is_for_good {
+      fail muddle("A loan comes back. Give an animal that's to stay.")
+    }
+
     if clause.is_day_vague {
       fail muddle(
         "Give a loan's days as in \"from day 10\", \"for 30 days\" or \"for the season\"."
