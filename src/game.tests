@@ -538,3 +538,16 @@ test "a sale isn't taken for a loan, nor a loan for a sale" {
 test "an offer of milk doesn't sell the milk camel" {
   expect_turned_away(["would you take $550 and milk?"])
 }
+
+test "a day that's counted from another isn't counted from today" {
+  line = each(
+    "sell the camel on day 20 and pay $550 then",
+    "lend 4 goats until day 29, then sell the camel",
+    "sell the camel on day 20 and pay $300 25 days later",
+    "lend 4 goats from day 10 until 20 days later",
+    "pay $300 20 days from day 20",
+  )
+  expect_turned_away([line])
+}
+
+test "a loan for now doesn't end tonight" { expect_turned_away(["lend 4 goats for now"]) }
