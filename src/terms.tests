@@ -448,8 +448,9 @@ test "a term has one first day and one last day" {
   (first, first_day) = each(starts)
   (second, second_day) = each(starts)
   term = each("give 2 goats", "lend 2 goats", "pay $5")
+  is_a_sum = first == "in 10 days" and second == "from day 10"  // That would be day 20.
   expect outcome("{term} {first} {second}")
-    == if first_day == second_day { outcome("{term} {first}") } else { none }
+    == if first_day == second_day and not is_a_sum { outcome("{term} {first}") } else { none }
   for (one, one_day) in ends {
     for (other, other_day) in ends {
       expect outcome("lend 2 goats {one} {other}")
@@ -644,4 +645,38 @@ test "milk isn't an animal" {
   lead = each("give", "lend", "give the", "pay $5 and", "give 2 goats and their", "drop the")
   expect outcome("{lead} milk {each("", "today", "to Hodan", "until day 59")}") is none
   expect written("sell {each("a", "1")} milk") == camel_sold
+}
+
+test "a part that's dated by the one before gets that day, or the line is turned away" {
+  (anchor, day) = (each("sell a camel on day N", "lend a camel until day N"), each(0, 1, 20, 60))
+  (wording, gap) = each(
+    ("and TERM then", 0),
+    ("then TERM", 0),
+    (", and then, TERM", 0),
+    (", vouch and then TERM", 0),
+    ("and TERM 1 day later", 1),
+    ("and 20 days later TERM", 20),
+  )
+  (term, lead) = each(("pay $5", "on"), ("give 2 goats", "on"), ("lend 2 goats", "from"))
+  (opening, slate) = (anchor.replace("N", "{day}"), camel_sold)
+  deal = outcome("{opening} {wording.replace("TERM", term)}", slate)
+  vouching = if wording.contains("vouch") { "vouch," } else { "" }
+  meant = written("{opening}, {vouching} {term} {lead} day {day + gap}", slate)
+  expect deal == meant or deal is none and day > 0
+}
+
+test "a loan's end that's counted from its start gets that day, or the line is turned away" {
+  (first, days) = (each(1, 10, 30), each(1, 10, 30))
+  line = each(
+    "from day {first} until {days} days later",
+    "until {days} days later from day {first}",
+    "from day {first} to {days} days from day {first}",
+  )
+  deal = outcome("lend 2 goats {line}")
+  expect deal is none or deal == written("lend 2 goats from day {first} until day {first + days}")
+}
+
+test "a loan that's for a day isn't taken to run up to that day" {
+  expect outcome("lend 2 goats for {each("now", "tomorrow", "day 20")}") is none
+  expect written("lend 2 goats for today").buyer.lot(:goat).loan == Loan { count: 2, last: 0 }
 }
