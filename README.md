@@ -25,6 +25,7 @@ Questions are understood by their key words. Terms go on your slate, where they 
 A line of terms has some limits. If it breaks one, it's turned away with the reason, and the slate stays as it was.
 - It can set each term once, so `pay $300 and $200` and `give 2 goats today and 4 goats on day 20` are turned away. So is a line that sets a term and then drops it. A later line replaces an earlier term. A sale and a loan are different terms, and so are today's payment and the later one.
 - An "until" needs its day, as in `until day 30` or `until the rains`. `until then` is turned away.
+- Days count from today. Once a line has named a later day, a part that's dated by "then" or "10 days later" is turned away, as in `lend 4 goats until day 29, then sell the camel`.
 - Each part does one thing, with one first day and one last day. Join parts with "and", "for" or a comma, and not with a full stop.
 - Any animal, sum or day that you name in a guarantee has to match the sale or the later payment that it covers.
 

@@ -24,7 +24,8 @@ pub data Clause {
   has_lift: Bool = false,
   is_later: Bool = false,
   day: Day? = none,
-  is_day_vague: Bool = false,  // As in "over 30 days", it may be meant as a length.
+  is_day_vague: Bool = false,     // As in "over 30 days", it may be meant as a length.
+  is_day_relative: Bool = false,  // As in "10 days later", it may be counted from an earlier part.
   until: Day? = none,
 }
 
@@ -316,14 +317,30 @@ fn Clause.add_verb(edit self, verb: Verb) {
 
 fn Clause.add_number(edit self, number: Int, before: [Text], after: [Text]) {
   if is_day(before, after) {
+    is_relative = after is ["day" | "days", "later", ..]
+    if is_relative and leads_to_end(before) or counts_from_later_day(after) { fail which_day() }
     @add_day(to_day(number), before)
+    if is_relative { @is_day_relative = true }
     is_clear = before is [.., "day" | "in" | "from"] or after is [_, "later", ..]
-    if not is_clear and not leads_to_end(before) { @is_day_vague = true }
+    if not is_clear and not leads_to_end(before) or before is [.., "for", "day"] {
+      @is_day_vague = true
+    }
   } else if @number is none {
     @number = number
   } else {
     fail run_on()
   }
+}
+
+// Recognizes the words after the first number in "10 days from day 20".
+fn counts_from_later_day(words: [Text]) -> Bool {
+  words is ["day" | "days", "from", next, ..]
+    and day_named(next) != 0
+    and begins_with_day(words[2..])
+}
+
+pub fn which_day() -> Muddle {
+  Muddle { message: "Which day is that? Count it from today, as in \"on day 30\"." }
 }
 
 fn Clause.add_length(edit self, days: Int) {
@@ -362,6 +379,7 @@ fn Clause.add_word(edit self, word: Str, before: [Text]) {
     _ if day_named(word) is some(day) => {
       @add_day(day, before)
       if word == "season" and not leads_to_end(before) { @is_day_vague = true }
+      if word is "now" | "tomorrow" and before is [.., "for"] { @is_day_vague = true }
     }
     _ if is_drop(word) => {
       if @number is not none or @names_thing() { fail run_on() }

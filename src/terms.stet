@@ -1,7 +1,7 @@
 // Turns a line such as "sell a milk camel for $600 and 5 goats" into changes to a deal.
 import ./clause {
   Clause, Muddle, begins_with_animal, has_own_verb, is_drop, is_lift, mixed_terms, number_of,
-  verb_of, without_determiners,
+  verb_of, which_day, without_determiners,
 }
 import ./deal { Animal, Day, Deal, Dollars, Head, Loan, Pledge, Sale, Side, is_tidy, last_day }
 import ./tale { Tale }
@@ -31,6 +31,10 @@ fn Term.title(self) -> Text {
   }
 }
 
+fn Term.has_day(self) -> Bool {
+  self is :sale(_, _) | :loan(_, _) | :payment_today | :later_payment
+}
+
 // Tells terms from questions, by the first word after any subject.
 pub fn are_terms(tale: Tale, line: [Text]) -> Bool {
   first = line.first_where(word => {
@@ -55,6 +59,7 @@ pub fn amend(tale: Tale, slate: Deal, line: [Text]) -> Deal {
   var previous = Clause {}
   var written = List<Term>()
   var guarantees = List<Clause>()
+  var has_later_day = false
   for end in 0..=line.size {
     invariant if add never called { is_left_of(deal, slate) }
     invariant if is_tidy(slate) and deal.paid_later > 0 { deal.due > 0 }
@@ -75,6 +80,11 @@ pub fn amend(tale: Tale, slate: Deal, line: [Text]) -> Deal {
         if written.has(term) { fail set_twice(term) }
         written.push(term)
         if term is :guarantee | :vouching(_) { guarantees.push(clause) }
+        if has_later_day and term.has_day() and points_back(clause, line[..start], line[end..]) {
+          fail which_day()
+        }
+
+        if (clause.day else 0) > 0 or (clause.until else 0) > 0 { has_later_day = true }
       }
 
       previous = clause
@@ -110,6 +120,13 @@ fn read_after(tale: Tale, previous: Clause, words: [Text], follows_for: Bool) ->
   }
 
   clause
+}
+
+// Says whether the clause between these words is dated by an earlier one, as "then pay $5" and "pay
+// $5 10 days later" are.
+fn points_back(clause: Clause, before: [Text], after: [Text]) -> Bool {
+  is_beside_then = before is [.., "then"] | [.., "then", ","] or after is ["then", ..]
+  clause.is_day_relative or clause.day is none and is_beside_then
 }
 
 // Says whether the word at `at` ends the clause that `words` begin with. "For" does in "a camel for
