@@ -551,3 +551,17 @@ test "a day that's counted from another isn't counted from today" {
 }
 
 test "a loan for now doesn't end tonight" { expect_turned_away(["lend 4 goats for now"]) }
+
+test "a drop heeds the amount and the day that it names" {
+  deal = "give 6 goats, pay $550, pay $300 on day 40"
+  expect slate_after([deal, "drop the $300"])
+    == ["Warsame gives 6 goats today, for good.", "Warsame pays $550 today."]
+  line = each(
+    "would you drop $50?",
+    "drop the payment to $500",
+    "drop the payment on day 30",
+    "drop 2 goats",
+    "drop a goat",
+  )
+  expect_turned_away([deal, line])
+}
