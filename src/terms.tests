@@ -680,3 +680,29 @@ test "a loan that's for a day isn't taken to run up to that day" {
   expect outcome("lend 2 goats for {each("now", "tomorrow", "day 20")}") is none
   expect written("lend 2 goats for today").buyer.lot(:goat).loan == Loan { count: 2, last: 0 }
 }
+
+test "a drop takes only what has the amount and the day that it names" {
+  (n, day) = (each(1, 2), each(1, 2))
+  (noun, terms) = each<(Text, List<(Text, Int, Int)>)>(
+    ("goats", [("give 1 goat on day 1", 1, 1), ("lend {n} goats from day {day}", n, day)]),
+    ("dollars", [("pay $1 today", 1, 0), ("pay ${n} on day {day}", n, day)]),
+    ("dollars of my loan", [("I lend ${n}", n, 0)]),
+  )
+  (named_amount, named_day) = (each<Int?>(none, 1, 2, 3), each<Int?>(none, 0, 1, 2))
+  var slate = Deal {}, left = Deal {}
+  for (term, amount, first) in terms {
+    slate = written(term, slate)
+    is_named = (named_amount else amount) == amount and (named_day else first) == first
+    if not is_named { left = written(term, left) }
+  }
+
+  which = named_amount.map(amount => "{amount}") else "the"
+  when = named_day.map(first => "on day {first}") else ""
+  expect outcome("drop {which} {noun} {when}", slate) == if left == slate { none } else { left }
+}
+
+test "a loan can be dropped by its last day, which a sale hasn't got" {
+  slate = written("give 2 goats, lend 2 goats until day 9")
+  expect written("drop the goats until day 9", slate) == written("give 2 goats")
+  expect outcome("drop the goats until day 8", slate) is none
+}
