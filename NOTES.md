@@ -4,7 +4,6 @@
 - **What is a "count"?** The spec says that an offer "at least as good on every count" is never refused. That could mean each of the trader's needs, or each term of the offer. The game keeps the rule under both readings.
 - **Does a trader "have" money that isn't in the market today?** Here a buyer's savings are theirs, but can only be promised for the day they arrive, or later. What the broker lends can be paid today, if the buyer's own money is enough to repay it.
 - **Should "vouch" cover a list, as "drop" does?** Here it doesn't, so in "vouch for the young camel and the milk camel" the second part sells one milk camel today.
-- **Should a drop heed an amount?** Here it doesn't. "Drop 2 goats" drops all the goats, and "drop the $300" drops both payments.
 
 ## Rules that must always hold
 1. A trader's needs are fixed before I sit down. Nothing that I say or offer changes what they'll accept.

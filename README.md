@@ -27,6 +27,7 @@ A line of terms has some limits. If it breaks one, it's turned away with the rea
 - An "until" needs its day, as in `until day 30` or `until the rains`. `until then` is turned away.
 - Days count from today. Once a line has named a later day, a part that's dated by "then" or "10 days later" is turned away, as in `lend 4 goats until day 29, then sell the camel`.
 - Each part does one thing, with one first day and one last day. Join parts with "and", "for" or a comma, and not with a full stop.
+- A drop takes whole terms, and only those with the amount and the day that you name. To go from 6 goats to 4, write `give 4 goats`, since `drop 2 goats` is turned away.
 - Any animal, sum or day that you name in a guarantee has to match the sale or the later payment that it covers.
 
 A day belongs only to the term that it stands beside. In `lend a camel and 2 goats until day 30`, the goats come back on day 30, and the camel at the rains.

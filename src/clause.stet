@@ -17,6 +17,7 @@ pub data Clause {
   animal: Animal? = none,
   has_camel: Bool = false,  // The word is there, with or without its kind.
   is_plural: Bool = false,
+  is_single: Bool = false,  // It's "a goat", and not "the goat".
   is_for_good: Bool = false,
   // The loan comes after the animal, and so says nothing of the next one.
   is_on_loan: Bool = false,
@@ -99,6 +100,11 @@ pub fn begins_with_animal(tale: Tale, words: [Text]) -> Bool {
   noun is some(word) and (is_among(word, animal_nouns) or animal_of(tale, word) is not none)
 }
 
+// Says whether these words begin as "a goat" and "a good milk camel" do.
+fn is_one_animal(tale: Tale, words: [Text]) -> Bool {
+  words is ["a", ..] and begins_with_animal(tale, words.first_items(5))
+}
+
 fn to_day(number: Int) -> Day {
   Day.of(number)
     else fail Muddle { message: "The season runs from today, day 0, to day {last_day}." }
@@ -173,6 +179,7 @@ pub fn Clause.read(tale: Tale, words: [Text]) -> Clause {
     }
 
     if word is "goats" | "camels" { clause.is_plural = true }
+    if is_one_animal(tale, words[at..]) { clause.is_single = true }
     if word == "good" and before is [.., "for"] { clause.is_for_good = true }
   }
 

@@ -68,7 +68,7 @@ pub fn amend(tale: Tale, slate: Deal, line: [Text]) -> Deal {
     if end > start {
       clause = read_after(tale, previous, line[start..end], line[..start] is [.., "for"])
       if clause.is_dropped {
-        for term in dropped_terms(tale, clause) {
+        for term in matching(dropped_terms(tale, clause), clause, deal) {
           if written.has(term) {
             fail muddle("That line sets {term.title()}, and then drops it.")
           }
@@ -389,6 +389,47 @@ fn dropped_terms(tale: Tale, clause: Clause) -> List<Term> {
   }
 
   terms
+}
+
+// A term's count or sum on the slate, and its days.
+data Figures { amount: Int, first: Day = 0, last: Day? = none }
+
+// Returns none for a term that has no figures of its own.
+fn Term.figures(self, deal: Deal) -> Figures? {
+  match self {
+    :sale(side, animal) => {
+      sale = deal.pledge(side).lot(animal).sale
+      Figures { amount: sale.count, first: sale.day }
+    }
+    :loan(side, animal) => {
+      loan = deal.pledge(side).lot(animal).loan
+      Figures { amount: loan.count, first: loan.first, last: loan.last }
+    }
+    :payment_today => Figures { amount: deal.paid_today }
+    :later_payment => Figures { amount: deal.paid_later, first: deal.due }
+    :advance => Figures { amount: deal.advance, last: last_day }
+    :guarantee | :vouching(_) | :lift(_) => none
+  }
+}
+
+fn Figures.agree_with(self, clause: Clause) -> Bool {
+  (clause.number else if clause.is_single { 1 } else { @amount }) == @amount
+    and (clause.day else @first) == @first
+    and (clause.until is none or clause.until == @last)
+}
+
+// Keeps the terms that have any amount and days that a drop names. Fails if that leaves out all
+// that's on the slate, as "drop $50" would when it's meant to lower a price.
+fn matching(terms: [Term], clause: Clause, deal: Deal) -> List<Term> {
+  found = terms.filter(term => term.figures(deal)?.agree_with(clause) else true)
+  written = terms.filter(term => (term.figures(deal)?.amount else 0) > 0)
+  if not written.is_empty() and not written.any(term => found.has(term)) {
+    fail muddle(
+      "The slate has no such term to drop. To change an amount or a day, write the term again."
+    )
+  }
+
+  found
 }
 
 // Rule 8: each promise in `left` is in `deal`, with the same count and days.
