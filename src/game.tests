@@ -565,3 +565,30 @@ test "a drop heeds the amount and the day that it names" {
   )
   expect_turned_away([deal, line])
 }
+
+test "naming what's guaranteed or lent for doesn't rewrite it" {
+  line = each(
+    "I guarantee the payment for the camel",
+    "I guarantee the payment for $300",
+    "I lend $100 for the camel",
+  )
+  expect_turned_away(["sell a camel on day 30, pay $400, pay $300 on day 45", line], tale_number: 3)
+}
+
+test "vouching for a list doesn't sell what's in it" {
+  expect_turned_away(
+    ["sell a young camel", "vouch for the young camel and the milk camel"],
+    tale_number: 4,
+  )
+}
+
+test "a guarantee isn't put on something other than what was named" {
+  line = each(
+    "I guarantee today's payment",
+    "vouch for the camel today",
+    "I guarantee the loan",
+    "Jama vouches for the lift",
+  )
+  deal = "sell a camel on day 14, lift, I lend $100, pay $400, pay $200 on day 30"
+  expect_turned_away([deal, line], tale_number: 2)
+}
