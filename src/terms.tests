@@ -706,3 +706,37 @@ test "a loan can be dropped by its last day, which a sale hasn't got" {
   expect written("drop the goats until day 9", slate) == written("give 2 goats")
   expect outcome("drop the goats until day 8", slate) is none
 }
+
+test "a line that only guarantees things changes no other promise, whatever it names" {
+  slate = slate_without([:guarantee, :vouching])
+  opening = each("I guarantee", "guarantee", "Hodan vouches for", "I give a guarantee for")
+  things = ["the camel", "Subax", "the goats", "a goat", "the payment", "it", "$300", "the 300"]
+  joiner = each(" for ", " and ", ", ")
+  for first in things {
+    for second in things {
+      // A sum after a trader's vouching is the price, as in "vouch for it for $300".
+      is_price = second.contains("300") and (opening.contains("Hodan") or things[..4].has(first))
+      if is_price { continue }
+      deal = outcome("{opening} {first}{joiner}{second}", slate) else slate
+      expect Deal { ..deal, is_guaranteed: false, seller: Pledge { ..deal.seller, vouches: false } }
+        == slate
+    }
+  }
+}
+
+test "the broker's loan isn't one side of a trade" {
+  slate = slate_without([])
+  for thing in ["the camel", "Subax", "a goat", "$50"] {
+    expect outcome("{each("I lend $100", "advance 100")} for {thing}", slate) is none
+  }
+}
+
+test "only a sale or the later payment can be guaranteed" {
+  slate = slate_without([:guarantee, :vouching])
+  opening = each("I guarantee", "guarantee", "Hodan vouches for", "Hodan guarantees")
+  others = phrases_for(:advance)
+    + phrases_for(:lift)
+    + ["today's payment", "the payment today", "the camel today", "the loan of the camel"]
+  for thing in others { expect outcome("{opening} {thing}", slate) is none }
+  expect written("I guarantee it {each("now", "today")}", slate) == slate_without([:vouching])
+}
