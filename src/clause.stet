@@ -24,6 +24,7 @@ pub data Clause {
   has_money: Bool = false,
   has_lift: Bool = false,
   is_later: Bool = false,
+  is_now: Bool = false,
   day: Day? = none,
   is_day_vague: Bool = false,     // As in "over 30 days", it may be meant as a length.
   is_day_relative: Bool = false,  // As in "10 days later", it may be counted from an earlier part.
@@ -180,6 +181,7 @@ pub fn Clause.read(tale: Tale, words: [Text]) -> Clause {
 
     if word is "goats" | "camels" { clause.is_plural = true }
     if is_one_animal(tale, words[at..]) { clause.is_single = true }
+    if word == "now" { clause.is_now = true }
     if word == "good" and before is [.., "for"] { clause.is_for_good = true }
   }
 
@@ -187,6 +189,11 @@ pub fn Clause.read(tale: Tale, words: [Text]) -> Clause {
   for length in lengths { clause.add_length(length) }
   if clause.names_animal() and mention(words, money_words) { fail mixed_terms() }
   if clause.names_animal() or clause.has_lift { check_is_one_thing(tale, clause, words) }
+  has_loan = words.any(word => verb_of(word) == :lend)
+  if clause.is_guarantee() and (clause.has_lift or has_loan) {
+    fail Muddle { message: "Only a sale or the later payment can be guaranteed." }
+  }
+
   if is_just_milk(tale, clause, words) {
     fail Muddle { message: "Milk comes with an animal. Give or lend a milk camel, or goats." }
   }
@@ -248,6 +255,8 @@ fn is_count(tale: Tale, before: [Text], after: [Text]) -> Bool {
     [next, ..] => is_kind(next) or is_lift(next) or begins_with_animal(tale, after)
   }
 }
+
+pub fn Clause.is_guarantee(self) -> Bool { @verb is some(:guarantee | :vouch) }
 
 pub fn Clause.names_animal(self) -> Bool { @animal is not none or @has_camel }
 

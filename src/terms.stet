@@ -113,6 +113,12 @@ fn read_after(tale: Tale, previous: Clause, words: [Text], follows_for: Bool) ->
     clause.is_dropped = true
   }
 
+  if not previous.is_dropped and may_only_explain(previous, clause, follows_for) {
+    fail muddle(
+      "A guarantee or a loan of yours needn't say what it's for. Start any other term with a verb."
+    )
+  }
+
   // In "lend 2 goats and a camel" both are lent, but not in "lend a camel for 2 goats".
   lends_list = previous.verb == :lend and previous.names_animal() and not previous.is_on_loan
   if lends_list and clause.verb is none and clause.names_animal() {
@@ -120,6 +126,17 @@ fn read_after(tale: Tale, previous: Clause, words: [Text], follows_for: Bool) ->
   }
 
   clause
+}
+
+// Says whether a clause may not be a term at all. The camel isn't one in "I guarantee the payment
+// for the camel", "vouch for the goats and the camel" or "I lend $100 for the camel".
+fn may_only_explain(previous: Clause, clause: Clause, follows_for: Bool) -> Bool {
+  if clause.verb is not none or clause.is_dropped or clause.has_lift { return false }
+  if previous.is_guarantee() {
+    return clause.names_animal() or not is_about_animals(previous)
+  }
+
+  follows_for and previous.verb == :lend and not previous.names_animal() and not previous.has_lift
 }
 
 // Says whether the clause between these words is dated by an earlier one, as "then pay $5" and "pay
@@ -147,7 +164,7 @@ fn is_separator(tale: Tale, words: [Text], at: Size) -> Bool {
 // guarantee".
 fn lacks_object(tale: Tale, words: [Text]) -> Bool {
   clause = Clause.read(tale, words)
-  (clause.verb is some(:guarantee | :vouch) or words is [.., "loan"])
+  (clause.is_guarantee() or words is [.., "loan"])
     and clause.number is none
     and not clause.names_thing()
 }
@@ -175,7 +192,7 @@ fn set_twice(term: Term) -> Muddle {
 fn add(tale: Tale, clause: Clause, edit deal: Deal) -> Term {
   claim if old deal.paid_later == 0 or old deal.due > 0 { deal.paid_later == 0 or deal.due > 0 }
 
-  if clause.verb is some(:guarantee | :vouch) {
+  if clause.is_guarantee() {
     add_guarantee(clause, edit deal)
   } else if clause.has_lift {
     side = clause.giver else if tale.means.seller.has_lorry { Side.seller } else { Side.buyer }
@@ -221,10 +238,11 @@ fn add_guarantee(clause: Clause, edit deal: Deal) -> Term {
   :guarantee
 }
 
-// Says whether any day in a guarantee is this one. In "I guarantee it now", the day is the
-// promise's.
+// Says whether any day in a guarantee is this one. In "I guarantee it today" or "vouch for the
+// camel now", the day is the promise's.
 fn agrees_on_day(clause: Clause, day: Day) -> Bool {
-  (clause.day else day) == day or clause.day == 0 and clause.number is none
+  dates_promise = clause.number is none and (clause.is_now or not clause.names_thing())
+  (clause.day else day) == day or clause.day == 0 and dates_promise
 }
 
 // The slate only notes that there's a guarantee, so any sum or day in it has to be the payment's.
@@ -363,7 +381,7 @@ fn dropped_terms(tale: Tale, clause: Clause) -> List<Term> {
   if clause.has_money and (clause.names_animal() or clause.has_lift) { fail unjoined_drops() }
   sides = Side.all.filter(side => side == (clause.giver else side))
   var terms = List<Term>()
-  if clause.verb is some(:guarantee | :vouch) {
+  if clause.is_guarantee() {
     if is_about_animals(clause) {
       for side in sides { terms.push(:vouching(side)) }
     } else {
