@@ -592,3 +592,17 @@ test "a guarantee isn't put on something other than what was named" {
   deal = "sell a camel on day 14, lift, I lend $100, pay $400, pay $200 on day 30"
   expect_turned_away([deal, line], tale_number: 2)
 }
+
+test "what a trader is said to do isn't put on someone else" {
+  (line, tale_number) = each(
+    ("Guled pays $500 on day 45 and guarantees it", 3),
+    ("Amina pays $400 and lends $150", 2),
+    ("Hodan sells the camel and pays $50", 1),
+    ("sell 2 young camels, Ifrah gives her pack camel and vouches for it", 4),
+  )
+  expect_turned_away([line], tale_number)
+}
+
+test "a trader who accepts goats doesn't give them" {
+  expect slate_after(["Hodan will accept 6 goats"]) == ["Warsame gives 6 goats today, for good."]
+}
