@@ -740,3 +740,32 @@ test "only a sale or the later payment can be guaranteed" {
   for thing in others { expect outcome("{opening} {thing}", slate) is none }
   expect written("I guarantee it {each("now", "today")}", slate) == slate_without([:vouching])
 }
+
+test "a verb that shares its subject with an earlier one reads as if the name were repeated" {
+  (tale, subject) = (tales.all[3], each("Dualeh", "Ifrah", "the buyer", "the broker"))
+  slate = written_in(tale, "{camel_swap}, pay $300 on day 60")
+  deeds = [
+    "gives a goat",
+    "gets a young camel and $9",
+    "lends a milk camel",
+    "borrows 2 goats",
+    "pays $5",
+    "takes $5",
+    "lends $5",
+    "guarantees it",
+    "vouches",
+    "drives",
+  ]
+  for first in deeds {
+    for second in deeds {
+      shared = written_in(tale, "{subject} {first} and {second}", slate) catch _ { slate }
+      repeated = written_in(tale, "{subject} {first}, {subject} {second}", slate) catch _ { slate }
+      expect shared == repeated
+    }
+  }
+}
+
+test "the subject of each verb of receiving is the one who receives" {
+  verb = each("buy", "get", "take", "accept")
+  expect written("Hodan will {verb} 2 goats") == written("Warsame gives 2 goats")
+}
