@@ -37,7 +37,7 @@ const fillers = "a an the his her their s ll will would to from by on in at for 
 const money_words = "$ dollar dollars money cash"
 
 // The subject of these verbs receives, and doesn't give.
-const receiving_verbs = "buy buys get gets take takes borrow borrows"
+const receiving_verbs = "buy buys get gets take takes borrow borrows accept"
 
 pub fn verb_of(word: Str) -> Verb? {
   if is_among(
@@ -275,6 +275,17 @@ fn can_be_verb(word: Str) -> Bool {
   (verb_of(word) is not none or is_lift(word)) and not is_among(word, "payment payments vouching")
 }
 
+// Recognizes a verb such as "pays" or "vouches", which has to have a subject.
+pub fn needs_subject(word: Str) -> Bool { can_be_verb(word) and word.ends_with("s") }
+
+// Returns the word for the trader or the broker that a clause begins with.
+pub fn subject_of(tale: Tale, words: [Text]) -> Text? {
+  rest = if words is ["the", ..] { words[1..] } else { words }
+  word = try rest.first()
+  is_person = tale.side_named(word) is not none or is_among(word, "i broker")
+  if is_person and rest is not [_, "s", ..] { word } else { none }
+}
+
 fn is_used_as_verb(tale: Tale, before: [Text], word: Str, after: [Text]) -> Bool {
   if before is [.., "is" | "be"] { return true }
   if is_among(word, "guaranteed vouched") { return false }
@@ -282,7 +293,7 @@ fn is_used_as_verb(tale: Tale, before: [Text], word: Str, after: [Text]) -> Bool
     if is_among(last, determiners) or is_among(last, "on in as") or is_drop(last) { return false }
     if is_among(last, "i ll will would") { return true }
     is_subject = tale.side_named(last) is not none or is_among(last, "broker he she")
-    if is_subject and word.ends_with("s") { return true }
+    if is_subject and needs_subject(word) { return true }
   }
 
   // With no subject, a word that can be a noun is a verb only if it has an object.

@@ -1,7 +1,7 @@
 // Turns a line such as "sell a milk camel for $600 and 5 goats" into changes to a deal.
 import ./clause {
-  Clause, Muddle, begins_with_animal, has_own_verb, is_drop, is_lift, mixed_terms, number_of,
-  verb_of, which_day, without_determiners,
+  Clause, Muddle, begins_with_animal, has_own_verb, is_drop, is_lift, mixed_terms, needs_subject,
+  number_of, subject_of, verb_of, which_day, without_determiners,
 }
 import ./deal { Animal, Day, Deal, Dollars, Head, Loan, Pledge, Sale, Side, is_tidy, last_day }
 import ./tale { Tale }
@@ -60,13 +60,16 @@ pub fn amend(tale: Tale, slate: Deal, line: [Text]) -> Deal {
   var written = List<Term>()
   var guarantees = List<Clause>()
   var has_later_day = false
+  var subject: Text? = none
   for end in 0..=line.size {
     invariant if add never called { is_left_of(deal, slate) }
     invariant if is_tidy(slate) and deal.paid_later > 0 { deal.due > 0 }
 
     if end < line.size and not is_separator(tale, line[start..], end - start) { continue }
     if end > start {
-      clause = read_after(tale, previous, line[start..end], line[..start] is [.., "for"])
+      words = with_subject(subject, line[start..end])
+      clause = read_after(tale, previous, words, line[..start] is [.., "for"])
+      if clause.is_dropped or has_own_verb(tale, words) { subject = subject_of(tale, words) }
       if clause.is_dropped {
         for term in matching(dropped_terms(tale, clause), clause, deal) {
           if written.has(term) {
@@ -103,6 +106,11 @@ pub fn amend(tale: Tale, slate: Deal, line: [Text]) -> Deal {
   }
 
   tidy(deal)
+}
+
+// In "Hodan sells the camel and vouches", the second clause is about Hodan too.
+fn with_subject(subject: Text?, words: [Text]) -> List<Text> {
+  if subject is some(name) and needs_subject(words[0]) { [name] + words } else { words }
 }
 
 // Reads a clause, and carries a "drop" or a "lend" over to it from the one before.
