@@ -606,3 +606,8 @@ test "what a trader is said to do isn't put on someone else" {
 test "a trader who accepts goats doesn't give them" {
   expect slate_after(["Hodan will accept 6 goats"]) == ["Warsame gives 6 goats today, for good."]
 }
+
+test "a lift isn't written for words that promise something else" {
+  line = each("give a lift on day 20", "I will drive Jama home", "sell the lorry", "pay 50 lift")
+  expect_turned_away([line], tale_number: 2)
+}
