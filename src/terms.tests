@@ -769,3 +769,18 @@ test "the subject of each verb of receiving is the one who receives" {
   verb = each("buy", "get", "take", "accept")
   expect written("Hodan will {verb} 2 goats") == written("Warsame gives 2 goats")
 }
+
+test "a lift is written only if the slate can hold all that's said of it" {
+  (driver, is_trader) =
+    each(("", true), ("Amina will", true), ("I", false), ("the broker will", false))
+  (deed, is_a_lift) = each(
+    (each("give a lift", "give 1 lift", "give a lorry ride", "lend the lorry", "drive"), true),
+    (each("give 0 lift", "give 2 lift", "sell the lorry", "trade the lorry"), false),
+  )
+  (when, is_at_once) = each(
+    (each("", "today", "tomorrow", "on day 1"), true),
+    (each("on day 2", "at the rains", "later", "until day 5", "for 13 days"), false),
+  )
+  deal = written_in(tales.all[1], "{driver} {deed} {when}") catch _ { Deal {} }
+  expect deal == Deal { buyer: Pledge { gives_lift: is_trader and is_a_lift and is_at_once } }
+}
