@@ -28,6 +28,7 @@
 - In a list after `drop`, a word that could be a noun or a verb, such as a bare "guarantee" or "lift", is a thing to drop. "Drop the payment for the camel" is turned away, since it could mean one thing or both.
 - A loan "over 30 days", or just "30 days", is turned away, since that could be its length or its first day. So is one "for now" or "for day 20".
 - An animal can be promised once: sold, lent, or kept as a replacement. Vouching keeps back one of each kind that's sold. A trader can't lend on an animal that they get in the same deal.
+- A lift is one trip home, so one that's given a last day, or a day after tomorrow, is turned away. Lending the lorry is giving a lift, and it can't be sold.
 - Only the buyer pays, once today and once on a later day. Only the broker lends money or guarantees it, and one purse has to cover both.
 - A sold animal is the receiver's from the day of the sale. A loan includes its first and last days, and lasts through day 90 unless an end is given. Its length counts from its first day, and a loan that would run past day 90 is turned away.
 - Money that a trader needs on some day is spent then, so it can't be promised for later.

@@ -23,6 +23,7 @@ pub data Clause {
   is_on_loan: Bool = false,
   has_money: Bool = false,
   has_lift: Bool = false,
+  is_lorry_itself: Bool = false,  // The lorry is named, but no ride in it is.
   is_later: Bool = false,
   is_now: Bool = false,
   day: Day? = none,
@@ -189,6 +190,7 @@ pub fn Clause.read(tale: Tale, words: [Text]) -> Clause {
   for length in lengths { clause.add_length(length) }
   if clause.names_animal() and mention(words, money_words) { fail mixed_terms() }
   if clause.names_animal() or clause.has_lift { check_is_one_thing(tale, clause, words) }
+  clause.is_lorry_itself = clause.has_lift and not words.any(word => is_lift(word))
   has_loan = words.any(word => verb_of(word) == :lend)
   if clause.is_guarantee() and (clause.has_lift or has_loan) {
     fail Muddle { message: "Only a sale or the later payment can be guaranteed." }
@@ -299,7 +301,7 @@ fn is_used_as_verb(tale: Tale, before: [Text], word: Str, after: [Text]) -> Bool
   // With no subject, a word that can be a noun is a verb only if it has an object.
   not is_among(word, "loan loans advance advances guarantee guarantees lift ride")
     or after.first() is some(next)
-      and not is_among(next, "of on for to from by until home today now")
+      and not is_among(next, "of on for to from by until home today tomorrow now")
 }
 
 // Returns how many things the words say to do, which is two in "pay $5 drop my loan".

@@ -203,9 +203,7 @@ fn add(tale: Tale, clause: Clause, edit deal: Deal) -> Term {
   if clause.is_guarantee() {
     add_guarantee(clause, edit deal)
   } else if clause.has_lift {
-    side = clause.giver else if tale.means.seller.has_lorry { Side.seller } else { Side.buyer }
-    deal.pledge(side).gives_lift = true
-    :lift(side)
+    add_lift(tale, clause, edit deal)
   } else if clause.names_animal() {
     add_animals(tale, clause, edit deal)
   } else if clause.verb == :lend {
@@ -213,6 +211,25 @@ fn add(tale: Tale, clause: Clause, edit deal: Deal) -> Term {
   } else {
     add_payment(clause, edit deal)
   }
+}
+
+fn add_lift(tale: Tale, clause: Clause, edit deal: Deal) -> Term {
+  if clause.is_by_broker {
+    fail muddle("You have no lorry of your own. Name the trader.")
+  }
+
+  if clause.is_lorry_itself and clause.verb != :lend {
+    fail muddle("A lorry isn't for sale, but its owner can give a lift.")
+  }
+
+  is_put_off = (clause.day else 0) > 1 or clause.is_later and clause.day is none
+  if (clause.number else 1) != 1 or is_put_off or clause.until is not none {
+    fail muddle("A lift is one trip home, right away. Just say \"give a lift\".")
+  }
+
+  side = clause.giver else if tale.means.seller.has_lorry { Side.seller } else { Side.buyer }
+  deal.pledge(side).gives_lift = true
+  :lift(side)
 }
 
 // A trader vouches for animals, and the broker guarantees money.
