@@ -611,3 +611,14 @@ test "a lift isn't written for words that promise something else" {
   line = each("give a lift on day 20", "I will drive Jama home", "sell the lorry", "pay 50 lift")
   expect_turned_away([line], tale_number: 2)
 }
+
+test "an offer to Warsame is heard by Warsame" {
+  line = each(
+    "offer the camel to Warsame for $550",
+    "offer it to Warsame",
+    "offer Warsame, pay $500",
+    "offer Warsame: pay $500",
+  )
+  var game = new_game()
+  expect game.reply(["sell the camel for $550", line]).ends_with("(Warsame accepts these terms.)")
+}
