@@ -622,3 +622,36 @@ test "an offer to Warsame is heard by Warsame" {
   var game = new_game()
   expect game.reply(["sell the camel for $550", line]).ends_with("(Warsame accepts these terms.)")
 }
+
+test "an offer is heard by the trader that it's made to, wherever the name comes" {
+  (table, hearer) = (each(Side.all), each(Side.all))
+  name = each(wedding.story.trader(hearer).name, "the {hearer}")
+  (wording, terms) = each<(Text, Text)>(
+    (each("NAME", "to NAME", "it to NAME", "this to NAME", "NAME this"), "pay $1"),
+    (each("NAME $5", "to NAME, $5", "$5 to NAME", "NAME, pay $5", "NAME: pay $5"), "pay $5"),
+    (
+      each("the camel to NAME for $5", "the camel for $5 to NAME", "NAME sell the camel for $5"),
+      "sell the camel for $5",
+    ),
+    (each("a loan of 2 goats to NAME", "NAME a loan of 2 goats"), "lend 2 goats"),
+  )
+  var game = new_game(), plain = new_game()
+  expect game.reply([table.name, "pay $1", "offer {wording.replace("NAME", name)}"])
+    .ends_with(plain.reply([hearer.name, "pay $1", terms, "offer"]))
+  expect game.table == hearer and game.bargain.slate == plain.bargain.slate
+}
+
+test "a name that's part of the terms doesn't move the broker" {
+  table = each(Side.all)
+  terms = each(
+    "Hodan sells the camel to Warsame",
+    "Warsame pays $5 to Hodan",
+    "Warsame will pay $5",
+    "Hodan's camel",
+    "sell the camel to Warsame",
+    "the camel to Warsame and $5 to Hodan",
+  )
+  var game = new_game()
+  expect game.reply([table.name, "offer {terms}"]).ends_with("these terms.)")
+  expect game.table == table
+}
