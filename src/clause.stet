@@ -305,7 +305,7 @@ fn is_used_as_verb(tale: Tale, before: [Text], word: Str, after: [Text]) -> Bool
 }
 
 // Returns how many things the words say to do, which is two in "pay $5 drop my loan".
-fn count_actions(tale: Tale, words: [Text]) -> Int {
+pub fn count_actions(tale: Tale, words: [Text]) -> Int {
   var count = 0
   for at, word in words {
     (before, after) = (words[..at], words[at + 1..])

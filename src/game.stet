@@ -1,6 +1,6 @@
 // Plays one tale, a line at a time.
 import ./bargain { Bargain }
-import ./clause { number_of, verb_of }
+import ./clause { count_actions, needs_subject, number_of }
 import ./deal { Deal, Side, is_tidy }
 import ./fortune { Fortune }
 import ./means { is_backed }
@@ -97,14 +97,8 @@ fn Game.amend(edit self, line: [Text], edit page: Page) -> Bool {
   @write(deal, edit page)
 }
 
-// `line` is what followed the word "offer", which may be a trader's name, new terms or both.
-fn Game.offer(edit self, line: [Text], edit page: Page) {
-  var new_terms = line
-  if addressee(@tale, line) is some((side, rest)) and not is_subject_of(rest) {
-    if side != @table { @sit_with(side, edit page) }
-    new_terms = rest
-  }
-
+// Reads the slate to the trader beside the broker, after writing any new terms on it.
+fn Game.offer(edit self, new_terms: [Text], edit page: Page) {
   if new_terms is not [] | ["it" | "this"] and not @amend(new_terms, edit page) { return }
   if @bargain.slate == Deal {} {
     page.tell("There's nothing to offer yet. Write some terms first, or type help for examples.")
@@ -139,9 +133,25 @@ fn Game.leave(edit self, edit page: Page) {
   @is_over = true
 }
 
-// Says whether a name that comes before these words belongs to them, as in "Hodan sells".
-fn is_subject_of(words: [Text]) -> Bool {
-  words.first() is some(word) and (word is "s" | "ll" | "will" or verb_of(word) is not none)
+// Returns the trader that an offer is made to, and its terms. `line` is what followed the word
+// "offer", as in "Hodan $500" or "$500 to Hodan". The names in "Hodan sells it to Warsame" are
+// part of the terms.
+fn hearer(tale: Tale, line: [Text]) -> (Side, List<Text>)? {
+  if addressee(tale, line) is some((side, rest)) {
+    is_subject = rest is [word, ..] and (word is "s" | "ll" | "will" or needs_subject(word))
+    if not is_subject { return (side, rest) }
+  }
+
+  var found: (Side, List<Text>)? = none
+  for at, word in line {
+    if word != "to" { continue }
+    name = if line[at + 1..] is ["the", ..] { at + 2 } else { at + 1 }
+    side = tale.side_named(line.get(name) else "") else continue
+    if found is not none or count_actions(tale, line[..at]) > 0 { return none }
+    found = (side, line[..at] + line[name + 1..])
+  }
+
+  found
 }
 
 fn Game.converse(edit self, line: [Text], edit page: Page) {
@@ -183,7 +193,9 @@ fn is_suggestion(tale: Tale, line: [Text]) -> Bool {
 
 fn Game.say(edit self, line: [Text], edit page: Page) {
   if line is ["offer" | "propose" | "suggest", ..] {
-    @offer(line[1..], edit page)
+    (side, new_terms) = hearer(@tale, line[1..]) else return @offer(line[1..], edit page)
+    if side != @table { @sit_with(side, edit page) }
+    @offer(new_terms, edit page)
   } else if is_suggestion(@tale, line) {
     @offer(line[2..], edit page)
   } else if mention(line, "tea pour shaah") {
