@@ -655,3 +655,9 @@ test "a name that's part of the terms doesn't move the broker" {
   expect game.reply([table.name, "offer {terms}"]).ends_with("these terms.)")
   expect game.table == table
 }
+
+test "asking for a lower price is a question" {
+  var game = new_game()
+  expect game.reply([each("Would you take a lower price?", "would you take a little less?")])
+    .contains("[twins]")
+}
