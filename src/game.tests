@@ -661,3 +661,15 @@ test "asking for a lower price is a question" {
   expect game.reply([each("Would you take a lower price?", "would you take a little less?")])
     .contains("[twins]")
 }
+
+test "a would-you with an a is an offer only if that's one of something that a deal can hold" {
+  opening = each("would you take", "could you accept", "can you give")
+  (thing, is_offer) = each(
+    (each("a goat", "a good milk camel", "a lift", "a guarantee", "a loan of the camel"), true),
+    (each("a lower price", "a bit less for the camel", "a glass of tea", "a risk"), false),
+    (each("a later day", "a loan", "a payment in cash"), false),
+  )
+  var game = new_game(), asked = new_game()
+  answer = game.reply(["{opening} {thing}?"])
+  expect answer == asked.reply([if is_offer { "offer {thing}" } else { "and {thing}?" }])
+}
