@@ -107,6 +107,18 @@ fn is_one_animal(tale: Tale, words: [Text]) -> Bool {
   words is ["a", ..] and begins_with_animal(tale, words.first_items(5))
 }
 
+// Says whether the words have a number, or an "a" that counts something, as it does in "a goat" and
+// doesn't in "a lower price".
+pub fn names_amount(tale: Tale, words: [Text]) -> Bool {
+  any at, word in words {
+    number_of(word) is not none or is_one_animal(tale, words[at..]) or match words[at..] {
+      ["a", "loan", "of", ..] => true
+      ["a", next, ..] => is_lift(next) or is_among(next, "lorry guarantee")
+      else => false
+    }
+  }
+}
+
 fn to_day(number: Int) -> Day {
   Day.of(number)
     else fail Muddle { message: "The season runs from today, day 0, to day {last_day}." }

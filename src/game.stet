@@ -1,6 +1,6 @@
 // Plays one tale, a line at a time.
 import ./bargain { Bargain }
-import ./clause { count_actions, needs_subject, number_of }
+import ./clause { count_actions, names_amount, needs_subject }
 import ./deal { Deal, Side, is_tidy }
 import ./fortune { Fortune }
 import ./means { is_backed }
@@ -185,8 +185,7 @@ fn is_suggestion(tale: Tale, line: [Text]) -> Bool {
   match line {
     ["what", "if", ..] | ["how", "about", ..] => terms.are_terms(tale, line[2..])
     ["would" | "will" | "could" | "can", "you", ..] => terms.are_terms(tale, line[2..])
-      and (line.any(word => word == "a" or number_of(word) is not none)
-        or terms.is_trade(tale, line[2..]))
+      and (names_amount(tale, line) or terms.is_trade(tale, line[2..]))
     else => false
   }
 }
