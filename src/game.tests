@@ -673,3 +673,8 @@ test "a would-you with an a is an offer only if that's one of something that a d
   answer = game.reply(["{opening} {thing}?"])
   expect answer == asked.reply([if is_offer { "offer {thing}" } else { "and {thing}?" }])
 }
+
+test "a share of the price isn't read as dollars, and an ampersand isn't passed over" {
+  line = each("pay 50% today", "pay -$50", "drop the goats & the vouching")
+  expect_turned_away(["give 6 goats, Warsame vouches, pay $550", line])
+}
