@@ -784,3 +784,13 @@ test "a lift is written only if the slate can hold all that's said of it" {
   deal = written_in(tales.all[1], "{driver} {deed} {when}") catch _ { Deal {} }
   expect deal == Deal { buyer: Pledge { gives_lift: is_trader and is_a_lift and is_at_once } }
 }
+
+test "punctuation is passed over, but a sign that means something turns the line away" {
+  line = each("pay 50_", "pay _ 50", "give _2 goats", "drop the goats _ vouching")
+  for mark in `!"'():?[]`.chars {
+    expect written(line.replace("_", "{mark}")) == written(line.replace("_", " "))
+  }
+
+  for sign in "%&+/<=>£€×½".chars { expect outcome(line.replace("_", "{sign}")) is none }
+  expect outcome("pay {each("-50", "-$50", "$-50")}") is none
+}
