@@ -1,6 +1,7 @@
 // Splits what the player types into lower-case words.
 
-// A dollar sign, a comma and a semicolon are words of their own, and other punctuation is dropped.
+// A comma, a semicolon and a sign such as $ or % are words of their own, and other punctuation is
+// dropped.
 // A number keeps its sign and its decimal point, so that -5 and 2.5 aren't mistaken for 5.
 pub fn split(line: Str) -> List<Text> {
   chars = line.char_list()
@@ -14,7 +15,8 @@ pub fn split(line: Str) -> List<Text> {
     }
 
     if not word.is_empty() { words.push(replace(edit word, "")) }
-    if char is '$' | ',' | ';' { words.push("{char}") }
+    is_sign = char is '$' | '%' | '&' | '+' | '/' | '<' | '=' | '>' or chars[at..] is ['-', '$', ..]
+    if is_sign or char is ',' | ';' { words.push("{char}") }
   }
 
   if not word.is_empty() { words.push(word) }
