@@ -1,7 +1,7 @@
 // Turns a line such as "sell a milk camel for $600 and 5 goats" into changes to a deal.
 import ./clause {
-  Clause, Muddle, begins_with_animal, has_own_verb, is_drop, is_lift, mixed_terms, needs_subject,
-  number_of, subject_of, verb_of, which_day, without_determiners,
+  Clause, Muddle, begins_with_animal, count_actions, has_own_verb, is_drop, is_lift, mixed_terms,
+  needs_subject, number_of, subject_of, verb_of, which_day, without_determiners,
 }
 import ./deal { Animal, Day, Deal, Dollars, Head, Loan, Pledge, Sale, Side, is_tidy, last_day }
 import ./tale { Tale }
@@ -69,7 +69,7 @@ pub fn amend(tale: Tale, slate: Deal, line: [Text]) -> Deal {
     if end > start {
       words = with_subject(subject, line[start..end])
       clause = read_after(tale, previous, words, line[..start] is [.., "for"])
-      if clause.is_dropped or has_own_verb(tale, words) { subject = subject_of(tale, words) }
+      if count_actions(tale, words) > 0 { subject = subject_of(tale, words) }
       if clause.is_dropped {
         for term in matching(dropped_terms(tale, clause), clause, deal) {
           if written.has(term) {

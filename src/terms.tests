@@ -794,3 +794,7 @@ test "punctuation is passed over, but a sign that means something turns the line
   for sign in "%&+/<=>£€×½".chars { expect outcome(line.replace("_", "{sign}")) is none }
   expect outcome("pay {each("-50", "-$50", "$-50")}") is none
 }
+
+test "a verb can come after its thing" {
+  expect written("4 goats to lend, $300 to pay Hodan") == written("lend 4 goats, pay $300")
+}
