@@ -89,6 +89,10 @@ fn Game.write(edit self, deal: Deal, edit page: Page) -> Bool {
 fn Game.amend(edit self, line: [Text], edit page: Page) -> Bool {
   claim result or @bargain.slate == old @bargain.slate
 
+  // Rule 7: the deal that the line was read as is the one that's written, if it can be kept.
+  claim after terms.amend(_, _, _) returned _ { Game.write called }
+  claim before Game.write(deal: written) { last terms.amend returned written }
+
   deal = terms.amend(@tale, @bargain.slate, line) catch muddle {
     page.tell("{muddle.message} You leave the slate as it was.")
     return false
