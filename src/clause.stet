@@ -200,19 +200,22 @@ pub fn Clause.read(tale: Tale, words: [Text]) -> Clause {
 
   // A length counts from the first day, which may have come after it.
   for length in lengths { clause.add_length(length) }
+  clause.is_lorry_itself = clause.has_lift and not words.any(word => is_lift(word))
+  check_fits_a_term(tale, clause, words)
+  clause
+}
+
+// Fails if the clause names things that no one term can hold.
+fn check_fits_a_term(tale: Tale, clause: Clause, words: [Text]) {
   if clause.names_animal() and mention(words, money_words) { fail mixed_terms() }
   if clause.names_animal() or clause.has_lift { check_is_one_thing(tale, clause, words) }
-  clause.is_lorry_itself = clause.has_lift and not words.any(word => is_lift(word))
-  has_loan = words.any(word => verb_of(word) == :lend)
-  if clause.is_guarantee() and (clause.has_lift or has_loan) {
+  if clause.is_guarantee() and (clause.has_lift or words.any(word => verb_of(word) == :lend)) {
     fail Muddle { message: "Only a sale or the later payment can be guaranteed." }
   }
 
   if is_just_milk(tale, clause, words) {
     fail Muddle { message: "Milk comes with an animal. Give or lend a milk camel, or goats." }
   }
-
-  clause
 }
 
 // "A milk" and "2 milk" are short for milk camels, but "milk" and "the milk" aren't.
