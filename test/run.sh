@@ -45,3 +45,7 @@ long_terms 'lend 4 goats' 'until the' 'day 30' 'through day 30'
 long_terms 'pay $5 for' 'the' 'camel' 'gives 1 milk camel'
 long_terms 'sell the camel, vouch' 'for the' 'camel' 'would promise 2'
 long_terms 'would you take $5' 'for the camel' '' 'twice'
+long_terms 'drop the camel' 'that she sells' ', pay $5' 'pays $5 today'
+long_terms 'offer' 'a the' "$(printf 'camel to Warsame\nHodan')" 'beside Warsame'
+long_terms 'offer $5' 'to Hodan' '' 'pays $5 today'
+long_terms 'would you take' 'a' 'lower price' 'twins'
