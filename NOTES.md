@@ -3,6 +3,10 @@
 ## Open questions
 - **What is a "count"?** The spec says that an offer "at least as good on every count" is never refused. That could mean each of the trader's needs, or each term of the offer. The game keeps the rule under both readings.
 - **Does a trader "have" money that isn't in the market today?** Here a buyer's savings are theirs, but can only be promised for the day they arrive, or later. What the broker lends can be paid today, if the buyer's own money is enough to repay it.
+- **Should "for the camel" rewrite a sale that's already on the slate?** Here it does, as "for a camel" would. After "sell the camel on day 20", "pay $550 for the camel" moves her sale to today. It could leave the day and the count alone.
+- **Should "you" in "would you…" be the trader who is asked?** Here it isn't, and each thing goes to whoever can give it. Asking Hodan "would you lend $100?" writes the broker's loan. The alternative is to turn that away.
+- **Should a trader remember every offer that they accepted?** Here they remember only the latest, so earlier terms have to be offered again before a handshake.
+- **Can the cough strike a camel that has only just been handed over?** Here it can. Ifrah's young camels can arrive on day 90, and the ending still tells of a month of nursing one.
 
 ## Rules that must always hold
 1. A trader's needs are fixed before I sit down. Nothing that I say or offer changes what they'll accept.
@@ -18,15 +22,15 @@
 
 ## Other rules
 - There's no limit on questions or offers, and a trader never loses patience.
-- A trader's yes stands only for the latest terms that they accepted. If they accept others, the earlier ones have to be offered again.
 - Terms that promise more than someone has are stopped at the slate, so no trader hears them, however good they'd be. If any part of a line is stopped or can't be understood, none of it is written.
 - In a trade, "for the camel", "for her camel" and "for Subax" all mean "for a camel", so they write its sale. Vouching for the camel doesn't.
 - An animal with no verb of its own is turned away after any guarantee, as in "vouch for the young camel and the milk camel", and so is a sum after the broker's guarantee. So is "I lend $100 for the camel".
 - "Lend" covers the animals listed after it, unless one is "for good". "On loan" covers only the animal before it. Money "in advance" is paid today, and "an advance" is the broker's loan.
 - A verb such as "pays" or "vouches" that has no name before it takes the name from the verb before, as in "Jama sells a camel and vouches".
 - An offer goes to the trader whose name follows "offer", or follows "to" before any verb, as in "offer the camel to Warsame". Any other name is part of the terms, and the trader beside the broker hears them.
-- "Would you…" is an offer if it names an amount or a whole trade. Otherwise it's a question.
-- In a list after `drop`, a word that could be a noun or a verb, such as a bare "guarantee" or "lift", is a thing to drop. "Drop the payment for the camel" is turned away, since it could mean one thing or both.
+- "Would you…" is an offer if it names an amount or a whole trade. "A goat", "a lift" and "a guarantee" are amounts. Otherwise it's a question.
+- Terms that have a sign such as % or &, or "milk" with no animal, are turned away.
+- In a list after `drop`, a word that could be a noun or a verb, such as a bare "guarantee" or "lift", is a thing to drop. "Drop the payment for the camel" is turned away, since it could mean one thing or both. "Drop a goat" names one goat, and "drop the goat" any number.
 - A loan "over 30 days", or just "30 days", is turned away, since that could be its length or its first day. So is one "for now" or "for day 20".
 - An animal can be promised once: sold, lent, or kept as a replacement. Vouching keeps back one of each kind that's sold. A trader can't lend on an animal that they get in the same deal.
 - A lift is one trip home, so one that's given a last day, or a day after tomorrow, is turned away. Lending the lorry is giving a lift, and it can't be sold.
