@@ -678,3 +678,38 @@ test "a share of the price isn't read as dollars, and an ampersand isn't passed 
   line = each("pay 50% today", "pay -$50", "drop the goats & the vouching")
   expect_turned_away(["give 6 goats, Warsame vouches, pay $550", line])
 }
+
+const taxi_deal = "sell a camel on day 30, lend 3 goats until day 29, pay $400 today, "
+  + "pay $500 on day 45, I guarantee the payment"
+
+test "naming the price that's on the slate leaves the sale alone" {
+  var game = new_game(tales.all[2])
+  written = game.reply([taxi_deal])
+  answer = game.reply(["would you take $400 for the camel?"])
+  expect answer.starts_with("{written} Sahra:") and answer.ends_with("(Sahra accepts these terms.)")
+  expect game.reply(["pay $400 for a camel"])
+    == written.replace("1 milk camel on day 30", "1 milk camel today")
+}
+
+test "a number beside the sold camels changes only their count, and a day only their day" {
+  var game = new_game(tales.all[3])
+  _ = game.reply(["sell 2 young camels on day 20"])
+  for (line, sale, price) in [
+    ("pay $450 for the young camels", "2 young camels on day 20", 450),
+    ("pay $400 for the 3 young camels", "3 young camels on day 20", 400),
+    ("pay $400 today for the young camels on day 5", "3 young camels on day 5", 400),
+  ] {
+    expect game.reply([line])
+      == "Your slate says: - Dualeh gives {sale}, for good. - Ifrah pays ${price} today."
+  }
+
+  expect game.reply(["clear", "pay $450 for the young camels"])
+    == "How many young camels? You leave the slate as it was."
+}
+
+test "a sale is kept when it's the price of another, and when the animal is called by name" {
+  lines = ["give 6 goats on day 10", "sell the camel on day 20 for the goats", "pay $550 for Subax"]
+  goats = "Warsame gives 6 goats on day 10, for good."
+  expect slate_after(lines[..2]) == [camel_later, goats]
+  expect slate_after(lines) == [camel_later, goats, "Warsame pays $550 today."]
+}
