@@ -798,3 +798,71 @@ test "punctuation is passed over, but a sign that means something turns the line
 test "a verb can come after its thing" {
   expect written("4 goats to lend, $300 to pay Hodan") == written("lend 4 goats, pay $300")
 }
+
+// Returns the ways to speak of animals that are already known, with # where a count can go.
+fn known_names(tale: Tale, side: Side, animal: Animal) -> List<Text> {
+  var names = List<Text>()
+  for lead in ["the", "his", "her", "their", "that", "{tale.trader(side).name}'s"] {
+    names.extend(["{lead} # {animal.noun}", "{lead} # {animal.noun}s"])
+  }
+
+  if tale.pet is some((name, kind)) and kind == animal { names.extend([name, "the # camel"]) }
+  names
+}
+
+test "a price for a sold animal changes only the count or the day that's given with it" {
+  tale = tales.all[each(0..tales.all.size)]
+  wording = each("pay $5 for NAME", "$5 for NAME", "NAME for $5")
+  (count, day) = (each<Head?>(none, 1, 3), each<Day?>(none, 0, 5))
+  (number, when) = (count.map(n => "{n}") else "", day.map(n => "on day {n}") else "")
+  for (side, animal) in herd_of(tale) {
+    slate = Deal {}.with_sale(side, animal, Sale { count: 2, day: 20 })
+      .with_loan(side, animal, Loan { count: 4, first: 1, last: 9 })
+    sale = Sale { count: count else 2, day: day else 20 }
+    for name in known_names(tale, side, animal) {
+      if count is not none and not name.contains("#") { continue }
+      line = wording.replace("NAME", "{name.replace("#", number)} {when}")
+      expect written_in(tale, line, slate)
+        == Deal { ..slate.with_sale(side, animal, sale), paid_today: 5 }
+    }
+  }
+}
+
+test "one price for several sold animals leaves each sale alone" {
+  tale = tales.all[3]
+  slate = written_in(tale, "sell 2 young camels on day 20, a milk camel on day 9, 2 goats on day 3")
+  herd = each(
+    "the young camels and the milk camel",
+    "his goats, his milk camel and his young camels",
+    "2 of the young camels plus one of his milk camels",
+  )
+  line = each("pay $5 for {herd}", "{herd} for $5")
+  expect written_in(tale, line, slate) == Deal { ..slate, paid_today: 5 }
+}
+
+test "a sale is written afresh unless a price is named for that very sale" {
+  (line, count) = each(
+    (each("pay $5 for a camel", "a camel for $5", "pay $5 for 1 camel"), 1),
+    (each("sell the camel for $5", "the camel, pay $5", "the camel for good, pay $5"), 1),
+    (
+      each("pay $5 for 0 goats, sell the camel", "$5 for 0 goats, Hodan gives 0 goats and Subax"),
+      1,
+    ),
+    (each("drop the camel, pay $5 for the camel", "$5 and the camel"), 1),
+    ("pay $5 for 3 camels", 3),
+  )
+  expect written(line, written("sell 2 camels on day 20"))
+    == Deal { paid_today: 5 }.with_sale(:seller, :milk_camel, Sale { count })
+}
+
+test "a loan, another kind or another giver's sale isn't the sale that's priced" {
+  slate = written(
+    each(
+      "lend 2 camels from day 5",
+      "give 2 goats on day 5",
+      "Warsame gives 2 milk camels on day 5",
+    )
+  )
+  expect written("pay $5 for the camel", slate) == written("sell a camel, pay $5", slate)
+  expect outcome("pay $5 for the camels", slate) is none
+}
