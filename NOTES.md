@@ -3,7 +3,6 @@
 ## Open questions
 - **What is a "count"?** The spec says that an offer "at least as good on every count" is never refused. That could mean each of the trader's needs, or each term of the offer. The game keeps the rule under both readings.
 - **Does a trader "have" money that isn't in the market today?** Here a buyer's savings are theirs, but can only be promised for the day they arrive, or later. What the broker lends can be paid today, if the buyer's own money is enough to repay it.
-- **Should "for the camel" rewrite a sale that's already on the slate?** Here it does, as "for a camel" would. After "sell the camel on day 20", "pay $550 for the camel" moves her sale to today. It could leave the day and the count alone.
 - **Should "you" in "would you…" be the trader who is asked?** Here it isn't, and each thing goes to whoever can give it. Asking Hodan "would you lend $100?" writes the broker's loan. The alternative is to turn that away.
 - **Should a trader remember every offer that they accepted?** Here they remember only the latest, so earlier terms have to be offered again before a handshake.
 - **Can the cough strike a camel that has only just been handed over?** Here it can. Ifrah's young camels can arrive on day 90, and the ending still tells of a month of nursing one.
@@ -19,11 +18,12 @@
 8. A line that only drops things never adds a promise, or changes one that it leaves.
 9. What a trader tells me of their terms and needs is what they judge by.
 10. The slate says just what's in the deal, and my notes say just what each trader needs and has.
+11. Naming a price for an animal that's already sold on the slate never changes its count or day, unless I give a new one.
 
 ## Other rules
 - There's no limit on questions or offers, and a trader never loses patience.
 - Terms that promise more than someone has are stopped at the slate, so no trader hears them, however good they'd be. If any part of a line is stopped or can't be understood, none of it is written.
-- In a trade, "for the camel", "for her camel" and "for Subax" all mean "for a camel", so they write its sale. Vouching for the camel doesn't.
+- "For the camel", "for her camels", "for 2 of Hodan's camels" and "for Subax" mean the sale of that kind that the slate has from that giver. So does each such animal listed after it, and one with no verb before its price, as in "offer the camel for $400". With no such sale, they write one, as "for a camel" does. Vouching for the camel writes no sale.
 - An animal with no verb of its own is turned away after any guarantee, as in "vouch for the young camel and the milk camel", and so is a sum after the broker's guarantee. So is "I lend $100 for the camel".
 - "Lend" covers the animals listed after it, unless one is "for good". "On loan" covers only the animal before it. Money "in advance" is paid today, and "an advance" is the broker's loan.
 - A verb such as "pays" or "vouches" that has no name before it takes the name from the verb before, as in "Jama sells a camel and vouches".

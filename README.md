@@ -30,6 +30,8 @@ A line of terms has some limits. If it breaks one, it's turned away with the rea
 - A drop takes whole terms, and only those with the amount and the day that you name. To go from 6 goats to 4, write `give 4 goats`, since `drop 2 goats` is turned away.
 - Any animal, sum or day that you name in a guarantee has to match the sale or the later payment that it covers.
 
+Haggling keeps a sale. Once the camel is sold on day 30, `pay $400 for the camel` leaves her count and her day alone, unless you give a new one beside her. `for a camel`, `for 2 camels` and `sell the camel` write the sale afresh.
+
 A day belongs only to the term that it stands beside. In `lend a camel and 2 goats until day 30`, the goats come back on day 30, and the camel at the rains.
 
 ## What's proved

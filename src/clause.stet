@@ -19,6 +19,7 @@ pub data Clause {
   is_plural: Bool = false,
   is_single: Bool = false,  // It's "a goat", and not "the goat".
   is_for_good: Bool = false,
+  keeps_sale: Bool = false,  // As in "$400 for the camel", it means any sale that's on the slate.
   // The loan comes after the animal, and so says nothing of the next one.
   is_on_loan: Bool = false,
   has_money: Bool = false,
@@ -105,6 +106,15 @@ pub fn begins_with_animal(tale: Tale, words: [Text]) -> Bool {
 // Says whether these words begin as "a goat" and "a good milk camel" do.
 fn is_one_animal(tale: Tale, words: [Text]) -> Bool {
   words is ["a", ..] and begins_with_animal(tale, words.first_items(5))
+}
+
+// Tells "the camels", "2 of her goats" and "Subax" from "a camel", "2 camels" and "goats".
+pub fn names_known_animal(tale: Tale, clause: Clause, words: [Text]) -> Bool {
+  if tale.pet is some((name, _)) and words.has(name) { return true }
+  at = words.find_where(word => is_among(word, animal_nouns) or animal_of(tale, word) is not none)
+    else return false
+  mention(words[..at], "the his her their that s")
+    or not (mention(words[..at], "a an") or clause.is_plural or clause.number is not none)
 }
 
 // Says whether the words have a number, or an "a" that counts something, as it does in "a goat" and

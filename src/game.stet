@@ -185,11 +185,11 @@ fn Game.sit_with(edit self, side: Side, edit page: Page) {
 }
 
 // Recognizes an offer that's put as a question, as in "would you take $800?"
-fn is_suggestion(tale: Tale, line: [Text]) -> Bool {
+fn is_suggestion(tale: Tale, deal: Deal, line: [Text]) -> Bool {
   match line {
     ["what", "if", ..] | ["how", "about", ..] => terms.are_terms(tale, line[2..])
     ["would" | "will" | "could" | "can", "you", ..] => terms.are_terms(tale, line[2..])
-      and (names_amount(tale, line) or terms.is_trade(tale, line[2..]))
+      and (names_amount(tale, line) or terms.is_trade(tale, deal, line[2..]))
     else => false
   }
 }
@@ -199,7 +199,7 @@ fn Game.say(edit self, line: [Text], edit page: Page) {
     (side, new_terms) = hearer(@tale, line[1..]) else return @offer(line[1..], edit page)
     if side != @table { @sit_with(side, edit page) }
     @offer(new_terms, edit page)
-  } else if is_suggestion(@tale, line) {
+  } else if is_suggestion(@tale, @bargain.slate, line) {
     @offer(line[2..], edit page)
   } else if mention(line, "tea pour shaah") {
     @talk.pour(@tale, @table, edit page)

@@ -713,3 +713,9 @@ test "a sale is kept when it's the price of another, and when the animal is call
   expect slate_after(lines[..2]) == [camel_later, goats]
   expect slate_after(lines) == [camel_later, goats, "Warsame pays $550 today."]
 }
+
+test "a trade of animals that are already sold is an offer, though it names no count" {
+  var game = new_game()
+  written = game.reply(["sell the camel for 6 goats on day 10"])
+  expect game.reply(["would you trade the camel for the goats?"]).starts_with("{written} Hodan:")
+}

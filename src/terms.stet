@@ -1,7 +1,7 @@
 // Turns a line such as "sell a milk camel for $600 and 5 goats" into changes to a deal.
 import ./clause {
   Clause, Muddle, begins_with_animal, count_actions, has_own_verb, is_drop, is_lift, mixed_terms,
-  needs_subject, number_of, subject_of, verb_of, which_day, without_determiners,
+  names_known_animal, needs_subject, number_of, subject_of, verb_of, which_day, without_determiners,
 }
 import ./deal { Animal, Day, Deal, Dollars, Head, Loan, Pledge, Sale, Side, is_tidy, last_day }
 import ./tale { Tale }
@@ -61,6 +61,7 @@ pub fn amend(tale: Tale, slate: Deal, line: [Text]) -> Deal {
   var guarantees = List<Clause>()
   var has_later_day = false
   var subject: Text? = none
+  var is_traded = opens_with_trade(tale, line)  // The clause is on one side of a "for".
   for end in 0..=line.size {
     invariant if add never called { is_left_of(deal, slate) }
     invariant if is_tidy(slate) and deal.paid_later > 0 { deal.due > 0 }
@@ -68,7 +69,10 @@ pub fn amend(tale: Tale, slate: Deal, line: [Text]) -> Deal {
     if end < line.size and not is_separator(tale, line[start..], end - start) { continue }
     if end > start {
       words = with_subject(subject, line[start..end])
-      clause = read_after(tale, previous, words, line[..start] is [.., "for"])
+      follows_for = line[..start] is [.., "for"]
+      var clause = read_after(tale, previous, words, follows_for)
+      is_traded = follows_for or is_traded and clause.verb is none
+      clause.keeps_sale = is_traded and names_known_animal(tale, clause, words)
       if count_actions(tale, words) > 0 { subject = subject_of(tale, words) }
       if clause.is_dropped {
         for term in matching(dropped_terms(tale, clause), clause, deal) {
@@ -177,10 +181,23 @@ fn lacks_object(tale: Tale, words: [Text]) -> Bool {
     and not clause.names_thing()
 }
 
+// Says whether a "for" joins two things before any verb, as in "the camel and the goats for $900".
+fn opens_with_trade(tale: Tale, line: [Text]) -> Bool {
+  var start = 0
+  for end, word in line {
+    if verb_of(word) is not none { return false }
+    if not (is_separator(tale, line[start..], end - start) catch _ { return false }) { continue }
+    if word == "for" { return true }
+    start = end + 1
+  }
+
+  false
+}
+
 // Says whether the line is a whole trade, as "the goat for the camel" is and "less for it" isn't.
-pub fn is_trade(tale: Tale, line: [Text]) -> Bool {
+pub fn is_trade(tale: Tale, slate: Deal, line: [Text]) -> Bool {
   at = line.find_where(word => word == "for") else return false
-  _ = amend(tale, Deal {}, line) catch _ { return false }
+  _ = amend(tale, slate, line) catch _ { return false }
   is_separator(tale, line, at) catch _ { false }
 }
 
@@ -333,9 +350,16 @@ fn add_animals(tale: Tale, clause: Clause, edit deal: Deal) -> Term {
 
   animal = animal_in(tale, clause)
   side = giver_in(tale, clause, animal)
-  if clause.is_plural and clause.number is none { fail muddle("How many {animal.noun}s?") }
-  count = Head.of(clause.number else 1) else fail muddle("Nobody has that many {animal.noun}s.")
-  first = clause.day else 0
+  sale = deal.pledge(side).lot(animal).sale
+  is_kept = clause.keeps_sale and clause.verb != :lend and sale.count > 0
+  if clause.is_plural and clause.number is none and not is_kept {
+    fail muddle("How many {animal.noun}s?")
+  }
+
+  implied = if is_kept { sale } else { Sale { count: 1, day: 0 } }
+  count = Head.of(clause.number else implied.count)
+    else fail muddle("Nobody has that many {animal.noun}s.")
+  first = clause.day else implied.day
   if clause.verb == :lend {
     if clause.is_for_good {
       fail muddle("A loan comes back. Give an animal that's to stay.")

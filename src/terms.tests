@@ -806,7 +806,10 @@ fn known_names(tale: Tale, side: Side, animal: Animal) -> List<Text> {
     names.extend(["{lead} # {animal.noun}", "{lead} # {animal.noun}s"])
   }
 
-  if tale.pet is some((name, kind)) and kind == animal { names.extend([name, "the # camel"]) }
+  if tale.pet is some((name, kind)) and kind == animal {
+    names.extend([name, "the # camel", "camel"])
+  }
+
   names
 }
 
@@ -842,7 +845,7 @@ test "one price for several sold animals leaves each sale alone" {
 
 test "a sale is written afresh unless a price is named for that very sale" {
   (line, count) = each(
-    (each("pay $5 for a camel", "a camel for $5", "pay $5 for 1 camel"), 1),
+    (each("pay $5 for a camel", "a camel for $5", "pay $5 for 1 camel", "$5 for a milk"), 1),
     (each("sell the camel for $5", "the camel, pay $5", "the camel for good, pay $5"), 1),
     (
       each("pay $5 for 0 goats, sell the camel", "$5 for 0 goats, Hodan gives 0 goats and Subax"),
