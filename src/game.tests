@@ -719,3 +719,57 @@ test "a trade of animals that are already sold is an offer, though it names no c
   written = game.reply(["sell the camel for 6 goats on day 10"])
   expect game.reply(["would you trade the camel for the goats?"]).starts_with("{written} Hodan:")
 }
+
+// Expects that the last line is turned away with this reason, and that nobody hears an offer.
+fn expect_unheard(lines: [Str], reason: Str, tale_number: Int = 1) {
+  var game = new_game(tales.all[tale_number - 1])
+  _ = game.reply(lines[..lines.size - 1])
+  bargain = game.bargain
+  answer = game.reply(lines.last_items(1))
+  expect answer.starts_with(reason) and answer.ends_with("You leave the slate as it was.")
+  expect game.bargain.slate == bargain.slate
+  expect Side.all.all(side => game.bargain.has_accepted(side) == bargain.has_accepted(side))
+}
+
+test "a trader who is asked for what they can't do hears no offer" {
+  (name, line, reason) = each(
+    ("Hodan", "would you lend $100?", "Only you lend money"),
+    ("Hodan", "would you pay $550?", "It's the buyer who pays."),
+    ("Hodan", "would you give 6 goats?", "Hodan has no goats."),
+    ("Warsame", "would you take $550?", "It's the buyer who pays."),
+    ("Warsame", "would you pay $550 for your camel?", "Warsame has no camels."),
+  )
+  expect_unheard([name, line], reason)
+  expect_unheard(["would you give a lift?"], "Jama has no lorry.", tale_number: 2)
+}
+
+test "your camel is the camel of the trader who is asked, and her sale is kept" {
+  var game = new_game(), taxi = new_game(tales.all[2])
+  answer = game.reply(["would you take $550 and 6 goats for your camel?"])
+  expect answer.starts_with(
+    "Your slate says: - {camel_today} - Warsame gives 6 goats today, for good. "
+      + "- Warsame pays $550 today. Hodan:"
+  )
+  expect answer.ends_with("(Hodan accepts these terms.)")
+  lowered = taxi.reply([taxi_deal]).replace("$400", "$350")
+  haggled = taxi.reply(["would you take $350 for your camel?"])
+  expect haggled.starts_with("{lowered} Sahra:")
+  expect haggled.ends_with("(Sahra accepts these terms.)")
+}
+
+test "a trader can be asked to receive the broker's loan, or a lift" {
+  var game = new_game()
+  expect game.reply(["Warsame", "would you borrow $100?"])
+    .starts_with("Your slate says: - You lend Warsame $100 until day 90. (None of Hodan's")
+  expect slate_after(["would you take a lift?"], tale_number: 2)
+    == ["Amina drives Jama and the loads home by lorry."]
+}
+
+test "a trader who is asked for a guarantee doesn't stake the broker's purse" {
+  lines = ["sell a camel, pay $300 on day 30", "would you give a guarantee?"]
+  expect slate_after(lines, tale_number: 2) == [
+    "Jama gives 1 pack camel today, for good.",
+    "Jama vouches for what's sold, and will replace an animal that sickens.",
+    "Amina pays $300 on day 30.",
+  ]
+}
