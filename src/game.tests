@@ -1,3 +1,4 @@
+import ./deal { Animal }
 import ./player { between, items, one_line, read_need, read_slate, read_stock, shape_of }
 import ./tales
 import ./tales/wedding
@@ -772,4 +773,108 @@ test "a trader who is asked for a guarantee doesn't stake the broker's purse" {
     "Jama vouches for what's sold, and will replace an animal that sickens.",
     "Amina pays $300 on day 30.",
   ]
+}
+
+// Something that one trader can be asked to give, or to take.
+type Favour = sale(Animal) | loan(Animal) | money | money_loan | lift
+
+fn Favour.phrase(self) -> Text {
+  match self {
+    :sale(animal) => "a {animal.noun}"
+    :loan(animal) => "a loan of 1 {animal.noun}"
+    :money => "$50 on day 70"
+    :money_loan => "a loan of $50"
+    :lift => "a lift"
+  }
+}
+
+// Returns the deal in which this trader does the favour, or none if no deal can say so.
+fn Favour.done(self, take deal: Deal, giver: Side, asked: Side) -> Deal? {
+  match self {
+    :sale(animal) => deal.pledge(giver).lots[Int(animal)].sale.count = 1
+    :loan(animal) => deal.pledge(giver).lots[Int(animal)].loan.count = 1
+    :lift => deal.pledge(giver).gives_lift = true
+    :money if giver == :buyer => deal = Deal { ..deal, paid_later: 50, due: 70 }
+    // The buyer can take a loan of money, which comes from the broker.
+    :money_loan if asked == :buyer and giver != asked => deal.advance = 50
+    :money | :money_loan => return none
+  }
+
+  deal
+}
+
+const favours: List<Favour> = Animal.all.flat_map(kind => [Favour.sale(kind), Favour.loan(kind)])
+  + [Favour.money, Favour.money_loan, Favour.lift]
+
+test "what a trader is asked to give or take is written as just that, or nobody hears it" {
+  (tale, asked) = (tales.all[each(0..tales.all.size)], each(Side.all))
+  (deal, deed) = (Deal { paid_today: 1 }, if asked == :buyer { "pay $1" } else { "take $1" })
+  (wording, before, gives) = each<(Text, Deal, Bool)>(
+    ("{each("would", "will", "could", "can")} you give THING", Deal {}, true),
+    ("would you {each("take", "accept", "get")} THING", Deal {}, false),
+    ("would you {deed}{each(" and", ",", ", plus")} THING", deal, asked == :buyer),
+    ("would you {deed} {each("and", "but", "and also")} give THING", deal, true),
+    ("would you {deed}, and take THING", deal, false),
+    ("would you {deed} for THING", deal, asked == :seller),
+  )
+  for favour in favours {
+    var game = new_game(tale)
+    answer = game.reply([asked.name, wording.replace("THING", favour.phrase())])
+    meant = favour.done(before, if gives { asked } else { asked.other() }, asked)
+    if meant is some(written) and tale.means.overreach(written) is none {
+      expect game.bargain.slate == written
+      expect answer.contains("({tale.trader(asked).name} ") and answer.ends_with("these terms.)")
+    } else {
+      expect game.bargain.slate == Deal {} and answer.ends_with("You leave the slate as it was.")
+    }
+  }
+}
+
+test "an offer that's put to a trader reads as it would with the giver named" {
+  (name, asking, named) = each(
+    ("Dualeh", "lend 2 goats and a milk camel", "Dualeh lends 2 goats and a milk camel"),
+    ("Dualeh", "borrow a camel until day 9", "Ifrah lends a pack camel until day 9"),
+    ("Ifrah", "lend a camel and take 2 goats", "Ifrah lends a camel, Dualeh gives 2 goats"),
+    ("Ifrah", "buy a milk camel for your camel", "give a milk camel and a pack camel"),
+    ("Dualeh", "trade your goat for the camel", "give a goat and a pack camel"),
+    ("Dualeh", "take $5 for your young camels and your goat", "pay $5, give a goat"),
+    ("Dualeh", "sell a goat for $5 and a pack camel", "give a goat, $5 and a pack camel"),
+    ("Dualeh", "sell a goat, $5 today", "give a goat, pay $5"),
+    ("Dualeh", "take $5 and vouch", "pay $5, Dualeh vouches"),
+    ("Dualeh", "take $5, Ifrah gives a camel and $9 on day 70", "$5, a pack camel, $9 on day 70"),
+    ("Dualeh", "take a guarantee", "I guarantee the payment"),
+    ("Dualeh", "take $5 and the payment is guaranteed", "pay $5, I guarantee the payment"),
+    ("Ifrah", "take a guarantee", "Dualeh vouches"),
+    ("Ifrah", "accept my guarantee of $100", "I guarantee the payment"),
+    ("Ifrah", "borrow $50 and pay $500", "I lend $50, pay $500"),
+    ("Dualeh", "take $500 and I lend $50 and guarantee it", "pay $500, I lend $50, guarantee"),
+    ("Dualeh", "give a goat, pay $5, lend a pack camel", "give a goat, $5, lend a pack camel"),
+    ("Ifrah", "drop 2 young camels", "drop the young camels"),
+    ("Dualeh", "drop your 2 young camels", "drop the young camels"),
+  )
+  slate = "sell 2 young camels on day 20, pay $100 on day 70"
+  var game = new_game(tales.all[3]), plain = new_game(tales.all[3])
+  expect game.reply([slate, "{name}, would you {asking}?"])
+    == plain.reply([slate, "{name}, offer {named}"])
+}
+
+test "a trader can't be asked for what's someone else's to do, however it's put" {
+  (name, asking) = each(
+    ("Dualeh", each("lend my $50", "borrow $50", "advance 50", "give $5 to Dualeh")),
+    ("Dualeh", each("guarantee $100", "give my guarantee of $100", "give Ifrah's 1 camel")),
+    ("Dualeh", each("take your 2 goats", "take a guarantee for the young camels")),
+    ("Dualeh", each("sell a goat, lend $50 and vouch", "drop 2 young camels and pay $5")),
+    ("Ifrah", each("lend Ifrah $50", "borrow $50 from Dualeh", "give a guarantee")),
+    ("Ifrah", each("pay $5 on day 70 and guarantee it", "pay $5 for your young camels")),
+    ("Ifrah", each("drop your 2 young camels", "pay $5 for a goat and your milk camel")),
+  )
+  slate = "sell 2 young camels on day 20, pay $100 on day 70"
+  expect_unheard([slate, name, "would you {asking}?"], "", tale_number: 4)
+}
+
+test "a question about what's yours stays a question" {
+  question =
+    each("sell your camel", "take less for your camel", "lend your goats", "give your word")
+  var game = new_game(), asked = new_game()
+  expect game.reply(["would you {question}?"]) == asked.reply(["and {question}?"])
 }
