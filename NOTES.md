@@ -3,7 +3,6 @@
 ## Open questions
 - **What is a "count"?** The spec says that an offer "at least as good on every count" is never refused. That could mean each of the trader's needs, or each term of the offer. The game keeps the rule under both readings.
 - **Does a trader "have" money that isn't in the market today?** Here a buyer's savings are theirs, but can only be promised for the day they arrive, or later. What the broker lends can be paid today, if the buyer's own money is enough to repay it.
-- **Should "you" in "would you…" be the trader who is asked?** Here it isn't, and each thing goes to whoever can give it. Asking Hodan "would you lend $100?" writes the broker's loan. The alternative is to turn that away.
 - **Should a trader remember every offer that they accepted?** Here they remember only the latest, so earlier terms have to be offered again before a handshake.
 - **Can the cough strike a camel that has only just been handed over?** Here it can. Ifrah's young camels can arrive on day 90, and the ending still tells of a month of nursing one.
 
@@ -19,6 +18,7 @@
 9. What a trader tells me of their terms and needs is what they judge by.
 10. The slate says just what's in the deal, and my notes say just what each trader needs and has.
 11. Naming a price for an animal that's already sold on the slate never changes its count or day, unless I give a new one.
+12. What I ask a trader to do is never written down as someone else's doing.
 
 ## Other rules
 - There's no limit on questions or offers, and a trader never loses patience.
@@ -29,6 +29,9 @@
 - A verb such as "pays" or "vouches" that has no name before it takes the name from the verb before, as in "Jama sells a camel and vouches".
 - An offer goes to the trader whose name follows "offer", or follows "to" before any verb, as in "offer the camel to Warsame". Any other name is part of the terms, and the trader beside the broker hears them.
 - "Would you…" is an offer if it names an amount or a whole trade. "A goat", "a lift" and "a guarantee" are amounts. Otherwise it's a question.
+- In such an offer, the trader's verb covers each thing listed after it, but for a sum after "sell", "buy" or "vouch", which is the price. The thing after "for" goes the other way, unless it says whose it is. To "trade" a thing is to give it.
+- A later verb is that trader's too if "and" joins it, or ends its list, as in "would you sell a camel, lend 3 goats and vouch?" One that only follows a comma, or follows another subject, starts an ordinary term.
+- A seller who is asked to take a guarantee gets the broker's, and a buyer gets the seller's vouching.
 - Terms that have a sign such as % or &, or "milk" with no animal, are turned away.
 - In a list after `drop`, a word that could be a noun or a verb, such as a bare "guarantee" or "lift", is a thing to drop. "Drop the payment for the camel" is turned away, since it could mean one thing or both. "Drop a goat" names one goat, and "drop the goat" any number.
 - A loan "over 30 days", or just "30 days", is turned away, since that could be its length or its first day. So is one "for now" or "for day 20".

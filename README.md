@@ -32,6 +32,8 @@ A line of terms has some limits. If it breaks one, it's turned away with the rea
 
 Haggling keeps a sale. Once the camel is sold on day 30, `pay $400 for the camel` leaves her count and her day alone, unless you give a new one beside her. `for a camel`, `for 2 camels` and `sell the camel` write the sale afresh.
 
+In an offer that begins `would you`, `will you`, `could you` or `can you`, "you" and "your" are the trader who is asked, as in `would you take $550 for your camel?` If they can't do it or haven't got it, the line is turned away, and nobody hears an offer.
+
 A day belongs only to the term that it stands beside. In `lend a camel and 2 goats until day 30`, the goats come back on day 30, and the camel at the rains.
 
 ## What's proved
@@ -62,7 +64,7 @@ The proofs are about deals and needs. None is about the words that are printed, 
 | deal, means, needs, bargain | The rules, and their proofs |
 | tale, tales/ | The traders, their needs and their lines |
 | tales.stet | The list of tales, their solutions, and the proof that each is fair |
-| words, clause, terms | Reading what you type |
+| words, clause, request, terms | Reading what you type |
 | talk, reply, slate, wording, page | Answering it |
 | fortune, season | The ending |
 | game, main | Commands, input and output |

@@ -41,6 +41,11 @@ const money_words = "$ dollar dollars money cash"
 // The subject of these verbs receives, and doesn't give.
 const receiving_verbs = "buy buys get gets take takes borrow borrows accept"
 
+// Whoever rides is given the lift.
+pub fn is_receiving(verb: Str) -> Bool { is_among(verb, receiving_verbs) or verb == "ride" }
+
+pub fn is_word_joiner(word: Str) -> Bool { is_among(word, "and plus but then") }
+
 pub fn verb_of(word: Str) -> Verb? {
   if is_among(
     word,
@@ -298,7 +303,11 @@ pub fn has_own_verb(tale: Tale, words: [Text]) -> Bool {
     and (before is [.., "is" | "be"] or not Clause.read(tale, before).names_thing())
 }
 
-fn can_be_verb(word: Str) -> Bool {
+pub fn begins_with_verb(tale: Tale, words: [Text]) -> Bool {
+  words is [word, ..] and can_be_verb(word) and is_used_as_verb(tale, [], word, words[1..])
+}
+
+pub fn can_be_verb(word: Str) -> Bool {
   (verb_of(word) is not none or is_lift(word)) and not is_among(word, "payment payments vouching")
 }
 

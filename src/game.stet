@@ -6,6 +6,7 @@ import ./fortune { Fortune }
 import ./means { is_backed }
 import ./page { Page }
 import ./reply
+import ./request { with_owner }
 import ./season
 import ./slate
 import ./tale { Tale }
@@ -86,14 +87,14 @@ fn Game.write(edit self, deal: Deal, edit page: Page) -> Bool {
   true
 }
 
-fn Game.amend(edit self, line: [Text], edit page: Page) -> Bool {
+fn Game.amend(edit self, line: [Text], edit page: Page, asked: Side? = none) -> Bool {
   claim result or @bargain.slate == old @bargain.slate
 
   // Rule 7: the deal that the line was read as is the one that's written, if it can be kept.
-  claim after terms.amend(_, _, _) returned _ { Game.write called }
+  claim after terms.amend(_, _, _, _) returned _ { Game.write called }
   claim before Game.write(deal: written) { last terms.amend returned written }
 
-  deal = terms.amend(@tale, @bargain.slate, line) catch muddle {
+  deal = terms.amend(@tale, @bargain.slate, line, asked) catch muddle {
     page.tell("{muddle.message} You leave the slate as it was.")
     return false
   }
@@ -102,8 +103,8 @@ fn Game.amend(edit self, line: [Text], edit page: Page) -> Bool {
 }
 
 // Reads the slate to the trader beside the broker, after writing any new terms on it.
-fn Game.offer(edit self, new_terms: [Text], edit page: Page) {
-  if new_terms is not [] | ["it" | "this"] and not @amend(new_terms, edit page) { return }
+fn Game.offer(edit self, new_terms: [Text], edit page: Page, asked: Side? = none) {
+  if new_terms is not [] | ["it" | "this"] and not @amend(new_terms, edit page, asked) { return }
   if @bargain.slate == Deal {} {
     page.tell("There's nothing to offer yet. Write some terms first, or type help for examples.")
     return
@@ -184,14 +185,18 @@ fn Game.sit_with(edit self, side: Side, edit page: Page) {
   page.tell("You take the stool beside {@companion()}.")
 }
 
-// Recognizes an offer that's put as a question, as in "would you take $800?"
-fn is_suggestion(tale: Tale, deal: Deal, line: [Text]) -> Bool {
-  match line {
-    ["what", "if", ..] | ["how", "about", ..] => terms.are_terms(tale, line[2..])
-    ["would" | "will" | "could" | "can", "you", ..] => terms.are_terms(tale, line[2..])
-      and (names_amount(tale, line) or terms.is_trade(tale, deal, line[2..]))
-    else => false
-  }
+// Recognizes an offer that's put as a question, as in "what if Warsame pays $800?"
+fn is_suggestion(tale: Tale, line: [Text]) -> Bool {
+  line is ["what", "if", ..] | ["how", "about", ..] and terms.are_terms(tale, line[2..])
+}
+
+// Recognizes one that asks something of the trader, as in "would you take $800?" A trade is an
+// offer whoever is asked, so that the wrong trader gets it turned away with a reason.
+fn is_request(tale: Tale, deal: Deal, line: [Text]) -> Bool {
+  line is ["would" | "will" | "could" | "can", "you", ..]
+    and terms.are_terms(tale, line[2..])
+    and (names_amount(tale, line)
+      or Side.all.any(side => terms.is_trade(tale, deal, with_owner(line[2..], side))))
 }
 
 fn Game.say(edit self, line: [Text], edit page: Page) {
@@ -199,8 +204,10 @@ fn Game.say(edit self, line: [Text], edit page: Page) {
     (side, new_terms) = hearer(@tale, line[1..]) else return @offer(line[1..], edit page)
     if side != @table { @sit_with(side, edit page) }
     @offer(new_terms, edit page)
-  } else if is_suggestion(@tale, @bargain.slate, line) {
+  } else if is_suggestion(@tale, line) {
     @offer(line[2..], edit page)
+  } else if is_request(@tale, @bargain.slate, line) {
+    @offer(with_owner(line[2..], @table), edit page, asked: @table)
   } else if mention(line, "tea pour shaah") {
     @talk.pour(@tale, @table, edit page)
   } else if mention(line, "news rain rains weather") {

@@ -267,7 +267,7 @@ test "paying for the camel buys it" {
   expect slate_after(["give 6 goats for the camel"])
     == [camel_today, "Warsame gives 6 goats today, for good."]
   trade = "trade the pack camel for the milk camel"
-  expect slate_after([each(trade, "would you {trade}?")], tale_number: 4)
+  expect slate_after([each(trade, "Ifrah, would you {trade}?")], tale_number: 4)
     == ["Dualeh gives 1 milk camel today, for good.", "Ifrah gives 1 pack camel today, for good."]
 }
 
@@ -495,7 +495,7 @@ test "an offer that can't be understood doesn't put the old slate to the trader"
 
 test "an offer that's put as a question keeps its first word" {
   opening = each("what if", "how about", "would you")
-  expect slate_after(["{opening} lend 2 goats"])
+  expect slate_after(["Warsame", "{opening} lend 2 goats"])
     == ["Warsame lends 2 goats from today until the rains."]
 }
 
@@ -670,9 +670,18 @@ test "a would-you with an a is an offer only if that's one of something that a d
     (each("a lower price", "a bit less for the camel", "a glass of tea", "a risk"), false),
     (each("a later day", "a loan", "a payment in cash"), false),
   )
+
+  // Each offer is put to the trader whom it fits. The guarantee that Hodan can give is her own.
+  (gives, is_warsames) = (opening.ends_with("give"), thing is "a goat" | "a lift")
+  seat = match thing {
+    "a guarantee" => "Hodan"
+    else => if gives == is_warsames { "Warsame" } else { "Hodan" }
+  }
+
+  plain = if gives and thing == "a guarantee" { "Hodan's guarantee" } else { thing }
   var game = new_game(), asked = new_game()
-  answer = game.reply(["{opening} {thing}?"])
-  expect answer == asked.reply([if is_offer { "offer {thing}" } else { "and {thing}?" }])
+  answer = game.reply([seat, "{opening} {thing}?"])
+  expect answer == asked.reply([seat, if is_offer { "offer {plain}" } else { "and {thing}?" }])
 }
 
 test "a share of the price isn't read as dollars, and an ampersand isn't passed over" {
@@ -762,7 +771,7 @@ test "a trader can be asked to receive the broker's loan, or a lift" {
   var game = new_game()
   expect game.reply(["Warsame", "would you borrow $100?"])
     .starts_with("Your slate says: - You lend Warsame $100 until day 90. (None of Hodan's")
-  expect slate_after(["would you take a lift?"], tale_number: 2)
+  expect slate_after([each("would you take a lift?", "can you ride in a lorry?")], tale_number: 2)
     == ["Amina drives Jama and the loads home by lorry."]
 }
 
@@ -836,7 +845,7 @@ test "an offer that's put to a trader reads as it would with the giver named" {
     ("Dualeh", "borrow a camel until day 9", "Ifrah lends a pack camel until day 9"),
     ("Ifrah", "lend a camel and take 2 goats", "Ifrah lends a camel, Dualeh gives 2 goats"),
     ("Ifrah", "buy a milk camel for your camel", "give a milk camel and a pack camel"),
-    ("Dualeh", "trade your goat for the camel", "give a goat and a pack camel"),
+    ("Dualeh", "trade your goat for the pack camel", "give a goat and a pack camel"),
     ("Dualeh", "take $5 for your young camels and your goat", "pay $5, give a goat"),
     ("Dualeh", "sell a goat for $5 and a pack camel", "give a goat, $5 and a pack camel"),
     ("Dualeh", "sell a goat, $5 today", "give a goat, pay $5"),
@@ -866,6 +875,7 @@ test "a trader can't be asked for what's someone else's to do, however it's put"
     ("Dualeh", each("sell a goat, lend $50 and vouch", "drop 2 young camels and pay $5")),
     ("Ifrah", each("lend Ifrah $50", "borrow $50 from Dualeh", "give a guarantee")),
     ("Ifrah", each("pay $5 on day 70 and guarantee it", "pay $5 for your young camels")),
+    ("Ifrah", each("trade the pack camel for your goat", "trade your goat for the pack camel")),
     ("Ifrah", each("drop your 2 young camels", "pay $5 for a goat and your milk camel")),
   )
   slate = "sell 2 young camels on day 20, pay $100 on day 70"

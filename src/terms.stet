@@ -1,9 +1,11 @@
 // Turns a line such as "sell a milk camel for $600 and 5 goats" into changes to a deal.
 import ./clause {
-  Clause, Muddle, begins_with_animal, count_actions, has_own_verb, is_drop, is_lift, mixed_terms,
-  names_known_animal, needs_subject, number_of, subject_of, verb_of, which_day, without_determiners,
+  Clause, Muddle, begins_with_animal, count_actions, has_own_verb, is_drop, is_lift, is_word_joiner,
+  mixed_terms, names_known_animal, needs_subject, number_of, subject_of, verb_of, which_day,
+  without_determiners,
 }
 import ./deal { Animal, Day, Deal, Dollars, Head, Loan, Pledge, Sale, Side, is_tidy, last_day }
+import ./request { Request }
 import ./tale { Tale }
 import ./words { is_among }
 
@@ -49,8 +51,8 @@ pub fn are_terms(tale: Tale, line: [Text]) -> Bool {
 }
 
 // Returns the deal with these terms added. Each replaces any earlier line's term on the same thing,
-// but no part of the line may undo another.
-pub fn amend(tale: Tale, slate: Deal, line: [Text]) -> Deal {
+// but no part of the line may undo another. `asked` is the trader whom a "would you" was put to.
+pub fn amend(tale: Tale, slate: Deal, line: [Text], asked: Side? = none) -> Deal {
   claim if succeeds and add never called { is_left_of(result, slate) }
   claim if succeeds and is_tidy(slate) { is_tidy(result) }
 
@@ -61,6 +63,7 @@ pub fn amend(tale: Tale, slate: Deal, line: [Text]) -> Deal {
   var guarantees = List<Clause>()
   var has_later_day = false
   var subject: Text? = none
+  var request = asked.map(side => Request(tale, side, line))
   var is_traded = opens_with_trade(tale, line)  // The clause is on one side of a "for".
   for end in 0..=line.size {
     invariant if add never called { is_left_of(deal, slate) }
@@ -71,6 +74,7 @@ pub fn amend(tale: Tale, slate: Deal, line: [Text]) -> Deal {
       words = with_subject(subject, line[start..end])
       follows_for = line[..start] is [.., "for"]
       var clause = read_after(tale, previous, words, follows_for)
+      if edit request is some(open) { clause = open.assign(tale, clause, words, line[..start]) }
       is_traded = follows_for or is_traded and clause.verb is none
       clause.keeps_sale = is_traded and names_known_animal(tale, clause, words)
       if count_actions(tale, words) > 0 { subject = subject_of(tale, words) }
@@ -161,7 +165,7 @@ fn points_back(clause: Clause, before: [Text], after: [Text]) -> Bool {
 // Says whether the word at `at` ends the clause that `words` begin with. "For" does in "a camel for
 // $900" and "$900 for the camel", but not in "for 30 days" or "vouch for the camel".
 fn is_separator(tale: Tale, words: [Text], at: Size) -> Bool {
-  if words[at] != "for" { return is_among(words[at], ", ; and plus but then") }
+  if words[at] != "for" { return words[at] is "," | ";" or is_word_joiner(words[at]) }
   (before, after) = (words[..at], words[at + 1..])
   if before.last() is some(word) and verb_of(word) == :vouch { return false }
   is_thing = begins_with_animal(tale, after) or match without_determiners(tale, after) {

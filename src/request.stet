@@ -1,0 +1,122 @@
+// Says who gives each thing in an offer that's put to a trader, as "would you lend 2 goats?" is.
+import ./clause {
+  Clause, Muddle, begins_with_verb, can_be_verb, has_own_verb, is_receiving, is_word_joiner,
+}
+import ./deal { Animal, Side }
+import ./tale { Tale }
+import ./words { is_among }
+
+// Spells out each "your" as this trader's.
+pub fn with_owner(line: [Text], owner: Side) -> List<Text> {
+  line.flat_map<Text>(word => if word == "your" { [owner.name, "s"] } else { [word] })
+}
+
+// Follows one offer, a clause at a time.
+pub type Request {
+  asked: Side,
+  // Where "and" last joins a verb. In "sell it, lend 2 goats and vouch", all three are asked for.
+  last_joiner: Int,
+  has_had_verb: Bool = false,
+  has_new_subject: Bool = false,
+  verb: Text? = none,  // The asked trader's verb, while the things after it are being listed.
+}
+
+pub fn Request.new(tale: Tale, asked: Side, line: [Text]) -> Request {
+  var last_joiner = 0
+  for at, word in line {
+    if is_word_joiner(word) and begins_with_verb(tale, line[at + 1..]) { last_joiner = at }
+  }
+
+  Request { asked, last_joiner }
+}
+
+// Returns the clause with the giver that the offer implies. `words` are its own, and `before` are
+// all that came before it. Fails if it's something that the trader can't do, or hasn't got.
+pub fn Request.assign(
+  edit self,
+  tale: Tale,
+  take clause: Clause,
+  words: [Text],
+  before: [Text],
+) -> Clause {
+  if before is [.., "for"] {
+    // What's given in return comes from the other trader, unless it says whose it is.
+    if @verb.take() is some(verb) and clause.giver is none and not clause.is_by_broker {
+      clause = with_giver(tale, clause, @asked, is_receiving(verb))
+    }
+  } else {
+    @follow_verb(tale, clause, words, before)
+    if @verb is some(verb) and not is_price(verb, clause) {
+      clause = with_giver(tale, clause, @asked, not is_receiving(verb))
+    }
+  }
+
+  check_is_owned(tale, clause)
+  clause
+}
+
+// The first verb is the asked trader's, and so is a later one that shares its "you".
+fn Request.follow_verb(edit self, tale: Tale, clause: Clause, words: [Text], before: [Text]) {
+  if clause.is_dropped {
+    @verb = none
+    @has_had_verb = true
+    return
+  }
+
+  at = words.find_where(word => can_be_verb(word)) else return
+  if not @has_had_verb {
+    @verb = words[at]
+    @has_had_verb = true
+  } else if has_own_verb(tale, words) {
+    if words[..at].any(word => tale.side_named(word) is not none or is_among(word, subjects)) {
+      @has_new_subject = true
+    }
+
+    is_joined = before.size <= @last_joiner
+      or before.last_where(word => word != ",") is some(word) and is_word_joiner(word)
+    is_asked = is_joined and not @has_new_subject and not words[..at].has("is")
+    @verb = if is_asked { words[at] } else { none }
+  }
+}
+
+const subjects = "i he she broker"
+
+// Money isn't bought or sold, so the sum in "sell the camel, $500 today" is her price.
+fn is_price(verb: Str, clause: Clause) -> Bool {
+  is_among(verb, "sell buy vouch")
+    and clause.verb is none
+    and not (clause.names_animal() or clause.has_lift)
+}
+
+// Returns the clause as something that the asked trader gives, or else receives.
+fn with_giver(tale: Tale, take clause: Clause, asked: Side, gives: Bool) -> Clause {
+  giver = if gives { asked } else { asked.other() }
+  if (clause.giver else giver) != giver or gives and clause.is_by_broker {
+    fail Muddle {
+      message: "You're asking {tale.trader(asked).name}, who can't do that for another.",
+    }
+  }
+
+  if gives or not comes_from_broker(clause, asked) { clause.giver = giver }
+  clause
+}
+
+// The broker lends money to the buyer, and guarantees money to the seller.
+fn comes_from_broker(clause: Clause, receiver: Side) -> Bool {
+  if clause.names_animal() or clause.has_lift { return false }
+  match receiver {
+    :buyer => clause.verb == :lend
+    :seller => clause.verb == :guarantee
+  }
+}
+
+fn check_is_owned(tale: Tale, clause: Clause) {
+  giver = clause.giver else return
+  if not clause.names_animal() { return }
+  kinds =
+    Animal.all.filter(kind => kind == clause.animal or clause.animal is none and kind != :goat)
+  if kinds.all(kind => tale.means.stock(giver).count(kind) == 0) {
+    noun = clause.animal?.noun else "camel"
+    fail Muddle { message: "{tale.trader(giver).name} has no {noun}s." }
+  }
+}
