@@ -888,3 +888,23 @@ test "a question about what's yours stays a question" {
   var game = new_game(), asked = new_game()
   expect game.reply(["would you {question}?"]) == asked.reply(["and {question}?"])
 }
+
+test "a name and a comma before terms seat the broker, and the terms are that trader's" {
+  var game = new_game()
+  expect game.reply(["Warsame, give 6 goats"])
+    == "You take the stool beside Warsame. Your slate says: - Warsame gives 6 goats today, for good."
+  expect game.reply(["Hodan, give 2 goats"])
+    == "You take the stool beside Hodan. Hodan has 0 goats, and that would promise 2 in all. "
+      + "You leave the slate as it was."
+}
+
+test "the slate can be offered by name" {
+  var game = new_game()
+  expect game.reply([
+    "Warsame gives 6 goats",
+    "sell the camel for $550",
+    "offer the slate to Warsame",
+  ]).ends_with("(Warsame accepts these terms.)")
+  expect game.reply(["offer the deal to Hodan"]).contains("(Hodan accepts these terms.)")
+  expect game.reply(["shake"]).contains("It's a deal.")
+}
