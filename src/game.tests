@@ -908,3 +908,36 @@ test "the slate can be offered by name" {
   expect game.reply(["offer the deal to Hodan"]).contains("(Hodan accepts these terms.)")
   expect game.reply(["shake"]).contains("It's a deal.")
 }
+
+test "any terms after a name and a comma read as they do without it, at that trader's table" {
+  (tale, table, side) = (tales.all[each(0..tales.all.size)], each(Side.all), each(Side.all))
+  name = each(tale.trader(side).name, side.name, "the {side}")
+  terms = each(
+    "give 2 goats and $5",
+    "sell a milk camel on day 9, pay $5",
+    "pay $5 for the milk camel",
+    "borrow a pack camel",
+    "will take $5",
+    "$5",
+    "a lift",
+    "I lend $5",
+    "drop the payment",
+    "give 3 sheep",
+  )
+  var game = new_game(tale), plain = new_game(tale)
+  seating = if side == table { "" } else { "You take the stool beside {tale.trader(side).name}. " }
+  expect game.reply([table.name, "pay $1", "{name}, {terms}"])
+    == seating + plain.reply([table.name, "pay $1", "{name} {terms}"])
+  expect game.table == side and plain.table == table and game.bargain.slate == plain.bargain.slate
+}
+
+test "each name for the slate is offered just as \"it\" is, unless other terms are beside it" {
+  name = each("the slate", "the deal", "the terms", "these terms")
+  wording = each("offer IT", "offer IT to Warsame", "offer Warsame IT", "the buyer, propose IT")
+  slate = each("clear", "sell the camel for $550")
+  var game = new_game(), plain = new_game()
+  expect game.reply([slate, wording.replace("IT", name)])
+    == plain.reply([slate, wording.replace("IT", "it")])
+  expect game.table == plain.table
+  expect_unheard([slate, "offer {name} and 2 goats"], "You can't write")
+}
