@@ -65,8 +65,19 @@ pub fn Game.play(edit self, line: [Text], edit page: Page) {
     ["clear"] => _ = @write(Deal {}, edit page)
     ["shake"] | ["shake", "hands"] | ["shake", "on", "it"] => @shake(edit page)
     ["leave"] | ["give", "up"] => @leave(edit page)
-    _ if terms.are_terms(@tale, line) => _ = @amend(line, edit page)
+    _ if terms.are_terms(@tale, line) => @dictate(line, edit page)
     else => @converse(line, edit page)
+  }
+}
+
+// Writes a line of terms. An opening such as "Hodan," seats the broker, and the name stays in them.
+fn Game.dictate(edit self, line: [Text], edit page: Page) {
+  rest = if line is ["the", ..] { line[1..] } else { line }
+  if rest is [name, ",", ..] and @tale.side_named(name) is some(side) {
+    if side != @table { @sit_with(side, edit page) }
+    _ = @amend([name] + rest[2..], edit page)
+  } else {
+    _ = @amend(line, edit page)
   }
 }
 
@@ -104,7 +115,7 @@ fn Game.amend(edit self, line: [Text], edit page: Page, asked: Side? = none) -> 
 
 // Reads the slate to the trader beside the broker, after writing any new terms on it.
 fn Game.offer(edit self, new_terms: [Text], edit page: Page, asked: Side? = none) {
-  if new_terms is not [] | ["it" | "this"] and not @amend(new_terms, edit page, asked) { return }
+  if not means_slate(new_terms) and not @amend(new_terms, edit page, asked) { return }
   if @bargain.slate == Deal {} {
     page.tell("There's nothing to offer yet. Write some terms first, or type help for examples.")
     return
@@ -114,6 +125,10 @@ fn Game.offer(edit self, new_terms: [Text], edit page: Page, asked: Side? = none
   if @bargain.agreement() is not none {
     page.tell("Both have accepted. Type shake to close the deal, or keep working on it.")
   }
+}
+
+fn means_slate(words: [Text]) -> Bool {
+  words is [] | ["it" | "this"] | ["the", "slate" | "deal" | "terms"] | ["these", "terms"]
 }
 
 fn Game.shake(edit self, edit page: Page) {
