@@ -941,3 +941,18 @@ test "each name for the slate is offered just as \"it\" is, unless other terms a
   expect game.table == plain.table
   expect_unheard([slate, "offer {name} and 2 goats"], "You can't write")
 }
+
+test "the cough strikes only a camel that's handed over by day 60" {
+  day = each(60, 61, 90)
+  var game = new_game(tales.all[3], :cough)
+  ending = game.reply([
+    "sell 2 young camels on day {day}, lend a milk camel, lend a pack camel until day 9, "
+      + "pay $600 today, pay $200 on day 80, I lend $150",
+    "offer Dualeh",
+    "offer Ifrah",
+    "shake",
+  ])
+  expect ending.contains("a camel that Ifrah bought caught the cough") == (day == 60)
+  expect ending.ends_with("They both speak well of you. You know that some of it was luck.")
+    == (day > 60)
+}
