@@ -1,6 +1,6 @@
 // The season's luck. It's drawn before the talk begins, and a broker who asks for news is warned.
 import ./bargain { Facts }
-import ./deal { Animal, Deal, Side }
+import ./deal { Animal, Deal, Side, last_day }
 import ./means { Means }
 import ./needs { Need, shortfall }
 
@@ -32,6 +32,11 @@ pub fn Fortune.omen(self) -> Text {
 pub type Luck = untouched | protected | hurt
 
 pub fn Fortune.luck(self, facts: Facts, deal: Deal, side: Side) -> Luck {
+  // Rule 13: the cough touches only a buyer, and just when they've had a camel for the last month.
+  claim if self == :cough {
+    (result != :untouched) == (side == :buyer and has_had_a_camel_for_a_month(deal))
+  }
+
   match self {
     :kind => :untouched
     :dry => drought_luck(facts, deal, side)
@@ -46,6 +51,13 @@ pub fn Fortune.luck(self, facts: Facts, deal: Deal, side: Side) -> Luck {
       :hurt
     }
     :cough | :late_money => :untouched
+  }
+}
+
+spec fn has_had_a_camel_for_a_month(deal: Deal) -> Bool {
+  any kind in [Animal.milk_camel, Animal.young_camel, Animal.pack_camel] {
+    sale = deal.seller.lots[Int(kind)].sale
+    sale.count > 0 and sale.day + 30 <= last_day
   }
 }
 

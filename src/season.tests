@@ -106,3 +106,16 @@ test "what was lent comes back to its owner, and the market names who did better
     "The market reckons that {winner} had the better of it, by $1.",
   ]
 }
+
+test "the ending tells of a sick camel only if the buyer had one by day 60, vouched for or not" {
+  (tale, vouches) = (tales.all[3], each(false, true))
+  (milker_day, young_day) = (each(0, 60, 61, 90), each(0, 60, 61, 90))
+  deal = Deal { seller: Pledge { vouches } }
+    .with_sale(:seller, :milk_camel, Sale { count: 1, day: milker_day })
+    .with_sale(:seller, :young_camel, Sale { count: 2, day: young_day })
+    .with_sale(:seller, :goat, Sale { count: 1 })
+    .with_sale(:buyer, :pack_camel, Sale { count: 1 })
+  (told, is_early) = (ending(tale, :cough, deal), min(milker_day, young_day) <= 60)
+  expect told.contains("caught the cough") == is_early
+  expect told.contains("more than it had to") == (is_early and not vouches)
+}
