@@ -4,7 +4,6 @@
 - **What is a "count"?** The spec says that an offer "at least as good on every count" is never refused. That could mean each of the trader's needs, or each term of the offer. The game keeps the rule under both readings.
 - **Does a trader "have" money that isn't in the market today?** Here a buyer's savings are theirs, but can only be promised for the day they arrive, or later. What the broker lends can be paid today, if the buyer's own money is enough to repay it.
 - **Should a trader remember every offer that they accepted?** Here they remember only the latest, so earlier terms have to be offered again before a handshake.
-- **Can the cough strike a camel that has only just been handed over?** Here it can. Ifrah's young camels can arrive on day 90, and the ending still tells of a month of nursing one.
 
 ## Rules that must always hold
 1. A trader's needs are fixed before I sit down. Nothing that I say or offer changes what they'll accept.
@@ -19,6 +18,7 @@
 10. The slate says just what's in the deal, and my notes say just what each trader needs and has.
 11. Naming a price for an animal that's already sold on the slate never changes its count or day, unless I give a new one.
 12. What I ask a trader to do is never written down as someone else's doing.
+13. The ending never tells of a buyer nursing a camel that they hadn't yet been handed.
 
 ## Other rules
 - There's no limit on questions or offers, and a trader never loses patience.
@@ -46,4 +46,5 @@
 - Whenever either trader hears a slate on which the seller neither sells nor lends an animal, a line says so just before the reply. The reply is the same, so the seller may accept a gift.
 - A refusal spells out each unmet need that the broker knows, and hints at the first that they don't.
 - The season's luck is drawn when a tale begins, and the news always foretells it truly. It changes the ending, and never what's accepted.
+- The cough strikes only if the buyer has bought a camel that's handed over by day 60. Otherwise the ending says nothing of a sick camel, vouched for or not.
 - `quit`, or the end of the input, stops the game with no ending, and exits with 0.

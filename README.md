@@ -47,6 +47,7 @@ The proofs are about deals and needs. None is about the words that are printed, 
 - Every refusal has a reason, and every reason that's chosen is true: the need is that trader's, and it's unmet on that day, by that much. Each unmet need that you know is among the reasons, and so is a hint at the first that you don't. Putting the reasons into words is only tested.
 - In each tale, no deal meets both traders' stated terms, where a deal meets them if it's no worse for that trader on each term. One that meets either's leaves a need of the other's unmet. No deal that can be kept suits both if the buyer gives only money, and the seller lends nothing and gives no lift.
 - Each tale has a deal that can be kept, suits both, and hurts neither in any of its seasons. What counts as being hurt is only tested.
+- The cough touches only the buyer, and does so exactly when a camel that they bought is handed over by day 60. How the ending tells it is only tested.
 - However the talk has gone, tea, a question on family and two on a need's cue uncover that need, and no question makes you lose one. That the game takes those typed lines as questions is only tested.
 - A line in which every part is read as a drop adds no promise, and changes none that it leaves. Reading a part as a drop, and dropping the right thing, are only tested.
 
@@ -56,7 +57,7 @@ The proofs are about deals and needs. None is about the words that are printed, 
 - That the slate and the notes say what's so. A separate reader turns their sentences back into deals, needs and belongings. Generated games check that the terms last read out are the ones that are judged and closed.
 - Reading your words as questions and terms, and finding whom an offer is for. That each animal and sum reaches the slate with its giver, count and days, or else the line is turned away, is tested on generated lines. They can't cover every wording, so check the slate when it's read back.
 - That each trader would accept their own stated terms, that each tale's solution can be typed, and that `hint` leads to every need.
-- What the season's luck does to a deal, and how the ending tells it.
+- What else the season's luck does to a deal, and how the ending tells it.
 
 ## The code
 | In src/ | What it has |

@@ -9,6 +9,9 @@ pub type Fortune = kind | dry | cough | late_money
 // In a season of late money, the buyer's savings arrive this many days late.
 pub const delay = 20
 
+// A camel that's handed over after this day can't be nursed for a month before the rains.
+const last_cough_day = 60
+
 pub fn Fortune.omen(self) -> Text {
   match self {
     :kind =>
@@ -40,7 +43,7 @@ pub fn Fortune.luck(self, facts: Facts, deal: Deal, side: Side) -> Luck {
   match self {
     :kind => :untouched
     :dry => drought_luck(facts, deal, side)
-    :cough if side == :buyer and sells_camels(deal) => if deal.seller.vouches {
+    :cough if side == :buyer and sells_camels_early(deal) => if deal.seller.vouches {
       :protected
     } else {
       :hurt
@@ -68,8 +71,11 @@ fn drought_luck(facts: Facts, deal: Deal, side: Side) -> Luck {
   if shortfall(facts.means, deal, side, with_spare) is none { :protected } else { :hurt }
 }
 
-fn sells_camels(deal: Deal) -> Bool {
-  Animal.all.any(animal => animal != :goat and deal.seller.lot(animal).sale.count > 0)
+fn sells_camels_early(deal: Deal) -> Bool {
+  Animal.all.any(animal => {
+    sale = deal.seller.lot(animal).sale
+    animal != :goat and sale.count > 0 and sale.day <= last_cough_day
+  })
 }
 
 // Says whether the buyer can't pay on time, or only by going without, when the savings are late.
