@@ -50,6 +50,8 @@ The proofs are about deals and needs. None is about the words that are printed, 
 - The cough touches only the buyer, and does so exactly when a camel that they bought is handed over by day 60. How the ending tells it is only tested.
 - However the talk has gone, tea, a question on family and two on a need's cue uncover that need, and no question makes you lose one. That the game takes those typed lines as questions is only tested.
 - A line in which every part is read as a drop adds no promise, and changes none that it leaves. Reading a part as a drop, and dropping the right thing, are only tested.
+- A part that's read as a priced animal, like the camel in `$400 for the camel`, leaves each sale's count and day as they were, or sets the one that it gives. Reading a part that way is only tested.
+- A part that's read as something that the asked trader gives changes nobody else's promises, including yours. Which parts those are, and what they're asked to take, are only tested.
 
 ## What's only tested
 - How much milk, carriage or cash a deal leaves a trader with, and the whole of each reply. Both are compared with a model that walks through the season.

@@ -90,6 +90,10 @@ fn is_price(verb: Str, clause: Clause) -> Bool {
 
 // Returns the clause as something that the asked trader gives, or else receives.
 fn with_giver(tale: Tale, take clause: Clause, asked: Side, gives: Bool) -> Clause {
+  // Rule 12: what the trader is asked to give is theirs alone, and what they take isn't from them.
+  claim if succeeds and gives { result.giver == asked and not result.is_by_broker }
+  claim if succeeds and not gives { result.giver != asked }
+
   giver = if gives { asked } else { asked.other() }
   if (clause.giver else giver) != giver or gives and clause.is_by_broker {
     fail Muddle {

@@ -221,6 +221,17 @@ fn set_twice(term: Term) -> Muddle {
 fn add(tale: Tale, clause: Clause, edit deal: Deal) -> Term {
   claim if old deal.paid_later == 0 or old deal.due > 0 { deal.paid_later == 0 or deal.due > 0 }
 
+  // Rule 11: a price leaves each sale's count and day, unless the clause gives a new one.
+  claim if clause.keeps_sale {
+    keeps_sales(clause, deal.seller, (old deal).seller)
+      and keeps_sales(clause, deal.buyer, (old deal).buyer)
+  }
+
+  // Rule 12: what's read as one trader's doing is never written as anyone else's.
+  claim if clause.giver is some(side) and not clause.is_by_broker {
+    binds_only(side, deal, old deal)
+  }
+
   if clause.is_guarantee() {
     add_guarantee(clause, edit deal)
   } else if clause.has_lift {
@@ -231,6 +242,26 @@ fn add(tale: Tale, clause: Clause, edit deal: Deal) -> Term {
     add_advance(clause, edit deal)
   } else {
     add_payment(clause, edit deal)
+  }
+}
+
+spec fn keeps_sales(clause: Clause, pledge: Pledge, before: Pledge) -> Bool {
+  every kind in 0..4 {
+    (sale, was) = (pledge.lots[kind].sale, before.lots[kind].sale)
+    if was.count > 0 {
+      (sale.count == was.count or clause.number == Int(sale.count))
+        and (sale.day == was.day or clause.day == sale.day)
+    }
+  }
+}
+
+// Says whether the two deals differ only in what this trader promises.
+spec fn binds_only(side: Side, deal: Deal, before: Deal) -> Bool {
+  match side {
+    :seller => deal == Deal { ..before, seller: deal.seller }
+    :buyer => deal.seller == before.seller
+      and deal.advance == before.advance
+      and deal.is_guaranteed == before.is_guaranteed
   }
 }
 
