@@ -746,6 +746,8 @@ test "a trader who is asked for what they can't do hears no offer" {
     ("Hodan", "would you lend $100?", "Only you lend money"),
     ("Hodan", "would you pay $550?", "It's the buyer who pays."),
     ("Hodan", "would you give 6 goats?", "Hodan has no goats."),
+    ("Hodan", "would you lend my $100?", "You can't ask Hodan to give what's someone else's."),
+    ("Warsame", "would you take your 2 goats?", "You can't ask Warsame to take what's already"),
     ("Warsame", "would you take $550?", "It's the buyer who pays."),
     ("Warsame", "would you pay $550 for your camel?", "Warsame has no camels."),
   )

@@ -96,9 +96,8 @@ fn with_giver(tale: Tale, take clause: Clause, asked: Side, gives: Bool) -> Clau
 
   giver = if gives { asked } else { asked.other() }
   if (clause.giver else giver) != giver or gives and clause.is_by_broker {
-    fail Muddle {
-      message: "You're asking {tale.trader(asked).name}, who can't do that for another.",
-    }
+    deed = if gives { "give what's someone else's" } else { "take what's already theirs" }
+    fail Muddle { message: "You can't ask {tale.trader(asked).name} to {deed}." }
   }
 
   if gives or not comes_from_broker(clause, asked) { clause.giver = giver }
