@@ -49,3 +49,9 @@ long_terms 'drop the camel' 'that she sells' ', pay $5' 'pays $5 today'
 long_terms 'offer' 'a the' "$(printf 'camel to Warsame\nHodan')" 'beside Warsame'
 long_terms 'offer $5' 'to Hodan' '' 'pays $5 today'
 long_terms 'would you take' 'a' 'lower price' 'twins'
+long_terms 'would you take $5' 'and drop your camel' '' 'pays $5 today'
+long_terms 'would you take $5 for' 'your' 'camel' 'gives 1 milk camel'
+long_terms 'would you take $5' ', and' 'give the camel' 'gives 1 milk camel'
+long_terms 'would you trade the camel for' 'the' 'goat' 'gives 1 goat'
+long_terms 'offer' 'the goat,' 'the camel for $5' 'twice'
+long_terms 'Warsame, give' 'the' "$(printf 'goat\nHodan')" 'gives 1 goat'
