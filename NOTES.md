@@ -1,13 +1,13 @@
 # Notes
 
 ## Open questions
-- **What is a "count"?** The spec says that an offer "at least as good on every count" is never refused. That could mean each of the trader's needs, or each term of the offer. The game keeps the rule under both readings.
-- **Does a trader "have" money that isn't in the market today?** Here a buyer's savings are theirs, but can only be promised for the day they arrive, or later. What the broker lends can be paid today, if the buyer's own money is enough to repay it.
-- **Should a trader remember every offer that they accepted?** Here they remember only the latest, so earlier terms have to be offered again before a handshake.
+- **Should "buy the camel for $400" keep her sale?** Here any verb before the animal writes the sale afresh, as "sell the camel" does. So "would you sell your camel for $400?" moves her to today, though "would you take $400 for your camel?" doesn't.
+- **Should "for the camels" need its kind when only one kind is sold?** Here it does. In tale 4, with just the young camels on the slate, "pay $450 for the camels" is asked which kind.
+- **Should "Warsame, I lend $100" be the broker's loan?** Here it's read without its comma, so Warsame is taken for the lender, and it's turned away.
 
 ## Rules that must always hold
 1. A trader's needs are fixed before I sit down. Nothing that I say or offer changes what they'll accept.
-2. If a trader accepted an offer, they never refuse one that's at least as good for them on every count.
+2. If a trader accepted an offer, they never refuse one that's at least as good for them on every count. A count is each of their needs, and also each term of the offer.
 3. No deal promises more animals or money than its giver has, and that includes me.
 4. A deal is closed only when both traders have accepted those very terms.
 5. A trader who refuses has a real need that the offer leaves unmet, and that's the reason I hear.
@@ -39,6 +39,8 @@
 - A lift is one trip home, so one that's given a last day, or a day after tomorrow, is turned away. Lending the lorry is giving a lift, and it can't be sold.
 - Only the buyer pays, once today and once on a later day. Only the broker lends money or guarantees it, and one purse has to cover both.
 - A sold animal is the receiver's from the day of the sale. A loan includes its first and last days, and lasts through day 90 unless an end is given. Its length counts from its first day, and a loan that would run past day 90 is turned away.
+- A buyer's savings can be promised only from the day that they arrive. What the broker lends can be paid today, if the buyer's own money is enough to repay it.
+- A trader remembers only their latest yes, so earlier terms have to be offered again before a handshake.
 - Money that a trader needs on some day is spent then, so it can't be promised for later.
 - A need that's given with no last day lasts until the rains. Amina names no day for her vouched camel, and needs it by day 3, when the resin starts.
 - Every trader has a limit on what they'll lose at market prices. Loans, lifts, guarantees and delays have no price.

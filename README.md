@@ -57,7 +57,7 @@ The proofs are about deals and needs. None is about the words that are printed, 
 - How much milk, carriage or cash a deal leaves a trader with, and the whole of each reply. Both are compared with a model that walks through the season.
 - That traders say what they judge by. The numbers in each demand and reason are read out of the speech, and compared with the stated terms or the need. A sum, a day or an amount of milk or animals in any other line of a tale has to be checked too. What the words around a number mean is written down by hand, in the tests.
 - That the slate and the notes say what's so. A separate reader turns their sentences back into deals, needs and belongings. Generated games check that the terms last read out are the ones that are judged and closed.
-- Reading your words as questions and terms, and finding whom an offer is for. That each animal and sum reaches the slate with its giver, count and days, or else the line is turned away, is tested on generated lines. They can't cover every wording, so check the slate when it's read back.
+- Reading your words as questions and terms, and finding whom an offer is for and what it asks of them. That each animal and sum reaches the slate with its giver, count and days, or else the line is turned away, is tested on generated lines. They can't cover every wording, so check the slate when it's read back.
 - That each trader would accept their own stated terms, that each tale's solution can be typed, and that `hint` leads to every need.
 - What else the season's luck does to a deal, and how the ending tells it.
 
