@@ -1,9 +1,8 @@
 # Notes
 
 ## Open questions
-- **Should "buy the camel for $400" keep her sale?** Here any verb before the animal writes the sale afresh, as "sell the camel" does. So "would you sell your camel for $400?" moves her to today, though "would you take $400 for your camel?" doesn't.
-- **Should "for the camels" need its kind when only one kind is sold?** Here it does. In tale 4, with just the young camels on the slate, "pay $450 for the camels" is asked which kind.
-- **Should "Warsame, I lend $100" be the broker's loan?** Here it's read without its comma, so Warsame is taken for the lender, and it's turned away.
+- **Is a new kind of need all right, so that my guarantee can be essential?** With just the tales' kinds of need it never is, since I can always lend the buyer the same sum, to be paid today. So some buyers in numbered mornings have to keep cash that isn't borrowed. Every old rule still holds for them.
+- **Should a price keep a sale after "give", "trade" or "take" too?** The ticket names "sell" and "buy". Here it does after any of them, and for "Hodan's camel", "that camel" and a bare "camel" as well, because of rule 11.
 
 ## Rules that must always hold
 1. A trader's needs are fixed before I sit down. Nothing that I say or offer changes what they'll accept.
@@ -11,7 +10,7 @@
 3. No deal promises more animals or money than its giver has, and that includes me.
 4. A deal is closed only when both traders have accepted those very terms.
 5. A trader who refuses has a real need that the offer leaves unmet, and that's the reason I hear.
-6. The stated terms can't both be met, but there's always a deal that suits both, and questions can uncover every need.
+6. In every tale and morning, the stated terms can't both be met, but some deal that I can type suits both, and questions can uncover every need.
 7. Each animal and each sum that I name in a line of terms reaches the slate with the count and days that I gave it, or else the line is turned away and the slate is as it was.
 8. A line that only drops things never adds a promise, or changes one that it leaves.
 9. What a trader tells me of their terms and needs is what they judge by.
@@ -19,11 +18,14 @@
 11. Naming a price for an animal that's already sold on the slate never changes its count or day, unless I give a new one.
 12. What I ask a trader to do is never written down as someone else's doing.
 13. The ending never tells of a buyer nursing a camel that they hadn't yet been handed.
+14. A morning's number alone fixes what its traders need and have, and they tell me just that.
+15. The ending never credits my deal with a sale, loan, lift or guarantee that it didn't have.
 
 ## Other rules
 - There's no limit on questions or offers, and a trader never loses patience.
 - Terms that promise more than someone has are stopped at the slate, so no trader hears them, however good they'd be. If any part of a line is stopped or can't be understood, none of it is written.
-- "For the camel", "for her camels", "for 2 of Hodan's camels" and "for Subax" mean the sale of that kind that the slate has from that giver. So does each such animal listed after it, and one with no verb before its price, as in "offer the camel for $400". With no such sale, they write one, as "for a camel" does. Vouching for the camel writes no sale.
+- "For the camel", "for her camels", "for 2 of Hodan's camels" and "for Subax" mean the sale of that kind that the slate has from that giver. So does each such animal listed after it, and one that comes before its price, as in "offer the camel for $400" and "sell the camel for $400". With no such sale, they write one, as "for a camel" does. Vouching for the camel writes no sale.
+- A priced animal needn't say its kind or its giver if just one sale on the slate fits it. If two do, the line is asked which.
 - An animal with no verb of its own is turned away after any guarantee, as in "vouch for the young camel and the milk camel", and so is a sum after the broker's guarantee. So is "I lend $100 for the camel".
 - "Lend" covers the animals listed after it, unless one is "for good". "On loan" covers only the animal before it. Money "in advance" is paid today, and "an advance" is the broker's loan.
 - A verb such as "pays" or "vouches" that has no name before it takes the name from the verb before, as in "Jama sells a camel and vouches".
@@ -43,6 +45,7 @@
 - A trader remembers only their latest yes, so earlier terms have to be offered again before a handshake.
 - Money that a trader needs on some day is spent then, so it can't be promised for later.
 - A need that's given with no last day lasts until the rains. Amina names no day for her vouched camel, and needs it by day 3, when the resin starts.
+- Unborrowed cash is the buyer's own money less what they've paid, so the broker's loan adds nothing to it. It's kept from its first day until the rains.
 - Every trader has a limit on what they'll lose at market prices. Loans, lifts, guarantees and delays have no price.
 - Each trader has one private need, which they tell only after tea and a question about their family.
 - Whenever either trader hears a slate on which the seller neither sells nor lends an animal, a line says so just before the reply. The reply is the same, so the seller may accept a gift.
@@ -50,3 +53,13 @@
 - The season's luck is drawn when a tale begins, and the news always foretells it truly. It changes the ending, and never what's accepted.
 - The cough strikes only if the buyer has bought a camel that's handed over by day 60. Otherwise the ending says nothing of a sick camel, vouched for or not.
 - `quit`, or the end of the input, stops the game with no ending, and exits with 0.
+
+## Numbered mornings
+- A number gives the same traders, belongings, needs and speeches under any seed. Playing a morning never changes the luck of a tale that's played after it.
+- Each trader has a limit on loss from $0 to $100, and one to three other needs of different kinds. No story or cue comes twice in a morning, and no two mornings have the same needs and belongings.
+- Each trader would accept their own stated terms, and giving in to either leaves a need of the other's unmet. Neither is content with no deal.
+- No plain sale settles a morning. As in the tales, that's any deal in which the buyer gives only money, and the seller lends nothing and gives no lift.
+- Each of these is essential in 50 to 500 mornings: a lent animal, an animal that the buyer gives for good, a later payment, a lift, vouching, the broker's loan and the broker's guarantee.
+- Some deal suits both and hurts neither in any season that can follow. So the cough comes only where the seller has a spare camel to vouch with.
+- Since a lift is one trip, a trader who needs carriage until the rains never meets one who has a lorry.
+- The advice names no sum or day. Only `leave` shows a deal, and that deal closes at most 50 other mornings.
