@@ -958,3 +958,17 @@ test "the cough strikes only a camel that's handed over by day 60" {
   expect ending.ends_with("They both speak well of you. You know that some of it was luck.")
     == (day > 60)
 }
+
+test "a price keeps a sale after sell or buy, if the animal is the one that's sold" {
+  (line, when) = each(
+    ("would you sell your camel for $400?", "on day 30"),
+    (each("buy the camel for $400", "sell the camel for $400"), "on day 30"),
+    (each("Sahra sells her camel for $400", "Guled buys the camel for $400"), "on day 30"),
+    ("sell the camel on day 10 for $400", "on day 10"),
+    ("sell a camel for $400", "today"),
+  )
+  expect slate_after(["sell a camel on day 30", line], tale_number: 3)
+    == ["Sahra gives 1 milk camel {when}, for good.", "Guled pays $400 today."]
+  expect slate_after(["sell a camel on day 30", "sell the camel"], tale_number: 3)
+    == ["Sahra gives 1 milk camel today, for good."]
+}

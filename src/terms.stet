@@ -75,7 +75,9 @@ pub fn amend(tale: Tale, slate: Deal, line: [Text], asked: Side? = none) -> Deal
       follows_for = line[..start] is [.., "for"]
       var clause = read_after(tale, previous, words, follows_for)
       if edit request is some(open) { clause = open.assign(tale, clause, words, line[..start]) }
-      is_traded = follows_for or is_traded and clause.verb is none
+      is_traded = follows_for
+        or is_traded and clause.verb is none
+        or clause.verb == :give and opens_with_trade(tale, line[end..])
       clause.keeps_sale = is_traded and names_known_animal(tale, clause, words)
       if count_actions(tale, words) > 0 { subject = subject_of(tale, words) }
       if clause.is_dropped {
@@ -185,7 +187,7 @@ fn lacks_object(tale: Tale, words: [Text]) -> Bool {
     and not clause.names_thing()
 }
 
-// Says whether a "for" joins two things before any verb, as in "the camel and the goats for $900".
+// Says whether a "for" brings in a price before any verb, as in "the camel and the goats for $900".
 fn opens_with_trade(tale: Tale, line: [Text]) -> Bool {
   var start = 0
   for end, word in line {

@@ -815,7 +815,12 @@ fn known_names(tale: Tale, side: Side, animal: Animal) -> List<Text> {
 
 test "a price for a sold animal changes only the count or the day that's given with it" {
   tale = tales.all[each(0..tales.all.size)]
-  wording = each("pay $5 for NAME", "$5 for NAME", "NAME for $5")
+  wording = each(
+    "pay $5 for NAME",
+    "$5 for NAME",
+    "NAME for $5",
+    "{each("sell", "buy", "trade")} NAME for $5",
+  )
   (count, day) = (each<Head?>(none, 1, 3), each<Day?>(none, 0, 5))
   (number, when) = (count.map(n => "{n}") else "", day.map(n => "on day {n}") else "")
   for (side, animal) in herd_of(tale) {
@@ -839,14 +844,15 @@ test "one price for several sold animals leaves each sale alone" {
     "his goats, his milk camel and his young camels",
     "2 of the young camels plus one of his milk camels",
   )
-  line = each("pay $5 for {herd}", "{herd} for $5")
+  line = each("pay $5 for {herd}", "{herd} for $5", "sell {herd} for $5")
   expect written_in(tale, line, slate) == Deal { ..slate, paid_today: 5 }
 }
 
 test "a sale is written afresh unless a price is named for that very sale" {
   (line, count) = each(
     (each("pay $5 for a camel", "a camel for $5", "pay $5 for 1 camel", "$5 for a milk"), 1),
-    (each("sell the camel for $5", "the camel, pay $5", "the camel for good, pay $5"), 1),
+    (each("sell a camel for $5", "the camel, pay $5", "the camel for good, pay $5"), 1),
+    (each("sell the camel, pay $5", "sell the camel and pay $5 for 0 goats"), 1),
     (
       each("pay $5 for 0 goats, sell the camel", "$5 for 0 goats, Hodan gives 0 goats and Subax"),
       1,
