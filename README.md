@@ -30,7 +30,7 @@ A line of terms has some limits. If it breaks one, it's turned away with the rea
 - A drop takes whole terms, and only those with the amount and the day that you name. To go from 6 goats to 4, write `give 4 goats`, since `drop 2 goats` is turned away.
 - Any animal, sum or day that you name in a guarantee has to match the sale or the later payment that it covers.
 
-Haggling keeps a sale. Once the camel is sold on day 30, `pay $400 for the camel` and `sell the camel for $400` leave her count and her day alone, unless you give a new one beside her. `a camel`, `2 camels`, and `sell the camel` with no price, write the sale afresh.
+Haggling keeps a sale. Once the camel is sold on day 30, `pay $400 for the camel` and `sell the camel for $400` leave her count and her day alone, unless you give a new one beside her. `a camel`, `2 camels`, and `sell the camel` with no price, write the sale afresh. If the slate sells just one kind of camel, `for the camels` needn't say which.
 
 In an offer that begins `would you`, `will you`, `could you` or `can you`, "you" and "your" are the trader who is asked, as in `would you take $550 for your camel?` If they can't do it or haven't got it, the line is turned away, and nobody hears an offer.
 

@@ -292,6 +292,11 @@ pub fn Clause.is_guarantee(self) -> Bool { @verb is some(:guarantee | :vouch) }
 
 pub fn Clause.names_animal(self) -> Bool { @animal is not none or @has_camel }
 
+// A camel whose kind isn't given can be of any kind.
+pub fn Clause.can_mean(self, kind: Animal) -> Bool {
+  kind == @animal or @animal is none and kind != :goat
+}
+
 pub fn Clause.names_thing(self) -> Bool { @names_animal() or @has_money or @has_lift }
 
 // Tells a clause such as "pay $5" or "I guarantee it" from one that only names a thing, such as

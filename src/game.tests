@@ -972,3 +972,10 @@ test "a price keeps a sale after sell or buy, if the animal is the one that's so
   expect slate_after(["sell a camel on day 30", "sell the camel"], tale_number: 3)
     == ["Sahra gives 1 milk camel today, for good."]
 }
+
+test "the camels are the ones that are sold, until two kinds are" {
+  lines = ["sell 2 young camels on day 20", "pay $450 for the camels", "Ifrah gives a pack camel"]
+  expect slate_after(lines[..2], tale_number: 4)
+    == ["Dualeh gives 2 young camels on day 20, for good.", "Ifrah pays $450 today."]
+  expect_unheard(lines + ["pay $400 for the camels"], "Which kind of camel", tale_number: 4)
+}

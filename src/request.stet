@@ -116,8 +116,7 @@ fn comes_from_broker(clause: Clause, receiver: Side) -> Bool {
 fn check_is_owned(tale: Tale, clause: Clause) {
   giver = clause.giver else return
   if not clause.names_animal() { return }
-  kinds =
-    Animal.all.filter(kind => kind == clause.animal or clause.animal is none and kind != :goat)
+  kinds = Animal.all.filter(kind => clause.can_mean(kind))
   if kinds.all(kind => tale.means.stock(giver).count(kind) == 0) {
     noun = clause.animal?.noun else "camel"
     fail Muddle { message: "{tale.trader(giver).name} has no {noun}s." }

@@ -376,6 +376,27 @@ fn giver_in(tale: Tale, clause: Clause, animal: Animal) -> Side {
   }
 }
 
+// Returns the giver and the kind of the sale that a price is named for, if just one sale fits.
+fn priced_sale(tale: Tale, clause: Clause, deal: Deal) -> (Side, Animal)? {
+  claim if result is some((side, _)) { side == (clause.giver else side) }
+
+  if not clause.keeps_sale or clause.verb == :lend { return none }
+  var found: (Side, Animal)? = none
+  for animal in Animal.all {
+    if not clause.can_mean(animal) { continue }
+    for side in owners(tale, animal) {
+      if side != (clause.giver else side) or deal.pledge(side).lot(animal).sale.count == 0 {
+        continue
+      }
+
+      if found is not none { return none }
+      found = (side, animal)
+    }
+  }
+
+  found
+}
+
 fn add_animals(tale: Tale, clause: Clause, edit deal: Deal) -> Term {
   if clause.is_by_broker {
     fail muddle("You have no animals of your own. Name the trader.")
@@ -385,8 +406,11 @@ fn add_animals(tale: Tale, clause: Clause, edit deal: Deal) -> Term {
     fail mixed_terms()
   }
 
-  animal = animal_in(tale, clause)
-  side = giver_in(tale, clause, animal)
+  (side, animal) = priced_sale(tale, clause, deal) else {
+    kind = animal_in(tale, clause)
+    (giver_in(tale, clause, kind), kind)
+  }
+
   sale = deal.pledge(side).lot(animal).sale
   is_kept = clause.keeps_sale and clause.verb != :lend and sale.count > 0
   if clause.is_plural and clause.number is none and not is_kept {

@@ -875,3 +875,39 @@ test "a loan, another kind or another giver's sale isn't the sale that's priced"
   expect written("pay $5 for the camel", slate) == written("sell a camel, pay $5", slate)
   expect outcome("pay $5 for the camels", slate) is none
 }
+
+test "a priced camel needs no kind if the slate sells just one, whoever sells it" {
+  tale = tales.all[3]
+  line = each("pay $5 for NAME", "NAME for $5", "sell NAME for $5")
+    .replace("NAME", each("the camel", "the camels"))
+  others = written_in(tale, "give a goat, lend a milk camel, lend a young camel")
+  camels = herd_of(tale).filter(((_, kind)) => kind != :goat)
+  for (side, kind) in camels {
+    slate = others.with_sale(side, kind, Sale { count: 2, day: 20 })
+    expect written_in(tale, line, slate) == Deal { ..slate, paid_today: 5 }
+    for (owner, second) in camels {
+      if second == kind { continue }
+      both = slate.with_sale(owner, second, Sale { count: 1 })
+      expect written_in(tale, line, both) fails Muddle { .. }
+    }
+  }
+
+  expect written_in(tale, line, others) fails Muddle { .. }
+}
+
+test "only a price for the sold camels borrows their kind" {
+  tale = tales.all[3]
+  line = each("pay $5 for a camel", "sell the camel", "pay $5 for the loan of the camel")
+  expect written_in(tale, line, written_in(tale, "sell 2 young camels")) fails Muddle { .. }
+}
+
+test "a priced animal that both traders keep is the one that's sold, unless both sell it" {
+  var tale = tales.all[3]
+  tale.means.buyer.young_camels = 2
+  slate = Deal {}.with_sale(each(Side.all), :young_camel, Sale { count: 2, day: 20 })
+  line = each("pay $5 for the camels", "pay $5 for the young camels")
+  expect written_in(tale, line, slate) == Deal { ..slate, paid_today: 5 }
+  both = written_in(tale, "Dualeh gives a young camel, Ifrah gives 2 young camels on day 9")
+  expect written_in(tale, line, both) fails Muddle { .. }
+  expect written_in(tale, "pay $5 for Ifrah's camels", both) == Deal { ..both, paid_today: 5 }
+}
