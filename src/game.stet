@@ -1,6 +1,6 @@
 // Plays one tale, a line at a time.
 import ./bargain { Bargain }
-import ./clause { count_actions, names_amount, needs_subject }
+import ./clause { count_actions, names_amount, needs_subject, subject_of }
 import ./deal { Deal, Side, is_tidy }
 import ./fortune { Fortune }
 import ./means { is_backed }
@@ -70,12 +70,14 @@ pub fn Game.play(edit self, line: [Text], edit page: Page) {
   }
 }
 
-// Writes a line of terms. An opening such as "Hodan," seats the broker, and the name stays in them.
+// Writes a line of terms. An opening such as "Hodan," seats the broker, and is their subject too,
+// unless they have one of their own.
 fn Game.dictate(edit self, line: [Text], edit page: Page) {
   rest = if line is ["the", ..] { line[1..] } else { line }
   if rest is [name, ",", ..] and @tale.side_named(name) is some(side) {
     if side != @table { @sit_with(side, edit page) }
-    _ = @amend([name] + rest[2..], edit page)
+    has_subject = subject_of(@tale, rest[2..]) is not none
+    _ = @amend(if has_subject { rest[2..] } else { [name] + rest[2..] }, edit page)
   } else {
     _ = @amend(line, edit page)
   }

@@ -911,7 +911,7 @@ test "the slate can be offered by name" {
   expect game.reply(["shake"]).contains("It's a deal.")
 }
 
-test "any terms after a name and a comma read as they do without it, at that trader's table" {
+test "terms with no subject read as they do without the comma after a name, at that table" {
   (tale, table, side) = (tales.all[each(0..tales.all.size)], each(Side.all), each(Side.all))
   name = each(tale.trader(side).name, side.name, "the {side}")
   terms = each(
@@ -922,7 +922,6 @@ test "any terms after a name and a comma read as they do without it, at that tra
     "will take $5",
     "$5",
     "a lift",
-    "I lend $5",
     "drop the payment",
     "give 3 sheep",
   )
@@ -978,4 +977,31 @@ test "the camels are the ones that are sold, until two kinds are" {
   expect slate_after(lines[..2], tale_number: 4)
     == ["Dualeh gives 2 young camels on day 20, for good.", "Ifrah pays $450 today."]
   expect_unheard(lines + ["pay $400 for the camels"], "Which kind of camel", tale_number: 4)
+}
+
+test "the broker can lend, and the other trader can sell, after a name and a comma" {
+  (line, term) = each(
+    ("Warsame, I lend $100", "You lend Warsame $100 until day 90."),
+    ("Warsame, Hodan sells the camel", camel_today),
+  )
+  var game = new_game()
+  expect game.reply([line]) == "You take the stool beside Warsame. Your slate says: - {term}"
+}
+
+test "terms with a subject of their own read the same after any name and a comma" {
+  (tale, side) = (tales.all[each(0..tales.all.size)], each(Side.all))
+  terms = each(
+    "I lend $5",
+    "I'll lend $5 and guarantee it",
+    "I pay $5",
+    "the seller sells a milk camel and lends a goat",
+    "{tale.seller.name} will take $5",
+    "{tale.buyer.name} gives 2 goats",
+    "the buyer borrows a pack camel",
+  )
+  var game = new_game(tale), plain = new_game(tale)
+  expect game.reply([side.other().name, "pay $1 on day 70", "{tale.trader(side).name}, {terms}"])
+    == "You take the stool beside {tale.trader(side).name}. "
+      + plain.reply(["pay $1 on day 70", terms])
+  expect game.table == side and game.bargain.slate == plain.bargain.slate
 }
