@@ -13,6 +13,7 @@ pub type Count =
   | vouched_camels  // Camels that they've bought under a guarantee.
   | cash  // Dollars in hand.
   | sure_cash  // The same, but leaving out any payment that isn't guaranteed.
+  | unborrowed_cash  // Dollars in hand, leaving out what the broker has lent.
   | gain  // What they get less what they give, at market prices. Loans and lifts are free.
 
 // The trader needs at least this much on every day from the first through the last.
@@ -72,7 +73,8 @@ pub fn level(means: Means, deal: Deal, side: Side, count: Count, day: Day) -> In
       + sold_by(theirs, :pack_camel, day)
     :vouched_camels => 0
     :cash | :sure_cash if side == :buyer => means.buyer_balance(deal, day)
-    :cash => deal.paid_by(day)
+    :unborrowed_cash if side == :buyer => means.buyer_balance(Deal { ..deal, advance: 0 }, day)
+    :cash | :unborrowed_cash => deal.paid_by(day)
     :sure_cash => if deal.is_guaranteed { deal.paid_by(day) } else { deal.paid_today }
     :gain => gain(deal, side)
   }
@@ -191,4 +193,24 @@ pub proof fn no_worse_on_any_term_is_accepted(
   claim accepts(means, offer, side, needs)
 
   better_terms_lower_no_level(means, side, offer, accepted)
+}
+
+// Why there's a need for unborrowed cash. For every other need, the broker can do as well by
+// lending the buyer a guaranteed sum, to be paid today. So only that need makes a guarantee
+// essential.
+pub proof fn a_loan_can_replace_a_guarantee(means: Means, deal: Deal, lent: Deal) {
+  require is_backed(means, deal), deal.is_guaranteed
+  require lent.seller == deal.seller, lent.buyer == deal.buyer
+  require lent.paid_later == 0, not lent.is_guaranteed
+  require lent.paid_today == deal.paid_today + deal.paid_later
+  require lent.advance == deal.advance + deal.paid_later
+
+  claim is_backed(means, lent)
+  claim every side: Side {
+    every count: Count {
+      count == :unborrowed_cash or every day: Day {
+        level(means, lent, side, count, day) >= level(means, deal, side, count, day)
+      }
+    }
+  }
 }

@@ -50,6 +50,11 @@ test "cash moves on its day, and the advance is repaid on the last" {
   expect levels(sample(), :buyer, :cash, [0, 29, 30, 45, 89, 90]) == [0, 0, 500, 200, 200, 100]
 }
 
+test "the broker's loan adds nothing to the buyer's unborrowed cash" {
+  deal = Deal { ..sample(), advance: each(0, 100, 500) }
+  expect levels(deal, :buyer, :unborrowed_cash, [0, 29, 30, 45, 90]) == [-100, -100, 400, 100, 100]
+}
+
 test "a wary trader counts only what's guaranteed" {
   var deal = sample()
   expect levels(deal, :seller, :sure_cash, [90]) == [500]

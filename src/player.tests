@@ -120,6 +120,12 @@ pub fn read_need(text: Str) -> Need {
       first: n[1],
       last: 90,
     }
+    "$ N in unborrowed cash from day N through day N" => Need {
+      count: :unborrowed_cash,
+      at_least: n[0],
+      first: n[1],
+      last: n[2],
+    }
     "to lose no more than $ N at market prices" => Need {
       count: :gain,
       at_least: -n[0],

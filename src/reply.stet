@@ -16,6 +16,7 @@ fn approval(concern: Concern) -> Text {
     :vouched_camels => "I'd have a guarantee {concern.purpose}."
     :cash => "The money is there in time {concern.purpose}."
     :sure_cash => "The money is safe {concern.purpose}."
+    :unborrowed_cash => "I'd have enough of my own {concern.purpose}."
     :gain => "The price is one that I can live with."
   }
 }

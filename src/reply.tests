@@ -59,6 +59,7 @@ fn diary(tale: Tale, deal: Deal, side: Side, count: Count) -> List<Int> {
       :vouched_camels => if theirs.vouches { home.bought_camels } else { 0 }
       :cash => home.cash
       :sure_cash => home.sure
+      :unborrowed_cash => home.cash - if is_seller or day == 90 { 0 } else { deal.advance }
       :gain => gain
     })
   }
@@ -107,6 +108,7 @@ fn expected_approval(concern: Concern) -> Text {
     :vouched_camels => "I'd have a guarantee"
     :cash => "The money is there in time"
     :sure_cash => "The money is safe"
+    :unborrowed_cash => "I'd have enough of my own"
     :gain => return "The price is one that I can live with."
   }
 

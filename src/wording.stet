@@ -30,12 +30,14 @@ pub fn amount(count: Count, level: Int) -> Text {
     :loads if level == 0 => "no carriage"
     :she_camels if level == 0 => "no she-camel"
     :vouched_camels if level == 0 => "no camel vouched for"
+    :unborrowed_cash if level <= 0 => "no unborrowed cash"
     :milk => "{level.with_noun("litre", "litres")} of milk"
     :loads => "carriage for {level.with_noun("load", "loads")}"
     :she_camels => level.with_noun("she-camel", "she-camels")
     :vouched_camels => "{level.with_noun("camel", "camels")} vouched for"
     :cash | :gain => dollars(level)
     :sure_cash => "{dollars(level)} paid or guaranteed"
+    :unborrowed_cash => "{dollars(level)} in unborrowed cash"
   }
 }
 
@@ -44,7 +46,7 @@ pub fn need(need: Need) -> Text {
   enough = amount(need.count, need.at_least)
   match need.count {
     :milk => "{enough} a day {period(need.first, need.last)}"
-    :loads => "{enough} {period(need.first, need.last)}"
+    :loads | :unborrowed_cash => "{enough} {period(need.first, need.last)}"
     :she_camels => "to own {enough} on day {need.first}"
     :cash => "{enough} in hand on day {need.first}"
     :vouched_camels | :sure_cash => "{enough} by day {need.first}"

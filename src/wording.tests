@@ -5,7 +5,7 @@ type Amount = Int where 1 <= it <= 5000
 test "a need's words give its amount and its days" (at_least: Amount, first: Day, last: Day) {
   for count in Count.all {
     meant = match count {
-      :milk | :loads => Need { count, at_least, first, last }
+      :milk | :loads | :unborrowed_cash => Need { count, at_least, first, last }
       :she_camels | :vouched_camels | :cash | :sure_cash => Need {
         count,
         at_least,
@@ -32,6 +32,7 @@ test "one of a thing is singular, and none of it is said in words" {
     (Count.vouched_camels, "no camel vouched for", "1 camel vouched for", "2 camels vouched for"),
     (Count.cash, "$0", "$1", "$2"),
     (Count.sure_cash, "$0 paid or guaranteed", "$1 paid or guaranteed", "$2 paid or guaranteed"),
+    (Count.unborrowed_cash, "no unborrowed cash", "$1 in unborrowed cash", "$2 in unborrowed cash"),
   )
   expect [0, 1, 2].map(level => amount(count, level)) == [none_of_it, one, two]
 }
