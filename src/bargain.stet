@@ -6,6 +6,13 @@ import ./needs { Need, accepts, is_as_good, is_met, no_worse_on_any_term_is_acce
 // All that decides a trader's answer, apart from the offer.
 pub data Facts { means: Means, seller_needs: List<Need>, buyer_needs: List<Need> }
 
+pub fn Facts.needs(self, side: Side) -> edit List<Need> {
+  match side {
+    :seller => @seller_needs
+    :buyer => @buyer_needs
+  }
+}
+
 pub fn Facts.suits(self, side: Side, deal: Deal) -> Bool {
   // Each trader judges by all of their own needs, and by none of the other's.
   claim if side == :seller {

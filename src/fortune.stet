@@ -65,8 +65,7 @@ spec fn has_had_a_camel_for_a_month(deal: Deal) -> Bool {
 }
 
 fn drought_luck(facts: Facts, deal: Deal, side: Side) -> Luck {
-  needs = if side == :seller { facts.seller_needs } else { facts.buyer_needs }
-  milk = needs.first_where(need => need.count == :milk) else return :untouched
+  milk = facts.needs(side).first_where(need => need.count == :milk) else return :untouched
   with_spare = Need { ..milk, at_least: milk.at_least + 1 }
   if shortfall(facts.means, deal, side, with_spare) is none { :protected } else { :hurt }
 }
