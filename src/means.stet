@@ -27,7 +27,7 @@ pub data Means {
   purse: Dollars,  // The broker's own money.
 }
 
-pub fn Means.stock(self, side: Side) -> Stock {
+pub fn Means.stock(self, side: Side) -> edit Stock {
   match side {
     :seller => @seller
     :buyer => @buyer
