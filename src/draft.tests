@@ -1,7 +1,7 @@
 // There are only 999 plots, so each test tries them all.
 import ./fortune { Fortune }
 
-pub fn every_plot() -> List<Plot> { List.filled_by(morning_count, index => plot_of(index + 1)) }
+fn every_plot() -> List<Plot> { List.filled_by(morning_count, index => plot_of(index + 1)) }
 
 test "each trader has a limit on loss, and one to three other needs of different kinds" {
   for plot in every_plot() {
