@@ -1,8 +1,9 @@
 import ./animal_stories
+import ./money_stories
 import ./people
 import ./proofreader { belongings, fixed_words, pronouns, slips }
 
-const stories = animal_stories.all
+const stories = animal_stories.all + money_stories.all
 
 fn lines_of(story: Story) -> List<Text> {
   [story.purpose, story.hint, story.reason, story.outcome]
@@ -10,9 +11,7 @@ fn lines_of(story: Story) -> List<Text> {
 }
 
 test "each kind of need has at least three stories, with lines of their own" {
-  for count in [Count.milk, :loads, :she_camels, :vouched_camels] {
-    expect stories.count(story => story.count == count) >= 3
-  }
+  for count in Count.all { expect stories.count(story => story.count == count) >= 3 }
 
   lines = stories.flat_map(story => lines_of(story))
   expect Set.of(lines).size == lines.size
