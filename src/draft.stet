@@ -5,7 +5,7 @@ import ./bargain { Facts }
 import ./deal { Animal, Day, Deal, Dollars, Head, Loan, Sale, Side, last_day }
 import ./fortune { delay }
 import ./means { Means, Stock }
-import ./needs { Count, Need, gain, level }
+import ./needs { Count, Need, gain, level, shortfall }
 import ./plot { Plot }
 
 pub const morning_count = 999
@@ -148,7 +148,7 @@ fn Draft.choose_goods(edit self) {
   @plot.buyer_terms = @plot.solution
 }
 
-// Gives the buyer a need for the goods, and returns false if they could do as well without them.
+// Gives the buyer a need for the goods, and returns false if what they have would meet it.
 fn Draft.want_goods(edit self) -> Bool {
   is_for_milk = @one_in(3)
   count: Count = match @goods {
@@ -158,7 +158,8 @@ fn Draft.want_goods(edit self) -> Bool {
   }
 
   @rely_on(:buyer, count, @wanted_on)
-  not @plot.facts.suits(:buyer, @plot.solution.with_sale(:seller, @goods, Sale {}))
+  want = @plot.facts.buyer_needs.last() else panic("the need was just added")
+  shortfall(@plot.facts.means, Deal {}, :buyer, want) is not none
 }
 
 fn Draft.tangle_milk(edit self) {
