@@ -1,5 +1,5 @@
 # The Camel Broker's Tea
-A game of conversation, for the terminal. You're a broker at the livestock market in Hargeisa, between two traders whose stated terms can't both be met. Sit with each over tea, find out what they really need, and word a deal out of animals, timing, loans and guarantees. A season later, you hear how it worked out. There are four tales, and nothing is saved.
+A game of conversation, for the terminal. You're a broker at the livestock market in Hargeisa, between two traders whose stated terms can't both be met. Sit with each over tea, find out what they really need, and word a deal out of animals, timing, loans and guarantees. A season later, you hear how it worked out. There are four tales and 999 numbered mornings, and nothing is saved.
 
     stet build
     tmp/main
@@ -7,6 +7,8 @@ A game of conversation, for the terminal. You're a broker at the livestock marke
 `tmp/main --seed 7` gives the same luck each time.
 
 ## Playing
+At the menu, `5` draws a numbered morning, and `morning 417` plays that one. A number always gives the same traders, belongings, needs and speeches. Only the season's luck comes from the seed.
+
 Type `help` in a tale for everything that you can say, or `hint` if you're stuck. These lines make a start on the first tale:
 
     1
