@@ -7,7 +7,7 @@ A game of conversation, for the terminal. You're a broker at the livestock marke
 `tmp/main --seed 7` gives the same luck each time.
 
 ## Playing
-At the menu, `5` draws a numbered morning, and `morning 417` plays that one. A number always gives the same traders, belongings, needs and speeches. Only the season's luck comes from the seed.
+At the menu, `5` draws a numbered morning, and `morning 417` plays that one. A number always gives the same traders, belongings, needs and speeches. Only the season's luck comes from the seed. If you `leave` a numbered morning, it ends with a deal that you might have written, which you can type just as it's printed.
 
 Type `help` in a tale for everything that you can say, or `hint` if you're stuck. These lines make a start on the first tale:
 

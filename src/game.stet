@@ -55,6 +55,9 @@ pub fn Game.play(edit self, line: [Text], edit page: Page) {
   // The slate never changes without being read back.
   claim @bargain.slate == old @bargain.slate or slate.show(deal: @bargain.slate) called
 
+  // A morning's solution is never spelled out while it could still be used.
+  claim if slate.as_typed called { @is_over }
+
   match line {
     [] => {}
     ["help"] => help(@tale, edit page)
@@ -152,6 +155,11 @@ fn Game.shake(edit self, edit page: Page) {
 fn Game.leave(edit self, edit page: Page) {
   page.tell("You pay for the tea, and tell them both that it can't be done.")
   season.tell_without_deal(@tale, @fortune, edit page)
+  if @tale.solution is some(deal) {
+    page.tell("You might have written:")
+    page.unbroken(slate.as_typed(@tale, deal))
+  }
+
   @is_over = true
 }
 

@@ -1,4 +1,6 @@
 import ./deal { Animal }
+import ./draft { morning_count }
+import ./morning
 import ./player { between, items, one_line, read_need, read_slate, read_stock, shape_of }
 import ./tales
 import ./tales/wedding
@@ -1004,4 +1006,37 @@ test "terms with a subject of their own read the same after any name and a comma
     == "You take the stool beside {tale.trader(side).name}. "
       + plain.reply(["pay $1 on day 70", terms])
   expect game.table == side and game.bargain.slate == plain.bargain.slate
+}
+
+fn every_morning() -> List<Tale> {
+  List.filled_by(morning_count, index => morning.tale_of(index + 1))
+}
+
+// Gives up at once, and returns the line that the broker might have written.
+fn line_after_leaving(tale: Tale) -> Text {
+  var game = new_game(tale), page = Page()
+  game.play(["leave"], edit page)
+  [.., "You might have written:", line] = page.lines else panic("no deal is shown")
+  line
+}
+
+// Rule 6.
+test "the line that leave shows closes its morning, and hurts nobody in any season" {
+  for tale in every_morning() {
+    line = line_after_leaving(tale)
+    for fortune in tale.fortunes {
+      var game = new_game(tale, fortune)
+      expect read_slate(tale, game.reply([line])) == tale.solution
+      expect game.reply(["offer seller"]).ends_with("({tale.seller.name} accepts these terms.)")
+      expect game.reply(["offer buyer"]).contains("({tale.buyer.name} accepts these terms.)")
+      ending = game.reply(["shake"])
+      expect game.is_over and not ending.contains("You might have written")
+      expect ending.ends_with("They both speak well of you. You know that some of it was luck.")
+    }
+  }
+}
+
+test "leaving a tale shows no deal" {
+  var game = new_game(tales.all[each(0..tales.all.size)])
+  expect game.reply(["leave"]).ends_with("You still think about it when you pour.")
 }

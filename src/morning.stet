@@ -38,6 +38,7 @@ pub fn tale_of(number: MorningNumber) -> Tale uses nothing {
     fortunes: plot.fortunes(),
     seller: trader(plot, :seller, seller, buyer),
     buyer: trader(plot, :buyer, buyer, seller),
+    solution: plot.solution,
   }
 }
 

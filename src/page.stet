@@ -29,6 +29,9 @@ pub fn Page.speak(edit self, name: Str, speech: Str) { @tell("{name}: \"{speech}
 // Adds an item of a list to the paragraph above.
 pub fn Page.item(edit self, text: Str) { @wrap("  - ", text) }
 
+// Adds a line to the paragraph above, and leaves it whole however long it is.
+pub fn Page.unbroken(edit self, take line: Text) { @lines.push(line) }
+
 test "paragraphs are set apart, and a long item hangs under its first word" {
   var page = Page()
   page.speak("Hodan", "Sit\ndown.")

@@ -1,5 +1,5 @@
 // Reads a deal back to the player, and says why one can't be written.
-import ./deal { Animal, Deal, Side, last_day }
+import ./deal { Animal, Day, Deal, Side, last_day }
 import ./means { Overreach, promised }
 import ./page { Page }
 import ./tale { Tale }
@@ -55,6 +55,37 @@ pub fn show(tale: Tale, deal: Deal, edit page: Page) {
   terms = terms_of(tale, deal)
   page.tell(if terms.is_empty() { "Your slate is blank." } else { "Your slate says:" })
   for term in terms { page.item(term) }
+}
+
+// Returns a line that the player could type to write this deal on a blank slate.
+pub fn as_typed(tale: Tale, deal: Deal) -> Text {
+  var terms = List<Text>()
+  for side in Side.all {
+    (giver, pledge) = (tale.trader(side).name, deal.pledge(side))
+    for animal in Animal.all {
+      (sale, loan) = (pledge.lot(animal).sale, pledge.lot(animal).loan)
+      if sale.count > 0 {
+        terms.push("{giver} gives {animals(sale.count, animal)} {on_day(sale.day)}")
+      }
+
+      if loan.count > 0 {
+        terms.push("{giver} lends {animals(loan.count, animal)} {period(loan.first, loan.last)}")
+      }
+    }
+
+    if pledge.vouches { terms.push("{giver} vouches") }
+    if pledge.gives_lift { terms.push("{giver} gives a lift") }
+  }
+
+  for (sum, day) in [(deal.paid_today, Day(0)), (deal.paid_later, deal.due)] {
+    if sum > 0 {
+      terms.push("{tale.buyer.name} pays {dollars(sum)} {on_day(day)}")
+    }
+  }
+
+  if deal.is_guaranteed { terms.push("I guarantee the payment") }
+  if deal.advance > 0 { terms.push("I lend {dollars(deal.advance)}") }
+  terms.join(", ")
 }
 
 pub fn excuse(tale: Tale, deal: Deal, overreach: Overreach) -> Text {

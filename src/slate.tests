@@ -2,6 +2,8 @@ import ./deal { Loan, Lot, Pledge, Sale }
 import ./needs { gain, level }
 import ./player { items, one_line, read_slate, shape_of }
 import ./tales
+import ./terms
+import ./words
 
 // Leaves out what no line of terms can write, such as a day for a sale of nothing.
 fn as_written(take deal: Deal) -> Deal {
@@ -119,4 +121,16 @@ test "an excuse names whoever would overreach, with what they have and what they
   tale = tales.all[3]
   overreach = tale.means.overreach(deal) else panic("none of these can be kept")
   expect excuse(tale, deal, overreach) == expected
+}
+
+test "any deal that a line can write is written by its typed form" (drawn: Deal) {
+  var deal = as_written(drawn)
+  for side in Side.all {
+    edit pledge = deal.pledge(side)
+    pledge.vouches = pledge.vouches and pledge.lots.any(lot => lot.sale.count > 0)
+    for edit lot in pledge.lots { lot.loan.last = max(lot.loan.first, lot.loan.last) }
+  }
+
+  tale = tales.all[0]
+  expect terms.amend(tale, Deal {}, words.split(as_typed(tale, deal))) == deal
 }

@@ -42,6 +42,7 @@ pub data Tale {
   seller: Trader,
   buyer: Trader,
   pet: (Text, Animal)? = none,  // An animal that has a name, which is in lower case here.
+  solution: Deal? = none,       // What a broker who gives up is shown.
 }
 
 pub fn Tale.trader(self, side: Side) -> read Trader {
