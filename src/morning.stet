@@ -24,7 +24,7 @@ data Role { person: Person, stories: List<Story>, private: Size }
 pub fn tale_of(number: MorningNumber) -> Tale uses nothing {
   plot = plot_of(number)
   var rng = random.new(-number)  // The plot has used the number itself.
-  var cast = people.all, untold = stories
+  var cast = people.all, untold = List.filled_by(stories.size, index => index)
   rng.shuffle(edit cast)
   rng.shuffle(edit untold)
   seller = role(cast[0], plot.facts.seller_needs, edit untold, edit rng)
@@ -42,17 +42,15 @@ pub fn tale_of(number: MorningNumber) -> Tale uses nothing {
   }
 }
 
-fn role(
-  take person: Person,
-  needs: [Need],
-  edit untold: List<Story>,
-  edit rng: random.Rng,
-) -> Role {
+// `untold` has the positions of the stories that are left, in the order that they were drawn.
+fn role(take person: Person, needs: [Need], edit untold: List<Int>, edit rng: random.Rng) -> Role {
   var told = List<Story>(), rumoured = List<Size>()
   for index, need in needs {
-    at = untold.find_where(story => story.fits(need)) else panic("every need has stories to spare")
-    if untold[at].rumour is not none { rumoured.push(index) }
-    told.push(untold.remove(at))
+    at = untold.find_where(next => stories[next].fits(need))
+      else panic("there are stories to spare")
+    story = stories[untold.remove(at)]
+    if story.rumour is not none { rumoured.push(index) }
+    told.push(story)
   }
 
   Role { person, stories: told, private: rumoured[rng.below(rumoured.size)] }
@@ -128,7 +126,7 @@ fn offering(terms: Deal) -> Text {
 
   vouching = if terms.seller.vouches { ", and <he> vouches for what <he> sells" } else { "" }
   "I'll pay {dollars(terms.paid_today)} today{later}, for {listed(sold(terms.seller))}. "
-    + "<He> hands over today{vouching}."
+    + "I take delivery today{vouching}."
 }
 
 // Points to each thing that the solution relies on, and gives away no sum, count or day.

@@ -119,7 +119,7 @@ fn read_offering(demand: Str) -> Deal {
     else => panic("no price in: {demand}")
   }
 
-  expect demand.contains(" hands over today")
+  expect demand.contains(" I take delivery today")
   deal.seller = read_sale(between(between(demand, "I'll pay ", "."), ", for ", "."), 0)
   deal.seller.vouches = demand.contains(" vouches for what ")
   deal

@@ -172,7 +172,8 @@ const carriage: List<Story> = [
     hint: "There's heavy work ahead of me, and no getting out of it. I've signed for [salt].",
     reason: """
       I put my thumb to a paper without having it read over. It says that I bring the salt up from the
-      pans, <amount> at a time, <period>, with no day off. If I miss a day, they have my house.
+      pans, <amount> at a time, <period>, over a crust that won't bear a wheel. If I miss a day, they
+      have my house.
       """,
     outcome: """
       The salt came up from the pans all season, and <name> still has <his> house. <He> reads
@@ -188,7 +189,8 @@ const carriage: List<Story> = [
     hint: "There's carrying to be done where I come from. Somebody has to think of the [jerrycans].",
     reason: """
       There's a hamlet above ours with only old people left in it. My family drove theirs off the good
-      spring, long ago, and nobody speaks of it. So I mean to take their water up: <amount> a day, <period>.
+      spring, long ago, and nobody speaks of it. So I mean to take their water up, by a path
+      too steep for wheels: <amount> a day, <period>.
       """,
     outcome: """
       The jerrycans went up the hill all season. The oldest man there has told <name> that it was
@@ -204,7 +206,7 @@ const carriage: List<Story> = [
     hint: "Some things can't stay in the same place for long. Have you ever kept [hives]?",
     reason: """
       I put all that I had into bees, and I'm terrified of them. They have to follow the acacia blossom,
-      a little way each night. That's <amount>, <period>, on something that doesn't mind being stung.
+      where there's no road. That's <amount>, <period>, on something that doesn't mind being stung.
       """,
     outcome: """
       The hives followed the blossom to the end, and the honey is nearly black. <name> can now stand

@@ -27,7 +27,7 @@ pub const all: List<Person> = [
     over_tea: "For me? Oh, you shouldn't. I've spilled it. No, leave it, it's cooling me down.",
     assent: "Really? And nobody's cross? Then yes. Yes, please.",
     gossip: "I'm sure that <name> is very nice, and I wasn't listening on purpose.",
-    herd: "It's only <stock>. I'm sorry, I expect you were hoping for more.",
+    herd: "I'm afraid that I have <stock>. I expect you were hoping for more.",
     family: """
       All well, thank you, how kind. My wife said that I was to be firm today. Would you tell anyone
       who asks that I was?
@@ -146,7 +146,7 @@ pub const all: List<Person> = [
     over_tea: "Thank you. People forget that I'm here, and I hear a great deal, but I get no tea.",
     assent: "Yes. Pull on it anywhere, and it holds.",
     gossip: "<name> didn't notice me. People don't.",
-    herd: "Just <stock>. I don't like to have more than I can look after.",
+    herd: "I have <stock>. I don't like to have more than I can look after.",
     family: "They're all very loud, and I love them. I come to the market for the quiet.",
     milk: "We have enough. Enough is a good amount.",
     road: "I go by the dry riverbed, where the reeds are. There's nothing heavy to take.",
@@ -194,7 +194,7 @@ pub const all: List<Person> = [
     over_tea: "I acknowledge receipt of the tea, and find it, in all material respects, delicious.",
     assent: "Having heard the parties, and there being no objection, least of all from me: yes.",
     gossip: "What follows concerning <name> is hearsay, and I've been longing to tell someone.",
-    herd: "The schedule of assets comprises <stock>, and the aforesaid umbrella.",
+    herd: "The schedule of assets shows <stock>, not counting the umbrella.",
     family: """
       I have a wife, hereinafter my better judgment, and sundry issue. The court notes your courtesy.
       """,
