@@ -1040,3 +1040,50 @@ test "leaving a tale shows no deal" {
   var game = new_game(tales.all[each(0..tales.all.size)])
   expect game.reply(["leave"]).ends_with("You still think about it when you pour.")
 }
+
+// Rule 6.
+test "in every morning, the hints lead to every need, and the notes say just what it is" {
+  for tale in every_morning() {
+    var game = new_game(tale)
+    game.follow_hints()
+    expect game.hint() == tale.advice
+    notes = game.reply(["notes"]).replace(" {tale.buyer.name}, the buyer", "")
+    var noted = items(notes).filter(item => item.starts_with("needs "))
+    for concern in tale.seller.concerns + tale.buyer.concerns {
+      expect read_need(between(noted.remove(0), "needs ", ", {concern.purpose}")) == concern.need
+    }
+
+    expect noted.is_empty()
+  }
+}
+
+test "in every morning, any cue uncovers its need, but a private one only after tea" {
+  for tale in every_morning() {
+    for side in Side.all {
+      concerns = tale.trader(side).concerns
+      cues = concerns.flat_map(concern => concern.cues.flat_map<Text>(cue => [cue, cue]))
+      questions = [side.name, "family"] + cues.map(cue => cue[..]) + ["why", "offer $1", "why"]
+      var game = new_game(tale)
+      _ = game.reply(questions)
+      expect game.talk.rapport(side).grasp.map(grasp => grasp != :known)
+        == concerns.map(concern => concern.is_private)
+      _ = game.reply(["tea"] + questions)
+      expect game.talk.rapport(side).grasp.all(grasp => grasp == :known)
+    }
+  }
+}
+
+test "in every morning, stated terms are stopped at the slate, or suit only their own side" {
+  for tale in every_morning() {
+    for side in Side.all {
+      var game = new_game(tale)
+      answer = game.reply([slate.as_typed(tale, tale.trader(side).stated_terms)])
+      if tale.means.overreach(tale.trader(side).stated_terms) is not none {
+        expect answer.ends_with("You leave the slate as it was.")
+      } else {
+        expect game.reply(["offer {side}"]).ends_with("accepts these terms.)")
+        expect game.reply(["offer {side.other()}"]).ends_with("refuses these terms.)")
+      }
+    }
+  }
+}

@@ -1,5 +1,7 @@
 // Rule 5, checked against a model that walks through the season and moves each animal and dollar.
 import ./deal { Animal, Day, Deal, Loan, Sale }
+import ./draft { MorningNumber }
+import ./morning
 import ./needs { Count }
 import ./tales
 import ./talk { Talk }
@@ -224,6 +226,19 @@ test "the model agrees on every count and every day, whatever the deal" (deal: D
           expect level(tale.means, ordered, side, count, day) == had
         }
       }
+    }
+  }
+}
+
+test "the traders of a numbered morning answer as the model does" (
+  number: MorningNumber,
+  terms: List<Term>,
+) {
+  tale = morning.tale_of(number)
+  for side in Side.all {
+    for opening in [tale.solution else panic("a morning has a solution"), Deal {}] {
+      check_reply(tale, side, opening, terms, is_told: true)
+      check_reply(tale, side, opening, terms, is_told: false)
     }
   }
 }

@@ -1,6 +1,10 @@
 import ./deal { Loan, Pledge, Sale }
+import ./device { Device }
+import ./draft { morning_count }
+import ./morning
 import ./player { items, one_line, read_need, between }
 import ./tales
+import ./words { mention, split }
 
 // Returns the ending for a broker who has learned every need, or none of them.
 fn ending(tale: Tale, fortune: Fortune, deal: Deal, has_listened: Bool = true) -> Text {
@@ -118,4 +122,57 @@ test "the ending tells of a sick camel only if the buyer had one by day 60, vouc
   (told, is_early) = (ending(tale, :cough, deal), min(milker_day, young_day) <= 60)
   expect told.contains("caught the cough") == is_early
   expect told.contains("more than it had to") == (is_early and not vouches)
+}
+
+// Returns the deal, and others that may meet the same needs in another way.
+fn variations(deal: Deal) -> List<Deal> {
+  var deals: List<Deal> = [deal, Deal { ..deal, seller: Pledge { ..deal.seller, vouches: false } }]
+  if deal.is_guaranteed {
+    total = deal.paid_by(last_day)
+    deals.push(Deal {
+      seller: deal.seller,
+      buyer: deal.buyer,
+      paid_today: total,
+      advance: deal.paid_later,
+    })
+  }
+
+  for side in Side.all {
+    var by_lorry = deal.with_loan(side, :pack_camel, Loan {})
+    by_lorry.pledge(side).gives_lift = true
+    deals.push(by_lorry)
+  }
+
+  deals
+}
+
+// Rule 15.
+test "a morning's ending tells of a loan, a lift or a guarantee only if the deal had one" {
+  var carried_either_way = 0
+  for number in 1..=morning_count {
+    tale = morning.tale_of(number)
+    facts = tale.facts()
+    solution = tale.solution else panic("a morning has a solution")
+    for deal in variations(solution) {
+      if tale.means.overreach(deal) is not none
+          or not Side.all.all(side => facts.suits(side, deal)) {
+        continue
+      }
+
+      if Device.lift.is_in(deal) and solution.buyer.lot(:pack_camel).loan.count > 0 {
+        carried_either_way += 1
+      }
+
+      for fortune in tale.fortunes {
+        told = ending(tale, fortune, deal)
+        expect mention(split(told), "lorry cab lift ride rode") == Device.lift.is_in(deal)
+        expect told.contains(" sent back ") == Device.lent_animal.is_in(deal)
+        expect told.contains("Your $") == Device.advance.is_in(deal)
+        expect deal.is_guaranteed or not told.contains("your own purse")
+        expect deal.seller.vouches or not told.replace("nobody had vouched", "").contains("vouched")
+      }
+    }
+  }
+
+  expect carried_either_way > 0
 }
