@@ -25,6 +25,16 @@ win 3 'sell a camel on day 30, vouch, lend 4 goats for 30 days, pay 400, pay 500
 win 4 'sell 2 young camels, Dualeh vouches, lend a milk camel and a goat; '\
 'Ifrah lends her pack camel until day 9; I lend 150, pay 600 now and 200 on day 80'
 
+# Every numbered morning is closed by the line that leaving it shows, under another seed.
+for number in $(seq 999); do printf 'morning %s\nleave\n\n' "$number"; done \
+  | "$PROGRAM" --seed 1 | sed -n '/^You might have written:$/{n;p;}' > lines
+awk '{ printf "morning %d\n%s\noffer seller\noffer buyer\nshake\n\n", NR, $0 }' lines \
+  | "$PROGRAM" --seed 2 > out
+[ "$(grep -c '^They both speak well of you' out)" = 999 ]
+
+# Players keep numbers, so this sum should change only when the mornings are meant to.
+[ "$(cksum < lines)" = '750359633 123036' ]
+
 # A line of a million words is answered like any other.
 for word in hodan 'goat,' the 1; do
   { echo 1; yes "$word" | head -n 1000000 | tr '\n' ' '; printf 'gives\ntea\n'; } \
@@ -55,3 +65,7 @@ long_terms 'would you take $5' ', and' 'give the camel' 'gives 1 milk camel'
 long_terms 'would you trade the camel for' 'the' 'goat' 'gives 1 goat'
 long_terms 'offer' 'the goat,' 'the camel for $5' 'twice'
 long_terms 'Warsame, give' 'the' "$(printf 'goat\nHodan')" 'gives 1 goat'
+long_terms 'sell the camel' 'and the goat' 'for $5' 'twice'
+long_terms 'drop the camel' ', drop the camel that she sells' ', pay $5' 'pays $5 today'
+long_terms 'sell the' 'the' 'camel for $5' 'gives 1 milk camel'
+long_terms 'Warsame, I lend' 'the' "$(printf '$5\nHodan')" 'lend Warsame $5'
