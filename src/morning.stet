@@ -139,7 +139,8 @@ fn advice(plot: Plot, seller: Str, buyer: Str) -> Text {
       lot = pledge.lot(kind)
       if lot.sale.day > 0 { tips.push("The {kind.noun} can change hands later.") }
       if lot.loan.count > 0 {
-        tips.push("{giver} can lend a {kind.noun} without losing it.")
+        lent = if lot.loan.count == 1 { "a {kind.noun}" } else { "{kind.noun}s" }
+        tips.push("{giver} can lend {lent}, and lose nothing by it.")
       }
 
       if lot.sale.count > 0 and side == :buyer {

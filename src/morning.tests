@@ -61,7 +61,7 @@ test "the advice names each device that the solution needs, and no other, with n
     deal = plot_of(index + 1).solution
     expect slips(tale.advice, "day days today tomorrow rains") == []
     for (device, words) in [
-      (Device.lent_animal, "can lend a"),
+      (Device.lent_animal, "lose nothing"),
       (Device.buyers_animal, "{tale.buyer.name} has more than money"),
       (Device.later_payment, "can wait"),
       (Device.lift, "lorry"),
@@ -76,8 +76,9 @@ test "the advice names each device that the solution needs, and no other, with n
       (name, pledge) = (tale.trader(side).name, deal.pledge(side))
       expect tale.advice.contains("{name}'s lorry") == pledge.gives_lift
       for kind in Animal.all {
-        expect tale.advice.contains("{name} can lend a {kind.noun}")
-          == (pledge.lot(kind).loan.count > 0)
+        count = pledge.lot(kind).loan.count
+        expect tale.advice.contains("{name} can lend a {kind.noun},") == (count == 1)
+        expect tale.advice.contains("{name} can lend {kind.noun}s,") == (count > 1)
       }
     }
   }
