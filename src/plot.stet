@@ -1,7 +1,6 @@
 // The bare facts of a numbered morning, and the check that they make as fair a puzzle as a tale.
-import arrays
-import ./bargain { Facts, a_better_offer_still_suits }
-import ./deal { Animal, Day, Deal, Dollars, Head, Pledge, Sale, Side, last_day }
+import ./bargain { Facts }
+import ./deal { Animal, Day, Deal, Dollars, Head, Lot, Pledge, Sale, Side, last_day }
 import ./fortune { Fortune }
 import ./means { is_backed }
 import ./needs { Count, gain, is_as_good, level }
@@ -132,8 +131,14 @@ spec fn suits_both(facts: Facts, deal: Deal) -> Bool {
   facts.suits(:seller, deal) and facts.suits(:buyer, deal)
 }
 
+spec fn count_by(lot: Lot, day: Day) -> Head {
+  if lot.sale.day <= day { lot.sale.count } else { 0 }
+}
+
+// What the seller has handed over by this day.
 spec fn sold_by(deal: Deal, day: Day) -> Herd {
-  arrays.map(deal.seller.lots, lot => if lot.sale.day <= day { lot.sale.count } else { 0 })
+  lots = deal.seller.lots
+  [count_by(lots[0], day), count_by(lots[1], day), count_by(lots[2], day), count_by(lots[3], day)]
 }
 
 proof fn every_sale_is_tried(facts: Facts, milk: Head, young: Head, pack: Head, goats: Head) {
@@ -165,7 +170,7 @@ proof fn a_short_sale_fails(facts: Facts, deal: Deal, day: Day) {
   }
 }
 
-// Nor can it be settled by haggling, whatever is sold, for whatever sums and on whatever days.
+// No fair plot is settled by haggling, whatever is sold, for whatever sums and on whatever days.
 pub proof fn selling_for_money_settles_no_fair_plot(plot: Plot, deal: Deal) {
   require plot.is_fair(), is_plain_sale(deal), is_backed(plot.facts.means, deal)
 
@@ -173,7 +178,6 @@ pub proof fn selling_for_money_settles_no_fair_plot(plot: Plot, deal: Deal) {
 
   spec sold = sold_by(deal, last_day)
   every_sale_is_tried(plot.facts, sold[0], sold[1], sold[2], sold[3])
-  prove sold == [sold[0], sold[1], sold[2], sold[3]]
   if is_too_dear(plot.facts, sold) { a_dear_sale_fails(plot.facts, deal) }
   prove every day: Day {
     if leaves_someone_short(plot.facts, sold, day) { not suits_both(plot.facts, deal) }

@@ -88,6 +88,8 @@ fn reasons_for(tale: Tale, deal: Deal, side: Side, grasp: [Grasp]) -> Reasons {
   var reasons = Reasons {}
   for index, concern in tale.trader(side).concerns {
     invariant if reasons.hinted is some(first) { first < index }
+
+    // No unmet need so far has been passed over.
     invariant every done in 0..index {
       is_met(tale.means, deal, side, concerns[done].need) or reasons.cover(done, grasp[done])
     }

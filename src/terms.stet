@@ -67,6 +67,8 @@ pub fn amend(tale: Tale, slate: Deal, line: [Text], asked: Side? = none) -> Deal
   var is_traded = opens_with_trade(tale, line)  // The clause is on one side of a "for".
   for end in 0..=line.size {
     invariant if add never called { is_left_of(deal, slate) }
+
+    // This is the one part of being tidy that `tidy` can't restore.
     invariant if is_tidy(slate) and deal.paid_later > 0 { deal.due > 0 }
 
     if end < line.size and not is_separator(tale, line[start..], end - start) { continue }
