@@ -62,4 +62,5 @@
 - Each of these is essential in 50 to 500 mornings: a lent animal, an animal that the buyer gives for good, a later payment, a lift, vouching, the broker's loan and the broker's guarantee.
 - Some deal suits both and hurts neither in any season that can follow. So the cough comes only where the seller has a spare camel to vouch with.
 - Since a lift is one trip, a trader who needs carriage until the rains never meets one who has a lorry.
+- The season's outcomes don't say how a need was met. The ending tells of loans, lifts and guarantees in sentences of their own.
 - The advice names no sum or day. Only `leave` shows a deal, and that deal closes at most 50 other mornings.

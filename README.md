@@ -9,7 +9,7 @@ A game of conversation, for the terminal. You're a broker at the livestock marke
 ## Playing
 At the menu, `5` draws a numbered morning, and `morning 417` plays that one. A number always gives the same traders, belongings, needs and speeches. Only the season's luck comes from the seed. If you `leave` a numbered morning, it ends with a deal that you might have written, which you can type just as it's printed.
 
-Type `help` in a tale for everything that you can say, or `hint` if you're stuck. These lines make a start on the first tale:
+Type `help` in a tale or a morning for everything that you can say, or `hint` if you're stuck. These lines make a start on the first tale:
 
     1
     tea
@@ -41,7 +41,7 @@ A day belongs only to the term that it stands beside. In `lend a camel and 2 goa
 ## What's proved
 The proofs are about deals and needs. None is about the words that are printed, or about how yours are read. Each one that speaks of a need takes as given how much milk, carriage or cash a deal leaves a trader with, which is only tested.
 
-- Nothing that you type in a tale changes a trader's needs. A trader accepts an offer exactly when it meets all of their own needs, on every day that they cover, and the other's needs play no part.
+- Nothing that you type changes a trader's needs. A trader accepts an offer exactly when it meets all of their own needs, on every day that they cover, and the other's needs play no part.
 - A trader who accepts one offer accepts any that leaves them at least as much of each thing they need. They also accept any that's no worse for them on each term: animals, money, days, loans, lifts and guarantees.
 - Once a line has been read as a deal, it goes on the slate exactly when nobody in it, including you, promises more animals or money than they have. If not, the slate stays as it was, and the promise that's blamed is one that can't be kept. The buyer is never overdrawn, and no trader hands over an animal that they haven't got.
 - Whenever the slate changes, the new deal is read back. It never has a day or a guarantee that belongs to no promise.
@@ -49,6 +49,8 @@ The proofs are about deals and needs. None is about the words that are printed, 
 - Every refusal has a reason, and every reason that's chosen is true: the need is that trader's, and it's unmet on that day, by that much. Each unmet need that you know is among the reasons, and so is a hint at the first that you don't. Putting the reasons into words is only tested.
 - In each tale, no deal meets both traders' stated terms, where a deal meets them if it's no worse for that trader on each term. One that meets either's leaves a need of the other's unmet. No deal that can be kept suits both if the buyer gives only money, and the seller lends nothing and gives no lift.
 - Each tale has a deal that can be kept, suits both, and hurts neither in any of its seasons. What counts as being hurt is only tested.
+- A numbered morning's needs, belongings and stated terms are drawn again until they pass a check, which runs whenever it begins. It's proved that if they pass, all of the last two points hold for that morning, and each trader would accept their own stated terms. That every number finds such a draw, and that its traders are given just those needs, is tested on all 999.
+- Making a morning is given only its number, and can't reach the seed, the clock or any input. Its solution is put into words only on the turn that ends the game.
 - The cough touches only the buyer, and does so exactly when a camel that they bought is handed over by day 60. How the ending tells it is only tested.
 - However the talk has gone, tea, a question on family and two on a need's cue uncover that need, and no question makes you lose one. That the game takes those typed lines as questions is only tested.
 - A line in which every part is read as a drop adds no promise, and changes none that it leaves. Reading a part as a drop, and dropping the right thing, are only tested.
@@ -60,8 +62,10 @@ The proofs are about deals and needs. None is about the words that are printed, 
 - That traders say what they judge by. The numbers in each demand and reason are read out of the speech, and compared with the stated terms or the need. A sum, a day or an amount of milk or animals in any other line of a tale has to be checked too. What the words around a number mean is written down by hand, in the tests.
 - That the slate and the notes say what's so. A separate reader turns their sentences back into deals, needs and belongings. Generated games check that the terms last read out are the ones that are judged and closed.
 - Reading your words as questions and terms, and finding whom an offer is for and what it asks of them. That each animal and sum reaches the slate with its giver, count and days, or else the line is turned away, is tested on generated lines. They can't cover every wording, so check the slate when it's read back.
-- That each trader would accept their own stated terms, that each tale's solution can be typed, and that `hint` leads to every need.
+- That each trader in the four tales would accept their own stated terms, that each tale's solution can be typed, and that `hint` leads to every need.
 - What else the season's luck does to a deal, and how the ending tells it.
+- On all 999 mornings: that `hint` leads to every need, that the advice fits, that the line from `leave` closes the deal and hurts nobody, and that the deal suits at most 50 other mornings. So are the numbers, belongings and pronouns in each speech, and that the ending tells only of the loans, lifts and guarantees that the deal had, for a few deals each. The fixed lines are checked against lists of words that they mustn't have, and what they mean was read by hand.
+- That a lent animal, the buyer's animal, a later payment, a lift, vouching, your loan and your guarantee are each essential in 50 to 500 mornings. The tests count the mornings that have a reason which is proved to make it essential, and those with a deal that does without it.
 
 ## The code
 | In src/ | What it has |
@@ -69,8 +73,10 @@ The proofs are about deals and needs. None is about the words that are printed, 
 | deal, means, needs, bargain | The rules, and their proofs |
 | tale, tales/ | The traders, their needs and their lines |
 | tales.stet | The list of tales, their solutions, and the proof that each is fair |
+| draft, plot, device | Drawing a numbered morning's needs and belongings, and the proof that they're fair |
+| morning, mornings/ | Giving them traders, stories and advice |
 | words, clause, request, terms | Reading what you type |
 | talk, reply, slate, wording, page | Answering it |
 | fortune, season | The ending |
 | game, main | Commands, input and output |
-| player.tests, tales/listener.tests | The tests' own readers, for what's printed and what's spoken |
+| player.tests, tales/listener.tests, mornings/proofreader.tests | The tests' own readers, for what's printed and what's spoken |
