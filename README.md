@@ -50,7 +50,7 @@ The proofs are about deals and needs. None is about the words that are printed, 
 - In each tale, no deal meets both traders' stated terms, where a deal meets them if it's no worse for that trader on each term. One that meets either's leaves a need of the other's unmet. No deal that can be kept suits both if the buyer gives only money, and the seller lends nothing and gives no lift.
 - Each tale has a deal that can be kept, suits both, and hurts neither in any of its seasons. What counts as being hurt is only tested.
 - A numbered morning's needs, belongings and stated terms are drawn again until they pass a check, which runs whenever it begins. It's proved that if they pass, all of the last two points hold for that morning, and each trader would accept their own stated terms. That every number finds such a draw, and that its traders are given just those needs, is tested on all 999.
-- Making a morning is given only its number, and can't reach the seed, the clock or any input. Its solution is put into words only on the turn that ends the game.
+- Making a morning is given only its number, and can't reach the seed, the clock or any input. No turn words the line that `leave` shows, unless it ends the game.
 - The cough touches only the buyer, and does so exactly when a camel that they bought is handed over by day 60. How the ending tells it is only tested.
 - However the talk has gone, tea, a question on family and two on a need's cue uncover that need, and no question makes you lose one. That the game takes those typed lines as questions is only tested.
 - A line in which every part is read as a drop adds no promise, and changes none that it leaves. Reading a part as a drop, and dropping the right thing, are only tested.
