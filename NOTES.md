@@ -1,8 +1,9 @@
 # Notes
 
 ## Open questions
-- **Is a new kind of need all right, so that my guarantee can be essential?** With just the tales' kinds of need it never is, since I can always lend the buyer the same sum, to be paid today. So some buyers in numbered mornings have to keep cash that isn't borrowed. Every old rule still holds for them.
-- **Should a price keep a sale after "give", "trade" or "take" too?** The ticket names "sell" and "buy". Here it does after any of them, and for "Hodan's camel", "that camel" and a bare "camel" as well, because of rule 11.
+- **Has a seller any money of their own to pay a fee from?** No tale or morning gives them any, so by rule 3 their fee has to come out of today's payment. `Hodan pays me $20` is stopped at the slate until she's paid $20 today, and so is `drop the payment` while she owes a fee.
+- **Who pays after `Hodan, my fee is $20`?** Here the buyer does, since it asks nothing of her. `Hodan, pay me $20` and `would you pay me $20?` do ask, so by rule 12 that trader pays.
+- **May the buyer's fee hurt the seller when money is late?** It never changes the seller's answer. But it's gone from the buyer's pocket, so it can be why a later payment is held up.
 
 ## Rules that must always hold
 1. A trader's needs are fixed before I sit down. Nothing that I say or offer changes what they'll accept.
@@ -20,11 +21,12 @@
 13. The ending never tells of a buyer nursing a camel that they hadn't yet been handed.
 14. A morning's number alone fixes what its traders need and have, and they tell me just that.
 15. The ending never credits my deal with a sale, loan, lift or guarantee that it didn't have.
+16. The ending tells of just the fee that was on the slate, and of who paid it.
 
 ## Other rules
 - There's no limit on questions or offers, and a trader never loses patience.
 - Terms that promise more than someone has are stopped at the slate, so no trader hears them, however good they'd be. If any part of a line is stopped or can't be understood, none of it is written.
-- "For the camel", "for her camels", "for 2 of Hodan's camels" and "for Subax" mean the sale of that kind that the slate has from that giver. So does each such animal listed after it, and one that comes before its price, as in "offer the camel for $400" and "sell the camel for $400". With no such sale, they write one, as "for a camel" does. Vouching for the camel writes no sale.
+- "For the camel", "for her camels", "for 2 of Hodan's camels" and "for Subax" mean the sale of that kind that the slate has from that giver. So does each such animal listed after it, and one that comes before its price, as in "offer the camel for $400" and "sell the camel for $400", or the same with "buy", "give", "trade" or "take". With no such sale, they write one, as "for a camel" does. Vouching for the camel writes no sale.
 - A priced animal needn't say its kind or its giver if just one sale on the slate fits it. If two do, the line is asked which.
 - An animal with no verb of its own is turned away after any guarantee, as in "vouch for the young camel and the milk camel", and so is a sum after the broker's guarantee. So is "I lend $100 for the camel".
 - "Lend" covers the animals listed after it, unless one is "for good". "On loan" covers only the animal before it. Money "in advance" is paid today, and "an advance" is the broker's loan.
@@ -39,13 +41,18 @@
 - A loan "over 30 days", or just "30 days", is turned away, since that could be its length or its first day. So is one "for now" or "for day 20".
 - An animal can be promised once: sold, lent, or kept as a replacement. Vouching keeps back one of each kind that's sold. A trader can't lend on an animal that they get in the same deal.
 - A lift is one trip home, so one that's given a last day, or a day after tomorrow, is turned away. Lending the lorry is giving a lift, and it can't be sold.
-- Only the buyer pays, once today and once on a later day. Only the broker lends money or guarantees it, and one purse has to cover both.
+- Only the buyer pays the other trader, once today and once on a later day. Only the broker lends money or guarantees it, and one purse has to cover both.
+- A deal has one fee at most, which either trader pays the broker today. The buyer pays if nobody is named. A later line replaces it whoever pays, and a fee of $0 removes it.
+- The payer counts a fee as money gone, from every kind of cash and at market prices. It changes nothing for the other trader, the broker's purse, or who had the better of the bargain. Both traders still have to accept the slate again when it changes.
+- A fee is money, and stands by itself. "Pay me 2 goats", "pay Hodan a fee of $5", "pay me $20 for the camel" and "lend 2 goats for a fee of $5" are turned away. So is an animal or a sum with no verb of its own after a fee, as in "pay me $20 and $30 on day 40".
+- "And pay me" is asked of the trader who was told to do something before it, as in "Hodan, sell the camel for $550 and pay me $20". After just a comma, the buyer pays.
+- "Drop Hodan's fee" is turned away if the fee is Warsame's.
 - A sold animal is the receiver's from the day of the sale. A loan includes its first and last days, and lasts through day 90 unless an end is given. Its length counts from its first day, and a loan that would run past day 90 is turned away.
 - A buyer's savings can be promised only from the day that they arrive. What the broker lends can be paid today, if the buyer's own money is enough to repay it.
 - A trader remembers only their latest yes, so earlier terms have to be offered again before a handshake.
 - Money that a trader needs on some day is spent then, so it can't be promised for later.
 - A need that's given with no last day lasts until the rains. Amina names no day for her vouched camel, and needs it by day 3, when the resin starts.
-- Unborrowed cash is the buyer's own money less what they've paid, so the broker's loan adds nothing to it. It's kept from its first day until the rains.
+- Some buyers in numbered mornings have to keep cash that isn't borrowed. That's the buyer's own money less what they've paid, so the broker's loan adds nothing to it. It's kept from its first day until the rains.
 - Every trader has a limit on what they'll lose at market prices. Loans, lifts, guarantees and delays have no price.
 - Each trader has one private need, which they tell only after tea and a question about their family.
 - Whenever either trader hears a slate on which the seller neither sells nor lends an animal, a line says so just before the reply. The reply is the same, so the seller may accept a gift.
