@@ -23,6 +23,7 @@ pub data Clause {
   // The loan comes after the animal, and so says nothing of the next one.
   is_on_loan: Bool = false,
   has_money: Bool = false,
+  is_fee: Bool = false,  // The money goes to the broker.
   has_lift: Bool = false,
   is_lorry_itself: Bool = false,  // The lorry is named, but no ride in it is.
   is_later: Bool = false,
@@ -216,8 +217,40 @@ pub fn Clause.read(tale: Tale, words: [Text]) -> Clause {
   // A length counts from the first day, which may have come after it.
   for length in lengths { clause.add_length(length) }
   clause.is_lorry_itself = clause.has_lift and not words.any(word => is_lift(word))
+  if clause.is_fee {
+    check_is_just_a_fee(tale, clause, words)
+    clause.is_by_broker = false  // The "my" of "my fee" isn't its giver.
+    if states_fee(words) { clause.verb = :pay }
+  }
+
   check_fits_a_term(tale, clause, words)
   clause
+}
+
+// Recognizes "my fee is $20", which needs no other verb.
+pub fn states_fee(words: [Text]) -> Bool { words.has("fee") and mention(words, "is be") }
+
+// Says whether the words begin as "my fee" and "the fee is $20" do, and "the fee for college"
+// doesn't.
+pub fn begins_with_fee(tale: Tale, words: [Text]) -> Bool {
+  words is ["my", "fee", ..]
+    or without_determiners(tale, words) is ["fee", "is" | "of", sum, ..]
+      and (sum == "$" or number_of(sum) is not none)
+}
+
+// Fails if a fee is anything but money, or goes anywhere but from one trader to the broker.
+fn check_is_just_a_fee(tale: Tale, clause: Clause, words: [Text]) {
+  is_more = clause.names_animal() or clause.has_lift or mention(words, "payment payments money")
+  has_other_party = any at, word in words {
+    (tale.side_named(word) else clause.giver) != clause.giver
+      or word is "i" | "broker" and words[at + 1..] is not ["s", ..]
+  }
+
+  if is_more or has_other_party or (clause.verb else :pay) != :pay { fail not_a_fee() }
+}
+
+pub fn not_a_fee() -> Muddle {
+  Muddle { message: "A fee is a sum that one trader pays you, as in \"pay me $20\"." }
 }
 
 // Fails if the clause names things that no one term can hold.
@@ -302,6 +335,7 @@ pub fn Clause.names_thing(self) -> Bool { @names_animal() or @has_money or @has_
 // Tells a clause such as "pay $5" or "I guarantee it" from one that only names a thing, such as
 // "the payment", "my loan" or "the camel that Hodan sells".
 pub fn has_own_verb(tale: Tale, words: [Text]) -> Bool {
+  if states_fee(words) { return true }
   at = words.find_where(word => can_be_verb(word)) else return false
   (before, word, after) = (words[..at], words[at], words[at + 1..])
   is_used_as_verb(tale, before, word, after)
@@ -345,7 +379,7 @@ fn is_used_as_verb(tale: Tale, before: [Text], word: Str, after: [Text]) -> Bool
 
 // Returns how many things the words say to do, which is two in "pay $5 drop my loan".
 pub fn count_actions(tale: Tale, words: [Text]) -> Int {
-  var count = 0
+  var count = if states_fee(words) { 1 } else { 0 }
   for at, word in words {
     (before, after) = (words[..at], words[at + 1..])
     is_verb = is_drop(word) or can_be_verb(word) and is_used_as_verb(tale, before, word, after)
@@ -443,6 +477,11 @@ fn Clause.add_word(edit self, word: Str, before: [Text]) {
     "i" | "my" | "broker" => @is_by_broker = true
     "camel" | "camels" => @has_camel = true
     "later" => @is_later = true
+    "me" if @verb == :pay and before is [.., "pay" | "pays" | "to"] => @is_fee = true
+    "fee" => {
+      @is_fee = true
+      @has_money = true
+    }
     _ if is_among(word, money_words) => @has_money = true
     _ if day_named(word) is some(day) => {
       @add_day(day, before)

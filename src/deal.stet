@@ -42,7 +42,10 @@ pub data Pledge {
   vouches: Bool = false,  // If an animal that was sold falls sick, a sound one replaces it.
 }
 
-// Money only ever goes from the buyer to the seller.
+// What one trader pays the broker today.
+pub data Fee { amount: Dollars = 0, payer: Side = :buyer }
+
+// Between the traders, money only ever goes from the buyer to the seller.
 pub data Deal {
   seller: Pledge = Pledge {},
   buyer: Pledge = Pledge {},
@@ -51,15 +54,17 @@ pub data Deal {
   due: Day = 0,  // The day of the later payment.
   is_guaranteed: Bool = false,  // The broker makes the later payment if the buyer doesn't.
   advance: Dollars = 0,  // The broker lends this to the buyer, who repays it on the last day.
+  fee: Fee = Fee {},
 }
 
-// Says whether the deal holds nothing that the slate would leave out or misword: no day for a
-// promise that wasn't made, no guarantee of nothing, and no later payment that's due today.
+// Says whether the deal holds nothing that the slate would leave out or misword: no day or payer
+// for a promise that wasn't made, no guarantee of nothing, and no later payment that's due today.
 pub spec fn is_tidy(deal: Deal) -> Bool {
   is_pledge_tidy(deal.seller)
     and is_pledge_tidy(deal.buyer)
     and (deal.paid_later > 0) == (deal.due > 0)
     and (if deal.is_guaranteed { deal.paid_later > 0 })
+    and (deal.fee.amount > 0 or deal.fee == Fee {})
 }
 
 spec fn is_pledge_tidy(pledge: Pledge) -> Bool {

@@ -287,6 +287,7 @@ fn help(tale: Tale, edit page: Page) {
   page.item("I guarantee the payment: you stand behind the later payment")
   page.item("{tale.seller.name} vouches: an animal that sickens will be replaced")
   page.item("lift: a trader with a lorry drives the other home")
+  page.item("pay me $20, or {tale.seller.name} pays me $20: your fee, which is paid today")
   page.item(
     "A term stays until you rewrite it or drop it, as in drop the goats. Clear wipes the slate."
   )

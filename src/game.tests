@@ -235,7 +235,7 @@ test "typing any of a concern's cues uncovers it, and a private one only after t
 const vocabulary = """
   sell lend pay buys guarantee vouch drop lift offer i seller buyer to for and , $ 0 1 2 5 90 91 400
   -1 9223372036854775807 day days until from today later a milk young pack camel goats what if you
-  would why tea money family notes hint clear shake
+  would why tea money family notes hint clear shake me my fee is
   """
 
 test "no jumble of words breaks the game" (lines: List<List<u8>>) {
@@ -1086,4 +1086,34 @@ test "in every morning, stated terms are stopped at the slate, or suit only thei
       }
     }
   }
+}
+
+const goats_today = "Warsame gives 8 goats today, for good."
+
+test "a fee is read back last, and stays until it's replaced or dropped" {
+  deal = "sell the camel for $500 and 8 goats, Warsame pays me $20"
+  fee = "Warsame pays you a fee of $20 today."
+  expect slate_after([deal, "I lend $5"]).last() == fee
+  expect slate_after([deal, "pay $520"])
+    == [camel_today, goats_today, "Warsame pays $520 today.", fee]
+  expect slate_after([deal, "Hodan pays me $10"])[3..] == ["Hodan pays you a fee of $10 today."]
+  expect_unheard([deal, "pay $520", "pay me $30 on day 40"], "Your fee is always paid today.")
+  expect_unheard(
+    [deal, "pay $520", "pay me $10, Hodan pays me $10"],
+    "That line sets your fee twice.",
+  )
+  expect slate_after([deal, "pay $520", "drop the payment"]) == [camel_today, goats_today, fee]
+  removal = each("drop my fee", "drop the fee", "my fee is $0")
+  expect slate_after([deal, "pay $520", "drop the payment", removal]) == [camel_today, goats_today]
+}
+
+test "help shows how to write a fee" {
+  var game = new_game()
+  expect game.reply(["help"]).contains("- pay me $20, or Hodan pays me $20: your fee")
+}
+
+test "a question about Nimco's fees is still a question" {
+  question = each("fees", "the fees are $500?", "the fee for college is due on day 7?")
+  var game = new_game()
+  expect game.reply([question]).contains("[letter]")
 }

@@ -1,6 +1,6 @@
 // Reads what the game prints as a player would, and turns it back into deals and needs. None of
 // this uses the code that words them, so a slip there changes what's read here.
-import ./deal { Deal, Loan, Sale }
+import ./deal { Deal, Fee, Loan, Sale }
 import ./means { Stock }
 import ./needs { Need }
 import ./page { Page }
@@ -59,6 +59,10 @@ fn with_promise(take deal: Deal, tale: Tale, sentence: Str) -> Deal {
     }
   } else if shape == "you lend {buyer} $ N until day N" and n[1] == 90 {
     deal.advance = n[0]
+  } else if shape == "{seller} pays you a fee of $ N on day N" and n[1] == 0 {
+    deal.fee = Fee { amount: n[0], payer: :seller }
+  } else if shape == "{buyer} pays you a fee of $ N on day N" and n[1] == 0 {
+    deal.fee = Fee { amount: n[0], payer: :buyer }
   }
 
   deal

@@ -48,6 +48,11 @@ fn terms_of(tale: Tale, deal: Deal) -> List<Text> {
     terms.push("You lend {buyer} {dollars(deal.advance)} until day {last_day}.")
   }
 
+  if deal.fee.amount > 0 {
+    payer = tale.trader(deal.fee.payer).name
+    terms.push("{payer} pays you a fee of {dollars(deal.fee.amount)} today.")
+  }
+
   terms
 }
 
@@ -85,6 +90,10 @@ pub fn as_typed(tale: Tale, deal: Deal) -> Text {
 
   if deal.is_guaranteed { terms.push("I guarantee the payment") }
   if deal.advance > 0 { terms.push("I lend {dollars(deal.advance)}") }
+  if deal.fee.amount > 0 {
+    terms.push("{tale.trader(deal.fee.payer).name} pays me {dollars(deal.fee.amount)}")
+  }
+
   terms.join(", ")
 }
 

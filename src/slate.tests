@@ -1,4 +1,4 @@
-import ./deal { Loan, Lot, Pledge, Sale }
+import ./deal { Fee, Loan, Lot, Pledge, Sale }
 import ./needs { gain, level }
 import ./player { items, one_line, read_slate, shape_of }
 import ./tales
@@ -14,6 +14,7 @@ fn as_written(take deal: Deal) -> Deal {
     }
   }
 
+  if deal.fee.amount == 0 { deal.fee = Fee {} }
   if deal.paid_later > 0 and deal.due > 0 { return deal }
   Deal { ..deal, paid_later: 0, due: 0, is_guaranteed: false }
 }
@@ -54,6 +55,7 @@ test "the slate reads back each sum by itself, however small" {
       Deal { paid_today: 1 },
       Deal { paid_later: 1, due: each(1, 90), is_guaranteed: each(true, false) },
       Deal { advance: 1 },
+      Deal { fee: Fee { amount: 1, payer: each(Side.all) } },
     )
   )
 }

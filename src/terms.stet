@@ -1,10 +1,10 @@
 // Turns a line such as "sell a milk camel for $600 and 5 goats" into changes to a deal.
 import ./clause {
-  Clause, Muddle, begins_with_animal, count_actions, has_own_verb, is_drop, is_lift, is_word_joiner,
-  mixed_terms, names_known_animal, needs_subject, number_of, subject_of, verb_of, which_day,
-  without_determiners,
+  Clause, Muddle, begins_with_animal, begins_with_fee, count_actions, has_own_verb, is_drop,
+  is_lift, is_word_joiner, mixed_terms, names_known_animal, needs_subject, number_of, subject_of,
+  verb_of, which_day, without_determiners,
 }
-import ./deal { Animal, Day, Deal, Dollars, Head, Loan, Pledge, Sale, Side, is_tidy, last_day }
+import ./deal { Animal, Day, Deal, Dollars, Fee, Head, Loan, Pledge, Sale, Side, is_tidy, last_day }
 import ./request { Request }
 import ./tale { Tale }
 import ./words { is_among }
@@ -19,6 +19,7 @@ type Term =
   | guarantee
   | vouching(Side)
   | lift(Side)
+  | fee
 
 fn Term.title(self) -> Text {
   match self {
@@ -30,11 +31,12 @@ fn Term.title(self) -> Text {
     :guarantee => "your guarantee"
     :vouching(_) => "the vouching"
     :lift(_) => "the lift"
+    :fee => "your fee"
   }
 }
 
 fn Term.has_day(self) -> Bool {
-  self is :sale(_, _) | :loan(_, _) | :payment_today | :later_payment
+  self is :sale(_, _) | :loan(_, _) | :payment_today | :later_payment | :fee
 }
 
 // Tells terms from questions, by the first word after any subject.
@@ -48,6 +50,7 @@ pub fn are_terms(tale: Tale, line: [Text]) -> Bool {
     or first == "$"
     or is_drop(first)
     or is_lift(first)
+    or begins_with_fee(tale, line)
 }
 
 // Returns the deal with these terms added. Each replaces any earlier line's term on the same thing,
@@ -139,6 +142,8 @@ fn read_after(tale: Tale, previous: Clause, words: [Text], follows_for: Bool) ->
     )
   }
 
+  if not previous.is_dropped { check_fee_stands_alone(previous, clause, follows_for) }
+
   // In "lend 2 goats and a camel" both are lent, but not in "lend a camel for 2 goats".
   lends_list = previous.verb == :lend and previous.names_animal() and not previous.is_on_loan
   if lends_list and clause.verb is none and clause.names_animal() {
@@ -157,6 +162,14 @@ fn may_only_explain(previous: Clause, clause: Clause, follows_for: Bool) -> Bool
   }
 
   follows_for and previous.verb == :lend and not previous.names_animal() and not previous.has_lift
+}
+
+// "Lend a goat for a fee of $5" may mean rent, and "pay me $5 and 2 goats" is no gift to a trader.
+fn check_fee_stands_alone(previous: Clause, clause: Clause, follows_for: Bool) {
+  is_listed = clause.verb is none and not (clause.is_dropped or clause.has_lift)
+  if follows_for and (previous.is_fee or clause.is_fee) or previous.is_fee and is_listed {
+    fail muddle("Your fee is one sum, and stands by itself. Start any other term with a verb.")
+  }
 }
 
 // Says whether the clause between these words is dated by an earlier one, as "then pay $5" and "pay
@@ -236,7 +249,9 @@ fn add(tale: Tale, clause: Clause, edit deal: Deal) -> Term {
     binds_only(side, deal, old deal)
   }
 
-  if clause.is_guarantee() {
+  if clause.is_fee {
+    add_fee(clause, edit deal)
+  } else if clause.is_guarantee() {
     add_guarantee(clause, edit deal)
   } else if clause.has_lift {
     add_lift(tale, clause, edit deal)
@@ -489,11 +504,21 @@ fn add_payment(clause: Clause, edit deal: Deal) -> Term {
   }
 }
 
+fn add_fee(clause: Clause, edit deal: Deal) -> Term {
+  amount = dollars_in(clause)
+  is_put_off = (clause.day else 0) != 0 or clause.is_later and clause.day is none
+  if is_put_off or clause.until is not none { fail muddle("Your fee is always paid today.") }
+  deal.fee = Fee { amount, payer: clause.giver else :buyer }
+  :fee
+}
+
 fn dropped_terms(tale: Tale, clause: Clause) -> List<Term> {
   if clause.has_money and (clause.names_animal() or clause.has_lift) { fail unjoined_drops() }
   sides = Side.all.filter(side => side == (clause.giver else side))
   var terms = List<Term>()
-  if clause.is_guarantee() {
+  if clause.is_fee {
+    terms.push(:fee)
+  } else if clause.is_guarantee() {
     if is_about_animals(clause) {
       for side in sides { terms.push(:vouching(side)) }
     } else {
@@ -514,15 +539,15 @@ fn dropped_terms(tale: Tale, clause: Clause) -> List<Term> {
     if clause.day != 0 { terms.push(:later_payment) }
   } else {
     fail muddle(
-      "Drop what? Name an animal, the payment, my loan, the lift, the guarantee or the vouching."
+      "Drop what? Name an animal, the payment, my loan, my fee, the lift, the guarantee or the vouching."
     )
   }
 
   terms
 }
 
-// A term's count or sum on the slate, and its days.
-data Figures { amount: Int, first: Day = 0, last: Day? = none }
+// A term's count or sum on the slate, its days, and who pays it if either trader might.
+data Figures { amount: Int, first: Day = 0, last: Day? = none, payer: Side? = none }
 
 // Returns none for a term that has no figures of its own.
 fn Term.figures(self, deal: Deal) -> Figures? {
@@ -538,6 +563,7 @@ fn Term.figures(self, deal: Deal) -> Figures? {
     :payment_today => Figures { amount: deal.paid_today }
     :later_payment => Figures { amount: deal.paid_later, first: deal.due }
     :advance => Figures { amount: deal.advance, last: last_day }
+    :fee => Figures { amount: deal.fee.amount, payer: deal.fee.payer }
     :guarantee | :vouching(_) | :lift(_) => none
   }
 }
@@ -546,6 +572,7 @@ fn Figures.agree_with(self, clause: Clause) -> Bool {
   (clause.number else if clause.is_single { 1 } else { @amount }) == @amount
     and (clause.day else @first) == @first
     and (clause.until is none or clause.until == @last)
+    and (clause.giver is none or @payer is none or clause.giver == @payer)
 }
 
 // Keeps the terms that have any amount and days that a drop names. Fails if that leaves out all
@@ -570,6 +597,7 @@ spec fn is_left_of(left: Deal, deal: Deal) -> Bool {
     and (left.paid_later == 0 or left.paid_later == deal.paid_later and left.due == deal.due)
     and (if left.is_guaranteed { deal.is_guaranteed })
     and (left.advance == 0 or left.advance == deal.advance)
+    and (left.fee.amount == 0 or left.fee == deal.fee)
 }
 
 spec fn is_pledge_left_of(left: Pledge, pledge: Pledge) -> Bool {
@@ -594,6 +622,7 @@ fn strike(term: Term, edit deal: Deal) {
     :guarantee => deal.is_guaranteed = false
     :vouching(side) => deal.pledge(side).vouches = false
     :lift(side) => deal.pledge(side).gives_lift = false
+    :fee => deal.fee = Fee {}
   }
 }
 
@@ -604,6 +633,7 @@ fn tidy(take deal: Deal) -> Deal {
   claim if old deal.paid_later == 0 or old deal.due > 0 { is_tidy(result) }
 
   if deal.paid_later == 0 { deal = Deal { ..deal, due: 0, is_guaranteed: false } }
+  if deal.fee.amount == 0 { deal.fee = Fee {} }
   for side in Side.all {
     edit pledge = deal.pledge(side)
     for edit lot in pledge.lots {

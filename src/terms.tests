@@ -182,7 +182,7 @@ test "vouching for an animal leaves its sale alone, whatever it's called" {
 }
 
 // The things on a full slate.
-type Thing = camel | goats | payment | guarantee | advance | vouching | lift
+type Thing = camel | goats | payment | guarantee | advance | vouching | lift | fee
 
 fn phrases_for(thing: Thing) -> List<Str> {
   match thing {
@@ -212,6 +212,7 @@ fn phrases_for(thing: Thing) -> List<Str> {
       "the vouching for the camel",
     ]
     :lift => ["the lift", "lift", "a lift", "the ride home", "the drive", "the lorry"]
+    :fee => ["my fee", "the fee", "fee", "the $20 fee", "Hodan's fee", "the fee that Hodan pays me"]
   }
 }
 
@@ -232,6 +233,7 @@ fn slate_without(gone: [Thing]) -> Deal {
   }
 
   if not gone.has(:advance) { deal.advance = 100 }
+  if not gone.has(:fee) { deal.fee = Fee { amount: 20, payer: :seller } }
   deal.buyer.gives_lift = not gone.has(:lift)
   deal
 }
@@ -273,6 +275,9 @@ test "a part with a verb of its own ends the drop" {
     "Hodan guarantees the camel",
     "give Hodan a lift",
     "Warsame drives",
+    "pay me $5",
+    "my fee is $5",
+    "the fee will be $5",
   )
   slate = slate_without([:guarantee, :vouching, :lift])
   expect written("drop the goats, {terms}", slate)
@@ -326,6 +331,8 @@ type Meaning =
   | lend(is_camel: Bool, Few, Day, Day)
   | pay(Few, Day)
   | advance(Few)
+  | fee(Side?, Few, is_stated: Bool)
+  | drop_fee
   | lift
   | drop_goats
 
@@ -351,6 +358,15 @@ fn model(meaning: Meaning, deal: Deal) -> (Text, Text, Deal) {
     :pay(amount, due) =>
       ("pay ${amount} on day {due}", "later", Deal { ..deal, paid_later: amount, due })
     :advance(amount) => ("I lend ${amount}", "advance", Deal { ..deal, advance: amount })
+    :fee(payer, amount, is_stated) => {
+      opening = match payer {
+        some(side) => "the {side} pays me"
+        none => if is_stated { "my fee is" } else { "pay me" }
+      }
+
+      ("{opening} ${amount}", "fee", Deal { ..deal, fee: Fee { amount, payer: payer else :buyer } })
+    }
+    :drop_fee => ("drop my fee", "", Deal { ..deal, fee: Fee {} })
     :lift =>
       ("give a lift", "lift", Deal { ..deal, buyer: Pledge { ..deal.buyer, gives_lift: true } })
     :drop_goats => {
@@ -371,6 +387,8 @@ test "every part of a line reaches the slate, unless a later part would undo it"
       line += if line.is_empty() { phrase } else { pick(joiners, joiner) + phrase }
       is_undone = if meaning is :drop_goats {
         terms.has("goat sale") or terms.has("goat loan")
+      } else if meaning is :drop_fee {
+        terms.has("fee")
       } else {
         terms.has(term)
       }
@@ -390,7 +408,14 @@ test "every part of a line reaches the slate, unless a later part would undo it"
 }
 
 test "a day that's promised has to be given" {
-  term = each("lend 3 goats", "lend 3 goats for 9 days", "lend a goat", "pay $5", "I lend $5")
+  term = each(
+    "lend 3 goats",
+    "lend 3 goats for 9 days",
+    "lend a goat",
+    "pay $5",
+    "I lend $5",
+    "pay me $5",
+  )
   dangling = each(
     "until",
     "until then",
@@ -517,6 +542,7 @@ const single_terms: List<(Text, Text)> = [
   ("pay $1 today", "drop today's payment"),
   ("pay $1 on day 1", "drop the later payment"),
   ("I lend $7", "drop my loan"),
+  ("Dualeh pays me $1", "drop my fee"),
 ]
 
 // Each trader sells a camel here, so that there's always something to vouch for.
@@ -587,6 +613,10 @@ const sentences: List<Text> = [
   "Hodan vouches for the camel",
   "give a lift",
   "Warsame drives",
+  "drop my fee",
+  "pay me $30",
+  "Hodan pays me 30",
+  "my fee is $20",
 ]
 
 test "two sentences that run together do what both say, or the line is turned away" {
@@ -910,4 +940,55 @@ test "a priced animal that both traders keep is the one that's sold, unless both
   both = written_in(tale, "Dualeh gives a young camel, Ifrah gives 2 young camels on day 9")
   expect written_in(tale, line, both) fails Muddle { .. }
   expect written_in(tale, "pay $5 for Ifrah's camels", both) == Deal { ..both, paid_today: 5 }
+}
+
+test "a fee can be worded in many ways, and the buyer pays if nobody is named" {
+  (line, payer) = each(
+    (each("pay me $20", "pay me 20 dollars today", "pay $20 to me", "pay my $20 fee"), Side.buyer),
+    (each("my fee is $20", "the fee is 20", "a fee of $20", "Warsame pays me $20"), Side.buyer),
+    (each("Hodan pays me $20", "the seller will pay me a fee of $20 now"), Side.seller),
+    (each("Hodan pays the broker's fee of $20", "my fee is $20 from Hodan"), Side.seller),
+  )
+  slate = slate_without(each<List<Thing>>([], [:fee]))
+  expect are_terms(wedding.story, typed.split(line))
+  expect written(line, slate) == Deal { ..slate, fee: Fee { amount: 20, payer } }
+}
+
+test "a fee of nothing removes the fee, whoever was to pay it" {
+  slate = written("{each("Hodan", "Warsame")} pays me $20", camel_sold)
+  line = each("my fee is $0", "pay me 0", "Hodan pays me $0", "Warsame pays me $0")
+  expect written(line, slate) == camel_sold
+}
+
+test "a fee is dropped only if it has the payer, the sum and the day that are named" {
+  line = each("drop Warsame's fee", "drop my fee of $5", "drop my fee on day 40")
+  expect outcome(line, slate_without([])) is none
+}
+
+test "a fee on a later day is turned away" {
+  fee = each("pay me $20", "Hodan pays me $20", "my fee is $20")
+  when = each("on day 1", "tomorrow", "in 30 days", "later", "at the rains", "for 30 days")
+  expect outcome("{fee} {when}") is none
+  expect outcome("sell the camel on day 20, then {fee}") is none
+}
+
+test "nothing that's meant for the broker goes to a trader, or the other way round" {
+  line = each(
+    each("pay me 2 goats", "my fee is a goat", "pay me a lift", "pay me", "my fee is 5%"),
+    each("give me 2 goats", "lend me $20", "give me a lift", "give $20 to me", "vouch for me"),
+    each("pay me $20 and 2 goats", "pay me $20 and $30 on day 40", "my fee is $5, $5"),
+    each("pay me $20 for the camel", "pay me $5 for a lift", "lend 2 goats for a fee of $5"),
+    each("pay Hodan a fee of $5", "Hodan gets a fee of $5", "my fee is $5 to Hodan"),
+    each("I pay a fee of $5", "the broker pays me $5", "Hodan pays me $5 from Warsame"),
+    each("I guarantee my fee", "lend my $20 fee", "drop the payment my fee"),
+  )
+  expect outcome(line, slate_without([])) is none
+}
+
+test "a fee can follow any other term" {
+  first = each("guarantee", "vouch", "I lend $5", "lend 2 goats", "lift", "$5 for the camel")
+  slate = slate_without([:guarantee, :vouching, :lift])
+  for fee in ["my fee is $5", "pay me $5", "Hodan pays me $5"] {
+    expect written("{first}, {fee}", slate) == written(fee, written(first, slate))
+  }
 }
