@@ -90,6 +90,10 @@ pub fn Deal.paid_by(self, day: Day) -> Int {
   @paid_today + if @due <= day { @paid_later } else { 0 }
 }
 
+pub fn Deal.fee_from(self, side: Side) -> Dollars {
+  if @fee.payer == side { @fee.amount } else { 0 }
+}
+
 pub fn Deal.with_sale(take self, side: Side, animal: Animal, sale: Sale) -> Deal {
   @pledge(side).lots[Int(animal)].sale = sale
   self

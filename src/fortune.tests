@@ -1,4 +1,4 @@
-import ./deal { Loan, Sale }
+import ./deal { Fee, Loan, Sale }
 import ./tales/wedding
 
 fn luck(fortune: Fortune, deal: Deal) -> List<Luck> {
@@ -48,4 +48,11 @@ test "the cough doesn't touch a deal in which no camel is sold" {
   deal = Deal {}.with_sale(:seller, :goat, Sale { count: 1 })
     .with_loan(:seller, :milk_camel, Loan { count: 1 })
   expect luck(:cough, deal) == [:untouched, :untouched]
+}
+
+test "money that the buyer paid as a fee can't stand in for late savings" {
+  deal = Deal { ..with_goats_lent(4), paid_today: 400, paid_later: 150, due: 40 }
+  (payer, sellers_luck) = each((Side.buyer, Luck.hurt), (Side.seller, Luck.untouched))
+  expect luck(:late_money, Deal { ..deal, fee: Fee { amount: 1, payer } })
+    == [sellers_luck, :untouched]
 }

@@ -1117,3 +1117,58 @@ test "a question about Nimco's fees is still a question" {
   var game = new_game()
   expect game.reply([question]).contains("[letter]")
 }
+
+// Offers the slate to the seller and then the buyer, and returns whether each accepts.
+fn Game.verdicts(edit self) -> List<Bool> {
+  Side.all.map(side => @reply(["offer {side}"]).contains("accepts these terms.)"))
+}
+
+test "a fee is accepted as far as its payer has room, to the dollar" {
+  (tale_number, deal, fee, verdicts) = each<(Int, Text, Text, List<Bool>)>(
+    (1, "sell the camel for $500 and 8 goats", "my fee is", [true, false]),
+    (1, "sell the camel for $550 and 8 goats", "Hodan pays me", [false, true]),
+    (3, winning_lines[2], "Sahra pays me", [false, true]),
+  )
+  var game = new_game(tales.all[tale_number - 1])
+  _ = game.reply(["{deal}, {fee} $50"])
+  expect game.verdicts() == [true, true]
+  _ = game.reply(["{fee} $51"])
+  expect game.verdicts() == verdicts
+}
+
+test "a payer's reasons count the fee as money gone" {
+  var game = new_game()
+  _ = game.reply(["tea", "family", "fees", "fees", "sister", "sister"])
+  _ = game.reply(["Warsame", "tea", "family", "feast", "feast"])
+  expect game.reply(["sell the camel for $550 and 8 goats, Hodan pays me $51", "offer Hodan"])
+    .contains("I'd have $499 on day 7, and I need $500 for Nimco's fees.")
+  expect game.reply(["sell the camel for $550 and 6 goats", "Hodan pays me $1", "offer Hodan"])
+    .contains("I come out $51 behind")
+  expect game.reply(["pay me $20"])
+    .ends_with("- Warsame pays $550 today. - Warsame pays you a fee of $20 today.")
+  expect game.verdicts() == [true, false]
+  expect game.reply(["offer Warsame"])
+    .contains("I'd have $80 on day 20, and I need $100 for the feast.")
+  _ = game.reply(["I lend $20"])
+  expect game.verdicts() == [true, true]
+}
+
+// Rule 3.
+test "a fee that its payer hasn't got is stopped at the slate" {
+  short = "Hodan can pay your fee only out of today's payment, and would be $"
+  expect_unheard(["offer Hodan pays me $20"], "{short}20 short.")
+  expect_unheard(["pay $550, Hodan pays me $20", "drop the payment"], "{short}20 short.")
+  expect_unheard(["pay $550, Hodan pays me $20", "pay $19, pay $500 on day 1"], "{short}1 short.")
+  expect_unheard(
+    ["pay $650", "offer pay me $1"],
+    "Warsame has $650 in hand, and $300 more on day 40, and would be $1 short today.",
+  )
+}
+
+// Rule 4.
+test "a fee can't be slipped in after a yes" {
+  var game = new_game()
+  _ = game.reply(["sell the camel for $500 and 8 goats"])
+  expect game.verdicts() == [true, true]
+  expect game.reply(["pay me $1", "shake"]).starts_with("Not yet. Hodan and Warsame must")
+}

@@ -38,21 +38,23 @@ pub fn Means.stock(self, side: Side) -> edit Stock {
 pub fn Means.buyer_balance(self, deal: Deal, day: Day) -> Int {
   arrived = if @savings_day <= day { @savings } else { 0 }
   borrowed = if day < last_day { deal.advance } else { 0 }
-  @cash + arrived + borrowed - deal.paid_by(day)
+  @cash + arrived + borrowed - deal.paid_by(day) - deal.fee_from(:buyer)
 }
 
 // A promise that its giver couldn't keep.
-pub type Overreach = animals(Side, Animal) | lorry(Side) | money(Day) | purse
+pub type Overreach = animals(Side, Animal) | lorry(Side) | money(Day) | sellers_fee | purse
 
 // Rule 3, written without the helpers that the check below uses.
 pub spec fn is_backed(means: Means, deal: Deal) -> Bool {
-  total = deal.paid_today + deal.paid_later
+  spent_today = deal.paid_today + if deal.fee.payer == :buyer { deal.fee.amount } else { 0 }
+  total = spent_today + deal.paid_later
   guaranteed = if deal.is_guaranteed { deal.paid_later } else { 0 }
   owns_pledge(means.seller, deal.seller)
     and owns_pledge(means.buyer, deal.buyer)
     and total <= means.cash + means.savings
-    and (if means.savings_day > 0 { deal.paid_today <= means.cash + deal.advance })
+    and (if means.savings_day > 0 { spent_today <= means.cash + deal.advance })
     and (if means.savings_day > deal.due { total <= means.cash + deal.advance })
+    and (if deal.fee.payer == :seller { deal.fee.amount <= deal.paid_today })
     and deal.advance + guaranteed <= means.purse
 }
 
@@ -89,6 +91,7 @@ pub fn Means.overreach(self, deal: Deal) -> Overreach? {
     some(:animals(side, animal)) => promised(deal.pledge(side), animal) > @stock(side).count(animal)
     some(:lorry(side)) => deal.pledge(side).gives_lift and not @stock(side).has_lorry
     some(:money(day)) => @buyer_balance(deal, day) < 0
+    some(:sellers_fee) => deal.fee.payer == :seller and deal.fee.amount > deal.paid_today
     some(:purse) => deal.advance + (if deal.is_guaranteed { deal.paid_later } else { 0 }) > @purse
     none => true
   }
@@ -100,6 +103,9 @@ pub fn Means.overreach(self, deal: Deal) -> Overreach? {
   if @buyer_balance(deal, 0) < 0 { return :money(0) }
   if @buyer_balance(deal, deal.due) < 0 { return :money(deal.due) }
   if @buyer_balance(deal, last_day) < 0 { return :money(last_day) }
+
+  // The seller has no money but what the buyer pays.
+  if deal.fee_from(:seller) > deal.paid_today { return :sellers_fee }
 
   guaranteed = if deal.is_guaranteed { deal.paid_later } else { 0 }
   if deal.advance + guaranteed > @purse { :purse } else { none }

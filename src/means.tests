@@ -1,4 +1,4 @@
-import ./deal { Loan, Lot, Sale }
+import ./deal { Fee, Loan, Lot, Sale }
 
 const market = Means {
   seller: Stock { milk_camels: 2 },
@@ -43,4 +43,24 @@ test "the broker's purse covers the advance and the guarantee together" {
   deal = Deal { paid_later: 150, due: 30, is_guaranteed: true, advance: 100 }
   expect market.overreach(deal) is none
   expect market.overreach(Deal { ..deal, advance: 101 }) == :purse
+}
+
+test "the buyer's fee comes out of today's money, and out of what's left for later" {
+  fee = Fee { amount: 50, payer: :buyer }
+  expect market.overreach(Deal { fee, paid_today: 350, paid_later: 300, due: 30 }) is none
+  expect market.overreach(Deal { fee, paid_today: 351 }) == :money(0)
+  expect market.overreach(Deal { fee, paid_today: 351, advance: 1 }) is none
+  expect market.overreach(Deal { fee, paid_today: 350, paid_later: 301, due: 30 }) == :money(30)
+}
+
+test "the seller's fee comes out of today's payment" {
+  deal = Deal { fee: Fee { amount: 400, payer: :seller }, paid_later: 250, due: 30 }
+  expect market.overreach(Deal { ..deal, paid_today: 400 }) is none
+  expect market.overreach(Deal { ..deal, paid_today: 399, is_guaranteed: each(true, false) })
+    == :sellers_fee
+}
+
+test "a fee doesn't add to the broker's purse" {
+  deal = Deal { fee: Fee { amount: 50, payer: each(Side.all) }, paid_today: 50, advance: 251 }
+  expect market.overreach(deal) == :purse
 }

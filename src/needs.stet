@@ -7,14 +7,15 @@ const lorry_loads = 3
 
 // The things that a trader may need enough of.
 pub type Count =
-  | milk  // Litres a day, from the animals in their care.
-  | loads  // What their pack camels can carry, with any lift that they're given.
-  | she_camels  // Milk camels and young camels that are their own, and not borrowed.
-  | vouched_camels  // Camels that they've bought under a guarantee.
-  | cash  // Dollars in hand.
-  | sure_cash  // The same, but leaving out any payment that isn't guaranteed.
+  | milk             // Litres a day, from the animals in their care.
+  | loads            // What their pack camels can carry, with any lift that they're given.
+  | she_camels       // Milk camels and young camels that are their own, and not borrowed.
+  | vouched_camels   // Camels that they've bought under a guarantee.
+  | cash             // Dollars in hand.
+  | sure_cash        // The same, but leaving out any payment that isn't guaranteed.
   | unborrowed_cash  // Dollars in hand, leaving out what the broker has lent.
-  | gain  // What they get less what they give, at market prices. Loans and lifts are free.
+  // What they get less what they give and any fee, at market prices. Loans and lifts are free.
+  | gain
 
 // The trader needs at least this much on every day from the first through the last.
 pub data Need { count: Count, at_least: Int, first: Day, last: Day }
@@ -53,6 +54,7 @@ fn worth(pledge: Pledge) -> Int {
     + sale_worth(pledge, :goat)
 }
 
+// Returns how much better this side does than the other, which leaves out any fee.
 pub fn gain(deal: Deal, side: Side) -> Int {
   seller_gain = deal.paid_today + deal.paid_later + worth(deal.buyer) - worth(deal.seller)
   if side == :seller { seller_gain } else { -seller_gain }
@@ -60,7 +62,7 @@ pub fn gain(deal: Deal, side: Side) -> Int {
 
 // Returns how much of this count the trader would have on this day.
 pub fn level(means: Means, deal: Deal, side: Side, count: Count, day: Day) -> Int {
-  theirs = deal.pledge(side.other())
+  (theirs, fee) = (deal.pledge(side.other()), deal.fee_from(side))
   match count {
     :milk => in_care(means, deal, side, :milk_camel, day) * Animal.milk_camel.litres
       + in_care(means, deal, side, :goat, day) * Animal.goat.litres
@@ -74,9 +76,9 @@ pub fn level(means: Means, deal: Deal, side: Side, count: Count, day: Day) -> In
     :vouched_camels => 0
     :cash | :sure_cash if side == :buyer => means.buyer_balance(deal, day)
     :unborrowed_cash if side == :buyer => means.buyer_balance(Deal { ..deal, advance: 0 }, day)
-    :cash | :unborrowed_cash => deal.paid_by(day)
-    :sure_cash => if deal.is_guaranteed { deal.paid_by(day) } else { deal.paid_today }
-    :gain => gain(deal, side)
+    :cash | :unborrowed_cash => deal.paid_by(day) - fee
+    :sure_cash => (if deal.is_guaranteed { deal.paid_by(day) } else { deal.paid_today }) - fee
+    :gain => gain(deal, side) - fee
   }
 }
 
@@ -158,7 +160,7 @@ spec fn pays_as_well(more: Deal, less: Deal) -> Bool {
 
 // Says whether each term of `offer` is at least as good for this side as that term of `other`.
 pub spec fn is_as_good(side: Side, offer: Deal, other: Deal) -> Bool {
-  match side {
+  offer.fee_from(side) <= other.fee_from(side) and match side {
     :seller => is_as_generous(offer.buyer, other.buyer)
       and is_as_generous(other.seller, offer.seller)
       and pays_as_well(offer, other)
@@ -200,7 +202,7 @@ pub proof fn no_worse_on_any_term_is_accepted(
 // essential.
 pub proof fn a_loan_can_replace_a_guarantee(means: Means, deal: Deal, lent: Deal) {
   require is_backed(means, deal), deal.is_guaranteed
-  require lent.seller == deal.seller, lent.buyer == deal.buyer
+  require lent.seller == deal.seller, lent.buyer == deal.buyer, lent.fee == deal.fee
   require lent.paid_later == 0, not lent.is_guaranteed
   require lent.paid_today == deal.paid_today + deal.paid_later
   require lent.advance == deal.advance + deal.paid_later

@@ -1,5 +1,5 @@
 // Rule 5, checked against a model that walks through the season and moves each animal and dollar.
-import ./deal { Animal, Day, Deal, Loan, Sale }
+import ./deal { Animal, Day, Deal, Fee, Loan, Sale }
 import ./draft { MorningNumber }
 import ./morning
 import ./needs { Count }
@@ -26,6 +26,11 @@ fn diary(tale: Tale, deal: Deal, side: Side, count: Count) -> List<Int> {
     gain += price * (theirs.lots[kind].sale.count - mine.lots[kind].sale.count)
   }
 
+  fee = if deal.fee.payer == side { deal.fee.amount } else { 0 }
+  gain -= fee
+  home.cash -= fee
+  home.sure -= fee
+
   var days = List<Int>()
   for day in 0..=90 {
     for (pledge, sign) in [(theirs, 1), (mine, -1)] {
@@ -45,7 +50,7 @@ fn diary(tale: Tale, deal: Deal, side: Side, count: Count) -> List<Int> {
       + if day == deal.due { deal.paid_later } else { 0 }
     if is_seller {
       home.cash += paid
-      if deal.is_guaranteed { home.sure += paid } else { home.sure = deal.paid_today }
+      if deal.is_guaranteed { home.sure += paid } else { home.sure = deal.paid_today - fee }
     } else {
       home.cash -= paid
       if day == 0 { home.cash += tale.means.cash + deal.advance }
@@ -80,6 +85,7 @@ type Term =
   | advance(Few)
   | lift(Side)
   | vouch(Side)
+  | fee(Side, u8)
 
 fn with_term(take deal: Deal, term: Term) -> Deal {
   match term {
@@ -94,6 +100,7 @@ fn with_term(take deal: Deal, term: Term) -> Deal {
     :advance(fifties) => deal.advance = 50 * fifties
     :lift(side) => deal.pledge(side).gives_lift = true
     :vouch(side) => deal.pledge(side).vouches = true
+    :fee(payer, amount) => deal.fee = Fee { amount: Int(amount), payer }
   }
 
   deal

@@ -113,6 +113,8 @@ pub fn excuse(tale: Tale, deal: Deal, overreach: Overreach) -> Text {
       "{tale.buyer.name} has {wording.buyer_money(means)}, and would be "
         + "{dollars(-means.buyer_balance(deal, day))} short {on_day(day)}{repaying}."
     }
+    :sellers_fee => "{tale.seller.name} can pay your fee only out of today's payment, and would be "
+      + "{dollars(deal.fee.amount - deal.paid_today)} short."
     :purse => "Your purse holds {dollars(means.purse)}, to cover all that you lend and guarantee."
   }
 }
