@@ -396,7 +396,17 @@ test "each tale's solution can be typed, accepted and closed" {
   expect game.reply(["offer seller", "offer buyer", "shake"]).contains("It's a deal.")
 }
 
-type Change = win | pay_less | pay_too_much | lend_more | drop_payment | muddle | clear
+type Change =
+  | win
+  | pay_less
+  | pay_too_much
+  | lend_more
+  | charge(Side)
+  | drop_fee
+  | drop_payment
+  | muddle
+  | clear
+
 type Move = write(Change) | offer | offer_to(Side) | offer_both | sit(Side) | chat | shake
 
 fn typed_for(change: Change, tale_index: Int) -> Text {
@@ -405,6 +415,8 @@ fn typed_for(change: Change, tale_index: Int) -> Text {
     :pay_less => "pay $350"
     :pay_too_much => "sell 1 milk camel on day 3, pay $5000"
     :lend_more => "I lend $151"
+    :charge(payer) => "the {payer} pays me $1"
+    :drop_fee => "drop my fee"
     :drop_payment => "drop the payment"
     :muddle => "pay $1, give 3 sheep"
     :clear => "clear"
@@ -468,7 +480,9 @@ test "the terms that were last read out are the ones that are judged and closed"
         }
         :chat => _ = game.reply(["tea", "family", "money", "why", "news"])
         :shake => {
-          expect game.reply(["shake"]).contains("It's a deal.") == onlooker.has_agreement()
+          ending = game.reply(["shake"])
+          expect ending.contains("It's a deal.") == onlooker.has_agreement()
+          expect ending.contains("paid you") == (game.is_over and onlooker.slate.fee.amount > 0)
           expect game.is_over == onlooker.has_agreement()
           if game.is_over { break }
         }
@@ -1031,6 +1045,7 @@ test "the line that leave shows closes its morning, and hurts nobody in any seas
       expect game.reply(["offer buyer"]).contains("({tale.buyer.name} accepts these terms.)")
       ending = game.reply(["shake"])
       expect game.is_over and not ending.contains("You might have written")
+      expect not ending.contains("paid you")
       expect ending.ends_with("They both speak well of you. You know that some of it was luck.")
     }
   }
@@ -1171,4 +1186,31 @@ test "a fee can't be slipped in after a yes" {
   _ = game.reply(["sell the camel for $500 and 8 goats"])
   expect game.verdicts() == [true, true]
   expect game.reply(["pay me $1", "shake"]).starts_with("Not yet. Hodan and Warsame must")
+}
+
+test "the ending tells of the fee, and reckons the bargain without it" {
+  var game = new_game()
+  expect game.reply([
+    "Hodan pays me $9, pay $9",
+    "sell the camel for $500 and 8 goats, my fee is $50",
+  ]).ends_with("Warsame pays you a fee of $50 today.")
+  ending = game.reply(["offer Hodan", "offer Warsame", "shake"])
+  expect ending.count("paid you") == 1
+    and ending.contains(
+      "Warsame paid you $50 for your trouble. The market reckons that the bargain was even, to the dollar."
+    )
+}
+
+test "a numbered morning can be closed with a fee, or without one" {
+  var game = new_game(morning.tale_of(417))
+  _ = game.reply([
+    "Yusuf gives 3 young camels today, Khadra lends 1 milk camel from today until the rains, "
+      + "Khadra pays $1,220 today",
+  ])
+  has_fee = each(false, true)
+  if has_fee { _ = game.reply(["Yusuf pays me $10"]) }
+  expect game.verdicts() == [true, true]
+  ending = game.reply(["shake"])
+  expect ending.contains("Yusuf paid you $10 for your trouble.") == has_fee
+  expect game.is_over and mention(typed.split(ending), "fee trouble") == has_fee
 }

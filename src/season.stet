@@ -76,7 +76,8 @@ fn mishap(tale: Tale, fortune: Fortune, deal: Deal, side: Side, is_protected: Bo
   }
 }
 
-// Returns a sentence for each promise that outlasted the morning, and one on who did better.
+// Returns a sentence for each promise that outlasted the morning, for any fee, and on who did
+// better.
 fn settlement(tale: Tale, deal: Deal) -> List<Text> {
   var sentences = List<Text>()
   for side in Side.all {
@@ -102,6 +103,11 @@ fn settlement(tale: Tale, deal: Deal) -> List<Text> {
 
   if deal.advance > 0 {
     sentences.push("Your {dollars(deal.advance)} came back, wrapped in a cloth.")
+  }
+
+  if deal.fee.amount > 0 {
+    payer = tale.trader(deal.fee.payer).name
+    sentences.push("{payer} paid you {dollars(deal.fee.amount)} for your trouble.")
   }
 
   seller_gain = gain(deal, :seller)

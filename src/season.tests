@@ -1,4 +1,4 @@
-import ./deal { Loan, Pledge, Sale }
+import ./deal { Fee, Loan, Pledge, Sale }
 import ./device { Device }
 import ./draft { morning_count }
 import ./morning
@@ -175,4 +175,24 @@ test "a morning's ending tells of a loan, a lift or a guarantee only if the deal
   }
 
   expect carried_either_way > 0
+}
+
+// Rule 16.
+test "a fee adds one sentence to the ending, with its payer and its sum" (deal: Deal) {
+  for tale in tales.all {
+    without = ending(tale, :kind, Deal { ..deal, fee: Fee {} })
+    expect not without.contains("paid you")
+    for (payer, name) in [(Side.seller, tale.seller.name), (Side.buyer, tale.buyer.name)] {
+      for amount in [0, 1, deal.fee.amount] {
+        told = if amount > 0 {
+          "{name} paid you ${amount.with_commas()} for your trouble. "
+        } else {
+          ""
+        }
+
+        expect ending(tale, :kind, Deal { ..deal, fee: Fee { amount, payer } })
+          == without.replace("The market reckons", "{told}The market reckons")
+      }
+    }
+  }
 }
