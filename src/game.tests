@@ -1,4 +1,4 @@
-import ./deal { Animal }
+import ./deal { Animal, Fee }
 import ./draft { morning_count }
 import ./morning
 import ./player { between, items, one_line, read_need, read_slate, read_stock, shape_of }
@@ -940,6 +940,7 @@ test "terms with no subject read as they do without the comma after a name, at t
     "a lift",
     "drop the payment",
     "give 3 sheep",
+    "pay me $1",
   )
   var game = new_game(tale), plain = new_game(tale)
   seating = if side == table { "" } else { "You take the stool beside {tale.trader(side).name}. " }
@@ -1014,6 +1015,8 @@ test "terms with a subject of their own read the same after any name and a comma
     "{tale.seller.name} will take $5",
     "{tale.buyer.name} gives 2 goats",
     "the buyer borrows a pack camel",
+    "my fee is $5",
+    "the fee is $5",
   )
   var game = new_game(tale), plain = new_game(tale)
   expect game.reply([side.other().name, "pay $1 on day 70", "{tale.trader(side).name}, {terms}"])
@@ -1213,4 +1216,45 @@ test "a numbered morning can be closed with a fee, or without one" {
   ending = game.reply(["shake"])
   expect ending.contains("Yusuf paid you $10 for your trouble.") == has_fee
   expect game.is_over and mention(typed.split(ending), "fee trouble") == has_fee
+}
+
+// Rule 12.
+test "a trader who is asked for a fee is the one who pays it" {
+  side = each(Side.all)
+  deed = if side == :seller { "sell the camel" } else { "buy the camel" }
+  line = each(
+    each("pay me $20", "pay my fee of $20", "a fee of $20", "would you pay me $20?"),
+    each("can you pay a fee of $20?", "would you {deed} for $500 and pay me $20?"),
+    each("{deed} for $500 and pay me $20", "{deed}, pay $500, and then pay my $20 fee"),
+  )
+  var game = new_game()
+  _ = game.reply(["pay $500, the {side.other()} pays me $5", "the {side}, {line}"])
+  expect game.bargain.slate.fee == Fee { amount: 20, payer: side }
+}
+
+test "a fee that's asked of nobody is the buyer's, whoever is listening" {
+  line = each(
+    each("pay me $20", "offer Hodan, pay me $20", "what if my fee is $20?", "Hodan: my fee is $20"),
+    each("would you lend a camel, my fee is $20", "would you take $500 and my fee is $20?"),
+    each("Hodan, sell the camel, pay me $20", "Hodan sells the camel and pay me $20"),
+    each("Hodan, sell the camel and my fee is $20", "Hodan, sell Subax, I lend $5 and pay me $20"),
+  )
+  var game = new_game()
+  _ = game.reply(["pay $500", line])
+  expect game.bargain.slate.fee == Fee { amount: 20, payer: :buyer }
+}
+
+test "a verb that shares a trader's name makes the fee theirs" {
+  expect slate_after(["Hodan sells the camel for $500 and pays me $20"]).last()
+    == "Hodan pays you a fee of $20 today."
+}
+
+test "a trader can't be asked to take a fee, or for the other's" {
+  asking = each("accept a fee of $20", "take $500 and a fee of $20", "pay me $20 from Warsame")
+  expect_unheard(["pay $500", "would you {asking}?"], "")
+}
+
+test "the fee can be dropped at either table" {
+  expect slate_after(["pay me $20", "{each("Hodan", "Warsame")}, drop {each("my", "the")} fee"])
+    == []
 }

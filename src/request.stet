@@ -1,6 +1,7 @@
 // Says who gives each thing in an offer that's put to a trader, as "would you lend 2 goats?" is.
 import ./clause {
   Clause, Muddle, begins_with_verb, can_be_verb, has_own_verb, is_receiving, is_word_joiner,
+  not_a_fee, states_fee,
 }
 import ./deal { Animal, Side }
 import ./tale { Tale }
@@ -57,7 +58,7 @@ pub fn Request.assign(
 
 // The first verb is the asked trader's, and so is a later one that shares its "you".
 fn Request.follow_verb(edit self, tale: Tale, clause: Clause, words: [Text], before: [Text]) {
-  if clause.is_dropped {
+  if clause.is_dropped or states_fee(words) {
     @verb = none
     @has_had_verb = true
     return
@@ -94,6 +95,7 @@ fn with_giver(tale: Tale, take clause: Clause, asked: Side, gives: Bool) -> Clau
   claim if succeeds and gives { result.giver == asked and not result.is_by_broker }
   claim if succeeds and not gives { result.giver != asked }
 
+  if clause.is_fee and not gives { fail not_a_fee() }
   giver = if gives { asked } else { asked.other() }
   if (clause.giver else giver) != giver or gives and clause.is_by_broker {
     deed = if gives { "give what's someone else's" } else { "take what's already theirs" }

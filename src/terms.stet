@@ -1,8 +1,8 @@
 // Turns a line such as "sell a milk camel for $600 and 5 goats" into changes to a deal.
 import ./clause {
   Clause, Muddle, begins_with_animal, begins_with_fee, count_actions, has_own_verb, is_drop,
-  is_lift, is_word_joiner, mixed_terms, names_known_animal, needs_subject, number_of, subject_of,
-  verb_of, which_day, without_determiners,
+  is_lift, is_word_joiner, mixed_terms, names_known_animal, needs_subject, number_of, states_fee,
+  subject_of, verb_of, which_day, without_determiners,
 }
 import ./deal { Animal, Day, Deal, Dollars, Fee, Head, Loan, Pledge, Sale, Side, is_tidy, last_day }
 import ./request { Request }
@@ -41,16 +41,17 @@ fn Term.has_day(self) -> Bool {
 
 // Tells terms from questions, by the first word after any subject.
 pub fn are_terms(tale: Tale, line: [Text]) -> Bool {
-  first = line.first_where(word => {
+  at = line.find_where(word => {
     tale.side_named(word) is none and not is_among(word, "i ll will a the ,")
   }) else return false
 
+  first = line[at]
   verb_of(first) is not none
     or number_of(first) is not none
     or first == "$"
     or is_drop(first)
     or is_lift(first)
-    or begins_with_fee(tale, line)
+    or begins_with_fee(tale, line[at..])
 }
 
 // Returns the deal with these terms added. Each replaces any earlier line's term on the same thing,
@@ -66,6 +67,7 @@ pub fn amend(tale: Tale, slate: Deal, line: [Text], asked: Side? = none) -> Deal
   var guarantees = List<Clause>()
   var has_later_day = false
   var subject: Text? = none
+  var addressed: Side? = none  // The trader who is being told what to do, as in "Hodan, sell it".
   var request = asked.map(side => Request(tale, side, line))
   var is_traded = opens_with_trade(tale, line)  // The clause is on one side of a "for".
   for end in 0..=line.size {
@@ -76,15 +78,29 @@ pub fn amend(tale: Tale, slate: Deal, line: [Text], asked: Side? = none) -> Deal
 
     if end < line.size and not is_separator(tale, line[start..], end - start) { continue }
     if end > start {
-      words = with_subject(subject, line[start..end])
+      words = with_subject(subject, without_listener(tale, line[start..end]))
       follows_for = line[..start] is [.., "for"]
       var clause = read_after(tale, previous, words, follows_for)
       if edit request is some(open) { clause = open.assign(tale, clause, words, line[..start]) }
+      if clause.giver is none and also_asks_fee(clause, words, line[..start]) {
+        clause.giver = addressed
+      }
+
       is_traded = follows_for
         or is_traded and clause.verb is none
         or clause.verb == :give and opens_with_trade(tale, line[end..])
       clause.keeps_sale = is_traded and names_known_animal(tale, clause, words)
-      if count_actions(tale, words) > 0 { subject = subject_of(tale, words) }
+      if count_actions(tale, words) > 0 {
+        subject = subject_of(tale, words)
+        if subject is some(name) {
+          addressed = if words.any(word => needs_subject(word)) {
+            none
+          } else {
+            tale.side_named(name)
+          }
+        }
+      }
+
       if clause.is_dropped {
         for term in matching(dropped_terms(tale, clause), clause, deal) {
           if written.has(term) {
@@ -126,6 +142,21 @@ pub fn amend(tale: Tale, slate: Deal, line: [Text], asked: Side? = none) -> Deal
 // In "Hodan sells the camel and vouches", the second clause is about Hodan too.
 fn with_subject(subject: Text?, words: [Text]) -> List<Text> {
   if subject is some(name) and needs_subject(words[0]) { [name] + words } else { words }
+}
+
+// The name in "Hodan, my fee is $20" and "Hodan, drop my fee" only says who is spoken to.
+fn without_listener(tale: Tale, words: [Text]) -> [Text] {
+  from words
+
+  rest = words[1..]
+  asks_no_payment = states_fee(rest) and begins_with_fee(tale, rest)
+    or rest is [verb, ..] and is_drop(verb) and rest.has("fee")
+  if tale.side_named(words[0]) is not none and asks_no_payment { rest } else { words }
+}
+
+// Recognizes the last clause of "Hodan, sell the camel and pay me $20".
+fn also_asks_fee(clause: Clause, words: [Text], before: [Text]) -> Bool {
+  clause.is_fee and words.has("pay") and before is [.., word] and is_word_joiner(word)
 }
 
 // Reads a clause, and carries a "drop" or a "lend" over to it from the one before.
