@@ -1,5 +1,5 @@
 // What a trader needs, which is all that they judge an offer by.
-import ./deal { Animal, Day, Deal, Pledge, Side }
+import ./deal { Animal, Day, Deal, Fee, Pledge, Side }
 import ./means { Means, is_backed }
 
 // A lorry carries as much as this many pack camels.
@@ -90,6 +90,36 @@ pub proof fn no_animal_comes_from_nowhere(means: Means, deal: Deal, animal: Anim
   claim every side: Side { in_care(means, deal, side, animal, day) >= 0 }
   claim in_care(means, deal, :seller, animal, day) + in_care(means, deal, :buyer, animal, day)
     == means.seller.count(animal) + means.buyer.count(animal)
+}
+
+// A fee comes off its payer's cash of every kind, and their gain, on every day. It changes nothing
+// else, for either trader.
+pub proof fn a_fee_costs_only_its_payer(
+  means: Means,
+  deal: Deal,
+  side: Side,
+  count: Count,
+  day: Day,
+) {
+  spec is_money = count is :cash | :sure_cash | :unborrowed_cash | :gain
+
+  claim level(means, deal, side, count, day)
+    == level(means, Deal { ..deal, fee: Fee {} }, side, count, day)
+      - if is_money and side == deal.fee.payer { deal.fee.amount } else { 0 }
+}
+
+// The harm would be a broker who is paid with money that nobody has.
+pub proof fn no_fee_leaves_its_payer_in_debt(means: Means, deal: Deal, day: Day) {
+  require is_backed(means, deal)
+
+  claim level(means, deal, deal.fee.payer, :cash, day) >= 0
+}
+
+// Nor can a fee pay for a promise, such as a loan that's beyond the broker's purse.
+pub proof fn a_fee_backs_no_promise(means: Means, deal: Deal) {
+  require is_backed(means, deal)
+
+  claim is_backed(means, Deal { ..deal, fee: Fee {} })
 }
 
 pub spec fn is_met(means: Means, deal: Deal, side: Side, need: Need) -> Bool {

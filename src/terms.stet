@@ -276,8 +276,20 @@ fn add(tale: Tale, clause: Clause, edit deal: Deal) -> Term {
   }
 
   // Rule 12: what's read as one trader's doing is never written as anyone else's.
-  claim if clause.giver is some(side) and not clause.is_by_broker {
+  claim if clause.giver is some(side) and not clause.is_by_broker and not clause.is_fee {
     binds_only(side, deal, old deal)
+  }
+
+  // A fee is that trader's too, or else the buyer's. It replaces any other fee, and nothing else.
+  claim if clause.is_fee {
+    deal == Deal { ..old deal, fee: deal.fee }
+      and if succeeds {
+        deal.fee.payer == (clause.giver else :buyer) and clause.number == Int(deal.fee.amount)
+      } else {
+        deal.fee == (old deal).fee
+      }
+  } else {
+    deal.fee == (old deal).fee
   }
 
   if clause.is_fee {
@@ -312,6 +324,7 @@ spec fn binds_only(side: Side, deal: Deal, before: Deal) -> Bool {
     :buyer => deal.seller == before.seller
       and deal.advance == before.advance
       and deal.is_guaranteed == before.is_guaranteed
+      and deal.fee == before.fee
   }
 }
 
