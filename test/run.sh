@@ -69,3 +69,8 @@ long_terms 'sell the camel' 'and the goat' 'for $5' 'twice'
 long_terms 'drop the camel' ', drop the camel that she sells' ', pay $5' 'pays $5 today'
 long_terms 'sell the' 'the' 'camel for $5' 'gives 1 milk camel'
 long_terms 'Warsame, I lend' 'the' "$(printf '$5\nHodan')" 'lend Warsame $5'
+long_terms 'pay me $5' 'to me' '' 'fee of $5 today'
+long_terms 'my fee' 'is my fee' '$5' 'fee of $5 today'
+long_terms 'Hodan, drop my fee' ', Hodan drop my fee' ', pay $5' 'pays $5 today'
+long_terms 'Hodan, take $5' 'and drop the goats' 'and pay me $5' 'Hodan pays you a fee'
+long_terms 'would you pay me $5' 'and pay me $5' '' 'twice'
