@@ -227,8 +227,11 @@ pub fn Clause.read(tale: Tale, words: [Text]) -> Clause {
   clause
 }
 
-// Recognizes "my fee is $20", which needs no other verb.
-pub fn states_fee(words: [Text]) -> Bool { words.has("fee") and mention(words, "is be") }
+// Recognizes "my fee is $20", which needs no other verb. "The fee that is $20" and "the fee Hodan
+// is to pay" only describe one.
+pub fn states_fee(words: [Text]) -> Bool {
+  words.has("fee") and mention(words, "is be") and not mention(words, "that pay")
+}
 
 // Says whether the words begin as "my fee" and "the fee is $20" do, and "the fee for college"
 // doesn't.

@@ -212,7 +212,15 @@ fn phrases_for(thing: Thing) -> List<Str> {
       "the vouching for the camel",
     ]
     :lift => ["the lift", "lift", "a lift", "the ride home", "the drive", "the lorry"]
-    :fee => ["my fee", "the fee", "fee", "the $20 fee", "Hodan's fee", "the fee that Hodan pays me"]
+    :fee => [
+      "my fee",
+      "the fee",
+      "fee",
+      "the $20 fee",
+      "Hodan's fee",
+      "the fee that Hodan pays me",
+      "the fee that is $20",
+    ]
   }
 }
 
@@ -991,4 +999,8 @@ test "a fee can follow any other term" {
   for fee in ["my fee is $5", "pay me $5", "Hodan pays me $5"] {
     expect written("{first}, {fee}", slate) == written(fee, written(first, slate))
   }
+}
+
+test "a dropped fee that someone is to pay is turned away, as a dropped payment is" {
+  expect outcome("drop the goats and the $20 {each("fee", "payment")} Warsame is to pay") is none
 }
