@@ -384,12 +384,20 @@ fn model(meaning: Meaning, deal: Deal) -> (Text, Text, Deal) {
   }
 }
 
+fn names_later_day(meaning: Meaning) -> Bool {
+  match meaning {
+    :sell(_, _, day) | :pay(_, day) => day > 0
+    :lend(_, _, a, b) => max(a, b) > 0
+    else => false
+  }
+}
+
 test "every part of a line reaches the slate, unless a later part would undo it" (
   lines: List<List<(Meaning, u8)>>,
 ) {
   var slate = Deal {}
   for meanings in lines {
-    var line = "", deal = slate, terms = List<Text>()
+    var line = "", deal = slate, terms = List<Text>(), has_later_day = false
     for (meaning, joiner) in meanings {
       (phrase, term, next) = model(meaning, deal)
       line += if line.is_empty() { phrase } else { pick(joiners, joiner) + phrase }
@@ -401,7 +409,10 @@ test "every part of a line reaches the slate, unless a later part would undo it"
         terms.has(term)
       }
 
-      if is_undone {
+      // A fee names no day, so "then" would put it on a later one.
+      is_put_off = term == "fee" and has_later_day and pick(joiners, joiner) == " and then "
+      if names_later_day(meaning) { has_later_day = true }
+      if is_undone or is_put_off {
         expect written(line, slate) fails Muddle { .. }
         break
       }
