@@ -36,15 +36,18 @@ Haggling keeps a sale. Once the camel is sold on day 30, `pay $400 for the camel
 
 In an offer that begins `would you`, `will you`, `could you` or `can you`, "you" and "your" are the trader who is asked, as in `would you take $550 for your camel?` If they can't do it or haven't got it, the line is turned away, and nobody hears an offer.
 
+You can charge one fee, which is paid today. `Hodan pays me $20` names its payer, and with `pay me $20` or `my fee is $20` the buyer pays. But a trader whom you ask, as in `would you pay me $20?` or `Hodan, pay me $20`, pays it themselves. The payer counts it as money gone, and a seller can pay it only out of today's payment. A later fee replaces it, and `drop my fee` or a fee of $0 removes it.
+
 A day belongs only to the term that it stands beside. In `lend a camel and 2 goats until day 30`, the goats come back on day 30, and the camel at the rains.
 
 ## What's proved
 The proofs are about deals and needs. None is about the words that are printed, or about how yours are read. Each one that speaks of a need takes as given how much milk, carriage or cash a deal leaves a trader with, which is only tested.
 
 - Nothing that you type changes a trader's needs. A trader accepts an offer exactly when it meets all of their own needs, on every day that they cover, and the other's needs play no part.
-- A trader who accepts one offer accepts any that leaves them at least as much of each thing they need. They also accept any that's no worse for them on each term: animals, money, days, loans, lifts and guarantees.
+- A trader who accepts one offer accepts any that leaves them at least as much of each thing they need. They also accept any that's no worse for them on each term: animals, money, days, loans, lifts, guarantees and their own fee.
+- A fee comes off its payer's cash of every kind, and adds to their loss at market prices, by just its amount. It changes nothing else that either trader judges by. No fee on the slate leaves its payer in debt, or pays for a promise that couldn't be kept without it.
 - Once a line has been read as a deal, it goes on the slate exactly when nobody in it, including you, promises more animals or money than they have. If not, the slate stays as it was, and the promise that's blamed is one that can't be kept. The buyer is never overdrawn, and no trader hands over an animal that they haven't got.
-- Whenever the slate changes, the new deal is read back. It never has a day or a guarantee that belongs to no promise.
+- Whenever the slate changes, the new deal is read back. It never has a day, a payer or a guarantee that belongs to no promise.
 - The deal that you shake on is the one on the slate, and both traders have accepted those very terms.
 - Every refusal has a reason, and every reason that's chosen is true: the need is that trader's, and it's unmet on that day, by that much. Each unmet need that you know is among the reasons, and so is a hint at the first that you don't. Putting the reasons into words is only tested.
 - In each tale, no deal meets both traders' stated terms, where a deal meets them if it's no worse for that trader on each term. One that meets either's leaves a need of the other's unmet. No deal that can be kept suits both if the buyer gives only money, and the seller lends nothing and gives no lift.
@@ -55,7 +58,8 @@ The proofs are about deals and needs. None is about the words that are printed, 
 - However the talk has gone, tea, a question on family and two on a need's cue uncover that need, and no question makes you lose one. That the game takes those typed lines as questions is only tested.
 - A line in which every part is read as a drop adds no promise, and changes none that it leaves. Reading a part as a drop, and dropping the right thing, are only tested.
 - A part that's read as a priced animal, like the camel in `$400 for the camel`, leaves each sale's count and day as they were, or sets the one that it gives. Reading a part that way is only tested.
-- A part that's read as something that the asked trader gives changes nobody else's promises, including yours. Which parts those are, and what they're asked to take, are only tested.
+- A part that's read as something that the asked trader gives changes nobody else's promises, including yours, except that their fee replaces any other. Which parts those are, and what they're asked to take, are only tested.
+- A part that's read as a fee writes the sum and the payer that were read, with the buyer if there was none, and changes nothing else. No part that adds another term changes the fee. Reading a part as a fee, and who is to pay it, are only tested.
 
 ## What's only tested
 - How much milk, carriage or cash a deal leaves a trader with, and the whole of each reply. Both are compared with a model that walks through the season.
@@ -64,6 +68,7 @@ The proofs are about deals and needs. None is about the words that are printed, 
 - Reading your words as questions and terms, and finding whom an offer is for and what it asks of them. That each animal and sum reaches the slate with its giver, count and days, or else the line is turned away, is tested on generated lines. They can't cover every wording, so check the slate when it's read back.
 - That each trader in the four tales would accept their own stated terms, that each tale's solution can be typed, and that `hint` leads to every need.
 - What else the season's luck does to a deal, and how the ending tells it.
+- That the ending tells of just the fee that was on the slate, and reckons the bargain without it.
 - On all 999 mornings: that `hint` leads to every need, that the advice fits, that the line from `leave` closes the deal and hurts nobody, and that the deal suits at most 50 other mornings. So are the numbers, belongings and pronouns in each speech, and that the ending tells only of the loans, lifts and guarantees that the deal had, for a few deals each. The fixed lines are checked against lists of words that they mustn't have, and what they mean was read by hand.
 - That a lent animal, the buyer's animal, a later payment, a lift, vouching, your loan and your guarantee are each essential in 50 to 500 mornings. The tests count the mornings that have a reason which is proved to make it essential, and those with a deal that does without it.
 

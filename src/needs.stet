@@ -54,7 +54,7 @@ fn worth(pledge: Pledge) -> Int {
     + sale_worth(pledge, :goat)
 }
 
-// Returns how much better this side does than the other, which leaves out any fee.
+// Counts only what passes between the traders, and so no fee.
 pub fn gain(deal: Deal, side: Side) -> Int {
   seller_gain = deal.paid_today + deal.paid_later + worth(deal.buyer) - worth(deal.seller)
   if side == :seller { seller_gain } else { -seller_gain }
