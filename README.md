@@ -41,25 +41,34 @@ You can charge one fee, which is paid today. `Hodan pays me $20` names its payer
 A day belongs only to the term that it stands beside. In `lend a camel and 2 goats until day 30`, the goats come back on day 30, and the camel at the rains.
 
 ## What's proved
-The proofs are about deals and needs. None is about the words that are printed, or about how yours are read. Each one that speaks of a need takes as given how much milk, carriage or cash a deal leaves a trader with, which is only tested.
+The proofs are about deals and needs. None is about the words that are printed, or about how yours are read. Where one speaks of a need, working out how much milk, carriage or cash a deal leaves a trader with is only tested.
 
-- Nothing that you type changes a trader's needs. A trader accepts an offer exactly when it meets all of their own needs, on every day that they cover, and the other's needs play no part.
+How traders answer:
+- Nothing that you type changes a trader's needs. A trader accepts an offer exactly when it meets all of their own needs, on every day that they cover. The other's needs play no part.
 - A trader who accepts one offer accepts any that leaves them at least as much of each thing they need. They also accept any that's no worse for them on each term: animals, money, days, loans, lifts, guarantees and their own fee.
-- A fee comes off its payer's cash of every kind, and adds to their loss at market prices, by just its amount. It changes nothing else that either trader judges by. No fee on the slate leaves its payer in debt, or pays for a promise that couldn't be kept without it.
-- Once a line has been read as a deal, it goes on the slate exactly when nobody in it, including you, promises more animals or money than they have. If not, the slate stays as it was, and the promise that's blamed is one that can't be kept. The buyer is never overdrawn, and no trader hands over an animal that they haven't got.
-- Whenever the slate changes, the new deal is read back. It never has a day, a payer or a guarantee that belongs to no promise.
+- Every refusal has a reason, and every reason is true: the need is that trader's, and it's unmet on that day, by that much. The reasons include each unmet need that you know, and a hint at the first that you don't.
 - The deal that you shake on is the one on the slate, and both traders have accepted those very terms.
-- Every refusal has a reason, and every reason that's chosen is true: the need is that trader's, and it's unmet on that day, by that much. Each unmet need that you know is among the reasons, and so is a hint at the first that you don't. Putting the reasons into words is only tested.
-- In each tale, no deal meets both traders' stated terms, where a deal meets them if it's no worse for that trader on each term. One that meets either's leaves a need of the other's unmet. No deal that can be kept suits both if the buyer gives only money, and the seller lends nothing and gives no lift.
-- Each tale has a deal that can be kept, suits both, and hurts neither in any of its seasons. What counts as being hurt is only tested.
-- A numbered morning's needs, belongings and stated terms are drawn again until they pass a check, which runs whenever it begins. It's proved that if they pass, all of the last two points hold for that morning, and each trader would accept their own stated terms. That every number finds such a draw, and that its traders are given just those needs, is tested on all 999.
-- Making a morning is given only its number, and can't reach the seed, the clock or any input. No turn words the line that `leave` shows, unless it ends the game.
-- The cough touches only the buyer, and does so exactly when a camel that they bought is handed over by day 60. How the ending tells it is only tested.
-- However the talk has gone, tea, a question on family and two on a need's cue uncover that need, and no question makes you lose one. That the game takes those typed lines as questions is only tested.
-- A line in which every part is read as a drop adds no promise, and changes none that it leaves. Reading a part as a drop, and dropping the right thing, are only tested.
-- A part that's read as a priced animal, like the camel in `$400 for the camel`, leaves each sale's count and day as they were, or sets the one that it gives. Reading a part that way is only tested.
-- A part that's read as something that the asked trader gives changes nobody else's promises, including yours, except that their fee replaces any other. Which parts those are, and what they're asked to take, are only tested.
-- A part that's read as a fee writes the sum and the payer that were read, with the buyer if there was none, and changes nothing else. No part that adds another term changes the fee. Reading a part as a fee, and who is to pay it, are only tested.
+
+The slate:
+- Once a line has been read as a deal, it goes on the slate exactly when nobody in it, including you, promises more animals or money than they have. If not, the slate stays as it was, and the promise that's blamed is one that can't be kept.
+- No trader hands over an animal that they haven't got. Neither the buyer nor a fee's payer is ever overdrawn. That counts your loan as the buyer's to spend, and takes their savings to arrive on time.
+- Whenever the slate changes, the new deal is read back. It never has a day, a payer or a guarantee that belongs to no promise.
+- A fee comes off its payer's cash of every kind, and adds to their loss at market prices, by just its amount. It changes nothing else that either trader judges by. Every promise on the slate could be kept without it.
+
+Tales and mornings:
+- No deal meets both traders' stated terms, and one that meets either's leaves a need of the other's unmet. To meet them is to be no worse for that trader on each term.
+- No deal that can be kept suits both if the buyer gives only money, and the seller lends nothing and gives no lift.
+- There's a deal that can be kept, suits both, and hurts neither in any season that can follow. What counts as being hurt is only tested.
+- Those three points are proved outright for the four tales. A numbered morning is drawn again until it passes a check. It's proved that they hold for any draw that passes, and that each trader in it would accept their own stated terms. That every number finds such a draw, and that the game is set up from just that draw, is tested on all 999.
+- A morning's number is all that goes into making it: never the seed, the clock or other input. The line that `leave` shows is only put together on a turn that ends the game.
+- In the four tales, however the talk has gone, you uncover a need with tea, a question on family, and two on the word that its hint has in brackets. In numbered mornings, it's only tested that those words lead to the right need. No question makes you lose a need that you've uncovered.
+- The cough touches only the buyer. In its season, it does so exactly when a camel that they bought is handed over by day 60.
+
+What each part of a line does, once it's been read. Whether it's understood at all, what kind of part it's taken for, and whom and what it's taken to name, are only tested.
+- A line that's all drops adds no promise, and changes none that it leaves. Dropping the right thing is only tested.
+- A priced animal, like the camel in `$400 for the camel`, leaves each sale's count and day as they were, unless it gives a new one.
+- Something that the asked trader gives changes nobody else's promises, with two exceptions. Their fee replaces any other, and your guarantee follows the later payment, so it grows if the buyer is asked to pay more then. What they're asked to take is only tested.
+- A fee writes the sum and the payer that were read, with the buyer if there was none, and changes nothing else. Adding any other term leaves the fee alone.
 
 ## What's only tested
 - How much milk, carriage or cash a deal leaves a trader with, and the whole of each reply. Both are compared with a model that walks through the season.
