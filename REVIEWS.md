@@ -34,3 +34,31 @@ The first three are the open questions in NOTES.md, and each does as it says the
 - **The buyer's fee can hurt the seller,** though the ticket says that it makes no difference to the other trader. With `--seed 1`, tale 1, `sell the camel for $500 and 6 goats, pay $50 on day 40` hurts nobody. Add `my fee is $10`, and the ending says that Hodan "had to keep coming back".
 - **The broker's guarantee grows with the payment, unasked.** Tale 3: `pay $200 on day 45, guarantee`, `Guled`, then `would you pay $500 on day 45?` leaves the broker guaranteeing $500. README.md called it proved that such a request changes none of the broker's promises.
 - **A name before a drop can make it do nothing.** Tale 1: `Hodan, drop the goats` leaves Warsame's goats on the slate, which is read back with no reason given.
+
+## 2027-01-09: a second look, at offers, questions and endings
+**Tried,** on the built program at 7bffc5a, whose code is the same as above. The bugs above aren't repeated.
+- 9,990 closed deals with no fee, ten in each morning, varied at random from the one that `leave` shows. A separate model, built from the printed notes, agreed with every ending: that the news foretold the season, who was hurt or protected, the loans, lifts and payments, and who had the better of it.
+- Every topic, three times over, with both traders of all 999 mornings. Each question was answered, and each need was uncovered.
+- The menu, odd seeds, a real terminal with Ctrl-D, and Windows line ends. Nothing panicked.
+- About 100 hand-written offers, trades and questions, which found the bugs below.
+
+In bugs 1 to 4, the slate is read back as it really is, but nothing says that it differs from what was typed.
+
+### Bugs, worst first
+1. **The price of a sale is paid by the one who sells,** when the other trader can't give it. What follows "for" is given in return, so each of these should be turned away.
+   - Tale 3: `sell a milk camel for $400 and 2 goats`, which is the first example in `help` with a lower sum. Guled has no goats. The slate says "Sahra gives 1 milk camel today, for good. Sahra gives 2 goats today, for good." She also gives the goats in `Guled buys a camel for $400 and 4 goats`.
+   - Tale 4: `would you sell a young camel for $300 and 2 goats?` Dualeh is made to give the goats, and hears the offer. Without `$300 and`, it's rightly turned away with "Ifrah has no goats."
+   - Tale 1: `sell the camel for $550`, then `Warsame sells 6 goats for $300`, or `Hodan buys 6 goats for $300`. Only the buyer pays the other trader. The slate has Warsame giving the goats and paying the $300 too, in place of his $550. `would you sell 6 goats for $200?`, put to him, is rightly turned away.
+2. **What's offered to a trader is taken from them, or goes to the other.** It should go to the trader who is named, as it does with `give`, or be turned away.
+   - Tale 2: `sell a camel for $400, pay $150 on day 50, lift`, then `offer Amina a guarantee`. Jama should vouch, as he does after `give Amina a guarantee` and `would you take a guarantee?`, and she'd accept. The broker's purse is staked on her payment to Jama, and she refuses for want of the vouching.
+   - `morning 11`, where both have a lorry: `offer Elmi a lift`, or `offer a lift to Elmi`. The slate says "Elmi drives Zamzam and the loads home by lorry."
+   - Tale 4: `offer Dualeh 2 goats` writes "Dualeh gives 2 goats today, for good." `offer Dualeh a loan of $100` writes "You lend Ifrah $100 until day 90."
+3. **A loan "for one season" replaces the later payment with $1.** Tale 4: `pay $200 on day 80`, then `lend a milk camel for one season`, or `for 1 season`. It should be a loan until the rains, as `for the season` is, or be turned away, as `for a season` is. The slate has the loan, and "Ifrah pays $1 on day 90." The $200 is gone.
+4. **A loan of money and goats gives the goats for good.** Tale 4: `Ifrah`, then `would you take a loan of $100 and 2 goats?` The goats should be lent, or the line turned away. The slate says "Dualeh gives 2 goats today, for good." This may be bug 2 of the review above, in other words.
+5. **A trader denies having been asked about their family.** Tale 2: `Amina`, `tea`, `how is your family today?`, `rope`, `rope`. She should tell her private need, as she does without "today". She answers the question with the resin, and then says "You haven't so much as asked after my family".
+
+### For the owner to decide
+- **A private need can be had with no question about family.** Tale 1: `tea`, `price`, `money`, `money`, and Hodan tells of Nimco's fees. NOTES.md says that it takes one. A test has talk of the twins count as asking, but here she only hinted at them, in answer to a question on price.
+- **The notes give one day for a need that lasts until the rains.** `morning 27`: `tea`, `family`, `vow`, `vow` notes that "Zamzam needs to own 1 she-camel on day 24", and her story names no other day. After `Zamzam gives a milk camel on day 26, Roble gives 3 goats, pay $420` and `offer`, she objects that "I'd have no she-camel on day 26". NOTES.md has the rule, but the game doesn't tell the player.
+- **The news warns of a cough "this month", but it strikes through day 60.** With `--seed 2`, `morning 28`, close `Ubah gives a young camel on day 60, Sagal gives a lift, pay $190, pay $170 on day 79`. The camel sickens, and the ending says that "the news had warned of it".
+- **A common word can outweigh the subject of a question.** Tale 1: `how much milk do the twins need until the rains?` gets the news, and Warsame answers `what other animals do you have?` with gossip about Hodan.
