@@ -1,9 +1,7 @@
 # Notes
 
 ## Open questions
-- **Has a seller any money of their own to pay a fee from?** No tale or morning gives them any, so by rule 3 their fee has to come out of today's payment. `Hodan pays me $20` is stopped at the slate until she's paid $20 today, and so is `drop the payment` while she owes a fee.
-- **Who pays after `Hodan, my fee is $20`?** Here the buyer does, since it asks nothing of her. `Hodan, pay me $20` and `would you pay me $20?` do ask, so by rule 12 that trader pays.
-- **May the buyer's fee hurt the seller when money is late?** It never changes the seller's answer. But it's gone from the buyer's pocket, so it can be why a later payment is held up.
+None.
 
 ## Rules that must always hold
 1. A trader's needs are fixed before I sit down. Nothing that I say or offer changes what they'll accept.
@@ -44,6 +42,9 @@
 - Only the buyer pays the other trader, once today and once on a later day. Only the broker lends money or guarantees it, and one purse has to cover both.
 - A deal has one fee at most, which either trader pays the broker today. The buyer pays if nobody is named. A later line replaces it whoever pays, and a fee of $0 removes it.
 - The payer counts a fee as money gone, from every kind of cash and at market prices. It changes nothing for the other trader, the broker's purse, or who had the better of the bargain. Both traders still have to accept the slate again when it changes.
+- The buyer's fee is gone from their pocket, so it can be why a later payment is held up.
+- A seller has no money but today's payment, so "drop the payment" is stopped at the slate while they owe a fee.
+- The buyer pays after "Hodan, my fee is $20", since it asks nothing of her.
 - A fee is money, and stands by itself. "Pay me 2 goats", "pay Hodan a fee of $5", "pay me $20 for the camel" and "lend 2 goats for a fee of $5" are turned away. So is an animal or a sum with no verb of its own after a fee, as in "pay me $20 and $30 on day 40".
 - "And pay me" is asked of the trader who was told to do something before it, as in "Hodan, sell the camel for $550 and pay me $20". After just a comma, the buyer pays.
 - "Drop Hodan's fee" is turned away if the fee is Warsame's.
