@@ -89,7 +89,7 @@ What each part of a line does, once it's been read. Whether it's understood at a
 | tales.stet | The list of tales, their solutions, and the proof that each is fair |
 | draft, plot, device | Drawing a numbered morning's needs and belongings, and the proof that they're fair |
 | morning, mornings/ | Giving them traders, stories and advice |
-| words, clause, request, terms | Reading what you type |
+| words, part, clause, request, terms | Reading what you type |
 | talk, reply, slate, wording, page | Answering it |
 | fortune, season | The ending |
 | game, main | Commands, input and output |

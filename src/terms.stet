@@ -5,6 +5,7 @@ import ./clause {
   subject_of, verb_of, which_day, without_determiners,
 }
 import ./deal { Animal, Day, Deal, Dollars, Fee, Head, Loan, Pledge, Sale, Side, is_tidy, last_day }
+import ./part { Part, is_separator, parts_of }
 import ./request { Request }
 import ./tale { Tale }
 import ./words { is_among }
@@ -60,8 +61,8 @@ pub fn amend(tale: Tale, slate: Deal, line: [Text], asked: Side? = none) -> Deal
   claim if succeeds and add never called { is_left_of(result, slate) }
   claim if succeeds and is_tidy(slate) { is_tidy(result) }
 
+  parts = parts_of(tale, line)
   var deal = slate
-  var start = 0
   var previous = Clause {}
   var written = List<Term>()
   var guarantees = List<Clause>()
@@ -69,62 +70,55 @@ pub fn amend(tale: Tale, slate: Deal, line: [Text], asked: Side? = none) -> Deal
   var subject: Text? = none
   var addressed: Side? = none  // The trader who is being told what to do, as in "Hodan, sell it".
   var request = asked.map(side => Request(tale, side, line))
-  var is_traded = opens_with_trade(tale, line)  // The clause is on one side of a "for".
-  for end in 0..=line.size {
+  var is_traded = opens_with_trade(parts)  // The clause is on one side of a "for".
+  for index, part in parts {
     invariant if add never called { is_left_of(deal, slate) }
 
     // This is the one part of being tidy that `tidy` can't restore.
     invariant if is_tidy(slate) and deal.paid_later > 0 { deal.due > 0 }
 
-    if end < line.size and not is_separator(tale, line[start..], end - start) { continue }
-    if end > start {
-      words = with_subject(subject, without_listener(tale, line[start..end]))
-      follows_for = line[..start] is [.., "for"]
-      var clause = read_after(tale, previous, words, follows_for)
-      if edit request is some(open) { clause = open.assign(tale, clause, words, line[..start]) }
-      if clause.giver is none and also_asks_fee(clause, words, line[..start]) {
-        clause.giver = addressed
-      }
-
-      is_traded = follows_for
-        or is_traded and clause.verb is none
-        or clause.verb == :give and opens_with_trade(tale, line[end..])
-      clause.keeps_sale = is_traded and names_known_animal(tale, clause, words)
-      if count_actions(tale, words) > 0 {
-        subject = subject_of(tale, words)
-        if subject is some(name) {
-          addressed = if words.any(word => needs_subject(word)) {
-            none
-          } else {
-            tale.side_named(name)
-          }
-        }
-      }
-
-      if clause.is_dropped {
-        for term in matching(dropped_terms(tale, clause), clause, deal) {
-          if written.has(term) {
-            fail muddle("That line sets {term.title()}, and then drops it.")
-          }
-
-          strike(term, edit deal)
-        }
-      } else {
-        term = add(tale, clause, edit deal)
-        if written.has(term) { fail set_twice(term) }
-        written.push(term)
-        if term is :guarantee | :vouching(_) { guarantees.push(clause) }
-        if has_later_day and term.has_day() and points_back(clause, line[..start], line[end..]) {
-          fail which_day()
-        }
-
-        if (clause.day else 0) > 0 or (clause.until else 0) > 0 { has_later_day = true }
-      }
-
-      previous = clause
+    words = with_subject(subject, without_listener(tale, part.words))
+    follows_for = part.link == :in_return
+    var clause = read_after(tale, previous, words, follows_for)
+    if edit request is some(open) { clause = open.assign(tale, clause, words, part.before) }
+    if clause.giver is none and also_asks_fee(clause, words, part.before) {
+      clause.giver = addressed
     }
 
-    start = end + 1
+    is_traded = follows_for
+      or is_traded and clause.verb is none
+      or clause.verb == :give and opens_with_trade(parts[index + 1..])
+    clause.keeps_sale = is_traded and names_known_animal(tale, clause, words)
+    if count_actions(tale, words) > 0 {
+      subject = subject_of(tale, words)
+      if subject is some(name) {
+        addressed = if words.any(word => needs_subject(word)) {
+          none
+        } else {
+          tale.side_named(name)
+        }
+      }
+    }
+
+    if clause.is_dropped {
+      for term in matching(dropped_terms(tale, clause), clause, deal) {
+        if written.has(term) {
+          fail muddle("That line sets {term.title()}, and then drops it.")
+        }
+
+        strike(term, edit deal)
+      }
+    } else {
+      term = add(tale, clause, edit deal)
+      if written.has(term) { fail set_twice(term) }
+      written.push(term)
+      if term is :guarantee | :vouching(_) { guarantees.push(clause) }
+      if has_later_day and term.has_day() and points_back(clause, part) { fail which_day() }
+
+      if (clause.day else 0) > 0 or (clause.until else 0) > 0 { has_later_day = true }
+    }
+
+    previous = clause
   }
 
   // A later part of the line may have changed what's guaranteed.
@@ -203,44 +197,18 @@ fn check_fee_stands_alone(previous: Clause, clause: Clause, follows_for: Bool) {
   }
 }
 
-// Says whether the clause between these words is dated by an earlier one, as "then pay $5" and "pay
-// $5 10 days later" are.
-fn points_back(clause: Clause, before: [Text], after: [Text]) -> Bool {
-  is_beside_then = before is [.., "then"] | [.., "then", ","] or after is ["then", ..]
+// Says whether a clause is dated by an earlier one, as "then pay $5" and "pay $5 10 days later"
+// are.
+fn points_back(clause: Clause, part: Part) -> Bool {
+  is_beside_then = part.before is [.., "then"] | [.., "then", ","] or part.after is ["then", ..]
   clause.is_day_relative or clause.day is none and is_beside_then
 }
 
-// Says whether the word at `at` ends the clause that `words` begin with. "For" does in "a camel for
-// $900" and "$900 for the camel", but not in "for 30 days" or "vouch for the camel".
-fn is_separator(tale: Tale, words: [Text], at: Size) -> Bool {
-  if words[at] != "for" { return words[at] is "," | ";" or is_word_joiner(words[at]) }
-  (before, after) = (words[..at], words[at + 1..])
-  if before.last() is some(word) and verb_of(word) == :vouch { return false }
-  is_thing = begins_with_animal(tale, after) or match without_determiners(tale, after) {
-    ["day" | "days", ..] | [_, "day" | "days", ..] | [] => return false
-    [next, ..] => next == "$" or number_of(next) is not none or is_lift(next)
-  }
-
-  if is_thing { not lacks_object(tale, before) } else { after is ["a", ..] | ["the", "loan", ..] }
-}
-
-// Recognizes a guarantee or a loan that has yet to say what it's for, as in "Jama gives a
-// guarantee".
-fn lacks_object(tale: Tale, words: [Text]) -> Bool {
-  clause = Clause.read(tale, words)
-  (clause.is_guarantee() or words is [.., "loan"])
-    and clause.number is none
-    and not clause.names_thing()
-}
-
 // Says whether a "for" brings in a price before any verb, as in "the camel and the goats for $900".
-fn opens_with_trade(tale: Tale, line: [Text]) -> Bool {
-  var start = 0
-  for end, word in line {
-    if verb_of(word) is not none { return false }
-    if not (is_separator(tale, line[start..], end - start) catch _ { return false }) { continue }
-    if word == "for" { return true }
-    start = end + 1
+fn opens_with_trade(parts: [Part]) -> Bool {
+  for part in parts {
+    if part.link == :in_return { return true }
+    if part.words.any(word => verb_of(word) is not none) { return false }
   }
 
   false

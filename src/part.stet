@@ -1,0 +1,58 @@
+// Splits a line of terms into parts, each of which does one thing.
+import ./clause {
+  Clause, begins_with_animal, is_lift, is_word_joiner, number_of, verb_of, without_determiners,
+}
+import ./tale { Tale }
+
+// What ties a part to the one before it.
+pub type Link =
+  | comma      // The first part has this too.
+  | joiner     // "And", or a word like it.
+  | in_return  // "For".
+
+// `before` and `after` are all the rest of the line.
+pub data Part { link: Link, before: [Text], words: [Text], after: [Text] }
+
+pub fn parts_of(tale: Tale, line: [Text]) -> List<Part> {
+  from line
+
+  var parts = List<Part>(), start = 0, link = Link.comma
+  for end in 0..=line.size {
+    if end < line.size and not is_separator(tale, line[start..], end - start) { continue }
+    if end > start {
+      parts.push(Part { link, before: line[..start], words: line[start..end], after: line[end..] })
+      link = :comma
+    }
+
+    if line.get(end) is some(word) and word is not "," | ";" {
+      link = if word == "for" { :in_return } else { :joiner }
+    }
+
+    start = end + 1
+  }
+
+  parts
+}
+
+// Says whether the word at `at` ends the clause that `words` begin with. "For" does in "a camel for
+// $900" and "$900 for the camel", but not in "for 30 days" or "vouch for the camel".
+pub fn is_separator(tale: Tale, words: [Text], at: Size) -> Bool {
+  if words[at] != "for" { return words[at] is "," | ";" or is_word_joiner(words[at]) }
+  (before, after) = (words[..at], words[at + 1..])
+  if before.last() is some(word) and verb_of(word) == :vouch { return false }
+  is_thing = begins_with_animal(tale, after) or match without_determiners(tale, after) {
+    ["day" | "days", ..] | [_, "day" | "days", ..] | [] => return false
+    [next, ..] => next == "$" or number_of(next) is not none or is_lift(next)
+  }
+
+  if is_thing { not lacks_object(tale, before) } else { after is ["a", ..] | ["the", "loan", ..] }
+}
+
+// Recognizes a guarantee or a loan that has yet to say what it's for, as in "Jama gives a
+// guarantee".
+fn lacks_object(tale: Tale, words: [Text]) -> Bool {
+  clause = Clause.read(tale, words)
+  (clause.is_guarantee() or words is [.., "loan"])
+    and clause.number is none
+    and not clause.names_thing()
+}

@@ -1,0 +1,16 @@
+import ./tales/wedding
+import ./words as typed
+
+fn linked(line: Str) -> List<(Link, Text)> {
+  words = typed.split(line)
+  parts_of(wedding.story, words).map(part => (part.link, part.words.join(" ")))
+}
+
+test "each part is tied to the one before by a comma, a joiner or a for" {
+  expect linked("lend Subax for 9 days for $5, and then vouch for her; lift,") == [
+    (:comma, "lend subax for 9 days"),
+    (:in_return, "$ 5"),
+    (:joiner, "vouch for her"),
+    (:comma, "lift"),
+  ]
+}
