@@ -1258,3 +1258,26 @@ test "the fee can be dropped at either table" {
   expect slate_after(["pay me $20", "{each("Hodan", "Warsame")}, drop {each("my", "the")} fee"])
     == []
 }
+
+test "the one who sells doesn't pay the price" {
+  taxi = each(
+    "sell a milk camel for $400 and 2 goats",
+    "Guled buys a camel for $400 and 4 goats",
+    "sell a camel for 4 goats",
+  )
+  expect_unheard([taxi], "Guled has no goats.", tale_number: 3)
+  asking = "would you sell a young camel for $300 and 2 goats?"
+  expect_unheard([asking], "Ifrah has no goats.", tale_number: 4)
+  wedding_line = each("Warsame sells 6 goats for $300", "Hodan buys 6 goats for $300")
+  expect_unheard(["sell the camel for $550", wedding_line], "It's the buyer who pays.")
+}
+
+test "goats before the for are sold, and goats after it are part of the price" {
+  expect slate_after(["sell a camel and 4 goats for $400"], tale_number: 3) == [
+    "Sahra gives 1 milk camel today, for good.",
+    "Sahra gives 4 goats today, for good.",
+    "Guled pays $400 today.",
+  ]
+  expect slate_after(["sell the camel for $550", "sell the camel for $550 and 6 goats"])
+    == [camel_today, "Warsame gives 6 goats today, for good.", "Warsame pays $550 today."]
+}
