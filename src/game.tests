@@ -1281,3 +1281,67 @@ test "goats before the for are sold, and goats after it are part of the price" {
   expect slate_after(["sell the camel for $550", "sell the camel for $550 and 6 goats"])
     == [camel_today, "Warsame gives 6 goats today, for good.", "Warsame pays $550 today."]
 }
+
+// Both traders have a lorry in morning 11, and both have goats in morning 49.
+fn markets() -> List<Tale> { tales.all + [morning.tale_of(11), morning.tale_of(49)] }
+
+// Expects that a line writes just this deal on a blank slate if it can be kept, and is otherwise
+// turned away. Returns the reply.
+fn expect_written(take game: Game, line: Str, meant: Deal?) -> Text {
+  answer = game.reply([line])
+  tale = game.tale
+  backed = if meant is some(deal) and tale.means.overreach(deal) is none { meant } else { none }
+  if game.bargain.slate != (backed else Deal {}) {
+    panic("\"{line}\" wrote \"{slate.as_typed(tale, game.bargain.slate)}\". {answer}")
+  }
+
+  expect answer.ends_with("You leave the slate as it was.") == (backed is none)
+  answer
+}
+
+// Returns the deal in which this trader does each of the favours, or none if no deal can say so.
+fn done_by(giver: Side, deeds: [Favour], take deal: Deal = Deal {}) -> Deal? {
+  for deed in deeds { deal = try deed.done(deal, giver, giver.other()) }
+  deal
+}
+
+fn has(tale: Tale, side: Side, animal: Animal) -> Bool { tale.means.stock(side).count(animal) > 0 }
+
+test "the whole price of an animal comes from the trader who gets it, or the line is turned away" {
+  (tale, giver) = (markets()[each(0..markets().size)], each(Side.all))
+  (name, other) = (tale.trader(giver).name, tale.trader(giver.other()).name)
+  var game = new_game(tale)
+  _ = game.reply([name])
+  for kind in Animal.all.filter(kind => has(tale, giver, kind)) {
+    var sales: List<Text> = ["{name} sells", "{other} buys", "would you sell", "{name}, trade"]
+    if not has(tale, giver.other(), kind) { sales.extend(["sell", "buy"]) }
+    sold = done_by(giver, [:sale(kind)]) else panic("anyone can sell")
+    for sale in sales {
+      for favour in favours {
+        opening = "{sale} a {kind.noun} for"
+        _ = expect_written(
+          game,
+          "{opening} {favour.phrase()}",
+          done_by(giver.other(), [favour], sold),
+        )
+        for first in [Favour.money, Favour.lift].filter(first => first != favour) {
+          line = "{opening} {first.phrase()} and {favour.phrase()}"
+          _ = expect_written(game, line, done_by(giver.other(), [first, favour], sold))
+        }
+      }
+    }
+  }
+}
+
+test "a named trader gets what follows for, whatever they give for it" {
+  (tale, giver) = (markets()[each(0..markets().size)], each(Side.all))
+  game = new_game(tale)
+  for given in favours.filter(favour => favour != :money_loan) {
+    for taken in favours {
+      line = "the {giver} gives {given.phrase()} for {taken.phrase()}"
+      half = done_by(giver, [given])
+      meant = if half is some(deal) { done_by(giver.other(), [taken], deal) } else { none }
+      _ = expect_written(game, line, meant)
+    }
+  }
+}
