@@ -1,7 +1,7 @@
 # Notes
 
 ## Open questions
-None.
+- **Should `pay $300 for 6 goats` and `lend 4 goats for $50` be turned away in tale 1?** Both still have Warsame give the goats and pay. They name nobody and sell nothing before the "for", and in `sell the camel and lend 4 goats for $550` the price is rightly his.
 
 ## Rules that must always hold
 1. A trader's needs are fixed before I sit down. Nothing that I say or offer changes what they'll accept.
@@ -20,18 +20,21 @@ None.
 14. A morning's number alone fixes what its traders need and have, and they tell me just that.
 15. The ending never credits my deal with a sale, loan, lift or guarantee that it didn't have.
 16. The ending tells of just the fee that was on the slate, and of who paid it.
+17. When my line says who gives, gets or pays something, the slate never has it the other way round.
 
 ## Other rules
 - There's no limit on questions or offers, and a trader never loses patience.
 - Terms that promise more than someone has are stopped at the slate, so no trader hears them, however good they'd be. If any part of a line is stopped or can't be understood, none of it is written.
 - "For the camel", "for her camels", "for 2 of Hodan's camels" and "for Subax" mean the sale of that kind that the slate has from that giver. So does each such animal listed after it, and one that comes before its price, as in "offer the camel for $400" and "sell the camel for $400", or the same with "buy", "give", "trade" or "take". With no such sale, they write one, as "for a camel" does. Vouching for the camel writes no sale.
+- The thing after "for" comes from the trader who gets the thing before it, and is turned away if it's said to be the other's. The exception is a payment, a loan or a lift that's the buyer's only because the line names nobody.
+- So does each animal, sum or lift that's listed after it, if the verb is "sell", "buy" or "trade", or the buyer is giving the price. After just a comma, a sum, a lift or a thing that says whose it is starts a term of its own.
 - A priced animal needn't say its kind or its giver if just one sale on the slate fits it. If two do, the line is asked which.
 - An animal with no verb of its own is turned away after any guarantee, as in "vouch for the young camel and the milk camel", and so is a sum after the broker's guarantee. So is "I lend $100 for the camel".
 - "Lend" covers the animals listed after it, unless one is "for good". "On loan" covers only the animal before it. Money "in advance" is paid today, and "an advance" is the broker's loan.
 - A verb such as "pays" or "vouches" that has no name before it takes the name from the verb before, as in "Jama sells a camel and vouches".
 - An offer goes to the trader whose name follows "offer", or follows "to" before any verb, as in "offer the camel to Warsame". Any other name is part of the terms, and the trader beside the broker hears them.
 - "Would you…" is an offer if it names an amount or a whole trade. "A goat", "a lift" and "a guarantee" are amounts. Otherwise it's a question.
-- In such an offer, the trader's verb covers each thing listed after it, but for a sum after "sell", "buy" or "vouch", which is the price. The thing after "for" goes the other way, unless it says whose it is. To "trade" a thing is to give it.
+- In such an offer, the trader's verb covers each thing listed after it, but for a sum after "sell", "buy" or "vouch", which is the price. To "trade" a thing is to give it.
 - A later verb is that trader's too if "and" joins it, or ends its list, as in "would you sell a camel, lend 3 goats and vouch?" One that only follows a comma, or follows another subject, starts an ordinary term.
 - A seller who is asked to take a guarantee gets the broker's, and a buyer gets the seller's vouching.
 - Terms that have a sign such as % or &, or "milk" with no animal, are turned away.

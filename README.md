@@ -29,6 +29,7 @@ A line of terms has some limits. If it breaks one, it's turned away with the rea
 - An "until" needs its day, as in `until day 30` or `until the rains`. `until then` is turned away.
 - Days count from today. Once a line has named a later day, a part that's dated by "then" or "10 days later" is turned away, as in `lend 4 goats until day 29, then sell the camel`.
 - Each part does one thing, with one first day and one last day. Join parts with "and", "for" or a comma, and not with a full stop.
+- A price goes the other way from what's sold. In `sell a camel for $400 and 2 goats`, the sum and the goats both come from the trader who gets the camel. Only the buyer can pay, so `sell 6 goats for $300` is turned away if the goats are the buyer's. So is one price for things that come from both traders.
 - A drop takes whole terms, and only those with the amount and the day that you name. To go from 6 goats to 4, write `give 4 goats`, since `drop 2 goats` is turned away.
 - Any animal, sum or day that you name in a guarantee has to match the sale or the later payment that it covers.
 
@@ -89,7 +90,7 @@ What each part of a line does, once it's been read. Whether it's understood at a
 | tales.stet | The list of tales, their solutions, and the proof that each is fair |
 | draft, plot, device | Drawing a numbered morning's needs and belongings, and the proof that they're fair |
 | morning, mornings/ | Giving them traders, stories and advice |
-| words, part, clause, request, terms | Reading what you type |
+| words, part, clause, request, trade, terms | Reading what you type |
 | talk, reply, slate, wording, page | Answering it |
 | fortune, season | The ending |
 | game, main | Commands, input and output |

@@ -4,7 +4,10 @@ import ./tale { Tale }
 import ./words { is_among, mention }
 
 // What to tell a player whose terms can't be understood.
-pub data Muddle { message: Text }
+pub data Muddle {
+  message: Text,
+  is_wrong_way: Bool = false,  // The words were understood, but that trader can't give the thing.
+}
 
 pub type Verb = give | lend | pay | guarantee | vouch
 
@@ -334,6 +337,9 @@ pub fn Clause.can_mean(self, kind: Animal) -> Bool {
 }
 
 pub fn Clause.names_thing(self) -> Bool { @names_animal() or @has_money or @has_lift }
+
+// After just a comma, a sum, a lift or anything that says whose it is can be a term by itself.
+pub fn Clause.is_listed_by_comma(self) -> Bool { @names_animal() and @giver is none }
 
 // Tells a clause such as "pay $5" or "I guarantee it" from one that only names a thing, such as
 // "the payment", "my loan" or "the camel that Hodan sells".

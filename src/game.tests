@@ -1299,9 +1299,10 @@ fn expect_written(take game: Game, line: Str, meant: Deal?) -> Text {
   answer
 }
 
-// Returns the deal in which this trader does each of the favours, or none if no deal can say so.
-fn done_by(giver: Side, deeds: [Favour], take deal: Deal = Deal {}) -> Deal? {
-  for deed in deeds { deal = try deed.done(deal, giver, giver.other()) }
+// Returns the deal in which `giver` does each of the favours, or none if no deal can say so.
+// `named` is the trader whom the line speaks of.
+fn done_by(giver: Side, named: Side, deeds: [Favour], take deal: Deal = Deal {}) -> Deal? {
+  for deed in deeds { deal = try deed.done(deal, giver, named) }
   deal
 }
 
@@ -1315,18 +1316,14 @@ test "the whole price of an animal comes from the trader who gets it, or the lin
   for kind in Animal.all.filter(kind => has(tale, giver, kind)) {
     var sales: List<Text> = ["{name} sells", "{other} buys", "would you sell", "{name}, trade"]
     if not has(tale, giver.other(), kind) { sales.extend(["sell", "buy"]) }
-    sold = done_by(giver, [:sale(kind)]) else panic("anyone can sell")
+    sold = done_by(giver, giver, [:sale(kind)]) else panic("anyone can sell")
     for sale in sales {
+      named = if sale.contains("buy") { giver.other() } else { giver }
       for favour in favours {
-        opening = "{sale} a {kind.noun} for"
-        _ = expect_written(
-          game,
-          "{opening} {favour.phrase()}",
-          done_by(giver.other(), [favour], sold),
-        )
-        for first in [Favour.money, Favour.lift].filter(first => first != favour) {
-          line = "{opening} {first.phrase()} and {favour.phrase()}"
-          _ = expect_written(game, line, done_by(giver.other(), [first, favour], sold))
+        for price in [[favour][..], [Favour.money, favour][..], [Favour.lift, favour][..]] {
+          if price is [first, second] and first == second { continue }
+          line = "{sale} a {kind.noun} for {price.map(thing => thing.phrase()).join(" and ")}"
+          _ = expect_written(game, line, done_by(giver.other(), named, price, sold))
         }
       }
     }
@@ -1339,9 +1336,33 @@ test "a named trader gets what follows for, whatever they give for it" {
   for given in favours.filter(favour => favour != :money_loan) {
     for taken in favours {
       line = "the {giver} gives {given.phrase()} for {taken.phrase()}"
-      half = done_by(giver, [given])
-      meant = if half is some(deal) { done_by(giver.other(), [taken], deal) } else { none }
+      half = done_by(giver, giver, [given])
+      meant = if half is some(deal) { done_by(giver.other(), giver, [taken], deal) } else { none }
       _ = expect_written(game, line, meant)
     }
   }
+}
+
+test "a price isn't paid by a seller, however the sale is put" {
+  (line, tale_number) = each(
+    (each("trade", "give", "offer", "offer Guled") + " a camel for $400 and 2 goats", 3),
+    (each("sell a camel for $400, 2 goats", "sell a camel for Sahra's 2 goats"), 3),
+    (each("lend a camel for 2 goats", "would you sell the camel for the goat?"), 3),
+    (each("sell 6 goats and the camel for $550", "sell the camel and 6 goats for $550"), 1),
+    (each("6 goats for $300", "Warsame, would you sell 6 goats, $300 today?"), 1),
+  )
+  expect_unheard([line], "", tale_number)
+}
+
+test "what needn't be part of a price stays with whoever can give it" {
+  (line, plain, tale_number) = each(
+    ("Warsame pays $300 for the camel and $200 on day 40", "a camel, $300, $200 on day 40", 1),
+    ("pay $550 for the camel and 6 goats", "a camel, $550, 6 goats", 1),
+    ("sell the camel for $550 and a fee of $5", "a camel, $550, pay me $5", 1),
+    ("sell a camel and give a lift for $400", "a camel, lift, $400", 2),
+    ("sell a camel for $400 and lend 2 goats", "a camel, $400, lend 2 goats", 3),
+    ("sell a camel for $400, 2 goats from Sahra", "a camel, $400, 2 goats", 3),
+  )
+  expect slate_after([line], tale_number) == slate_after(["give {plain}"], tale_number)
+  expect not slate_after([line], tale_number).is_empty()
 }

@@ -1,12 +1,14 @@
 // Splits a line of terms into parts, each of which does one thing.
 import ./clause {
-  Clause, begins_with_animal, is_lift, is_word_joiner, number_of, verb_of, without_determiners,
+  Clause, begins_with_animal, count_actions, is_lift, is_word_joiner, number_of, verb_of,
+  without_determiners,
 }
 import ./tale { Tale }
 
 // What ties a part to the one before it.
 pub type Link =
   | comma      // The first part has this too.
+  | list       // A comma, in a list that "and" ends, as in "a goat, a lift and $5".
   | joiner     // "And", or a word like it.
   | in_return  // "For".
 
@@ -31,8 +33,21 @@ pub fn parts_of(tale: Tale, line: [Text]) -> List<Part> {
     start = end + 1
   }
 
+  mark_lists(tale, edit parts)
   parts
 }
+
+fn mark_lists(tale: Tale, edit parts: List<Part>) {
+  var is_next_joined = false
+  for index in reverse 0..parts.size {
+    edit part = parts[index]
+    is_thing = not has_verb(tale, part.words)
+    if index > 0 and is_thing and is_next_joined and part.link == :comma { part.link = :list }
+    is_next_joined = is_thing and part.link is :joiner | :list
+  }
+}
+
+pub fn has_verb(tale: Tale, words: [Text]) -> Bool { count_actions(tale, words) > 0 }
 
 // Says whether the word at `at` ends the clause that `words` begin with. "For" does in "a camel for
 // $900" and "$900 for the camel", but not in "for 30 days" or "vouch for the camel".

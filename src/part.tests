@@ -14,3 +14,8 @@ test "each part is tied to the one before by a comma, a joiner or a for" {
     (:comma, "lift"),
   ]
 }
+
+test "a comma is part of a list only if an and ends that list" {
+  expect linked("give a goat, $5, a lift and Subax, $9, pay $1 and $2").map(part => part.0)
+    == [:comma, :list, :list, :joiner, :comma, :comma, :joiner]
+}

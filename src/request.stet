@@ -41,15 +41,10 @@ pub fn Request.assign(
   before: [Text],
 ) -> Clause {
   if before is [.., "for"] {
-    // What's given in return comes from the other trader, unless it says whose it is.
-    if @verb.take() is some(verb) and clause.giver is none and not clause.is_by_broker {
-      clause = with_giver(tale, clause, @asked, is_receiving(verb))
-    }
+    @verb = none  // What's given in return is left to Trade.
   } else {
     @follow_verb(tale, clause, words, before)
-    if @verb is some(verb) and not is_price(verb, clause) {
-      clause = with_giver(tale, clause, @asked, not is_receiving(verb))
-    }
+    if @verb is some(verb) { clause = as_deed(tale, clause, @asked, verb) }
   }
 
   check_is_owned(tale, clause)
@@ -82,15 +77,18 @@ fn Request.follow_verb(edit self, tale: Tale, clause: Clause, words: [Text], bef
 
 const subjects = "i he she broker"
 
-// Money isn't bought or sold, so the sum in "sell the camel, $500 today" is her price.
-fn is_price(verb: Str, clause: Clause) -> Bool {
-  is_among(verb, "sell buy vouch")
+// Returns the clause as something that's done with this trader's verb.
+fn as_deed(tale: Tale, take clause: Clause, doer: Side, verb: Str) -> Clause {
+  // Money isn't bought or sold, so the sum in "sell the camel, $500 today" is her price.
+  is_price = is_among(verb, "sell buy vouch")
     and clause.verb is none
     and not (clause.names_animal() or clause.has_lift)
+  if is_price and (clause.is_fee or verb == "vouch") { return clause }
+  with_giver(tale, clause, doer, is_receiving(verb) == is_price)
 }
 
-// Returns the clause as something that the asked trader gives, or else receives.
-fn with_giver(tale: Tale, take clause: Clause, asked: Side, gives: Bool) -> Clause {
+// Returns the clause as something that this trader gives, or else receives.
+pub fn with_giver(tale: Tale, take clause: Clause, asked: Side, gives: Bool) -> Clause {
   // Rule 12: what the trader is asked to give is theirs alone, and what they take isn't from them.
   claim if succeeds and gives { result.giver == asked and not result.is_by_broker }
   claim if succeeds and not gives { result.giver != asked }
@@ -99,10 +97,17 @@ fn with_giver(tale: Tale, take clause: Clause, asked: Side, gives: Bool) -> Clau
   giver = if gives { asked } else { asked.other() }
   if (clause.giver else giver) != giver or gives and clause.is_by_broker {
     deed = if gives { "give what's someone else's" } else { "take what's already theirs" }
-    fail Muddle { message: "You can't ask {tale.trader(asked).name} to {deed}." }
+    fail Muddle {
+      message: "You can't ask {tale.trader(asked).name} to {deed}.",
+      is_wrong_way: true,
+    }
   }
 
-  if gives or not comes_from_broker(clause, asked) { clause.giver = giver }
+  if clause.giver is none and (gives or not comes_from_broker(clause, asked)) {
+    clause.giver = giver
+    check_is_owned(tale, clause)
+  }
+
   clause
 }
 
@@ -121,6 +126,6 @@ fn check_is_owned(tale: Tale, clause: Clause) {
   kinds = Animal.all.filter(kind => clause.can_mean(kind))
   if kinds.all(kind => tale.means.stock(giver).count(kind) == 0) {
     noun = clause.animal?.noun else "camel"
-    fail Muddle { message: "{tale.trader(giver).name} has no {noun}s." }
+    fail Muddle { message: "{tale.trader(giver).name} has no {noun}s.", is_wrong_way: true }
   }
 }

@@ -8,6 +8,7 @@ import ./deal { Animal, Day, Deal, Dollars, Fee, Head, Loan, Pledge, Sale, Side,
 import ./part { Part, is_separator, parts_of }
 import ./request { Request }
 import ./tale { Tale }
+import ./trade { Trade }
 import ./words { is_among }
 
 // A place on the slate, which holds one promise.
@@ -40,6 +41,16 @@ fn Term.has_day(self) -> Bool {
   self is :sale(_, _) | :loan(_, _) | :payment_today | :later_payment | :fee
 }
 
+// Returns the trader who gets what's promised, or none if the broker does.
+fn Term.receiver(self) -> Side? {
+  match self {
+    :sale(giver, _) | :loan(giver, _) | :vouching(giver) | :lift(giver) => giver.other()
+    :payment_today | :later_payment | :guarantee => :seller
+    :advance => :buyer
+    :fee => none
+  }
+}
+
 // Tells terms from questions, by the first word after any subject.
 pub fn are_terms(tale: Tale, line: [Text]) -> Bool {
   at = line.find_where(word => {
@@ -70,6 +81,7 @@ pub fn amend(tale: Tale, slate: Deal, line: [Text], asked: Side? = none) -> Deal
   var subject: Text? = none
   var addressed: Side? = none  // The trader who is being told what to do, as in "Hodan, sell it".
   var request = asked.map(side => Request(tale, side, line))
+  var trade = Trade()
   var is_traded = opens_with_trade(parts)  // The clause is on one side of a "for".
   for index, part in parts {
     invariant if add never called { is_left_of(deal, slate) }
@@ -81,6 +93,7 @@ pub fn amend(tale: Tale, slate: Deal, line: [Text], asked: Side? = none) -> Deal
     follows_for = part.link == :in_return
     var clause = read_after(tale, previous, words, follows_for)
     if edit request is some(open) { clause = open.assign(tale, clause, words, part.before) }
+    clause = trade.assign(tale, clause, Part { ..part, words })
     if clause.giver is none and also_asks_fee(clause, words, part.before) {
       clause.giver = addressed
     }
@@ -112,6 +125,7 @@ pub fn amend(tale: Tale, slate: Deal, line: [Text], asked: Side? = none) -> Deal
       term = add(tale, clause, edit deal)
       if written.has(term) { fail set_twice(term) }
       written.push(term)
+      if term.receiver() is some(side) { trade.note(clause, side) }
       if term is :guarantee | :vouching(_) { guarantees.push(clause) }
       if has_later_day and term.has_day() and points_back(clause, part) { fail which_day() }
 
@@ -217,7 +231,11 @@ fn opens_with_trade(parts: [Part]) -> Bool {
 // Says whether the line is a whole trade, as "the goat for the camel" is and "less for it" isn't.
 pub fn is_trade(tale: Tale, slate: Deal, line: [Text]) -> Bool {
   at = line.find_where(word => word == "for") else return false
-  _ = amend(tale, slate, line) catch _ { return false }
+  _ = amend(tale, slate, line) catch failure {
+    if not failure.is_wrong_way { return false }
+    slate
+  }
+
   is_separator(tale, line, at) catch _ { false }
 }
 

@@ -158,7 +158,16 @@ test "both sides of a trade reach the slate, whatever the animal is called" {
     }
 
     for (price, deal) in prices {
+      // Nobody gives an animal in return for their own, or for a thing that they're said to give.
+      own = deal.pledge(side)
+      is_one_way = own.gives_lift
+        or own.lots.any(lot => lot.sale.count > 0 or side == :seller and lot.loan.count > 0)
       for name in names_for(tale, side, animal) {
+        if is_one_way {
+          expect written_in(tale, "{price} for {name}") fails Muddle { .. }
+          continue
+        }
+
         expect written_in(tale, "{price} for {name}")
           == deal.with_sale(side, animal, Sale { count: 1 })
         expect written_in(tale, "{price} for {name} on day 20")
@@ -480,7 +489,9 @@ test "two things that run together are both written, or the line is turned away"
         // Two names for one thing may be run together, as in "the camel Subax".
         is_one_thing = first is "a lift" | "Subax" and second == first
           or [first, second].sorted() == ["Subax", "the camel"]
-        expect deal == outcome(if is_one_thing { first } else { "{first}, {second}" })
+        is_for_goats = glue.starts_with("for") and first.contains("goat") and second == "a lift"
+        other = if is_for_goats { "Hodan gives a lift" } else { second }
+        expect deal == outcome(if is_one_thing { first } else { "{first}, {other}" })
       }
     }
   }
@@ -879,8 +890,15 @@ test "a price for a sold animal changes only the count or the day that's given w
     for name in known_names(tale, side, animal) {
       if count is not none and not name.contains("#") { continue }
       line = wording.replace("NAME", "{name.replace("#", number)} {when}")
-      expect written_in(tale, line, slate)
-        == Deal { ..slate.with_sale(side, animal, sale), paid_today: 5 }
+      if side == :buyer and wording.ends_with("$5") {
+        expect written_in(tale, line, slate) fails Muddle {
+          message: "It's the buyer who pays.",
+          ..,
+        }
+      } else {
+        expect written_in(tale, line, slate)
+          == Deal { ..slate.with_sale(side, animal, sale), paid_today: 5 }
+      }
     }
   }
 }
@@ -933,7 +951,12 @@ test "a priced camel needs no kind if the slate sells just one, whoever sells it
   camels = herd_of(tale).filter(((_, kind)) => kind != :goat)
   for (side, kind) in camels {
     slate = others.with_sale(side, kind, Sale { count: 2, day: 20 })
-    expect written_in(tale, line, slate) == Deal { ..slate, paid_today: 5 }
+    if side == :buyer and line.ends_with("$5") {
+      expect written_in(tale, line, slate) fails Muddle { message: "It's the buyer who pays.", .. }
+    } else {
+      expect written_in(tale, line, slate) == Deal { ..slate, paid_today: 5 }
+    }
+
     for (owner, second) in camels {
       if second == kind { continue }
       both = slate.with_sale(owner, second, Sale { count: 1 })

@@ -1,0 +1,65 @@
+// Makes what follows "for" go the other way, as the money does in "sell the camel for $500".
+import ./clause { Clause, Muddle, is_receiving }
+import ./deal { Side }
+import ./part { Part, has_verb }
+import ./request { with_giver }
+import ./tale { Tale }
+import ./words { mention }
+
+// Follows the things that have been listed since the last verb or "for".
+pub type Trade {
+  is_sale: Bool = false,   // The verb is "sell", "buy" or "trade".
+  is_taken: Bool = false,  // The verb is one such as "buy", whose subject then gives the price.
+  receivers: List<Side> = [],
+  next_payer: Side? = none,  // Who would give a price for these things.
+  payer: Side? = none,       // Who gives them, if they're a price themselves.
+}
+
+pub fn Trade.new() -> Trade { Trade {} }
+
+// Returns the clause with the giver that its place in a price implies. Fails if it names another.
+pub fn Trade.assign(edit self, tale: Tale, take clause: Clause, part: Part) -> Clause {
+  if part.link == :in_return { return @begin_price(tale, clause) }
+  if has_verb(tale, part.words) {
+    self = Trade {
+      is_sale: mention(part.words, "sell sells buy buys trade trades"),
+      is_taken: part.words.any(word => is_receiving(word)),
+    }
+  }
+
+  payer = @payer else return clause
+  is_apart = clause.is_fee or clause.is_by_broker or clause.is_guarantee()
+  if is_apart or part.link == :comma and not clause.is_listed_by_comma() { return clause }
+  @given_by(tale, clause, payer)
+}
+
+fn Trade.begin_price(edit self, tale: Tale, take clause: Clause) -> Clause {
+  payer = @next_payer else {
+    self = Trade {}
+    return clause
+  }
+
+  if @is_sale and @receivers.has(payer.other()) {
+    fail Muddle { message: "Who is selling? Put what the other trader gives after \"for\"." }
+  }
+
+  // The buyer may be adding to what they give, as in "pay $300 for the camel and $200 on day 40".
+  covers_list = @is_sale or payer == :buyer
+  self = Trade { is_taken: @is_taken, payer: if covers_list { payer } else { none } }
+  @given_by(tale, clause, payer)
+}
+
+// Unless the payer is the one who is spoken of, a loan or a guarantee may come from the broker.
+fn Trade.given_by(self, tale: Tale, take clause: Clause, payer: Side) -> Clause {
+  with_giver(tale, clause, if @is_taken { payer } else { payer.other() }, @is_taken)
+}
+
+// Takes note of a clause that's been written, and of who gets what it promises.
+pub fn Trade.note(edit self, clause: Clause, receiver: Side) {
+  @receivers.push(receiver)
+
+  // In "sell the camel and give a lift for $550", the price needn't be for the buyer's lift.
+  is_sold = clause.names_animal() and clause.verb != :lend
+  is_loose = receiver == :seller and clause.giver is none and not (is_sold or clause.is_guarantee())
+  @next_payer = if is_loose { none } else { receiver }
+}
