@@ -1366,3 +1366,14 @@ test "what needn't be part of a price stays with whoever can give it" {
   expect slate_after([line], tale_number) == slate_after(["give {plain}"], tale_number)
   expect not slate_after([line], tale_number).is_empty()
 }
+
+test "the seller's fee isn't charged to the buyer" {
+  fee = "Hodan pays you a fee of $20 today."
+  var game = new_game()
+  expect game.reply(["sell the camel for $550 and 8 goats", "Hodan's fee is $20"]).ends_with(fee)
+  expect game.verdicts() == [true, true]
+  pays = each("also pays", "will pay", "she pays")
+  expect game.reply(["clear", "Hodan sells the camel for $500 and 8 goats and {pays} me $20"])
+    .ends_with(fee)
+  expect game.verdicts() == [false, true]
+}
