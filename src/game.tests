@@ -1377,3 +1377,44 @@ test "the seller's fee isn't charged to the buyer" {
     .ends_with(fee)
   expect game.verdicts() == [false, true]
 }
+
+test "a fee is paid by the trader that the line gives it to, however they're spoken of" {
+  (tale_index, side) = (each(0..tales.all.size), each(Side.all))
+  tale = tales.all[tale_index]
+
+  // The sellers of the four tales are a woman, a man, a woman and a man, and each buyer is the
+  // other.
+  (she, her) = if (tale_index % 2 == 0) == (side == :seller) {
+    ("she", "her")
+  } else {
+    ("he", "his")
+  }
+
+  game = new_game(tale)
+  meant = Deal { paid_today: 50, fee: Fee { amount: 20, payer: side } }
+  deed = if side == :seller { "takes $50" } else { "pays $50" }
+  for name in [tale.trader(side).name, "the {side}"] {
+    var lines: List<Text> = ["{name}'s fee is $20, pay $50", "{her} fee is $20, pay $50"]
+    for joiner in joiners {
+      for fee in [
+        "{name}'s fee is",
+        "{name}'s fee will be",
+        "my fee for {name} is",
+        "{her} fee is",
+      ] {
+        lines.push("pay $50{joiner}{fee} $20")
+      }
+
+      for verb in ["pays", "also pays", "will pay", "would also pay"] {
+        lines.push("{name} {deed}{joiner}{verb} me $20")
+        for opening in ["{name} {deed}", "pay $50"] {
+          for payer in [name, she] { lines.push("{opening}{joiner}{payer} {verb} me $20") }
+        }
+      }
+    }
+
+    for line in lines { _ = expect_written(game, line, meant) }
+  }
+}
+
+const joiners: List<Text> = [" and ", ", ", ", and ", "; ", " but ", " and then ", " and also "]
