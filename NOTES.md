@@ -31,7 +31,7 @@
 - A priced animal needn't say its kind or its giver if just one sale on the slate fits it. If two do, the line is asked which.
 - An animal with no verb of its own is turned away after any guarantee, as in "vouch for the young camel and the milk camel", and so is a sum after the broker's guarantee. So is "I lend $100 for the camel".
 - "Lend" covers the animals listed after it, unless one is "for good". "On loan" covers only the animal before it. Money "in advance" is paid today, and "an advance" is the broker's loan.
-- A verb such as "pays" or "vouches" that has no name before it takes the name from the verb before, as in "Jama sells a camel and vouches".
+- A verb such as "pays", "also pays" or "will pay" that has no name before it takes the name from the verb before, as in "Jama sells a camel and vouches".
 - An offer goes to the trader whose name follows "offer", or follows "to" before any verb, as in "offer the camel to Warsame". Any other name is part of the terms, and the trader beside the broker hears them.
 - "Would you…" is an offer if it names an amount or a whole trade. "A goat", "a lift" and "a guarantee" are amounts. Otherwise it's a question.
 - In such an offer, the trader's verb covers each thing listed after it, but for a sum after "sell", "buy" or "vouch", which is the price. To "trade" a thing is to give it.

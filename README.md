@@ -30,6 +30,7 @@ A line of terms has some limits. If it breaks one, it's turned away with the rea
 - Days count from today. Once a line has named a later day, a part that's dated by "then" or "10 days later" is turned away, as in `lend 4 goats until day 29, then sell the camel`.
 - Each part does one thing, with one first day and one last day. Join parts with "and", "for" or a comma, and not with a full stop.
 - A price goes the other way from what's sold. In `sell a camel for $400 and 2 goats`, the sum and the goats both come from the trader who gets the camel. Only the buyer can pay, so `sell 6 goats for $300` is turned away if the goats are the buyer's. So is one price for things that come from both traders.
+- `she pays`, `give her a lift`, `to her` and `her fee` mean the woman, and `he` and `his fee` the man. Between two women or two men, the line is turned away unless that part names a trader. Any other "his" or "her", as in `her 2 goats`, says nothing of who gives or gets them.
 - A drop takes whole terms, and only those with the amount and the day that you name. To go from 6 goats to 4, write `give 4 goats`, since `drop 2 goats` is turned away.
 - Any animal, sum or day that you name in a guarantee has to match the sale or the later payment that it covers.
 
@@ -37,7 +38,7 @@ Haggling keeps a sale. Once the camel is sold on day 30, `pay $400 for the camel
 
 In an offer that begins `would you`, `will you`, `could you` or `can you`, "you" and "your" are the trader who is asked, as in `would you take $550 for your camel?` If they can't do it or haven't got it, the line is turned away, and nobody hears an offer.
 
-You can charge one fee, which is paid today. `Hodan pays me $20` names its payer, and with `pay me $20` or `my fee is $20` the buyer pays. But a trader whom you ask, as in `would you pay me $20?` or `Hodan, pay me $20`, pays it themselves. The payer counts it as money gone, and a seller can pay it only out of today's payment. A later fee replaces it, and `drop my fee` or a fee of $0 removes it.
+You can charge one fee, which is paid today. `Hodan pays me $20` and `Hodan's fee is $20` name its payer, and with `pay me $20` or `my fee is $20` the buyer pays. But a trader whom you ask, as in `would you pay me $20?` or `Hodan, pay me $20`, pays it themselves. The payer counts it as money gone, and a seller can pay it only out of today's payment. A later fee replaces it, and `drop my fee` or a fee of $0 removes it.
 
 A day belongs only to the term that it stands beside. In `lend a camel and 2 goats until day 30`, the goats come back on day 30, and the camel at the rains.
 
@@ -90,7 +91,7 @@ What each part of a line does, once it's been read. Whether it's understood at a
 | tales.stet | The list of tales, their solutions, and the proof that each is fair |
 | draft, plot, device | Drawing a numbered morning's needs and belongings, and the proof that they're fair |
 | morning, mornings/ | Giving them traders, stories and advice |
-| words, part, clause, request, trade, terms | Reading what you type |
+| words, part, pronoun, clause, request, trade, terms | Reading what you type |
 | talk, reply, slate, wording, page | Answering it |
 | fortune, season | The ending |
 | game, main | Commands, input and output |

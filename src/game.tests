@@ -1418,3 +1418,8 @@ test "a fee is paid by the trader that the line gives it to, however they're spo
 }
 
 const joiners: List<Text> = [" and ", ", ", ", and ", "; ", " but ", " and then ", " and also "]
+
+test "a fee that's his isn't charged to the woman who is listening" {
+  line = each("Hodan, his fee is $20", "Hodan, sell the camel and he pays me $20")
+  expect slate_after(["pay $500", line]).last() == "Warsame pays you a fee of $20 today."
+}

@@ -75,6 +75,7 @@ fn trader(plot: Plot, side: Side, own: Role, other: Role) -> Trader {
   rumour = other.stories[other.private].rumour else panic("a private story has a rumour")
   Trader {
     name: person.name,
+    gender: person.gender,
     look: person.look,
     demand: person.demand.replace("<terms>", other.person.fill(terms)),
     stated_terms: plot.stated_terms(side),

@@ -20,8 +20,14 @@ pub data Concern {
   outcome: Text,  // What has come of it a season after a deal.
 }
 
+pub table Gender | he: Str | him: Str | his: Str {
+  woman          | "she"   | "her"    | "her"
+  man            | "he"    | "him"    | "his"
+}
+
 pub data Trader {
   name: Text,
+  gender: Gender,
   look: Text,
   demand: Text,
   stated_terms: Deal,  // The demand, as a deal.

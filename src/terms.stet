@@ -6,6 +6,7 @@ import ./clause {
 }
 import ./deal { Animal, Day, Deal, Dollars, Fee, Head, Loan, Pledge, Sale, Side, is_tidy, last_day }
 import ./part { Part, is_separator, parts_of }
+import ./pronoun { with_names }
 import ./request { Request }
 import ./tale { Tale }
 import ./trade { Trade }
@@ -89,7 +90,7 @@ pub fn amend(tale: Tale, slate: Deal, line: [Text], asked: Side? = none) -> Deal
     // This is the one part of being tidy that `tidy` can't restore.
     invariant if is_tidy(slate) and deal.paid_later > 0 { deal.due > 0 }
 
-    words = with_subject(subject, without_listener(tale, part.words))
+    words = with_names(tale, with_subject(subject, without_listener(tale, part.words)))
     follows_for = part.link == :in_return
     var clause = read_after(tale, previous, words, follows_for)
     if edit request is some(open) { clause = open.assign(tale, clause, words, part.before) }
@@ -147,17 +148,21 @@ pub fn amend(tale: Tale, slate: Deal, line: [Text], asked: Side? = none) -> Deal
   tidy(deal)
 }
 
-// In "Hodan sells the camel and vouches", the second clause is about Hodan too.
+// In "Hodan sells the camel and vouches", or "and will also vouch", the second clause is about
+// Hodan too.
 fn with_subject(subject: Text?, words: [Text]) -> List<Text> {
-  if subject is some(name) and needs_subject(words[0]) { [name] + words } else { words }
+  shares_subject = words.first_where(word => word != "also") is some(first)
+    and (needs_subject(first) or is_among(first, "will would"))
+  if subject is some(name) and shares_subject { [name] + words } else { words }
 }
 
-// The name in "Hodan, my fee is $20" and "Hodan, drop my fee" only says who is spoken to.
+// The name in "Hodan, my fee is $20" and "Hodan, drop my fee" only says who is spoken to. The one
+// in "Hodan's fee is $20" says who pays.
 fn without_listener(tale: Tale, words: [Text]) -> [Text] {
   from words
 
   rest = words[1..]
-  asks_no_payment = states_fee(rest) and begins_with_fee(tale, rest)
+  asks_no_payment = rest is not ["s", ..] and states_fee(rest) and begins_with_fee(tale, rest)
     or rest is [verb, ..] and is_drop(verb) and rest.has("fee")
   if tale.side_named(words[0]) is not none and asks_no_payment { rest } else { words }
 }

@@ -1,9 +1,5 @@
 // A trader of the numbered mornings, who may sell or buy, and may have any needs and belongings.
-
-pub table Gender | he: Str | him: Str | his: Str {
-  woman          | "she"   | "her"    | "her"
-  man            | "he"    | "him"    | "his"
-}
+import /src/tale { Gender }
 
 // None of these lines may name a number, an animal or a lorry, except through a <slot>.
 pub data Person {

@@ -32,6 +32,7 @@ const pair = Sale { count: 2 }
 
 const dualeh = Trader {
   name: "Dualeh",
+  gender: :man,
   look: "an elder with a hennaed beard, who is known for his proverbs",
   demand: "Two young camels, for a thousand dollars today and her pack camel. No milker is for sale.",
   stated_terms: Deal { paid_today: 1000 }
@@ -111,6 +112,7 @@ const dualeh = Trader {
 
 const ifrah = Trader {
   name: "Ifrah",
+  gender: :woman,
   look: "a widow from the east, who stands very straight beside one thin pack camel",
   demand: "Two milk camels, today. I'll pay $450 now and $400 on day 60. My pack camel stays with me.",
   stated_terms: Deal { paid_today: 450, paid_later: 400, due: 60 }.with_sale(

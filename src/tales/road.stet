@@ -32,6 +32,7 @@ const one_camel = Sale { count: 1 }
 
 const jama = Trader {
   name: "Jama",
+  gender: :man,
   look: "a herder from the Haud, long and quiet, with a stick across his shoulders",
   demand: "Eight hundred dollars for a pack camel, today. She can send for him on day 14.",
   stated_terms: Deal { paid_today: 800 }.with_sale(:seller, :pack_camel, Sale {
@@ -99,6 +100,7 @@ const jama = Trader {
 
 const amina = Trader {
   name: "Amina",
+  gender: :woman,
   look: "a frankincense dealer in sunglasses, who spins her keys around one finger",
   demand: "Four hundred, and I take him today. And the man swears to the beast before witnesses.",
   stated_terms: Deal { seller: Pledge { vouches: true }, paid_today: 400 }.with_sale(

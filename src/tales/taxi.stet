@@ -33,6 +33,7 @@ const next_month = Sale { count: 1, day: 30 }
 
 const sahra = Trader {
   name: "Sahra",
+  gender: :woman,
   look: "a dairywoman with forearms like a wrestler's, who writes everything down",
   demand: "Eleven hundred for a milk camel, all of it today. He collects her on day 30.",
   stated_terms: Deal { paid_today: 1100 }.with_sale(:seller, :milk_camel, next_month),
@@ -102,6 +103,7 @@ const sahra = Trader {
 
 const guled = Trader {
   name: "Guled",
+  gender: :man,
   look: "a taxi driver of fifty, who has plainly slept in his shirt",
   demand: "I need her today. Eight hundred: half now, and half on day 60. My word is good.",
   stated_terms: Deal { paid_today: 400, paid_later: 400, due: 60 }.with_sale(

@@ -28,6 +28,7 @@ pub const story = Tale {
 
 const hodan = Trader {
   name: "Hodan",
+  gender: :woman,
   look: "a grandmother in an indigo shawl, with one hand always on the halter",
   demand: "A thousand dollars for my milk camel, today. And she doesn't leave my yard until day 60.",
   stated_terms: Deal { paid_today: 1000 }.with_sale(:seller, :milk_camel, Sale {
@@ -102,6 +103,7 @@ const hodan = Trader {
 
 const warsame = Trader {
   name: "Warsame",
+  gender: :man,
   look: "a young goatherd in a borrowed jacket, who keeps counting something on his fingers",
   demand: "Five hundred and fifty dollars, not one more. And I lead her away today.",
   stated_terms: Deal { paid_today: 550 }.with_sale(:seller, :milk_camel, Sale { count: 1 }),
