@@ -1423,3 +1423,35 @@ test "a fee that's his isn't charged to the woman who is listening" {
   line = each("Hodan, his fee is $20", "Hodan, sell the camel and he pays me $20")
   expect slate_after(["pay $500", line]).last() == "Warsame pays you a fee of $20 today."
 }
+
+test "part of a loan doesn't become a gift" {
+  var game = new_game(morning.tale_of(2))
+  line =
+    each("Sagal lends the lorry and a pack camel", "would you lend your lorry and a pack camel?")
+  _ = game.reply([line])
+  expect game.reply(["slate"])
+    == "Your slate says: - Sagal lends 1 pack camel from today until the rains. "
+      + "- Sagal drives Ubah and the loads home by lorry."
+}
+
+const milker_lent = "Dualeh lends 1 milk camel from today until the rains."
+
+test "what's borrowed along with money isn't given for good" {
+  advance = "You lend Ifrah $100 until day 90."
+  expect slate_after(["Ifrah", "would you borrow $100 and a milk camel?"], tale_number: 4)
+    == [milker_lent, advance]
+  expect slate_after(["Ifrah", "would you take a loan of $100 and 2 goats?"], tale_number: 4)
+    == ["Dualeh lends 2 goats from today until the rains.", advance]
+  expect_unheard(["Ifrah", "I lend $100 and 2 goats"], "You have no animals", tale_number: 4)
+}
+
+test "money that's lent doesn't become a payment" {
+  line = each("lend Ifrah a milk camel and $150", "Ifrah borrows a milk camel and $150")
+  expect_unheard(["Ifrah", line], "Is that sum lent or paid?", tale_number: 4)
+  expect_unheard(["I lend $100 today and $50 on day 20"], "Is that sum lent or paid?")
+}
+
+test "a loan can still be paid for" {
+  line = each("lend a milk camel for $150", "lend a milk camel and pay $150")
+  expect slate_after(["Ifrah", line], tale_number: 4) == [milker_lent, "Ifrah pays $150 today."]
+}
