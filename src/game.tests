@@ -1455,3 +1455,36 @@ test "a loan can still be paid for" {
   line = each("lend a milk camel for $150", "lend a milk camel and pay $150")
   expect slate_after(["Ifrah", line], tale_number: 4) == [milker_lent, "Ifrah pays $150 today."]
 }
+
+// Sagal, the seller, has a milk camel, a pack camel and a lorry.
+test "each thing in a list that's lent is written as a loan, or else the line is turned away" {
+  var game = new_game(morning.tale_of(2))
+  _ = game.reply(["Ubah"])
+  opening = each(
+    each("lend", "loan", "I lend", "Sagal lends", "lend Ubah", "Ubah borrows", "would you borrow"),
+    each("a loan of", "give a loan of", "would you take a loan of", "offer Ubah a loan of"),
+  )
+  things: List<(Text, Favour)> = [
+    ("a milk camel", :loan(:milk_camel)),
+    ("a pack camel", :loan(:pack_camel)),
+    ("a pack camel for good", :sale(:pack_camel)),
+    ("the lorry", :lift),
+    ("$50", :money_loan),
+  ]
+  pairs = things.flat_map(a => things.filter(b => b != a).map(b => [a, b][..].map(x => x)))
+  triples = pairs.flat_map(pair => things.filter(c => not pair.has(c)).map(c => pair + [c]))
+  for list in pairs + triples {
+    (phrases, last) = (list.map(thing => thing.0), list.size - 1)
+    meant = done_by(:seller, :buyer, list.map(thing => thing.1))
+    for gap in [", ", " and "] {
+      line = "{opening} {phrases[..last].join(gap)} and {phrases[last]}"
+      var played = copy game
+      _ = played.reply([line])
+
+      // The broker has only money, a trader lends none, and a loan isn't for good.
+      is_plain = opening != "I lend" and not phrases.has("$50") and not phrases[0].contains("good")
+      is_written = is_plain or played.bargain.slate != Deal {}
+      _ = expect_written(game, line, if is_written { meant } else { none })
+    }
+  }
+}
