@@ -21,6 +21,7 @@
 15. The ending never credits my deal with a sale, loan, lift or guarantee that it didn't have.
 16. The ending tells of just the fee that was on the slate, and of who paid it.
 17. When my line says who gives, gets or pays something, the slate never has it the other way round.
+18. What my line lends is never written as a gift or a payment.
 
 ## Other rules
 - There's no limit on questions or offers, and a trader never loses patience.
@@ -30,7 +31,7 @@
 - So does each animal, sum or lift that's listed after it, if the verb is "sell", "buy" or "trade", or the buyer is giving the price. After just a comma, a sum, a lift or a thing that says whose it is starts a term of its own.
 - A priced animal needn't say its kind or its giver if just one sale on the slate fits it. If two do, the line is asked which.
 - An animal with no verb of its own is turned away after any guarantee, as in "vouch for the young camel and the milk camel", and so is a sum after the broker's guarantee. So is "I lend $100 for the camel".
-- "Lend" covers the animals listed after it, unless one is "for good". "On loan" covers only the animal before it. Money "in advance" is paid today, and "an advance" is the broker's loan.
+- "Lend", "borrow" and "a loan of" cover the animals and the lorry that are listed after them, but for an animal that's "for good". After just a comma, a sum is a payment, and an animal isn't part of the broker's own loan. "On loan" covers only the thing before it. Money "in advance" is paid today, and "an advance" is the broker's loan.
 - A verb such as "pays", "also pays" or "will pay" that has no name before it takes the name from the verb before, as in "Jama sells a camel and vouches".
 - An offer goes to the trader whose name follows "offer", or follows "to" before any verb, as in "offer the camel to Warsame". Any other name is part of the terms, and the trader beside the broker hears them.
 - "Would you…" is an offer if it names an amount or a whole trade. "A goat", "a lift" and "a guarantee" are amounts. Otherwise it's a question.

@@ -23,7 +23,7 @@ pub data Clause {
   is_single: Bool = false,  // It's "a goat", and not "the goat".
   is_for_good: Bool = false,
   keeps_sale: Bool = false,  // As in "$400 for the camel", it means any sale that's on the slate.
-  // The loan comes after the animal, and so says nothing of the next one.
+  // The loan comes after the thing, and so says nothing of the next one.
   is_on_loan: Bool = false,
   has_money: Bool = false,
   is_fee: Bool = false,  // The money goes to the broker.
@@ -420,7 +420,7 @@ fn Clause.add_verb(edit self, verb: Verb) {
   }
 
   if verb == :pay { @has_money = true }
-  if verb == :lend and @names_animal() { @is_on_loan = true }
+  if verb == :lend and (@names_thing() or @number is not none) { @is_on_loan = true }
   if @verb is none or verb is :guarantee | :vouch or verb == :lend and @verb == :give {
     @verb = verb
   }

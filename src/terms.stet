@@ -5,6 +5,7 @@ import ./clause {
   subject_of, verb_of, which_day, without_determiners,
 }
 import ./deal { Animal, Day, Deal, Dollars, Fee, Head, Loan, Pledge, Sale, Side, is_tidy, last_day }
+import ./lending { Lending }
 import ./part { Part, is_separator, parts_of }
 import ./pronoun { with_names }
 import ./request { Request }
@@ -82,6 +83,7 @@ pub fn amend(tale: Tale, slate: Deal, line: [Text], asked: Side? = none) -> Deal
   var subject: Text? = none
   var addressed: Side? = none  // The trader who is being told what to do, as in "Hodan, sell it".
   var request = asked.map(side => Request(tale, side, line))
+  var lending = Lending()
   var trade = Trade()
   var is_traded = opens_with_trade(parts)  // The clause is on one side of a "for".
   for index, part in parts {
@@ -92,9 +94,10 @@ pub fn amend(tale: Tale, slate: Deal, line: [Text], asked: Side? = none) -> Deal
 
     words = with_names(tale, with_subject(subject, without_listener(tale, part.words)))
     follows_for = part.link == :in_return
-    var clause = read_after(tale, previous, words, follows_for)
+    spelled = Part { ..part, words }
+    var clause = lending.carry(tale, read_after(tale, previous, words, follows_for), spelled)
     if edit request is some(open) { clause = open.assign(tale, clause, words, part.before) }
-    clause = trade.assign(tale, clause, Part { ..part, words })
+    clause = trade.assign(tale, clause, spelled)
     if clause.giver is none and also_asks_fee(clause, words, part.before) {
       clause.giver = addressed
     }
@@ -172,7 +175,7 @@ fn also_asks_fee(clause: Clause, words: [Text], before: [Text]) -> Bool {
   clause.is_fee and words.has("pay") and before is [.., word] and is_word_joiner(word)
 }
 
-// Reads a clause, and carries a "drop" or a "lend" over to it from the one before.
+// Reads a clause, and carries a "drop" over to it from the one before.
 fn read_after(tale: Tale, previous: Clause, words: [Text], follows_for: Bool) -> Clause {
   var clause = Clause.read(tale, words)
   if previous.is_dropped and not clause.is_dropped and not has_own_verb(tale, words) {
@@ -187,13 +190,6 @@ fn read_after(tale: Tale, previous: Clause, words: [Text], follows_for: Bool) ->
   }
 
   if not previous.is_dropped { check_fee_stands_alone(previous, clause, follows_for) }
-
-  // In "lend 2 goats and a camel" both are lent, but not in "lend a camel for 2 goats".
-  lends_list = previous.verb == :lend and previous.names_animal() and not previous.is_on_loan
-  if lends_list and clause.verb is none and clause.names_animal() {
-    if not (follows_for or clause.is_dropped or clause.is_for_good) { clause.verb = :lend }
-  }
-
   clause
 }
 

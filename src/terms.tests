@@ -608,7 +608,8 @@ test "a payment can be dropped by its day, and its guarantee by itself" {
 
 test "money isn't lent by a trader, nor because it follows a loan of animals" {
   expect written("Hodan lends $50") fails Muddle { .. }
-  expect written("lend 2 goats and $50")
+  expect written("lend 2 goats and $50") fails Muddle { .. }
+  expect written("lend 2 goats{each(", $50", " and pay $50", " and a payment of $50")}")
     == Deal { paid_today: 50 }.with_loan(:buyer, :goat, Loan { count: 2 })
 }
 
@@ -698,7 +699,8 @@ test "an animal is lent only if that's said of it, and sold only if it isn't" {
 test "a payment never becomes the broker's loan, however it's worded" {
   lead = each("", "give", "Hodan gets", "drop the goats, give", "lend 0 goats and")
   payment = each("$200", "$200 in advance", "200 dollars in advance", "an advance payment of $200")
-  expect written("{lead} {payment}") == Deal { paid_today: 200 }
+  may_be_lent = lead.starts_with("lend") and not payment.contains("payment")
+  expect outcome("{lead} {payment}") == if may_be_lent { none } else { Deal { paid_today: 200 } }
 }
 
 test "milk isn't an animal" {
@@ -1037,4 +1039,17 @@ test "a fee can follow any other term" {
 
 test "a dropped fee that someone is to pay is turned away, as a dropped payment is" {
   expect outcome("drop the goats and the $20 {each("fee", "payment")} Warsame is to pay") is none
+}
+
+test "a loan doesn't cover what's set apart from it" {
+  (line, plain) = each(
+    ("I lend $100, 2 goats", "I lend $100, give 2 goats"),
+    ("I lend $100 and 2 goats for good", "I lend $100, give 2 goats"),
+    ("give a $100 loan and 2 goats", "I lend $100, give 2 goats"),
+    ("lend a camel for $5 and 2 goats", "lend a camel, pay $5, give 2 goats"),
+    ("lend a camel and a fee of $5", "lend a camel, pay me $5"),
+    ("lend a camel, $5, 2 goats", "lend a camel, pay $5, give 2 goats"),
+    ("drop the loan of goats and the $5", "drop the goats"),
+  )
+  expect written(line) == written(plain)
 }
