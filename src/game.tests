@@ -1488,3 +1488,33 @@ test "each thing in a list that's lent is written as a loan, or else the line is
     }
   }
 }
+
+test "a guarantee that's offered to a trader is one that protects them" {
+  deal = "sell a camel for $400, pay $150 on day 50, lift"
+  var game = new_game(tales.all[1])
+  expect game.reply([deal, "offer Amina a guarantee"]).ends_with("(Amina accepts these terms.)")
+  expect game.bargain.slate.seller.vouches and not game.bargain.slate.is_guaranteed
+  _ = game.reply(["clear", deal, "offer Jama a guarantee"])
+  expect game.bargain.slate.is_guaranteed and not game.bargain.slate.seller.vouches
+}
+
+const elmi_rides = "Zamzam drives Elmi and the loads home by lorry."
+
+test "a trader who is offered a lift doesn't drive" {
+  var game = new_game(morning.tale_of(11))
+  answer = game.reply([each("offer Elmi a lift", "offer a lift to Elmi")])
+  expect answer.starts_with("Your slate says: - {elmi_rides} (None of")
+  expect answer.contains("(Elmi ") and answer.ends_with("these terms.)")
+}
+
+test "what can't go to the trader that it's offered to is heard by nobody" {
+  expect_unheard(["offer Dualeh 2 goats"], "Ifrah has no goats.", tale_number: 4)
+  expect_unheard(["offer Dualeh a loan of $100"], "Only you lend money", tale_number: 4)
+}
+
+test "before a trade or a sum, the name says only who hears it" {
+  var game = new_game()
+  sale = game.reply(["offer Hodan the camel for $550"])
+  expect sale.starts_with("Your slate says: - {camel_today} - Warsame pays $550 today. Hodan:")
+  expect game.reply(["offer Warsame $600"]).contains("- Warsame pays $600 today. Warsame:")
+}
