@@ -1518,3 +1518,45 @@ test "before a trade or a sum, the name says only who hears it" {
   expect sale.starts_with("Your slate says: - {camel_today} - Warsame pays $550 today. Hodan:")
   expect game.reply(["offer Warsame $600"]).contains("- Warsame pays $600 today. Warsame:")
 }
+
+test "each thing that's offered to a trader goes to them and they hear it, or nobody does" {
+  (tale, side) = (markets()[each(0..markets().size)], each(Side.all))
+  var game = new_game(tale)
+  _ = game.reply([side.other().name])
+  name = tale.trader(side).name
+  for (wording, before) in [
+    ("offer {name} THING", Deal {}),
+    ("propose THING to the {side}", Deal {}),
+    ("offer {name} $1 and THING", Deal { paid_today: 1 }),
+    ("offer $1, THING to {name}", Deal { paid_today: 1 }),
+    ("offer {name} THING and pay $1", Deal { paid_today: 1 }),
+  ] {
+    for favour in favours {
+      // A sum is the price, whoever hears it.
+      giver = if favour == :money { Side.buyer } else { side.other() }
+      line = wording.replace("THING", favour.phrase())
+      answer = expect_written(game, line, favour.done(before, giver, side))
+      expect answer.contains("({name} ") == not answer.ends_with("You leave the slate as it was.")
+    }
+  }
+}
+
+test "offering a trader a guarantee is asking them to take it" {
+  (tale, side) = (tales.all[3], each(Side.all))
+  slate = "sell 2 young camels, pay $100 on day 70"
+  thing = each("a guarantee", "a guarantee of $100", "a guarantee for 2 young camels")
+  var game = new_game(tale), asked = new_game(tale)
+  expect game.reply([slate, side.name, "offer the {side} {thing}"])
+    == asked.reply([slate, side.name, "would you take {thing}?"])
+}
+
+test "a trade, or terms with their own verb, are the same whoever they're offered to" {
+  terms = each(
+    each("a milk camel for $400", "a milk camel, 2 goats and a young camel for $400"),
+    each("$400 and a pack camel for a milk camel", "a loan of 2 goats for $5"),
+    each("give 2 goats", "lend a pack camel and 2 goats", "pay $5 and 2 goats", "I lend $5"),
+  )
+  slate = slate_after(["offer {terms}"], tale_number: 4)
+  expect slate_after(["offer {each("Dualeh", "Ifrah")} {terms}"], tale_number: 4) == slate
+  expect not slate.is_empty()
+}
