@@ -34,6 +34,7 @@
 - "Lend", "borrow" and "a loan of" cover the animals and the lorry that are listed after them, but for an animal that's "for good". After just a comma, a sum is a payment, and an animal isn't part of the broker's own loan. "On loan" covers only the thing before it. Money "in advance" is paid today, and "an advance" is the broker's loan.
 - A verb such as "pays", "also pays" or "will pay" that has no name before it takes the name from the verb before, as in "Jama sells a camel and vouches".
 - An offer goes to the trader whose name follows "offer", or follows "to" before any verb, as in "offer the camel to Warsame". Any other name is part of the terms, and the trader beside the broker hears them.
+- What's offered to that trader goes to them, as far as the first part that has a verb or belongs to a trade with "for". A sum is still the price, and a fee the buyer's. "Elmi, offer a lift" offers it to nobody in particular.
 - "Would you…" is an offer if it names an amount or a whole trade. "A goat", "a lift" and "a guarantee" are amounts. Otherwise it's a question.
 - In such an offer, the trader's verb covers each thing listed after it, but for a sum after "sell", "buy" or "vouch", which is the price. To "trade" a thing is to give it.
 - A later verb is that trader's too if "and" joins it, or ends its list, as in "would you sell a camel, lend 3 goats and vouch?" One that only follows a comma, or follows another subject, starts an ordinary term.

@@ -37,6 +37,8 @@ A line of terms has some limits. If it breaks one, it's turned away with the rea
 
 Haggling keeps a sale. Once the camel is sold on day 30, `pay $400 for the camel` and `sell the camel for $400` leave her count and her day alone, unless you give a new one beside her. `a camel`, `2 camels`, and `sell the camel` with no price, write the sale afresh. If the slate sells just one kind of camel, `for the camels` needn't say which.
 
+An animal, lift, loan or guarantee that you offer to a trader by name goes to them, as in `offer Jama a lift` or `offer a guarantee to Amina`. If it can't, the line is turned away, and nobody hears an offer. A sum is still the price. Before a trade with "for", or terms with their own verb, the name says only who hears them, as in `offer Hodan the camel for $550`.
+
 In an offer that begins `would you`, `will you`, `could you` or `can you`, "you" and "your" are the trader who is asked, as in `would you take $550 for your camel?` If they can't do it or haven't got it, the line is turned away, and nobody hears an offer.
 
 You can charge one fee, which is paid today. `Hodan pays me $20` and `Hodan's fee is $20` name its payer, and with `pay me $20` or `my fee is $20` the buyer pays. But a trader whom you ask, as in `would you pay me $20?` or `Hodan, pay me $20`, pays it themselves. The payer counts it as money gone, and a seller can pay it only out of today's payment. A later fee replaces it, and `drop my fee` or a fee of $0 removes it.

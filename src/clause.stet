@@ -338,6 +338,11 @@ pub fn Clause.can_mean(self, kind: Animal) -> Bool {
 
 pub fn Clause.names_thing(self) -> Bool { @names_animal() or @has_money or @has_lift }
 
+// Says whether it's money that's to be paid, and not lent or guaranteed.
+pub fn Clause.is_sum(self) -> Bool {
+  not (@names_animal() or @has_lift or @is_guarantee() or @verb == :lend)
+}
+
 // After just a comma, a sum, a lift or anything that says whose it is can be a term by itself.
 pub fn Clause.is_listed_by_comma(self) -> Bool { @names_animal() and @giver is none }
 

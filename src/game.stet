@@ -6,7 +6,7 @@ import ./fortune { Fortune }
 import ./means { is_backed }
 import ./page { Page }
 import ./reply
-import ./request { with_owner }
+import ./request { Address, with_owner }
 import ./season
 import ./slate
 import ./tale { Tale }
@@ -103,14 +103,14 @@ fn Game.write(edit self, deal: Deal, edit page: Page) -> Bool {
   true
 }
 
-fn Game.amend(edit self, line: [Text], edit page: Page, asked: Side? = none) -> Bool {
+fn Game.amend(edit self, line: [Text], edit page: Page, address: Address? = none) -> Bool {
   claim result or @bargain.slate == old @bargain.slate
 
   // Rule 7: the deal that the line was read as is the one that's written, if it can be kept.
   claim after terms.amend(_, _, _, _) returned _ { Game.write called }
   claim before Game.write(deal: written) { last terms.amend returned written }
 
-  deal = terms.amend(@tale, @bargain.slate, line, asked) catch muddle {
+  deal = terms.amend(@tale, @bargain.slate, line, address) catch muddle {
     page.tell("{muddle.message} You leave the slate as it was.")
     return false
   }
@@ -119,8 +119,8 @@ fn Game.amend(edit self, line: [Text], edit page: Page, asked: Side? = none) -> 
 }
 
 // Reads the slate to the trader beside the broker, after writing any new terms on it.
-fn Game.offer(edit self, new_terms: [Text], edit page: Page, asked: Side? = none) {
-  if not means_slate(new_terms) and not @amend(new_terms, edit page, asked) { return }
+fn Game.offer(edit self, new_terms: [Text], edit page: Page, address: Address? = none) {
+  if not means_slate(new_terms) and not @amend(new_terms, edit page, address) { return }
   if @bargain.slate == Deal {} {
     page.tell("There's nothing to offer yet. Write some terms first, or type help for examples.")
     return
@@ -228,11 +228,11 @@ fn Game.say(edit self, line: [Text], edit page: Page) {
   if line is ["offer" | "propose" | "suggest", ..] {
     (side, new_terms) = hearer(@tale, line[1..]) else return @offer(line[1..], edit page)
     if side != @table { @sit_with(side, edit page) }
-    @offer(new_terms, edit page)
+    @offer(new_terms, edit page, address: :offered(side))
   } else if is_suggestion(@tale, line) {
     @offer(line[2..], edit page)
   } else if is_request(@tale, @bargain.slate, line) {
-    @offer(with_owner(line[2..], @table), edit page, asked: @table)
+    @offer(with_owner(line[2..], @table), edit page, address: :asked(@table))
   } else if mention(line, "tea pour shaah") {
     @talk.pour(@tale, @table, edit page)
   } else if mention(line, "news rain rains weather") {

@@ -135,7 +135,7 @@ test "hands are shaken only on terms that both have accepted" {
   expect game.reply(["shake"]).starts_with("Not yet. Hodan and Warsame must")
   expect game.reply(["offer a camel for $550 and 7 goats", "shake"])
     .starts_with("Not yet. Warsame must")
-  expect game.reply(["offer Warsame 6 goats", "shake"]).starts_with("Not yet. Hodan must")
+  expect game.reply(["offer Warsame give 6 goats", "shake"]).starts_with("Not yet. Hodan must")
   expect not game.is_over
   expect game.reply(["offer Hodan"]).contains("Both have accepted.")
   expect game.reply(["shake"]).contains("A SEASON LATER") and game.is_over
@@ -643,6 +643,7 @@ test "an offer to Warsame is heard by Warsame" {
 test "an offer is heard by the trader that it's made to, wherever the name comes" {
   (table, hearer) = (each(Side.all), each(Side.all))
   name = each(wedding.story.trader(hearer).name, "the {hearer}")
+  lent = if hearer == :seller { "2 goats" } else { "a camel" }
   (wording, terms) = each<(Text, Text)>(
     (each("NAME", "to NAME", "it to NAME", "this to NAME", "NAME this"), "pay $1"),
     (each("NAME $5", "to NAME, $5", "$5 to NAME", "NAME, pay $5", "NAME: pay $5"), "pay $5"),
@@ -650,7 +651,7 @@ test "an offer is heard by the trader that it's made to, wherever the name comes
       each("the camel to NAME for $5", "the camel for $5 to NAME", "NAME sell the camel for $5"),
       "sell the camel for $5",
     ),
-    (each("a loan of 2 goats to NAME", "NAME a loan of 2 goats"), "lend 2 goats"),
+    (each("a loan of {lent} to NAME", "NAME a loan of {lent}"), "lend {lent}"),
   )
   var game = new_game(), plain = new_game()
   expect game.reply([table.name, "pay $1", "offer {wording.replace("NAME", name)}"])
@@ -1559,4 +1560,10 @@ test "a trade, or terms with their own verb, are the same whoever they're offere
   slate = slate_after(["offer {terms}"], tale_number: 4)
   expect slate_after(["offer {each("Dualeh", "Ifrah")} {terms}"], tale_number: 4) == slate
   expect not slate.is_empty()
+}
+
+test "a thing to borrow, or one before a separate trade, still goes to the trader" {
+  var game = new_game(morning.tale_of(11))
+  expect game.reply(["offer Elmi a lift, $400 for the camel"]).contains(elmi_rides)
+  expect_unheard(["offer Dualeh 2 goats to borrow"], "Ifrah has no goats.", tale_number: 4)
 }

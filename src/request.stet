@@ -4,8 +4,32 @@ import ./clause {
   not_a_fee, states_fee,
 }
 import ./deal { Animal, Side }
+import ./part { Part, has_verb }
 import ./tale { Tale }
 import ./words { is_among }
+
+// How a line of terms is put to a trader: by "would you", or by "offer" and their name.
+pub type Address = asked(Side) | offered(Side)
+
+// Returns how many of the parts after "offer Hodan" are things for her to have. Those are the ones
+// before any verb, and before any trade, such as "a camel and a goat for $5".
+pub fn count_offered(tale: Tale, parts: [Part]) -> Int {
+  var list_start = 0
+  for index, part in parts {
+    if part.link == :in_return { return list_start }
+
+    // "2 goats to borrow" only says how they're offered.
+    if has_verb(tale, part.words) and part.words is not [_, .., "to", _] { return index }
+    if part.link == :comma { list_start = index }
+  }
+
+  parts.size
+}
+
+// Returns the clause as something that goes to this trader, unless it's the price or a fee.
+pub fn as_offered(tale: Tale, take clause: Clause, receiver: Side) -> Clause {
+  if clause.is_sum() { clause } else { with_giver(tale, clause, receiver, false) }
+}
 
 // Spells out each "your" as this trader's.
 pub fn with_owner(line: [Text], owner: Side) -> List<Text> {

@@ -8,7 +8,7 @@ import ./deal { Animal, Day, Deal, Dollars, Fee, Head, Loan, Pledge, Sale, Side,
 import ./lending { Lending }
 import ./part { Part, is_separator, parts_of }
 import ./pronoun { with_names }
-import ./request { Request }
+import ./request { Address, Request, as_offered, count_offered }
 import ./tale { Tale }
 import ./trade { Trade }
 import ./words { is_among }
@@ -69,8 +69,8 @@ pub fn are_terms(tale: Tale, line: [Text]) -> Bool {
 }
 
 // Returns the deal with these terms added. Each replaces any earlier line's term on the same thing,
-// but no part of the line may undo another. `asked` is the trader whom a "would you" was put to.
-pub fn amend(tale: Tale, slate: Deal, line: [Text], asked: Side? = none) -> Deal {
+// but no part of the line may undo another.
+pub fn amend(tale: Tale, slate: Deal, line: [Text], address: Address? = none) -> Deal {
   claim if succeeds and add never called { is_left_of(result, slate) }
   claim if succeeds and is_tidy(slate) { is_tidy(result) }
 
@@ -82,7 +82,8 @@ pub fn amend(tale: Tale, slate: Deal, line: [Text], asked: Side? = none) -> Deal
   var has_later_day = false
   var subject: Text? = none
   var addressed: Side? = none  // The trader who is being told what to do, as in "Hodan, sell it".
-  var request = asked.map(side => Request(tale, side, line))
+  var request = if address is some(:asked(side)) { Request(tale, side, line) } else { none }
+  offered_count = count_offered(tale, parts)
   var lending = Lending()
   var trade = Trade()
   var is_traded = opens_with_trade(parts)  // The clause is on one side of a "for".
@@ -96,6 +97,10 @@ pub fn amend(tale: Tale, slate: Deal, line: [Text], asked: Side? = none) -> Deal
     follows_for = part.link == :in_return
     spelled = Part { ..part, words }
     var clause = lending.carry(tale, read_after(tale, previous, words, follows_for), spelled)
+    if address is some(:offered(side)) and index < offered_count {
+      clause = as_offered(tale, clause, side)
+    }
+
     if edit request is some(open) { clause = open.assign(tale, clause, words, part.before) }
     clause = trade.assign(tale, clause, spelled)
     if clause.giver is none and also_asks_fee(clause, words, part.before) {
