@@ -1567,3 +1567,21 @@ test "a thing to borrow, or one before a separate trade, still goes to the trade
   expect game.reply(["offer Elmi a lift, $400 for the camel"]).contains(elmi_rides)
   expect_unheard(["offer Dualeh 2 goats to borrow"], "Ifrah has no goats.", tale_number: 4)
 }
+
+test "the second thing that a trader is told to do isn't done by the other" {
+  var lorries = new_game(morning.tale_of(11)), camels = new_game(morning.tale_of(32))
+  expect lorries.reply(["Zamzam, pay $490 and give a lift"])
+    .ends_with("Your slate says: - {elmi_rides} - Zamzam pays $490 today.")
+  line = "{each("Hirsi,", "Hirsi will")} give a young camel and vouch for it"
+  expect camels.reply(["sell a milk camel for $550", line]).ends_with(
+    "Your slate says: - Sagal gives 1 milk camel today, for good. "
+      + "- Hirsi gives 1 young camel today, for good. "
+      + "- Hirsi vouches for what's sold, and will replace an animal that sickens. "
+      + "- Hirsi pays $550 today."
+  )
+}
+
+test "a trader who can't do the second thing has the line turned away" {
+  line = "{each("Ifrah, lend", "Ifrah lends")} a pack camel and 2 goats"
+  expect_unheard(["Ifrah", line], "Ifrah has no goats.", tale_number: 4)
+}
