@@ -1585,3 +1585,68 @@ test "a trader who can't do the second thing has the line turned away" {
   line = "{each("Ifrah, lend", "Ifrah lends")} a pack camel and 2 goats"
   expect_unheard(["Ifrah", line], "Ifrah has no goats.", tale_number: 4)
 }
+
+test "a trader who is named as giving or taking does so with all that and joins to it" {
+  (tale, side) = (markets()[each(0..markets().size)], each(Side.all))
+  (name, gives) = (tale.trader(side).name, each(true, false))
+  (giver, verb) = if gives { (side, "give") } else { (side.other(), "take") }
+  game = new_game(tale)
+  for subject in ["{name} {verb}s", "{name}, {verb}", "the {side} will {verb}"] {
+    for first in favours.filter(favour => favour is :sale(_) | :money | :lift) {
+      before = done_by(giver, side, [first]) else continue
+      if tale.means.overreach(before) is not none { continue }
+      for second in favours.filter(favour => favour != first) {
+        for (joiner, is_theirs) in [("and", gives), ("and give", true), ("and also take", false)] {
+          meant = second.done(before, if is_theirs { side } else { side.other() }, side)
+          _ = expect_written(game, "{subject} {first.phrase()} {joiner} {second.phrase()}", meant)
+        }
+      }
+    }
+  }
+}
+
+test "telling a trader to do a list of things writes what asking them does" {
+  (tale, side) = (tales.all[3], each(Side.all))
+  deeds = [
+    "give a young camel",
+    "sell a pack camel for a milk camel",
+    "borrow 2 goats",
+    "lend a pack camel",
+    "take $5",
+    "vouch",
+    "guarantee the payment",
+    "drop the payment",
+    "I lend $5",
+    "Dualeh gives a goat",
+  ]
+  var game = new_game(tale)
+  _ = game.reply(["sell a young camel for a pack camel, pay $100 on day 70", side.name])
+  for first in deeds[..5] {
+    for second in deeds {
+      for third in deeds[..] + ["pay $9", "pay me $1"] {
+        list = "{first}, {second} and {third}"
+        var told = copy game, asked = copy game
+        _ = told.reply(["the {side}, {list}"])
+        _ = asked.reply(["would you {list}?"])
+        expect (list, told.bargain.slate) == (list, asked.bargain.slate)
+      }
+    }
+  }
+}
+
+test "a part that has its own subject, or follows just a comma, isn't the named trader's" {
+  (line, plain) = each(
+    ("Jama sells a camel and Amina gives a lift and $400", "lift, pay $400"),
+    ("Jama sells a camel and she pays $400 and gives a lift", "lift, pay $400"),
+    ("Jama sells a camel and I lend $50 and pay $400", "I lend $50, pay $400"),
+    ("Jama sells a camel and my loan of $50", "I lend $50"),
+    ("Jama gives a camel and Amina $400", "pay $400"),
+    ("Jama sells a camel and $400", "pay $400"),
+    ("Jama gives a camel, $400, lift", "lift, pay $400"),
+    ("Jama, sell a camel, give a lift", "lift"),
+    ("Jama, sell a camel, pay $400 and vouch", "pay $400, vouch"),
+    ("Jama sells a camel, pay $400 and give a lift", "lift, pay $400"),
+  )
+  slate = slate_after(["sell a camel, {plain}"], tale_number: 2)
+  expect slate_after([line], tale_number: 2) == slate and slate.size > 1
+}
