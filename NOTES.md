@@ -38,6 +38,7 @@
 - "Would you…" is an offer if it names an amount or a whole trade. "A goat", "a lift" and "a guarantee" are amounts. Otherwise it's a question.
 - In such an offer, the trader's verb covers each thing listed after it, but for a sum after "sell", "buy" or "vouch", which is the price. To "trade" a thing is to give it.
 - A later verb is that trader's too if "and" joins it, or ends its list, as in "would you sell a camel, lend 3 goats and vouch?" One that only follows a comma, or follows another subject, starts an ordinary term.
+- A trader who is named as a verb's subject is treated as one who is asked, with three differences. After just a comma, a sum, a lift or a thing that says whose it is starts an ordinary term. So does "pay", even in a list that "and" ends, so the buyer pays in "Hodan, sell the camel, pay me $20". And after a verb such as "sells", a comma and another verb end what's said of that trader.
 - A seller who is asked to take a guarantee gets the broker's, and a buyer gets the seller's vouching.
 - Terms that have a sign such as % or &, or "milk" with no animal, are turned away.
 - In a list after `drop`, a word that could be a noun or a verb, such as a bare "guarantee" or "lift", is a thing to drop. "Drop the payment for the camel" is turned away, since it could mean one thing or both. "Drop a goat" names one goat, and "drop the goat" any number.
@@ -51,7 +52,6 @@
 - A seller has no money but today's payment, so "drop the payment" is stopped at the slate while they owe a fee.
 - The buyer pays after "Hodan, my fee is $20", since it asks nothing of her.
 - A fee is money, and stands by itself. "Pay me 2 goats", "pay Hodan a fee of $5", "pay me $20 for the camel" and "lend 2 goats for a fee of $5" are turned away. So is an animal or a sum with no verb of its own after a fee, as in "pay me $20 and $30 on day 40".
-- "And pay me" is asked of the trader who was told to do something before it, as in "Hodan, sell the camel for $550 and pay me $20". After just a comma, the buyer pays.
 - "Drop Hodan's fee" is turned away if the fee is Warsame's.
 - A sold animal is the receiver's from the day of the sale. A loan includes its first and last days, and lasts through day 90 unless an end is given. Its length counts from its first day, and a loan that would run past day 90 is turned away.
 - A buyer's savings can be promised only from the day that they arrive. What the broker lends can be paid today, if the buyer's own money is enough to repay it.

@@ -22,7 +22,7 @@ Type `help` in a tale or a morning for everything that you can say, or `hint` if
     offer Hodan
     notes
 
-Questions are understood by their key words. Terms go on your slate, where they stay until you rewrite or `drop` them. `drop` covers each thing listed after it, until a part has a verb of its own, as in `drop the goats and the camel, pay $500`. `offer` reads the slate to one trader, and `shake` closes the deal once both have accepted it. `offer the slate to Warsame` works too, as do `the deal`, `the terms` and `these terms`. A name and a comma seat you with that trader, and `Warsame, give 6 goats` is then read as if it had no comma. Terms that have their own subject keep it, as in `Warsame, I lend $100`.
+Questions are understood by their key words. Terms go on your slate, where they stay until you rewrite or `drop` them. `drop` covers each thing listed after it, until a part has a verb of its own, as in `drop the goats and the camel, pay $500`. `offer` reads the slate to one trader, and `shake` closes the deal once both have accepted it. `offer the slate to Warsame` works too, as do `the deal`, `the terms` and `these terms`. A name and a comma seat you with that trader, and `Warsame, give 6 goats` is then read as if it had no comma. Terms that have their own subject keep it, as in `Warsame, I lend $100`. A trader who is named as doing something also does what "and" joins to it, as in `Amina, pay $400 and give a lift`, or else the line is turned away. Use a comma or a name for the other's part.
 
 A line of terms has some limits. If it breaks one, it's turned away with the reason, and the slate stays as it was.
 - It can set each term once, so `pay $300 and $200` and `give 2 goats today and 4 goats on day 20` are turned away. So is a line that sets a term and then drops it. A later line replaces an earlier term. A sale and a loan are different terms, and so are today's payment and the later one.

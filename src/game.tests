@@ -1226,6 +1226,7 @@ test "a trader who is asked for a fee is the one who pays it" {
   line = each(
     each("pay me $20", "pay my fee of $20", "a fee of $20", "would you pay me $20?"),
     each("can you pay a fee of $20?", "would you {deed} for $500 and pay me $20?"),
+    "drop my fee and pay me $20",
     each("{deed} for $500 and pay me $20", "{deed}, pay $500, and then pay my $20 fee"),
   )
   var game = new_game()
@@ -1237,7 +1238,7 @@ test "a fee that's asked of nobody is the buyer's, whoever is listening" {
   line = each(
     each("pay me $20", "offer Hodan, pay me $20", "what if my fee is $20?", "Hodan: my fee is $20"),
     each("would you lend a camel, my fee is $20", "would you take $500 and my fee is $20?"),
-    each("Hodan, sell the camel, pay me $20", "Hodan sells the camel and pay me $20"),
+    each("Hodan, sell the camel, pay me $20", "Hodan, take $500, pay me $20 and sell Subax"),
     each("Hodan, sell the camel and my fee is $20", "Hodan, sell Subax, I lend $5 and pay me $20"),
   )
   var game = new_game()
@@ -1246,7 +1247,7 @@ test "a fee that's asked of nobody is the buyer's, whoever is listening" {
 }
 
 test "a verb that shares a trader's name makes the fee theirs" {
-  expect slate_after(["Hodan sells the camel for $500 and pays me $20"]).last()
+  expect slate_after(["Hodan sells the camel for $500 and {each("pays", "pay")} me $20"]).last()
     == "Hodan pays you a fee of $20 today."
 }
 

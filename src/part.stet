@@ -1,7 +1,7 @@
 // Splits a line of terms into parts, each of which does one thing.
 import ./clause {
-  Clause, begins_with_animal, count_actions, is_lift, is_word_joiner, number_of, verb_of,
-  without_determiners,
+  Clause, begins_with_animal, begins_with_verb, subject_of, count_actions, is_lift, is_word_joiner,
+  number_of, verb_of, without_determiners,
 }
 import ./tale { Tale }
 
@@ -37,13 +37,22 @@ pub fn parts_of(tale: Tale, line: [Text]) -> List<Part> {
   parts
 }
 
+// A list is of things, or of verbs that have no subjects of their own.
 fn mark_lists(tale: Tale, edit parts: List<Part>) {
-  var is_next_joined = false
+  var are_things_joined = false, are_verbs_joined = false
   for index in reverse 0..parts.size {
     edit part = parts[index]
     is_thing = not has_verb(tale, part.words)
-    if index > 0 and is_thing and is_next_joined and part.link == :comma { part.link = :list }
-    is_next_joined = is_thing and part.link is :joiner | :list
+    is_joined = if is_thing { are_things_joined } else { are_verbs_joined }
+    if index > 0 and is_joined and part.link == :comma { part.link = :list }
+    are_things_joined = is_thing and part.link is :joiner | :list
+
+    words = if part.words is ["also", ..] { part.words[1..] } else { part.words }
+    if subject_of(tale, words) is not none or words is ["he" | "she", ..] {
+      are_verbs_joined = false
+    } else if part.link == :joiner and begins_with_verb(tale, words) {
+      are_verbs_joined = true
+    }
   }
 }
 

@@ -19,3 +19,9 @@ test "a comma is part of a list only if an and ends that list" {
   expect linked("give a goat, $5, a lift and Subax, $9, pay $1 and $2").map(part => part.0)
     == [:comma, :list, :list, :joiner, :comma, :comma, :joiner]
 }
+
+test "verbs are a list only as far as the next subject" {
+  expect linked("give a goat, lend $5 and vouch, pay $1, I lend $5 and guarantee it")
+      .map(part => part.0)
+    == [:comma, :list, :joiner, :comma, :list, :joiner]
+}

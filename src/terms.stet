@@ -6,7 +6,7 @@ import ./clause {
 }
 import ./deal { Animal, Day, Deal, Dollars, Fee, Head, Loan, Pledge, Sale, Side, is_tidy, last_day }
 import ./lending { Lending }
-import ./part { Part, is_separator, parts_of }
+import ./part { Part, has_verb, is_separator, parts_of }
 import ./pronoun { with_names }
 import ./request { Address, Request, as_offered, count_offered }
 import ./tale { Tale }
@@ -81,8 +81,7 @@ pub fn amend(tale: Tale, slate: Deal, line: [Text], address: Address? = none) ->
   var guarantees = List<Clause>()
   var has_later_day = false
   var subject: Text? = none
-  var addressed: Side? = none  // The trader who is being told what to do, as in "Hodan, sell it".
-  var request = if address is some(:asked(side)) { Request(tale, side, line) } else { none }
+  var request = Request(address)
   offered_count = count_offered(tale, parts)
   var lending = Lending()
   var trade = Trade()
@@ -101,28 +100,16 @@ pub fn amend(tale: Tale, slate: Deal, line: [Text], address: Address? = none) ->
       clause = as_offered(tale, clause, side)
     }
 
-    if edit request is some(open) { clause = open.assign(tale, clause, words, part.before) }
+    clause = request.assign(tale, clause, spelled)
     clause = trade.assign(tale, clause, spelled)
-    if clause.giver is none and also_asks_fee(clause, words, part.before) {
-      clause.giver = addressed
-    }
-
     is_traded = follows_for
       or is_traded and clause.verb is none
       or clause.verb == :give and opens_with_trade(parts[index + 1..])
     clause.keeps_sale = is_traded and names_known_animal(tale, clause, words)
-    if count_actions(tale, words) > 0 {
-      subject = subject_of(tale, words)
-      if subject is some(name) {
-        addressed = if words.any(word => needs_subject(word)) {
-          none
-        } else {
-          tale.side_named(name)
-        }
-      }
-    }
+    if has_verb(tale, words) { subject = subject_of(tale, words) }
 
     if clause.is_dropped {
+      request.note_drop(tale, part.words)
       for term in matching(dropped_terms(tale, clause), clause, deal) {
         if written.has(term) {
           fail muddle("That line sets {term.title()}, and then drops it.")
@@ -173,11 +160,6 @@ fn without_listener(tale: Tale, words: [Text]) -> [Text] {
   asks_no_payment = rest is not ["s", ..] and states_fee(rest) and begins_with_fee(tale, rest)
     or rest is [verb, ..] and is_drop(verb) and rest.has("fee")
   if tale.side_named(words[0]) is not none and asks_no_payment { rest } else { words }
-}
-
-// Recognizes the last clause of "Hodan, sell the camel and pay me $20".
-fn also_asks_fee(clause: Clause, words: [Text], before: [Text]) -> Bool {
-  clause.is_fee and words.has("pay") and before is [.., word] and is_word_joiner(word)
 }
 
 // Reads a clause, and carries a "drop" over to it from the one before.

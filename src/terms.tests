@@ -393,6 +393,23 @@ fn model(meaning: Meaning, deal: Deal) -> (Text, Text, Deal) {
   }
 }
 
+// Returns the deal when a meaning is joined to something that `doer` does, or none if they can't do
+// it. `plain` is the deal that it leaves by itself.
+fn done_by(doer: Side, meaning: Meaning, before: Deal, take plain: Deal) -> Deal? {
+  match meaning {
+    :sell(is_camel, _, _) | :lend(is_camel, _, _, _) if animal_of(is_camel).0 != doer => return none
+    :pay(_, _) if doer == :seller => return none
+    :fee(none, _, false) => plain.fee.payer = doer
+    :lift => {
+      plain = before
+      plain.pledge(doer).gives_lift = true
+    }
+    else => {}
+  }
+
+  plain
+}
+
 fn names_later_day(meaning: Meaning) -> Bool {
   match meaning {
     :sell(_, _, day) | :pay(_, day) => day > 0
@@ -407,8 +424,13 @@ test "every part of a line reaches the slate, unless a later part would undo it"
   var slate = Deal {}
   for meanings in lines {
     var line = "", deal = slate, terms = List<Text>(), has_later_day = false
+    var doer: Side? = none
     for (meaning, joiner) in meanings {
-      (phrase, term, next) = model(meaning, deal)
+      if pick(joiners, joiner) is ", " | "; " or meaning is :advance(_) { doer = none }
+      (phrase, name, plain) = model(meaning, deal)
+      next = if doer is some(side) { done_by(side, meaning, deal, plain) } else { plain }
+      term = if meaning is :lift { "{doer else :buyer}'s lift" } else { name }
+      if meaning is :fee(some(payer), _, _) { doer = payer }
       line += if line.is_empty() { phrase } else { pick(joiners, joiner) + phrase }
       is_undone = if meaning is :drop_goats {
         terms.has("goat sale") or terms.has("goat loan")
@@ -421,14 +443,14 @@ test "every part of a line reaches the slate, unless a later part would undo it"
       // A fee names no day, so "then" would put it on a later one.
       is_put_off = term == "fee" and has_later_day and pick(joiners, joiner) == " and then "
       if names_later_day(meaning) { has_later_day = true }
-      if is_undone or is_put_off {
+      if is_undone or is_put_off or next is none {
         expect written(line, slate) fails Muddle { .. }
         break
       }
 
       expect written(line, slate) == next
       terms.push(term)
-      deal = next
+      deal = written(line, slate)
     }
 
     slate = deal
