@@ -1651,3 +1651,13 @@ test "a part that has its own subject, or follows just a comma, isn't the named 
   slate = slate_after(["sell a camel, {plain}"], tale_number: 2)
   expect slate_after([line], tale_number: 2) == slate and slate.size > 1
 }
+
+test "a trader who is said to get a thing doesn't give it" {
+  var goats = new_game(morning.tale_of(49)), lorries = new_game(morning.tale_of(11))
+  expect goats.reply([
+    each("3 goats for Yusuf", "3 goats to the seller", "give 3 goats from the buyer"),
+  ]) == "Your slate says: - Roble gives 3 goats today, for good."
+  expect lorries.reply([each("Elmi will ride home", "give Elmi $490 and a lift")])
+    .contains(elmi_rides)
+  expect_unheard(["lend a pack camel and 2 goats to Ifrah"], "", tale_number: 4)
+}
