@@ -1661,3 +1661,45 @@ test "a trader who is said to get a thing doesn't give it" {
     .contains(elmi_rides)
   expect_unheard(["lend a pack camel and 2 goats to Ifrah"], "", tale_number: 4)
 }
+
+test "a thing goes the way that a name beside it says, or the line is turned away" {
+  (tale, giver) = (markets()[each(0..markets().size)], each(Side.all))
+  (from, to) = each(
+    (tale.trader(giver).name, tale.trader(giver.other()).name),
+    ("the {giver}", "the {giver.other()}"),
+  )
+  game = new_game(tale)
+  for favour in favours.filter(favour => favour != :money_loan) {
+    // A line that begins "a goat" is a question.
+    thing = if favour is :sale(animal) { "1 {animal.noun}" } else { favour.phrase() }
+    for verb in ["", "give", "get"] {
+      for party in ["to {to}", "for {to}", "from {from}"] {
+        _ = expect_written(game, "{verb} {thing} {party}", done_by(giver, giver, [favour]))
+      }
+    }
+  }
+}
+
+test "all of a list goes the way that a name at either end says, or the line is turned away" {
+  (tale, giver) = (markets()[each(0..markets().size)], each(Side.all))
+  (from, to) = (tale.trader(giver).name, tale.trader(giver.other()).name)
+  game = new_game(tale)
+  things = favours.filter(favour => favour is :sale(_) | :money | :lift)
+  for first in things {
+    for second in things.filter(thing => thing != first) {
+      list = "{first.phrase()} and {second.phrase()}"
+      meant = done_by(giver, giver, [first, second])
+      for line in ["give {to} {list}", "take from {from} {list}"] {
+        _ = expect_written(game, line, meant)
+      }
+
+      // A name at the end comes too late to choose the first thing's giver.
+      for line in ["give {list} to {to}", "take {list} from {from}"] {
+        var alone = copy game
+        _ = alone.reply(["give {first.phrase()}"])
+        is_clear = alone.bargain.slate == done_by(giver, giver, [first])
+        _ = expect_written(game, line, if is_clear { meant } else { none })
+      }
+    }
+  }
+}
