@@ -32,6 +32,7 @@ A line of terms has some limits. If it breaks one, it's turned away with the rea
 - A price goes the other way from what's sold. In `sell a camel for $400 and 2 goats`, the sum and the goats both come from the trader who gets the camel. Only the buyer can pay, so `sell 6 goats for $300` is turned away if the goats are the buyer's. So is one price for things that come from both traders.
 - `she pays`, `give her a lift`, `to her` and `her fee` mean the woman, and `he` and `his fee` the man. Between two women or two men, the line is turned away unless that part names a trader. Any other "his" or "her", as in `her 2 goats`, says nothing of who gives or gets them.
 - A loan covers the animals that are listed with it, as in `Sagal lends the lorry and a pack camel`. A sum that "and" joins to a loan needs its own verb, so `lend a milk camel and $150` is turned away. Write `and I lend $150`, `and pay $150` or `for $150`.
+- A list goes one way. In `give Jama $400 and a lift`, he gets both. `give a camel and $400 to Jama` is turned away, since the camel is his, and so is `give Jama $400 and Amina a camel`. Give each trader's part its own verb.
 - A drop takes whole terms, and only those with the amount and the day that you name. To go from 6 goats to 4, write `give 4 goats`, since `drop 2 goats` is turned away.
 - Any animal, sum or day that you name in a guarantee has to match the sale or the later payment that it covers.
 
@@ -94,7 +95,7 @@ What each part of a line does, once it's been read. Whether it's understood at a
 | tales.stet | The list of tales, their solutions, and the proof that each is fair |
 | draft, plot, device | Drawing a numbered morning's needs and belongings, and the proof that they're fair |
 | morning, mornings/ | Giving them traders, stories and advice |
-| words, part, pronoun, clause, request, lending, trade, terms | Reading what you type |
+| words, part, pronoun, clause, request, lending, trade, recipient, terms | Reading what you type |
 | talk, reply, slate, wording, page | Answering it |
 | fortune, season | The ending |
 | game, main | Commands, input and output |

@@ -187,12 +187,13 @@ pub fn Clause.read(tale: Tale, words: [Text]) -> Clause {
   check_days_are_given(words)
   if count_actions(tale, words) > 1 { fail run_on() }
   var clause = Clause {}, lengths = List<Int>()
-  subject_receives = mention(words, receiving_verbs)
+  subject_receives = mention(words, receiving_verbs) or is_rider_named(tale, words)
+  is_fee = words.has("fee")
   for at, word in words {
     (before, after) = (words[..at], words[at + 1..])
     if tale.side_named(word) is some(side) {
       follows_verb = clause.verb is not none or clause.has_lift
-      clause.giver = if is_receiver(before, after, follows_verb, subject_receives) {
+      clause.giver = if is_receiver(before, after, follows_verb or subject_receives, is_fee) {
         side.other()
       } else {
         side
@@ -412,10 +413,24 @@ fn only_describes(tale: Tale, before: [Text], verb: Str, after: [Text]) -> Bool 
   lead is some("that") or after.is_empty() and verb_of(verb) is some(:give | :lend | :pay)
 }
 
-// Says whether a trader who is named between these words is the one who receives.
-fn is_receiver(before: [Text], after: [Text], follows_verb: Bool, subject_receives: Bool) -> Bool {
-  if after is ["s", ..] or before is [.., "from" | "by"] { return false }
-  before is [.., "to"] or follows_verb or subject_receives
+// Says whether a trader who is named between these words is the one who receives. `by_default` is
+// the answer if no word beside the name gives one.
+fn is_receiver(before: [Text], after: [Text], by_default: Bool, is_fee: Bool) -> Bool {
+  if after is ["s", ..] { return false }
+  match if before is [.., "the"] { before[..before.size - 1] } else { before } {
+    [.., "from" | "by"] => false
+    [.., "to"] => true
+    // Hodan gives in "my fee for Hodan" and "a camel for Hodan to lend".
+    [.., "for"] if not is_fee and not (after is ["to", verb, ..] and can_be_verb(verb)) => true
+    else => by_default
+  }
+}
+
+// Recognizes "Jama will ride home".
+fn is_rider_named(tale: Tale, words: [Text]) -> Bool {
+  at = words.find_where(word => word == "ride") else return false
+  words[..at].last() is some(word)
+    and (tale.side_named(word) is not none or is_among(word, "will would ll"))
 }
 
 // In "guarantee the payment", the payment is what's guaranteed, and to give a loan is to lend.

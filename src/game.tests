@@ -1703,3 +1703,19 @@ test "all of a list goes the way that a name at either end says, or the line is 
     }
   }
 }
+
+test "a list isn't split between the traders by a second name" {
+  _ = expect_written(new_game(morning.tale_of(49)), "give Yusuf $5 and Roble 2 goats", none)
+}
+
+test "a named trader doesn't get the price of what they buy, or what has its own verb" {
+  line = each(
+    "sell Warsame the camel and $550",
+    "sell the camel and $550 to Hodan",
+    "give Warsame the camel, $550",
+    "give Warsame the camel and pay $550",
+    "pay Hodan $550 for the camel",
+    "give the camel to Warsame and $550 to Hodan",
+  )
+  expect slate_after([line]) == [camel_today, "Warsame pays $550 today."]
+}

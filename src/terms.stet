@@ -8,6 +8,7 @@ import ./deal { Animal, Day, Deal, Dollars, Fee, Head, Loan, Pledge, Sale, Side,
 import ./lending { Lending }
 import ./part { Part, has_verb, is_separator, parts_of }
 import ./pronoun { with_names }
+import ./recipient { Recipient }
 import ./request { Address, Request, as_offered, count_offered }
 import ./tale { Tale }
 import ./trade { Trade }
@@ -85,6 +86,7 @@ pub fn amend(tale: Tale, slate: Deal, line: [Text], address: Address? = none) ->
   offered_count = count_offered(tale, parts)
   var lending = Lending()
   var trade = Trade()
+  var recipient = Recipient()
   var is_traded = opens_with_trade(parts)  // The clause is on one side of a "for".
   for index, part in parts {
     invariant if add never called { is_left_of(deal, slate) }
@@ -102,6 +104,7 @@ pub fn amend(tale: Tale, slate: Deal, line: [Text], address: Address? = none) ->
 
     clause = request.assign(tale, clause, spelled)
     clause = trade.assign(tale, clause, spelled)
+    clause = recipient.assign(tale, clause, spelled)
     is_traded = follows_for
       or is_traded and clause.verb is none
       or clause.verb == :give and opens_with_trade(parts[index + 1..])
@@ -121,7 +124,11 @@ pub fn amend(tale: Tale, slate: Deal, line: [Text], address: Address? = none) ->
       term = add(tale, clause, edit deal)
       if written.has(term) { fail set_twice(term) }
       written.push(term)
-      if term.receiver() is some(side) { trade.note(clause, side) }
+      if term.receiver() is some(side) {
+        trade.note(clause, side)
+        recipient.note(clause, side)
+      }
+
       if term is :guarantee | :vouching(_) { guarantees.push(clause) }
       if has_later_day and term.has_day() and points_back(clause, part) { fail which_day() }
 
