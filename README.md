@@ -95,7 +95,9 @@ What each part of a line does, once it's been read. Whether it's understood at a
 | tales.stet | The list of tales, their solutions, and the proof that each is fair |
 | draft, plot, device | Drawing a numbered morning's needs and belongings, and the proof that they're fair |
 | morning, mornings/ | Giving them traders, stories and advice |
-| words, part, pronoun, clause, request, lending, trade, recipient, terms | Reading what you type |
+| words, part, pronoun, clause | Reading each part of what you type |
+| reader, request, lending, trade, recipient | Filling in who gives each thing, and what's lent, from the rest of the line |
+| terms | Writing the parts into a deal |
 | talk, reply, slate, wording, page | Answering it |
 | fortune, season | The ending |
 | game, main | Commands, input and output |

@@ -288,6 +288,8 @@ pub fn mixed_terms() -> Muddle {
   }
 }
 
+pub fn unjoined_drops() -> Muddle { Muddle { message: "Join the things to drop with \"and\"." } }
+
 fn run_on() -> Muddle {
   Muddle { message: "Put a comma between terms, and write a date as in \"on day 30\"." }
 }
@@ -329,6 +331,12 @@ fn is_count(tale: Tale, before: [Text], after: [Text]) -> Bool {
 }
 
 pub fn Clause.is_guarantee(self) -> Bool { @verb is some(:guarantee | :vouch) }
+
+// A trader vouches for animals, and the broker guarantees money.
+pub fn Clause.is_about_animals(self) -> Bool {
+  if @has_money or @is_by_broker { return @names_animal() }
+  @names_animal() or @verb == :vouch or @giver is not none
+}
 
 pub fn Clause.names_animal(self) -> Bool { @animal is not none or @has_camel }
 

@@ -1,17 +1,13 @@
 // Turns a line such as "sell a milk camel for $600 and 5 goats" into changes to a deal.
 import ./clause {
-  Clause, Muddle, begins_with_animal, begins_with_fee, count_actions, has_own_verb, is_drop,
-  is_lift, is_word_joiner, mixed_terms, names_known_animal, needs_subject, number_of, states_fee,
-  subject_of, verb_of, which_day, without_determiners,
+  Clause, Muddle, begins_with_fee, is_drop, is_lift, mixed_terms, number_of, unjoined_drops,
+  verb_of, which_day,
 }
 import ./deal { Animal, Day, Deal, Dollars, Fee, Head, Loan, Pledge, Sale, Side, is_tidy, last_day }
-import ./lending { Lending }
-import ./part { Part, has_verb, is_separator, parts_of }
-import ./pronoun { with_names }
-import ./recipient { Recipient }
-import ./request { Address, Request, as_offered, count_offered }
+import ./part { Part, is_separator, parts_of }
+import ./reader { Reader }
+import ./request { Address }
 import ./tale { Tale }
-import ./trade { Trade }
 import ./words { is_among }
 
 // A place on the slate, which holds one promise.
@@ -77,42 +73,18 @@ pub fn amend(tale: Tale, slate: Deal, line: [Text], address: Address? = none) ->
 
   parts = parts_of(tale, line)
   var deal = slate
-  var previous = Clause {}
+  var reader = Reader(tale, parts, address)
   var written = List<Term>()
   var guarantees = List<Clause>()
   var has_later_day = false
-  var subject: Text? = none
-  var request = Request(address)
-  offered_count = count_offered(tale, parts)
-  var lending = Lending()
-  var trade = Trade()
-  var recipient = Recipient()
-  var is_traded = opens_with_trade(parts)  // The clause is on one side of a "for".
   for index, part in parts {
     invariant if add never called { is_left_of(deal, slate) }
 
     // This is the one part of being tidy that `tidy` can't restore.
     invariant if is_tidy(slate) and deal.paid_later > 0 { deal.due > 0 }
 
-    words = with_names(tale, with_subject(subject, without_listener(tale, part.words)))
-    follows_for = part.link == :in_return
-    spelled = Part { ..part, words }
-    var clause = lending.carry(tale, read_after(tale, previous, words, follows_for), spelled)
-    if address is some(:offered(side)) and index < offered_count {
-      clause = as_offered(tale, clause, side)
-    }
-
-    clause = request.assign(tale, clause, spelled)
-    clause = trade.assign(tale, clause, spelled)
-    clause = recipient.assign(tale, clause, spelled)
-    is_traded = follows_for
-      or is_traded and clause.verb is none
-      or clause.verb == :give and opens_with_trade(parts[index + 1..])
-    clause.keeps_sale = is_traded and names_known_animal(tale, clause, words)
-    if has_verb(tale, words) { subject = subject_of(tale, words) }
-
+    clause = reader.read(tale, parts, index)
     if clause.is_dropped {
-      request.note_drop(tale, part.words)
       for term in matching(dropped_terms(tale, clause), clause, deal) {
         if written.has(term) {
           fail muddle("That line sets {term.title()}, and then drops it.")
@@ -124,23 +96,17 @@ pub fn amend(tale: Tale, slate: Deal, line: [Text], address: Address? = none) ->
       term = add(tale, clause, edit deal)
       if written.has(term) { fail set_twice(term) }
       written.push(term)
-      if term.receiver() is some(side) {
-        trade.note(clause, side)
-        recipient.note(clause, side)
-      }
-
+      if term.receiver() is some(side) { reader.note(clause, side) }
       if term is :guarantee | :vouching(_) { guarantees.push(clause) }
       if has_later_day and term.has_day() and points_back(clause, part) { fail which_day() }
 
       if (clause.day else 0) > 0 or (clause.until else 0) > 0 { has_later_day = true }
     }
-
-    previous = clause
   }
 
   // A later part of the line may have changed what's guaranteed.
   for clause in guarantees {
-    if is_about_animals(clause) {
+    if clause.is_about_animals() {
       check_vouching(clause, deal)
     } else {
       check_guarantee(clause, deal)
@@ -150,77 +116,11 @@ pub fn amend(tale: Tale, slate: Deal, line: [Text], address: Address? = none) ->
   tidy(deal)
 }
 
-// In "Hodan sells the camel and vouches", or "and will also vouch", the second clause is about
-// Hodan too.
-fn with_subject(subject: Text?, words: [Text]) -> List<Text> {
-  shares_subject = words.first_where(word => word != "also") is some(first)
-    and (needs_subject(first) or is_among(first, "will would"))
-  if subject is some(name) and shares_subject { [name] + words } else { words }
-}
-
-// The name in "Hodan, my fee is $20" and "Hodan, drop my fee" only says who is spoken to. The one
-// in "Hodan's fee is $20" says who pays.
-fn without_listener(tale: Tale, words: [Text]) -> [Text] {
-  from words
-
-  rest = words[1..]
-  asks_no_payment = rest is not ["s", ..] and states_fee(rest) and begins_with_fee(tale, rest)
-    or rest is [verb, ..] and is_drop(verb) and rest.has("fee")
-  if tale.side_named(words[0]) is not none and asks_no_payment { rest } else { words }
-}
-
-// Reads a clause, and carries a "drop" over to it from the one before.
-fn read_after(tale: Tale, previous: Clause, words: [Text], follows_for: Bool) -> Clause {
-  var clause = Clause.read(tale, words)
-  if previous.is_dropped and not clause.is_dropped and not has_own_verb(tale, words) {
-    if follows_for { fail unjoined_drops() }
-    clause.is_dropped = true
-  }
-
-  if not previous.is_dropped and may_only_explain(previous, clause, follows_for) {
-    fail muddle(
-      "A guarantee or a loan of yours needn't say what it's for. Start any other term with a verb."
-    )
-  }
-
-  if not previous.is_dropped { check_fee_stands_alone(previous, clause, follows_for) }
-  clause
-}
-
-// Says whether a clause may not be a term at all. The camel isn't one in "I guarantee the payment
-// for the camel", "vouch for the goats and the camel" or "I lend $100 for the camel".
-fn may_only_explain(previous: Clause, clause: Clause, follows_for: Bool) -> Bool {
-  if clause.verb is not none or clause.is_dropped or clause.has_lift { return false }
-  if previous.is_guarantee() {
-    return clause.names_animal() or not is_about_animals(previous)
-  }
-
-  follows_for and previous.verb == :lend and not previous.names_animal() and not previous.has_lift
-}
-
-// "Lend a goat for a fee of $5" may mean rent, and "pay me $5 and 2 goats" is no gift to a trader.
-fn check_fee_stands_alone(previous: Clause, clause: Clause, follows_for: Bool) {
-  is_listed = clause.verb is none and not (clause.is_dropped or clause.has_lift)
-  if follows_for and (previous.is_fee or clause.is_fee) or previous.is_fee and is_listed {
-    fail muddle("Your fee is one sum, and stands by itself. Start any other term with a verb.")
-  }
-}
-
 // Says whether a clause is dated by an earlier one, as "then pay $5" and "pay $5 10 days later"
 // are.
 fn points_back(clause: Clause, part: Part) -> Bool {
   is_beside_then = part.before is [.., "then"] | [.., "then", ","] or part.after is ["then", ..]
   clause.is_day_relative or clause.day is none and is_beside_then
-}
-
-// Says whether a "for" brings in a price before any verb, as in "the camel and the goats for $900".
-fn opens_with_trade(parts: [Part]) -> Bool {
-  for part in parts {
-    if part.link == :in_return { return true }
-    if part.words.any(word => verb_of(word) is not none) { return false }
-  }
-
-  false
 }
 
 // Says whether the line is a whole trade, as "the goat for the camel" is and "less for it" isn't.
@@ -235,8 +135,6 @@ pub fn is_trade(tale: Tale, slate: Deal, line: [Text]) -> Bool {
 }
 
 fn muddle(message: Str) -> Muddle { Muddle { message } }
-
-fn unjoined_drops() -> Muddle { muddle("Join the things to drop with \"and\".") }
 
 fn set_twice(term: Term) -> Muddle {
   if term == :later_payment {
@@ -328,14 +226,8 @@ fn add_lift(tale: Tale, clause: Clause, edit deal: Deal) -> Term {
   :lift(side)
 }
 
-// A trader vouches for animals, and the broker guarantees money.
-fn is_about_animals(clause: Clause) -> Bool {
-  if clause.has_money or clause.is_by_broker { return clause.names_animal() }
-  clause.names_animal() or clause.verb == :vouch or clause.giver is not none
-}
-
 fn add_guarantee(clause: Clause, edit deal: Deal) -> Term {
-  if is_about_animals(clause) {
+  if clause.is_about_animals() {
     if clause.is_by_broker { fail muddle("Only a trader can vouch for an animal.") }
     side = clause.giver else :seller
     edit pledge = deal.pledge(side)
@@ -544,7 +436,7 @@ fn dropped_terms(tale: Tale, clause: Clause) -> List<Term> {
   if clause.is_fee {
     terms.push(:fee)
   } else if clause.is_guarantee() {
-    if is_about_animals(clause) {
+    if clause.is_about_animals() {
       for side in sides { terms.push(:vouching(side)) }
     } else {
       terms.push(:guarantee)

@@ -1,0 +1,137 @@
+// Reads each part of a line, and fills in what it takes from the parts before it: its subject, its
+// verb and its giver.
+import ./clause {
+  Clause, Muddle, begins_with_fee, has_own_verb, is_drop, names_known_animal, needs_subject,
+  states_fee, subject_of, unjoined_drops, verb_of,
+}
+import ./deal { Side }
+import ./lending { Lending }
+import ./part { Part, has_verb }
+import ./pronoun { with_names }
+import ./recipient { Recipient }
+import ./request { Address, Request, as_offered, count_offered }
+import ./tale { Tale }
+import ./trade { Trade }
+import ./words { is_among }
+
+pub type Reader {
+  address: Address?,
+  offered_count: Int,
+  request: Request,
+  lending: Lending = Lending(),
+  trade: Trade = Trade(),
+  recipient: Recipient = Recipient(),
+  previous: Clause = Clause {},
+  subject: Text? = none,
+  is_traded: Bool,  // The clause is on one side of a "for".
+}
+
+pub fn Reader.new(tale: Tale, parts: [Part], address: Address?) -> Reader {
+  Reader {
+    address,
+    offered_count: count_offered(tale, parts),
+    request: Request(address),
+    is_traded: opens_with_trade(parts),
+  }
+}
+
+// The parts have to be read in order.
+pub fn Reader.read(edit self, tale: Tale, parts: [Part], index: Size) -> Clause {
+  typed = parts[index]
+  words = with_names(tale, with_subject(@subject, without_listener(tale, typed.words)))
+  part = Part { ..typed, words }
+  follows_for = part.link == :in_return
+  var clause = @lending.carry(tale, read_after(tale, @previous, words, follows_for), part)
+
+  // Each of these may say who gives it. None can overrule a name, or one of the others.
+  if @address is some(:offered(side)) and index < @offered_count {
+    clause = as_offered(tale, clause, side)
+  }
+
+  clause = @request.assign(tale, clause, part)
+  clause = @trade.assign(tale, clause, part)
+  clause = @recipient.assign(tale, clause, part)
+
+  @is_traded = follows_for
+    or @is_traded and clause.verb is none
+    or clause.verb == :give and opens_with_trade(parts[index + 1..])
+  clause.keeps_sale = @is_traded and names_known_animal(tale, clause, words)
+  if has_verb(tale, words) { @subject = subject_of(tale, words) }
+  if clause.is_dropped { @request.note_drop(tale, typed.words) }
+  @previous = clause
+  clause
+}
+
+// Takes note of a clause that's been written, and of who gets what it promises.
+pub fn Reader.note(edit self, clause: Clause, receiver: Side) {
+  @trade.note(clause, receiver)
+  @recipient.note(clause, receiver)
+}
+
+// In "Hodan sells the camel and vouches", or "and will also vouch", the second clause is about
+// Hodan too.
+fn with_subject(subject: Text?, words: [Text]) -> List<Text> {
+  shares_subject = words.first_where(word => word != "also") is some(first)
+    and (needs_subject(first) or is_among(first, "will would"))
+  if subject is some(name) and shares_subject { [name] + words } else { words }
+}
+
+// The name in "Hodan, my fee is $20" and "Hodan, drop my fee" only says who is spoken to. The one
+// in "Hodan's fee is $20" says who pays.
+fn without_listener(tale: Tale, words: [Text]) -> [Text] {
+  from words
+
+  rest = words[1..]
+  asks_no_payment = rest is not ["s", ..] and states_fee(rest) and begins_with_fee(tale, rest)
+    or rest is [verb, ..] and is_drop(verb) and rest.has("fee")
+  if tale.side_named(words[0]) is not none and asks_no_payment { rest } else { words }
+}
+
+// Reads a clause, and carries a "drop" over to it from the one before.
+fn read_after(tale: Tale, previous: Clause, words: [Text], follows_for: Bool) -> Clause {
+  var clause = Clause.read(tale, words)
+  if previous.is_dropped and not clause.is_dropped and not has_own_verb(tale, words) {
+    if follows_for { fail unjoined_drops() }
+    clause.is_dropped = true
+  }
+
+  if not previous.is_dropped and may_only_explain(previous, clause, follows_for) {
+    fail Muddle {
+      message: "A guarantee or a loan of yours needn't say what it's for. Start any other term with a verb.",
+    }
+  }
+
+  if not previous.is_dropped { check_fee_stands_alone(previous, clause, follows_for) }
+  clause
+}
+
+// Says whether a clause may not be a term at all. The camel isn't one in "I guarantee the payment
+// for the camel", "vouch for the goats and the camel" or "I lend $100 for the camel".
+fn may_only_explain(previous: Clause, clause: Clause, follows_for: Bool) -> Bool {
+  if clause.verb is not none or clause.is_dropped or clause.has_lift { return false }
+  if previous.is_guarantee() {
+    return clause.names_animal() or not previous.is_about_animals()
+  }
+
+  follows_for and previous.verb == :lend and not previous.names_animal() and not previous.has_lift
+}
+
+// "Lend a goat for a fee of $5" may mean rent, and "pay me $5 and 2 goats" is no gift to a trader.
+fn check_fee_stands_alone(previous: Clause, clause: Clause, follows_for: Bool) {
+  is_listed = clause.verb is none and not (clause.is_dropped or clause.has_lift)
+  if follows_for and (previous.is_fee or clause.is_fee) or previous.is_fee and is_listed {
+    fail Muddle {
+      message: "Your fee is one sum, and stands by itself. Start any other term with a verb.",
+    }
+  }
+}
+
+// Says whether a "for" brings in a price before any verb, as in "the camel and the goats for $900".
+fn opens_with_trade(parts: [Part]) -> Bool {
+  for part in parts {
+    if part.link == :in_return { return true }
+    if part.words.any(word => verb_of(word) is not none) { return false }
+  }
+
+  false
+}
