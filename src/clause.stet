@@ -4,10 +4,7 @@ import ./tale { Tale }
 import ./words { is_among, mention }
 
 // What to tell a player whose terms can't be understood.
-pub data Muddle {
-  message: Text,
-  is_wrong_way: Bool = false,  // The words were understood, but that trader can't give the thing.
-}
+pub data Muddle { message: Text }
 
 pub type Verb = give | lend | pay | guarantee | vouch
 

@@ -1719,3 +1719,13 @@ test "a named trader doesn't get the price of what they buy, or what has its own
   )
   expect slate_after([line]) == [camel_today, "Warsame pays $550 today."]
 }
+
+test "a question about a price that names no amount stays a question" {
+  (tale, question) = each(
+    (tales.all[0], "sell your milk camel for goats"),
+    (tales.all[2], "sell the camel for goats"),
+    (tales.all[3], "sell your milk camel for pack camels"),
+  )
+  var game = new_game(tale), asked = new_game(tale)
+  expect game.reply(["would you {question}?"]) == asked.reply(["and {question}?"])
+}

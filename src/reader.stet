@@ -42,16 +42,7 @@ pub fn Reader.read(edit self, tale: Tale, parts: [Part], index: Size) -> Clause 
   part = Part { ..typed, words }
   follows_for = part.link == :in_return
   var clause = @lending.carry(tale, read_after(tale, @previous, words, follows_for), part)
-
-  // Each of these may say who gives it. None can overrule a name, or one of the others.
-  if @address is some(:offered(side)) and index < @offered_count {
-    clause = as_offered(tale, clause, side)
-  }
-
-  clause = @request.assign(tale, clause, part)
-  clause = @trade.assign(tale, clause, part)
-  clause = @recipient.assign(tale, clause, part)
-
+  if @address != :on_trial { clause = @assign(tale, clause, part, index) }
   @is_traded = follows_for
     or @is_traded and clause.verb is none
     or clause.verb == :give and opens_with_trade(parts[index + 1..])
@@ -60,6 +51,17 @@ pub fn Reader.read(edit self, tale: Tale, parts: [Part], index: Size) -> Clause 
   if clause.is_dropped { @request.note_drop(tale, typed.words) }
   @previous = clause
   clause
+}
+
+// Each of these steps may say who gives the thing. None can overrule a name, or an earlier step.
+fn Reader.assign(edit self, tale: Tale, take clause: Clause, part: Part, index: Size) -> Clause {
+  if @address is some(:offered(side)) and index < @offered_count {
+    clause = as_offered(tale, clause, side)
+  }
+
+  clause = @request.assign(tale, clause, part)
+  clause = @trade.assign(tale, clause, part)
+  @recipient.assign(tale, clause, part)
 }
 
 // Takes note of a clause that's been written, and of who gets what it promises.

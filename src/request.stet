@@ -8,8 +8,11 @@ import ./part { Part, has_verb }
 import ./tale { Tale }
 import ./words { is_among }
 
-// How a line of terms is put to a trader: by "would you", or by "offer" and their name.
-pub type Address = asked(Side) | offered(Side)
+// How a line of terms is put to the traders.
+pub type Address =
+  | asked(Side)    // By "would you".
+  | offered(Side)  // By "offer" and a name.
+  | on_trial       // To nobody, just to see whether it's whole, whichever way its things go.
 
 // Returns how many of the parts after "offer Hodan" are things for her to have. Those are the ones
 // before any verb, and before any trade, such as "a camel and a goat for $5".
@@ -153,10 +156,7 @@ pub fn with_giver(tale: Tale, take clause: Clause, asked: Side, gives: Bool) -> 
   giver = if gives { asked } else { asked.other() }
   if (clause.giver else giver) != giver or gives and clause.is_by_broker {
     deed = if gives { "give what's someone else's" } else { "take what's already theirs" }
-    fail Muddle {
-      message: "You can't ask {tale.trader(asked).name} to {deed}.",
-      is_wrong_way: true,
-    }
+    fail Muddle { message: "You can't ask {tale.trader(asked).name} to {deed}." }
   }
 
   if clause.giver is none and (gives or not comes_from_broker(clause, asked)) {
@@ -182,6 +182,6 @@ fn check_is_owned(tale: Tale, clause: Clause) {
   kinds = Animal.all.filter(kind => clause.can_mean(kind))
   if kinds.all(kind => tale.means.stock(giver).count(kind) == 0) {
     noun = clause.animal?.noun else "camel"
-    fail Muddle { message: "{tale.trader(giver).name} has no {noun}s.", is_wrong_way: true }
+    fail Muddle { message: "{tale.trader(giver).name} has no {noun}s." }
   }
 }

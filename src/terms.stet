@@ -126,11 +126,7 @@ fn points_back(clause: Clause, part: Part) -> Bool {
 // Says whether the line is a whole trade, as "the goat for the camel" is and "less for it" isn't.
 pub fn is_trade(tale: Tale, slate: Deal, line: [Text]) -> Bool {
   at = line.find_where(word => word == "for") else return false
-  _ = amend(tale, slate, line) catch failure {
-    if not failure.is_wrong_way { return false }
-    slate
-  }
-
+  _ = amend(tale, slate, line, :on_trial) catch _ { return false }
   is_separator(tale, line, at) catch _ { false }
 }
 
