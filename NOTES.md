@@ -28,7 +28,7 @@
 - Terms that promise more than someone has are stopped at the slate, so no trader hears them, however good they'd be. If any part of a line is stopped or can't be understood, none of it is written.
 - "For the camel", "for her camels", "for 2 of Hodan's camels" and "for Subax" mean the sale of that kind that the slate has from that giver. So does each such animal listed after it, and one that comes before its price, as in "offer the camel for $400" and "sell the camel for $400", or the same with "buy", "give", "trade" or "take". With no such sale, they write one, as "for a camel" does. Vouching for the camel writes no sale.
 - The thing after "for" comes from the trader who gets the thing before it, and is turned away if it's said to be the other's. The exception is a payment, a loan or a lift that's the buyer's only because the line names nobody.
-- So does each animal, sum or lift that's listed after it, if the verb is "sell", "buy" or "trade", or the buyer is giving the price. After just a comma, a sum, a lift or a thing that says whose it is starts a term of its own.
+- So does each animal, sum or lift that's listed after it. But unless the verb is "sell", "buy" or "trade", the buyer may be adding to a payment, or to a thing that names nobody, as in "pay $550 for the camel and 6 goats", and those go by who has them. After just a comma, a sum, a lift or a thing that says whose it is starts a term of its own.
 - A priced animal needn't say its kind or its giver if just one sale on the slate fits it. If two do, the line is asked which.
 - An animal with no verb of its own is turned away after any guarantee, as in "vouch for the young camel and the milk camel", and so is a sum after the broker's guarantee. So is "I lend $100 for the camel".
 - "Lend", "borrow" and "a loan of" cover the animals and the lorry that are listed after them, but for an animal that's "for good". After just a comma, a sum is a payment, and an animal isn't part of the broker's own loan. "On loan" covers only the thing before it. Money "in advance" is paid today, and "an advance" is the broker's loan.

@@ -1351,6 +1351,7 @@ test "a price isn't paid by a seller, however the sale is put" {
     (each("sell a camel for $400, 2 goats", "sell a camel for Sahra's 2 goats"), 3),
     (each("lend a camel for 2 goats", "would you sell the camel for the goat?"), 3),
     (each("sell 6 goats and the camel for $550", "sell the camel and 6 goats for $550"), 1),
+    ("Warsame gives 6 goats for the camel and $300", 1),
     (each("6 goats for $300", "Warsame, would you sell 6 goats, $300 today?"), 1),
   )
   expect_unheard([line], "", tale_number)
@@ -1359,6 +1360,7 @@ test "a price isn't paid by a seller, however the sale is put" {
 test "what needn't be part of a price stays with whoever can give it" {
   (line, plain, tale_number) = each(
     ("Warsame pays $300 for the camel and $200 on day 40", "a camel, $300, $200 on day 40", 1),
+    ("give 6 goats for the camel and $550", "a camel, $550, 6 goats", 1),
     ("pay $550 for the camel and 6 goats", "a camel, $550, 6 goats", 1),
     ("sell the camel for $550 and a fee of $5", "a camel, $550, pay me $5", 1),
     ("sell a camel and give a lift for $400", "a camel, lift, $400", 2),

@@ -11,8 +11,9 @@ pub type Trade {
   is_sale: Bool = false,   // The verb is "sell", "buy" or "trade".
   is_taken: Bool = false,  // The verb is one such as "buy", whose subject then gives the price.
   receivers: List<Side> = [],
-  next_payer: Side? = none,  // Who would give a price for these things.
-  payer: Side? = none,       // Who gives them, if they're a price themselves.
+  next_payer: Side? = none,     // Who would give a price for these things.
+  is_open_ended: Bool = false,  // What's listed after that price may not be part of it.
+  payer: Side? = none,          // Who gives them, if they're a price themselves.
 }
 
 pub fn Trade.new() -> Trade { Trade {} }
@@ -43,9 +44,7 @@ fn Trade.begin_price(edit self, tale: Tale, take clause: Clause) -> Clause {
     fail Muddle { message: "Who is selling? Put what the other trader gives after \"for\"." }
   }
 
-  // The buyer may be adding to what they give, as in "pay $300 for the camel and $200 on day 40".
-  covers_list = @is_sale or payer == :buyer
-  self = Trade { is_taken: @is_taken, payer: if covers_list { payer } else { none } }
+  self = Trade { is_taken: @is_taken, payer: if @is_open_ended { none } else { payer } }
   @given_by(tale, clause, payer)
 }
 
@@ -62,4 +61,8 @@ pub fn Trade.note(edit self, clause: Clause, receiver: Side) {
   is_sold = clause.names_animal() and clause.verb != :lend
   is_loose = receiver == :seller and clause.giver is none and not (is_sold or clause.is_guarantee())
   @next_payer = if is_loose { none } else { receiver }
+
+  // The buyer may be adding to what they give, as in "pay $300 for the camel and $200 on day 40".
+  @is_open_ended =
+    receiver == :seller and not @is_sale and (clause.giver is none or clause.is_sum())
 }
