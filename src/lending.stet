@@ -1,7 +1,6 @@
 // Carries a loan over to the things that are listed with it, as in "lend 2 goats and a camel".
 import ./clause { Clause, Muddle }
-import ./part { Part, has_verb }
-import ./tale { Tale }
+import ./part { Part }
 
 // Follows one line, a part at a time. `loan` is the clause that began the list.
 pub type Lending { loan: Clause? = none }
@@ -10,8 +9,8 @@ pub fn Lending.new() -> Lending { Lending {} }
 
 // Returns the clause as a loan, if it's listed with one. Fails if it's a sum, since that may as
 // well be a price, and a loan of money can come only from the broker.
-pub fn Lending.carry(edit self, tale: Tale, take clause: Clause, part: Part) -> Clause {
-  if not @continues(tale, clause, part) { @loan = none }
+pub fn Lending.carry(edit self, take clause: Clause, part: Part) -> Clause {
+  if not @continues(clause, part) { @loan = none }
   if clause.verb == :lend and not (clause.is_on_loan or clause.is_dropped) { @loan = clause }
   loan = @loan else return clause
   if clause.verb == :lend or clause.is_for_good and clause.names_animal() { return clause }
@@ -25,11 +24,11 @@ pub fn Lending.carry(edit self, tale: Tale, take clause: Clause, part: Part) -> 
   Clause { ..clause, verb: :lend, is_by_broker: clause.is_by_broker or loan.is_by_broker }
 }
 
-fn Lending.continues(self, tale: Tale, clause: Clause, part: Part) -> Bool {
+fn Lending.continues(self, clause: Clause, part: Part) -> Bool {
   if clause.is_dropped or clause.is_fee or (clause.verb else :lend) != :lend { return false }
   match part.link {
     :in_return => false
     :comma if not clause.names_animal() or @loan?.is_by_broker == true => false
-    :comma | :list | :joiner => not has_verb(tale, part.words)
+    :comma | :list | :joiner => not part.has_verb
   }
 }

@@ -13,7 +13,7 @@ pub type Link =
   | in_return  // "For".
 
 // `before` and `after` are all the rest of the line.
-pub data Part { link: Link, before: [Text], words: [Text], after: [Text] }
+pub data Part { link: Link, before: [Text], words: [Text], after: [Text], has_verb: Bool }
 
 pub fn parts_of(tale: Tale, line: [Text]) -> List<Part> {
   from line
@@ -22,7 +22,9 @@ pub fn parts_of(tale: Tale, line: [Text]) -> List<Part> {
   for end in 0..=line.size {
     if end < line.size and not is_separator(tale, line[start..], end - start) { continue }
     if end > start {
-      parts.push(Part { link, before: line[..start], words: line[start..end], after: line[end..] })
+      words = line[start..end]
+      has_verb = count_actions(tale, words) > 0
+      parts.push(Part { link, before: line[..start], words, after: line[end..], has_verb })
       link = :comma
     }
 
@@ -42,7 +44,7 @@ fn mark_lists(tale: Tale, edit parts: List<Part>) {
   var are_things_joined = false, are_verbs_joined = false
   for index in reverse 0..parts.size {
     edit part = parts[index]
-    is_thing = not has_verb(tale, part.words)
+    is_thing = not part.has_verb
     is_joined = if is_thing { are_things_joined } else { are_verbs_joined }
     if index > 0 and is_joined and part.link == :comma { part.link = :list }
     are_things_joined = is_thing and part.link is :joiner | :list
@@ -55,8 +57,6 @@ fn mark_lists(tale: Tale, edit parts: List<Part>) {
     }
   }
 }
-
-pub fn has_verb(tale: Tale, words: [Text]) -> Bool { count_actions(tale, words) > 0 }
 
 // Says whether the word at `at` ends the clause that `words` begin with. "For" does in "a camel for
 // $900" and "$900 for the camel", but not in "for 30 days" or "vouch for the camel".

@@ -1,12 +1,12 @@
 // Reads each part of a line, and fills in what it takes from the parts before it: its subject, its
 // verb and its giver.
 import ./clause {
-  Clause, Muddle, begins_with_fee, has_own_verb, is_drop, names_known_animal, needs_subject,
-  states_fee, subject_of, unjoined_drops, verb_of,
+  Clause, Muddle, begins_with_fee, count_actions, has_own_verb, is_drop, names_known_animal,
+  needs_subject, states_fee, subject_of, unjoined_drops, verb_of,
 }
 import ./deal { Side }
 import ./lending { Lending }
-import ./part { Part, has_verb }
+import ./part { Part }
 import ./pronoun { with_names }
 import ./recipient { Recipient }
 import ./request { Address, Request, as_offered, count_offered }
@@ -26,10 +26,10 @@ pub type Reader {
   is_traded: Bool,  // The clause is on one side of a "for".
 }
 
-pub fn Reader.new(tale: Tale, parts: [Part], address: Address?) -> Reader {
+pub fn Reader.new(parts: [Part], address: Address?) -> Reader {
   Reader {
     address,
-    offered_count: count_offered(tale, parts),
+    offered_count: count_offered(parts),
     request: Request(address),
     is_traded: opens_with_trade(parts),
   }
@@ -39,15 +39,16 @@ pub fn Reader.new(tale: Tale, parts: [Part], address: Address?) -> Reader {
 pub fn Reader.read(edit self, tale: Tale, parts: [Part], index: Size) -> Clause {
   typed = parts[index]
   words = with_names(tale, with_subject(@subject, without_listener(tale, typed.words)))
-  part = Part { ..typed, words }
+  has_verb = typed.has_verb or words != typed.words and count_actions(tale, words) > 0
+  part = Part { ..typed, words, has_verb }
   follows_for = part.link == :in_return
-  var clause = @lending.carry(tale, read_after(tale, @previous, words, follows_for), part)
+  var clause = @lending.carry(read_after(tale, @previous, words, follows_for), part)
   if @address != :on_trial { clause = @assign(tale, clause, part, index) }
   @is_traded = follows_for
     or @is_traded and clause.verb is none
     or clause.verb == :give and opens_with_trade(parts[index + 1..])
   clause.keeps_sale = @is_traded and names_known_animal(tale, clause, words)
-  if has_verb(tale, words) { @subject = subject_of(tale, words) }
+  if has_verb { @subject = subject_of(tale, words) }
   if clause.is_dropped { @request.note_drop(tale, typed.words) }
   @previous = clause
   clause

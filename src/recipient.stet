@@ -1,7 +1,7 @@
 // Makes all of a list go to the trader who is named at one end, as in "give Jama $5 and a lift".
 import ./clause { Clause, Muddle, can_be_verb, subject_of, verb_of }
 import ./deal { Side }
-import ./part { Part, has_verb }
+import ./part { Part }
 import ./request { with_giver }
 import ./tale { Tale }
 import ./words { is_among, mention }
@@ -20,7 +20,7 @@ pub fn Recipient.new() -> Recipient { Recipient {} }
 pub fn Recipient.assign(edit self, tale: Tale, take clause: Clause, part: Part) -> Clause {
   if part.link == :in_return {
     self = Recipient { is_price: true }
-  } else if has_verb(tale, part.words) {
+  } else if part.has_verb {
     self = Recipient { is_sale: mention(part.words, "sell sells buy buys") }
     if begins_with_party(tale, part.words) and not clause.is_by_broker {
       @named = clause.giver?.other()

@@ -4,7 +4,7 @@ import ./clause {
   subject_of,
 }
 import ./deal { Animal, Side }
-import ./part { Part, has_verb }
+import ./part { Part }
 import ./tale { Tale }
 import ./words { is_among }
 
@@ -16,13 +16,13 @@ pub type Address =
 
 // Returns how many of the parts after "offer Hodan" are things for her to have. Those are the ones
 // before any verb, and before any trade, such as "a camel and a goat for $5".
-pub fn count_offered(tale: Tale, parts: [Part]) -> Int {
+pub fn count_offered(parts: [Part]) -> Int {
   var list_start = 0
   for index, part in parts {
     if part.link == :in_return { return list_start }
 
     // "2 goats to borrow" only says how they're offered.
-    if has_verb(tale, part.words) and part.words is not [_, .., "to", _] { return index }
+    if part.has_verb and part.words is not [_, .., "to", _] { return index }
     if part.link == :comma { list_start = index }
   }
 
@@ -59,9 +59,7 @@ pub fn Request.new(address: Address?) -> Request {
 // can't do, or hasn't got.
 pub fn Request.assign(edit self, tale: Tale, take clause: Clause, part: Part) -> Clause {
   // "Hodan sells it, pay $5 and give a goat" stops being about Hodan at the comma.
-  if @manner == :said and part.link is :comma | :list and has_verb(tale, part.words) {
-    @doer = none
-  }
+  if @manner == :said and part.link is :comma | :list and part.has_verb { @doer = none }
 
   if part.link == :in_return or clause.is_dropped or states_fee(part.words) {
     @verb = none

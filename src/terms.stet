@@ -73,7 +73,7 @@ pub fn amend(tale: Tale, slate: Deal, line: [Text], address: Address? = none) ->
 
   parts = parts_of(tale, line)
   var deal = slate
-  var reader = Reader(tale, parts, address)
+  var reader = Reader(parts, address)
   var written = List<Term>()
   var guarantees = List<Clause>()
   var has_later_day = false

@@ -1,7 +1,7 @@
 // Makes what follows "for" go the other way, as the money does in "sell the camel for $500".
 import ./clause { Clause, Muddle, is_receiving }
 import ./deal { Side }
-import ./part { Part, has_verb }
+import ./part { Part }
 import ./request { with_giver }
 import ./tale { Tale }
 import ./words { mention }
@@ -21,7 +21,7 @@ pub fn Trade.new() -> Trade { Trade {} }
 // Returns the clause with the giver that its place in a price implies. Fails if it names another.
 pub fn Trade.assign(edit self, tale: Tale, take clause: Clause, part: Part) -> Clause {
   if part.link == :in_return { return @begin_price(tale, clause) }
-  if has_verb(tale, part.words) {
+  if part.has_verb {
     self = Trade {
       is_sale: mention(part.words, "sell sells buy buys trade trades"),
       is_taken: part.words.any(word => is_receiving(word)),
