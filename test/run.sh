@@ -54,7 +54,7 @@ long_terms 'lend 4 goats' 'for 30 days' 'from day 10' 'through day 39'
 long_terms 'lend 4 goats' 'until the' 'day 30' 'through day 30'
 long_terms 'pay $5 for' 'the' 'camel' 'gives 1 milk camel'
 long_terms 'sell the camel, vouch' 'for the' 'camel' 'would promise 2'
-long_terms 'would you take $5' 'for the camel' '' 'twice'
+long_terms 'would you take $5' 'for the camel' '' 'Warsame has no camels'
 long_terms 'drop the camel' 'that she sells' ', pay $5' 'pays $5 today'
 long_terms 'offer' 'a the' "$(printf 'camel to Warsame\nHodan')" 'beside Warsame'
 long_terms 'offer $5' 'to Hodan' '' 'pays $5 today'
@@ -74,3 +74,13 @@ long_terms 'my fee' 'is my fee' '$5' 'fee of $5 today'
 long_terms 'Hodan, drop my fee' ', Hodan drop my fee' ', pay $5' 'pays $5 today'
 long_terms 'Hodan, take $5' 'and drop the goats' 'and pay me $5' 'Hodan pays you a fee'
 long_terms 'would you pay me $5' 'and pay me $5' '' 'twice'
+long_terms 'sell the camel for $5' ', the goat' 'and a goat' 'twice'
+long_terms 'Hodan sells the camel and' 'also' 'will pay me $0' 'gives 1 milk camel'
+long_terms 'take $5 and' 'she' 'pays me $5' 'Hodan pays you a fee'
+long_terms 'take $5, Hodan' 'to the Warsame' 'pays me $5' 'as it was'
+long_terms 'Hodan, take $5' ', drop the goats' 'and sell the camel' 'gives 1 milk camel'
+long_terms 'lend the camel' ', the goat' 'and $5' 'twice'
+long_terms 'offer Hodan' 'the' 'goat and $5' 'gives 1 goat'
+long_terms 'give' 'to the' 'seller a goat and $5' 'gives 1 goat'
+long_terms 'give the camel and $5' 'to the' 'seller' 'its own verb'
+long_terms 'give a goat' 'for Hodan' '' 'gives 1 goat'
