@@ -37,7 +37,7 @@
 - What's offered to that trader goes to them, as far as the first part that has a verb or belongs to a trade with "for". A sum is still the price, and a fee the buyer's. "Elmi, offer a lift" offers it to nobody in particular.
 - "Would you…" is an offer if it names an amount or a whole trade. "A goat", "a lift" and "a guarantee" are amounts. Otherwise it's a question.
 - In such an offer, the trader's verb covers each thing listed after it, but for a sum after "sell", "buy" or "vouch", which is the price. To "trade" a thing is to give it.
-- A later verb is that trader's too if "and" joins it, or ends its list, as in "would you sell a camel, lend 3 goats and vouch?" One that only follows a comma, or follows another subject, starts an ordinary term.
+- A later verb is that trader's too if "and" joins it, or ends its list, as in "would you sell a camel, lend 3 goats and vouch?" One that only follows a comma starts an ordinary term, and another subject ends what's asked.
 - A trader who is named as a verb's subject is treated as one who is asked, with three differences. After just a comma, a sum, a lift or a thing that says whose it is starts an ordinary term. So does "pay", even in a list that "and" ends, so the buyer pays in "Hodan, sell the camel, pay me $20". And after a verb such as "sells", a comma and another verb end what's said of that trader.
 - A thing "to" or "for" a trader goes to them, but a fee "for" a trader is paid by them. A name straight after the verb covers the list, as in "give Jama $400 and a lift". After "to" or "from" it covers just its own thing.
 - A seller who is asked to take a guarantee gets the broker's, and a buyer gets the seller's vouching.

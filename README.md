@@ -22,17 +22,17 @@ Type `help` in a tale or a morning for everything that you can say, or `hint` if
     offer Hodan
     notes
 
-Questions are understood by their key words. Terms go on your slate, where they stay until you rewrite or `drop` them. `drop` covers each thing listed after it, until a part has a verb of its own, as in `drop the goats and the camel, pay $500`. `offer` reads the slate to one trader, and `shake` closes the deal once both have accepted it. `offer the slate to Warsame` works too, as do `the deal`, `the terms` and `these terms`. A name and a comma seat you with that trader, and `Warsame, give 6 goats` is then read as if it had no comma. Terms that have their own subject keep it, as in `Warsame, I lend $100`. A trader who is named as doing something also does what "and" joins to it, as in `Amina, pay $400 and give a lift`, or else the line is turned away. Use a comma or a name for the other's part.
+Questions are understood by their key words. Terms go on your slate, where they stay until you rewrite or `drop` them. `drop` covers each thing listed after it, until a part has a verb of its own, as in `drop the goats and the camel, pay $500`. `offer` reads the slate to one trader, and `shake` closes the deal once both have accepted it. `offer the slate to Warsame` works too, as do `the deal`, `the terms` and `these terms`. A name and a comma seat you with that trader, and `Warsame, give 6 goats` is then read as if it had no comma. Terms that have their own subject keep it, as in `Warsame, I lend $100`. A trader who is named as doing something also does what "and" joins to it, as in `Amina, pay $400 and give a lift`, or else the line is turned away. Begin the other's part with their name.
 
 A line of terms has some limits. If it breaks one, it's turned away with the reason, and the slate stays as it was.
 - It can set each term once, so `pay $300 and $200` and `give 2 goats today and 4 goats on day 20` are turned away. So is a line that sets a term and then drops it. A later line replaces an earlier term. A sale and a loan are different terms, and so are today's payment and the later one.
 - An "until" needs its day, as in `until day 30` or `until the rains`. `until then` is turned away.
 - Days count from today. Once a line has named a later day, a part that's dated by "then" or "10 days later" is turned away, as in `lend 4 goats until day 29, then sell the camel`.
 - Each part does one thing, with one first day and one last day. Join parts with "and", "for" or a comma, and not with a full stop.
-- A price goes the other way from what's sold. In `sell a camel for $400 and 2 goats`, the sum and the goats both come from the trader who gets the camel. Only the buyer can pay, so `sell 6 goats for $300` is turned away if the goats are the buyer's. So is one price for things that come from both traders.
+- A price goes the other way from what's sold. In `sell a camel for $400 and 2 goats`, the sum and the goats both come from the trader who gets the camel. Only the buyer can pay, so `sell 6 goats for $300` is turned away if the goats are the buyer's. So is one price for things that come from both traders. After a payment, only the first thing after "for" goes the other way, so the buyer gives the goats in `Warsame pays $550 for the camel and 6 goats`.
 - `she pays`, `give her a lift`, `to her` and `her fee` mean the woman, and `he` and `his fee` the man. Between two women or two men, the line is turned away unless that part names a trader. Any other "his" or "her", as in `her 2 goats`, says nothing of who gives or gets them.
-- A loan covers the animals that are listed with it, as in `Sagal lends the lorry and a pack camel`. A sum that "and" joins to a loan needs its own verb, so `lend a milk camel and $150` is turned away. Write `and I lend $150`, `and pay $150` or `for $150`.
-- A list goes one way. In `give Jama $400 and a lift`, he gets both. `give a camel and $400 to Jama` is turned away, since the camel is his, and so is `give Jama $400 and Amina a camel`. Give each trader's part its own verb.
+- A loan covers the animals that are listed with it, as in `Sagal lends the lorry and a pack camel`. A sum that "and" joins to a loan needs its own verb, so `lend a milk camel and $150` is turned away. Write `and I lend $150`, `and pay $150` or `for $150`. After just a comma, a sum is a payment. "On loan" covers only the thing before it.
+- A list goes one way. In `give Jama $400 and a lift`, he gets both. `give a camel and $400 to Jama` is turned away, since the camel is his, and so is `give Jama $400 and Amina a camel`. Give each trader's part its own verb. A name after "to" doesn't cover the things that follow it.
 - A drop takes whole terms, and only those with the amount and the day that you name. To go from 6 goats to 4, write `give 4 goats`, since `drop 2 goats` is turned away.
 - Any animal, sum or day that you name in a guarantee has to match the sale or the later payment that it covers.
 
@@ -74,6 +74,8 @@ What each part of a line does, once it's been read. Whether it's understood at a
 - A line that's all drops adds no promise, and changes none that it leaves. Dropping the right thing is only tested.
 - A priced animal, like the camel in `$400 for the camel`, leaves each sale's count and day as they were, unless it gives a new one.
 - Something that the asked trader gives changes nobody else's promises, with two exceptions. Their fee replaces any other, and your guarantee follows the later payment, so it grows if the buyer is asked to pay more then. What they're asked to take is only tested.
+- A part that's read as a loan changes no sale and no payment between the traders. Whether a thing in a list is read as lent is only tested.
+- A giver that was read in a part itself is never changed by the rest of the line. Which giver the rest of the line implies is only tested.
 - A fee writes the sum and the payer that were read, with the buyer if there was none, and changes nothing else. Adding any other term leaves the fee alone.
 
 ## What's only tested
@@ -81,6 +83,7 @@ What each part of a line does, once it's been read. Whether it's understood at a
 - That traders say what they judge by. The numbers in each demand and reason are read out of the speech, and compared with the stated terms or the need. A sum, a day or an amount of milk or animals in any other line of a tale has to be checked too. What the words around a number mean is written down by hand, in the tests.
 - That the slate and the notes say what's so. A separate reader turns their sentences back into deals, needs and belongings. Generated games check that the terms last read out are the ones that are judged and closed.
 - Reading your words as questions and terms, and finding whom an offer is for and what it asks of them. That each animal and sum reaches the slate with its giver, count and days, or else the line is turned away, is tested on generated lines. They can't cover every wording, so check the slate when it's read back.
+- Who gives a price, a thing that's offered, or the second thing in a list. The tests put each kind of thing in each of those places, for both traders, in the four tales and in mornings where both have goats or a lorry.
 - That each trader in the four tales would accept their own stated terms, that each tale's solution can be typed, and that `hint` leads to every need.
 - What else the season's luck does to a deal, and how the ending tells it.
 - That the ending tells of just the fee that was on the slate, and reckons the bargain without it.

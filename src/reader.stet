@@ -54,8 +54,12 @@ pub fn Reader.read(edit self, tale: Tale, parts: [Part], index: Size) -> Clause 
   clause
 }
 
-// Each of these steps may say who gives the thing. None can overrule a name, or an earlier step.
+// Returns the clause with any giver that the rest of the line implies.
 fn Reader.assign(edit self, tale: Tale, take clause: Clause, part: Part, index: Size) -> Clause {
+  // Rule 17: the rest of the line never overrules a part's own giver, and changes nothing else.
+  claim if succeeds and (old clause).giver is not none { result.giver == (old clause).giver }
+  claim if succeeds { result == Clause { ..old clause, giver: result.giver } }
+
   if @address is some(:offered(side)) and index < @offered_count {
     clause = as_offered(tale, clause, side)
   }

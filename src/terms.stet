@@ -155,6 +155,9 @@ fn add(tale: Tale, clause: Clause, edit deal: Deal) -> Term {
     binds_only(side, deal, old deal)
   }
 
+  // Rule 18: what's read as a loan is never written as a gift or a payment.
+  claim if clause.verb == :lend { has_same_transfers(deal, old deal) }
+
   // A fee is that trader's too, or else the buyer's. It replaces any other fee, and nothing else.
   claim if clause.is_fee {
     deal == Deal { ..old deal, fee: deal.fee }
@@ -190,6 +193,15 @@ spec fn keeps_sales(clause: Clause, pledge: Pledge, before: Pledge) -> Bool {
         and (sale.day == was.day or clause.day == sale.day)
     }
   }
+}
+
+// Says whether the same animals and money pass between the traders for good in both deals.
+spec fn has_same_transfers(deal: Deal, before: Deal) -> Bool {
+  (deal.paid_today, deal.paid_later, deal.due) == (before.paid_today, before.paid_later, before.due)
+    and every kind in 0..4 {
+      deal.seller.lots[kind].sale == before.seller.lots[kind].sale
+        and deal.buyer.lots[kind].sale == before.buyer.lots[kind].sale
+    }
 }
 
 // Says whether the two deals differ only in what this trader promises.
