@@ -1409,7 +1409,7 @@ test "a fee is paid by the trader that the line gives it to, however they're spo
         lines.push("pay $50{joiner}{fee} $20")
       }
 
-      for verb in ["pays", "also pays", "will pay", "would also pay"] {
+      for verb in ["pays", "also pays", "will pay", "would also pay", "on day 0 pays"] {
         lines.push("{name} {deed}{joiner}{verb} me $20")
         for opening in ["{name} {deed}", "pay $50"] {
           for payer in [name, she] { lines.push("{opening}{joiner}{payer} {verb} me $20") }

@@ -2,7 +2,7 @@
 // verb and its giver.
 import ./clause {
   Clause, Muddle, begins_with_fee, count_actions, has_own_verb, is_drop, names_known_animal,
-  needs_subject, states_fee, subject_of, unjoined_drops, verb_of,
+  needs_subject, number_of, states_fee, subject_of, unjoined_drops, verb_of,
 }
 import ./deal { Side }
 import ./lending { Lending }
@@ -75,11 +75,14 @@ pub fn Reader.note(edit self, clause: Clause, receiver: Side) {
   @recipient.note(clause, receiver)
 }
 
-// In "Hodan sells the camel and vouches", or "and will also vouch", the second clause is about
-// Hodan too.
+// In "Hodan sells the camel and vouches", "and will also vouch" or "and on day 5 gives a goat", the
+// second clause is about Hodan too.
 fn with_subject(subject: Text?, words: [Text]) -> List<Text> {
-  shares_subject = words.first_where(word => word != "also") is some(first)
-    and (needs_subject(first) or is_among(first, "will would"))
+  lead = words.first_where(word => {
+    not is_among(word, "also today tomorrow now on day") and number_of(word) is none
+  })
+
+  shares_subject = lead is some(first) and (needs_subject(first) or is_among(first, "will would"))
   if subject is some(name) and shares_subject { [name] + words } else { words }
 }
 
