@@ -20,7 +20,7 @@ test "each device is essential in at least 50 mornings, and in at most 500" {
   expect plots.count(plot => not can_do_without(plot, device)) <= 500
 }
 
-// Rule 15: Jama's mother is said to ride home in the cab, whatever the deal.
+// Rule 13: Jama's mother is said to ride home in the cab, whatever the deal.
 test "the second tale can't be settled without a lift" {
   expect Device.lift.is_forced_by(tales.all[1].facts())
 }

@@ -1219,7 +1219,7 @@ test "a numbered morning can be closed with a fee, or without one" {
   expect game.is_over and mention(typed.split(ending), "fee trouble") == has_fee
 }
 
-// Rule 12.
+// Rule 11.
 test "a trader who is asked for a fee is the one who pays it" {
   side = each(Side.all)
   deed = if side == :seller { "sell the camel" } else { "buy the camel" }

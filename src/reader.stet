@@ -56,7 +56,7 @@ pub fn Reader.read(edit self, tale: Tale, parts: [Part], index: Size) -> Clause 
 
 // Returns the clause with any giver that the rest of the line implies.
 fn Reader.assign(edit self, tale: Tale, take clause: Clause, part: Part, index: Size) -> Clause {
-  // Rule 17: the rest of the line never overrules a part's own giver, and changes nothing else.
+  // Rule 11: the rest of the line never overrules a part's own giver, and changes nothing else.
   claim if succeeds and (old clause).giver is not none { result.giver == (old clause).giver }
   claim if succeeds { result == Clause { ..old clause, giver: result.giver } }
 

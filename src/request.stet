@@ -146,7 +146,7 @@ fn as_deed(tale: Tale, take clause: Clause, doer: Side, verb: Str) -> Clause {
 
 // Returns the clause as something that this trader gives, or else receives.
 pub fn with_giver(tale: Tale, take clause: Clause, asked: Side, gives: Bool) -> Clause {
-  // Rule 12: what the trader is asked to give is theirs alone, and what they take isn't from them.
+  // Rule 11: what the trader is asked to give is theirs alone, and what they take isn't from them.
   claim if succeeds and gives { result.giver == asked and not result.is_by_broker }
   claim if succeeds and not gives { result.giver != asked }
 

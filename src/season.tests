@@ -146,7 +146,7 @@ fn variations(deal: Deal) -> List<Deal> {
   deals
 }
 
-// Rule 15.
+// Rule 13.
 test "a morning's ending tells of a loan, a lift or a guarantee only if the deal had one" {
   var carried_either_way = 0
   for number in 1..=morning_count {
@@ -177,7 +177,7 @@ test "a morning's ending tells of a loan, a lift or a guarantee only if the deal
   expect carried_either_way > 0
 }
 
-// Rule 16.
+// Rule 13.
 test "a fee adds one sentence to the ending, with its payer and its sum" (deal: Deal) {
   for tale in tales.all {
     without = ending(tale, :kind, Deal { ..deal, fee: Fee {} })

@@ -144,18 +144,18 @@ fn set_twice(term: Term) -> Muddle {
 fn add(tale: Tale, clause: Clause, edit deal: Deal) -> Term {
   claim if old deal.paid_later == 0 or old deal.due > 0 { deal.paid_later == 0 or deal.due > 0 }
 
-  // Rule 11: a price leaves each sale's count and day, unless the clause gives a new one.
+  // Rule 10: a price leaves each sale's count and day, unless the clause gives a new one.
   claim if clause.keeps_sale {
     keeps_sales(clause, deal.seller, (old deal).seller)
       and keeps_sales(clause, deal.buyer, (old deal).buyer)
   }
 
-  // Rule 12: what's read as one trader's doing is never written as anyone else's.
+  // Rule 11: what's read as one trader's doing is never written as anyone else's.
   claim if clause.giver is some(side) and not clause.is_by_broker and not clause.is_fee {
     binds_only(side, deal, old deal)
   }
 
-  // Rule 18: what's read as a loan is never written as a gift or a payment.
+  // Rule 12: what's read as a loan is never written as a gift or a payment.
   claim if clause.verb == :lend { has_same_transfers(deal, old deal) }
 
   // A fee is that trader's too, or else the buyer's. It replaces any other fee, and nothing else.

@@ -14,7 +14,7 @@ pub data Story {
   cues: List<Text>,
   hint: Text,
   reason: Text,
-  // Rule 15: this is told after any deal, so it mustn't say how the need was met.
+  // Rule 13: this is told after any deal, so it mustn't say how the need was met.
   outcome: Text,
   rumour: Text? = none,  // What the other trader has noticed. Only a story with one can be private.
   regret: Text? = none,  // What happens if there's no deal, and the need goes unmet.

@@ -28,7 +28,7 @@ const deeds = """
   guarantee guaranteed vouched broker purse
   """
 
-// Rule 15.
+// Rule 13.
 test "no outcome says how its need was met" {
   for story in stories { expect slips(story.outcome, deeds) == [] }
 }
