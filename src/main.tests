@@ -121,3 +121,24 @@ test "the tales have the luck that each seed always gave them, even after a morn
     }
   })
 }
+
+const readme: [u8] = embed "../README.md"
+
+test "the tale in the README runs as it's shown" with scenarios {
+  var input = "1\n", replies = "", is_shown = false
+  for line in readme.utf8_lossy().lines() {
+    if line == "```" {
+      if is_shown { replies += "\n" }
+      is_shown = not is_shown
+    } else if is_shown and line.starts_with("with ") {
+      input += between(line, "> ", "\n") + "\n"
+    } else if is_shown {
+      replies += "{line}\n"
+    }
+  }
+
+  expect input.ends_with("shake\n")
+  with_game(() => {
+    expect run_command("--seed 7", input: input).stdout.contains("what you can say.)\n\n{replies}")
+  })
+}
