@@ -1,12 +1,12 @@
 // Turns a line such as "sell a milk camel for $600 and 5 goats" into changes to a deal.
-import ./clause {
+import ./reading/clause {
   Clause, Muddle, begins_with_fee, is_drop, is_lift, mixed_terms, number_of, unjoined_drops,
   verb_of, which_day,
 }
 import ./deal { Animal, Day, Deal, Dollars, Fee, Head, Loan, Pledge, Sale, Side, is_tidy, last_day }
-import ./part { Part, is_separator, parts_of }
-import ./reader { Reader }
-import ./request { Address }
+import ./reading/part { Part, is_separator, parts_of }
+import ./reading/reader { Reader }
+import ./reading/request { Address }
 import ./tale { Tale }
 import ./words { is_among }
 

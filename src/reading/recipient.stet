@@ -1,10 +1,10 @@
 // Makes all of a list go to the trader who is named at one end, as in "give Jama $5 and a lift".
 import ./clause { Clause, Muddle, can_be_verb, subject_of, verb_of }
-import ./deal { Side }
+import ../deal { Side }
 import ./part { Part }
 import ./request { with_giver }
-import ./tale { Tale }
-import ./words { is_among, mention }
+import ../tale { Tale }
+import ../words { is_among, mention }
 
 // Follows the things that have been listed since the last verb or "for".
 pub type Recipient {

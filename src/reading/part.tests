@@ -1,5 +1,5 @@
-import ./tales/wedding
-import ./words as typed
+import ../tales/wedding
+import ../words as typed
 
 fn linked(line: Str) -> List<(Link, Text)> {
   words = typed.split(line)

@@ -4,15 +4,15 @@ import ./clause {
   Clause, Muddle, begins_with_fee, count_actions, has_own_verb, is_drop, names_known_animal,
   needs_subject, number_of, states_fee, subject_of, unjoined_drops, verb_of,
 }
-import ./deal { Side }
+import ../deal { Side }
 import ./lending { Lending }
 import ./part { Part }
 import ./pronoun { with_names }
 import ./recipient { Recipient }
 import ./request { Address, Request, as_offered, count_offered }
-import ./tale { Tale }
+import ../tale { Tale }
 import ./trade { Trade }
-import ./words { is_among }
+import ../words { is_among }
 
 pub type Reader {
   address: Address?,

@@ -3,10 +3,10 @@ import ./clause {
   Clause, Muddle, can_be_verb, has_own_verb, is_receiving, needs_subject, not_a_fee, states_fee,
   subject_of,
 }
-import ./deal { Animal, Side }
+import ../deal { Animal, Side }
 import ./part { Part }
-import ./tale { Tale }
-import ./words { is_among }
+import ../tale { Tale }
+import ../words { is_among }
 
 // How a line of terms is put to the traders.
 pub type Address =

@@ -1,10 +1,10 @@
 // Makes what follows "for" go the other way, as the money does in "sell the camel for $500".
 import ./clause { Clause, Muddle, is_receiving }
-import ./deal { Side }
+import ../deal { Side }
 import ./part { Part }
 import ./request { with_giver }
-import ./tale { Tale }
-import ./words { mention }
+import ../tale { Tale }
+import ../words { mention }
 
 // Follows the things that have been listed since the last verb or "for".
 pub type Trade {

@@ -1,7 +1,7 @@
 // Picks out the parts of one clause of a proposal, such as "Hodan lends 2 goats until day 30".
-import ./deal { Animal, Day, Side, last_day }
-import ./tale { Tale }
-import ./words { is_among, mention }
+import ../deal { Animal, Day, Side, last_day }
+import ../tale { Tale }
+import ../words { is_among, mention }
 
 // What to tell a player whose terms can't be understood.
 pub data Muddle { message: Text }

@@ -1,5 +1,5 @@
-import ./tales/wedding
-import ./words as typed
+import ../tales/wedding
+import ../words as typed
 
 fn parts(line: Str) -> Clause { Clause.read(wedding.story, typed.split(line)) }
 

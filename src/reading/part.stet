@@ -3,7 +3,7 @@ import ./clause {
   Clause, begins_with_animal, begins_with_verb, subject_of, count_actions, is_lift, is_word_joiner,
   number_of, verb_of, without_determiners,
 }
-import ./tale { Tale }
+import ../tale { Tale }
 
 // What ties a part to the one before it.
 pub type Link =

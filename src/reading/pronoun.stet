@@ -1,7 +1,7 @@
 // Puts a trader's name in place of a pronoun that says who gives or gets something.
 import ./clause { Muddle, can_be_verb, is_drop }
-import ./deal { Side }
-import ./tale { Tale }
+import ../deal { Side }
+import ../tale { Tale }
 
 // `words` are one part of a line. Fails if a pronoun that matters could be either trader, or
 // neither.

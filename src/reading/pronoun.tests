@@ -1,6 +1,6 @@
-import ./morning
-import ./tales/wedding
-import ./words as typed
+import ../morning
+import ../tales/wedding
+import ../words as typed
 
 fn named(line: Str, tale: Tale = wedding.story) -> Text {
   with_names(tale, typed.split(line)).join(" ")
