@@ -1,12 +1,12 @@
 // Plays one tale, a line at a time.
 import ./bargain { Bargain }
-import ./reading/clause { count_actions, names_amount, needs_subject, subject_of }
 import ./deal { Deal, Side, is_tidy }
 import ./fortune { Fortune }
 import ./means { is_backed }
 import ./page { Page }
-import ./reply
+import ./reading/clause { count_actions, names_amount, needs_subject, subject_of }
 import ./reading/request { Address, with_owner }
+import ./reply
 import ./season
 import ./slate
 import ./tale { Tale }

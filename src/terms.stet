@@ -1,9 +1,7 @@
 // Turns a line such as "sell a milk camel for $600 and 5 goats" into changes to a deal.
-import ./reading/clause {
-  Clause, Muddle, begins_with_fee, is_drop, is_lift, mixed_terms, number_of, unjoined_drops,
-  verb_of, which_day,
-}
 import ./deal { Animal, Day, Deal, Dollars, Fee, Head, Loan, Pledge, Sale, Side, is_tidy, last_day }
+import ./reading/clause { Clause, begins_with_fee, is_drop, is_lift, number_of, verb_of }
+import ./reading/muddle { Muddle, mixed_terms, unjoined_drops, which_day }
 import ./reading/part { Part, is_separator, parts_of }
 import ./reading/reader { Reader }
 import ./reading/request { Address }
@@ -87,7 +85,7 @@ pub fn amend(tale: Tale, slate: Deal, line: [Text], address: Address? = none) ->
     if clause.is_dropped {
       for term in matching(dropped_terms(tale, clause), clause, deal) {
         if written.has(term) {
-          fail muddle("That line sets {term.title()}, and then drops it.")
+          fail Muddle("That line sets {term.title()}, and then drops it.")
         }
 
         strike(term, edit deal)
@@ -130,14 +128,12 @@ pub fn is_trade(tale: Tale, slate: Deal, line: [Text]) -> Bool {
   is_separator(tale, line, at) catch _ { false }
 }
 
-fn muddle(message: Str) -> Muddle { Muddle { message } }
-
 fn set_twice(term: Term) -> Muddle {
   if term == :later_payment {
-    return muddle("A deal has one payment today, and one on a later day.")
+    return Muddle("A deal has one payment today, and one on a later day.")
   }
 
-  muddle("That line sets {term.title()} twice.")
+  Muddle("That line sets {term.title()} twice.")
 }
 
 // Writes one clause into the deal, and returns the term that it set.
@@ -217,16 +213,16 @@ spec fn binds_only(side: Side, deal: Deal, before: Deal) -> Bool {
 
 fn add_lift(tale: Tale, clause: Clause, edit deal: Deal) -> Term {
   if clause.is_by_broker {
-    fail muddle("You have no lorry of your own. Name the trader.")
+    fail Muddle("You have no lorry of your own. Name the trader.")
   }
 
   if clause.is_lorry_itself and clause.verb != :lend {
-    fail muddle("A lorry isn't for sale, but its owner can give a lift.")
+    fail Muddle("A lorry isn't for sale, but its owner can give a lift.")
   }
 
   is_put_off = (clause.day else 0) > 1 or clause.is_later and clause.day is none
   if (clause.number else 1) != 1 or is_put_off or clause.until is not none {
-    fail muddle("A lift is one trip home, right away. Just say \"give a lift\".")
+    fail Muddle("A lift is one trip home, right away. Just say \"give a lift\".")
   }
 
   side = clause.giver else if tale.means.seller.has_lorry { Side.seller } else { Side.buyer }
@@ -236,11 +232,11 @@ fn add_lift(tale: Tale, clause: Clause, edit deal: Deal) -> Term {
 
 fn add_guarantee(clause: Clause, edit deal: Deal) -> Term {
   if clause.is_about_animals() {
-    if clause.is_by_broker { fail muddle("Only a trader can vouch for an animal.") }
+    if clause.is_by_broker { fail Muddle("Only a trader can vouch for an animal.") }
     side = clause.giver else :seller
     edit pledge = deal.pledge(side)
     if pledge.lots.all(lot => lot.sale.count == 0) {
-      fail muddle("A trader can only vouch for animals that they sell. Write the sale first.")
+      fail Muddle("A trader can only vouch for animals that they sell. Write the sale first.")
     }
 
     pledge.vouches = true
@@ -248,11 +244,11 @@ fn add_guarantee(clause: Clause, edit deal: Deal) -> Term {
   }
 
   if clause.giver is not none and not clause.is_by_broker {
-    fail muddle("Only you can guarantee a payment. Say \"I guarantee the payment\".")
+    fail Muddle("Only you can guarantee a payment. Say \"I guarantee the payment\".")
   }
 
   if deal.paid_later == 0 {
-    fail muddle("There's no later payment to guarantee. Write that first.")
+    fail Muddle("There's no later payment to guarantee. Write that first.")
   }
 
   deal.is_guaranteed = true
@@ -269,11 +265,11 @@ fn agrees_on_day(clause: Clause, day: Day) -> Bool {
 // The slate only notes that there's a guarantee, so any sum or day in it has to be the payment's.
 fn check_guarantee(clause: Clause, deal: Deal) {
   if deal.paid_later == 0 or (clause.number else deal.paid_later) != deal.paid_later {
-    fail muddle("A guarantee covers the whole of the later payment.")
+    fail Muddle("A guarantee covers the whole of the later payment.")
   }
 
   if not agrees_on_day(clause, deal.due) or (clause.until else last_day) < deal.due {
-    fail muddle("A guarantee covers the later payment, which is on day {deal.due}.")
+    fail Muddle("A guarantee covers the later payment, which is on day {deal.due}.")
   }
 }
 
@@ -291,7 +287,7 @@ fn check_vouching(clause: Clause, deal: Deal) {
       or (clause.number else count) != count
       or not sales.all(sale => agrees_on_day(clause, sale.day))
       or (clause.until else last_day) != last_day {
-    fail muddle("Vouching covers just what that trader sells on the slate, for the whole season.")
+    fail Muddle("Vouching covers just what that trader sells on the slate, for the whole season.")
   }
 }
 
@@ -301,7 +297,7 @@ fn animal_in(tale: Tale, clause: Clause) -> Animal {
     animal != :goat and owners(tale, animal).any(side => side == (clause.giver else side))
   })
 
-  [kind] = kinds else fail muddle("Which kind of camel: milk, young or pack?")
+  [kind] = kinds else fail Muddle("Which kind of camel: milk, young or pack?")
   kind
 }
 
@@ -312,9 +308,9 @@ fn owners(tale: Tale, animal: Animal) -> List<Side> {
 fn giver_in(tale: Tale, clause: Clause, animal: Animal) -> Side {
   if clause.giver is some(side) { return side }
   match owners(tale, animal) {
-    [] => fail muddle("Neither of them has a {animal.noun}.")
+    [] => fail Muddle("Neither of them has a {animal.noun}.")
     [owner] => owner
-    else => fail muddle("Whose {animal.noun}s? Put the giver's name first.")
+    else => fail Muddle("Whose {animal.noun}s? Put the giver's name first.")
   }
 }
 
@@ -341,7 +337,7 @@ fn priced_sale(tale: Tale, clause: Clause, deal: Deal) -> (Side, Animal)? {
 
 fn add_animals(tale: Tale, clause: Clause, edit deal: Deal) -> Term {
   if clause.is_by_broker {
-    fail muddle("You have no animals of your own. Name the trader.")
+    fail Muddle("You have no animals of your own. Name the trader.")
   }
 
   if clause.has_money and clause.verb != :pay or clause.is_later and clause.day is none {
@@ -356,31 +352,31 @@ fn add_animals(tale: Tale, clause: Clause, edit deal: Deal) -> Term {
   sale = deal.pledge(side).lot(animal).sale
   is_kept = clause.keeps_sale and clause.verb != :lend and sale.count > 0
   if clause.is_plural and clause.number is none and not is_kept {
-    fail muddle("How many {animal.noun}s?")
+    fail Muddle("How many {animal.noun}s?")
   }
 
   implied = if is_kept { sale } else { Sale { count: 1, day: 0 } }
   count = Head.of(clause.number else implied.count)
-    else fail muddle("Nobody has that many {animal.noun}s.")
+    else fail Muddle("Nobody has that many {animal.noun}s.")
   first = clause.day else implied.day
   if clause.verb == :lend {
     if clause.is_for_good {
-      fail muddle("A loan comes back. Give an animal that's to stay.")
+      fail Muddle("A loan comes back. Give an animal that's to stay.")
     }
 
     if clause.is_day_vague {
-      fail muddle(
+      fail Muddle(
         "Give a loan's days as in \"from day 10\", \"for 30 days\" or \"for the season\"."
       )
     }
 
     last = clause.until else last_day
-    if last < first { fail muddle("A loan can't end before it begins.") }
+    if last < first { fail Muddle("A loan can't end before it begins.") }
     deal = deal.with_loan(side, animal, Loan { count, first, last })
     :loan(side, animal)
   } else {
     if clause.until is not none {
-      fail muddle("A sale is for good. Lend an animal that's to come back.")
+      fail Muddle("A sale is for good. Lend an animal that's to come back.")
     }
 
     deal = deal.with_sale(side, animal, Sale { count, day: first })
@@ -389,8 +385,8 @@ fn add_animals(tale: Tale, clause: Clause, edit deal: Deal) -> Term {
 }
 
 fn dollars_in(clause: Clause) -> Dollars {
-  number = clause.number else fail muddle("How much, or how many of what? Type help for examples.")
-  Dollars.of(number) else fail muddle("Nobody has that many dollars.")
+  number = clause.number else fail Muddle("How much, or how many of what? Type help for examples.")
+  Dollars.of(number) else fail Muddle("Nobody has that many dollars.")
 }
 
 fn add_advance(clause: Clause, edit deal: Deal) -> Term {
@@ -398,13 +394,13 @@ fn add_advance(clause: Clause, edit deal: Deal) -> Term {
 
   // A loan to the buyer reads as if the seller gave it, so the broker has to be named as well.
   if clause.giver == :buyer or clause.giver == :seller and not clause.is_by_broker {
-    fail muddle("Only you lend money, and only to the buyer, as in \"I lend $100\".")
+    fail Muddle("Only you lend money, and only to the buyer, as in \"I lend $100\".")
   }
 
   if (clause.day else 0) != 0
       or clause.is_later and clause.day is none
       or (clause.until else last_day) != last_day {
-    fail muddle("Your loan is always made today, and repaid on day {last_day}.")
+    fail Muddle("Your loan is always made today, and repaid on day {last_day}.")
   }
 
   deal.advance = amount
@@ -413,9 +409,9 @@ fn add_advance(clause: Clause, edit deal: Deal) -> Term {
 
 fn add_payment(clause: Clause, edit deal: Deal) -> Term {
   amount = dollars_in(clause)
-  if clause.giver == :seller or clause.is_by_broker { fail muddle("It's the buyer who pays.") }
+  if clause.giver == :seller or clause.is_by_broker { fail Muddle("It's the buyer who pays.") }
   if clause.until is not none or clause.is_later and clause.day is none {
-    fail muddle("Give the day of the payment, as in \"pay $300 on day 40\".")
+    fail Muddle("Give the day of the payment, as in \"pay $300 on day 40\".")
   }
 
   day = clause.day else 0
@@ -432,7 +428,7 @@ fn add_payment(clause: Clause, edit deal: Deal) -> Term {
 fn add_fee(clause: Clause, edit deal: Deal) -> Term {
   amount = dollars_in(clause)
   is_put_off = (clause.day else 0) != 0 or clause.is_later and clause.day is none
-  if is_put_off or clause.until is not none { fail muddle("Your fee is always paid today.") }
+  if is_put_off or clause.until is not none { fail Muddle("Your fee is always paid today.") }
   deal.fee = Fee { amount, payer: clause.giver else :buyer }
   :fee
 }
@@ -463,7 +459,7 @@ fn dropped_terms(tale: Tale, clause: Clause) -> List<Term> {
     if not clause.is_later and (clause.day else 0) == 0 { terms.push(:payment_today) }
     if clause.day != 0 { terms.push(:later_payment) }
   } else {
-    fail muddle(
+    fail Muddle(
       "Drop what? Name an animal, the payment, my loan, my fee, the lift, the guarantee or the vouching."
     )
   }
@@ -506,7 +502,7 @@ fn matching(terms: [Term], clause: Clause, deal: Deal) -> List<Term> {
   found = terms.filter(term => term.figures(deal)?.agree_with(clause) else true)
   written = terms.filter(term => (term.figures(deal)?.amount else 0) > 0)
   if not written.is_empty() and not written.any(term => found.has(term)) {
-    fail muddle(
+    fail Muddle(
       "The slate has no such term to drop. To change an amount or a day, write the term again."
     )
   }

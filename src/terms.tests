@@ -1,4 +1,3 @@
-import ./deal { Day, Pledge }
 import ./tales
 import ./tales/wedding
 import ./words as typed

@@ -1,10 +1,8 @@
 // Picks out the parts of one clause of a proposal, such as "Hodan lends 2 goats until day 30".
-import ../deal { Animal, Day, Side, last_day }
-import ../tale { Tale }
-import ../words { is_among, mention }
-
-// What to tell a player whose terms can't be understood.
-pub data Muddle { message: Text }
+import /src/deal { Animal, Day, Side, last_day }
+import /src/tale { Tale }
+import /src/words { is_among, mention }
+import ./muddle { Muddle, mixed_terms, not_a_fee, run_on, which_day }
 
 pub type Verb = give | lend | pay | guarantee | vouch
 
@@ -136,8 +134,7 @@ pub fn names_amount(tale: Tale, words: [Text]) -> Bool {
 }
 
 fn to_day(number: Int) -> Day {
-  Day.of(number)
-    else fail Muddle { message: "The season runs from today, day 0, to day {last_day}." }
+  Day.of(number) else fail Muddle("The season runs from today, day 0, to day {last_day}.")
 }
 
 // Returns the day that a word such as "tomorrow" stands for.
@@ -162,7 +159,7 @@ fn check_days_are_given(words: [Text]) {
     after = words[at + 1..]
     gap = after.find_where(word => not is_among(word, "to the")) else after.size
     if not begins_with_day(after[gap..]) {
-      fail Muddle { message: "Until when? Give the day, as in \"until day 30\"." }
+      fail Muddle("Until when? Give the day, as in \"until day 30\".")
     }
   }
 
@@ -175,7 +172,7 @@ fn check_days_are_given(words: [Text]) {
     }
 
     if is_missing {
-      fail Muddle { message: "Give the day as a number, as in \"on day 30\" or \"for 1 day\"." }
+      fail Muddle("Give the day as a number, as in \"on day 30\" or \"for 1 day\".")
     }
   }
 }
@@ -253,20 +250,16 @@ fn check_is_just_a_fee(tale: Tale, clause: Clause, words: [Text]) {
   if is_more or has_other_party or (clause.verb else :pay) != :pay { fail not_a_fee() }
 }
 
-pub fn not_a_fee() -> Muddle {
-  Muddle { message: "A fee is a sum that one trader pays you, as in \"pay me $20\"." }
-}
-
 // Fails if the clause names things that no one term can hold.
 fn check_fits_a_term(tale: Tale, clause: Clause, words: [Text]) {
   if clause.names_animal() and mention(words, money_words) { fail mixed_terms() }
   if clause.names_animal() or clause.has_lift { check_is_one_thing(tale, clause, words) }
   if clause.is_guarantee() and (clause.has_lift or words.any(word => verb_of(word) == :lend)) {
-    fail Muddle { message: "Only a sale or the later payment can be guaranteed." }
+    fail Muddle("Only a sale or the later payment can be guaranteed.")
   }
 
   if is_just_milk(tale, clause, words) {
-    fail Muddle { message: "Milk comes with an animal. Give or lend a milk camel, or goats." }
+    fail Muddle("Milk comes with an animal. Give or lend a milk camel, or goats.")
   }
 }
 
@@ -277,18 +270,6 @@ fn is_just_milk(tale: Tale, clause: Clause, words: [Text]) -> Bool {
   clause.number is none
     and words[..at] is not [.., "a"]
     and not (names_pet or mention(words, animal_nouns))
-}
-
-pub fn mixed_terms() -> Muddle {
-  Muddle {
-    message: "Give animals and money separately, as in \"sell 1 camel on day 9, pay $500\".",
-  }
-}
-
-pub fn unjoined_drops() -> Muddle { Muddle { message: "Join the things to drop with \"and\"." } }
-
-fn run_on() -> Muddle {
-  Muddle { message: "Put a comma between terms, and write a date as in \"on day 30\"." }
 }
 
 // A clause about an animal or a lift has no room for a second thing, or for a number that isn't a
@@ -441,7 +422,7 @@ fn is_rider_named(tale: Tale, words: [Text]) -> Bool {
 // In "guarantee the payment", the payment is what's guaranteed, and to give a loan is to lend.
 fn Clause.add_verb(edit self, verb: Verb) {
   if verb == :lend and @verb == :pay {
-    fail Muddle { message: "A payment isn't a loan. Say either \"pay\" or \"lend\"." }
+    fail Muddle("A payment isn't a loan. Say either \"pay\" or \"lend\".")
   }
 
   if verb == :pay { @has_money = true }
@@ -475,14 +456,8 @@ fn counts_from_later_day(words: [Text]) -> Bool {
     and begins_with_day(words[2..])
 }
 
-pub fn which_day() -> Muddle {
-  Muddle { message: "Which day is that? Count it from today, as in \"on day 30\"." }
-}
-
 fn Clause.add_length(edit self, days: Int) {
-  if days < 1 {
-    fail Muddle { message: "A loan has to last at least a day." }
-  }
+  if days < 1 { fail Muddle("A loan has to last at least a day.") }
 
   settle(edit @until, to_day((@day else 0) + to_day(days - 1)))
 }
@@ -500,7 +475,7 @@ fn Clause.add_day(edit self, day: Day, before: [Text]) {
 // A day may be repeated, but not changed.
 fn settle(edit known: Day?, day: Day) {
   if known is some(other) and other != day {
-    fail Muddle { message: "That gives one term both day {other} and day {day}. Choose one." }
+    fail Muddle("That gives one term both day {other} and day {day}. Choose one.")
   }
 
   known = day
@@ -528,8 +503,6 @@ fn Clause.add_word(edit self, word: Str, before: [Text]) {
     }
     _ if is_lift(word) or word == "lorry" => @has_lift = true
     _ if is_among(word, fillers) => {}
-    else => fail Muddle {
-      message: "You can't write \"{word}\" into a deal. Type help for examples.",
-    }
+    else => fail Muddle("You can't write \"{word}\" into a deal. Type help for examples.")
   }
 }

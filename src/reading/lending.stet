@@ -1,5 +1,6 @@
 // Carries a loan over to the things that are listed with it, as in "lend 2 goats and a camel".
-import ./clause { Clause, Muddle }
+import ./clause { Clause }
+import ./muddle { Muddle }
 import ./part { Part }
 
 // Follows one line, a part at a time. `loan` is the clause that began the list.
@@ -16,9 +17,7 @@ pub fn Lending.carry(edit self, take clause: Clause, part: Part) -> Clause {
   if clause.verb == :lend or clause.is_for_good and clause.names_animal() { return clause }
   if clause.has_lift and not clause.is_lorry_itself { return clause }
   if not (clause.names_animal() or clause.has_lift) {
-    fail Muddle {
-      message: "Is that sum lent or paid? Give it a verb, as in \"I lend $100\" or \"pay $100\".",
-    }
+    fail Muddle("Is that sum lent or paid? Give it a verb, as in \"I lend $100\" or \"pay $100\".")
   }
 
   Clause { ..clause, verb: :lend, is_by_broker: clause.is_by_broker or loan.is_by_broker }

@@ -1,7 +1,8 @@
 // Puts a trader's name in place of a pronoun that says who gives or gets something.
-import ./clause { Muddle, can_be_verb, is_drop }
-import ../deal { Side }
-import ../tale { Tale }
+import /src/deal { Side }
+import /src/tale { Tale }
+import ./clause { can_be_verb, is_drop }
+import ./muddle { Muddle }
 
 // `words` are one part of a line. Fails if a pronoun that matters could be either trader, or
 // neither.
@@ -31,6 +32,6 @@ fn meant_by(tale: Tale, pronoun: Str) -> Text {
     pronoun == gender.he or pronoun == gender.his
   })
 
-  [side] = sides else fail Muddle { message: "Who is meant by \"{pronoun}\"? Name the trader." }
+  [side] = sides else fail Muddle("Who is meant by \"{pronoun}\"? Name the trader.")
   side.name
 }

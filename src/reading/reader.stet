@@ -1,18 +1,19 @@
 // Reads each part of a line, and fills in what it takes from the parts before it: its subject, its
 // verb and its giver.
+import /src/deal { Side }
+import /src/tale { Tale }
+import /src/words { is_among }
 import ./clause {
-  Clause, Muddle, begins_with_fee, count_actions, has_own_verb, is_drop, names_known_animal,
-  needs_subject, number_of, states_fee, subject_of, unjoined_drops, verb_of,
+  Clause, begins_with_fee, count_actions, has_own_verb, is_drop, names_known_animal, needs_subject,
+  number_of, states_fee, subject_of, verb_of,
 }
-import ../deal { Side }
 import ./lending { Lending }
+import ./muddle { Muddle, unjoined_drops }
 import ./part { Part }
 import ./pronoun { with_names }
 import ./recipient { Recipient }
 import ./request { Address, Request, as_offered, count_offered }
-import ../tale { Tale }
 import ./trade { Trade }
-import ../words { is_among }
 
 pub type Reader {
   address: Address?,
@@ -106,9 +107,9 @@ fn read_after(tale: Tale, previous: Clause, words: [Text], follows_for: Bool) ->
   }
 
   if not previous.is_dropped and may_only_explain(previous, clause, follows_for) {
-    fail Muddle {
-      message: "A guarantee or a loan of yours needn't say what it's for. Start any other term with a verb.",
-    }
+    fail Muddle(
+      "A guarantee or a loan of yours needn't say what it's for. Start any other term with a verb."
+    )
   }
 
   if not previous.is_dropped { check_fee_stands_alone(previous, clause, follows_for) }
@@ -130,9 +131,7 @@ fn may_only_explain(previous: Clause, clause: Clause, follows_for: Bool) -> Bool
 fn check_fee_stands_alone(previous: Clause, clause: Clause, follows_for: Bool) {
   is_listed = clause.verb is none and not (clause.is_dropped or clause.has_lift)
   if follows_for and (previous.is_fee or clause.is_fee) or previous.is_fee and is_listed {
-    fail Muddle {
-      message: "Your fee is one sum, and stands by itself. Start any other term with a verb.",
-    }
+    fail Muddle("Your fee is one sum, and stands by itself. Start any other term with a verb.")
   }
 }
 

@@ -1,10 +1,11 @@
 // Makes all of a list go to the trader who is named at one end, as in "give Jama $5 and a lift".
-import ./clause { Clause, Muddle, can_be_verb, subject_of, verb_of }
-import ../deal { Side }
+import /src/deal { Side }
+import /src/tale { Tale }
+import /src/words { is_among, mention }
+import ./clause { Clause, can_be_verb, subject_of, verb_of }
+import ./muddle { Muddle }
 import ./part { Part }
 import ./request { with_giver }
-import ../tale { Tale }
-import ../words { is_among, mention }
 
 // Follows the things that have been listed since the last verb or "for".
 pub type Recipient {
@@ -43,7 +44,7 @@ fn Recipient.follow(self, tale: Tale, take clause: Clause, words: [Text]) -> Cla
   // "Give Jama $5 and Amina a lift", or "give a camel and $5 to Jama".
   if @named is not none and subject_of(tale, words) is not none
       or @guessed.has(giver) and ends_with_party(tale, words) {
-    fail Muddle { message: "Who gives what? Give each trader's part its own verb." }
+    fail Muddle("Who gives what? Give each trader's part its own verb.")
   }
 
   clause

@@ -1,12 +1,12 @@
 // Says who gives each thing in terms that are put to a trader, or that name one as doing something.
+import /src/deal { Animal, Side }
+import /src/tale { Tale }
+import /src/words { is_among }
 import ./clause {
-  Clause, Muddle, can_be_verb, has_own_verb, is_receiving, needs_subject, not_a_fee, states_fee,
-  subject_of,
+  Clause, can_be_verb, has_own_verb, is_receiving, needs_subject, states_fee, subject_of,
 }
-import ../deal { Animal, Side }
+import ./muddle { Muddle, not_a_fee }
 import ./part { Part }
-import ../tale { Tale }
-import ../words { is_among }
 
 // How a line of terms is put to the traders.
 pub type Address =
@@ -154,7 +154,7 @@ pub fn with_giver(tale: Tale, take clause: Clause, asked: Side, gives: Bool) -> 
   giver = if gives { asked } else { asked.other() }
   if (clause.giver else giver) != giver or gives and clause.is_by_broker {
     deed = if gives { "give what's someone else's" } else { "take what's already theirs" }
-    fail Muddle { message: "You can't ask {tale.trader(asked).name} to {deed}." }
+    fail Muddle("You can't ask {tale.trader(asked).name} to {deed}.")
   }
 
   if clause.giver is none and (gives or not comes_from_broker(clause, asked)) {
@@ -180,6 +180,6 @@ fn check_is_owned(tale: Tale, clause: Clause) {
   kinds = Animal.all.filter(kind => clause.can_mean(kind))
   if kinds.all(kind => tale.means.stock(giver).count(kind) == 0) {
     noun = clause.animal?.noun else "camel"
-    fail Muddle { message: "{tale.trader(giver).name} has no {noun}s." }
+    fail Muddle("{tale.trader(giver).name} has no {noun}s.")
   }
 }

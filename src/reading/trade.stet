@@ -1,10 +1,11 @@
 // Makes what follows "for" go the other way, as the money does in "sell the camel for $500".
-import ./clause { Clause, Muddle, is_receiving }
-import ../deal { Side }
+import /src/deal { Side }
+import /src/tale { Tale }
+import /src/words { mention }
+import ./clause { Clause, is_receiving }
+import ./muddle { Muddle }
 import ./part { Part }
 import ./request { with_giver }
-import ../tale { Tale }
-import ../words { mention }
 
 // Follows the things that have been listed since the last verb or "for".
 pub type Trade {
@@ -41,7 +42,7 @@ fn Trade.begin_price(edit self, tale: Tale, take clause: Clause) -> Clause {
   }
 
   if @is_sale and @receivers.has(payer.other()) {
-    fail Muddle { message: "Who is selling? Put what the other trader gives after \"for\"." }
+    fail Muddle("Who is selling? Put what the other trader gives after \"for\".")
   }
 
   self = Trade { is_taken: @is_taken, payer: if @is_open_ended { none } else { payer } }
