@@ -4,8 +4,9 @@ import ./deal { Deal, Side, is_tidy }
 import ./fortune { Fortune }
 import ./means { is_backed }
 import ./page { Page }
-import ./reading/clause { count_actions, names_amount, needs_subject, subject_of }
+import ./reading/clause { count_actions, names_amount, subject_of }
 import ./reading/request { Address, with_owner }
+import ./reading/vocabulary { needs_subject }
 import ./reply
 import ./season
 import ./slate

@@ -232,14 +232,14 @@ test "typing any of a concern's cues uncovers it, and a private one only after t
   }
 }
 
-const vocabulary = """
+const jumble_words = """
   sell lend pay buys guarantee vouch drop lift offer i seller buyer to for and , $ 0 1 2 5 90 91 400
   -1 9223372036854775807 day days until from today later a milk young pack camel goats what if you
   would why tea money family notes hint clear shake me my fee is
   """
 
 test "no jumble of words breaks the game" (lines: List<List<u8>>) {
-  choices = vocabulary.words().list()
+  choices = jumble_words.words().list()
   for tale in tales.all {
     var game = new_game(tale)
     for line in lines {

@@ -3,8 +3,10 @@ import /src/deal { Animal, Day, Side, last_day }
 import /src/tale { Tale }
 import /src/words { is_among, mention }
 import ./muddle { Muddle, mixed_terms, not_a_fee, run_on, which_day }
-
-pub type Verb = give | lend | pay | guarantee | vouch
+import ./vocabulary {
+  Verb, animal_nouns, animal_of, can_be_verb, day_named, determiners, fillers, is_drop, is_kind,
+  is_lift, money_words, needs_subject, number_of, receiving_verbs, verb_of,
+}
 
 pub data Clause {
   verb: Verb? = none,
@@ -32,58 +34,6 @@ pub data Clause {
   until: Day? = none,
 }
 
-const fillers = "a an the his her their s ll will would to from by on in at for of as also "
-  + "until till through it that is be she he home over good health day days"
-
-const money_words = "$ dollar dollars money cash"
-
-// The subject of these verbs receives, and doesn't give.
-const receiving_verbs = "buy buys get gets take takes borrow borrows accept"
-
-// Whoever rides is given the lift.
-pub fn is_receiving(verb: Str) -> Bool { is_among(verb, receiving_verbs) or verb == "ride" }
-
-pub fn is_word_joiner(word: Str) -> Bool { is_among(word, "and plus but then") }
-
-pub fn verb_of(word: Str) -> Verb? {
-  if is_among(
-    word,
-    "give gives sell sells trade trades hand hands buy buys get gets take takes accept",
-  ) {
-    return :give
-  }
-
-  if is_among(word, "lend lends loan loans borrow borrows advance advances") { return :lend }
-  if is_among(word, "pay pays payment payments") { return :pay }
-  if is_among(word, "guarantee guarantees guaranteed") { return :guarantee }
-  if is_among(word, "vouch vouches vouching vouched") { :vouch } else { none }
-}
-
-pub fn is_drop(word: Str) -> Bool { is_among(word, "drop remove") }
-
-pub fn is_lift(word: Str) -> Bool { is_among(word, "lift ride drive drives") }
-
-const small_numbers: List<Text> = [
-  "zero", "one", "two", "three", "four", "five", "six", "seven", "eight", "nine", "ten",
-]
-
-pub fn number_of(word: Str) -> Int? {
-  word.to_int() else small_numbers.find_where(name => name == word)
-}
-
-fn animal_of(tale: Tale, word: Str) -> Animal? {
-  if tale.pet is some((name, animal)) and name == word { return animal }
-  match word {
-    "milk" | "milking" => :milk_camel
-    "young" => :young_camel
-    "pack" => :pack_camel
-    "goat" | "goats" => :goat
-    else => none
-  }
-}
-
-const determiners = "a an the his her their my that s"
-
 // Returns the words after any opening such as "the", "her" or "Hodan's".
 pub fn without_determiners(tale: Tale, words: [Text]) -> [Text] {
   from words
@@ -95,10 +45,6 @@ pub fn without_determiners(tale: Tale, words: [Text]) -> [Text] {
 
   words[words.size..]
 }
-
-const animal_nouns = "camel camels goat goats"
-
-fn is_kind(word: Str) -> Bool { is_among(word, "milk milking young pack") }
 
 // Says whether these words begin as "the camel", "her 2 young camels" and "Subax" do.
 pub fn begins_with_animal(tale: Tale, words: [Text]) -> Bool {
@@ -135,14 +81,6 @@ pub fn names_amount(tale: Tale, words: [Text]) -> Bool {
 
 fn to_day(number: Int) -> Day {
   Day.of(number) else fail Muddle("The season runs from today, day 0, to day {last_day}.")
-}
-
-// Returns the day that a word such as "tomorrow" stands for.
-table day_named(word: Str) -> Day? {
-  "today" or "now"    => 0
-  "tomorrow"          => 1
-  "rains" or "season" => last_day
-  else                => none
 }
 
 fn begins_with_day(words: [Text]) -> Bool {
@@ -346,13 +284,6 @@ pub fn has_own_verb(tale: Tale, words: [Text]) -> Bool {
 pub fn begins_with_verb(tale: Tale, words: [Text]) -> Bool {
   words is [word, ..] and can_be_verb(word) and is_used_as_verb(tale, [], word, words[1..])
 }
-
-pub fn can_be_verb(word: Str) -> Bool {
-  (verb_of(word) is not none or is_lift(word)) and not is_among(word, "payment payments vouching")
-}
-
-// Recognizes a verb such as "pays" or "vouches", which has to have a subject.
-pub fn needs_subject(word: Str) -> Bool { can_be_verb(word) and word.ends_with("s") }
 
 // Returns the word for the trader or the broker that a clause begins with.
 pub fn subject_of(tale: Tale, words: [Text]) -> Text? {

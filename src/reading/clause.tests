@@ -1,6 +1,5 @@
 import ../tales/wedding
 import ../words as typed
-import ./muddle { Muddle }
 
 fn parts(line: Str) -> Clause { Clause.read(wedding.story, typed.split(line)) }
 

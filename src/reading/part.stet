@@ -1,9 +1,9 @@
 // Splits a line of terms into parts, each of which does one thing.
 import /src/tale { Tale }
 import ./clause {
-  Clause, begins_with_animal, begins_with_verb, count_actions, is_lift, is_word_joiner, number_of,
-  subject_of, verb_of, without_determiners,
+  Clause, begins_with_animal, begins_with_verb, count_actions, subject_of, without_determiners,
 }
+import ./vocabulary { is_lift, is_word_joiner, number_of, verb_of }
 
 // What ties a part to the one before it.
 pub type Link =

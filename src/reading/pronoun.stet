@@ -1,8 +1,8 @@
 // Puts a trader's name in place of a pronoun that says who gives or gets something.
 import /src/deal { Side }
 import /src/tale { Tale }
-import ./clause { can_be_verb, is_drop }
 import ./muddle { Muddle }
+import ./vocabulary { can_be_verb, is_drop }
 
 // `words` are one part of a line. Fails if a pronoun that matters could be either trader, or
 // neither.

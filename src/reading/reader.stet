@@ -4,8 +4,7 @@ import /src/deal { Side }
 import /src/tale { Tale }
 import /src/words { is_among }
 import ./clause {
-  Clause, begins_with_fee, count_actions, has_own_verb, is_drop, names_known_animal, needs_subject,
-  number_of, states_fee, subject_of, verb_of,
+  Clause, begins_with_fee, count_actions, has_own_verb, names_known_animal, states_fee, subject_of,
 }
 import ./lending { Lending }
 import ./muddle { Muddle, unjoined_drops }
@@ -14,6 +13,7 @@ import ./pronoun { with_names }
 import ./recipient { Recipient }
 import ./request { Address, Request, as_offered, count_offered }
 import ./trade { Trade }
+import ./vocabulary { is_drop, needs_subject, number_of, verb_of }
 
 pub type Reader {
   address: Address?,

@@ -2,10 +2,11 @@
 import /src/deal { Side }
 import /src/tale { Tale }
 import /src/words { is_among, mention }
-import ./clause { Clause, can_be_verb, subject_of, verb_of }
+import ./clause { Clause, subject_of }
 import ./muddle { Muddle }
 import ./part { Part }
 import ./request { with_giver }
+import ./vocabulary { can_be_verb, verb_of }
 
 // Follows the things that have been listed since the last verb or "for".
 pub type Recipient {

@@ -2,11 +2,10 @@
 import /src/deal { Animal, Side }
 import /src/tale { Tale }
 import /src/words { is_among }
-import ./clause {
-  Clause, can_be_verb, has_own_verb, is_receiving, needs_subject, states_fee, subject_of,
-}
+import ./clause { Clause, has_own_verb, states_fee, subject_of }
 import ./muddle { Muddle, not_a_fee }
 import ./part { Part }
+import ./vocabulary { can_be_verb, is_receiving, needs_subject }
 
 // How a line of terms is put to the traders.
 pub type Address =

@@ -2,10 +2,11 @@
 import /src/deal { Side }
 import /src/tale { Tale }
 import /src/words { mention }
-import ./clause { Clause, is_receiving }
+import ./clause { Clause }
 import ./muddle { Muddle }
 import ./part { Part }
 import ./request { with_giver }
+import ./vocabulary { is_receiving }
 
 // Follows the things that have been listed since the last verb or "for".
 pub type Trade {
