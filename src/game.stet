@@ -4,7 +4,8 @@ import ./deal { Deal, Side, is_tidy }
 import ./fortune { Fortune }
 import ./means { is_backed }
 import ./page { Page }
-import ./reading/clause { count_actions, names_amount, subject_of }
+import ./reading/grammar { count_actions, subject_of }
+import ./reading/phrases { names_amount }
 import ./reading/request { Address, with_owner }
 import ./reading/vocabulary { needs_subject }
 import ./reply

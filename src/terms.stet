@@ -1,8 +1,9 @@
 // Turns a line such as "sell a milk camel for $600 and 5 goats" into changes to a deal.
 import ./deal { Animal, Day, Deal, Dollars, Fee, Head, Loan, Pledge, Sale, Side, is_tidy, last_day }
-import ./reading/clause { Clause, begins_with_fee }
+import ./reading/clause { Clause }
 import ./reading/muddle { Muddle, mixed_terms, unjoined_drops, which_day }
 import ./reading/part { Part, is_separator, parts_of }
+import ./reading/phrases { begins_with_fee }
 import ./reading/reader { Reader }
 import ./reading/request { Address }
 import ./reading/vocabulary { is_drop, is_lift, number_of, verb_of }

@@ -2,10 +2,14 @@
 import /src/deal { Animal, Day, Side, last_day }
 import /src/tale { Tale }
 import /src/words { is_among, mention }
+import ./grammar { count_actions, is_receiver, is_rider_named }
 import ./muddle { Muddle, mixed_terms, not_a_fee, run_on, which_day }
+import ./phrases {
+  begins_with_day, counts_from_later_day, is_count, is_day, is_one_animal, leads_to_end, states_fee,
+}
 import ./vocabulary {
-  Verb, animal_nouns, animal_of, can_be_verb, day_named, determiners, fillers, is_drop, is_kind,
-  is_lift, money_words, needs_subject, number_of, receiving_verbs, verb_of,
+  Verb, animal_nouns, animal_of, day_named, fillers, is_drop, is_kind, is_lift, money_words,
+  number_of, receiving_verbs, verb_of,
 }
 
 pub data Clause {
@@ -34,61 +38,8 @@ pub data Clause {
   until: Day? = none,
 }
 
-// Returns the words after any opening such as "the", "her" or "Hodan's".
-pub fn without_determiners(tale: Tale, words: [Text]) -> [Text] {
-  from words
-
-  for at, word in words {
-    is_owner = tale.side_named(word) is not none and words[at + 1..] is ["s", ..]
-    if not is_owner and not is_among(word, determiners) { return words[at..] }
-  }
-
-  words[words.size..]
-}
-
-// Says whether these words begin as "the camel", "her 2 young camels" and "Subax" do.
-pub fn begins_with_animal(tale: Tale, words: [Text]) -> Bool {
-  noun = without_determiners(tale, words)
-    .first_where(word => number_of(word) is none and not is_kind(word) and word != "good")
-  noun is some(word) and (is_among(word, animal_nouns) or animal_of(tale, word) is not none)
-}
-
-// Says whether these words begin as "a goat" and "a good milk camel" do.
-fn is_one_animal(tale: Tale, words: [Text]) -> Bool {
-  words is ["a", ..] and begins_with_animal(tale, words.first_items(5))
-}
-
-// Tells "the camels", "2 of her goats" and "Subax" from "a camel", "2 camels" and "goats".
-pub fn names_known_animal(tale: Tale, clause: Clause, words: [Text]) -> Bool {
-  if tale.pet is some((name, _)) and words.has(name) { return true }
-  at = words.find_where(word => is_among(word, animal_nouns) or animal_of(tale, word) is not none)
-    else return false
-  mention(words[..at], "the his her their that s")
-    or not (mention(words[..at], "a an") or clause.is_plural or clause.number is not none)
-}
-
-// Says whether the words have a number, or an "a" that counts something, as it does in "a goat" and
-// doesn't in "a lower price".
-pub fn names_amount(tale: Tale, words: [Text]) -> Bool {
-  any at, word in words {
-    number_of(word) is not none or is_one_animal(tale, words[at..]) or match words[at..] {
-      ["a", "loan", "of", ..] => true
-      ["a", next, ..] => is_lift(next) or is_among(next, "lorry guarantee")
-      else => false
-    }
-  }
-}
-
 fn to_day(number: Int) -> Day {
   Day.of(number) else fail Muddle("The season runs from today, day 0, to day {last_day}.")
-}
-
-fn begins_with_day(words: [Text]) -> Bool {
-  match words {
-    ["day", number, ..] | [number, "day" | "days", ..] => number_of(number) is not none
-    [word, ..] => day_named(word) is not none
-    [] => false
-  }
 }
 
 // Fails if the words lead up to a day and never give it, as "until then" and "on that day" do.
@@ -163,20 +114,6 @@ pub fn Clause.read(tale: Tale, words: [Text]) -> Clause {
   clause
 }
 
-// Recognizes "my fee is $20", which needs no other verb. "The fee that is $20" and "the fee Hodan
-// is to pay" only describe one.
-pub fn states_fee(words: [Text]) -> Bool {
-  words.has("fee") and mention(words, "is be") and not mention(words, "that pay")
-}
-
-// Says whether the words begin as "my fee" and "the fee is $20" do, and "the fee for college"
-// doesn't.
-pub fn begins_with_fee(tale: Tale, words: [Text]) -> Bool {
-  words is ["my", "fee", ..]
-    or without_determiners(tale, words) is ["fee", "is" | "of", sum, ..]
-      and (sum == "$" or number_of(sum) is not none)
-}
-
 // Fails if a fee is anything but money, or goes anywhere but from one trader to the broker.
 fn check_is_just_a_fee(tale: Tale, clause: Clause, words: [Text]) {
   is_more = clause.names_animal() or clause.has_lift or mention(words, "payment payments money")
@@ -232,20 +169,6 @@ fn check_is_one_thing(tale: Tale, clause: Clause, words: [Text]) {
   }
 }
 
-// These two say what a number is, by the words on each side of it.
-fn is_day(before: [Text], after: [Text]) -> Bool {
-  before is [.., "day"] or after is ["day" | "days", ..]
-}
-
-fn is_count(tale: Tale, before: [Text], after: [Text]) -> Bool {
-  if before.last() is some(word) and is_among(word, animal_nouns) { return true }
-  match after {
-    [] | ["a" | "an" | "the", ..] => false
-    ["of", ..] => begins_with_animal(tale, after[1..])
-    [next, ..] => is_kind(next) or is_lift(next) or begins_with_animal(tale, after)
-  }
-}
-
 pub fn Clause.is_guarantee(self) -> Bool { @verb is some(:guarantee | :vouch) }
 
 // A trader vouches for animals, and the broker guarantees money.
@@ -270,85 +193,6 @@ pub fn Clause.is_sum(self) -> Bool {
 
 // After just a comma, a sum, a lift or anything that says whose it is can be a term by itself.
 pub fn Clause.is_listed_by_comma(self) -> Bool { @names_animal() and @giver is none }
-
-// Tells a clause such as "pay $5" or "I guarantee it" from one that only names a thing, such as
-// "the payment", "my loan" or "the camel that Hodan sells".
-pub fn has_own_verb(tale: Tale, words: [Text]) -> Bool {
-  if states_fee(words) { return true }
-  at = words.find_where(word => can_be_verb(word)) else return false
-  (before, word, after) = (words[..at], words[at], words[at + 1..])
-  is_used_as_verb(tale, before, word, after)
-    and (before is [.., "is" | "be"] or not Clause.read(tale, before).names_thing())
-}
-
-pub fn begins_with_verb(tale: Tale, words: [Text]) -> Bool {
-  words is [word, ..] and can_be_verb(word) and is_used_as_verb(tale, [], word, words[1..])
-}
-
-// Returns the word for the trader or the broker that a clause begins with.
-pub fn subject_of(tale: Tale, words: [Text]) -> Text? {
-  rest = if words is ["the", ..] { words[1..] } else { words }
-  word = try rest.first()
-  is_person = tale.side_named(word) is not none or is_among(word, "i broker")
-  if is_person and rest is not [_, "s", ..] { word } else { none }
-}
-
-fn is_used_as_verb(tale: Tale, before: [Text], word: Str, after: [Text]) -> Bool {
-  if before is [.., "is" | "be"] { return true }
-  if is_among(word, "guaranteed vouched") { return false }
-  if before.last() is some(last) {
-    if is_among(last, determiners) or is_among(last, "on in as") or is_drop(last) { return false }
-    if is_among(last, "i ll will would") { return true }
-    is_subject = tale.side_named(last) is not none or is_among(last, "broker he she")
-    if is_subject and needs_subject(word) { return true }
-  }
-
-  // With no subject, a word that can be a noun is a verb only if it has an object.
-  not is_among(word, "loan loans advance advances guarantee guarantees lift ride")
-    or after.first() is some(next)
-      and not is_among(next, "of on for to from by until home today tomorrow now")
-}
-
-// Returns how many things the words say to do, which is two in "pay $5 drop my loan".
-pub fn count_actions(tale: Tale, words: [Text]) -> Int {
-  var count = if states_fee(words) { 1 } else { 0 }
-  for at, word in words {
-    (before, after) = (words[..at], words[at + 1..])
-    is_verb = is_drop(word) or can_be_verb(word) and is_used_as_verb(tale, before, word, after)
-    if is_verb and not (count > 0 and only_describes(tale, before, word, after)) { count += 1 }
-  }
-
-  count
-}
-
-// Recognizes the last verb in "drop the camel that Hodan sells to him" or "I guarantee he'll pay".
-fn only_describes(tale: Tale, before: [Text], verb: Str, after: [Text]) -> Bool {
-  lead = before.last_where(word => {
-    tale.side_named(word) is none and not is_among(word, "the i he she broker ll will would is be")
-  })
-
-  lead is some("that") or after.is_empty() and verb_of(verb) is some(:give | :lend | :pay)
-}
-
-// Says whether a trader who is named between these words is the one who receives. `by_default` is
-// the answer if no word beside the name gives one.
-fn is_receiver(before: [Text], after: [Text], by_default: Bool, is_fee: Bool) -> Bool {
-  if after is ["s", ..] { return false }
-  match if before is [.., "the"] { before[..before.size - 1] } else { before } {
-    [.., "from" | "by"] => false
-    [.., "to"] => true
-    // Hodan gives in "my fee for Hodan" and "a camel for Hodan to lend".
-    [.., "for"] if not is_fee and not (after is ["to", verb, ..] and can_be_verb(verb)) => true
-    else => by_default
-  }
-}
-
-// Recognizes "Jama will ride home".
-fn is_rider_named(tale: Tale, words: [Text]) -> Bool {
-  at = words.find_where(word => word == "ride") else return false
-  words[..at].last() is some(word)
-    and (tale.side_named(word) is not none or is_among(word, "will would ll"))
-}
 
 // In "guarantee the payment", the payment is what's guaranteed, and to give a loan is to lend.
 fn Clause.add_verb(edit self, verb: Verb) {
@@ -380,23 +224,10 @@ fn Clause.add_number(edit self, number: Int, before: [Text], after: [Text]) {
   }
 }
 
-// Recognizes the words after the first number in "10 days from day 20".
-fn counts_from_later_day(words: [Text]) -> Bool {
-  words is ["day" | "days", "from", next, ..]
-    and day_named(next) != 0
-    and begins_with_day(words[2..])
-}
-
 fn Clause.add_length(edit self, days: Int) {
   if days < 1 { fail Muddle("A loan has to last at least a day.") }
 
   settle(edit @until, to_day((@day else 0) + to_day(days - 1)))
-}
-
-// The word that leads up to a day says whether it's a beginning or an end.
-fn leads_to_end(before: [Text]) -> Bool {
-  lead = before.last_where(word => not is_among(word, "day the"))
-  lead is some(word) and is_among(word, "until till through to for")
 }
 
 fn Clause.add_day(edit self, day: Day, before: [Text]) {

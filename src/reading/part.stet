@@ -1,9 +1,9 @@
 // Splits a line of terms into parts, each of which does one thing.
 import /src/tale { Tale }
-import ./clause {
-  Clause, begins_with_animal, begins_with_verb, count_actions, subject_of, without_determiners,
-}
-import ./vocabulary { is_lift, is_word_joiner, number_of, verb_of }
+import ./clause { Clause }
+import ./grammar { begins_with_verb, count_actions, is_used_as_verb, subject_of }
+import ./phrases { begins_with_animal, states_fee, without_determiners }
+import ./vocabulary { can_be_verb, is_lift, is_word_joiner, number_of, verb_of }
 
 // What ties a part to the one before it.
 pub type Link =
@@ -79,4 +79,14 @@ fn lacks_object(tale: Tale, words: [Text]) -> Bool {
   (clause.is_guarantee() or words is [.., "loan"])
     and clause.number is none
     and not clause.names_thing()
+}
+
+// Tells a clause such as "pay $5" or "I guarantee it" from one that only names a thing, such as
+// "the payment", "my loan" or "the camel that Hodan sells".
+pub fn has_own_verb(tale: Tale, words: [Text]) -> Bool {
+  if states_fee(words) { return true }
+  at = words.find_where(word => can_be_verb(word)) else return false
+  (before, word, after) = (words[..at], words[at], words[at + 1..])
+  is_used_as_verb(tale, before, word, after)
+    and (before is [.., "is" | "be"] or not Clause.read(tale, before).names_thing())
 }

@@ -2,18 +2,18 @@
 // verb and its giver.
 import /src/deal { Side }
 import /src/tale { Tale }
-import /src/words { is_among }
-import ./clause {
-  Clause, begins_with_fee, count_actions, has_own_verb, names_known_animal, states_fee, subject_of,
-}
+import /src/words { is_among, mention }
+import ./clause { Clause }
+import ./grammar { count_actions, subject_of }
 import ./lending { Lending }
 import ./muddle { Muddle, unjoined_drops }
-import ./part { Part }
+import ./part { Part, has_own_verb }
+import ./phrases { begins_with_fee, states_fee }
 import ./pronoun { with_names }
 import ./recipient { Recipient }
 import ./request { Address, Request, as_offered, count_offered }
 import ./trade { Trade }
-import ./vocabulary { is_drop, needs_subject, number_of, verb_of }
+import ./vocabulary { animal_nouns, animal_of, is_drop, needs_subject, number_of, verb_of }
 
 pub type Reader {
   address: Address?,
@@ -143,4 +143,13 @@ fn opens_with_trade(parts: [Part]) -> Bool {
   }
 
   false
+}
+
+// Tells "the camels", "2 of her goats" and "Subax" from "a camel", "2 camels" and "goats".
+fn names_known_animal(tale: Tale, clause: Clause, words: [Text]) -> Bool {
+  if tale.pet is some((name, _)) and words.has(name) { return true }
+  at = words.find_where(word => is_among(word, animal_nouns) or animal_of(tale, word) is not none)
+    else return false
+  mention(words[..at], "the his her their that s")
+    or not (mention(words[..at], "a an") or clause.is_plural or clause.number is not none)
 }

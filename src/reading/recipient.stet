@@ -2,7 +2,8 @@
 import /src/deal { Side }
 import /src/tale { Tale }
 import /src/words { is_among, mention }
-import ./clause { Clause, subject_of }
+import ./clause { Clause }
+import ./grammar { subject_of }
 import ./muddle { Muddle }
 import ./part { Part }
 import ./request { with_giver }

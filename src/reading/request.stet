@@ -2,9 +2,11 @@
 import /src/deal { Animal, Side }
 import /src/tale { Tale }
 import /src/words { is_among }
-import ./clause { Clause, has_own_verb, states_fee, subject_of }
+import ./clause { Clause }
+import ./grammar { subject_of }
 import ./muddle { Muddle, not_a_fee }
-import ./part { Part }
+import ./part { Part, has_own_verb }
+import ./phrases { states_fee }
 import ./vocabulary { can_be_verb, is_receiving, needs_subject }
 
 // How a line of terms is put to the traders.
