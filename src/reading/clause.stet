@@ -1,15 +1,15 @@
-// Picks out the parts of one clause of a proposal, such as "Hodan lends 2 goats until day 30".
+// A clause is what one part of a line says, such as "Hodan lends 2 goats until day 30", with a
+// field for each of its details.
 import /src/deal { Animal, Day, Side, last_day }
 import /src/tale { Tale }
 import /src/words { is_among, mention }
+import ./checks { check_days_are_given, check_fits_a_term, check_is_just_a_fee }
 import ./grammar { count_actions, is_receiver, is_rider_named }
-import ./muddle { Muddle, mixed_terms, not_a_fee, run_on, which_day }
-import ./phrases {
-  begins_with_day, counts_from_later_day, is_count, is_day, is_one_animal, leads_to_end, states_fee,
-}
+import ./muddle { Muddle, run_on, which_day }
+import ./phrases { counts_from_later_day, is_day, is_one_animal, leads_to_end, states_fee }
 import ./vocabulary {
-  Verb, animal_nouns, animal_of, day_named, fillers, is_drop, is_kind, is_lift, money_words,
-  number_of, receiving_verbs, verb_of,
+  Verb, animal_of, day_named, fillers, is_drop, is_lift, money_words, number_of, receiving_verbs,
+  verb_of,
 }
 
 pub data Clause {
@@ -38,33 +38,30 @@ pub data Clause {
   until: Day? = none,
 }
 
-fn to_day(number: Int) -> Day {
-  Day.of(number) else fail Muddle("The season runs from today, day 0, to day {last_day}.")
+pub fn Clause.is_guarantee(self) -> Bool { @verb is some(:guarantee | :vouch) }
+
+// A trader vouches for animals, and the broker guarantees money.
+pub fn Clause.is_about_animals(self) -> Bool {
+  if @has_money or @is_by_broker { return @names_animal() }
+  @names_animal() or @verb == :vouch or @giver is not none
 }
 
-// Fails if the words lead up to a day and never give it, as "until then" and "on that day" do.
-fn check_days_are_given(words: [Text]) {
-  if words.find_last_where(word => is_among(word, "until till through")) is some(at) {
-    after = words[at + 1..]
-    gap = after.find_where(word => not is_among(word, "to the")) else after.size
-    if not begins_with_day(after[gap..]) {
-      fail Muddle("Until when? Give the day, as in \"until day 30\".")
-    }
-  }
+pub fn Clause.names_animal(self) -> Bool { @animal is not none or @has_camel }
 
-  for at, word in words {
-    is_missing = match word {
-      "day" | "days" =>
-        not begins_with_day(words[at..]) and not (at > 0 and number_of(words[at - 1]) is not none)
-      "from" | "to" | "by" => at == words.size - 1
-      else => false
-    }
-
-    if is_missing {
-      fail Muddle("Give the day as a number, as in \"on day 30\" or \"for 1 day\".")
-    }
-  }
+// A camel whose kind isn't given can be of any kind.
+pub fn Clause.can_mean(self, kind: Animal) -> Bool {
+  kind == @animal or @animal is none and kind != :goat
 }
+
+pub fn Clause.names_thing(self) -> Bool { @names_animal() or @has_money or @has_lift }
+
+// Says whether it's money that's to be paid, and not lent or guaranteed.
+pub fn Clause.is_sum(self) -> Bool {
+  not (@names_animal() or @has_lift or @is_guarantee() or @verb == :lend)
+}
+
+// After just a comma, a sum, a lift or anything that says whose it is can be a term by itself.
+pub fn Clause.is_listed_by_comma(self) -> Bool { @names_animal() and @giver is none }
 
 pub fn Clause.read(tale: Tale, words: [Text]) -> Clause {
   check_days_are_given(words)
@@ -114,86 +111,6 @@ pub fn Clause.read(tale: Tale, words: [Text]) -> Clause {
   clause
 }
 
-// Fails if a fee is anything but money, or goes anywhere but from one trader to the broker.
-fn check_is_just_a_fee(tale: Tale, clause: Clause, words: [Text]) {
-  is_more = clause.names_animal() or clause.has_lift or mention(words, "payment payments money")
-  has_other_party = any at, word in words {
-    (tale.side_named(word) else clause.giver) != clause.giver
-      or word is "i" | "broker" and words[at + 1..] is not ["s", ..]
-  }
-
-  if is_more or has_other_party or (clause.verb else :pay) != :pay { fail not_a_fee() }
-}
-
-// Fails if the clause names things that no one term can hold.
-fn check_fits_a_term(tale: Tale, clause: Clause, words: [Text]) {
-  if clause.names_animal() and mention(words, money_words) { fail mixed_terms() }
-  if clause.names_animal() or clause.has_lift { check_is_one_thing(tale, clause, words) }
-  if clause.is_guarantee() and (clause.has_lift or words.any(word => verb_of(word) == :lend)) {
-    fail Muddle("Only a sale or the later payment can be guaranteed.")
-  }
-
-  if is_just_milk(tale, clause, words) {
-    fail Muddle("Milk comes with an animal. Give or lend a milk camel, or goats.")
-  }
-}
-
-// "A milk" and "2 milk" are short for milk camels, but "milk" and "the milk" aren't.
-fn is_just_milk(tale: Tale, clause: Clause, words: [Text]) -> Bool {
-  at = words.find_where(word => word == "milk") else return false
-  names_pet = tale.pet is some((name, _)) and words.has(name)
-  clause.number is none
-    and words[..at] is not [.., "a"]
-    and not (names_pet or mention(words, animal_nouns))
-}
-
-// A clause about an animal or a lift has no room for a second thing, or for a number that isn't a
-// count or a day.
-fn check_is_one_thing(tale: Tale, clause: Clause, words: [Text]) {
-  if clause.has_lift and (clause.names_animal() or mention(words, money_words)) { fail run_on() }
-  if words.count(word => is_among(word, animal_nouns)) > 1 { fail run_on() }
-  for at, word in words {
-    (before, after) = (words[..at], words[at + 1..])
-    is_adjective = is_kind(word)
-      and after.first() is some(next)
-      and (is_kind(next) or is_among(next, "goat goats"))
-    if animal_of(tale, word) is some(animal) and animal != clause.animal and not is_adjective {
-      fail run_on()
-    }
-
-    if number_of(word) is not none
-        and not is_day(before, after)
-        and not is_count(tale, before, after) {
-      fail run_on()
-    }
-  }
-}
-
-pub fn Clause.is_guarantee(self) -> Bool { @verb is some(:guarantee | :vouch) }
-
-// A trader vouches for animals, and the broker guarantees money.
-pub fn Clause.is_about_animals(self) -> Bool {
-  if @has_money or @is_by_broker { return @names_animal() }
-  @names_animal() or @verb == :vouch or @giver is not none
-}
-
-pub fn Clause.names_animal(self) -> Bool { @animal is not none or @has_camel }
-
-// A camel whose kind isn't given can be of any kind.
-pub fn Clause.can_mean(self, kind: Animal) -> Bool {
-  kind == @animal or @animal is none and kind != :goat
-}
-
-pub fn Clause.names_thing(self) -> Bool { @names_animal() or @has_money or @has_lift }
-
-// Says whether it's money that's to be paid, and not lent or guaranteed.
-pub fn Clause.is_sum(self) -> Bool {
-  not (@names_animal() or @has_lift or @is_guarantee() or @verb == :lend)
-}
-
-// After just a comma, a sum, a lift or anything that says whose it is can be a term by itself.
-pub fn Clause.is_listed_by_comma(self) -> Bool { @names_animal() and @giver is none }
-
 // In "guarantee the payment", the payment is what's guaranteed, and to give a loan is to lend.
 fn Clause.add_verb(edit self, verb: Verb) {
   if verb == :lend and @verb == :pay {
@@ -232,6 +149,10 @@ fn Clause.add_length(edit self, days: Int) {
 
 fn Clause.add_day(edit self, day: Day, before: [Text]) {
   if leads_to_end(before) { settle(edit @until, day) } else { settle(edit @day, day) }
+}
+
+fn to_day(number: Int) -> Day {
+  Day.of(number) else fail Muddle("The season runs from today, day 0, to day {last_day}.")
 }
 
 // A day may be repeated, but not changed.

@@ -1,16 +1,16 @@
 import ../tales/wedding
 import ../words as typed
 
-fn parts(line: Str) -> Clause { Clause.read(wedding.story, typed.split(line)) }
+fn clause_of(line: Str) -> Clause { Clause.read(wedding.story, typed.split(line)) }
 
-test "a clause's parts can come in any order" {
+test "a clause's details can come in any order" {
   line = each(
     "Warsame lends 2 goats from day 5 until day 30",
     "lend Hodan two goats from day 5 to day 30",
     "Hodan borrows 2 goats in 5 days for 26 days",
     "until day 30 lend 2 of Warsame's goats to Hodan from day 5",
   )
-  expect parts(line) == Clause {
+  expect clause_of(line) == Clause {
     verb: :lend,
     giver: :buyer,
     number: 2,
@@ -21,10 +21,10 @@ test "a clause's parts can come in any order" {
   }
 }
 
-test "an animal can be called by its name" { expect parts("sell Subax").animal == :milk_camel }
+test "an animal can be called by its name" { expect clause_of("sell Subax").animal == :milk_camel }
 
 test "a payment that's guaranteed isn't a new payment" {
-  expect parts(each("guarantee the payment", "payment is guaranteed")).verb == :guarantee
+  expect clause_of(each("guarantee the payment", "payment is guaranteed")).verb == :guarantee
 }
 
 test "what can't be understood is refused, and not guessed at" {
@@ -37,5 +37,5 @@ test "what can't be understood is refused, and not guessed at" {
     "lend a goat for 0 days",
     "lend a goat from day 80 for 9223372036854775807 days",
   )
-  expect parts(line) fails Muddle { .. }
+  expect clause_of(line) fails Muddle { .. }
 }
