@@ -222,7 +222,7 @@ fn add_lift(tale: Tale, clause: Clause, edit deal: Deal) -> Term {
     fail Muddle("A lorry isn't for sale, but its owner can give a lift.")
   }
 
-  is_put_off = (clause.day else 0) > 1 or clause.is_later and clause.day is none
+  is_put_off = (clause.day else 0) > 1 or clause.lacks_later_day()
   if (clause.number else 1) != 1 or is_put_off or clause.until is not none {
     fail Muddle("A lift is one trip home, right away. Just say \"give a lift\".")
   }
@@ -342,9 +342,7 @@ fn add_animals(tale: Tale, clause: Clause, edit deal: Deal) -> Term {
     fail Muddle("You have no animals of your own. Name the trader.")
   }
 
-  if clause.has_money and clause.verb != :pay or clause.is_later and clause.day is none {
-    fail mixed_terms()
-  }
+  if clause.has_money and clause.verb != :pay or clause.lacks_later_day() { fail mixed_terms() }
 
   (side, animal) = priced_sale(tale, clause, deal) else {
     kind = animal_in(tale, clause)
@@ -400,7 +398,7 @@ fn add_advance(clause: Clause, edit deal: Deal) -> Term {
   }
 
   if (clause.day else 0) != 0
-      or clause.is_later and clause.day is none
+      or clause.lacks_later_day()
       or (clause.until else last_day) != last_day {
     fail Muddle("Your loan is always made today, and repaid on day {last_day}.")
   }
@@ -412,7 +410,7 @@ fn add_advance(clause: Clause, edit deal: Deal) -> Term {
 fn add_payment(clause: Clause, edit deal: Deal) -> Term {
   amount = dollars_in(clause)
   if clause.giver == :seller or clause.is_by_broker { fail Muddle("It's the buyer who pays.") }
-  if clause.until is not none or clause.is_later and clause.day is none {
+  if clause.until is not none or clause.lacks_later_day() {
     fail Muddle("Give the day of the payment, as in \"pay $300 on day 40\".")
   }
 
@@ -429,7 +427,7 @@ fn add_payment(clause: Clause, edit deal: Deal) -> Term {
 
 fn add_fee(clause: Clause, edit deal: Deal) -> Term {
   amount = dollars_in(clause)
-  is_put_off = (clause.day else 0) != 0 or clause.is_later and clause.day is none
+  is_put_off = (clause.day else 0) != 0 or clause.lacks_later_day()
   if is_put_off or clause.until is not none { fail Muddle("Your fee is always paid today.") }
   deal.fee = Fee { amount, payer: clause.giver else :buyer }
   :fee

@@ -55,6 +55,9 @@ pub fn Clause.can_mean(self, kind: Animal) -> Bool {
 
 pub fn Clause.names_thing(self) -> Bool { @names_animal() or @has_money or @has_lift }
 
+// Says whether it's put off until "later", without saying when.
+pub fn Clause.lacks_later_day(self) -> Bool { @is_later and @day is none }
+
 // Says whether it's money that's to be paid, and not lent or guaranteed.
 pub fn Clause.is_sum(self) -> Bool {
   not (@names_animal() or @has_lift or @is_guarantee() or @verb == :lend)
