@@ -1,3 +1,4 @@
+import ./deal { Head }
 import ./tales
 import ./tales/wedding
 import ./words as typed
