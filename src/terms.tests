@@ -1,4 +1,4 @@
-import ./deal { Head }
+import ./deal { Animal, Day, Head, Pledge, last_day }
 import ./tales
 import ./tales/wedding
 import ./words as typed
