@@ -4,10 +4,10 @@ import ./deal { Deal, Side, is_tidy }
 import ./fortune { Fortune }
 import ./means { is_backed }
 import ./page { Page }
-import ./reading/grammar { count_actions, subject_of }
+import ./reading/address { hearer, opening_of }
+import ./reading/grammar { subject_of }
 import ./reading/phrases { names_amount }
 import ./reading/request { Address, with_owner }
-import ./reading/vocabulary { needs_subject }
 import ./reply
 import ./season
 import ./slate
@@ -15,7 +15,7 @@ import ./tale { Tale }
 import ./talk { Talk }
 import ./terms
 import ./wording
-import ./words { is_among, mention }
+import ./words { mention }
 
 pub type Game {
   tale: Tale,
@@ -78,11 +78,11 @@ pub fn Game.play(edit self, line: [Text], edit page: Page) {
 // Writes a line of terms. An opening such as "Hodan," seats the broker, and is their subject too,
 // unless they have one of their own.
 fn Game.dictate(edit self, line: [Text], edit page: Page) {
-  rest = if line is ["the", ..] { line[1..] } else { line }
-  if rest is [name, ",", ..] and @tale.side_named(name) is some(side) {
+  if opening_of(@tale, line) is some(opening) and opening.has_comma and opening.lead.size <= 1 {
+    (side, rest) = (opening.side, opening.rest)
     if side != @table { @sit_with(side, edit page) }
-    has_subject = subject_of(@tale, rest[2..]) is not none
-    _ = @amend(if has_subject { rest[2..] } else { [name] + rest[2..] }, edit page)
+    has_subject = subject_of(@tale, rest) is not none
+    _ = @amend(if has_subject { rest } else { ["{side}"] + rest }, edit page)
   } else {
     _ = @amend(line, edit page)
   }
@@ -165,46 +165,14 @@ fn Game.leave(edit self, edit page: Page) {
   @is_over = true
 }
 
-// Returns the trader that an offer is made to, and its terms. `line` is what followed the word
-// "offer", as in "Hodan $500" or "$500 to Hodan". The names in "Hodan sells it to Warsame" are
-// part of the terms.
-fn hearer(tale: Tale, line: [Text]) -> (Side, List<Text>)? {
-  if addressee(tale, line) is some((side, rest)) {
-    is_subject = rest is [word, ..] and (word is "s" | "ll" | "will" or needs_subject(word))
-    if not is_subject { return (side, rest) }
-  }
-
-  var found: (Side, List<Text>)? = none
-  for at, word in line {
-    if word != "to" { continue }
-    name = if line[at + 1..] is ["the", ..] { at + 2 } else { at + 1 }
-    side = tale.side_named(line.get(name) else "") else continue
-    if found is not none or count_actions(tale, line[..at]) > 0 { return none }
-    found = (side, line[..at] + line[name + 1..])
-  }
-
-  found
-}
-
 fn Game.converse(edit self, line: [Text], edit page: Page) {
-  if addressee(@tale, line) is some((side, rest)) {
+  if opening_of(@tale, line) is some(opening) {
+    (side, rest) = (opening.side, opening.rest)
     if side != @table or rest.is_empty() { @sit_with(side, edit page) }
     if not rest.is_empty() { @say(rest, edit page) }
   } else {
     @say(line, edit page)
   }
-}
-
-// Reads an opening such as "Hodan," or "go to Hodan", and returns the words after it as well.
-fn addressee(tale: Tale, line: [Text]) -> (Side, [Text])? {
-  from line
-
-  at = try line.find_where(
-    word => not is_among(word, "ask talk speak sit go visit see to with the")
-  )
-  side = try tale.side_named(line[at])
-  rest = line[at + 1..]
-  (side, if rest is [",", ..] { rest[1..] } else { rest })
 }
 
 fn Game.sit_with(edit self, side: Side, edit page: Page) {

@@ -3,17 +3,17 @@
 import /src/deal { Side }
 import /src/tale { Tale }
 import /src/words { is_among, mention }
+import ./address { without_listener }
 import ./clause { Clause }
 import ./grammar { count_actions, subject_of }
 import ./lending { Lending }
 import ./muddle { Muddle, unjoined_drops }
 import ./part { Part, has_own_verb }
-import ./phrases { begins_with_fee, states_fee }
 import ./pronoun { with_names }
 import ./recipient { Recipient }
 import ./request { Address, Request, as_offered, count_offered }
 import ./trade { Trade }
-import ./vocabulary { animal_nouns, animal_of, is_drop, needs_subject, number_of, verb_of }
+import ./vocabulary { animal_nouns, animal_of, needs_subject, number_of, verb_of }
 
 pub type Reader {
   address: Address?,
@@ -85,17 +85,6 @@ fn with_subject(subject: Text?, words: [Text]) -> List<Text> {
 
   shares_subject = lead is some(first) and (needs_subject(first) or is_among(first, "will would"))
   if subject is some(name) and shares_subject { [name] + words } else { words }
-}
-
-// The name in "Hodan, my fee is $20" and "Hodan, drop my fee" only says who is spoken to. The one
-// in "Hodan's fee is $20" says who pays.
-fn without_listener(tale: Tale, words: [Text]) -> [Text] {
-  from words
-
-  rest = words[1..]
-  asks_no_payment = rest is not ["s", ..] and states_fee(rest) and begins_with_fee(tale, rest)
-    or rest is [verb, ..] and is_drop(verb) and rest.has("fee")
-  if tale.side_named(words[0]) is not none and asks_no_payment { rest } else { words }
 }
 
 // Reads a clause, and carries a "drop" over to it from the one before.
