@@ -2,12 +2,10 @@
 import ./bargain { Bargain }
 import ./deal { Deal, Side, is_tidy }
 import ./fortune { Fortune }
+import ./intent { Utterance, utterance_of }
 import ./means { is_backed }
 import ./page { Page }
-import ./reading/address { hearer, opening_of }
-import ./reading/grammar { subject_of }
-import ./reading/phrases { names_amount }
-import ./reading/request { Address, with_owner }
+import ./reading/request { Address }
 import ./reply
 import ./season
 import ./slate
@@ -15,7 +13,6 @@ import ./tale { Tale }
 import ./talk { Talk }
 import ./terms
 import ./wording
-import ./words { mention }
 
 pub type Game {
   tale: Tale,
@@ -70,21 +67,31 @@ pub fn Game.play(edit self, line: [Text], edit page: Page) {
     ["clear"] => _ = @write(Deal {}, edit page)
     ["shake"] | ["shake", "hands"] | ["shake", "on", "it"] => @shake(edit page)
     ["leave"] | ["give", "up"] => @leave(edit page)
-    _ if terms.are_terms(@tale, line) => @dictate(line, edit page)
-    else => @converse(line, edit page)
+    else => @say(utterance_of(@tale, @bargain.slate, @table, line), edit page)
   }
 }
 
-// Writes a line of terms. An opening such as "Hodan," seats the broker, and is their subject too,
-// unless they have one of their own.
-fn Game.dictate(edit self, line: [Text], edit page: Page) {
-  if opening_of(@tale, line) is some(opening) and opening.has_comma and opening.lead.size <= 1 {
-    (side, rest) = (opening.side, opening.rest)
-    if side != @table { @sit_with(side, edit page) }
-    has_subject = subject_of(@tale, rest) is not none
-    _ = @amend(if has_subject { rest } else { ["{side}"] + rest }, edit page)
-  } else {
-    _ = @amend(line, edit page)
+fn Game.say(edit self, utterance: Utterance, edit page: Page) {
+  if utterance.listener is some(side) and (side != @table or utterance.intent is :sit) {
+    @sit_with(side, edit page)
+  }
+
+  match utterance.intent {
+    :sit => {}
+    :write(words) => _ = @amend(words, edit page)
+    :offer(new_terms, address) => @offer(new_terms, address, edit page)
+    :pour => @talk.pour(@tale, @table, edit page)
+    :news => page.speak(@companion(), @fortune.omen())
+    :ask(question) => @ask(question, edit page)
+  }
+}
+
+fn Game.ask(edit self, question: [Text], edit page: Page) {
+  if not @talk.ask(@tale, @table, question, edit page) {
+    page.tell("""
+      {@companion()} doesn't follow you. Try asking about the price, family, money, milk, the herd,
+      the road, time, trust or the news, or type help.
+      """)
   }
 }
 
@@ -120,9 +127,11 @@ fn Game.amend(edit self, line: [Text], edit page: Page, address: Address? = none
   @write(deal, edit page)
 }
 
-// Reads the slate to the trader beside the broker, after writing any new terms on it.
-fn Game.offer(edit self, new_terms: [Text], edit page: Page, address: Address? = none) {
-  if not means_slate(new_terms) and not @amend(new_terms, edit page, address) { return }
+// Writes any new terms on the slate, and reads it to the trader that it's offered to, or else to
+// the one beside the broker.
+fn Game.offer(edit self, new_terms: [Text], address: Address?, edit page: Page) {
+  if address is some(:offered(side)) and side != @table { @sit_with(side, edit page) }
+  if not new_terms.is_empty() and not @amend(new_terms, edit page, address) { return }
   if @bargain.slate == Deal {} {
     page.tell("There's nothing to offer yet. Write some terms first, or type help for examples.")
     return
@@ -132,10 +141,6 @@ fn Game.offer(edit self, new_terms: [Text], edit page: Page, address: Address? =
   if @bargain.agreement() is not none {
     page.tell("Both have accepted. Type shake to close the deal, or keep working on it.")
   }
-}
-
-fn means_slate(words: [Text]) -> Bool {
-  words is [] | ["it" | "this"] | ["the", "slate" | "deal" | "terms"] | ["these", "terms"]
 }
 
 fn Game.shake(edit self, edit page: Page) {
@@ -165,54 +170,9 @@ fn Game.leave(edit self, edit page: Page) {
   @is_over = true
 }
 
-fn Game.converse(edit self, line: [Text], edit page: Page) {
-  if opening_of(@tale, line) is some(opening) {
-    (side, rest) = (opening.side, opening.rest)
-    if side != @table or rest.is_empty() { @sit_with(side, edit page) }
-    if not rest.is_empty() { @say(rest, edit page) }
-  } else {
-    @say(line, edit page)
-  }
-}
-
 fn Game.sit_with(edit self, side: Side, edit page: Page) {
   @table = side
   page.tell("You take the stool beside {@companion()}.")
-}
-
-// Recognizes an offer that's put as a question, as in "what if Warsame pays $800?"
-fn is_suggestion(tale: Tale, line: [Text]) -> Bool {
-  line is ["what", "if", ..] | ["how", "about", ..] and terms.are_terms(tale, line[2..])
-}
-
-// Recognizes one that asks something of the trader, as in "would you take $800?" A trade is an
-// offer whoever is asked, so that the wrong trader gets it turned away with a reason.
-fn is_request(tale: Tale, deal: Deal, line: [Text]) -> Bool {
-  line is ["would" | "will" | "could" | "can", "you", ..]
-    and terms.are_terms(tale, line[2..])
-    and (names_amount(tale, line)
-      or Side.all.any(side => terms.is_trade(tale, deal, with_owner(line[2..], side))))
-}
-
-fn Game.say(edit self, line: [Text], edit page: Page) {
-  if line is ["offer" | "propose" | "suggest", ..] {
-    (side, new_terms) = hearer(@tale, line[1..]) else return @offer(line[1..], edit page)
-    if side != @table { @sit_with(side, edit page) }
-    @offer(new_terms, edit page, address: :offered(side))
-  } else if is_suggestion(@tale, line) {
-    @offer(line[2..], edit page)
-  } else if is_request(@tale, @bargain.slate, line) {
-    @offer(with_owner(line[2..], @table), edit page, address: :asked(@table))
-  } else if mention(line, "tea pour shaah") {
-    @talk.pour(@tale, @table, edit page)
-  } else if mention(line, "news rain rains weather") {
-    page.speak(@companion(), @fortune.omen())
-  } else if not @talk.ask(@tale, @table, line, edit page) {
-    page.tell("""
-      {@companion()} doesn't follow you. Try asking about the price, family, money, milk, the herd,
-      the road, time, trust or the news, or type help.
-      """)
-  }
 }
 
 fn Game.hint(self) -> Text {

@@ -5,6 +5,7 @@ import ./player { between, items, one_line, read_need, read_slate, read_stock, s
 import ./tales
 import ./tales/wedding
 import ./words as typed
+import ./words { mention }
 
 fn new_game(tale: Tale = wedding.story, fortune: Fortune = :kind) -> Game {
   var page = Page()

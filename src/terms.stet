@@ -3,31 +3,13 @@ import ./deal { Deal, Fee, Loan, Sale, Side, is_tidy }
 import ./reading/clause { Clause }
 import ./reading/muddle { Muddle, which_day }
 import ./reading/part { Part, is_separator, parts_of }
-import ./reading/phrases { begins_with_fee }
 import ./reading/reader { Reader }
 import ./reading/request { Address }
-import ./reading/vocabulary { is_drop, is_lift, number_of, verb_of }
 import ./tale { Tale }
 import ./terms/drops { dropped_terms, is_left_of, strike }
 import ./terms/guarantees { check_cover }
 import ./terms/term { Term }
 import ./terms/writing { add }
-import ./words { is_among }
-
-// Tells terms from questions, by the first word after any subject.
-pub fn are_terms(tale: Tale, line: [Text]) -> Bool {
-  at = line.find_where(word => {
-    tale.side_named(word) is none and not is_among(word, "i ll will a the ,")
-  }) else return false
-
-  first = line[at]
-  verb_of(first) is not none
-    or number_of(first) is not none
-    or first == "$"
-    or is_drop(first)
-    or is_lift(first)
-    or begins_with_fee(tale, line[at..])
-}
 
 // Returns the deal with these terms added. Each replaces any earlier line's term on the same thing,
 // but no part of the line may undo another.

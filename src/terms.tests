@@ -1,4 +1,5 @@
 import ./deal { Animal, Day, Head, Pledge, last_day }
+import ./intent { are_terms }
 import ./tales
 import ./tales/wedding
 import ./words as typed
@@ -8,14 +9,6 @@ fn written(line: Str, slate: Deal = Deal {}) -> Deal {
 }
 
 const camel_sold = Deal {}.with_sale(:seller, :milk_camel, Sale { count: 1 })
-
-test "terms are told from questions" {
-  expect are_terms(
-    wedding.story,
-    typed.split(each("Hodan sells it", "I'll lend 5", "$5", "a lift")),
-  )
-  expect not are_terms(wedding.story, typed.split(each("why sell?", "Hodan", "the twins", "")))
-}
 
 test "one deal can be worded in many ways" {
   line = each(

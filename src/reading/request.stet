@@ -35,11 +35,6 @@ pub fn as_offered(tale: Tale, take clause: Clause, receiver: Side) -> Clause {
   if clause.is_sum() { clause } else { with_giver(tale, clause, receiver, false) }
 }
 
-// Spells out each "your" as this trader's.
-pub fn with_owner(line: [Text], owner: Side) -> List<Text> {
-  line.flat_map<Text>(word => if word == "your" { [owner.name, "s"] } else { [word] })
-}
-
 // "Would you sell it", "Hodan, sell it" and "Hodan sells it".
 type Manner = asked | told | said
 
