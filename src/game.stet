@@ -5,7 +5,7 @@ import ./fortune { Fortune }
 import ./intent { Utterance, utterance_of }
 import ./means { is_backed }
 import ./page { Page }
-import ./reading/request { Address }
+import ./reading/address { Address }
 import ./reply
 import ./season
 import ./slate

@@ -1,9 +1,8 @@
 // Works out what the player means by a line that isn't a command, and whom it's said to.
 import ./deal { Deal, Side }
-import ./reading/address { hearer, opening_of }
+import ./reading/address { Address, hearer, opening_of }
 import ./reading/grammar { subject_of }
 import ./reading/phrases { begins_with_fee, names_amount }
-import ./reading/request { Address }
 import ./reading/vocabulary { is_drop, is_lift, number_of, verb_of }
 import ./tale { Tale }
 import ./terms

@@ -1,10 +1,10 @@
 // Turns a line such as "sell a milk camel for $600 and 5 goats" into changes to a deal.
 import ./deal { Deal, Fee, Loan, Sale, Side, is_tidy }
+import ./reading/address { Address }
 import ./reading/clause { Clause }
 import ./reading/muddle { Muddle, which_day }
 import ./reading/part { Part, is_separator, parts_of }
 import ./reading/reader { Reader }
-import ./reading/request { Address }
 import ./tale { Tale }
 import ./terms/drops { dropped_terms, is_left_of, strike }
 import ./terms/guarantees { check_cover }
@@ -18,8 +18,24 @@ pub fn amend(tale: Tale, slate: Deal, line: [Text], address: Address? = none) ->
   claim if succeeds and is_tidy(slate) { is_tidy(result) }
 
   parts = parts_of(tale, line)
+  write_parts(tale, slate, parts, Reader(parts, address))
+}
+
+// Says whether the line is a whole trade, as "the goat for the camel" is and "less for it" isn't.
+pub fn is_trade(tale: Tale, slate: Deal, line: [Text]) -> Bool {
+  at = line.find_where(word => word == "for") else return false
+  parts = parts_of(tale, line) catch _ { return false }
+
+  // This is a dry run. A trade that goes the wrong way is still a trade.
+  _ = write_parts(tale, slate, parts, Reader.literal(parts)) catch _ { return false }
+  is_separator(tale, line, at) catch _ { false }
+}
+
+fn write_parts(tale: Tale, slate: Deal, parts: [Part], take reader: Reader) -> Deal {
+  claim if succeeds and add never called { is_left_of(result, slate) }
+  claim if succeeds and is_tidy(slate) { is_tidy(result) }
+
   var deal = slate
-  var reader = Reader(parts, address)
   var written = List<Term>()
   var guarantees = List<Clause>()
   var has_later_day = false
@@ -61,13 +77,6 @@ pub fn amend(tale: Tale, slate: Deal, line: [Text], address: Address? = none) ->
 fn points_back(clause: Clause, part: Part) -> Bool {
   is_beside_then = part.before is [.., "then"] | [.., "then", ","] or part.after is ["then", ..]
   clause.is_day_relative or clause.day is none and is_beside_then
-}
-
-// Says whether the line is a whole trade, as "the goat for the camel" is and "less for it" isn't.
-pub fn is_trade(tale: Tale, slate: Deal, line: [Text]) -> Bool {
-  at = line.find_where(word => word == "for") else return false
-  _ = amend(tale, slate, line, :on_trial) catch _ { return false }
-  is_separator(tale, line, at) catch _ { false }
 }
 
 fn set_twice(term: Term) -> Muddle {

@@ -3,8 +3,14 @@ import /src/deal { Side }
 import /src/tale { Tale }
 import /src/words { is_among }
 import ./grammar { count_actions }
+import ./part { Part }
 import ./phrases { begins_with_fee, states_fee }
 import ./vocabulary { is_drop, needs_subject }
+
+// How a line of terms is put to one trader.
+pub type Address =
+  | asked(Side)    // By "would you".
+  | offered(Side)  // By "offer" and a name.
 
 // A trader's name at the start of some words, as in "Hodan, why?" or "go to the buyer".
 pub data Opening { lead: [Text], side: Side, has_comma: Bool, rest: [Text] }
@@ -52,4 +58,19 @@ pub fn without_listener(tale: Tale, words: [Text]) -> [Text] {
   asks_no_payment = rest is not ["s", ..] and states_fee(rest) and begins_with_fee(tale, rest)
     or rest is [verb, ..] and is_drop(verb) and rest.has("fee")
   if opening.lead.is_empty() and asks_no_payment { rest } else { words }
+}
+
+// Returns how many of the parts after "offer Hodan" are things for her to have. Those are the ones
+// before any verb, and before any trade, such as "a camel and a goat for $5".
+pub fn count_offered(parts: [Part]) -> Int {
+  var list_start = 0
+  for index, part in parts {
+    if part.link == :in_return { return list_start }
+
+    // "2 goats to borrow" only says how they're offered.
+    if part.has_verb and part.words is not [_, .., "to", _] { return index }
+    if part.link == :comma { list_start = index }
+  }
+
+  parts.size
 }

@@ -3,7 +3,7 @@
 import /src/deal { Side }
 import /src/tale { Tale }
 import /src/words { is_among, mention }
-import ./address { without_listener }
+import ./address { Address, count_offered, without_listener }
 import ./clause { Clause }
 import ./grammar { count_actions, subject_of }
 import ./lending { Lending }
@@ -11,13 +11,14 @@ import ./muddle { Muddle, unjoined_drops }
 import ./part { Part, has_own_verb }
 import ./pronoun { with_names }
 import ./recipient { Recipient }
-import ./request { Address, Request, as_offered, count_offered }
+import ./request { Request, as_offered }
 import ./trade { Trade }
 import ./vocabulary { animal_nouns, animal_of, needs_subject, number_of, verb_of }
 
 pub type Reader {
   address: Address?,
   offered_count: Int,
+  implies_givers: Bool = true,
   request: Request,
   lending: Lending = Lending(),
   trade: Trade = Trade(),
@@ -36,6 +37,12 @@ pub fn Reader.new(parts: [Part], address: Address?) -> Reader {
   }
 }
 
+// Returns a reader that leaves each part's giver as the part has it, and so never objects to which
+// way a thing goes.
+pub fn Reader.literal(parts: [Part]) -> Reader {
+  Reader { ..Reader(parts, none), implies_givers: false }
+}
+
 // The parts have to be read in order.
 pub fn Reader.read(edit self, tale: Tale, parts: [Part], index: Size) -> Clause {
   typed = parts[index]
@@ -44,7 +51,7 @@ pub fn Reader.read(edit self, tale: Tale, parts: [Part], index: Size) -> Clause 
   part = Part { ..typed, words, has_verb }
   follows_for = part.link == :in_return
   var clause = @lending.carry(read_after(tale, @previous, words, follows_for), part)
-  if @address != :on_trial { clause = @assign(tale, clause, part, index) }
+  if @implies_givers { clause = @assign(tale, clause, part, index) }
   @is_traded = follows_for
     or @is_traded and clause.verb is none
     or clause.verb == :give and opens_with_trade(parts[index + 1..])

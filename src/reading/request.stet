@@ -2,33 +2,13 @@
 import /src/deal { Animal, Side }
 import /src/tale { Tale }
 import /src/words { is_among }
+import ./address { Address }
 import ./clause { Clause }
 import ./grammar { subject_of }
 import ./muddle { Muddle, not_a_fee }
 import ./part { Part, has_own_verb }
 import ./phrases { states_fee }
 import ./vocabulary { can_be_verb, is_receiving, needs_subject }
-
-// How a line of terms is put to the traders.
-pub type Address =
-  | asked(Side)    // By "would you".
-  | offered(Side)  // By "offer" and a name.
-  | on_trial       // To nobody, just to see whether it's whole, whichever way its things go.
-
-// Returns how many of the parts after "offer Hodan" are things for her to have. Those are the ones
-// before any verb, and before any trade, such as "a camel and a goat for $5".
-pub fn count_offered(parts: [Part]) -> Int {
-  var list_start = 0
-  for index, part in parts {
-    if part.link == :in_return { return list_start }
-
-    // "2 goats to borrow" only says how they're offered.
-    if part.has_verb and part.words is not [_, .., "to", _] { return index }
-    if part.link == :comma { list_start = index }
-  }
-
-  parts.size
-}
 
 // Returns the clause as something that goes to this trader, unless it's the price or a fee.
 pub fn as_offered(tale: Tale, take clause: Clause, receiver: Side) -> Clause {
