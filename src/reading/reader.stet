@@ -5,13 +5,14 @@ import /src/tale { Tale }
 import /src/words { is_among, mention }
 import ./address { Address, count_offered, without_listener }
 import ./clause { Clause }
+import ./giver { given_to }
 import ./grammar { count_actions, subject_of }
 import ./lending { Lending }
 import ./muddle { Muddle, unjoined_drops }
 import ./part { Part, has_own_verb }
 import ./pronoun { with_names }
 import ./recipient { Recipient }
-import ./request { Request, as_offered }
+import ./request { Request }
 import ./trade { Trade }
 import ./vocabulary { animal_nouns, animal_of, needs_subject, number_of, verb_of }
 
@@ -68,8 +69,9 @@ fn Reader.assign(edit self, tale: Tale, take clause: Clause, part: Part, index: 
   claim if succeeds and (old clause).giver is not none { result.giver == (old clause).giver }
   claim if succeeds { result == Clause { ..old clause, giver: result.giver } }
 
-  if @address is some(:offered(side)) and index < @offered_count {
-    clause = as_offered(tale, clause, side)
+  // A sum is the price or a fee, whoever it's offered to.
+  if @address is some(:offered(side)) and index < @offered_count and not clause.is_sum() {
+    clause = given_to(tale, clause, side)
   }
 
   clause = @request.assign(tale, clause, part)

@@ -3,10 +3,10 @@ import /src/deal { Side }
 import /src/tale { Tale }
 import /src/words { is_among, mention }
 import ./clause { Clause }
+import ./giver { given_to }
 import ./grammar { subject_of }
 import ./muddle { Muddle }
 import ./part { Part }
-import ./request { with_giver }
 import ./vocabulary { can_be_verb, verb_of }
 
 // Follows the things that have been listed since the last verb or "for".
@@ -40,7 +40,7 @@ pub fn Recipient.assign(edit self, tale: Tale, take clause: Clause, part: Part) 
 fn Recipient.follow(self, tale: Tale, take clause: Clause, words: [Text]) -> Clause {
   if clause.is_fee or clause.is_by_broker { return clause }
   giver = clause.giver else {
-    return if @named is some(side) { with_giver(tale, clause, side, false) } else { clause }
+    return if @named is some(side) { given_to(tale, clause, side) } else { clause }
   }
 
   // "Give Jama $5 and Amina a lift", or "give a camel and $5 to Jama".

@@ -1,19 +1,14 @@
 // Says who gives each thing in terms that are put to a trader, or that name one as doing something.
-import /src/deal { Animal, Side }
+import /src/deal { Side }
 import /src/tale { Tale }
 import /src/words { is_among }
 import ./address { Address }
 import ./clause { Clause }
+import ./giver { check_is_owned, given_by, given_to }
 import ./grammar { subject_of }
-import ./muddle { Muddle, not_a_fee }
 import ./part { Part, has_own_verb }
 import ./phrases { states_fee }
 import ./vocabulary { can_be_verb, is_receiving, needs_subject }
-
-// Returns the clause as something that goes to this trader, unless it's the price or a fee.
-pub fn as_offered(tale: Tale, take clause: Clause, receiver: Side) -> Clause {
-  if clause.is_sum() { clause } else { with_giver(tale, clause, receiver, false) }
-}
 
 // "Would you sell it", "Hodan, sell it" and "Hodan sells it".
 type Manner = asked | told | said
@@ -117,45 +112,9 @@ fn as_deed(tale: Tale, take clause: Clause, doer: Side, verb: Str) -> Clause {
   is_price =
     is_among(verb, "sell sells buy buys vouch vouches") and clause.verb is none and clause.is_sum()
   if is_price and (clause.is_fee or verb.starts_with("vouch")) { return clause }
-  with_giver(tale, clause, doer, is_receiving(verb) == is_price)
-}
-
-// Returns the clause as something that this trader gives, or else receives.
-pub fn with_giver(tale: Tale, take clause: Clause, asked: Side, gives: Bool) -> Clause {
-  // Rule 11: what the trader is asked to give is theirs alone, and what they take isn't from them.
-  claim if succeeds and gives { result.giver == asked and not result.is_by_broker }
-  claim if succeeds and not gives { result.giver != asked }
-
-  if clause.is_fee and not gives { fail not_a_fee() }
-  giver = if gives { asked } else { asked.other() }
-  if (clause.giver else giver) != giver or gives and clause.is_by_broker {
-    deed = if gives { "give what's someone else's" } else { "take what's already theirs" }
-    fail Muddle("You can't ask {tale.trader(asked).name} to {deed}.")
-  }
-
-  if clause.giver is none and (gives or not comes_from_broker(clause, asked)) {
-    clause.giver = giver
-    check_is_owned(tale, clause)
-  }
-
-  clause
-}
-
-// The broker lends money to the buyer, and guarantees money to the seller.
-fn comes_from_broker(clause: Clause, receiver: Side) -> Bool {
-  if clause.names_animal() or clause.has_lift { return false }
-  match receiver {
-    :buyer => clause.verb == :lend
-    :seller => clause.verb == :guarantee
-  }
-}
-
-fn check_is_owned(tale: Tale, clause: Clause) {
-  giver = clause.giver else return
-  if not clause.names_animal() { return }
-  kinds = Animal.all.filter(kind => clause.can_mean(kind))
-  if kinds.all(kind => tale.means.stock(giver).count(kind) == 0) {
-    noun = clause.animal?.noun else "camel"
-    fail Muddle("{tale.trader(giver).name} has no {noun}s.")
+  if is_receiving(verb) == is_price {
+    given_by(tale, clause, doer)
+  } else {
+    given_to(tale, clause, doer)
   }
 }

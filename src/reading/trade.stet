@@ -3,9 +3,9 @@ import /src/deal { Side }
 import /src/tale { Tale }
 import /src/words { mention }
 import ./clause { Clause }
+import ./giver { given_by, given_to }
 import ./muddle { Muddle }
 import ./part { Part }
-import ./request { with_giver }
 import ./vocabulary { is_receiving }
 
 // Follows the things that have been listed since the last verb or "for".
@@ -33,7 +33,7 @@ pub fn Trade.assign(edit self, tale: Tale, take clause: Clause, part: Part) -> C
   payer = @payer else return clause
   is_apart = clause.is_fee or clause.is_by_broker or clause.is_guarantee()
   if is_apart or part.link == :comma and not clause.is_listed_by_comma() { return clause }
-  @given_by(tale, clause, payer)
+  @paid_by(tale, clause, payer)
 }
 
 fn Trade.begin_price(edit self, tale: Tale, take clause: Clause) -> Clause {
@@ -47,12 +47,12 @@ fn Trade.begin_price(edit self, tale: Tale, take clause: Clause) -> Clause {
   }
 
   self = Trade { is_taken: @is_taken, payer: if @is_open_ended { none } else { payer } }
-  @given_by(tale, clause, payer)
+  @paid_by(tale, clause, payer)
 }
 
 // Unless the payer is the one who is spoken of, a loan or a guarantee may come from the broker.
-fn Trade.given_by(self, tale: Tale, take clause: Clause, payer: Side) -> Clause {
-  with_giver(tale, clause, if @is_taken { payer } else { payer.other() }, @is_taken)
+fn Trade.paid_by(self, tale: Tale, take clause: Clause, payer: Side) -> Clause {
+  if @is_taken { given_by(tale, clause, payer) } else { given_to(tale, clause, payer.other()) }
 }
 
 // Takes note of a clause that's been written, and of who gets what it promises.
