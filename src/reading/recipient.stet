@@ -1,13 +1,13 @@
 // Makes all of a list go to the trader who is named at one end, as in "give Jama $5 and a lift".
 import /src/deal { Side }
 import /src/tale { Tale }
-import /src/words { is_among, mention }
+import /src/words { is_among }
 import ./clause { Clause }
 import ./giver { given_to }
 import ./grammar { subject_of }
 import ./muddle { Muddle }
 import ./part { Part }
-import ./vocabulary { can_be_verb, verb_of }
+import ./vocabulary { can_be_verb, is_selling, verb_of }
 
 // Follows the things that have been listed since the last verb or "for".
 pub type Recipient {
@@ -24,7 +24,7 @@ pub fn Recipient.assign(edit self, tale: Tale, take clause: Clause, part: Part) 
   if part.link == :in_return {
     self = Recipient { is_price: true }
   } else if part.has_verb {
-    self = Recipient { is_sale: mention(part.words, "sell sells buy buys") }
+    self = Recipient { is_sale: part.words.any(word => is_selling(word)) }
     if begins_with_party(tale, part.words) and not clause.is_by_broker {
       @named = clause.giver?.other()
     }

@@ -8,7 +8,7 @@ import ./giver { check_is_owned, given_by, given_to }
 import ./grammar { subject_of }
 import ./part { Part, has_own_verb }
 import ./phrases { states_fee }
-import ./vocabulary { can_be_verb, is_receiving, needs_subject }
+import ./vocabulary { can_be_verb, is_receiving, is_selling, needs_subject }
 
 // "Would you sell it", "Hodan, sell it" and "Hodan sells it".
 type Manner = asked | told | said
@@ -108,10 +108,11 @@ fn subject_in(tale: Tale, lead: [Text]) -> Text? {
 
 // Returns the clause as something that's done with this trader's verb.
 fn as_deed(tale: Tale, take clause: Clause, doer: Side, verb: Str) -> Clause {
-  // Money isn't bought or sold, so the sum in "sell the camel, $500 today" is her price.
-  is_price =
-    is_among(verb, "sell sells buy buys vouch vouches") and clause.verb is none and clause.is_sum()
-  if is_price and (clause.is_fee or verb.starts_with("vouch")) { return clause }
+  is_bare_sum = clause.verb is none and clause.is_sum()
+  is_price = is_bare_sum and is_selling(verb)
+
+  // Nobody vouches for a sum, and a fee is no part of a price.
+  if is_bare_sum and verb is "vouch" | "vouches" or is_price and clause.is_fee { return clause }
   if is_receiving(verb) == is_price {
     given_by(tale, clause, doer)
   } else {

@@ -1,17 +1,16 @@
 // Makes what follows "for" go the other way, as the money does in "sell the camel for $500".
 import /src/deal { Side }
 import /src/tale { Tale }
-import /src/words { mention }
 import ./clause { Clause }
 import ./giver { given_by, given_to }
 import ./muddle { Muddle }
 import ./part { Part }
-import ./vocabulary { is_receiving }
+import ./vocabulary { is_exchanging, is_receiving }
 
 // Follows the things that have been listed since the last verb or "for".
 pub type Trade {
-  is_sale: Bool = false,   // The verb is "sell", "buy" or "trade".
-  is_taken: Bool = false,  // The verb is one such as "buy", whose subject then gives the price.
+  is_exchange: Bool = false,  // The verb is "sell", "buy" or "trade".
+  is_taken: Bool = false,     // The verb is one such as "buy", whose subject then gives the price.
   receivers: List<Side> = [],
   next_payer: Side? = none,     // Who would give a price for these things.
   is_open_ended: Bool = false,  // What's listed after that price may not be part of it.
@@ -25,7 +24,7 @@ pub fn Trade.assign(edit self, tale: Tale, take clause: Clause, part: Part) -> C
   if part.link == :in_return { return @begin_price(tale, clause) }
   if part.has_verb {
     self = Trade {
-      is_sale: mention(part.words, "sell sells buy buys trade trades"),
+      is_exchange: part.words.any(word => is_exchanging(word)),
       is_taken: part.words.any(word => is_receiving(word)),
     }
   }
@@ -42,7 +41,7 @@ fn Trade.begin_price(edit self, tale: Tale, take clause: Clause) -> Clause {
     return clause
   }
 
-  if @is_sale and @receivers.has(payer.other()) {
+  if @is_exchange and @receivers.has(payer.other()) {
     fail Muddle("Who is selling? Put what the other trader gives after \"for\".")
   }
 
@@ -66,5 +65,5 @@ pub fn Trade.note(edit self, clause: Clause, receiver: Side) {
 
   // The buyer may be adding to what they give, as in "pay $300 for the camel and $200 on day 40".
   @is_open_ended =
-    receiver == :seller and not @is_sale and (clause.giver is none or clause.is_sum())
+    receiver == :seller and not @is_exchange and (clause.giver is none or clause.is_sum())
 }

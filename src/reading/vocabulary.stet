@@ -32,6 +32,13 @@ pub const receiving_verbs = "buy buys get gets take takes borrow borrows accept"
 // Whoever rides is given the lift.
 pub fn is_receiving(verb: Str) -> Bool { is_among(verb, receiving_verbs) or verb == "ride" }
 
+// Money isn't bought or sold, so a sum that's listed after one of these verbs is the price.
+pub fn is_selling(verb: Str) -> Bool { is_among(verb, "sell sells buy buys") }
+
+// These verbs put all that comes before "for" on one side, and all that follows on the other. Money
+// can be traded like anything else, which is why "trade" isn't a way of selling.
+pub fn is_exchanging(verb: Str) -> Bool { is_selling(verb) or verb is "trade" | "trades" }
+
 pub fn is_drop(word: Str) -> Bool { is_among(word, "drop remove") }
 
 pub fn is_lift(word: Str) -> Bool { is_among(word, "lift ride drive drives") }
