@@ -1,7 +1,7 @@
 // Works out what the player means by a line that isn't a command, and whom it's said to.
 import ./deal { Deal, Side }
 import ./reading/address { Address, hearer, opening_of }
-import ./reading/grammar { subject_of }
+import ./reading/grammar { leading_person }
 import ./reading/phrases { begins_with_fee, names_amount }
 import ./reading/vocabulary { is_drop, is_lift, number_of, verb_of }
 import ./tale { Tale }
@@ -39,7 +39,7 @@ fn dictation(tale: Tale, line: [Text]) -> Utterance {
 
   if opening_of(tale, line) is some(opening) and opening.has_comma and opening.lead.size <= 1 {
     (side, rest) = (opening.side, opening.rest)
-    has_subject = subject_of(tale, rest) is not none
+    has_subject = leading_person(tale, rest) is not none
     Utterance { listener: side, intent: :write(if has_subject { rest } else { ["{side}"] + rest }) }
   } else {
     Utterance { listener: none, intent: :write(line) }

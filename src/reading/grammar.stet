@@ -1,15 +1,44 @@
 // Finds the verbs among some words, and the people who do or receive them.
+import /src/deal { Side }
 import /src/tale { Tale }
 import /src/words { is_among }
 import ./phrases { states_fee }
 import ./vocabulary { can_be_verb, determiners, is_drop, needs_subject, verb_of }
 
-// Returns the word for the trader or the broker that a clause begins with.
-pub fn subject_of(tale: Tale, words: [Text]) -> Text? {
+pub type Person =
+  | trader(Side)
+  | broker
+  | someone  // A "he" or a "she" that hasn't been given a name.
+
+pub fn Person.side(self) -> Side? {
+  if self is :trader(side) { side } else { none }
+}
+
+// Returns the trader or the broker that the words begin with. "Hodan's camel" begins with nobody.
+pub fn leading_person(tale: Tale, words: [Text]) -> Person? {
   rest = if words is ["the", ..] { words[1..] } else { words }
   word = try rest.first()
-  is_person = tale.side_named(word) is not none or is_among(word, "i broker")
-  if is_person and rest is not [_, "s", ..] { word } else { none }
+  if rest is [_, "s", ..] { return none }
+  if word is "i" | "broker" { :broker } else { :trader(try tale.side_named(word)) }
+}
+
+// Returns who does the verb that these words lead up to. That's the last person among them who
+// isn't the object of a word such as "to".
+pub fn subject_of(tale: Tale, lead: [Text]) -> Person? {
+  for at, word in reverse lead {
+    is_pronoun = word is "he" | "she" and lead[at + 1..] is not ["s", ..]
+    person = if is_pronoun {
+      Person.someone
+    } else {
+      leading_person(tale, lead[at..]) else continue
+    }
+
+    if lead[..at].last_where(other => other != "the") is not some("to" | "for" | "from") {
+      return person
+    }
+  }
+
+  none
 }
 
 // Says whether a trader who is named between these words is the one who receives. `by_default` is

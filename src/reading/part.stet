@@ -1,7 +1,7 @@
 // Splits a line of terms into parts, each of which does one thing.
 import /src/tale { Tale }
 import ./clause { Clause }
-import ./grammar { begins_with_verb, count_actions, is_used_as_verb, subject_of }
+import ./grammar { begins_with_verb, count_actions, is_used_as_verb, leading_person }
 import ./phrases { begins_with_animal, states_fee, without_determiners }
 import ./vocabulary { can_be_verb, is_lift, is_word_joiner, number_of, verb_of }
 
@@ -50,7 +50,7 @@ fn mark_lists(tale: Tale, edit parts: List<Part>) {
     are_things_joined = is_thing and part.link is :joiner | :list
 
     words = if part.words is ["also", ..] { part.words[1..] } else { part.words }
-    if subject_of(tale, words) is not none or words is ["he" | "she", ..] {
+    if leading_person(tale, words) is not none or words is ["he" | "she", ..] {
       are_verbs_joined = false
     } else if part.link == :joiner and begins_with_verb(tale, words) {
       are_verbs_joined = true

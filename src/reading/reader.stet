@@ -6,26 +6,25 @@ import /src/words { is_among, mention }
 import ./address { Address, count_offered, without_listener }
 import ./clause { Clause }
 import ./giver { given_to }
-import ./grammar { count_actions, subject_of }
+import ./grammar { count_actions }
 import ./lending { Lending }
 import ./muddle { Muddle, unjoined_drops }
 import ./part { Part, has_own_verb }
 import ./pronoun { with_names }
 import ./recipient { Recipient }
-import ./request { Request }
+import ./subject { Subject }
 import ./trade { Trade }
-import ./vocabulary { animal_nouns, animal_of, needs_subject, number_of, verb_of }
+import ./vocabulary { animal_nouns, animal_of, verb_of }
 
 pub type Reader {
   address: Address?,
   offered_count: Int,
   implies_givers: Bool = true,
-  request: Request,
+  subject: Subject,
   lending: Lending = Lending(),
   trade: Trade = Trade(),
   recipient: Recipient = Recipient(),
   previous: Clause = Clause {},
-  subject: Text? = none,
   is_traded: Bool,  // The clause is on one side of a "for".
 }
 
@@ -33,7 +32,7 @@ pub fn Reader.new(parts: [Part], address: Address?) -> Reader {
   Reader {
     address,
     offered_count: count_offered(parts),
-    request: Request(address),
+    subject: Subject(address),
     is_traded: opens_with_trade(parts),
   }
 }
@@ -47,7 +46,7 @@ pub fn Reader.literal(parts: [Part]) -> Reader {
 // The parts have to be read in order.
 pub fn Reader.read(edit self, tale: Tale, parts: [Part], index: Size) -> Clause {
   typed = parts[index]
-  words = with_names(tale, with_subject(@subject, without_listener(tale, typed.words)))
+  words = with_names(tale, @subject.restored_in(without_listener(tale, typed.words)))
   has_verb = typed.has_verb or words != typed.words and count_actions(tale, words) > 0
   part = Part { ..typed, words, has_verb }
   follows_for = part.link == :in_return
@@ -57,8 +56,7 @@ pub fn Reader.read(edit self, tale: Tale, parts: [Part], index: Size) -> Clause 
     or @is_traded and clause.verb is none
     or clause.verb == :give and opens_with_trade(parts[index + 1..])
   clause.keeps_sale = @is_traded and names_known_animal(tale, clause, words)
-  if has_verb { @subject = subject_of(tale, words) }
-  if clause.is_dropped { @request.note_drop(tale, typed.words) }
+  @subject.note(tale, clause, part, typed.words)
   @previous = clause
   clause
 }
@@ -74,7 +72,7 @@ fn Reader.assign(edit self, tale: Tale, take clause: Clause, part: Part, index: 
     clause = given_to(tale, clause, side)
   }
 
-  clause = @request.assign(tale, clause, part)
+  clause = @subject.assign(tale, clause, part)
   clause = @trade.assign(tale, clause, part)
   @recipient.assign(tale, clause, part)
 }
@@ -83,17 +81,6 @@ fn Reader.assign(edit self, tale: Tale, take clause: Clause, part: Part, index: 
 pub fn Reader.note(edit self, clause: Clause, receiver: Side) {
   @trade.note(clause, receiver)
   @recipient.note(clause, receiver)
-}
-
-// In "Hodan sells the camel and vouches", "and will also vouch" or "and on day 5 gives a goat", the
-// second clause is about Hodan too.
-fn with_subject(subject: Text?, words: [Text]) -> List<Text> {
-  lead = words.first_where(word => {
-    not is_among(word, "also today tomorrow now on day") and number_of(word) is none
-  })
-
-  shares_subject = lead is some(first) and (needs_subject(first) or is_among(first, "will would"))
-  if subject is some(name) and shares_subject { [name] + words } else { words }
 }
 
 // Reads a clause, and carries a "drop" over to it from the one before.

@@ -4,7 +4,7 @@ import /src/tale { Tale }
 import /src/words { is_among }
 import ./clause { Clause }
 import ./giver { given_to }
-import ./grammar { subject_of }
+import ./grammar { leading_person }
 import ./muddle { Muddle }
 import ./part { Part }
 import ./vocabulary { can_be_verb, is_selling, verb_of }
@@ -44,7 +44,7 @@ fn Recipient.follow(self, tale: Tale, take clause: Clause, words: [Text]) -> Cla
   }
 
   // "Give Jama $5 and Amina a lift", or "give a camel and $5 to Jama".
-  if @named is not none and subject_of(tale, words) is not none
+  if @named is not none and leading_person(tale, words) is not none
       or @guessed.has(giver) and ends_with_party(tale, words) {
     fail Muddle("Who gives what? Give each trader's part its own verb.")
   }
@@ -71,6 +71,4 @@ fn ends_with_party(tale: Tale, words: [Text]) -> Bool {
 }
 
 // Says whether the words begin with a trader, and not with something of theirs.
-fn is_party(tale: Tale, words: [Text]) -> Bool {
-  subject_of(tale, words) is some(name) and tale.side_named(name) is not none
-}
+fn is_party(tale: Tale, words: [Text]) -> Bool { leading_person(tale, words) is some(:trader(_)) }

@@ -1,34 +1,61 @@
-// Says who gives each thing in terms that are put to a trader, or that name one as doing something.
+// Follows whom a line is speaking of, and has that trader do the things that their verb covers.
 import /src/deal { Side }
 import /src/tale { Tale }
 import /src/words { is_among }
 import ./address { Address }
 import ./clause { Clause }
 import ./giver { check_is_owned, given_by, given_to }
-import ./grammar { subject_of }
+import ./grammar { Person, leading_person, subject_of }
 import ./part { Part, has_own_verb }
 import ./phrases { states_fee }
-import ./vocabulary { can_be_verb, is_receiving, is_selling, needs_subject }
+import ./vocabulary { can_be_verb, is_receiving, is_selling, needs_subject, number_of }
 
 // "Would you sell it", "Hodan, sell it" and "Hodan sells it".
 type Manner = asked | told | said
 
 // Follows one line, a part at a time.
-pub type Request {
+pub type Subject {
   is_question: Bool,
-  doer: Side?,  // The trader whose deeds are being listed.
   manner: Manner = :asked,
+  // The trader who does a verb that "and" joins to theirs, as in "Hodan, sell it and vouch".
+  doer: Side?,
+  // Whose name goes before a verb that can't do without one, as in "Hodan sells it and vouches".
+  // That's whoever opened the last part with a verb, even if another doer has been named since.
+  opener: Person? = none,
   verb: Text? = none,  // The doer's verb, while the things after it are being listed.
 }
 
-pub fn Request.new(address: Address?) -> Request {
+pub fn Subject.new(address: Address?) -> Subject {
   asked = if address is some(:asked(side)) { side } else { none }
-  Request { is_question: asked is not none, doer: asked }
+  Subject { is_question: asked is not none, doer: asked }
 }
 
-// Returns the clause with the giver that the line implies. Fails if it's something that the trader
-// can't do, or hasn't got.
-pub fn Request.assign(edit self, tale: Tale, take clause: Clause, part: Part) -> Clause {
+// Returns a part's words with the name that they leave out, as "vouches", "will also vouch" and "on
+// day 5 gives a goat" do.
+pub fn Subject.restored_in(self, words: [Text]) -> List<Text> {
+  opener = @opener else return words
+  lead = words.first_where(word => {
+    not is_among(word, "also today tomorrow now on day") and number_of(word) is none
+  })
+
+  lacks_name = lead is some(first) and (needs_subject(first) or is_among(first, "will would"))
+  if lacks_name { ["{opener.side()?.name else "broker"}"] + words } else { words }
+}
+
+// Takes note of a part that's been read. `typed` is its words as the player gave them.
+pub fn Subject.note(edit self, tale: Tale, clause: Clause, part: Part, typed: [Text]) {
+  if part.has_verb { @opener = leading_person(tale, part.words) }
+
+  // A drop has no giver, but it can say who is to do the rest: "Hodan, drop my fee and pay me $5".
+  if clause.is_dropped and leading_person(tale, typed) is some(person) {
+    @doer = person.side()
+    @manner = :told
+  }
+}
+
+// Returns the clause with the giver that its subject implies. Fails if it's something that the
+// trader can't do, or hasn't got.
+pub fn Subject.assign(edit self, tale: Tale, take clause: Clause, part: Part) -> Clause {
   // "Hodan sells it, pay $5 and give a goat" stops being about Hodan at the comma.
   if @manner == :said and part.link is :comma | :list and part.has_verb { @doer = none }
 
@@ -48,20 +75,13 @@ pub fn Request.assign(edit self, tale: Tale, take clause: Clause, part: Part) ->
   clause
 }
 
-// Takes note of a drop that a trader is told to make, as in "Hodan, drop the goats and pay me $5".
-pub fn Request.note_drop(edit self, tale: Tale, words: [Text]) {
-  if subject_of(tale, words) is some(name) {
-    self = Request { ..self, doer: tale.side_named(name), manner: :told }
-  }
-}
-
 // A verb is its subject's. One with no subject is the doer's, if it's joined to theirs.
-fn Request.follow_verb(edit self, tale: Tale, part: Part, at: Size) {
+fn Subject.follow_verb(edit self, tale: Tale, part: Part, at: Size) {
   (lead, verb) = (part.words[..at], part.words[at])
   @verb = none
   if lead is [.., "is" | "be"] { return }
-  if subject_in(tale, lead) is some(name) {
-    @doer = tale.side_named(name)
+  if subject_of(tale, lead) is some(person) {
+    @doer = person.side()
     @manner = if needs_subject(verb) { :said } else { :told }
     @verb = verb
   } else if @is_joined(part, verb) {
@@ -70,18 +90,18 @@ fn Request.follow_verb(edit self, tale: Tale, part: Part, at: Size) {
 }
 
 // A trader who is told to do a list of things isn't the one who pays after just a comma.
-fn Request.is_joined(self, part: Part, verb: Str) -> Bool {
+fn Subject.is_joined(self, part: Part, verb: Str) -> Bool {
   if part.link != :list { return part.link == :joiner }
   @manner == :asked or verb != "pay"
 }
 
 // Follows a thing with no verb of its own, in the list of a trader who was named.
-fn Request.follow_thing(edit self, tale: Tale, clause: Clause, part: Part) {
+fn Subject.follow_thing(edit self, tale: Tale, clause: Clause, part: Part) {
   if part.link == :comma and not clause.is_listed_by_comma() { @verb = none }
 
   // "Jama sells a camel and Amina a lift" leaves out Amina's verb.
-  if @verb is some(verb) and subject_of(tale, part.words) is some(name) {
-    @doer = tale.side_named(name)
+  if @verb is some(verb) and leading_person(tale, part.words) is some(person) {
+    @doer = person.side()
     if not is_receiving(verb) { @verb = "give" }
   }
 }
@@ -91,19 +111,6 @@ fn own_verb_at(tale: Tale, words: [Text]) -> Size? {
   at = try words.find_where(word => can_be_verb(word))
   lead = if words[..at] is [.., "to"] { words[..at - 1] } else { words[..at] }
   if has_own_verb(tale, lead + words[at..]) { at } else { none }
-}
-
-// Returns the last word for someone who may be doing the verb that these words lead up to.
-fn subject_in(tale: Tale, lead: [Text]) -> Text? {
-  for at, word in reverse lead {
-    is_person = tale.side_named(word) is not none or is_among(word, "i he she broker")
-    if not is_person or lead[at + 1..] is ["s", ..] { continue }
-    if lead[..at].last_where(other => other != "the") is not some("to" | "for" | "from") {
-      return word
-    }
-  }
-
-  none
 }
 
 // Returns the clause as something that's done with this trader's verb.
