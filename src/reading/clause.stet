@@ -63,9 +63,6 @@ pub fn Clause.is_sum(self) -> Bool {
   not (@names_animal() or @has_lift or @is_guarantee() or @verb == :lend)
 }
 
-// After just a comma, a sum, a lift or anything that says whose it is can be a term by itself.
-pub fn Clause.is_listed_by_comma(self) -> Bool { @names_animal() and @giver is none }
-
 pub fn Clause.read(tale: Tale, words: [Text]) -> Clause {
   check_days_are_given(words)
   if count_actions(tale, words) > 1 { fail run_on() }

@@ -1,5 +1,15 @@
-// Reads each part of a line, and fills in what it takes from the parts before it: its subject, its
-// verb and its giver.
+// Reads each part of a line, and fills in what it takes from the rest of the line.
+//
+// Who gives a thing is settled by the first of these that says so:
+// 1. The part itself, as in "a goat from Warsame".
+// 2. The trader that the line is offered to, as in "offer Hodan a goat".
+// 3. The subject, as in "Warsame gives a lift and a goat".
+// 4. The list that it's in, as in "give Hodan $5 and a goat" or "sell the camel for a goat".
+//
+// After the part itself, they go from what's said of the whole line to what's said of a few things.
+// A later one never overrules an earlier. If it disagrees, the line is turned away, or the thing is
+// left out of its list if it follows just a comma. If none says, the term's writer goes by who has
+// the thing.
 import /src/deal { Side }
 import /src/tale { Tale }
 import /src/words { is_among, mention }
@@ -7,13 +17,11 @@ import ./address { Address, count_offered, without_listener }
 import ./clause { Clause }
 import ./giver { given_to }
 import ./grammar { count_actions }
-import ./lending { Lending }
+import ./listing { Listing }
 import ./muddle { Muddle, unjoined_drops }
 import ./part { Part, has_own_verb }
 import ./pronoun { with_names }
-import ./recipient { Recipient }
 import ./subject { Subject }
-import ./trade { Trade }
 import ./vocabulary { animal_nouns, animal_of, verb_of }
 
 pub type Reader {
@@ -21,9 +29,7 @@ pub type Reader {
   offered_count: Int,
   implies_givers: Bool = true,
   subject: Subject,
-  lending: Lending = Lending(),
-  trade: Trade = Trade(),
-  recipient: Recipient = Recipient(),
+  list: Listing = Listing(),
   previous: Clause = Clause {},
   is_traded: Bool,  // The clause is on one side of a "for".
 }
@@ -50,8 +56,14 @@ pub fn Reader.read(edit self, tale: Tale, parts: [Part], index: Size) -> Clause 
   has_verb = typed.has_verb or words != typed.words and count_actions(tale, words) > 0
   part = Part { ..typed, words, has_verb }
   follows_for = part.link == :in_return
-  var clause = @lending.carry(read_after(tale, @previous, words, follows_for), part)
-  if @implies_givers { clause = @assign(tale, clause, part, index) }
+
+  var clause = @as_offered(tale, read_after(tale, @previous, words, follows_for), index)
+  @list.advance(tale, clause, part, is_named: @subject.is_named())
+
+  // This comes first, since a thing in the broker's loan is no trader's to give.
+  clause = @list.with_loan(clause)
+  if @implies_givers { clause = @assign(tale, clause, part) }
+
   @is_traded = follows_for
     or @is_traded and clause.verb is none
     or clause.verb == :give and opens_with_trade(parts[index + 1..])
@@ -61,27 +73,32 @@ pub fn Reader.read(edit self, tale: Tale, parts: [Part], index: Size) -> Clause 
   clause
 }
 
-// Returns the clause with any giver that the rest of the line implies.
-fn Reader.assign(edit self, tale: Tale, take clause: Clause, part: Part, index: Size) -> Clause {
-  // Rule 11: the rest of the line never overrules a part's own giver, and changes nothing else.
+// Returns the clause as something that goes to the trader that it's offered to, if it is. A sum is
+// the price or a fee, whoever hears it.
+fn Reader.as_offered(self, tale: Tale, take clause: Clause, index: Size) -> Clause {
+  // Rule 11: an offer never overrules a part's own giver, and changes nothing else.
   claim if succeeds and (old clause).giver is not none { result.giver == (old clause).giver }
   claim if succeeds { result == Clause { ..old clause, giver: result.giver } }
 
-  // A sum is the price or a fee, whoever it's offered to.
   if @address is some(:offered(side)) and index < @offered_count and not clause.is_sum() {
-    clause = given_to(tale, clause, side)
+    given_to(tale, clause, side)
+  } else {
+    clause
   }
+}
 
-  clause = @subject.assign(tale, clause, part)
-  clause = @trade.assign(tale, clause, part)
-  @recipient.assign(tale, clause, part)
+// Returns the clause with any giver that its subject or its list implies.
+fn Reader.assign(edit self, tale: Tale, take clause: Clause, part: Part) -> Clause {
+  // Rule 11: neither overrules a giver that's already known, or changes anything else.
+  claim if succeeds and (old clause).giver is not none { result.giver == (old clause).giver }
+  claim if succeeds { result == Clause { ..old clause, giver: result.giver } }
+
+  clause = @subject.assign(tale, clause, part, edit @list.deed)
+  @list.assign(tale, clause, part)
 }
 
 // Takes note of a clause that's been written, and of who gets what it promises.
-pub fn Reader.note(edit self, clause: Clause, receiver: Side) {
-  @trade.note(clause, receiver)
-  @recipient.note(clause, receiver)
-}
+pub fn Reader.note(edit self, clause: Clause, receiver: Side) { @list.note(clause, receiver) }
 
 // Reads a clause, and carries a "drop" over to it from the one before.
 fn read_after(tale: Tale, previous: Clause, words: [Text], follows_for: Bool) -> Clause {

@@ -6,8 +6,8 @@ import ./address { Address }
 import ./clause { Clause }
 import ./giver { check_is_owned, given_by, given_to }
 import ./grammar { Person, leading_person, subject_of }
+import ./listing { can_be_deed }
 import ./part { Part, has_own_verb }
-import ./phrases { states_fee }
 import ./vocabulary { can_be_verb, is_receiving, is_selling, needs_subject, number_of }
 
 // "Would you sell it", "Hodan, sell it" and "Hodan sells it".
@@ -22,13 +22,14 @@ pub type Subject {
   // Whose name goes before a verb that can't do without one, as in "Hodan sells it and vouches".
   // That's whoever opened the last part with a verb, even if another doer has been named since.
   opener: Person? = none,
-  verb: Text? = none,  // The doer's verb, while the things after it are being listed.
 }
 
 pub fn Subject.new(address: Address?) -> Subject {
   asked = if address is some(:asked(side)) { side } else { none }
   Subject { is_question: asked is not none, doer: asked }
 }
+
+pub fn Subject.is_named(self) -> Bool { @manner != :asked }
 
 // Returns a part's words with the name that they leave out, as "vouches", "will also vouch" and "on
 // day 5 gives a goat" do.
@@ -54,56 +55,56 @@ pub fn Subject.note(edit self, tale: Tale, clause: Clause, part: Part, typed: [T
 }
 
 // Returns the clause with the giver that its subject implies. Fails if it's something that the
-// trader can't do, or hasn't got.
-pub fn Subject.assign(edit self, tale: Tale, take clause: Clause, part: Part) -> Clause {
+// trader can't do, or hasn't got. `deed` is the doer's verb, if their list reaches this part.
+pub fn Subject.assign(
+  edit self,
+  tale: Tale,
+  take clause: Clause,
+  part: Part,
+  edit deed: Text?,
+) -> Clause {
   // "Hodan sells it, pay $5 and give a goat" stops being about Hodan at the comma.
   if @manner == :said and part.link is :comma | :list and part.has_verb { @doer = none }
 
-  if part.link == :in_return or clause.is_dropped or states_fee(part.words) {
-    @verb = none
-  } else if @is_question and part.before.is_empty() {
-    @verb = part.words.first_where(word => can_be_verb(word))
-  } else if own_verb_at(tale, part.words) is some(at) {
-    @follow_verb(tale, part, at)
-  } else if @manner != :asked {
-    if clause.is_by_broker { return clause }
-    @follow_thing(tale, clause, part)
+  if can_be_deed(clause, part) {
+    if @is_question and part.before.is_empty() {
+      deed = part.words.first_where(word => can_be_verb(word))
+    } else if own_verb_at(tale, part.words) is some(at) {
+      deed = @follow_verb(tale, part, at)
+    } else if @is_named() and clause.is_by_broker {
+      return clause
+    } else if @is_named()
+        and deed is some(verb)
+        and leading_person(tale, part.words) is some(person) {
+      // "Jama sells a camel and Amina a lift" leaves out Amina's verb.
+      @doer = person.side()
+      if not is_receiving(verb) { deed = "give" }
+    }
   }
 
-  if @doer is some(side) and @verb is some(verb) { clause = as_deed(tale, clause, side, verb) }
+  if @doer is some(side) and deed is some(verb) { clause = as_deed(tale, clause, side, verb) }
   if @is_question { check_is_owned(tale, clause) }
   clause
 }
 
-// A verb is its subject's. One with no subject is the doer's, if it's joined to theirs.
-fn Subject.follow_verb(edit self, tale: Tale, part: Part, at: Size) {
+// Returns the verb at `at` if it's the doer's. It is if it has a subject, who becomes the doer, or
+// if it's joined to the doer's last verb.
+fn Subject.follow_verb(edit self, tale: Tale, part: Part, at: Size) -> Text? {
   (lead, verb) = (part.words[..at], part.words[at])
-  @verb = none
-  if lead is [.., "is" | "be"] { return }
+  if lead is [.., "is" | "be"] { return none }
   if subject_of(tale, lead) is some(person) {
     @doer = person.side()
     @manner = if needs_subject(verb) { :said } else { :told }
-    @verb = verb
-  } else if @is_joined(part, verb) {
-    @verb = verb
+    return verb
   }
+
+  if @is_joined(part, verb) { verb } else { none }
 }
 
 // A trader who is told to do a list of things isn't the one who pays after just a comma.
 fn Subject.is_joined(self, part: Part, verb: Str) -> Bool {
   if part.link != :list { return part.link == :joiner }
   @manner == :asked or verb != "pay"
-}
-
-// Follows a thing with no verb of its own, in the list of a trader who was named.
-fn Subject.follow_thing(edit self, tale: Tale, clause: Clause, part: Part) {
-  if part.link == :comma and not clause.is_listed_by_comma() { @verb = none }
-
-  // "Jama sells a camel and Amina a lift" leaves out Amina's verb.
-  if @verb is some(verb) and leading_person(tale, part.words) is some(person) {
-    @doer = person.side()
-    if not is_receiving(verb) { @verb = "give" }
-  }
 }
 
 // Returns where the verb is in "pay $5" and "Hodan is to pay", and none for "the payment".
