@@ -79,5 +79,5 @@ pub fn Tale.facts(self) -> Facts {
 
 // Returns the trader that a lower-case word refers to, by name or as the buyer or the seller.
 pub fn Tale.side_named(self, word: Str) -> Side? {
-  Side.all.first_where(side => word == side.name or word == @trader(side).name.lower_ascii())
+  Side.all.first_where(side => word == side.name or word.equals_no_case_ascii(@trader(side).name))
 }

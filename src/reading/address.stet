@@ -53,10 +53,11 @@ pub fn hearer(tale: Tale, line: [Text]) -> (Side, List<Text>)? {
 pub fn without_listener(tale: Tale, words: [Text]) -> [Text] {
   from words
 
+  if not words.has("fee") { return words }
   opening = opening_of(tale, words) else return words
   rest = opening.rest
   asks_no_payment = rest is not ["s", ..] and states_fee(rest) and begins_with_fee(tale, rest)
-    or rest is [verb, ..] and is_drop(verb) and rest.has("fee")
+    or rest is [verb, ..] and is_drop(verb)
   if opening.lead.is_empty() and asks_no_payment { rest } else { words }
 }
 
