@@ -26,7 +26,7 @@ test "the second tale can't be settled without a lift" {
 }
 
 test "each device is found in just the tales' solutions that have it" {
-  expect tales.solutions.map(deal => Device.all.filter(device => device.is_in(deal))) == [
+  expect tales.all.map(tale => Device.all.filter(device => device.is_in(tale.solution))) == [
     [:buyers_animal],
     [:lift, :vouching, :advance],
     [:lent_animal, :later_payment, :vouching, :guarantee],

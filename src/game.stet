@@ -162,9 +162,9 @@ fn Game.shake(edit self, edit page: Page) {
 fn Game.leave(edit self, edit page: Page) {
   page.tell("You pay for the tea, and tell them both that it can't be done.")
   season.tell_without_deal(@tale, @fortune, edit page)
-  if @tale.solution is some(deal) {
+  if @tale.shows_solution {
     page.tell("You might have written:")
-    page.unbroken(slate.as_typed(@tale, deal))
+    page.unbroken(slate.as_typed(@tale, @tale.solution))
   }
 
   @is_over = true

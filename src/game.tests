@@ -393,7 +393,8 @@ const winning_lines: List<Text> = [
 test "each tale's solution can be typed, accepted and closed" {
   index = each(0..tales.all.size)
   var game = new_game(tales.all[index])
-  expect read_slate(tales.all[index], game.reply([winning_lines[index]])) == tales.solutions[index]
+  expect read_slate(tales.all[index], game.reply([winning_lines[index]]))
+    == tales.all[index].solution
   expect game.reply(["offer seller", "offer buyer", "shake"]).contains("It's a deal.")
 }
 

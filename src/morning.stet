@@ -39,6 +39,7 @@ pub fn tale_of(number: MorningNumber) -> Tale uses nothing {
     seller: trader(plot, :seller, seller, buyer),
     buyer: trader(plot, :buyer, buyer, seller),
     solution: plot.solution,
+    shows_solution: true,
   }
 }
 

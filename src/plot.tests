@@ -6,7 +6,7 @@ fn plot_of(index: Int) -> Plot {
     facts: tale.facts(),
     seller_terms: tale.seller.stated_terms,
     buyer_terms: tale.buyer.stated_terms,
-    solution: tales.solutions[index],
+    solution: tale.solution,
   }
 }
 

@@ -208,10 +208,10 @@ test "verdicts and reasons match the model, whether or not the needs are known" 
 
 // Drawn terms seldom add up to a deal that anyone would take, so these start from one that both do.
 test "they match it too when a deal that suits both is changed a little" (term: Term) {
-  for index, tale in tales.all {
+  for tale in tales.all {
     for side in Side.all {
-      check_reply(tale, side, tales.solutions[index], [term], is_told: true)
-      check_reply(tale, side, tales.solutions[index], [term], is_told: false)
+      check_reply(tale, side, tale.solution, [term], is_told: true)
+      check_reply(tale, side, tale.solution, [term], is_told: false)
     }
   }
 }
@@ -243,7 +243,7 @@ test "the traders of a numbered morning answer as the model does" (
 ) {
   tale = morning.tale_of(number)
   for side in Side.all {
-    for opening in [tale.solution else panic("a morning has a solution"), Deal {}] {
+    for opening in [tale.solution, Deal {}] {
       check_reply(tale, side, opening, terms, is_told: true)
       check_reply(tale, side, opening, terms, is_told: false)
     }

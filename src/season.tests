@@ -23,9 +23,8 @@ fn ending(tale: Tale, fortune: Fortune, deal: Deal, has_listened: Bool = true) -
 }
 
 test "a careful deal earns the best ending in every season, with what came of each need" {
-  index = each(0..tales.all.size)
-  tale = tales.all[index]
-  told = ending(tale, each(tale.fortunes), tales.solutions[index])
+  tale = tales.all[each(0..tales.all.size)]
+  told = ending(tale, each(tale.fortunes), tale.solution)
   expect told.ends_with("and they bring the tea.") and not told.contains("never found out")
   for concern in tale.seller.concerns + tale.buyer.concerns {
     expect told.contains(concern.outcome.replace("\n", " "))
@@ -33,9 +32,8 @@ test "a careful deal earns the best ending in every season, with what came of ea
 }
 
 test "a broker who never asked hears each need afterward, as it was judged" {
-  index = each(0..tales.all.size)
-  tale = tales.all[index]
-  told = ending(tale, :kind, tales.solutions[index], has_listened: false)
+  tale = tales.all[each(0..tales.all.size)]
+  told = ending(tale, :kind, tale.solution, has_listened: false)
   var missed = items(told)
   for trader in [tale.seller, tale.buyer] {
     for concern in trader.concerns {
@@ -48,7 +46,7 @@ test "a broker who never asked hears each need afterward, as it was judged" {
 }
 
 test "the season's luck is told of the right trader, who is named at the end if it hurt" {
-  careful = tales.solutions[2]
+  careful = tales.all[2].solution
   careless = Deal { ..careful, seller: Pledge { ..careful.seller, vouches: false } }.with_loan(
     :seller,
     :goat,
@@ -94,7 +92,7 @@ test "the season's luck is told of the right trader, who is named at the end if 
 }
 
 test "what was lent comes back to its owner, and the market names who did better" {
-  expect settlement(tales.all[3], tales.solutions[3]) == [
+  expect settlement(tales.all[3], tales.all[3].solution) == [
     "Ifrah sent back Dualeh's milk camel with the first rain.",
     "Ifrah sent back Dualeh's goat with the first rain.",
     "Dualeh sent back Ifrah's pack camel after day 9.",
@@ -152,7 +150,7 @@ test "a morning's ending tells of a loan, a lift or a guarantee only if the deal
   for number in 1..=morning_count {
     tale = morning.tale_of(number)
     facts = tale.facts()
-    solution = tale.solution else panic("a morning has a solution")
+    solution = tale.solution
     for deal in variations(solution) {
       if tale.means.overreach(deal) is not none
           or not Side.all.all(side => facts.suits(side, deal)) {

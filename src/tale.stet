@@ -44,11 +44,12 @@ pub data Tale {
   opening: Text,
   advice: Text,  // For a player who knows every need, and is still stuck.
   means: Means,
-  fortunes: List<Fortune>,  // The seasons that may follow. Some deal is proof against them all.
+  fortunes: List<Fortune>,  // The seasons that may follow.
   seller: Trader,
   buyer: Trader,
+  solution: Deal,  // It suits both traders, and hurts neither in any of those seasons.
+  shows_solution: Bool = false,  // A broker who gives up is shown it.
   pet: (Text, Animal)? = none,  // An animal that has a name, which is in lower case here.
-  solution: Deal? = none,       // What a broker who gives up is shown.
 }
 
 pub fn Tale.trader(self, side: Side) -> read Trader {

@@ -1,5 +1,5 @@
 // Every tale, from the easiest to the hardest, and the proof that each is a fair puzzle.
-import ./deal { Deal, Loan, Pledge, Sale, Side }
+import ./deal { Deal, Pledge, Side }
 import ./means { is_backed }
 import ./needs { is_as_good, is_met }
 import ./tale { Tale }
@@ -52,37 +52,6 @@ pub proof fn selling_for_money_settles_no_tale(deal: Deal) {
   }
 }
 
-// A deal that suits both traders, for each tale in order.
-pub const solutions: List<Deal> = [
-  Deal { paid_today: 550 }
-    .with_sale(:seller, :milk_camel, Sale { count: 1 })
-    .with_sale(:buyer, :goat, Sale { count: 6 }),
-  Deal {
-    seller: Pledge { vouches: true },
-    buyer: Pledge { gives_lift: true },
-    paid_today: 550,
-    advance: 150,
-  }.with_sale(:seller, :pack_camel, Sale { count: 1 }),
-  Deal {
-    seller: Pledge { vouches: true },
-    paid_today: 400,
-    paid_later: 500,
-    due: 45,
-    is_guaranteed: true,
-  }.with_sale(:seller, :milk_camel, Sale { count: 1, day: 30 })
-    .with_loan(:seller, :goat, Loan { count: 4, last: 29 }),
-  Deal {
-    seller: Pledge { vouches: true },
-    paid_today: 600,
-    paid_later: 200,
-    due: 80,
-    advance: 150,
-  }.with_sale(:seller, :young_camel, Sale { count: 2 })
-    .with_loan(:seller, :milk_camel, Loan { count: 1 })
-    .with_loan(:seller, :goat, Loan { count: 1 })
-    .with_loan(:buyer, :pack_camel, Loan { count: 1, last: 9 }),
-]
-
 // Says whether the deal can be kept, suits both traders and hurts neither in any season.
 fn settles(deal: Deal, tale: Tale) -> Bool {
   facts = tale.facts()
@@ -93,7 +62,7 @@ fn settles(deal: Deal, tale: Tale) -> Bool {
 }
 
 // Rule 6: there's always a deal that suits both. The build works this out.
-const can_settle_every_tale = all.all(tale => solutions.any(deal => settles(deal, tale)))
+const can_settle_every_tale = all.all(tale => settles(tale.solution, tale))
 
 claim can_settle_every_tale
 

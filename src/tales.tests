@@ -2,12 +2,12 @@
 import ./tale { Topic }
 
 test "each tale has a deal that can be kept, suits both and hurts neither in any season" {
-  index = each(0..all.size)
-  facts = all[index].facts()
-  expect facts.means.overreach(solutions[index]) is none
+  tale = all[each(0..all.size)]
+  facts = tale.facts()
+  expect facts.means.overreach(tale.solution) is none
   side = each(Side.all)
-  expect facts.suits(side, solutions[index])
-  expect all[index].fortunes.all(fortune => fortune.luck(facts, solutions[index], side) != :hurt)
+  expect facts.suits(side, tale.solution)
+  expect tale.fortunes.all(fortune => fortune.luck(facts, tale.solution, side) != :hurt)
 }
 
 test "each trader would accept their own stated terms, and the other wouldn't" {

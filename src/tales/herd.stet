@@ -1,5 +1,5 @@
 // The last tale, in which each trader has to lend the other something that isn't for sale.
-import /src/deal { Deal, Sale }
+import /src/deal { Deal, Loan, Pledge, Sale }
 import /src/means { Means, Stock }
 import /src/needs { Need }
 import /src/tale { Concern, Tale, Trader }
@@ -26,6 +26,16 @@ pub const story = Tale {
   fortunes: [:dry, :cough, :late_money],
   seller: dualeh,
   buyer: ifrah,
+  solution: Deal {
+    seller: Pledge { vouches: true },
+    paid_today: 600,
+    paid_later: 200,
+    due: 80,
+    advance: 150,
+  }.with_sale(:seller, :young_camel, Sale { count: 2 })
+    .with_loan(:seller, :milk_camel, Loan { count: 1 })
+    .with_loan(:seller, :goat, Loan { count: 1 })
+    .with_loan(:buyer, :pack_camel, Loan { count: 1, last: 9 }),
 }
 
 const pair = Sale { count: 2 }

@@ -26,6 +26,12 @@ pub const story = Tale {
   fortunes: [:kind, :cough, :late_money],
   seller: jama,
   buyer: amina,
+  solution: Deal {
+    seller: Pledge { vouches: true },
+    buyer: Pledge { gives_lift: true },
+    paid_today: 550,
+    advance: 150,
+  }.with_sale(:seller, :pack_camel, Sale { count: 1 }),
 }
 
 const one_camel = Sale { count: 1 }

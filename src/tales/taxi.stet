@@ -1,5 +1,5 @@
 // The third tale, which turns on timing, and on money that has to be certain.
-import /src/deal { Deal, Sale }
+import /src/deal { Deal, Loan, Pledge, Sale }
 import /src/means { Means, Stock }
 import /src/needs { Need }
 import /src/tale { Concern, Tale, Trader }
@@ -26,6 +26,14 @@ pub const story = Tale {
   fortunes: [:kind, :dry, :cough, :late_money],
   seller: sahra,
   buyer: guled,
+  solution: Deal {
+    seller: Pledge { vouches: true },
+    paid_today: 400,
+    paid_later: 500,
+    due: 45,
+    is_guaranteed: true,
+  }.with_sale(:seller, :milk_camel, Sale { count: 1, day: 30 })
+    .with_loan(:seller, :goat, Loan { count: 4, last: 29 }),
 }
 
 const one_camel = Sale { count: 1 }

@@ -23,6 +23,9 @@ pub const story = Tale {
   fortunes: [:kind, :dry, :late_money],
   seller: hodan,
   buyer: warsame,
+  solution: Deal { paid_today: 550 }
+    .with_sale(:seller, :milk_camel, Sale { count: 1 })
+    .with_sale(:buyer, :goat, Sale { count: 6 }),
   pet: ("subax", :milk_camel),
 }
 
