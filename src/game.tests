@@ -1,6 +1,5 @@
 import ./deal { Animal, Fee }
-import ./draft { morning_count }
-import ./morning
+import ./morning { every_morning }
 import ./player { between, items, one_line, read_need, read_slate, read_stock, shape_of }
 import ./tales
 import ./tales/wedding
@@ -259,7 +258,7 @@ test "a trader who would have none of something says so" {
 fn slate_after(lines: [Str], tale_number: Int = 1) -> List<Text> {
   var game = new_game(tales.all[tale_number - 1])
   _ = game.reply(lines)
-  game.reply(["slate"]).split_text(" - ").list()[1..].map(term => "{term}")
+  items(game.reply(["slate"]))
 }
 
 const camel_today = "Hodan gives 1 milk camel today, for good."
@@ -1028,10 +1027,6 @@ test "terms with a subject of their own read the same after any name and a comma
   expect game.table == side and game.bargain.slate == plain.bargain.slate
 }
 
-fn every_morning() -> List<Tale> {
-  List.filled_by(morning_count, index => morning.tale_of(index + 1))
-}
-
 // Gives up at once, and returns the line that the broker might have written.
 fn line_after_leaving(tale: Tale) -> Text {
   var game = new_game(tale), page = Page()
@@ -1305,29 +1300,29 @@ fn expect_written(take game: Game, line: Str, meant: Deal?) -> Text {
 
 // Returns the deal in which `giver` does each of the favours, or none if no deal can say so.
 // `named` is the trader whom the line speaks of.
-fn done_by(giver: Side, named: Side, deeds: [Favour], take deal: Deal = Deal {}) -> Deal? {
+fn with_favours(giver: Side, named: Side, deeds: [Favour], take deal: Deal = Deal {}) -> Deal? {
   for deed in deeds { deal = try deed.done(deal, giver, named) }
   deal
 }
 
-fn has(tale: Tale, side: Side, animal: Animal) -> Bool { tale.means.stock(side).count(animal) > 0 }
+fn owns(tale: Tale, side: Side, animal: Animal) -> Bool { tale.means.stock(side).count(animal) > 0 }
 
 test "the whole price of an animal comes from the trader who gets it, or the line is turned away" {
   (tale, giver) = (markets()[each(0..markets().size)], each(Side.all))
   (name, other) = (tale.trader(giver).name, tale.trader(giver.other()).name)
   var game = new_game(tale)
   _ = game.reply([name])
-  for kind in Animal.all.filter(kind => has(tale, giver, kind)) {
+  for kind in Animal.all.filter(kind => owns(tale, giver, kind)) {
     var sales: List<Text> = ["{name} sells", "{other} buys", "would you sell", "{name}, trade"]
-    if not has(tale, giver.other(), kind) { sales.extend(["sell", "buy"]) }
-    sold = done_by(giver, giver, [:sale(kind)]) else panic("anyone can sell")
+    if not owns(tale, giver.other(), kind) { sales.extend(["sell", "buy"]) }
+    sold = with_favours(giver, giver, [:sale(kind)]) else panic("anyone can sell")
     for sale in sales {
       named = if sale.contains("buy") { giver.other() } else { giver }
       for favour in favours {
         for price in [[favour][..], [Favour.money, favour][..], [Favour.lift, favour][..]] {
           if price is [first, second] and first == second { continue }
           line = "{sale} a {kind.noun} for {price.map(thing => thing.phrase()).join(" and ")}"
-          _ = expect_written(game, line, done_by(giver.other(), named, price, sold))
+          _ = expect_written(game, line, with_favours(giver.other(), named, price, sold))
         }
       }
     }
@@ -1340,8 +1335,13 @@ test "a named trader gets what follows for, whatever they give for it" {
   for given in favours.filter(favour => favour != :money_loan) {
     for taken in favours {
       line = "the {giver} gives {given.phrase()} for {taken.phrase()}"
-      half = done_by(giver, giver, [given])
-      meant = if half is some(deal) { done_by(giver.other(), giver, [taken], deal) } else { none }
+      half = with_favours(giver, giver, [given])
+      meant = if half is some(deal) {
+        with_favours(giver.other(), giver, [taken], deal)
+      } else {
+        none
+      }
+
       _ = expect_written(game, line, meant)
     }
   }
@@ -1401,7 +1401,7 @@ test "a fee is paid by the trader that the line gives it to, however they're spo
   deed = if side == :seller { "takes $50" } else { "pays $50" }
   for name in [tale.trader(side).name, "the {side}"] {
     var lines: List<Text> = ["{name}'s fee is $20, pay $50", "{her} fee is $20, pay $50"]
-    for joiner in joiners {
+    for joiner in verb_joiners {
       for fee in [
         "{name}'s fee is",
         "{name}'s fee will be",
@@ -1423,7 +1423,9 @@ test "a fee is paid by the trader that the line gives it to, however they're spo
   }
 }
 
-const joiners: List<Text> = [" and ", ", ", ", and ", "; ", " but ", " and then ", " and also "]
+const verb_joiners: List<Text> = [
+  " and ", ", ", ", and ", "; ", " but ", " and then ", " and also ",
+]
 
 test "a fee that's his isn't charged to the woman who is listening" {
   line = each("Hodan, his fee is $20", "Hodan, sell the camel and he pays me $20")
@@ -1481,7 +1483,7 @@ test "each thing in a list that's lent is written as a loan, or else the line is
   triples = pairs.flat_map(pair => things.filter(c => not pair.has(c)).map(c => pair + [c]))
   for list in pairs + triples {
     (phrases, last) = (list.map(thing => thing.0), list.size - 1)
-    meant = done_by(:seller, :buyer, list.map(thing => thing.1))
+    meant = with_favours(:seller, :buyer, list.map(thing => thing.1))
     for gap in [", ", " and "] {
       line = "{opening} {phrases[..last].join(gap)} and {phrases[last]}"
       var played = copy game
@@ -1598,7 +1600,7 @@ test "a trader who is named as giving or taking does so with all that and joins 
   game = new_game(tale)
   for subject in ["{name} {verb}s", "{name}, {verb}", "the {side} will {verb}"] {
     for first in favours.filter(favour => favour is :sale(_) | :money | :lift) {
-      before = done_by(giver, side, [first]) else continue
+      before = with_favours(giver, side, [first]) else continue
       if tale.means.overreach(before) is not none { continue }
       for second in favours.filter(favour => favour != first) {
         for (joiner, is_theirs) in [("and", gives), ("and give", true), ("and also take", false)] {
@@ -1678,7 +1680,7 @@ test "a thing goes the way that a name beside it says, or the line is turned awa
     thing = if favour is :sale(animal) { "1 {animal.noun}" } else { favour.phrase() }
     for verb in ["", "give", "get"] {
       for party in ["to {to}", "for {to}", "from {from}"] {
-        _ = expect_written(game, "{verb} {thing} {party}", done_by(giver, giver, [favour]))
+        _ = expect_written(game, "{verb} {thing} {party}", with_favours(giver, giver, [favour]))
       }
     }
   }
@@ -1692,7 +1694,7 @@ test "all of a list goes the way that a name at either end says, or the line is 
   for first in things {
     for second in things.filter(thing => thing != first) {
       list = "{first.phrase()} and {second.phrase()}"
-      meant = done_by(giver, giver, [first, second])
+      meant = with_favours(giver, giver, [first, second])
       for line in ["give {to} {list}", "take from {from} {list}"] {
         _ = expect_written(game, line, meant)
       }
@@ -1701,7 +1703,7 @@ test "all of a list goes the way that a name at either end says, or the line is 
       for line in ["give {list} to {to}", "take {list} from {from}"] {
         var alone = copy game
         _ = alone.reply(["give {first.phrase()}"])
-        is_clear = alone.bargain.slate == done_by(giver, giver, [first])
+        is_clear = alone.bargain.slate == with_favours(giver, giver, [first])
         _ = expect_written(game, line, if is_clear { meant } else { none })
       }
     }

@@ -7,7 +7,7 @@ import ./player { between, read_stock, shape_of }
 import ./talk { can_be_asked }
 import ./words { is_among, mention, split }
 
-fn every_morning() -> List<Tale> { List.filled_by(morning_count, index => tale_of(index + 1)) }
+pub fn every_morning() -> List<Tale> { List.filled_by(morning_count, index => tale_of(index + 1)) }
 
 test "a morning has its number in its title, and just its plot's needs, belongings and terms" {
   for index, tale in every_morning() {

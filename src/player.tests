@@ -7,7 +7,9 @@ import ./page { Page }
 import ./tale { Tale }
 import ./words { split }
 
-pub fn one_line(page: Page) -> Text { page.lines.join(" ").words().list().join(" ") }
+pub fn single_spaced(text: Str) -> Text { text.words().list().join(" ") }
+
+pub fn one_line(page: Page) -> Text { single_spaced(page.lines.join(" ")) }
 
 // Returns the items of a list that's been joined into one line.
 pub fn items(text: Str) -> List<Text> { text.split_text(" - ").list()[1..].map(item => "{item}") }

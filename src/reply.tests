@@ -3,6 +3,7 @@ import ./deal { Animal, Day, Deal, Fee, Loan, Sale }
 import ./draft { MorningNumber }
 import ./morning
 import ./needs { Count }
+import ./player { one_line, single_spaced }
 import ./tales
 import ./talk { Talk }
 
@@ -106,8 +107,6 @@ fn with_term(take deal: Deal, term: Term) -> Deal {
   deal
 }
 
-fn one_line(text: Str) -> Text { text.words().list().join(" ") }
-
 // These two are the model's own wording, so that a slip in the game's isn't made in both.
 fn expected_approval(concern: Concern) -> Text {
   opening = match concern.need.count {
@@ -156,7 +155,7 @@ fn check_reply(tale: Tale, side: Side, opening: Deal, terms: [Term], is_told: Bo
 
   var page = Page(), unmet = List<Concern>()
   hear_offer(tale, side, edit bargain, edit talk.rapport(side), edit page)
-  said = one_line(page.lines.join(" "))
+  said = one_line(page)
   handed_over = bargain.slate.seller.lots.sum(lot => Int(lot.sale.count) + lot.loan.count)
   warning = if handed_over == 0 {
     "(None of {tale.seller.name}'s animals is on the slate.) "
@@ -190,7 +189,7 @@ fn check_reply(tale: Tale, side: Side, opening: Deal, terms: [Term], is_told: Bo
     (approvals + objections, "({name} refuses these terms.)")
   }
 
-  expect said == one_line("{warning}{name}: \"{speech.join(" ")}\" {ending}")
+  expect said == single_spaced("{warning}{name}: \"{speech.join(" ")}\" {ending}")
 }
 
 test "verdicts and reasons match the model, whether or not the needs are known" (

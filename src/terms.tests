@@ -248,14 +248,14 @@ fn slate_without(gone: [Thing]) -> Deal {
   deal
 }
 
-const joiners: List<Text> = [" and ", ", ", ", and ", "; ", " plus ", " and then "]
+const list_joiners: List<Text> = [" and ", ", ", ", and ", "; ", " plus ", " and then "]
 
 fn pick<T: Copy>(choices: [T], number: u8) -> T { choices[Int(number) % choices.size] }
 
 test "a line of drops takes away just what it lists" (first: Thing, rest: List<(Thing, u8, u8)>) {
   var line = "drop {phrases_for(first)[0]}", gone: List<Thing> = [first]
   for (thing, phrase, joiner) in rest {
-    line += pick(joiners, joiner) + pick(phrases_for(thing), phrase)
+    line += pick(list_joiners, joiner) + pick(phrases_for(thing), phrase)
     gone.push(thing)
     expect written(line, slate_without([])) == slate_without(gone)
   }
@@ -388,7 +388,7 @@ fn model(meaning: Meaning, deal: Deal) -> (Text, Text, Deal) {
 
 // Returns the deal when a meaning is joined to something that `doer` does, or none if they can't do
 // it. `plain` is the deal that it leaves by itself.
-fn done_by(doer: Side, meaning: Meaning, before: Deal, take plain: Deal) -> Deal? {
+fn joined_to_deed(doer: Side, meaning: Meaning, before: Deal, take plain: Deal) -> Deal? {
   match meaning {
     :sell(is_camel, _, _) | :lend(is_camel, _, _, _) if animal_of(is_camel).0 != doer => return none
     :pay(_, _) if doer == :seller => return none
@@ -419,12 +419,12 @@ test "every part of a line reaches the slate, unless a later part would undo it"
     var line = "", deal = slate, terms = List<Text>(), has_later_day = false
     var doer: Side? = none
     for (meaning, joiner) in meanings {
-      if pick(joiners, joiner) is ", " | "; " or meaning is :advance(_) { doer = none }
+      if pick(list_joiners, joiner) is ", " | "; " or meaning is :advance(_) { doer = none }
       (phrase, name, plain) = model(meaning, deal)
-      next = if doer is some(side) { done_by(side, meaning, deal, plain) } else { plain }
+      next = if doer is some(side) { joined_to_deed(side, meaning, deal, plain) } else { plain }
       term = if meaning is :lift { "{doer else :buyer}'s lift" } else { name }
       if meaning is :fee(some(payer), _, _) { doer = payer }
-      line += if line.is_empty() { phrase } else { pick(joiners, joiner) + phrase }
+      line += if line.is_empty() { phrase } else { pick(list_joiners, joiner) + phrase }
       is_undone = if meaning is :drop_goats {
         terms.has("goat sale") or terms.has("goat loan")
       } else if meaning is :drop_fee {
@@ -434,7 +434,7 @@ test "every part of a line reaches the slate, unless a later part would undo it"
       }
 
       // A fee names no day, so "then" would put it on a later one.
-      is_put_off = term == "fee" and has_later_day and pick(joiners, joiner) == " and then "
+      is_put_off = term == "fee" and has_later_day and pick(list_joiners, joiner) == " and then "
       if names_later_day(meaning) { has_later_day = true }
       if is_undone or is_put_off or next is none {
         expect written(line, slate) fails Muddle { .. }
