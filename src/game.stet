@@ -15,11 +15,11 @@ import ./terms
 import ./wording
 
 pub type Game {
-  tale: Tale,
+  pub readonly tale: Tale,
   fortune: Fortune,
   talk: Talk,
-  bargain: Bargain,
-  table: Side = :seller,  // Whose table the broker is sitting at.
+  pub readonly bargain: Bargain,
+  pub readonly table: Side = :seller,  // Whose table the broker is sitting at.
   pub readonly is_over: Bool = false,
 }
   // Rule 1: offers are judged by the tale's own needs, whatever is said.

@@ -1,4 +1,9 @@
 import ./deal { Animal, Fee }
+import ./lines/broker {
+  camel_later, camel_today, elmi_rides, expect_turned_away, expect_written, markets, new_game,
+  reply_to, slate_after, taxi_deal, winning_lines,
+}
+import ./lines/favours { Favour, favours, with_favours }
 import ./morning { every_morning }
 import ./player { between, items, one_line, read_need, read_slate, read_stock, shape_of }
 import ./tales
@@ -6,35 +11,19 @@ import ./tales/wedding
 import ./words as typed
 import ./words { mention }
 
-fn new_game(tale: Tale = wedding.story, fortune: Fortune = :kind) -> Game {
-  var page = Page()
-  Game.start(tale, fortune, edit page)
-}
-
-// Plays the lines, and returns the reply to the last of them as one line.
-fn Game.reply(edit self, lines: [Str]) -> Text {
-  var page = Page()
-  for line in lines {
-    page = Page()
-    @play(typed.split(line), edit page)
-  }
-
-  one_line(page)
-}
-
 test "the broker moves between tables, and can ask a question on arriving" {
   var game = new_game()
-  expect game.reply([each("Warsame", "go to the buyer", "talk with warsame")])
+  expect reply_to(edit game, [each("Warsame", "go to the buyer", "talk with warsame")])
     == "You take the stool beside Warsame."
-  expect game.reply(["Hodan, why?"]).contains("[twins]")
-  expect game.reply(["ask Warsame about Hodan"]).contains("[letter]")
-  expect game.reply(["ask about Hodan"]).contains("[letter]")
+  expect reply_to(edit game, ["Hodan, why?"]).contains("[twins]")
+  expect reply_to(edit game, ["ask Warsame about Hodan"]).contains("[letter]")
+  expect reply_to(edit game, ["ask about Hodan"]).contains("[letter]")
   expect game.companion() == "Warsame"
 }
 
 test "the notes have what's been learned, and nothing else" {
   var game = new_game()
-  notes = game.reply(["why", "why", "money", "herd", "notes"])
+  notes = reply_to(edit game, ["why", "why", "money", "herd", "notes"])
   expect notes.contains(
     "- has 1 milk camel - needs 4 litres of milk a day from today through day 59, for the twins "
       + "- might say more about [letter] Warsame, the buyer"
@@ -46,14 +35,14 @@ test "what's noted, at the time and in the notes, is just what that trader judge
   (tale, side) = (tales.all[each(0..tales.all.size)], each(Side.all))
   trader = tale.trader(side)
   var game = new_game(tale)
-  _ = game.reply([side.name, "tea", "family"])
+  _ = reply_to(edit game, [side.name, "tea", "family"])
   for concern in trader.concerns {
-    told = game.reply([concern.cues[0], concern.cues[0]])
+    told = reply_to(edit game, [concern.cues[0], concern.cues[0]])
     expect read_need(between(told, "(Noted: {trader.name} needs ", ".)")) == concern.need
   }
 
   notes = between(
-    game.reply(["notes"]),
+    reply_to(edit game, ["notes"]),
     "{trader.name}, the {side.name}",
     " {tale.buyer.name}, the buyer",
   )
@@ -69,10 +58,10 @@ test "what a trader is noted to have is what they can promise" {
   (tale, side) = (tales.all[each(0..tales.all.size)], each(Side.all))
   (name, means) = (tale.trader(side).name, tale.means)
   var game = new_game(tale)
-  herd = between(game.reply([side.name, "herd"]), "(Noted: {name} has ", ".)")
+  herd = between(reply_to(edit game, [side.name, "herd"]), "(Noted: {name} has ", ".)")
   expect read_stock(herd) == if side == :seller { means.seller } else { means.buyer }
   var noted: List<Text> = ["has {herd}"]
-  about_money = game.reply(["money"])
+  about_money = reply_to(edit game, ["money"])
   if side == :buyer {
     money = between(about_money, "(Noted: {name} has ", ".)")
     expect shape_of(money)
@@ -82,19 +71,23 @@ test "what a trader is noted to have is what they can promise" {
     expect not about_money.contains("(Noted:")
   }
 
-  notes = between(game.reply(["notes"]), "{name}, the {side.name}", " {tale.buyer.name}, the buyer")
+  notes = between(
+    reply_to(edit game, ["notes"]),
+    "{name}, the {side.name}",
+    " {tale.buyer.name}, the buyer",
+  )
   expect items(notes).filter(item => item.starts_with("has ")) == noted
 }
 
 test "the slate reads back every promise" {
   var game = new_game()
-  _ = game.reply(["I lend 100, pay 700, pay 100 on day 40, guarantee"])
-  expect game.reply(["sell Subax on day 20 for 2 goats, lend 3 goats until day 59"])
+  _ = reply_to(edit game, ["I lend 100, pay 700, pay 100 on day 40, guarantee"])
+  expect reply_to(edit game, ["sell Subax on day 20 for 2 goats, lend 3 goats until day 59"])
     == "Your slate says: - Hodan gives 1 milk camel on day 20, for good. "
       + "- Warsame gives 2 goats today, for good. - Warsame lends 3 goats from today through day 59. "
       + "- Warsame pays $700 today. - Warsame pays $100 on day 40. "
       + "- You guarantee that payment from your own purse. - You lend Warsame $100 until day 90."
-  expect game.reply(["clear"]) == "Your slate is blank."
+  expect reply_to(edit game, ["clear"]) == "Your slate is blank."
 }
 
 test "a promise that can't be kept is explained, and none of its line is written or offered" {
@@ -107,38 +100,40 @@ test "a promise that can't be kept is explained, and none of its line is written
     ("lift", "Warsame has no lorry."),
   )
   var game = new_game()
-  expect game.reply([each(line, "offer {line}")])
+  expect reply_to(edit game, [each(line, "offer {line}")])
     .ends_with("{excuse} You leave the slate as it was.")
   expect game.bargain.slate == Deal {}
 }
 
 test "a refusal hints at a need that isn't known, and spells out one that is" {
   var game = new_game()
-  vague = game.reply(["offer a camel for $550 and 3 goats"])
+  vague = reply_to(edit game, ["offer a camel for $550 and 3 goats"])
   expect vague.contains("[twins]") and not vague.contains("litres")
-  expect game.reply(["why", "offer"]).starts_with(
+  expect reply_to(edit game, ["why", "offer"]).starts_with(
     "Hodan: \"I'd have 3 litres of milk today, and I need 4 litres of milk for the twins.\""
   )
-  expect game.reply(["why", "what if Warsame gives 4 goats?"]).contains(
+  expect reply_to(edit game, ["why", "what if Warsame gives 4 goats?"]).contains(
     "There's milk enough for the twins. But no. I come out $150 behind, and I can't lose more than $50"
   )
 }
 
 test "an offer can be accepted by a trader whose needs aren't known" {
   var game = new_game()
-  expect game.reply(["offer Warsame a camel for $550"]).ends_with("(Warsame accepts these terms.)")
-  expect game.reply(["offer to Hodan"]).ends_with("(Hodan refuses these terms.)")
+  expect reply_to(edit game, ["offer Warsame a camel for $550"])
+    .ends_with("(Warsame accepts these terms.)")
+  expect reply_to(edit game, ["offer to Hodan"]).ends_with("(Hodan refuses these terms.)")
 }
 
 test "hands are shaken only on terms that both have accepted" {
   var game = new_game()
-  expect game.reply(["shake"]).starts_with("Not yet. Hodan and Warsame must")
-  expect game.reply(["offer a camel for $550 and 7 goats", "shake"])
+  expect reply_to(edit game, ["shake"]).starts_with("Not yet. Hodan and Warsame must")
+  expect reply_to(edit game, ["offer a camel for $550 and 7 goats", "shake"])
     .starts_with("Not yet. Warsame must")
-  expect game.reply(["offer Warsame give 6 goats", "shake"]).starts_with("Not yet. Hodan must")
+  expect reply_to(edit game, ["offer Warsame give 6 goats", "shake"])
+    .starts_with("Not yet. Hodan must")
   expect not game.is_over
-  expect game.reply(["offer Hodan"]).contains("Both have accepted.")
-  expect game.reply(["shake"]).contains("A SEASON LATER") and game.is_over
+  expect reply_to(edit game, ["offer Hodan"]).contains("Both have accepted.")
+  expect reply_to(edit game, ["shake"]).contains("A SEASON LATER") and game.is_over
 }
 
 test "the season tells what the deal's own terms led to" {
@@ -149,8 +144,8 @@ test "the season tells what the deal's own terms led to" {
     (Fortune.late_money, "20 days late", "Hodan came for $300 on day 40"),
   )
   var game = new_game(fortune: fortune)
-  expect game.reply(["what's the news?"]).contains(omen)
-  ending = game.reply([
+  expect reply_to(edit game, ["what's the news?"]).contains(omen)
+  ending = reply_to(edit game, [
     "why",
     "why",
     "offer a camel for $550, pay 300 on day 40, lend 4 goats until day 59",
@@ -165,32 +160,33 @@ test "the season tells what the deal's own terms led to" {
 
 test "a broker who gives up hears what became of them" {
   var game = new_game()
-  expect game.reply([each("leave", "give up")]).contains("The wedding has been put off")
+  expect reply_to(edit game, [each("leave", "give up")]).contains("The wedding has been put off")
     and game.is_over
 }
 
 test "an offer can be put as a question, if it names an amount" {
   var game = new_game()
-  expect game.reply(["Would you take less?"]).contains("[twins]")
-  expect game.reply(["Would you take $600 for a camel?"]).contains("Warsame pays $600 today.")
+  expect reply_to(edit game, ["Would you take less?"]).contains("[twins]")
+  expect reply_to(edit game, ["Would you take $600 for a camel?"])
+    .contains("Warsame pays $600 today.")
 }
 
 test "money that's been spent on a need can't be promised again" {
   var game = new_game()
-  _ = game.reply(["Warsame", "tea", "how are you?", "money", "why"])
-  expect game.reply(["offer a camel for $550, pay 60 on day 30"])
+  _ = reply_to(edit game, ["Warsame", "tea", "how are you?", "money", "why"])
+  expect reply_to(edit game, ["offer a camel for $550, pay 60 on day 30"])
     .contains("Once I've put down $100 for the feast, I'm $60 short on day 30.")
 }
 
 fn Game.follow_hints(edit self) {
   for _ in 0..30 {
-    hint = @reply(["hint"])
+    hint = reply_to(edit self, ["hint"])
     if hint.starts_with("Pour") {
-      _ = @reply(["tea"])
+      _ = reply_to(edit self, ["tea"])
     } else if hint.contains("Go and sit") {
-      _ = @reply([@table.other().name])
+      _ = reply_to(edit self, [@table.other().name])
     } else if hint.split('"').get(1) is some(word) {
-      _ = @reply([word])
+      _ = reply_to(edit self, [word])
     }
   }
 }
@@ -200,7 +196,7 @@ test "following the hints uncovers every need in every tale" {
   var game = new_game(tale)
   game.follow_hints()
   expect game.hint() == tale.advice
-  expect game.reply(["notes"]).count("- needs")
+  expect reply_to(edit game, ["notes"]).count("- needs")
     == tale.seller.concerns.size + tale.buyer.concerns.size
 }
 
@@ -212,7 +208,10 @@ const openings: List<Text> = [
 test "the hints uncover every need, however the talk began" (picks: List<u8>) {
   for tale in tales.all {
     var game = new_game(tale)
-    for pick in picks { _ = game.reply([openings[Int(pick) % openings.size]]) }
+    for pick in picks {
+      _ = reply_to(edit game, [openings[Int(pick) % openings.size]])
+    }
+
     game.follow_hints()
     expect game.hint() == tale.advice
   }
@@ -225,7 +224,7 @@ test "typing any of a concern's cues uncovers it, and a private one only after t
   for index, concern in tale.trader(side).concerns {
     for cue in concern.cues {
       var game = new_game(tale)
-      _ = game.reply([side.name] + courtesies + [cue, cue])
+      _ = reply_to(edit game, [side.name] + courtesies + [cue, cue])
       expect (game.talk.rapport(side).grasp[index] == :known)
         == (courtesies.size == 2 or not concern.is_private)
     }
@@ -244,24 +243,16 @@ test "no jumble of words breaks the game" (lines: List<List<u8>>) {
     var game = new_game(tale)
     for line in lines {
       typed_line = line.map(pick => choices[Int(pick) % choices.size]).join(" ")
-      expect game.reply([typed_line]).is_empty() == line.is_empty()
+      expect reply_to(edit game, [typed_line]).is_empty() == line.is_empty()
     }
   }
 }
 
 test "a trader who would have none of something says so" {
   var game = new_game()
-  expect game.reply(["why", "why", "offer a camel for $550"]).contains("I'd have no milk today")
+  expect reply_to(edit game, ["why", "why", "offer a camel for $550"])
+    .contains("I'd have no milk today")
 }
-
-// Plays the lines in a fresh tale, and returns the terms that are then on the slate.
-fn slate_after(lines: [Str], tale_number: Int = 1) -> List<Text> {
-  var game = new_game(tales.all[tale_number - 1])
-  _ = game.reply(lines)
-  items(game.reply(["slate"]))
-}
-
-const camel_today = "Hodan gives 1 milk camel today, for good."
 
 test "paying for the camel buys it" {
   expect slate_after([each("Warsame pays $550 for the camel", "pay $550 for the camel")])
@@ -275,20 +266,20 @@ test "paying for the camel buys it" {
 
 test "an offer for an animal by its name can close the deal" {
   var game = new_game()
-  answer = game.reply(["offer $550 and 6 goats for Subax"])
+  answer = reply_to(edit game, ["offer $550 and 6 goats for Subax"])
   expect answer.starts_with(
     "Your slate says: - {camel_today} - Warsame gives 6 goats today, for good. "
       + "- Warsame pays $550 today. Hodan:"
   )
   expect answer.ends_with("(Hodan accepts these terms.)")
-  expect game.reply(["offer Warsame"]).contains("(Warsame accepts these terms.)")
-  expect game.reply(["shake"]).contains("It's a deal.") and game.is_over
+  expect reply_to(edit game, ["offer Warsame"]).contains("(Warsame accepts these terms.)")
+  expect reply_to(edit game, ["shake"]).contains("It's a deal.") and game.is_over
 }
 
 test "a question about the camel is an offer only if it says what's given for it" {
   var game = new_game()
-  expect game.reply(["would you take less for the camel?"]).contains("[twins]")
-  answer = game.reply(["would you take $600 for the camel?"])
+  expect reply_to(edit game, ["would you take less for the camel?"]).contains("[twins]")
+  answer = reply_to(edit game, ["would you take $600 for the camel?"])
   expect answer.starts_with("Your slate says: - {camel_today} - Warsame pays $600 today. Hodan:")
   expect answer.ends_with("(Hodan refuses these terms.)")
 }
@@ -303,8 +294,6 @@ test "vouching for the camel and lending for the season aren't trades" {
     == ["Warsame lends 4 goats from today until the rains."]
 }
 
-const camel_later = "Hodan gives 1 milk camel on day 20, for good."
-
 test "drop covers each thing in a list, until a part has a verb of its own" {
   deal = "sell the camel on day 20 for $550 and 6 goats"
   expect slate_after([deal, "drop the goats and the camel"]) == ["Warsame pays $550 today."]
@@ -317,13 +306,13 @@ test "drop covers each thing in a list, until a part has a verb of its own" {
 
 test "a loan's length counts from its first day" {
   var game = new_game()
-  expect game.reply(["lend 4 goats for 30 days from day 10"])
+  expect reply_to(edit game, ["lend 4 goats for 30 days from day 10"])
     == "Your slate says: - Warsame lends 4 goats from day 10 through day 39."
   written = "Your slate says: - Warsame lends 4 goats from day 20 through day 29."
-  expect game.reply(["lend 4 goats for 10 days from day 20"]) == written
-  expect game.reply(["lend 4 goats for 30 days from day 70"])
+  expect reply_to(edit game, ["lend 4 goats for 10 days from day 20"]) == written
+  expect reply_to(edit game, ["lend 4 goats for 30 days from day 70"])
     == "The season runs from today, day 0, to day 90. You leave the slate as it was."
-  expect game.reply(["slate"]) == written
+  expect reply_to(edit game, ["slate"]) == written
 }
 
 test "a line that would lose a part is turned away, with its reason" {
@@ -333,7 +322,7 @@ test "a line that would lose a part is turned away, with its reason" {
     ("sell a camel on day 30 and lend 3 goats until then", 3, "Until when?"),
   )
   var game = new_game(tales.all[tale_number - 1])
-  answer = game.reply([line])
+  answer = reply_to(edit game, [line])
   expect game.bargain.slate == Deal {}
   expect answer.starts_with(reason) and answer.ends_with("You leave the slate as it was.")
 }
@@ -363,7 +352,7 @@ test "a clause that says more than its term can hold is turned away" {
     "lend 4 goats over 30 days",
   )
   var game = new_game()
-  expect game.reply([line]).ends_with("You leave the slate as it was.")
+  expect reply_to(edit game, [line]).ends_with("You leave the slate as it was.")
   expect game.bargain.slate == Deal {}
 }
 
@@ -374,27 +363,18 @@ test "giving a loan isn't a sale" {
 
 test "a yes to money alone comes with a warning that no animal is on the slate" {
   var game = new_game()
-  expect game.reply(["would you take $600?"])
+  expect reply_to(edit game, ["would you take $600?"])
     == "Your slate says: - Warsame pays $600 today. (None of Hodan's animals is on the slate.) "
       + "Hodan: \"{wedding.story.seller.assent}\" (Hodan accepts these terms.)"
-  expect not game.reply(["would you take $600 for the camel?"]).contains("None of")
+  expect not reply_to(edit game, ["would you take $600 for the camel?"]).contains("None of")
 }
-
-// The solution to each tale, as a player would type it.
-const winning_lines: List<Text> = [
-  "sell Subax for $550 and 6 goats",
-  "sell a camel for $550, I lend 150, Jama vouches, Amina gives Jama a lift",
-  "sell a camel on day 30, vouch, lend 4 goats for 30 days, pay 400, pay 500 on day 45, guarantee",
-  "sell 2 young camels, Dualeh vouches, lend a milk camel and a goat; "
-    + "Ifrah lends her pack camel until day 9; I lend 150, pay 600 now and 200 on day 80",
-]
 
 test "each tale's solution can be typed, accepted and closed" {
   index = each(0..tales.all.size)
   var game = new_game(tales.all[index])
-  expect read_slate(tales.all[index], game.reply([winning_lines[index]]))
+  expect read_slate(tales.all[index], reply_to(edit game, [winning_lines[index]]))
     == tales.all[index].solution
-  expect game.reply(["offer seller", "offer buyer", "shake"]).contains("It's a deal.")
+  expect reply_to(edit game, ["offer seller", "offer buyer", "shake"]).contains("It's a deal.")
 }
 
 type Change =
@@ -432,7 +412,7 @@ type Onlooker {
 }
 
 fn Onlooker.offer(edit self, edit game: Game, line: Str) {
-  answer = game.reply([line])
+  answer = reply_to(edit game, [line])
   if @slate == Deal {} {
     expect answer.contains("There's nothing to offer yet.")
     return
@@ -461,7 +441,7 @@ test "the terms that were last read out are the ones that are judged and closed"
     for move in [Move.write(:win)] + moves + [Move.shake] {
       match move {
         :write(change) => {
-          answer = game.reply([typed_for(change, index)])
+          answer = reply_to(edit game, [typed_for(change, index)])
           if not answer.ends_with("You leave the slate as it was.") {
             onlooker.slate = read_slate(tale, answer)
           }
@@ -477,11 +457,11 @@ test "the terms that were last read out are the ones that are judged and closed"
         }
         :sit(side) => {
           onlooker.table = side
-          _ = game.reply([side.name])
+          _ = reply_to(edit game, [side.name])
         }
-        :chat => _ = game.reply(["tea", "family", "money", "why", "news"])
+        :chat => _ = reply_to(edit game, ["tea", "family", "money", "why", "news"])
         :shake => {
-          ending = game.reply(["shake"])
+          ending = reply_to(edit game, ["shake"])
           expect ending.contains("It's a deal.") == onlooker.has_agreement()
           expect ending.contains("paid you") == (game.is_over and onlooker.slate.fee.amount > 0)
           expect game.is_over == onlooker.has_agreement()
@@ -489,7 +469,7 @@ test "the terms that were last read out are the ones that are judged and closed"
         }
       }
 
-      expect read_slate(tale, game.reply(["slate"])) == onlooker.slate
+      expect read_slate(tale, reply_to(edit game, ["slate"])) == onlooker.slate
     }
   }
 }
@@ -506,7 +486,8 @@ test "a tale opens with each trader's own demand" {
 
 test "an offer that can't be understood doesn't put the old slate to the trader" {
   var game = new_game()
-  expect game.reply([winning_lines[0], "offer 3 sheep"]).ends_with("You leave the slate as it was.")
+  expect reply_to(edit game, [winning_lines[0], "offer 3 sheep"])
+    .ends_with("You leave the slate as it was.")
   expect not game.bargain.has_accepted(:seller)
 }
 
@@ -518,17 +499,11 @@ test "an offer that's put as a question keeps its first word" {
 
 test "a hint sends the broker on to the other trader, and then names the cue to follow" {
   var game = new_game()
-  expect game.reply(["tea", "twins", "twins", "letter", "letter", "sister", "sister", "hint"])
-    == "You know all that Hodan needs. Go and sit with Warsame."
-  expect game.reply(["Warsame", "tea", "hint"]).ends_with("Try the word \"price\".")
-  expect game.reply(["price", "hint"]).ends_with("Try the word \"ayaan\".")
-}
-
-// Expects that the last line is turned away, and leaves the slate as the others wrote it.
-fn expect_turned_away(lines: [Str], tale_number: Int = 1) {
-  var game = new_game(tales.all[tale_number - 1])
-  expect game.reply(lines).ends_with("You leave the slate as it was.")
-  expect slate_after(lines, tale_number) == slate_after(lines[..lines.size - 1], tale_number)
+  expect reply_to(edit game, [
+    "tea", "twins", "twins", "letter", "letter", "sister", "sister", "hint",
+  ]) == "You know all that Hodan needs. Go and sit with Warsame."
+  expect reply_to(edit game, ["Warsame", "tea", "hint"]).ends_with("Try the word \"price\".")
+  expect reply_to(edit game, ["price", "hint"]).ends_with("Try the word \"ayaan\".")
 }
 
 test "two sentences aren't read as one drop, or one guarantee" {
@@ -618,7 +593,7 @@ test "what a trader is said to do isn't put on someone else" {
     ("Hodan sells the camel and pays $50", 1),
     ("sell 2 young camels, Ifrah gives her pack camel and vouches for it", 4),
   )
-  expect_turned_away([line], tale_number)
+  expect_turned_away([line], tale_number: tale_number)
 }
 
 test "a trader who accepts goats doesn't give them" {
@@ -638,7 +613,8 @@ test "an offer to Warsame is heard by Warsame" {
     "offer Warsame: pay $500",
   )
   var game = new_game()
-  expect game.reply(["sell the camel for $550", line]).ends_with("(Warsame accepts these terms.)")
+  expect reply_to(edit game, ["sell the camel for $550", line])
+    .ends_with("(Warsame accepts these terms.)")
 }
 
 test "an offer is heard by the trader that it's made to, wherever the name comes" {
@@ -655,8 +631,8 @@ test "an offer is heard by the trader that it's made to, wherever the name comes
     (each("a loan of {lent} to NAME", "NAME a loan of {lent}"), "lend {lent}"),
   )
   var game = new_game(), plain = new_game()
-  expect game.reply([table.name, "pay $1", "offer {wording.replace("NAME", name)}"])
-    .ends_with(plain.reply([hearer.name, "pay $1", terms, "offer"]))
+  expect reply_to(edit game, [table.name, "pay $1", "offer {wording.replace("NAME", name)}"])
+    .ends_with(reply_to(edit plain, [hearer.name, "pay $1", terms, "offer"]))
   expect game.table == hearer and game.bargain.slate == plain.bargain.slate
 }
 
@@ -671,14 +647,15 @@ test "a name that's part of the terms doesn't move the broker" {
     "the camel to Warsame and $5 to Hodan",
   )
   var game = new_game()
-  expect game.reply([table.name, "offer {terms}"]).ends_with("these terms.)")
+  expect reply_to(edit game, [table.name, "offer {terms}"]).ends_with("these terms.)")
   expect game.table == table
 }
 
 test "asking for a lower price is a question" {
   var game = new_game()
-  expect game.reply([each("Would you take a lower price?", "would you take a little less?")])
-    .contains("[twins]")
+  expect reply_to(edit game, [
+    each("Would you take a lower price?", "would you take a little less?"),
+  ]).contains("[twins]")
 }
 
 test "a would-you with an a is an offer only if that's one of something that a deal can hold" {
@@ -698,8 +675,9 @@ test "a would-you with an a is an offer only if that's one of something that a d
 
   plain = if gives and thing == "a guarantee" { "Hodan's guarantee" } else { thing }
   var game = new_game(), asked = new_game()
-  answer = game.reply([seat, "{opening} {thing}?"])
-  expect answer == asked.reply([seat, if is_offer { "offer {plain}" } else { "and {thing}?" }])
+  answer = reply_to(edit game, [seat, "{opening} {thing}?"])
+  expect answer
+    == reply_to(edit asked, [seat, if is_offer { "offer {plain}" } else { "and {thing}?" }])
 }
 
 test "a share of the price isn't read as dollars, and an ampersand isn't passed over" {
@@ -707,31 +685,28 @@ test "a share of the price isn't read as dollars, and an ampersand isn't passed 
   expect_turned_away(["give 6 goats, Warsame vouches, pay $550", line])
 }
 
-const taxi_deal = "sell a camel on day 30, lend 3 goats until day 29, pay $400 today, "
-  + "pay $500 on day 45, I guarantee the payment"
-
 test "naming the price that's on the slate leaves the sale alone" {
   var game = new_game(tales.all[2])
-  written = game.reply([taxi_deal])
-  answer = game.reply(["would you take $400 for the camel?"])
+  written = reply_to(edit game, [taxi_deal])
+  answer = reply_to(edit game, ["would you take $400 for the camel?"])
   expect answer.starts_with("{written} Sahra:") and answer.ends_with("(Sahra accepts these terms.)")
-  expect game.reply(["pay $400 for a camel"])
+  expect reply_to(edit game, ["pay $400 for a camel"])
     == written.replace("1 milk camel on day 30", "1 milk camel today")
 }
 
 test "a number beside the sold camels changes only their count, and a day only their day" {
   var game = new_game(tales.all[3])
-  _ = game.reply(["sell 2 young camels on day 20"])
+  _ = reply_to(edit game, ["sell 2 young camels on day 20"])
   for (line, sale, price) in [
     ("pay $450 for the young camels", "2 young camels on day 20", 450),
     ("pay $400 for the 3 young camels", "3 young camels on day 20", 400),
     ("pay $400 today for the young camels on day 5", "3 young camels on day 5", 400),
   ] {
-    expect game.reply([line])
+    expect reply_to(edit game, [line])
       == "Your slate says: - Dualeh gives {sale}, for good. - Ifrah pays ${price} today."
   }
 
-  expect game.reply(["clear", "pay $450 for the young camels"])
+  expect reply_to(edit game, ["clear", "pay $450 for the young camels"])
     == "How many young camels? You leave the slate as it was."
 }
 
@@ -744,19 +719,9 @@ test "a sale is kept when it's the price of another, and when the animal is call
 
 test "a trade of animals that are already sold is an offer, though it names no count" {
   var game = new_game()
-  written = game.reply(["sell the camel for 6 goats on day 10"])
-  expect game.reply(["would you trade the camel for the goats?"]).starts_with("{written} Hodan:")
-}
-
-// Expects that the last line is turned away with this reason, and that nobody hears an offer.
-fn expect_unheard(lines: [Str], reason: Str, tale_number: Int = 1) {
-  var game = new_game(tales.all[tale_number - 1])
-  _ = game.reply(lines[..lines.size - 1])
-  bargain = game.bargain
-  answer = game.reply(lines.last_items(1))
-  expect answer.starts_with(reason) and answer.ends_with("You leave the slate as it was.")
-  expect game.bargain.slate == bargain.slate
-  expect Side.all.all(side => game.bargain.has_accepted(side) == bargain.has_accepted(side))
+  written = reply_to(edit game, ["sell the camel for 6 goats on day 10"])
+  expect reply_to(edit game, ["would you trade the camel for the goats?"])
+    .starts_with("{written} Hodan:")
 }
 
 test "a trader who is asked for what they can't do hears no offer" {
@@ -769,27 +734,27 @@ test "a trader who is asked for what they can't do hears no offer" {
     ("Warsame", "would you take $550?", "It's the buyer who pays."),
     ("Warsame", "would you pay $550 for your camel?", "Warsame has no camels."),
   )
-  expect_unheard([name, line], reason)
-  expect_unheard(["would you give a lift?"], "Jama has no lorry.", tale_number: 2)
+  expect_turned_away([name, line], reason)
+  expect_turned_away(["would you give a lift?"], "Jama has no lorry.", tale_number: 2)
 }
 
 test "your camel is the camel of the trader who is asked, and her sale is kept" {
   var game = new_game(), taxi = new_game(tales.all[2])
-  answer = game.reply(["would you take $550 and 6 goats for your camel?"])
+  answer = reply_to(edit game, ["would you take $550 and 6 goats for your camel?"])
   expect answer.starts_with(
     "Your slate says: - {camel_today} - Warsame gives 6 goats today, for good. "
       + "- Warsame pays $550 today. Hodan:"
   )
   expect answer.ends_with("(Hodan accepts these terms.)")
-  lowered = taxi.reply([taxi_deal]).replace("$400", "$350")
-  haggled = taxi.reply(["would you take $350 for your camel?"])
+  lowered = reply_to(edit taxi, [taxi_deal]).replace("$400", "$350")
+  haggled = reply_to(edit taxi, ["would you take $350 for your camel?"])
   expect haggled.starts_with("{lowered} Sahra:")
   expect haggled.ends_with("(Sahra accepts these terms.)")
 }
 
 test "a trader can be asked to receive the broker's loan, or a lift" {
   var game = new_game()
-  expect game.reply(["Warsame", "would you borrow $100?"])
+  expect reply_to(edit game, ["Warsame", "would you borrow $100?"])
     .starts_with("Your slate says: - You lend Warsame $100 until day 90. (None of Hodan's")
   expect slate_after([each("would you take a lift?", "can you ride in a lorry?")], tale_number: 2)
     == ["Amina drives Jama and the loads home by lorry."]
@@ -804,37 +769,6 @@ test "a trader who is asked for a guarantee doesn't stake the broker's purse" {
   ]
 }
 
-// Something that one trader can be asked to give, or to take.
-type Favour = sale(Animal) | loan(Animal) | money | money_loan | lift
-
-fn Favour.phrase(self) -> Text {
-  match self {
-    :sale(animal) => "a {animal.noun}"
-    :loan(animal) => "a loan of 1 {animal.noun}"
-    :money => "$50 on day 70"
-    :money_loan => "a loan of $50"
-    :lift => "a lift"
-  }
-}
-
-// Returns the deal in which this trader does the favour, or none if no deal can say so.
-fn Favour.done(self, take deal: Deal, giver: Side, asked: Side) -> Deal? {
-  match self {
-    :sale(animal) => deal.pledge(giver).lots[Int(animal)].sale.count = 1
-    :loan(animal) => deal.pledge(giver).lots[Int(animal)].loan.count = 1
-    :lift => deal.pledge(giver).gives_lift = true
-    :money if giver == :buyer => deal = Deal { ..deal, paid_later: 50, due: 70 }
-    // The buyer can take a loan of money, which comes from the broker.
-    :money_loan if asked == :buyer and giver != asked => deal.advance = 50
-    :money | :money_loan => return none
-  }
-
-  deal
-}
-
-const favours: List<Favour> = Animal.all.flat_map(kind => [Favour.sale(kind), Favour.loan(kind)])
-  + [Favour.money, Favour.money_loan, Favour.lift]
-
 test "what a trader is asked to give or take is written as just that, or nobody hears it" {
   (tale, asked) = (tales.all[each(0..tales.all.size)], each(Side.all))
   (deal, deed) = (Deal { paid_today: 1 }, if asked == :buyer { "pay $1" } else { "take $1" })
@@ -848,7 +782,7 @@ test "what a trader is asked to give or take is written as just that, or nobody 
   )
   for favour in favours {
     var game = new_game(tale)
-    answer = game.reply([asked.name, wording.replace("THING", favour.phrase())])
+    answer = reply_to(edit game, [asked.name, wording.replace("THING", favour.phrase())])
     meant = favour.done(before, if gives { asked } else { asked.other() }, asked)
     if meant is some(written) and tale.means.overreach(written) is none {
       expect game.bargain.slate == written
@@ -883,8 +817,8 @@ test "an offer that's put to a trader reads as it would with the giver named" {
   )
   slate = "sell 2 young camels on day 20, pay $100 on day 70"
   var game = new_game(tales.all[3]), plain = new_game(tales.all[3])
-  expect game.reply([slate, "{name}, would you {asking}?"])
-    == plain.reply([slate, "{name}, offer {named}"])
+  expect reply_to(edit game, [slate, "{name}, would you {asking}?"])
+    == reply_to(edit plain, [slate, "{name}, offer {named}"])
 }
 
 test "a trader can't be asked for what's someone else's to do, however it's put" {
@@ -899,34 +833,34 @@ test "a trader can't be asked for what's someone else's to do, however it's put"
     ("Ifrah", each("drop your 2 young camels", "pay $5 for a goat and your milk camel")),
   )
   slate = "sell 2 young camels on day 20, pay $100 on day 70"
-  expect_unheard([slate, name, "would you {asking}?"], "", tale_number: 4)
+  expect_turned_away([slate, name, "would you {asking}?"], tale_number: 4)
 }
 
 test "a question about what's yours stays a question" {
   question =
     each("sell your camel", "take less for your camel", "lend your goats", "give your word")
   var game = new_game(), asked = new_game()
-  expect game.reply(["would you {question}?"]) == asked.reply(["and {question}?"])
+  expect reply_to(edit game, ["would you {question}?"]) == reply_to(edit asked, ["and {question}?"])
 }
 
 test "a name and a comma before terms seat the broker, and the terms are that trader's" {
   var game = new_game()
-  expect game.reply(["Warsame, give 6 goats"])
+  expect reply_to(edit game, ["Warsame, give 6 goats"])
     == "You take the stool beside Warsame. Your slate says: - Warsame gives 6 goats today, for good."
-  expect game.reply(["Hodan, give 2 goats"])
+  expect reply_to(edit game, ["Hodan, give 2 goats"])
     == "You take the stool beside Hodan. Hodan has 0 goats, and that would promise 2 in all. "
       + "You leave the slate as it was."
 }
 
 test "the slate can be offered by name" {
   var game = new_game()
-  expect game.reply([
+  expect reply_to(edit game, [
     "Warsame gives 6 goats",
     "sell the camel for $550",
     "offer the slate to Warsame",
   ]).ends_with("(Warsame accepts these terms.)")
-  expect game.reply(["offer the deal to Hodan"]).contains("(Hodan accepts these terms.)")
-  expect game.reply(["shake"]).contains("It's a deal.")
+  expect reply_to(edit game, ["offer the deal to Hodan"]).contains("(Hodan accepts these terms.)")
+  expect reply_to(edit game, ["shake"]).contains("It's a deal.")
 }
 
 test "terms with no subject read as they do without the comma after a name, at that table" {
@@ -946,8 +880,8 @@ test "terms with no subject read as they do without the comma after a name, at t
   )
   var game = new_game(tale), plain = new_game(tale)
   seating = if side == table { "" } else { "You take the stool beside {tale.trader(side).name}. " }
-  expect game.reply([table.name, "pay $1", "{name}, {terms}"])
-    == seating + plain.reply([table.name, "pay $1", "{name} {terms}"])
+  expect reply_to(edit game, [table.name, "pay $1", "{name}, {terms}"])
+    == seating + reply_to(edit plain, [table.name, "pay $1", "{name} {terms}"])
   expect game.table == side and plain.table == table and game.bargain.slate == plain.bargain.slate
 }
 
@@ -956,16 +890,16 @@ test "each name for the slate is offered just as \"it\" is, unless other terms a
   wording = each("offer IT", "offer IT to Warsame", "offer Warsame IT", "the buyer, propose IT")
   slate = each("clear", "sell the camel for $550")
   var game = new_game(), plain = new_game()
-  expect game.reply([slate, wording.replace("IT", name)])
-    == plain.reply([slate, wording.replace("IT", "it")])
+  expect reply_to(edit game, [slate, wording.replace("IT", name)])
+    == reply_to(edit plain, [slate, wording.replace("IT", "it")])
   expect game.table == plain.table
-  expect_unheard([slate, "offer {name} and 2 goats"], "You can't write")
+  expect_turned_away([slate, "offer {name} and 2 goats"], "You can't write")
 }
 
 test "the cough strikes only a camel that's handed over by day 60" {
   day = each(60, 61, 90)
   var game = new_game(tales.all[3], :cough)
-  ending = game.reply([
+  ending = reply_to(edit game, [
     "sell 2 young camels on day {day}, lend a milk camel, lend a pack camel until day 9, "
       + "pay $600 today, pay $200 on day 80, I lend $150",
     "offer Dualeh",
@@ -995,7 +929,7 @@ test "the camels are the ones that are sold, until two kinds are" {
   lines = ["sell 2 young camels on day 20", "pay $450 for the camels", "Ifrah gives a pack camel"]
   expect slate_after(lines[..2], tale_number: 4)
     == ["Dualeh gives 2 young camels on day 20, for good.", "Ifrah pays $450 today."]
-  expect_unheard(lines + ["pay $400 for the camels"], "Which kind of camel", tale_number: 4)
+  expect_turned_away(lines + ["pay $400 for the camels"], "Which kind of camel", tale_number: 4)
 }
 
 test "the broker can lend, and the other trader can sell, after a name and a comma" {
@@ -1004,7 +938,8 @@ test "the broker can lend, and the other trader can sell, after a name and a com
     ("Warsame, Hodan sells the camel", camel_today),
   )
   var game = new_game()
-  expect game.reply([line]) == "You take the stool beside Warsame. Your slate says: - {term}"
+  expect reply_to(edit game, [line])
+    == "You take the stool beside Warsame. Your slate says: - {term}"
 }
 
 test "terms with a subject of their own read the same after any name and a comma" {
@@ -1021,9 +956,13 @@ test "terms with a subject of their own read the same after any name and a comma
     "the fee is $5",
   )
   var game = new_game(tale), plain = new_game(tale)
-  expect game.reply([side.other().name, "pay $1 on day 70", "{tale.trader(side).name}, {terms}"])
+  expect reply_to(edit game, [
+    side.other().name,
+    "pay $1 on day 70",
+    "{tale.trader(side).name}, {terms}",
+  ])
     == "You take the stool beside {tale.trader(side).name}. "
-      + plain.reply(["pay $1 on day 70", terms])
+      + reply_to(edit plain, ["pay $1 on day 70", terms])
   expect game.table == side and game.bargain.slate == plain.bargain.slate
 }
 
@@ -1041,10 +980,12 @@ test "the line that leave shows closes its morning, and hurts nobody in any seas
     line = line_after_leaving(tale)
     for fortune in tale.fortunes {
       var game = new_game(tale, fortune)
-      expect read_slate(tale, game.reply([line])) == tale.solution
-      expect game.reply(["offer seller"]).ends_with("({tale.seller.name} accepts these terms.)")
-      expect game.reply(["offer buyer"]).contains("({tale.buyer.name} accepts these terms.)")
-      ending = game.reply(["shake"])
+      expect read_slate(tale, reply_to(edit game, [line])) == tale.solution
+      expect reply_to(edit game, ["offer seller"])
+        .ends_with("({tale.seller.name} accepts these terms.)")
+      expect reply_to(edit game, ["offer buyer"])
+        .contains("({tale.buyer.name} accepts these terms.)")
+      ending = reply_to(edit game, ["shake"])
       expect game.is_over and not ending.contains("You might have written")
       expect not ending.contains("paid you")
       expect ending.ends_with("They both speak well of you. You know that some of it was luck.")
@@ -1054,7 +995,7 @@ test "the line that leave shows closes its morning, and hurts nobody in any seas
 
 test "leaving a tale shows no deal" {
   var game = new_game(tales.all[each(0..tales.all.size)])
-  expect game.reply(["leave"]).ends_with("You still think about it when you pour.")
+  expect reply_to(edit game, ["leave"]).ends_with("You still think about it when you pour.")
 }
 
 // Rule 6.
@@ -1063,7 +1004,7 @@ test "in every morning, the hints lead to every need, and the notes say just wha
     var game = new_game(tale)
     game.follow_hints()
     expect game.hint() == tale.advice
-    notes = game.reply(["notes"]).replace(" {tale.buyer.name}, the buyer", "")
+    notes = reply_to(edit game, ["notes"]).replace(" {tale.buyer.name}, the buyer", "")
     var noted = items(notes).filter(item => item.starts_with("needs "))
     for concern in tale.seller.concerns + tale.buyer.concerns {
       expect read_need(between(noted.remove(0), "needs ", ", {concern.purpose}")) == concern.need
@@ -1080,10 +1021,10 @@ test "in every morning, any cue uncovers its need, but a private one only after 
       cues = concerns.flat_map(concern => concern.cues.flat_map<Text>(cue => [cue, cue]))
       questions = [side.name, "family"] + cues.map(cue => cue[..]) + ["why", "offer $1", "why"]
       var game = new_game(tale)
-      _ = game.reply(questions)
+      _ = reply_to(edit game, questions)
       expect game.talk.rapport(side).grasp.map(grasp => grasp != :known)
         == concerns.map(concern => concern.is_private)
-      _ = game.reply(["tea"] + questions)
+      _ = reply_to(edit game, ["tea"] + questions)
       expect game.talk.rapport(side).grasp.all(grasp => grasp == :known)
     }
   }
@@ -1093,12 +1034,12 @@ test "in every morning, stated terms are stopped at the slate, or suit only thei
   for tale in every_morning() {
     for side in Side.all {
       var game = new_game(tale)
-      answer = game.reply([slate.as_typed(tale, tale.trader(side).stated_terms)])
+      answer = reply_to(edit game, [slate.as_typed(tale, tale.trader(side).stated_terms)])
       if tale.means.overreach(tale.trader(side).stated_terms) is not none {
         expect answer.ends_with("You leave the slate as it was.")
       } else {
-        expect game.reply(["offer {side}"]).ends_with("accepts these terms.)")
-        expect game.reply(["offer {side.other()}"]).ends_with("refuses these terms.)")
+        expect reply_to(edit game, ["offer {side}"]).ends_with("accepts these terms.)")
+        expect reply_to(edit game, ["offer {side.other()}"]).ends_with("refuses these terms.)")
       }
     }
   }
@@ -1113,8 +1054,8 @@ test "a fee is read back last, and stays until it's replaced or dropped" {
   expect slate_after([deal, "pay $520"])
     == [camel_today, goats_today, "Warsame pays $520 today.", fee]
   expect slate_after([deal, "Hodan pays me $10"])[3..] == ["Hodan pays you a fee of $10 today."]
-  expect_unheard([deal, "pay $520", "pay me $30 on day 40"], "Your fee is always paid today.")
-  expect_unheard(
+  expect_turned_away([deal, "pay $520", "pay me $30 on day 40"], "Your fee is always paid today.")
+  expect_turned_away(
     [deal, "pay $520", "pay me $10, Hodan pays me $10"],
     "That line sets your fee twice.",
   )
@@ -1125,18 +1066,18 @@ test "a fee is read back last, and stays until it's replaced or dropped" {
 
 test "help shows how to write a fee" {
   var game = new_game()
-  expect game.reply(["help"]).contains("- pay me $20, or Hodan pays me $20: your fee")
+  expect reply_to(edit game, ["help"]).contains("- pay me $20, or Hodan pays me $20: your fee")
 }
 
 test "a question about Nimco's fees is still a question" {
   question = each("fees", "the fees are $500?", "the fee for college is due on day 7?")
   var game = new_game()
-  expect game.reply([question]).contains("[letter]")
+  expect reply_to(edit game, [question]).contains("[letter]")
 }
 
 // Offers the slate to the seller and then the buyer, and returns whether each accepts.
 fn Game.verdicts(edit self) -> List<Bool> {
-  Side.all.map(side => @reply(["offer {side}"]).contains("accepts these terms.)"))
+  Side.all.map(side => reply_to(edit self, ["offer {side}"]).contains("accepts these terms.)"))
 }
 
 test "a fee is accepted as far as its payer has room, to the dollar" {
@@ -1146,36 +1087,44 @@ test "a fee is accepted as far as its payer has room, to the dollar" {
     (3, winning_lines[2], "Sahra pays me", [false, true]),
   )
   var game = new_game(tales.all[tale_number - 1])
-  _ = game.reply(["{deal}, {fee} $50"])
+  _ = reply_to(edit game, ["{deal}, {fee} $50"])
   expect game.verdicts() == [true, true]
-  _ = game.reply(["{fee} $51"])
+  _ = reply_to(edit game, ["{fee} $51"])
   expect game.verdicts() == verdicts
 }
 
 test "a payer's reasons count the fee as money gone" {
   var game = new_game()
-  _ = game.reply(["tea", "family", "fees", "fees", "sister", "sister"])
-  _ = game.reply(["Warsame", "tea", "family", "feast", "feast"])
-  expect game.reply(["sell the camel for $550 and 8 goats, Hodan pays me $51", "offer Hodan"])
-    .contains("I'd have $499 on day 7, and I need $500 for Nimco's fees.")
-  expect game.reply(["sell the camel for $550 and 6 goats", "Hodan pays me $1", "offer Hodan"])
-    .contains("I come out $51 behind")
-  expect game.reply(["pay me $20"])
+  _ = reply_to(edit game, ["tea", "family", "fees", "fees", "sister", "sister"])
+  _ = reply_to(edit game, ["Warsame", "tea", "family", "feast", "feast"])
+  expect reply_to(edit game, [
+    "sell the camel for $550 and 8 goats, Hodan pays me $51",
+    "offer Hodan",
+  ]).contains("I'd have $499 on day 7, and I need $500 for Nimco's fees.")
+  expect reply_to(edit game, [
+    "sell the camel for $550 and 6 goats",
+    "Hodan pays me $1",
+    "offer Hodan",
+  ]).contains("I come out $51 behind")
+  expect reply_to(edit game, ["pay me $20"])
     .ends_with("- Warsame pays $550 today. - Warsame pays you a fee of $20 today.")
   expect game.verdicts() == [true, false]
-  expect game.reply(["offer Warsame"])
+  expect reply_to(edit game, ["offer Warsame"])
     .contains("I'd have $80 on day 20, and I need $100 for the feast.")
-  _ = game.reply(["I lend $20"])
+  _ = reply_to(edit game, ["I lend $20"])
   expect game.verdicts() == [true, true]
 }
 
 // Rule 3.
 test "a fee that its payer hasn't got is stopped at the slate" {
   short = "Hodan can pay your fee only out of today's payment, and would be $"
-  expect_unheard(["offer Hodan pays me $20"], "{short}20 short.")
-  expect_unheard(["pay $550, Hodan pays me $20", "drop the payment"], "{short}20 short.")
-  expect_unheard(["pay $550, Hodan pays me $20", "pay $19, pay $500 on day 1"], "{short}1 short.")
-  expect_unheard(
+  expect_turned_away(["offer Hodan pays me $20"], "{short}20 short.")
+  expect_turned_away(["pay $550, Hodan pays me $20", "drop the payment"], "{short}20 short.")
+  expect_turned_away(
+    ["pay $550, Hodan pays me $20", "pay $19, pay $500 on day 1"],
+    "{short}1 short.",
+  )
+  expect_turned_away(
     ["pay $650", "offer pay me $1"],
     "Warsame has $650 in hand, and $300 more on day 40, and would be $1 short today.",
   )
@@ -1184,18 +1133,18 @@ test "a fee that its payer hasn't got is stopped at the slate" {
 // Rule 4.
 test "a fee can't be slipped in after a yes" {
   var game = new_game()
-  _ = game.reply(["sell the camel for $500 and 8 goats"])
+  _ = reply_to(edit game, ["sell the camel for $500 and 8 goats"])
   expect game.verdicts() == [true, true]
-  expect game.reply(["pay me $1", "shake"]).starts_with("Not yet. Hodan and Warsame must")
+  expect reply_to(edit game, ["pay me $1", "shake"]).starts_with("Not yet. Hodan and Warsame must")
 }
 
 test "the ending tells of the fee, and reckons the bargain without it" {
   var game = new_game()
-  expect game.reply([
+  expect reply_to(edit game, [
     "Hodan pays me $9, pay $9",
     "sell the camel for $500 and 8 goats, my fee is $50",
   ]).ends_with("Warsame pays you a fee of $50 today.")
-  ending = game.reply(["offer Hodan", "offer Warsame", "shake"])
+  ending = reply_to(edit game, ["offer Hodan", "offer Warsame", "shake"])
   expect ending.count("paid you") == 1
     and ending.contains(
       "Warsame paid you $50 for your trouble. The market reckons that the bargain was even, to the dollar."
@@ -1204,14 +1153,14 @@ test "the ending tells of the fee, and reckons the bargain without it" {
 
 test "a numbered morning can be closed with a fee, or without one" {
   var game = new_game(morning.tale_of(417))
-  _ = game.reply([
+  _ = reply_to(edit game, [
     "Yusuf gives 3 young camels today, Khadra lends 1 milk camel from today until the rains, "
       + "Khadra pays $1,220 today",
   ])
   has_fee = each(false, true)
-  if has_fee { _ = game.reply(["Yusuf pays me $10"]) }
+  if has_fee { _ = reply_to(edit game, ["Yusuf pays me $10"]) }
   expect game.verdicts() == [true, true]
-  ending = game.reply(["shake"])
+  ending = reply_to(edit game, ["shake"])
   expect ending.contains("Yusuf paid you $10 for your trouble.") == has_fee
   expect game.is_over and mention(typed.split(ending), "fee trouble") == has_fee
 }
@@ -1227,7 +1176,7 @@ test "a trader who is asked for a fee is the one who pays it" {
     each("{deed} for $500 and pay me $20", "{deed}, pay $500, and then pay my $20 fee"),
   )
   var game = new_game()
-  _ = game.reply(["pay $500, the {side.other()} pays me $5", "the {side}, {line}"])
+  _ = reply_to(edit game, ["pay $500, the {side.other()} pays me $5", "the {side}, {line}"])
   expect game.bargain.slate.fee == Fee { amount: 20, payer: side }
 }
 
@@ -1239,7 +1188,7 @@ test "a fee that's asked of nobody is the buyer's, whoever is listening" {
     each("Hodan, sell the camel and my fee is $20", "Hodan, sell Subax, I lend $5 and pay me $20"),
   )
   var game = new_game()
-  _ = game.reply(["pay $500", line])
+  _ = reply_to(edit game, ["pay $500", line])
   expect game.bargain.slate.fee == Fee { amount: 20, payer: :buyer }
 }
 
@@ -1250,7 +1199,7 @@ test "a verb that shares a trader's name makes the fee theirs" {
 
 test "a trader can't be asked to take a fee, or for the other's" {
   asking = each("accept a fee of $20", "take $500 and a fee of $20", "pay me $20 from Warsame")
-  expect_unheard(["pay $500", "would you {asking}?"], "")
+  expect_turned_away(["pay $500", "would you {asking}?"])
 }
 
 test "the fee can be dropped at either table" {
@@ -1264,11 +1213,11 @@ test "the one who sells doesn't pay the price" {
     "Guled buys a camel for $400 and 4 goats",
     "sell a camel for 4 goats",
   )
-  expect_unheard([taxi], "Guled has no goats.", tale_number: 3)
+  expect_turned_away([taxi], "Guled has no goats.", tale_number: 3)
   asking = "would you sell a young camel for $300 and 2 goats?"
-  expect_unheard([asking], "Ifrah has no goats.", tale_number: 4)
+  expect_turned_away([asking], "Ifrah has no goats.", tale_number: 4)
   wedding_line = each("Warsame sells 6 goats for $300", "Hodan buys 6 goats for $300")
-  expect_unheard(["sell the camel for $550", wedding_line], "It's the buyer who pays.")
+  expect_turned_away(["sell the camel for $550", wedding_line], "It's the buyer who pays.")
 }
 
 test "goats before the for are sold, and goats after it are part of the price" {
@@ -1281,37 +1230,13 @@ test "goats before the for are sold, and goats after it are part of the price" {
     == [camel_today, "Warsame gives 6 goats today, for good.", "Warsame pays $550 today."]
 }
 
-// Both traders have a lorry in morning 11, and both have goats in morning 49.
-fn markets() -> List<Tale> { tales.all + [morning.tale_of(11), morning.tale_of(49)] }
-
-// Expects that a line writes just this deal on a blank slate if it can be kept, and is otherwise
-// turned away. Returns the reply.
-fn expect_written(take game: Game, line: Str, meant: Deal?) -> Text {
-  answer = game.reply([line])
-  tale = game.tale
-  backed = if meant is some(deal) and tale.means.overreach(deal) is none { meant } else { none }
-  if game.bargain.slate != (backed else Deal {}) {
-    panic("\"{line}\" wrote \"{slate.as_typed(tale, game.bargain.slate)}\". {answer}")
-  }
-
-  expect answer.ends_with("You leave the slate as it was.") == (backed is none)
-  answer
-}
-
-// Returns the deal in which `giver` does each of the favours, or none if no deal can say so.
-// `named` is the trader whom the line speaks of.
-fn with_favours(giver: Side, named: Side, deeds: [Favour], take deal: Deal = Deal {}) -> Deal? {
-  for deed in deeds { deal = try deed.done(deal, giver, named) }
-  deal
-}
-
 fn owns(tale: Tale, side: Side, animal: Animal) -> Bool { tale.means.stock(side).count(animal) > 0 }
 
 test "the whole price of an animal comes from the trader who gets it, or the line is turned away" {
   (tale, giver) = (markets()[each(0..markets().size)], each(Side.all))
   (name, other) = (tale.trader(giver).name, tale.trader(giver.other()).name)
   var game = new_game(tale)
-  _ = game.reply([name])
+  _ = reply_to(edit game, [name])
   for kind in Animal.all.filter(kind => owns(tale, giver, kind)) {
     var sales: List<Text> = ["{name} sells", "{other} buys", "would you sell", "{name}, trade"]
     if not owns(tale, giver.other(), kind) { sales.extend(["sell", "buy"]) }
@@ -1356,7 +1281,7 @@ test "a price isn't paid by a seller, however the sale is put" {
     ("Warsame gives 6 goats for the camel and $300", 1),
     (each("6 goats for $300", "Warsame, would you sell 6 goats, $300 today?"), 1),
   )
-  expect_unheard([line], "", tale_number)
+  expect_turned_away([line], tale_number: tale_number)
 }
 
 test "what needn't be part of a price stays with whoever can give it" {
@@ -1376,11 +1301,14 @@ test "what needn't be part of a price stays with whoever can give it" {
 test "the seller's fee isn't charged to the buyer" {
   fee = "Hodan pays you a fee of $20 today."
   var game = new_game()
-  expect game.reply(["sell the camel for $550 and 8 goats", "Hodan's fee is $20"]).ends_with(fee)
+  expect reply_to(edit game, ["sell the camel for $550 and 8 goats", "Hodan's fee is $20"])
+    .ends_with(fee)
   expect game.verdicts() == [true, true]
   pays = each("also pays", "will pay", "she pays")
-  expect game.reply(["clear", "Hodan sells the camel for $500 and 8 goats and {pays} me $20"])
-    .ends_with(fee)
+  expect reply_to(edit game, [
+    "clear",
+    "Hodan sells the camel for $500 and 8 goats and {pays} me $20",
+  ]).ends_with(fee)
   expect game.verdicts() == [false, true]
 }
 
@@ -1436,8 +1364,8 @@ test "part of a loan doesn't become a gift" {
   var game = new_game(morning.tale_of(2))
   line =
     each("Sagal lends the lorry and a pack camel", "would you lend your lorry and a pack camel?")
-  _ = game.reply([line])
-  expect game.reply(["slate"])
+  _ = reply_to(edit game, [line])
+  expect reply_to(edit game, ["slate"])
     == "Your slate says: - Sagal lends 1 pack camel from today until the rains. "
       + "- Sagal drives Ubah and the loads home by lorry."
 }
@@ -1450,13 +1378,13 @@ test "what's borrowed along with money isn't given for good" {
     == [milker_lent, advance]
   expect slate_after(["Ifrah", "would you take a loan of $100 and 2 goats?"], tale_number: 4)
     == ["Dualeh lends 2 goats from today until the rains.", advance]
-  expect_unheard(["Ifrah", "I lend $100 and 2 goats"], "You have no animals", tale_number: 4)
+  expect_turned_away(["Ifrah", "I lend $100 and 2 goats"], "You have no animals", tale_number: 4)
 }
 
 test "money that's lent doesn't become a payment" {
   line = each("lend Ifrah a milk camel and $150", "Ifrah borrows a milk camel and $150")
-  expect_unheard(["Ifrah", line], "Is that sum lent or paid?", tale_number: 4)
-  expect_unheard(["I lend $100 today and $50 on day 20"], "Is that sum lent or paid?")
+  expect_turned_away(["Ifrah", line], "Is that sum lent or paid?", tale_number: 4)
+  expect_turned_away(["I lend $100 today and $50 on day 20"], "Is that sum lent or paid?")
 }
 
 test "a loan can still be paid for" {
@@ -1467,7 +1395,7 @@ test "a loan can still be paid for" {
 // Sagal, the seller, has a milk camel, a pack camel and a lorry.
 test "each thing in a list that's lent is written as a loan, or else the line is turned away" {
   var game = new_game(morning.tale_of(2))
-  _ = game.reply(["Ubah"])
+  _ = reply_to(edit game, ["Ubah"])
   opening = each(
     each("lend", "loan", "I lend", "Sagal lends", "lend Ubah", "Ubah borrows", "would you borrow"),
     each("a loan of", "give a loan of", "would you take a loan of", "offer Ubah a loan of"),
@@ -1487,7 +1415,7 @@ test "each thing in a list that's lent is written as a loan, or else the line is
     for gap in [", ", " and "] {
       line = "{opening} {phrases[..last].join(gap)} and {phrases[last]}"
       var played = copy game
-      _ = played.reply([line])
+      _ = reply_to(edit played, [line])
 
       // The broker has only money, a trader lends none, and a loan isn't for good.
       is_plain = opening != "I lend" and not phrases.has("$50") and not phrases[0].contains("good")
@@ -1500,37 +1428,36 @@ test "each thing in a list that's lent is written as a loan, or else the line is
 test "a guarantee that's offered to a trader is one that protects them" {
   deal = "sell a camel for $400, pay $150 on day 50, lift"
   var game = new_game(tales.all[1])
-  expect game.reply([deal, "offer Amina a guarantee"]).ends_with("(Amina accepts these terms.)")
+  expect reply_to(edit game, [deal, "offer Amina a guarantee"])
+    .ends_with("(Amina accepts these terms.)")
   expect game.bargain.slate.seller.vouches and not game.bargain.slate.is_guaranteed
-  _ = game.reply(["clear", deal, "offer Jama a guarantee"])
+  _ = reply_to(edit game, ["clear", deal, "offer Jama a guarantee"])
   expect game.bargain.slate.is_guaranteed and not game.bargain.slate.seller.vouches
 }
 
-const elmi_rides = "Zamzam drives Elmi and the loads home by lorry."
-
 test "a trader who is offered a lift doesn't drive" {
   var game = new_game(morning.tale_of(11))
-  answer = game.reply([each("offer Elmi a lift", "offer a lift to Elmi")])
+  answer = reply_to(edit game, [each("offer Elmi a lift", "offer a lift to Elmi")])
   expect answer.starts_with("Your slate says: - {elmi_rides} (None of")
   expect answer.contains("(Elmi ") and answer.ends_with("these terms.)")
 }
 
 test "what can't go to the trader that it's offered to is heard by nobody" {
-  expect_unheard(["offer Dualeh 2 goats"], "Ifrah has no goats.", tale_number: 4)
-  expect_unheard(["offer Dualeh a loan of $100"], "Only you lend money", tale_number: 4)
+  expect_turned_away(["offer Dualeh 2 goats"], "Ifrah has no goats.", tale_number: 4)
+  expect_turned_away(["offer Dualeh a loan of $100"], "Only you lend money", tale_number: 4)
 }
 
 test "before a trade or a sum, the name says only who hears it" {
   var game = new_game()
-  sale = game.reply(["offer Hodan the camel for $550"])
+  sale = reply_to(edit game, ["offer Hodan the camel for $550"])
   expect sale.starts_with("Your slate says: - {camel_today} - Warsame pays $550 today. Hodan:")
-  expect game.reply(["offer Warsame $600"]).contains("- Warsame pays $600 today. Warsame:")
+  expect reply_to(edit game, ["offer Warsame $600"]).contains("- Warsame pays $600 today. Warsame:")
 }
 
 test "each thing that's offered to a trader goes to them and they hear it, or nobody does" {
   (tale, side) = (markets()[each(0..markets().size)], each(Side.all))
   var game = new_game(tale)
-  _ = game.reply([side.other().name])
+  _ = reply_to(edit game, [side.other().name])
   name = tale.trader(side).name
   for (wording, before) in [
     ("offer {name} THING", Deal {}),
@@ -1554,8 +1481,8 @@ test "offering a trader a guarantee is asking them to take it" {
   slate = "sell 2 young camels, pay $100 on day 70"
   thing = each("a guarantee", "a guarantee of $100", "a guarantee for 2 young camels")
   var game = new_game(tale), asked = new_game(tale)
-  expect game.reply([slate, side.name, "offer the {side} {thing}"])
-    == asked.reply([slate, side.name, "would you take {thing}?"])
+  expect reply_to(edit game, [slate, side.name, "offer the {side} {thing}"])
+    == reply_to(edit asked, [slate, side.name, "would you take {thing}?"])
 }
 
 test "a trade, or terms with their own verb, are the same whoever they're offered to" {
@@ -1571,16 +1498,16 @@ test "a trade, or terms with their own verb, are the same whoever they're offere
 
 test "a thing to borrow, or one before a separate trade, still goes to the trader" {
   var game = new_game(morning.tale_of(11))
-  expect game.reply(["offer Elmi a lift, $400 for the camel"]).contains(elmi_rides)
-  expect_unheard(["offer Dualeh 2 goats to borrow"], "Ifrah has no goats.", tale_number: 4)
+  expect reply_to(edit game, ["offer Elmi a lift, $400 for the camel"]).contains(elmi_rides)
+  expect_turned_away(["offer Dualeh 2 goats to borrow"], "Ifrah has no goats.", tale_number: 4)
 }
 
 test "the second thing that a trader is told to do isn't done by the other" {
   var lorries = new_game(morning.tale_of(11)), camels = new_game(morning.tale_of(32))
-  expect lorries.reply(["Zamzam, pay $490 and give a lift"])
+  expect reply_to(edit lorries, ["Zamzam, pay $490 and give a lift"])
     .ends_with("Your slate says: - {elmi_rides} - Zamzam pays $490 today.")
   line = "{each("Hirsi,", "Hirsi will")} give a young camel and vouch for it"
-  expect camels.reply(["sell a milk camel for $550", line]).ends_with(
+  expect reply_to(edit camels, ["sell a milk camel for $550", line]).ends_with(
     "Your slate says: - Sagal gives 1 milk camel today, for good. "
       + "- Hirsi gives 1 young camel today, for good. "
       + "- Hirsi vouches for what's sold, and will replace an animal that sickens. "
@@ -1590,7 +1517,7 @@ test "the second thing that a trader is told to do isn't done by the other" {
 
 test "a trader who can't do the second thing has the line turned away" {
   line = "{each("Ifrah, lend", "Ifrah lends")} a pack camel and 2 goats"
-  expect_unheard(["Ifrah", line], "Ifrah has no goats.", tale_number: 4)
+  expect_turned_away(["Ifrah", line], "Ifrah has no goats.", tale_number: 4)
 }
 
 test "a trader who is named as giving or taking does so with all that and joins to it" {
@@ -1627,14 +1554,14 @@ test "telling a trader to do a list of things writes what asking them does" {
     "Dualeh gives a goat",
   ]
   var game = new_game(tale)
-  _ = game.reply(["sell a young camel for a pack camel, pay $100 on day 70", side.name])
+  _ = reply_to(edit game, ["sell a young camel for a pack camel, pay $100 on day 70", side.name])
   for first in deeds[..5] {
     for second in deeds {
       for third in deeds[..] + ["pay $9", "pay me $1"] {
         list = "{first}, {second} and {third}"
         var told = copy game, asked = copy game
-        _ = told.reply(["the {side}, {list}"])
-        _ = asked.reply(["would you {list}?"])
+        _ = reply_to(edit told, ["the {side}, {list}"])
+        _ = reply_to(edit asked, ["would you {list}?"])
         expect (list, told.bargain.slate) == (list, asked.bargain.slate)
       }
     }
@@ -1660,12 +1587,12 @@ test "a part that has its own subject, or follows just a comma, isn't the named 
 
 test "a trader who is said to get a thing doesn't give it" {
   var goats = new_game(morning.tale_of(49)), lorries = new_game(morning.tale_of(11))
-  expect goats.reply([
+  expect reply_to(edit goats, [
     each("3 goats for Yusuf", "3 goats to the seller", "give 3 goats from the buyer"),
   ]) == "Your slate says: - Roble gives 3 goats today, for good."
-  expect lorries.reply([each("Elmi will ride home", "give Elmi $490 and a lift")])
+  expect reply_to(edit lorries, [each("Elmi will ride home", "give Elmi $490 and a lift")])
     .contains(elmi_rides)
-  expect_unheard(["lend a pack camel and 2 goats to Ifrah"], "", tale_number: 4)
+  expect_turned_away(["lend a pack camel and 2 goats to Ifrah"], tale_number: 4)
 }
 
 test "a thing goes the way that a name beside it says, or the line is turned away" {
@@ -1702,7 +1629,7 @@ test "all of a list goes the way that a name at either end says, or the line is 
       // A name at the end comes too late to choose the first thing's giver.
       for line in ["give {list} to {to}", "take {list} from {from}"] {
         var alone = copy game
-        _ = alone.reply(["give {first.phrase()}"])
+        _ = reply_to(edit alone, ["give {first.phrase()}"])
         is_clear = alone.bargain.slate == with_favours(giver, giver, [first])
         _ = expect_written(game, line, if is_clear { meant } else { none })
       }
@@ -1733,5 +1660,5 @@ test "a question about a price that names no amount stays a question" {
     (tales.all[3], "sell your milk camel for pack camels"),
   )
   var game = new_game(tale), asked = new_game(tale)
-  expect game.reply(["would you {question}?"]) == asked.reply(["and {question}?"])
+  expect reply_to(edit game, ["would you {question}?"]) == reply_to(edit asked, ["and {question}?"])
 }
