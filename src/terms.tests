@@ -1,14 +1,12 @@
 import ./deal { Animal, Day, Head, Pledge, last_day }
 import ./intent { are_terms }
+import ./lines/written {
+  Thing, camel_sold, camel_swap, herd_of, list_joiners, names_for, phrases_for, pick, slate_without,
+  written, written_or_none,
+}
 import ./tales
 import ./tales/wedding
 import ./words as typed
-
-fn written(line: Str, slate: Deal = Deal {}) -> Deal {
-  amend(wedding.story, slate, typed.split(line))
-}
-
-const camel_sold = Deal {}.with_sale(:seller, :milk_camel, Sale { count: 1 })
 
 test "one deal can be worded in many ways" {
   line = each(
@@ -91,45 +89,6 @@ test "terms that a deal can't hold are refused, and not bent to fit" {
   expect written(line) fails Muddle { .. }
 }
 
-fn written_in(tale: Tale, line: Str, slate: Deal = Deal {}) -> Deal {
-  amend(tale, slate, typed.split(line))
-}
-
-// Returns each animal in the tale, with its owner.
-fn herd_of(tale: Tale) -> List<(Side, Animal)> {
-  Side.all.flat_map(side => {
-    Animal.all.filter(animal => tale.means.stock(side).count(animal) > 0).map(kind => (side, kind))
-  })
-}
-
-// Returns the ways to speak of one animal.
-fn names_for(tale: Tale, side: Side, animal: Animal) -> List<Text> {
-  var nouns: List<Text> = [animal.noun]
-  if animal != :goat and herd_of(tale).count(((_, kind)) => kind != :goat) == 1 {
-    nouns.push("camel")
-  }
-
-  var names = List<Text>()
-  for lead in [
-    "a",
-    "1",
-    "the",
-    "his",
-    "her",
-    "that",
-    "{tale.trader(side).name}'s",
-    "the {side}'s",
-  ] {
-    for noun in nouns { names.push("{lead} {noun}") }
-  }
-
-  if tale.pet is some((name, kind)) and kind == animal {
-    names.extend([name, "her camel {name}", "{name} the milk camel"])
-  }
-
-  names
-}
-
 test "both sides of a trade reach the slate, whatever the animal is called" {
   tale = tales.all[each(0..tales.all.size)]
   for (side, animal) in herd_of(tale) {
@@ -157,13 +116,13 @@ test "both sides of a trade reach the slate, whatever the animal is called" {
         or own.lots.any(lot => lot.sale.count > 0 or side == :seller and lot.loan.count > 0)
       for name in names_for(tale, side, animal) {
         if is_one_way {
-          expect written_in(tale, "{price} for {name}") fails Muddle { .. }
+          expect written("{price} for {name}", tale: tale) fails Muddle { .. }
           continue
         }
 
-        expect written_in(tale, "{price} for {name}")
+        expect written("{price} for {name}", tale: tale)
           == deal.with_sale(side, animal, Sale { count: 1 })
-        expect written_in(tale, "{price} for {name} on day 20")
+        expect written("{price} for {name} on day 20", tale: tale)
           == deal.with_sale(side, animal, Sale { count: 1, day: 20 })
       }
     }
@@ -177,80 +136,11 @@ test "vouching for an animal leaves its sale alone, whatever it's called" {
     if side != :seller { continue }
     sold = Deal {}.with_sale(side, animal, Sale { count: 1, day: 20 })
     for name in names_for(tale, side, animal) {
-      expect written_in(tale, "the seller {vouching} for {name}", sold)
+      expect written("the seller {vouching} for {name}", sold, tale)
         == Deal { ..sold, seller: Pledge { ..sold.seller, vouches: true } }
     }
   }
 }
-
-// The things on a full slate.
-type Thing = camel | goats | payment | guarantee | advance | vouching | lift | fee
-
-fn phrases_for(thing: Thing) -> List<Str> {
-  match thing {
-    :camel => ["the camel", "Subax", "a camel", "Hodan's camel", "the camel that Hodan sells"]
-    :goats => [
-      "the goats",
-      "goats",
-      "2 goats",
-      "the goat loan",
-      "loan of goats",
-      "the loan for the goats",
-    ]
-    :payment => ["the payment", "payments", "the money", "the buyer's payment", "the pay"]
-    :guarantee => [
-      "the guarantee",
-      "guarantee",
-      "my guarantee",
-      "the broker guarantee",
-      "guarantee of the payment",
-    ]
-    :advance => ["my loan", "the advance", "advance", "the $100 loan", "the broker's loan"]
-    :vouching => [
-      "the vouching",
-      "vouching",
-      "Hodan's guarantee",
-      "the seller guarantee",
-      "the vouching for the camel",
-    ]
-    :lift => ["the lift", "lift", "a lift", "the ride home", "the drive", "the lorry"]
-    :fee => [
-      "my fee",
-      "the fee",
-      "fee",
-      "the $20 fee",
-      "Hodan's fee",
-      "the fee that Hodan pays me",
-      "the fee that is $20",
-    ]
-  }
-}
-
-fn slate_without(gone: [Thing]) -> Deal {
-  var deal = Deal {}
-  if not gone.has(:camel) {
-    deal = deal.with_sale(:seller, :milk_camel, Sale { count: 1, day: 20 })
-    deal.seller.vouches = not gone.has(:vouching)
-  }
-
-  if not gone.has(:goats) {
-    deal = deal.with_loan(:buyer, :goat, Loan { count: 2, first: 5, last: 30 })
-  }
-
-  if not gone.has(:payment) {
-    is_guaranteed = not gone.has(:guarantee)
-    deal = Deal { ..deal, paid_today: 500, paid_later: 300, due: 40, is_guaranteed }
-  }
-
-  if not gone.has(:advance) { deal.advance = 100 }
-  if not gone.has(:fee) { deal.fee = Fee { amount: 20, payer: :seller } }
-  deal.buyer.gives_lift = not gone.has(:lift)
-  deal
-}
-
-const list_joiners: List<Text> = [" and ", ", ", ", and ", "; ", " plus ", " and then "]
-
-fn pick<T: Copy>(choices: [T], number: u8) -> T { choices[Int(number) % choices.size] }
 
 test "a line of drops takes away just what it lists" (first: Thing, rest: List<(Thing, u8, u8)>) {
   var line = "drop {phrases_for(first)[0]}", gone: List<Thing> = [first]
@@ -489,24 +379,19 @@ test "a loan's end can be worded in many ways" {
   expect written("lend 3 goats {ending}").buyer.lot(:goat).loan == Loan { count: 3, last }
 }
 
-// Returns the deal, or none if the line is turned away.
-fn outcome(line: Str, slate: Deal = Deal {}) -> Deal? {
-  written(line, slate) catch _ { return none }
-}
-
 test "two things that run together are both written, or the line is turned away" {
   things = ["the camel", "Subax", "a goat", "3 goats", "$2", "$7 on day 9", "a lift"]
   glue = each("", "&", "to", "for", "for the", "as", "on", "by", "of", "also", ". Give", ". Pay")
   verb = each("give", "pay", "trade")
   for first in things {
     for second in things {
-      if outcome("{verb} {first} {glue} {second}") is some(deal) {
+      if written_or_none("{verb} {first} {glue} {second}") is some(deal) {
         // Two names for one thing may be run together, as in "the camel Subax".
         is_one_thing = first is "a lift" | "Subax" and second == first
           or [first, second].sorted() == ["Subax", "the camel"]
         is_for_goats = glue.starts_with("for") and first.contains("goat") and second == "a lift"
         other = if is_for_goats { "Hodan gives a lift" } else { second }
-        expect deal == outcome(if is_one_thing { first } else { "{first}, {other}" })
+        expect deal == written_or_none(if is_one_thing { first } else { "{first}, {other}" })
       }
     }
   }
@@ -519,12 +404,17 @@ test "a term has one first day and one last day" {
   (second, second_day) = each(starts)
   term = each("give 2 goats", "lend 2 goats", "pay $5")
   is_a_sum = first == "in 10 days" and second == "from day 10"  // That would be day 20.
-  expect outcome("{term} {first} {second}")
-    == if first_day == second_day and not is_a_sum { outcome("{term} {first}") } else { none }
+  expect written_or_none("{term} {first} {second}")
+    == if first_day == second_day and not is_a_sum {
+      written_or_none("{term} {first}")
+    } else {
+      none
+    }
+
   for (one, one_day) in ends {
     for (other, other_day) in ends {
-      expect outcome("lend 2 goats {one} {other}")
-        == if one_day == other_day { outcome("lend 2 goats {one}") } else { none }
+      expect written_or_none("lend 2 goats {one} {other}")
+        == if one_day == other_day { written_or_none("lend 2 goats {one}") } else { none }
     }
   }
 }
@@ -566,7 +456,7 @@ test "a guarantee covers just what's on the slate, in whatever order the line ha
     ("guarantee $300, pay $500 on day 40", false),
     ("guarantee $300, drop the later payment", false),
   )
-  expect (outcome(line, slate) is not none) == is_true
+  expect (written_or_none(line, slate) is not none) == is_true
 }
 
 test "the loan of an animal can be paid for" {
@@ -590,26 +480,23 @@ const single_terms: List<(Text, Text)> = [
   ("Dualeh pays me $1", "drop my fee"),
 ]
 
-// Each trader sells a camel here, so that there's always something to vouch for.
-const camel_swap = "sell a milk camel for a pack camel"
-
 test "a drop that names one term of one trader takes that away, and leaves all the others" {
   (tale, (term, drop)) = (tales.all[3], each(single_terms))
   terms = single_terms.map(pair => pair.0)
-  full = written_in(tale, "{camel_swap}, {terms.join(", ")}")
-  rest = written_in(tale, "{camel_swap}, {terms.filter(other => other != term).join(", ")}")
-  expect rest != full and written_in(tale, drop, full) == rest
+  full = written("{camel_swap}, {terms.join(", ")}", tale: tale)
+  rest = written("{camel_swap}, {terms.filter(other => other != term).join(", ")}", tale: tale)
+  expect rest != full and written(drop, full, tale) == rest
 }
 
 test "a line can't set and drop the same term, but can set one and drop any other" {
   tale = tales.all[3]
-  swap = written_in(tale, camel_swap)
+  swap = written(camel_swap, tale: tale)
   for (term, own_drop) in single_terms {
     for (_, drop) in single_terms {
       if drop == own_drop {
-        expect written_in(tale, "{term}, {drop}", swap) fails Muddle { .. }
+        expect written("{term}, {drop}", swap, tale) fails Muddle { .. }
       } else {
-        expect written_in(tale, "{term}, {drop}", swap) == written_in(tale, term, swap)
+        expect written("{term}, {drop}", swap, tale) == written(term, swap, tale)
       }
     }
   }
@@ -630,9 +517,9 @@ test "money isn't lent by a trader, nor because it follows a loan of animals" {
 
 test "a lift that names no driver is given by whoever has the lorry" {
   var tale = tales.all[1]
-  expect written_in(tale, "lift") == Deal { buyer: Pledge { gives_lift: true } }
+  expect written("lift", tale: tale) == Deal { buyer: Pledge { gives_lift: true } }
   swap(edit tale.means.seller, edit tale.means.buyer)
-  expect written_in(tale, "lift") == Deal { seller: Pledge { gives_lift: true } }
+  expect written("lift", tale: tale) == Deal { seller: Pledge { gives_lift: true } }
 }
 
 const sentences: List<Text> = [
@@ -670,8 +557,8 @@ test "two sentences that run together do what both say, or the line is turned aw
   gap = each(". ", " ")
   for first in sentences {
     for second in sentences {
-      deal = outcome("{first}{gap}{second}", slate)
-      expect deal is none or deal == outcome(second, written(first, slate))
+      deal = written_or_none("{first}{gap}{second}", slate)
+      expect deal is none or deal == written_or_none(second, written(first, slate))
     }
   }
 }
@@ -697,7 +584,7 @@ test "an animal is lent only if that's said of it, and sold only if it isn't" {
   is_lent = verb == "lend"
     or manner is "on loan" | "as loans" | "to borrow"
     or (lead, verb, manner) == ("lend a camel and", "", "")
-  deal = outcome("{lead} {verb} 4 goats {manner}")
+  deal = written_or_none("{lead} {verb} 4 goats {manner}")
   if deal is some(kept) {
     expect kept.buyer.lot(:goat).loan.count == if is_lent { 4 } else { 0 }
     expect kept.buyer.lot(:goat).sale.count == if is_lent { 0 } else { 4 }
@@ -715,12 +602,13 @@ test "a payment never becomes the broker's loan, however it's worded" {
   lead = each("", "give", "Hodan gets", "drop the goats, give", "lend 0 goats and")
   payment = each("$200", "$200 in advance", "200 dollars in advance", "an advance payment of $200")
   may_be_lent = lead.starts_with("lend") and not payment.contains("payment")
-  expect outcome("{lead} {payment}") == if may_be_lent { none } else { Deal { paid_today: 200 } }
+  expect written_or_none("{lead} {payment}")
+    == if may_be_lent { none } else { Deal { paid_today: 200 } }
 }
 
 test "milk isn't an animal" {
   lead = each("give", "lend", "give the", "pay $5 and", "give 2 goats and their", "drop the")
-  expect outcome("{lead} milk {each("", "today", "to Hodan", "until day 59")}") is none
+  expect written("{lead} milk {each("", "today", "to Hodan", "until day 59")}") fails Muddle { .. }
   expect written("sell {each("a", "1")} milk") == camel_sold
 }
 
@@ -736,7 +624,7 @@ test "a part that's dated by the one before gets that day, or the line is turned
   )
   (term, lead) = each(("pay $5", "on"), ("give 2 goats", "on"), ("lend 2 goats", "from"))
   (opening, slate) = (anchor.replace("N", "{day}"), camel_sold)
-  deal = outcome("{opening} {wording.replace("TERM", term)}", slate)
+  deal = written_or_none("{opening} {wording.replace("TERM", term)}", slate)
   vouching = if wording.contains("vouch") { "vouch," } else { "" }
   meant = written("{opening}, {vouching} {term} {lead} day {day + gap}", slate)
   expect deal == meant or deal is none and day > 0
@@ -749,12 +637,12 @@ test "a loan's end that's counted from its start gets that day, or the line is t
     "until {days} days later from day {first}",
     "from day {first} to {days} days from day {first}",
   )
-  deal = outcome("lend 2 goats {line}")
+  deal = written_or_none("lend 2 goats {line}")
   expect deal is none or deal == written("lend 2 goats from day {first} until day {first + days}")
 }
 
 test "a loan that's for a day isn't taken to run up to that day" {
-  expect outcome("lend 2 goats for {each("now", "tomorrow", "day 20")}") is none
+  expect written("lend 2 goats for {each("now", "tomorrow", "day 20")}") fails Muddle { .. }
   expect written("lend 2 goats for today").buyer.lot(:goat).loan == Loan { count: 2, last: 0 }
 }
 
@@ -775,13 +663,14 @@ test "a drop takes only what has the amount and the day that it names" {
 
   which = named_amount.map(amount => "{amount}") else "the"
   when = named_day.map(first => "on day {first}") else ""
-  expect outcome("drop {which} {noun} {when}", slate) == if left == slate { none } else { left }
+  expect written_or_none("drop {which} {noun} {when}", slate)
+    == if left == slate { none } else { left }
 }
 
 test "a loan can be dropped by its last day, which a sale hasn't got" {
   slate = written("give 2 goats, lend 2 goats until day 9")
   expect written("drop the goats until day 9", slate) == written("give 2 goats")
-  expect outcome("drop the goats until day 8", slate) is none
+  expect written("drop the goats until day 8", slate) fails Muddle { .. }
 }
 
 test "a line that only guarantees things changes no other promise, whatever it names" {
@@ -794,7 +683,7 @@ test "a line that only guarantees things changes no other promise, whatever it n
       // A sum after a trader's vouching is the price, as in "vouch for it for $300".
       is_price = second.contains("300") and (opening.contains("Hodan") or things[..4].has(first))
       if is_price { continue }
-      deal = outcome("{opening} {first}{joiner}{second}", slate) else slate
+      deal = written_or_none("{opening} {first}{joiner}{second}", slate) else slate
       expect Deal { ..deal, is_guaranteed: false, seller: Pledge { ..deal.seller, vouches: false } }
         == slate
     }
@@ -804,7 +693,7 @@ test "a line that only guarantees things changes no other promise, whatever it n
 test "the broker's loan isn't one side of a trade" {
   slate = slate_without([])
   for thing in ["the camel", "Subax", "a goat", "$50"] {
-    expect outcome("{each("I lend $100", "advance 100")} for {thing}", slate) is none
+    expect written("{each("I lend $100", "advance 100")} for {thing}", slate) fails Muddle { .. }
   }
 }
 
@@ -814,13 +703,16 @@ test "only a sale or the later payment can be guaranteed" {
   others = phrases_for(:advance)
     + phrases_for(:lift)
     + ["today's payment", "the payment today", "the camel today", "the loan of the camel"]
-  for thing in others { expect outcome("{opening} {thing}", slate) is none }
+  for thing in others {
+    expect written("{opening} {thing}", slate) fails Muddle { .. }
+  }
+
   expect written("I guarantee it {each("now", "today")}", slate) == slate_without([:vouching])
 }
 
 test "a verb that shares its subject with an earlier one reads as if the name were repeated" {
   (tale, subject) = (tales.all[3], each("Dualeh", "Ifrah", "the buyer", "the broker"))
-  slate = written_in(tale, "{camel_swap}, pay $300 on day 60")
+  slate = written("{camel_swap}, pay $300 on day 60", tale: tale)
   deeds = [
     "gives a goat",
     "gets a young camel and $9",
@@ -835,8 +727,8 @@ test "a verb that shares its subject with an earlier one reads as if the name we
   ]
   for first in deeds {
     for second in deeds {
-      shared = written_in(tale, "{subject} {first} and {second}", slate) catch _ { slate }
-      repeated = written_in(tale, "{subject} {first}, {subject} {second}", slate) catch _ { slate }
+      shared = written("{subject} {first} and {second}", slate, tale) catch _ { slate }
+      repeated = written("{subject} {first}, {subject} {second}", slate, tale) catch _ { slate }
       expect shared == repeated
     }
   }
@@ -858,7 +750,7 @@ test "a lift is written only if the slate can hold all that's said of it" {
     (each("", "today", "tomorrow", "on day 1"), true),
     (each("on day 2", "at the rains", "later", "until day 5", "for 13 days"), false),
   )
-  deal = written_in(tales.all[1], "{driver} {deed} {when}") catch _ { Deal {} }
+  deal = written("{driver} {deed} {when}", tale: tales.all[1]) catch _ { Deal {} }
   expect deal == Deal { buyer: Pledge { gives_lift: is_trader and is_a_lift and is_at_once } }
 }
 
@@ -868,8 +760,11 @@ test "punctuation is passed over, but a sign that means something turns the line
     expect written(line.replace("_", "{mark}")) == written(line.replace("_", " "))
   }
 
-  for sign in "%&+/<=>£€×½".chars { expect outcome(line.replace("_", "{sign}")) is none }
-  expect outcome("pay {each("-50", "-$50", "$-50")}") is none
+  for sign in "%&+/<=>£€×½".chars {
+    expect written(line.replace("_", "{sign}")) fails Muddle { .. }
+  }
+
+  expect written("pay {each("-50", "-$50", "$-50")}") fails Muddle { .. }
 }
 
 test "a verb can come after its thing" {
@@ -908,12 +803,9 @@ test "a price for a sold animal changes only the count or the day that's given w
       if count is not none and not name.contains("#") { continue }
       line = wording.replace("NAME", "{name.replace("#", number)} {when}")
       if side == :buyer and wording.ends_with("$5") {
-        expect written_in(tale, line, slate) fails Muddle {
-          message: "It's the buyer who pays.",
-          ..,
-        }
+        expect written(line, slate, tale) fails Muddle { message: "It's the buyer who pays.", .. }
       } else {
-        expect written_in(tale, line, slate)
+        expect written(line, slate, tale)
           == Deal { ..slate.with_sale(side, animal, sale), paid_today: 5 }
       }
     }
@@ -922,14 +814,15 @@ test "a price for a sold animal changes only the count or the day that's given w
 
 test "one price for several sold animals leaves each sale alone" {
   tale = tales.all[3]
-  slate = written_in(tale, "sell 2 young camels on day 20, a milk camel on day 9, 2 goats on day 3")
+  slate =
+    written("sell 2 young camels on day 20, a milk camel on day 9, 2 goats on day 3", tale: tale)
   herd = each(
     "the young camels and the milk camel",
     "his goats, his milk camel and his young camels",
     "2 of the young camels plus one of his milk camels",
   )
   line = each("pay $5 for {herd}", "{herd} for $5", "sell {herd} for $5")
-  expect written_in(tale, line, slate) == Deal { ..slate, paid_today: 5 }
+  expect written(line, slate, tale) == Deal { ..slate, paid_today: 5 }
 }
 
 test "a sale is written afresh unless a price is named for that very sale" {
@@ -957,37 +850,37 @@ test "a loan, another kind or another giver's sale isn't the sale that's priced"
     )
   )
   expect written("pay $5 for the camel", slate) == written("sell a camel, pay $5", slate)
-  expect outcome("pay $5 for the camels", slate) is none
+  expect written("pay $5 for the camels", slate) fails Muddle { .. }
 }
 
 test "a priced camel needs no kind if the slate sells just one, whoever sells it" {
   tale = tales.all[3]
   line = each("pay $5 for NAME", "NAME for $5", "sell NAME for $5")
     .replace("NAME", each("the camel", "the camels"))
-  others = written_in(tale, "give a goat, lend a milk camel, lend a young camel")
+  others = written("give a goat, lend a milk camel, lend a young camel", tale: tale)
   camels = herd_of(tale).filter(((_, kind)) => kind != :goat)
   for (side, kind) in camels {
     slate = others.with_sale(side, kind, Sale { count: 2, day: 20 })
     if side == :buyer and line.ends_with("$5") {
-      expect written_in(tale, line, slate) fails Muddle { message: "It's the buyer who pays.", .. }
+      expect written(line, slate, tale) fails Muddle { message: "It's the buyer who pays.", .. }
     } else {
-      expect written_in(tale, line, slate) == Deal { ..slate, paid_today: 5 }
+      expect written(line, slate, tale) == Deal { ..slate, paid_today: 5 }
     }
 
     for (owner, second) in camels {
       if second == kind { continue }
       both = slate.with_sale(owner, second, Sale { count: 1 })
-      expect written_in(tale, line, both) fails Muddle { .. }
+      expect written(line, both, tale) fails Muddle { .. }
     }
   }
 
-  expect written_in(tale, line, others) fails Muddle { .. }
+  expect written(line, others, tale) fails Muddle { .. }
 }
 
 test "only a price for the sold camels borrows their kind" {
   tale = tales.all[3]
   line = each("pay $5 for a camel", "sell the camel", "pay $5 for the loan of the camel")
-  expect written_in(tale, line, written_in(tale, "sell 2 young camels")) fails Muddle { .. }
+  expect written(line, written("sell 2 young camels", tale: tale), tale) fails Muddle { .. }
 }
 
 test "a priced animal that both traders keep is the one that's sold, unless both sell it" {
@@ -995,10 +888,10 @@ test "a priced animal that both traders keep is the one that's sold, unless both
   tale.means.buyer.young_camels = 2
   slate = Deal {}.with_sale(each(Side.all), :young_camel, Sale { count: 2, day: 20 })
   line = each("pay $5 for the camels", "pay $5 for the young camels")
-  expect written_in(tale, line, slate) == Deal { ..slate, paid_today: 5 }
-  both = written_in(tale, "Dualeh gives a young camel, Ifrah gives 2 young camels on day 9")
-  expect written_in(tale, line, both) fails Muddle { .. }
-  expect written_in(tale, "pay $5 for Ifrah's camels", both) == Deal { ..both, paid_today: 5 }
+  expect written(line, slate, tale) == Deal { ..slate, paid_today: 5 }
+  both = written("Dualeh gives a young camel, Ifrah gives 2 young camels on day 9", tale: tale)
+  expect written(line, both, tale) fails Muddle { .. }
+  expect written("pay $5 for Ifrah's camels", both, tale) == Deal { ..both, paid_today: 5 }
 }
 
 test "a fee can be worded in many ways, and the buyer pays if nobody is named" {
@@ -1021,14 +914,14 @@ test "a fee of nothing removes the fee, whoever was to pay it" {
 
 test "a fee is dropped only if it has the payer, the sum and the day that are named" {
   line = each("drop Warsame's fee", "drop my fee of $5", "drop my fee on day 40")
-  expect outcome(line, slate_without([])) is none
+  expect written(line, slate_without([])) fails Muddle { .. }
 }
 
 test "a fee on a later day is turned away" {
   fee = each("pay me $20", "Hodan pays me $20", "my fee is $20")
   when = each("on day 1", "tomorrow", "in 30 days", "later", "at the rains", "for 30 days")
-  expect outcome("{fee} {when}") is none
-  expect outcome("sell the camel on day 20, then {fee}") is none
+  expect written("{fee} {when}") fails Muddle { .. }
+  expect written("sell the camel on day 20, then {fee}") fails Muddle { .. }
 }
 
 test "nothing that's meant for the broker goes to a trader, or the other way round" {
@@ -1041,7 +934,7 @@ test "nothing that's meant for the broker goes to a trader, or the other way rou
     each("I pay a fee of $5", "the broker pays me $5", "Hodan pays me $5 from Warsame"),
     each("I guarantee my fee", "lend my $20 fee", "drop the payment my fee"),
   )
-  expect outcome(line, slate_without([])) is none
+  expect written(line, slate_without([])) fails Muddle { .. }
 }
 
 test "a fee can follow any other term" {
@@ -1053,7 +946,9 @@ test "a fee can follow any other term" {
 }
 
 test "a dropped fee that someone is to pay is turned away, as a dropped payment is" {
-  expect outcome("drop the goats and the $20 {each("fee", "payment")} Warsame is to pay") is none
+  expect written(
+    "drop the goats and the $20 {each("fee", "payment")} Warsame is to pay"
+  ) fails Muddle { .. }
 }
 
 test "a loan doesn't cover what's set apart from it" {
