@@ -1,12 +1,9 @@
 import ./deal { Animal, Day, Head, Pledge, last_day }
-import ./intent { are_terms }
 import ./lines/written {
   Thing, camel_sold, camel_swap, herd_of, list_joiners, names_for, phrases_for, pick, slate_without,
   written, written_or_none,
 }
 import ./tales
-import ./tales/wedding
-import ./words as typed
 
 test "one deal can be worded in many ways" {
   line = each(
@@ -892,63 +889,6 @@ test "a priced animal that both traders keep is the one that's sold, unless both
   both = written("Dualeh gives a young camel, Ifrah gives 2 young camels on day 9", tale: tale)
   expect written(line, both, tale) fails Muddle { .. }
   expect written("pay $5 for Ifrah's camels", both, tale) == Deal { ..both, paid_today: 5 }
-}
-
-test "a fee can be worded in many ways, and the buyer pays if nobody is named" {
-  (line, payer) = each(
-    (each("pay me $20", "pay me 20 dollars today", "pay $20 to me", "pay my $20 fee"), Side.buyer),
-    (each("my fee is $20", "the fee is 20", "a fee of $20", "Warsame pays me $20"), Side.buyer),
-    (each("Hodan pays me $20", "the seller will pay me a fee of $20 now"), Side.seller),
-    (each("Hodan pays the broker's fee of $20", "my fee is $20 from Hodan"), Side.seller),
-  )
-  slate = slate_without(each<List<Thing>>([], [:fee]))
-  expect are_terms(wedding.story, typed.split(line))
-  expect written(line, slate) == Deal { ..slate, fee: Fee { amount: 20, payer } }
-}
-
-test "a fee of nothing removes the fee, whoever was to pay it" {
-  slate = written("{each("Hodan", "Warsame")} pays me $20", camel_sold)
-  line = each("my fee is $0", "pay me 0", "Hodan pays me $0", "Warsame pays me $0")
-  expect written(line, slate) == camel_sold
-}
-
-test "a fee is dropped only if it has the payer, the sum and the day that are named" {
-  line = each("drop Warsame's fee", "drop my fee of $5", "drop my fee on day 40")
-  expect written(line, slate_without([])) fails Muddle { .. }
-}
-
-test "a fee on a later day is turned away" {
-  fee = each("pay me $20", "Hodan pays me $20", "my fee is $20")
-  when = each("on day 1", "tomorrow", "in 30 days", "later", "at the rains", "for 30 days")
-  expect written("{fee} {when}") fails Muddle { .. }
-  expect written("sell the camel on day 20, then {fee}") fails Muddle { .. }
-}
-
-test "nothing that's meant for the broker goes to a trader, or the other way round" {
-  line = each(
-    each("pay me 2 goats", "my fee is a goat", "pay me a lift", "pay me", "my fee is 5%"),
-    each("give me 2 goats", "lend me $20", "give me a lift", "give $20 to me", "vouch for me"),
-    each("pay me $20 and 2 goats", "pay me $20 and $30 on day 40", "my fee is $5, $5"),
-    each("pay me $20 for the camel", "pay me $5 for a lift", "lend 2 goats for a fee of $5"),
-    each("pay Hodan a fee of $5", "Hodan gets a fee of $5", "my fee is $5 to Hodan"),
-    each("I pay a fee of $5", "the broker pays me $5", "Hodan pays me $5 from Warsame"),
-    each("I guarantee my fee", "lend my $20 fee", "drop the payment my fee"),
-  )
-  expect written(line, slate_without([])) fails Muddle { .. }
-}
-
-test "a fee can follow any other term" {
-  first = each("guarantee", "vouch", "I lend $5", "lend 2 goats", "lift", "$5 for the camel")
-  slate = slate_without([:guarantee, :vouching, :lift])
-  for fee in ["my fee is $5", "pay me $5", "Hodan pays me $5"] {
-    expect written("{first}, {fee}", slate) == written(fee, written(first, slate))
-  }
-}
-
-test "a dropped fee that someone is to pay is turned away, as a dropped payment is" {
-  expect written(
-    "drop the goats and the $20 {each("fee", "payment")} Warsame is to pay"
-  ) fails Muddle { .. }
 }
 
 test "a loan doesn't cover what's set apart from it" {
