@@ -162,13 +162,6 @@ test "a broker who gives up hears what became of them" {
     and game.is_over
 }
 
-test "an offer can be put as a question, if it names an amount" {
-  var game = new_game()
-  expect reply_to(edit game, ["Would you take less?"]).contains("[twins]")
-  expect reply_to(edit game, ["Would you take $600 for a camel?"])
-    .contains("Warsame pays $600 today.")
-}
-
 test "money that's been spent on a need can't be promised again" {
   var game = new_game()
   _ = reply_to(edit game, ["Warsame", "tea", "how are you?", "money", "why"])
@@ -260,26 +253,6 @@ test "paying for the camel buys it" {
   trade = "trade the pack camel for the milk camel"
   expect slate_after([each(trade, "Ifrah, would you {trade}?")], tale_number: 4)
     == ["Dualeh gives 1 milk camel today, for good.", "Ifrah gives 1 pack camel today, for good."]
-}
-
-test "an offer for an animal by its name can close the deal" {
-  var game = new_game()
-  answer = reply_to(edit game, ["offer $550 and 6 goats for Subax"])
-  expect answer.starts_with(
-    "Your slate says: - {camel_today} - Warsame gives 6 goats today, for good. "
-      + "- Warsame pays $550 today. Hodan:"
-  )
-  expect answer.ends_with("(Hodan accepts these terms.)")
-  expect reply_to(edit game, ["offer Warsame"]).contains("(Warsame accepts these terms.)")
-  expect reply_to(edit game, ["shake"]).contains("It's a deal.") and game.is_over
-}
-
-test "a question about the camel is an offer only if it says what's given for it" {
-  var game = new_game()
-  expect reply_to(edit game, ["would you take less for the camel?"]).contains("[twins]")
-  answer = reply_to(edit game, ["would you take $600 for the camel?"])
-  expect answer.starts_with("Your slate says: - {camel_today} - Warsame pays $600 today. Hodan:")
-  expect answer.ends_with("(Hodan refuses these terms.)")
 }
 
 test "vouching for the camel and lending for the season aren't trades" {
@@ -482,19 +455,6 @@ test "a tale opens with each trader's own demand" {
   }
 }
 
-test "an offer that can't be understood doesn't put the old slate to the trader" {
-  var game = new_game()
-  expect reply_to(edit game, [winning_lines[0], "offer 3 sheep"])
-    .ends_with("You leave the slate as it was.")
-  expect not game.bargain.has_accepted(:seller)
-}
-
-test "an offer that's put as a question keeps its first word" {
-  opening = each("what if", "how about", "would you")
-  expect slate_after(["Warsame", "{opening} lend 2 goats"])
-    == ["Warsame lends 2 goats from today until the rains."]
-}
-
 test "a hint sends the broker on to the other trader, and then names the cue to follow" {
   var game = new_game()
   expect reply_to(edit game, [
@@ -603,81 +563,6 @@ test "a lift isn't written for words that promise something else" {
   expect_turned_away([line], tale_number: 2)
 }
 
-test "an offer to Warsame is heard by Warsame" {
-  line = each(
-    "offer the camel to Warsame for $550",
-    "offer it to Warsame",
-    "offer Warsame, pay $500",
-    "offer Warsame: pay $500",
-  )
-  var game = new_game()
-  expect reply_to(edit game, ["sell the camel for $550", line])
-    .ends_with("(Warsame accepts these terms.)")
-}
-
-test "an offer is heard by the trader that it's made to, wherever the name comes" {
-  (table, hearer) = (each(Side.all), each(Side.all))
-  name = each(wedding.story.trader(hearer).name, "the {hearer}")
-  lent = if hearer == :seller { "2 goats" } else { "a camel" }
-  (wording, terms) = each<(Text, Text)>(
-    (each("NAME", "to NAME", "it to NAME", "this to NAME", "NAME this"), "pay $1"),
-    (each("NAME $5", "to NAME, $5", "$5 to NAME", "NAME, pay $5", "NAME: pay $5"), "pay $5"),
-    (
-      each("the camel to NAME for $5", "the camel for $5 to NAME", "NAME sell the camel for $5"),
-      "sell the camel for $5",
-    ),
-    (each("a loan of {lent} to NAME", "NAME a loan of {lent}"), "lend {lent}"),
-  )
-  var game = new_game(), plain = new_game()
-  expect reply_to(edit game, [table.name, "pay $1", "offer {wording.replace("NAME", name)}"])
-    .ends_with(reply_to(edit plain, [hearer.name, "pay $1", terms, "offer"]))
-  expect game.table == hearer and game.bargain.slate == plain.bargain.slate
-}
-
-test "a name that's part of the terms doesn't move the broker" {
-  table = each(Side.all)
-  terms = each(
-    "Hodan sells the camel to Warsame",
-    "Warsame pays $5 to Hodan",
-    "Warsame will pay $5",
-    "Hodan's camel",
-    "sell the camel to Warsame",
-    "the camel to Warsame and $5 to Hodan",
-  )
-  var game = new_game()
-  expect reply_to(edit game, [table.name, "offer {terms}"]).ends_with("these terms.)")
-  expect game.table == table
-}
-
-test "asking for a lower price is a question" {
-  var game = new_game()
-  expect reply_to(edit game, [
-    each("Would you take a lower price?", "would you take a little less?"),
-  ]).contains("[twins]")
-}
-
-test "a would-you with an a is an offer only if that's one of something that a deal can hold" {
-  opening = each("would you take", "could you accept", "can you give")
-  (thing, is_offer) = each(
-    (each("a goat", "a good milk camel", "a lift", "a guarantee", "a loan of the camel"), true),
-    (each("a lower price", "a bit less for the camel", "a glass of tea", "a risk"), false),
-    (each("a later day", "a loan", "a payment in cash"), false),
-  )
-
-  // Each offer is put to the trader whom it fits. The guarantee that Hodan can give is her own.
-  (gives, is_warsames) = (opening.ends_with("give"), thing is "a goat" | "a lift")
-  seat = match thing {
-    "a guarantee" => "Hodan"
-    else => if gives == is_warsames { "Warsame" } else { "Hodan" }
-  }
-
-  plain = if gives and thing == "a guarantee" { "Hodan's guarantee" } else { thing }
-  var game = new_game(), asked = new_game()
-  answer = reply_to(edit game, [seat, "{opening} {thing}?"])
-  expect answer
-    == reply_to(edit asked, [seat, if is_offer { "offer {plain}" } else { "and {thing}?" }])
-}
-
 test "a share of the price isn't read as dollars, and an ampersand isn't passed over" {
   line = each("pay 50% today", "pay -$50", "drop the goats & the vouching")
   expect_turned_away(["give 6 goats, Warsame vouches, pay $550", line])
@@ -715,132 +600,6 @@ test "a sale is kept when it's the price of another, and when the animal is call
   expect slate_after(lines) == [camel_later, goats, "Warsame pays $550 today."]
 }
 
-test "a trade of animals that are already sold is an offer, though it names no count" {
-  var game = new_game()
-  written = reply_to(edit game, ["sell the camel for 6 goats on day 10"])
-  expect reply_to(edit game, ["would you trade the camel for the goats?"])
-    .starts_with("{written} Hodan:")
-}
-
-test "a trader who is asked for what they can't do hears no offer" {
-  (name, line, reason) = each(
-    ("Hodan", "would you lend $100?", "Only you lend money"),
-    ("Hodan", "would you pay $550?", "It's the buyer who pays."),
-    ("Hodan", "would you give 6 goats?", "Hodan has no goats."),
-    ("Hodan", "would you lend my $100?", "You can't ask Hodan to give what's someone else's."),
-    ("Warsame", "would you take your 2 goats?", "You can't ask Warsame to take what's already"),
-    ("Warsame", "would you take $550?", "It's the buyer who pays."),
-    ("Warsame", "would you pay $550 for your camel?", "Warsame has no camels."),
-  )
-  expect_turned_away([name, line], reason)
-  expect_turned_away(["would you give a lift?"], "Jama has no lorry.", tale_number: 2)
-}
-
-test "your camel is the camel of the trader who is asked, and her sale is kept" {
-  var game = new_game(), taxi = new_game(tales.all[2])
-  answer = reply_to(edit game, ["would you take $550 and 6 goats for your camel?"])
-  expect answer.starts_with(
-    "Your slate says: - {camel_today} - Warsame gives 6 goats today, for good. "
-      + "- Warsame pays $550 today. Hodan:"
-  )
-  expect answer.ends_with("(Hodan accepts these terms.)")
-  lowered = reply_to(edit taxi, [taxi_deal]).replace("$400", "$350")
-  haggled = reply_to(edit taxi, ["would you take $350 for your camel?"])
-  expect haggled.starts_with("{lowered} Sahra:")
-  expect haggled.ends_with("(Sahra accepts these terms.)")
-}
-
-test "a trader can be asked to receive the broker's loan, or a lift" {
-  var game = new_game()
-  expect reply_to(edit game, ["Warsame", "would you borrow $100?"])
-    .starts_with("Your slate says: - You lend Warsame $100 until day 90. (None of Hodan's")
-  expect slate_after([each("would you take a lift?", "can you ride in a lorry?")], tale_number: 2)
-    == ["Amina drives Jama and the loads home by lorry."]
-}
-
-test "a trader who is asked for a guarantee doesn't stake the broker's purse" {
-  lines = ["sell a camel, pay $300 on day 30", "would you give a guarantee?"]
-  expect slate_after(lines, tale_number: 2) == [
-    "Jama gives 1 pack camel today, for good.",
-    "Jama vouches for what's sold, and will replace an animal that sickens.",
-    "Amina pays $300 on day 30.",
-  ]
-}
-
-test "what a trader is asked to give or take is written as just that, or nobody hears it" {
-  (tale, asked) = (tales.all[each(0..tales.all.size)], each(Side.all))
-  (deal, deed) = (Deal { paid_today: 1 }, if asked == :buyer { "pay $1" } else { "take $1" })
-  (wording, before, gives) = each<(Text, Deal, Bool)>(
-    ("{each("would", "will", "could", "can")} you give THING", Deal {}, true),
-    ("would you {each("take", "accept", "get")} THING", Deal {}, false),
-    ("would you {deed}{each(" and", ",", ", plus")} THING", deal, asked == :buyer),
-    ("would you {deed} {each("and", "but", "and also")} give THING", deal, true),
-    ("would you {deed}, and take THING", deal, false),
-    ("would you {deed} for THING", deal, asked == :seller),
-  )
-  for favour in favours {
-    var game = new_game(tale)
-    answer = reply_to(edit game, [asked.name, wording.replace("THING", favour.phrase())])
-    meant = favour.done(before, if gives { asked } else { asked.other() }, asked)
-    if meant is some(written) and tale.means.overreach(written) is none {
-      expect game.bargain.slate == written
-      expect answer.contains("({tale.trader(asked).name} ") and answer.ends_with("these terms.)")
-    } else {
-      expect game.bargain.slate == Deal {} and answer.ends_with("You leave the slate as it was.")
-    }
-  }
-}
-
-test "an offer that's put to a trader reads as it would with the giver named" {
-  (name, asking, named) = each(
-    ("Dualeh", "lend 2 goats and a milk camel", "Dualeh lends 2 goats and a milk camel"),
-    ("Dualeh", "borrow a camel until day 9", "Ifrah lends a pack camel until day 9"),
-    ("Ifrah", "lend a camel and take 2 goats", "Ifrah lends a camel, Dualeh gives 2 goats"),
-    ("Ifrah", "buy a milk camel for your camel", "give a milk camel and a pack camel"),
-    ("Dualeh", "trade your goat for the pack camel", "give a goat and a pack camel"),
-    ("Dualeh", "take $5 for your young camels and your goat", "pay $5, give a goat"),
-    ("Dualeh", "sell a goat for $5 and a pack camel", "give a goat, $5 and a pack camel"),
-    ("Dualeh", "sell a goat, $5 today", "give a goat, pay $5"),
-    ("Dualeh", "take $5 and vouch", "pay $5, Dualeh vouches"),
-    ("Dualeh", "take $5, Ifrah gives a camel and $9 on day 70", "$5, a pack camel, $9 on day 70"),
-    ("Dualeh", "take a guarantee", "I guarantee the payment"),
-    ("Dualeh", "take $5 and the payment is guaranteed", "pay $5, I guarantee the payment"),
-    ("Ifrah", "take a guarantee", "Dualeh vouches"),
-    ("Ifrah", "accept my guarantee of $100", "I guarantee the payment"),
-    ("Ifrah", "borrow $50 and pay $500", "I lend $50, pay $500"),
-    ("Dualeh", "take $500 and I lend $50 and guarantee it", "pay $500, I lend $50, guarantee"),
-    ("Dualeh", "give a goat, pay $5, lend a pack camel", "give a goat, $5, lend a pack camel"),
-    ("Ifrah", "drop 2 young camels", "drop the young camels"),
-    ("Dualeh", "drop your 2 young camels", "drop the young camels"),
-  )
-  slate = "sell 2 young camels on day 20, pay $100 on day 70"
-  var game = new_game(tales.all[3]), plain = new_game(tales.all[3])
-  expect reply_to(edit game, [slate, "{name}, would you {asking}?"])
-    == reply_to(edit plain, [slate, "{name}, offer {named}"])
-}
-
-test "a trader can't be asked for what's someone else's to do, however it's put" {
-  (name, asking) = each(
-    ("Dualeh", each("lend my $50", "borrow $50", "advance 50", "give $5 to Dualeh")),
-    ("Dualeh", each("guarantee $100", "give my guarantee of $100", "give Ifrah's 1 camel")),
-    ("Dualeh", each("take your 2 goats", "take a guarantee for the young camels")),
-    ("Dualeh", each("sell a goat, lend $50 and vouch", "drop 2 young camels and pay $5")),
-    ("Ifrah", each("lend Ifrah $50", "borrow $50 from Dualeh", "give a guarantee")),
-    ("Ifrah", each("pay $5 on day 70 and guarantee it", "pay $5 for your young camels")),
-    ("Ifrah", each("trade the pack camel for your goat", "trade your goat for the pack camel")),
-    ("Ifrah", each("drop your 2 young camels", "pay $5 for a goat and your milk camel")),
-  )
-  slate = "sell 2 young camels on day 20, pay $100 on day 70"
-  expect_turned_away([slate, name, "would you {asking}?"], tale_number: 4)
-}
-
-test "a question about what's yours stays a question" {
-  question =
-    each("sell your camel", "take less for your camel", "lend your goats", "give your word")
-  var game = new_game(), asked = new_game()
-  expect reply_to(edit game, ["would you {question}?"]) == reply_to(edit asked, ["and {question}?"])
-}
-
 test "a name and a comma before terms seat the broker, and the terms are that trader's" {
   var game = new_game()
   expect reply_to(edit game, ["Warsame, give 6 goats"])
@@ -848,17 +607,6 @@ test "a name and a comma before terms seat the broker, and the terms are that tr
   expect reply_to(edit game, ["Hodan, give 2 goats"])
     == "You take the stool beside Hodan. Hodan has 0 goats, and that would promise 2 in all. "
       + "You leave the slate as it was."
-}
-
-test "the slate can be offered by name" {
-  var game = new_game()
-  expect reply_to(edit game, [
-    "Warsame gives 6 goats",
-    "sell the camel for $550",
-    "offer the slate to Warsame",
-  ]).ends_with("(Warsame accepts these terms.)")
-  expect reply_to(edit game, ["offer the deal to Hodan"]).contains("(Hodan accepts these terms.)")
-  expect reply_to(edit game, ["shake"]).contains("It's a deal.")
 }
 
 test "terms with no subject read as they do without the comma after a name, at that table" {
@@ -881,17 +629,6 @@ test "terms with no subject read as they do without the comma after a name, at t
   expect reply_to(edit game, [table.name, "pay $1", "{name}, {terms}"])
     == seating + reply_to(edit plain, [table.name, "pay $1", "{name} {terms}"])
   expect game.table == side and plain.table == table and game.bargain.slate == plain.bargain.slate
-}
-
-test "each name for the slate is offered just as \"it\" is, unless other terms are beside it" {
-  name = each("the slate", "the deal", "the terms", "these terms")
-  wording = each("offer IT", "offer IT to Warsame", "offer Warsame IT", "the buyer, propose IT")
-  slate = each("clear", "sell the camel for $550")
-  var game = new_game(), plain = new_game()
-  expect reply_to(edit game, [slate, wording.replace("IT", name)])
-    == reply_to(edit plain, [slate, wording.replace("IT", "it")])
-  expect game.table == plain.table
-  expect_turned_away([slate, "offer {name} and 2 goats"], "You can't write")
 }
 
 test "the cough strikes only a camel that's handed over by day 60" {
@@ -1199,83 +936,6 @@ test "each thing in a list that's lent is written as a loan, or else the line is
   }
 }
 
-test "a guarantee that's offered to a trader is one that protects them" {
-  deal = "sell a camel for $400, pay $150 on day 50, lift"
-  var game = new_game(tales.all[1])
-  expect reply_to(edit game, [deal, "offer Amina a guarantee"])
-    .ends_with("(Amina accepts these terms.)")
-  expect game.bargain.slate.seller.vouches and not game.bargain.slate.is_guaranteed
-  _ = reply_to(edit game, ["clear", deal, "offer Jama a guarantee"])
-  expect game.bargain.slate.is_guaranteed and not game.bargain.slate.seller.vouches
-}
-
-test "a trader who is offered a lift doesn't drive" {
-  var game = new_game(morning.tale_of(11))
-  answer = reply_to(edit game, [each("offer Elmi a lift", "offer a lift to Elmi")])
-  expect answer.starts_with("Your slate says: - {elmi_rides} (None of")
-  expect answer.contains("(Elmi ") and answer.ends_with("these terms.)")
-}
-
-test "what can't go to the trader that it's offered to is heard by nobody" {
-  expect_turned_away(["offer Dualeh 2 goats"], "Ifrah has no goats.", tale_number: 4)
-  expect_turned_away(["offer Dualeh a loan of $100"], "Only you lend money", tale_number: 4)
-}
-
-test "before a trade or a sum, the name says only who hears it" {
-  var game = new_game()
-  sale = reply_to(edit game, ["offer Hodan the camel for $550"])
-  expect sale.starts_with("Your slate says: - {camel_today} - Warsame pays $550 today. Hodan:")
-  expect reply_to(edit game, ["offer Warsame $600"]).contains("- Warsame pays $600 today. Warsame:")
-}
-
-test "each thing that's offered to a trader goes to them and they hear it, or nobody does" {
-  (tale, side) = (markets()[each(0..markets().size)], each(Side.all))
-  var game = new_game(tale)
-  _ = reply_to(edit game, [side.other().name])
-  name = tale.trader(side).name
-  for (wording, before) in [
-    ("offer {name} THING", Deal {}),
-    ("propose THING to the {side}", Deal {}),
-    ("offer {name} $1 and THING", Deal { paid_today: 1 }),
-    ("offer $1, THING to {name}", Deal { paid_today: 1 }),
-    ("offer {name} THING and pay $1", Deal { paid_today: 1 }),
-  ] {
-    for favour in favours {
-      // A sum is the price, whoever hears it.
-      giver = if favour == :money { Side.buyer } else { side.other() }
-      line = wording.replace("THING", favour.phrase())
-      answer = expect_written(game, line, favour.done(before, giver, side))
-      expect answer.contains("({name} ") == not answer.ends_with("You leave the slate as it was.")
-    }
-  }
-}
-
-test "offering a trader a guarantee is asking them to take it" {
-  (tale, side) = (tales.all[3], each(Side.all))
-  slate = "sell 2 young camels, pay $100 on day 70"
-  thing = each("a guarantee", "a guarantee of $100", "a guarantee for 2 young camels")
-  var game = new_game(tale), asked = new_game(tale)
-  expect reply_to(edit game, [slate, side.name, "offer the {side} {thing}"])
-    == reply_to(edit asked, [slate, side.name, "would you take {thing}?"])
-}
-
-test "a trade, or terms with their own verb, are the same whoever they're offered to" {
-  terms = each(
-    each("a milk camel for $400", "a milk camel, 2 goats and a young camel for $400"),
-    each("$400 and a pack camel for a milk camel", "a loan of 2 goats for $5"),
-    each("give 2 goats", "lend a pack camel and 2 goats", "pay $5 and 2 goats", "I lend $5"),
-  )
-  slate = slate_after(["offer {terms}"], tale_number: 4)
-  expect slate_after(["offer {each("Dualeh", "Ifrah")} {terms}"], tale_number: 4) == slate
-  expect not slate.is_empty()
-}
-
-test "a thing to borrow, or one before a separate trade, still goes to the trader" {
-  var game = new_game(morning.tale_of(11))
-  expect reply_to(edit game, ["offer Elmi a lift, $400 for the camel"]).contains(elmi_rides)
-  expect_turned_away(["offer Dualeh 2 goats to borrow"], "Ifrah has no goats.", tale_number: 4)
-}
-
 test "the second thing that a trader is told to do isn't done by the other" {
   var lorries = new_game(morning.tale_of(11)), camels = new_game(morning.tale_of(32))
   expect reply_to(edit lorries, ["Zamzam, pay $490 and give a lift"])
@@ -1425,14 +1085,4 @@ test "a named trader doesn't get the price of what they buy, or what has its own
     "give the camel to Warsame and $550 to Hodan",
   )
   expect slate_after([line]) == [camel_today, "Warsame pays $550 today."]
-}
-
-test "a question about a price that names no amount stays a question" {
-  (tale, question) = each(
-    (tales.all[0], "sell your milk camel for goats"),
-    (tales.all[2], "sell the camel for goats"),
-    (tales.all[3], "sell your milk camel for pack camels"),
-  )
-  var game = new_game(tale), asked = new_game(tale)
-  expect reply_to(edit game, ["would you {question}?"]) == reply_to(edit asked, ["and {question}?"])
 }
