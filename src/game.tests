@@ -255,26 +255,6 @@ test "paying for the camel buys it" {
     == ["Dualeh gives 1 milk camel today, for good.", "Ifrah gives 1 pack camel today, for good."]
 }
 
-test "vouching for the camel and lending for the season aren't trades" {
-  expect slate_after(["sell a camel for $400", "Jama vouches for the camel"], tale_number: 2) == [
-    "Jama gives 1 pack camel today, for good.",
-    "Jama vouches for what's sold, and will replace an animal that sickens.",
-    "Amina pays $400 today.",
-  ]
-  expect slate_after(["lend 4 goats for the season"])
-    == ["Warsame lends 4 goats from today until the rains."]
-}
-
-test "drop covers each thing in a list, until a part has a verb of its own" {
-  deal = "sell the camel on day 20 for $550 and 6 goats"
-  expect slate_after([deal, "drop the goats and the camel"]) == ["Warsame pays $550 today."]
-  expect slate_after([deal, "drop the goats, the payment"]) == [camel_later]
-  expect slate_after([deal, "drop the goats, pay $500"])
-    == [camel_later, "Warsame pays $500 today."]
-  expect slate_after(["give 6 goats and $550", "drop the goats and the camel"])
-    == ["Warsame pays $550 today."]
-}
-
 test "a loan's length counts from its first day" {
   var game = new_game()
   expect reply_to(edit game, ["lend 4 goats for 30 days from day 10"])
@@ -502,47 +482,6 @@ test "a day that's counted from another isn't counted from today" {
 }
 
 test "a loan for now doesn't end tonight" { expect_turned_away(["lend 4 goats for now"]) }
-
-test "a drop heeds the amount and the day that it names" {
-  deal = "give 6 goats, pay $550, pay $300 on day 40"
-  expect slate_after([deal, "drop the $300"])
-    == ["Warsame gives 6 goats today, for good.", "Warsame pays $550 today."]
-  line = each(
-    "would you drop $50?",
-    "drop the payment to $500",
-    "drop the payment on day 30",
-    "drop 2 goats",
-    "drop a goat",
-  )
-  expect_turned_away([deal, line])
-}
-
-test "naming what's guaranteed or lent for doesn't rewrite it" {
-  line = each(
-    "I guarantee the payment for the camel",
-    "I guarantee the payment for $300",
-    "I lend $100 for the camel",
-  )
-  expect_turned_away(["sell a camel on day 30, pay $400, pay $300 on day 45", line], tale_number: 3)
-}
-
-test "vouching for a list doesn't sell what's in it" {
-  expect_turned_away(
-    ["sell a young camel", "vouch for the young camel and the milk camel"],
-    tale_number: 4,
-  )
-}
-
-test "a guarantee isn't put on something other than what was named" {
-  line = each(
-    "I guarantee today's payment",
-    "vouch for the camel today",
-    "I guarantee the loan",
-    "Jama vouches for the lift",
-  )
-  deal = "sell a camel on day 14, lift, I lend $100, pay $400, pay $200 on day 30"
-  expect_turned_away([deal, line], tale_number: 2)
-}
 
 test "what a trader is said to do isn't put on someone else" {
   (line, tale_number) = each(

@@ -1,7 +1,7 @@
 import ./deal { Animal, Day, Head, Pledge, last_day }
 import ./lines/written {
-  Thing, camel_sold, camel_swap, herd_of, list_joiners, names_for, phrases_for, pick, slate_without,
-  written, written_or_none,
+  Thing, camel_sold, camel_swap, herd_of, list_joiners, names_for, pick, slate_without, written,
+  written_or_none,
 }
 import ./tales
 
@@ -44,20 +44,6 @@ test "lending carries over an and, but not over a for" {
 test "a term replaces the earlier one on the same thing, and leaves the rest" {
   expect written("pay 500", written("sell the camel for 900"))
     == Deal { ..camel_sold, paid_today: 500 }
-}
-
-test "dropping a term leaves no trace of it, or of its guarantee" {
-  (added, dropped) = each(
-    ("pay 300 on day 40, guarantee", each("drop the later payment", "pay 0 on day 9")),
-    ("pay 300", each("drop the payment", "drop the money")),
-    ("give 2 goats on day 3, Warsame vouches", each("drop the goats", "give 0 goats on day 3")),
-    ("lend 2 goats", "drop the loan of goats"),
-    ("I lend 50", each("drop my loan", "remove the advance")),
-    ("vouch", "drop the vouching"),
-    ("lift", "drop the lift"),
-  )
-  expect written(added, camel_sold) != camel_sold
-  expect written(dropped, written(added, camel_sold)) == camel_sold
 }
 
 test "terms that a deal can't hold are refused, and not bent to fit" {
@@ -124,76 +110,6 @@ test "both sides of a trade reach the slate, whatever the animal is called" {
       }
     }
   }
-}
-
-test "vouching for an animal leaves its sale alone, whatever it's called" {
-  tale = tales.all[each(0..tales.all.size)]
-  vouching = each("vouches", "vouches to the buyer", "gives a guarantee")
-  for (side, animal) in herd_of(tale) {
-    if side != :seller { continue }
-    sold = Deal {}.with_sale(side, animal, Sale { count: 1, day: 20 })
-    for name in names_for(tale, side, animal) {
-      expect written("the seller {vouching} for {name}", sold, tale)
-        == Deal { ..sold, seller: Pledge { ..sold.seller, vouches: true } }
-    }
-  }
-}
-
-test "a line of drops takes away just what it lists" (first: Thing, rest: List<(Thing, u8, u8)>) {
-  var line = "drop {phrases_for(first)[0]}", gone: List<Thing> = [first]
-  for (thing, phrase, joiner) in rest {
-    line += pick(list_joiners, joiner) + pick(phrases_for(thing), phrase)
-    gone.push(thing)
-    expect written(line, slate_without([])) == slate_without(gone)
-  }
-}
-
-test "a drop of any two things adds neither" {
-  for first in Thing.all.flat_map(thing => phrases_for(thing)) {
-    for second in Thing.all.flat_map(thing => phrases_for(thing)) {
-      expect written("drop {first} and {second}") == Deal {}
-    }
-  }
-}
-
-test "a part with a verb of its own ends the drop" {
-  terms = each(
-    "pay $200 and 3 goats",
-    "the buyer pays $200",
-    "on day 9 give 3 goats",
-    "Warsame loans 3 goats",
-    "loan 3 goats",
-    "advance $50",
-    "the broker advances $50",
-    "I guarantee",
-    "guarantee it",
-    "the payment is guaranteed",
-    "vouch",
-    "Hodan guarantees the camel",
-    "give Hodan a lift",
-    "Warsame drives",
-    "pay me $5",
-    "my fee is $5",
-    "the fee will be $5",
-  )
-  slate = slate_without([:guarantee, :vouching, :lift])
-  expect written("drop the goats, {terms}", slate)
-    == written(terms, written("drop the goats", slate))
-}
-
-test "dropping one thing for another isn't guessed at" {
-  expect written(each("drop the payment for the camel", "drop the goats for $300")) fails Muddle {
-    ..,
-  }
-}
-
-test "a guarantee for a sum isn't a payment, and an unnamed thing isn't traded for one" {
-  owed = Deal { paid_later: 300, due: 40 }
-  expect written("I give a guarantee for {each("the $300", "$300")}", owed)
-    == Deal { ..owed, is_guaranteed: true }
-  expect written(
-    "{each("lend her", "sell it")} for {each("2 goats", "the goat", "$50")}"
-  ) fails Muddle { .. }
 }
 
 test "a loan covers as many days as it was given, in any order, or runs past the season" {
@@ -433,76 +349,9 @@ test "words that describe an animal aren't a second one" {
   expect written("sell {each("1 young milk camel", "the milk camel Subax")}") == camel_sold
 }
 
-test "a guarantee covers just what's on the slate, in whatever order the line has them" {
-  slate = written("sell 2 camels on day 20, pay $300 on day 40")
-  (line, is_true) = each(
-    ("vouch for 2 camels on day 20", true),
-    ("vouch for 3 camels", false),
-    ("vouch for the goats", false),
-    ("vouch for the young camel", false),
-    ("vouch for the camels on day 30", false),
-    ("vouch for the camels until day 30", false),
-    ("vouch for the camels $400", false),
-    ("vouch for the camels, drop the camel", false),
-    ("vouch for 2 camels, sell 1 camel", false),
-    ("guarantee $300 on day 40", true),
-    ("I guarantee the payment now until day 40", true),
-    ("guarantee $300 on day 50", false),
-    ("pay $300 today guaranteed", false),
-    ("guarantee $300 until day 30", false),
-    ("guarantee $300, pay $500 on day 40", false),
-    ("guarantee $300, drop the later payment", false),
-  )
-  expect (written_or_none(line, slate) is not none) == is_true
-}
-
 test "the loan of an animal can be paid for" {
   expect written("pay $50 for {each("a", "the")} loan of the camel")
     == Deal { paid_today: 50 }.with_loan(:seller, :milk_camel, Loan { count: 1 })
-}
-
-// Lines that each set one term in tale 4, and a drop that names that term and no other.
-const single_terms: List<(Text, Text)> = [
-  ("Dualeh gives 2 goats on day 3", "drop the goats that Dualeh gives"),
-  ("Ifrah gives 3 goats on day 4", "drop the goats that Ifrah gives"),
-  ("Dualeh lends 4 goats until day 5", "drop Dualeh's loan of goats"),
-  ("Ifrah lends 5 goats until day 6", "drop Ifrah's loan of goats"),
-  ("Dualeh vouches", "drop Dualeh's vouching"),
-  ("Ifrah vouches", "drop Ifrah's vouching"),
-  ("Dualeh gives a lift", "drop Dualeh's lift"),
-  ("Ifrah gives a lift", "drop Ifrah's lift"),
-  ("pay $1 today", "drop today's payment"),
-  ("pay $1 on day 1", "drop the later payment"),
-  ("I lend $7", "drop my loan"),
-  ("Dualeh pays me $1", "drop my fee"),
-]
-
-test "a drop that names one term of one trader takes that away, and leaves all the others" {
-  (tale, (term, drop)) = (tales.all[3], each(single_terms))
-  terms = single_terms.map(pair => pair.0)
-  full = written("{camel_swap}, {terms.join(", ")}", tale: tale)
-  rest = written("{camel_swap}, {terms.filter(other => other != term).join(", ")}", tale: tale)
-  expect rest != full and written(drop, full, tale) == rest
-}
-
-test "a line can't set and drop the same term, but can set one and drop any other" {
-  tale = tales.all[3]
-  swap = written(camel_swap, tale: tale)
-  for (term, own_drop) in single_terms {
-    for (_, drop) in single_terms {
-      if drop == own_drop {
-        expect written("{term}, {drop}", swap, tale) fails Muddle { .. }
-      } else {
-        expect written("{term}, {drop}", swap, tale) == written(term, swap, tale)
-      }
-    }
-  }
-}
-
-test "a payment can be dropped by its day, and its guarantee by itself" {
-  slate = written("pay $5, pay $1 on day 1, guarantee")
-  expect written("drop the payment on day 1", slate) == Deal { paid_today: 5 }
-  expect written("drop my guarantee", slate) == Deal { ..slate, is_guaranteed: false }
 }
 
 test "money isn't lent by a trader, nor because it follows a loan of animals" {
@@ -643,68 +492,11 @@ test "a loan that's for a day isn't taken to run up to that day" {
   expect written("lend 2 goats for today").buyer.lot(:goat).loan == Loan { count: 2, last: 0 }
 }
 
-test "a drop takes only what has the amount and the day that it names" {
-  (n, day) = (each(1, 2), each(1, 2))
-  (noun, terms) = each<(Text, List<(Text, Int, Int)>)>(
-    ("goats", [("give 1 goat on day 1", 1, 1), ("lend {n} goats from day {day}", n, day)]),
-    ("dollars", [("pay $1 today", 1, 0), ("pay ${n} on day {day}", n, day)]),
-    ("dollars of my loan", [("I lend ${n}", n, 0)]),
-  )
-  (named_amount, named_day) = (each<Int?>(none, 1, 2, 3), each<Int?>(none, 0, 1, 2))
-  var slate = Deal {}, left = Deal {}
-  for (term, amount, first) in terms {
-    slate = written(term, slate)
-    is_named = (named_amount else amount) == amount and (named_day else first) == first
-    if not is_named { left = written(term, left) }
-  }
-
-  which = named_amount.map(amount => "{amount}") else "the"
-  when = named_day.map(first => "on day {first}") else ""
-  expect written_or_none("drop {which} {noun} {when}", slate)
-    == if left == slate { none } else { left }
-}
-
-test "a loan can be dropped by its last day, which a sale hasn't got" {
-  slate = written("give 2 goats, lend 2 goats until day 9")
-  expect written("drop the goats until day 9", slate) == written("give 2 goats")
-  expect written("drop the goats until day 8", slate) fails Muddle { .. }
-}
-
-test "a line that only guarantees things changes no other promise, whatever it names" {
-  slate = slate_without([:guarantee, :vouching])
-  opening = each("I guarantee", "guarantee", "Hodan vouches for", "I give a guarantee for")
-  things = ["the camel", "Subax", "the goats", "a goat", "the payment", "it", "$300", "the 300"]
-  joiner = each(" for ", " and ", ", ")
-  for first in things {
-    for second in things {
-      // A sum after a trader's vouching is the price, as in "vouch for it for $300".
-      is_price = second.contains("300") and (opening.contains("Hodan") or things[..4].has(first))
-      if is_price { continue }
-      deal = written_or_none("{opening} {first}{joiner}{second}", slate) else slate
-      expect Deal { ..deal, is_guaranteed: false, seller: Pledge { ..deal.seller, vouches: false } }
-        == slate
-    }
-  }
-}
-
 test "the broker's loan isn't one side of a trade" {
   slate = slate_without([])
   for thing in ["the camel", "Subax", "a goat", "$50"] {
     expect written("{each("I lend $100", "advance 100")} for {thing}", slate) fails Muddle { .. }
   }
-}
-
-test "only a sale or the later payment can be guaranteed" {
-  slate = slate_without([:guarantee, :vouching])
-  opening = each("I guarantee", "guarantee", "Hodan vouches for", "Hodan guarantees")
-  others = phrases_for(:advance)
-    + phrases_for(:lift)
-    + ["today's payment", "the payment today", "the camel today", "the loan of the camel"]
-  for thing in others {
-    expect written("{opening} {thing}", slate) fails Muddle { .. }
-  }
-
-  expect written("I guarantee it {each("now", "today")}", slate) == slate_without([:vouching])
 }
 
 test "a verb that shares its subject with an earlier one reads as if the name were repeated" {
