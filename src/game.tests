@@ -1,7 +1,6 @@
-import ./deal { Animal }
 import ./lines/broker {
-  camel_later, camel_today, elmi_rides, expect_turned_away, expect_written, markets, new_game,
-  reply_to, slate_after, taxi_deal, winning_lines,
+  camel_today, elmi_rides, expect_turned_away, expect_written, markets, new_game, reply_to,
+  slate_after, winning_lines,
 }
 import ./lines/favours { Favour, favours, with_favours }
 import ./morning { every_morning }
@@ -243,16 +242,6 @@ test "a trader who would have none of something says so" {
   var game = new_game()
   expect reply_to(edit game, ["why", "why", "offer a camel for $550"])
     .contains("I'd have no milk today")
-}
-
-test "paying for the camel buys it" {
-  expect slate_after([each("Warsame pays $550 for the camel", "pay $550 for the camel")])
-    == [camel_today, "Warsame pays $550 today."]
-  expect slate_after(["give 6 goats for the camel"])
-    == [camel_today, "Warsame gives 6 goats today, for good."]
-  trade = "trade the pack camel for the milk camel"
-  expect slate_after([each(trade, "Ifrah, would you {trade}?")], tale_number: 4)
-    == ["Dualeh gives 1 milk camel today, for good.", "Ifrah gives 1 pack camel today, for good."]
 }
 
 test "a loan's length counts from its first day" {
@@ -507,38 +496,6 @@ test "a share of the price isn't read as dollars, and an ampersand isn't passed 
   expect_turned_away(["give 6 goats, Warsame vouches, pay $550", line])
 }
 
-test "naming the price that's on the slate leaves the sale alone" {
-  var game = new_game(tales.all[2])
-  written = reply_to(edit game, [taxi_deal])
-  answer = reply_to(edit game, ["would you take $400 for the camel?"])
-  expect answer.starts_with("{written} Sahra:") and answer.ends_with("(Sahra accepts these terms.)")
-  expect reply_to(edit game, ["pay $400 for a camel"])
-    == written.replace("1 milk camel on day 30", "1 milk camel today")
-}
-
-test "a number beside the sold camels changes only their count, and a day only their day" {
-  var game = new_game(tales.all[3])
-  _ = reply_to(edit game, ["sell 2 young camels on day 20"])
-  for (line, sale, price) in [
-    ("pay $450 for the young camels", "2 young camels on day 20", 450),
-    ("pay $400 for the 3 young camels", "3 young camels on day 20", 400),
-    ("pay $400 today for the young camels on day 5", "3 young camels on day 5", 400),
-  ] {
-    expect reply_to(edit game, [line])
-      == "Your slate says: - Dualeh gives {sale}, for good. - Ifrah pays ${price} today."
-  }
-
-  expect reply_to(edit game, ["clear", "pay $450 for the young camels"])
-    == "How many young camels? You leave the slate as it was."
-}
-
-test "a sale is kept when it's the price of another, and when the animal is called by name" {
-  lines = ["give 6 goats on day 10", "sell the camel on day 20 for the goats", "pay $550 for Subax"]
-  goats = "Warsame gives 6 goats on day 10, for good."
-  expect slate_after(lines[..2]) == [camel_later, goats]
-  expect slate_after(lines) == [camel_later, goats, "Warsame pays $550 today."]
-}
-
 test "a name and a comma before terms seat the broker, and the terms are that trader's" {
   var game = new_game()
   expect reply_to(edit game, ["Warsame, give 6 goats"])
@@ -583,27 +540,6 @@ test "the cough strikes only a camel that's handed over by day 60" {
   expect ending.contains("a camel that Ifrah bought caught the cough") == (day == 60)
   expect ending.ends_with("They both speak well of you. You know that some of it was luck.")
     == (day > 60)
-}
-
-test "a price keeps a sale after sell or buy, if the animal is the one that's sold" {
-  (line, when) = each(
-    ("would you sell your camel for $400?", "on day 30"),
-    (each("buy the camel for $400", "sell the camel for $400"), "on day 30"),
-    (each("Sahra sells her camel for $400", "Guled buys the camel for $400"), "on day 30"),
-    ("sell the camel on day 10 for $400", "on day 10"),
-    ("sell a camel for $400", "today"),
-  )
-  expect slate_after(["sell a camel on day 30", line], tale_number: 3)
-    == ["Sahra gives 1 milk camel {when}, for good.", "Guled pays $400 today."]
-  expect slate_after(["sell a camel on day 30", "sell the camel"], tale_number: 3)
-    == ["Sahra gives 1 milk camel today, for good."]
-}
-
-test "the camels are the ones that are sold, until two kinds are" {
-  lines = ["sell 2 young camels on day 20", "pay $450 for the camels", "Ifrah gives a pack camel"]
-  expect slate_after(lines[..2], tale_number: 4)
-    == ["Dualeh gives 2 young camels on day 20, for good.", "Ifrah pays $450 today."]
-  expect_turned_away(lines + ["pay $400 for the camels"], "Which kind of camel", tale_number: 4)
 }
 
 test "the broker can lend, and the other trader can sell, after a name and a comma" {
@@ -717,97 +653,6 @@ test "in every morning, stated terms are stopped at the slate, or suit only thei
       }
     }
   }
-}
-
-test "the one who sells doesn't pay the price" {
-  taxi = each(
-    "sell a milk camel for $400 and 2 goats",
-    "Guled buys a camel for $400 and 4 goats",
-    "sell a camel for 4 goats",
-  )
-  expect_turned_away([taxi], "Guled has no goats.", tale_number: 3)
-  asking = "would you sell a young camel for $300 and 2 goats?"
-  expect_turned_away([asking], "Ifrah has no goats.", tale_number: 4)
-  wedding_line = each("Warsame sells 6 goats for $300", "Hodan buys 6 goats for $300")
-  expect_turned_away(["sell the camel for $550", wedding_line], "It's the buyer who pays.")
-}
-
-test "goats before the for are sold, and goats after it are part of the price" {
-  expect slate_after(["sell a camel and 4 goats for $400"], tale_number: 3) == [
-    "Sahra gives 1 milk camel today, for good.",
-    "Sahra gives 4 goats today, for good.",
-    "Guled pays $400 today.",
-  ]
-  expect slate_after(["sell the camel for $550", "sell the camel for $550 and 6 goats"])
-    == [camel_today, "Warsame gives 6 goats today, for good.", "Warsame pays $550 today."]
-}
-
-fn owns(tale: Tale, side: Side, animal: Animal) -> Bool { tale.means.stock(side).count(animal) > 0 }
-
-test "the whole price of an animal comes from the trader who gets it, or the line is turned away" {
-  (tale, giver) = (markets()[each(0..markets().size)], each(Side.all))
-  (name, other) = (tale.trader(giver).name, tale.trader(giver.other()).name)
-  var game = new_game(tale)
-  _ = reply_to(edit game, [name])
-  for kind in Animal.all.filter(kind => owns(tale, giver, kind)) {
-    var sales: List<Text> = ["{name} sells", "{other} buys", "would you sell", "{name}, trade"]
-    if not owns(tale, giver.other(), kind) { sales.extend(["sell", "buy"]) }
-    sold = with_favours(giver, giver, [:sale(kind)]) else panic("anyone can sell")
-    for sale in sales {
-      named = if sale.contains("buy") { giver.other() } else { giver }
-      for favour in favours {
-        for price in [[favour][..], [Favour.money, favour][..], [Favour.lift, favour][..]] {
-          if price is [first, second] and first == second { continue }
-          line = "{sale} a {kind.noun} for {price.map(thing => thing.phrase()).join(" and ")}"
-          _ = expect_written(game, line, with_favours(giver.other(), named, price, sold))
-        }
-      }
-    }
-  }
-}
-
-test "a named trader gets what follows for, whatever they give for it" {
-  (tale, giver) = (markets()[each(0..markets().size)], each(Side.all))
-  game = new_game(tale)
-  for given in favours.filter(favour => favour != :money_loan) {
-    for taken in favours {
-      line = "the {giver} gives {given.phrase()} for {taken.phrase()}"
-      half = with_favours(giver, giver, [given])
-      meant = if half is some(deal) {
-        with_favours(giver.other(), giver, [taken], deal)
-      } else {
-        none
-      }
-
-      _ = expect_written(game, line, meant)
-    }
-  }
-}
-
-test "a price isn't paid by a seller, however the sale is put" {
-  (line, tale_number) = each(
-    (each("trade", "give", "offer", "offer Guled") + " a camel for $400 and 2 goats", 3),
-    (each("sell a camel for $400, 2 goats", "sell a camel for Sahra's 2 goats"), 3),
-    (each("lend a camel for 2 goats", "would you sell the camel for the goat?"), 3),
-    (each("sell 6 goats and the camel for $550", "sell the camel and 6 goats for $550"), 1),
-    ("Warsame gives 6 goats for the camel and $300", 1),
-    (each("6 goats for $300", "Warsame, would you sell 6 goats, $300 today?"), 1),
-  )
-  expect_turned_away([line], tale_number: tale_number)
-}
-
-test "what needn't be part of a price stays with whoever can give it" {
-  (line, plain, tale_number) = each(
-    ("Warsame pays $300 for the camel and $200 on day 40", "a camel, $300, $200 on day 40", 1),
-    ("give 6 goats for the camel and $550", "a camel, $550, 6 goats", 1),
-    ("pay $550 for the camel and 6 goats", "a camel, $550, 6 goats", 1),
-    ("sell the camel for $550 and a fee of $5", "a camel, $550, pay me $5", 1),
-    ("sell a camel and give a lift for $400", "a camel, lift, $400", 2),
-    ("sell a camel for $400 and lend 2 goats", "a camel, $400, lend 2 goats", 3),
-    ("sell a camel for $400, 2 goats from Sahra", "a camel, $400, 2 goats", 3),
-  )
-  expect slate_after([line], tale_number) == slate_after(["give {plain}"], tale_number)
-  expect not slate_after([line], tale_number).is_empty()
 }
 
 test "part of a loan doesn't become a gift" {

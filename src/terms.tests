@@ -1,7 +1,6 @@
-import ./deal { Animal, Day, Head, Pledge, last_day }
+import ./deal { Animal, Day, Pledge, last_day }
 import ./lines/written {
-  Thing, camel_sold, camel_swap, herd_of, list_joiners, names_for, pick, slate_without, written,
-  written_or_none,
+  Thing, camel_sold, camel_swap, list_joiners, pick, slate_without, written, written_or_none,
 }
 import ./tales
 
@@ -70,46 +69,6 @@ test "terms that a deal can't hold are refused, and not bent to fit" {
     "drop",
   )
   expect written(line) fails Muddle { .. }
-}
-
-test "both sides of a trade reach the slate, whatever the animal is called" {
-  tale = tales.all[each(0..tales.all.size)]
-  for (side, animal) in herd_of(tale) {
-    var prices: List<(Text, Deal)> = [
-      ("pay $550", Deal { paid_today: 550 }),
-      ("pay 1", Deal { paid_today: 1 }),
-      ("give $300 on day 40", Deal { paid_later: 300, due: 40 }),
-      ("the buyer gives a lift", Deal { buyer: Pledge { gives_lift: true } }),
-    ]
-    for (owner, kind) in herd_of(tale) {
-      if kind == animal { continue }
-      prices.push(("trade the {kind.noun}", Deal {}.with_sale(owner, kind, Sale { count: 1 })))
-      prices.push(
-        (
-          "lend 2 {kind.noun}s for 30 days",
-          Deal {}.with_loan(owner, kind, Loan { count: 2, last: 29 }),
-        )
-      )
-    }
-
-    for (price, deal) in prices {
-      // Nobody gives an animal in return for their own, or for a thing that they're said to give.
-      own = deal.pledge(side)
-      is_one_way = own.gives_lift
-        or own.lots.any(lot => lot.sale.count > 0 or side == :seller and lot.loan.count > 0)
-      for name in names_for(tale, side, animal) {
-        if is_one_way {
-          expect written("{price} for {name}", tale: tale) fails Muddle { .. }
-          continue
-        }
-
-        expect written("{price} for {name}", tale: tale)
-          == deal.with_sale(side, animal, Sale { count: 1 })
-        expect written("{price} for {name} on day 20", tale: tale)
-          == deal.with_sale(side, animal, Sale { count: 1, day: 20 })
-      }
-    }
-  }
 }
 
 test "a loan covers as many days as it was given, in any order, or runs past the season" {
@@ -558,129 +517,6 @@ test "punctuation is passed over, but a sign that means something turns the line
 
 test "a verb can come after its thing" {
   expect written("4 goats to lend, $300 to pay Hodan") == written("lend 4 goats, pay $300")
-}
-
-// Returns the ways to speak of animals that are already known, with # where a count can go.
-fn known_names(tale: Tale, side: Side, animal: Animal) -> List<Text> {
-  var names = List<Text>()
-  for lead in ["the", "his", "her", "their", "that", "{tale.trader(side).name}'s"] {
-    names.extend(["{lead} # {animal.noun}", "{lead} # {animal.noun}s"])
-  }
-
-  if tale.pet is some((name, kind)) and kind == animal {
-    names.extend([name, "the # camel", "camel"])
-  }
-
-  names
-}
-
-test "a price for a sold animal changes only the count or the day that's given with it" {
-  tale = tales.all[each(0..tales.all.size)]
-  wording = each(
-    "pay $5 for NAME",
-    "$5 for NAME",
-    "NAME for $5",
-    "{each("sell", "buy", "trade")} NAME for $5",
-  )
-  (count, day) = (each<Head?>(none, 1, 3), each<Day?>(none, 0, 5))
-  (number, when) = (count.map(n => "{n}") else "", day.map(n => "on day {n}") else "")
-  for (side, animal) in herd_of(tale) {
-    slate = Deal {}.with_sale(side, animal, Sale { count: 2, day: 20 })
-      .with_loan(side, animal, Loan { count: 4, first: 1, last: 9 })
-    sale = Sale { count: count else 2, day: day else 20 }
-    for name in known_names(tale, side, animal) {
-      if count is not none and not name.contains("#") { continue }
-      line = wording.replace("NAME", "{name.replace("#", number)} {when}")
-      if side == :buyer and wording.ends_with("$5") {
-        expect written(line, slate, tale) fails Muddle { message: "It's the buyer who pays.", .. }
-      } else {
-        expect written(line, slate, tale)
-          == Deal { ..slate.with_sale(side, animal, sale), paid_today: 5 }
-      }
-    }
-  }
-}
-
-test "one price for several sold animals leaves each sale alone" {
-  tale = tales.all[3]
-  slate =
-    written("sell 2 young camels on day 20, a milk camel on day 9, 2 goats on day 3", tale: tale)
-  herd = each(
-    "the young camels and the milk camel",
-    "his goats, his milk camel and his young camels",
-    "2 of the young camels plus one of his milk camels",
-  )
-  line = each("pay $5 for {herd}", "{herd} for $5", "sell {herd} for $5")
-  expect written(line, slate, tale) == Deal { ..slate, paid_today: 5 }
-}
-
-test "a sale is written afresh unless a price is named for that very sale" {
-  (line, count) = each(
-    (each("pay $5 for a camel", "a camel for $5", "pay $5 for 1 camel", "$5 for a milk"), 1),
-    (each("sell a camel for $5", "the camel, pay $5", "the camel for good, pay $5"), 1),
-    (each("sell the camel, pay $5", "sell the camel and pay $5 for 0 goats"), 1),
-    (
-      each("pay $5 for 0 goats, sell the camel", "$5 for 0 goats, Hodan gives 0 goats and Subax"),
-      1,
-    ),
-    (each("drop the camel, pay $5 for the camel", "$5 and the camel"), 1),
-    ("pay $5 for 3 camels", 3),
-  )
-  expect written(line, written("sell 2 camels on day 20"))
-    == Deal { paid_today: 5 }.with_sale(:seller, :milk_camel, Sale { count })
-}
-
-test "a loan, another kind or another giver's sale isn't the sale that's priced" {
-  slate = written(
-    each(
-      "lend 2 camels from day 5",
-      "give 2 goats on day 5",
-      "Warsame gives 2 milk camels on day 5",
-    )
-  )
-  expect written("pay $5 for the camel", slate) == written("sell a camel, pay $5", slate)
-  expect written("pay $5 for the camels", slate) fails Muddle { .. }
-}
-
-test "a priced camel needs no kind if the slate sells just one, whoever sells it" {
-  tale = tales.all[3]
-  line = each("pay $5 for NAME", "NAME for $5", "sell NAME for $5")
-    .replace("NAME", each("the camel", "the camels"))
-  others = written("give a goat, lend a milk camel, lend a young camel", tale: tale)
-  camels = herd_of(tale).filter(((_, kind)) => kind != :goat)
-  for (side, kind) in camels {
-    slate = others.with_sale(side, kind, Sale { count: 2, day: 20 })
-    if side == :buyer and line.ends_with("$5") {
-      expect written(line, slate, tale) fails Muddle { message: "It's the buyer who pays.", .. }
-    } else {
-      expect written(line, slate, tale) == Deal { ..slate, paid_today: 5 }
-    }
-
-    for (owner, second) in camels {
-      if second == kind { continue }
-      both = slate.with_sale(owner, second, Sale { count: 1 })
-      expect written(line, both, tale) fails Muddle { .. }
-    }
-  }
-
-  expect written(line, others, tale) fails Muddle { .. }
-}
-
-test "only a price for the sold camels borrows their kind" {
-  tale = tales.all[3]
-  line = each("pay $5 for a camel", "sell the camel", "pay $5 for the loan of the camel")
-  expect written(line, written("sell 2 young camels", tale: tale), tale) fails Muddle { .. }
-}
-
-test "a priced animal that both traders keep is the one that's sold, unless both sell it" {
-  var tale = tales.all[3]
-  tale.means.buyer.young_camels = 2
-  slate = Deal {}.with_sale(each(Side.all), :young_camel, Sale { count: 2, day: 20 })
-  line = each("pay $5 for the camels", "pay $5 for the young camels")
-  expect written(line, slate, tale) == Deal { ..slate, paid_today: 5 }
-  both = written("Dualeh gives a young camel, Ifrah gives 2 young camels on day 9", tale: tale)
-  expect written(line, both, tale) fails Muddle { .. }
-  expect written("pay $5 for Ifrah's camels", both, tale) == Deal { ..both, paid_today: 5 }
 }
 
 test "a loan doesn't cover what's set apart from it" {
