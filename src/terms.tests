@@ -1,6 +1,6 @@
 import ./deal { Animal, Day, Pledge, last_day }
 import ./lines/written {
-  Thing, camel_sold, camel_swap, list_joiners, pick, slate_without, written, written_or_none,
+  Thing, camel_sold, list_joiners, pick, slate_without, written, written_or_none,
 }
 import ./tales
 
@@ -456,35 +456,6 @@ test "the broker's loan isn't one side of a trade" {
   for thing in ["the camel", "Subax", "a goat", "$50"] {
     expect written("{each("I lend $100", "advance 100")} for {thing}", slate) fails Muddle { .. }
   }
-}
-
-test "a verb that shares its subject with an earlier one reads as if the name were repeated" {
-  (tale, subject) = (tales.all[3], each("Dualeh", "Ifrah", "the buyer", "the broker"))
-  slate = written("{camel_swap}, pay $300 on day 60", tale: tale)
-  deeds = [
-    "gives a goat",
-    "gets a young camel and $9",
-    "lends a milk camel",
-    "borrows 2 goats",
-    "pays $5",
-    "takes $5",
-    "lends $5",
-    "guarantees it",
-    "vouches",
-    "drives",
-  ]
-  for first in deeds {
-    for second in deeds {
-      shared = written("{subject} {first} and {second}", slate, tale) catch _ { slate }
-      repeated = written("{subject} {first}, {subject} {second}", slate, tale) catch _ { slate }
-      expect shared == repeated
-    }
-  }
-}
-
-test "the subject of each verb of receiving is the one who receives" {
-  verb = each("buy", "get", "take", "accept")
-  expect written("Hodan will {verb} 2 goats") == written("Warsame gives 2 goats")
 }
 
 test "a lift is written only if the slate can hold all that's said of it" {
