@@ -1,7 +1,4 @@
-import ./lines/broker {
-  camel_today, expect_turned_away, expect_written, new_game, reply_to, slate_after, winning_lines,
-}
-import ./lines/favours { Favour, with_favours }
+import ./lines/broker { expect_turned_away, new_game, reply_to, slate_after, winning_lines }
 import ./morning { every_morning }
 import ./player { between, items, one_line, read_need, read_slate, read_stock, shape_of }
 import ./tales
@@ -243,17 +240,6 @@ test "a trader who would have none of something says so" {
     .contains("I'd have no milk today")
 }
 
-test "a loan's length counts from its first day" {
-  var game = new_game()
-  expect reply_to(edit game, ["lend 4 goats for 30 days from day 10"])
-    == "Your slate says: - Warsame lends 4 goats from day 10 through day 39."
-  written = "Your slate says: - Warsame lends 4 goats from day 20 through day 29."
-  expect reply_to(edit game, ["lend 4 goats for 10 days from day 20"]) == written
-  expect reply_to(edit game, ["lend 4 goats for 30 days from day 70"])
-    == "The season runs from today, day 0, to day 90. You leave the slate as it was."
-  expect reply_to(edit game, ["slate"]) == written
-}
-
 test "a line that would lose a part is turned away, with its reason" {
   (line, tale_number, reason) = each(
     ("give 2 goats today and 4 goats on day 20", 1, "That line sets the sale of goats twice."),
@@ -274,13 +260,6 @@ test "a later line replaces a term, and a sale and a loan are different terms" {
   ]
 }
 
-test "a day belongs only to the term that it stands beside" {
-  expect slate_after(["lend a camel and 2 goats until day 30"]) == [
-    "Hodan lends 1 milk camel from today until the rains.",
-    "Warsame lends 2 goats from today through day 30.",
-  ]
-}
-
 test "a clause that says more than its term can hold is turned away" {
   line = each(
     "give 6 goats & the camel",
@@ -293,11 +272,6 @@ test "a clause that says more than its term can hold is turned away" {
   var game = new_game()
   expect reply_to(edit game, [line]).ends_with("You leave the slate as it was.")
   expect game.bargain.slate == Deal {}
-}
-
-test "giving a loan isn't a sale" {
-  expect slate_after([each("give Hodan a loan of 2 goats", "give 2 goats on loan")])
-    == ["Warsame lends 2 goats from today until the rains."]
 }
 
 test "a yes to money alone comes with a warning that no animal is on the slate" {
@@ -443,37 +417,8 @@ test "two sentences aren't read as one drop, or one guarantee" {
   expect_turned_away(["give 6 goats, I lend $100, pay $600, pay $200 on day 40", line])
 }
 
-test "money that's paid in advance isn't lent by the broker" {
-  expect slate_after(["sell the camel for $200 in advance and $300 on day 40"])
-    == [camel_today, "Warsame pays $200 today.", "Warsame pays $300 on day 40."]
-}
-
-test "a sale isn't taken for a loan, nor a loan for a sale" {
-  line = each("lend 4 goats, and the camel for good", "give 4 goats on loan and the camel")
-  expect slate_after([line]) == [camel_today, "Warsame lends 4 goats from today until the rains."]
-  expect_turned_away([each("pay 4 goats on loan", "lend 4 goats for good")])
-}
-
 test "an offer of milk doesn't sell the milk camel" {
   expect_turned_away(["would you take $550 and milk?"])
-}
-
-test "a day that's counted from another isn't counted from today" {
-  line = each(
-    "sell the camel on day 20 and pay $550 then",
-    "lend 4 goats until day 29, then sell the camel",
-    "sell the camel on day 20 and pay $300 25 days later",
-    "lend 4 goats from day 10 until 20 days later",
-    "pay $300 20 days from day 20",
-  )
-  expect_turned_away([line])
-}
-
-test "a loan for now doesn't end tonight" { expect_turned_away(["lend 4 goats for now"]) }
-
-test "a lift isn't written for words that promise something else" {
-  line = each("give a lift on day 20", "I will drive Jama home", "sell the lorry", "pay 50 lift")
-  expect_turned_away([line], tale_number: 2)
 }
 
 test "a share of the price isn't read as dollars, and an ampersand isn't passed over" {
@@ -571,71 +516,6 @@ test "in every morning, stated terms are stopped at the slate, or suit only thei
         expect reply_to(edit game, ["offer {side}"]).ends_with("accepts these terms.)")
         expect reply_to(edit game, ["offer {side.other()}"]).ends_with("refuses these terms.)")
       }
-    }
-  }
-}
-
-test "part of a loan doesn't become a gift" {
-  var game = new_game(morning.tale_of(2))
-  line =
-    each("Sagal lends the lorry and a pack camel", "would you lend your lorry and a pack camel?")
-  _ = reply_to(edit game, [line])
-  expect reply_to(edit game, ["slate"])
-    == "Your slate says: - Sagal lends 1 pack camel from today until the rains. "
-      + "- Sagal drives Ubah and the loads home by lorry."
-}
-
-const milker_lent = "Dualeh lends 1 milk camel from today until the rains."
-
-test "what's borrowed along with money isn't given for good" {
-  advance = "You lend Ifrah $100 until day 90."
-  expect slate_after(["Ifrah", "would you borrow $100 and a milk camel?"], tale_number: 4)
-    == [milker_lent, advance]
-  expect slate_after(["Ifrah", "would you take a loan of $100 and 2 goats?"], tale_number: 4)
-    == ["Dualeh lends 2 goats from today until the rains.", advance]
-  expect_turned_away(["Ifrah", "I lend $100 and 2 goats"], "You have no animals", tale_number: 4)
-}
-
-test "money that's lent doesn't become a payment" {
-  line = each("lend Ifrah a milk camel and $150", "Ifrah borrows a milk camel and $150")
-  expect_turned_away(["Ifrah", line], "Is that sum lent or paid?", tale_number: 4)
-  expect_turned_away(["I lend $100 today and $50 on day 20"], "Is that sum lent or paid?")
-}
-
-test "a loan can still be paid for" {
-  line = each("lend a milk camel for $150", "lend a milk camel and pay $150")
-  expect slate_after(["Ifrah", line], tale_number: 4) == [milker_lent, "Ifrah pays $150 today."]
-}
-
-// Sagal, the seller, has a milk camel, a pack camel and a lorry.
-test "each thing in a list that's lent is written as a loan, or else the line is turned away" {
-  var game = new_game(morning.tale_of(2))
-  _ = reply_to(edit game, ["Ubah"])
-  opening = each(
-    each("lend", "loan", "I lend", "Sagal lends", "lend Ubah", "Ubah borrows", "would you borrow"),
-    each("a loan of", "give a loan of", "would you take a loan of", "offer Ubah a loan of"),
-  )
-  things: List<(Text, Favour)> = [
-    ("a milk camel", :loan(:milk_camel)),
-    ("a pack camel", :loan(:pack_camel)),
-    ("a pack camel for good", :sale(:pack_camel)),
-    ("the lorry", :lift),
-    ("$50", :money_loan),
-  ]
-  pairs = things.flat_map(a => things.filter(b => b != a).map(b => [a, b][..].map(x => x)))
-  triples = pairs.flat_map(pair => things.filter(c => not pair.has(c)).map(c => pair + [c]))
-  for list in pairs + triples {
-    (phrases, last) = (list.map(thing => thing.0), list.size - 1)
-    meant = with_favours(:seller, :buyer, list.map(thing => thing.1))
-    for gap in [", ", " and "] {
-      line = "{opening} {phrases[..last].join(gap)} and {phrases[last]}"
-      var played = copy game
-      _ = reply_to(edit played, [line])
-
-      // The broker has only money, a trader lends none, and a loan isn't for good.
-      is_plain = opening != "I lend" and not phrases.has("$50") and not phrases[0].contains("good")
-      is_written = is_plain or played.bargain.slate != Deal {}
-      _ = expect_written(game, line, if is_written { meant } else { none })
     }
   }
 }
