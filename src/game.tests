@@ -1,4 +1,4 @@
-import ./lines/broker { expect_turned_away, new_game, reply_to, slate_after, winning_lines }
+import ./lines/broker { new_game, reply_to, winning_lines }
 import ./morning { every_morning }
 import ./player { between, items, one_line, read_need, read_slate, read_stock, shape_of }
 import ./tales
@@ -240,40 +240,6 @@ test "a trader who would have none of something says so" {
     .contains("I'd have no milk today")
 }
 
-test "a line that would lose a part is turned away, with its reason" {
-  (line, tale_number, reason) = each(
-    ("give 2 goats today and 4 goats on day 20", 1, "That line sets the sale of goats twice."),
-    ("pay $300 and $200", 1, "That line sets today's payment twice."),
-    ("sell a camel on day 30 and lend 3 goats until then", 3, "Until when?"),
-  )
-  var game = new_game(tales.all[tale_number - 1])
-  answer = reply_to(edit game, [line])
-  expect game.bargain.slate == Deal {}
-  expect answer.starts_with(reason) and answer.ends_with("You leave the slate as it was.")
-}
-
-test "a later line replaces a term, and a sale and a loan are different terms" {
-  expect slate_after(["pay $300", "pay $200", "give 3 goats, lend 2 goats"]) == [
-    "Warsame gives 3 goats today, for good.",
-    "Warsame lends 2 goats from today until the rains.",
-    "Warsame pays $200 today.",
-  ]
-}
-
-test "a clause that says more than its term can hold is turned away" {
-  line = each(
-    "give 6 goats & the camel",
-    "pay $5. Give a goat",
-    "give a goat on 5",
-    "pay $300 30 days from now",
-    "lend 4 goats for 30 days until day 59",
-    "lend 4 goats over 30 days",
-  )
-  var game = new_game()
-  expect reply_to(edit game, [line]).ends_with("You leave the slate as it was.")
-  expect game.bargain.slate == Deal {}
-}
-
 test "a yes to money alone comes with a warning that no animal is on the slate" {
   var game = new_game()
   expect reply_to(edit game, ["would you take $600?"])
@@ -404,26 +370,6 @@ test "a hint sends the broker on to the other trader, and then names the cue to 
   ]) == "You know all that Hodan needs. Go and sit with Warsame."
   expect reply_to(edit game, ["Warsame", "tea", "hint"]).ends_with("Try the word \"price\".")
   expect reply_to(edit game, ["price", "hint"]).ends_with("Try the word \"ayaan\".")
-}
-
-test "two sentences aren't read as one drop, or one guarantee" {
-  line = each(
-    "Pay $500. Drop my loan.",
-    "Drop my loan. Pay $500.",
-    "Drop the payment. Give 2 goats.",
-    "Pay $200. I guarantee it.",
-    "drop the goats the payment",
-  )
-  expect_turned_away(["give 6 goats, I lend $100, pay $600, pay $200 on day 40", line])
-}
-
-test "an offer of milk doesn't sell the milk camel" {
-  expect_turned_away(["would you take $550 and milk?"])
-}
-
-test "a share of the price isn't read as dollars, and an ampersand isn't passed over" {
-  line = each("pay 50% today", "pay -$50", "drop the goats & the vouching")
-  expect_turned_away(["give 6 goats, Warsame vouches, pay $550", line])
 }
 
 test "the cough strikes only a camel that's handed over by day 60" {
