@@ -1,3 +1,4 @@
+// Tests of whole deals, and a model of whole lines. Each kind of term has its own tests in lines/.
 import ./deal { Animal, Day, Pledge }
 import ./lines/written { camel_sold, list_joiners, pick, written }
 
