@@ -43,10 +43,18 @@ for word in hodan 'goat,' the 1; do
 done
 
 # So is a line of terms in which each word could send the reader back over the rest.
+#   long_terms OPENING REPEATED ENDING EXPECTED
+# In tale 1, this types OPENING, then REPEATED 300,000 times, then ENDING, and expects the reply to
+# contain EXPECTED. It then pours Hodan's tea, to see that the game goes on. So if the line leaves
+# her table, ENDING needs a second line that goes back.
 long_terms() {
-  { printf '1\n%s ' "$1"; yes "$2" | head -n 300000 | tr '\n' ' '; printf '%s\ntea\n' "$3"; } \
-    | timeout 30 "$PROGRAM" > out
-  grep -q Cardamom out && grep -q "$4" out || { cat out; exit 1; }
+  opening=$1 repeated=$2 ending=$3 expected=$4
+  {
+    printf '1\n%s ' "$opening"
+    yes "$repeated" | head -n 300000 | tr '\n' ' '
+    printf '%s\ntea\n' "$ending"
+  } | timeout 30 "$PROGRAM" > out
+  grep -q Cardamom out && grep -q "$expected" out || { cat out; exit 1; }
 }
 
 long_terms 'drop the goats' 'and the camel' ', pay $5' 'pays $5 today'
