@@ -27,6 +27,13 @@ test "the broker moves between tables, and can ask a question on arriving" {
   expect game.companion() == "Warsame"
 }
 
+test "tea can be asked for in other words, and a second glass is only topped up" {
+  var game = new_game()
+  expect reply_to(edit game, ["shaah"]).starts_with("You pour from a height")
+  expect reply_to(edit game, ["pour"])
+    == "You top up the glass. Hodan nods, and waits for your question."
+}
+
 test "the notes have what's been learned, and nothing else" {
   var game = new_game()
   notes = reply_to(edit game, ["why", "why", "money", "herd", "notes"])

@@ -17,6 +17,13 @@ test "each line is answered before the next is read, until the player quits" wit
   })
 }
 
+test "exit stops the game with no ending" with scenarios {
+  with_game(() => {
+    result = run_command("", input: "1\nexit\ntea\n")
+    expect result.exit_code == 0 and result.stdout.ends_with("what you can say.)\n\n")
+  })
+}
+
 test "bytes that aren't text are shrugged off, and so is the end of the input" with scenarios {
   with_game(() => {
     result = run_command("", input: ['1', '\n', 0xff, 0x1b, '\n', '\n'])

@@ -1,7 +1,8 @@
 // Who gives a lift, and what can be said of one.
 import /src/deal { Deal, Pledge }
+import /src/morning
 import /src/tales
-import ./broker { expect_turned_away }
+import ./broker { expect_turned_away, expect_written, new_game }
 import ./written { written }
 
 test "a lift that names no driver is given by whoever has the lorry" {
@@ -29,4 +30,12 @@ test "a lift is written only if the slate can hold all that's said of it" {
 test "a lift isn't written for words that promise something else" {
   line = each("give a lift on day 20", "I will drive Jama home", "sell the lorry", "pay 50 lift")
   expect_turned_away([line], tale_number: 2)
+}
+
+test "a lift for her needs one woman, and a lorry to be lent and not sold" {
+  expect expect_written(new_game(morning.tale_of(2)), "give her a lift", none)
+    .starts_with("Who is meant by \"her\"? Name the trader.")
+  expect_turned_away(["give her a lift"], "Jama has no lorry.", tale_number: 2)
+  not_sold = "A lorry isn't for sale, but its owner can give a lift."
+  expect_turned_away(["Amina sells the lorry"], not_sold, tale_number: 2)
 }

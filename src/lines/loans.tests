@@ -152,3 +152,13 @@ test "the broker's loan isn't one side of a trade" {
     expect written("{each("I lend $100", "advance 100")} for {thing}", slate) fails Muddle { .. }
   }
 }
+
+test "a loan can be part of a price, but a sum can't follow it there" {
+  loan = "a loan of the pack camel until day 9"
+  expect slate_after(["sell 2 young camels for $450 and {loan}"], tale_number: 4) == [
+    "Dualeh gives 2 young camels today, for good.",
+    "Ifrah lends 1 pack camel from today through day 9.",
+    "Ifrah pays $450 today.",
+  ]
+  expect_turned_away(["sell 2 young camels for {loan} and $450"], "Is that sum lent or paid?", 4)
+}

@@ -149,3 +149,18 @@ test "what needn't be part of a price stays with whoever can give it" {
   expect slate_after([line], tale_number) == slate_after(["give {plain}"], tale_number)
   expect not slate_after([line], tale_number).is_empty()
 }
+
+test "two payments can be the price of a sale and a loan" {
+  line = "Sahra sells a camel on day 30 and lends 4 goats until day 29 "
+    + "for $400 today and $500 on day 45"
+  expect slate_after([line], tale_number: 3) == [
+    "Sahra gives 1 milk camel on day 30, for good.",
+    "Sahra lends 4 goats from today through day 29.",
+    "Guled pays $400 today.",
+    "Guled pays $500 on day 45.",
+  ]
+}
+
+test "one price isn't paid for things from both traders" {
+  expect_turned_away(["sell the camel and 6 goats for $550"], "Who is selling?")
+}

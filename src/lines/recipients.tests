@@ -1,5 +1,5 @@
 // Rule 11: a trader who is named as getting something is the one who gets it.
-import /src/deal { Side }
+import /src/deal { Deal, Sale, Side }
 import /src/morning
 import ./broker {
   camel_today, elmi_rides, expect_turned_away, expect_written, markets, new_game, reply_to,
@@ -73,4 +73,13 @@ test "a named trader doesn't get the price of what they buy, or what has its own
     "give the camel to Warsame and $550 to Hodan",
   )
   expect slate_after([line]) == [camel_today, "Warsame pays $550 today."]
+}
+
+test "where both have goats, a name has to say which way they go" {
+  game = new_game(morning.tale_of(49))
+  expect expect_written(game, "give 3 goats", none)
+    .starts_with("Whose goats? Put the giver's name first.")
+  expect expect_written(game, "give Yusuf 3 goats", Deal {}.with_sale(:buyer, :goat, Sale {
+    count: 3,
+  })) == "Your slate says: - Roble gives 3 goats today, for good."
 }

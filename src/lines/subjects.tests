@@ -1,6 +1,7 @@
 // Rule 11: a trader who is named as doing something is the one who does it.
 import /src/deal { Side }
 import /src/morning
+import /src/player { items }
 import /src/tales
 import ./broker {
   camel_today, elmi_rides, expect_turned_away, expect_written, markets, new_game, reply_to,
@@ -198,4 +199,32 @@ test "a part that has its own subject, or follows just a comma, isn't the named 
   )
   slate = slate_after(["sell a camel, {plain}"], tale_number: 2)
   expect slate_after([line], tale_number: 2) == slate and slate.size > 1
+}
+
+test "a subject carries past a price, and the deal that it writes can be closed" {
+  var game = new_game(tales.all[1])
+  line = "Jama sells a camel for $550 and a lift and vouches, I lend $150"
+  expect items(reply_to(edit game, [line])) == [
+    "Jama gives 1 pack camel today, for good.",
+    "Jama vouches for what's sold, and will replace an animal that sickens.",
+    "Amina drives Jama and the loads home by lorry.",
+    "Amina pays $550 today.",
+    "You lend Amina $150 until day 90.",
+  ]
+  expect reply_to(edit game, ["offer Jama", "suggest it to Amina"]).contains("Both have accepted.")
+  expect reply_to(edit game, [each("shake on it", "shake hands")]).contains("It's a deal.")
+}
+
+test "a seller who is said to sell doesn't pay, unless a comma ends what's said of her" {
+  expect_turned_away(["Hodan sells the camel and pay $550"], "It's the buyer who pays.")
+  expect slate_after(["Hodan sells the camel, pay $550"])
+    == [camel_today, "Warsame pays $550 today."]
+}
+
+test "after a second name, a verb that needs a subject is still the first trader's" {
+  line = "Dualeh gives a young camel and Ifrah a pack camel and"
+  said = written("{line} vouches", tale: tales.all[3])
+  told = written("{line} vouch", tale: tales.all[3])
+  expect said.seller.vouches and not said.buyer.vouches
+  expect told.buyer.vouches and not told.seller.vouches
 }
