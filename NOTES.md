@@ -31,7 +31,7 @@ These are the ones that neither SPEC.md nor README.md gives.
 - An offer goes to the trader whose name follows "offer", or follows "to" before any verb, as in "offer the camel to Warsame". Any other name is part of the terms, and the trader beside the broker hears them.
 - To offer "the slate", "the deal", "the terms" or "these terms" is to offer what's already written.
 - "Would you…" is an offer if it names an amount or a whole trade, and is otherwise a question. "A goat", "a lift" and "a guarantee" are amounts. "Will you", "could you" and "can you" are the same.
-- Nobody hears an offer whose terms are turned away, or promise more than someone has.
+- A line is turned away if it has a trader do what they can't, give what they haven't got, or get what can't go to them. Nobody hears an offer that's turned away.
 
 ### Who gives what
 - A trader's verb covers each thing listed after it, but for a sum after "sell", "buy" or "vouch", which is the price. To "trade" a thing is to give it.
@@ -39,7 +39,7 @@ These are the ones that neither SPEC.md nor README.md gives.
 - A trader who is named as a verb's subject is treated as one who is asked, with three differences. After just a comma, a sum, a lift or a thing that says whose it is starts an ordinary term. So does "pay", even in a list that "and" ends, so the buyer pays in "Hodan, sell the camel, pay me $20". And after a verb such as "sells", a comma and another verb end what's said of that trader.
 - A verb such as "pays", "also pays" or "will pay" that has no name before it takes the name from the verb before, as in "Jama sells a camel and vouches".
 - A name and a comma ask nothing of that trader if the terms have their own subject, as in "Warsame, I lend $100", or only state a fee. So the buyer pays after "Hodan, my fee is $20".
-- The thing after "for" is turned away if it's said to come from the trader who gives the thing before it. The exception is a payment, a loan or a lift that's the buyer's only because the line names nobody. One price for things that come from both traders is turned away too.
+- The thing after "for" comes from the trader who gets the thing before it, and is turned away if it's said to be the other's. The exception is a payment, a loan or a lift that's the buyer's only because the line names nobody. One price for things that come from both traders is turned away too.
 - Each animal, sum or lift that's listed after that thing is part of the price. But unless the verb is "sell", "buy" or "trade", the buyer may be adding to a payment, or to a thing that names nobody, as in "pay $550 for the camel and 6 goats", and those go by who has them. After just a comma, a sum, a lift or a thing that says whose it is starts a term of its own.
 - A thing "to" or "for" a trader goes to them, but a fee "for" a trader is paid by them. A name straight after the verb covers the list, so Jama gets both in "give Jama $400 and a lift". After "to" or "from" it covers just its own thing.
 - A list that would go both ways is turned away, as "give a camel and $400 to Jama" and "give Jama $400 and Amina a camel" are.

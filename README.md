@@ -174,17 +174,22 @@ The rest are about what each part of a line does, once it's been read. Whether i
 - A lent animal, an animal that the buyer gives for good, a later payment, a lift, vouching, your loan and your guarantee are each essential in 50 to 500 mornings. The tests count the mornings that have a reason which is proved to make it essential, and those with a deal that does without it.
 
 ## The code
+A line goes from `words` to `game`, which asks `intent` what it means. If it has terms, `reading/` splits it into parts and reads each as a clause, and `terms` writes those into a deal. The top of src/reading/reader.stet says how the giver of each thing is settled.
+
 | In src/ | What it has |
 |-|-|
 | deal, means, needs, bargain | The rules, and their proofs |
-| tale, tales/ | The traders, their needs and their lines |
-| tales.stet | The list of tales, their solutions, and the proof that each is fair |
+| tale, tales/ | The traders, their needs and their lines, and each tale's solution |
+| tales.stet | The list of tales, and the proof that each is fair |
 | draft, plot, device | Drawing a numbered morning's needs and belongings, and the proof that they're fair |
 | morning, mornings/ | Giving them traders, stories and advice |
-| words, part, pronoun, clause | Reading each part of what you type |
-| reader, request, lending, trade, recipient | Filling in who gives each thing, and what's lent, from the rest of the line |
-| terms | Writing the parts into a deal |
-| talk, reply, slate, wording, page | Answering it |
+| words, intent, reading/address | Telling terms, offers and questions apart, and whom they're said to |
+| reading/: vocabulary, phrases, grammar, pronoun | The words of a term, and how they go together |
+| reading/: part, clause, checks, muddle | Reading each part of a line, or saying why it can't be read |
+| reading/: reader, subject, listing, giver | Filling in who gives each thing, and what's lent, from the rest of the line |
+| terms, terms/ | Writing terms into a deal, checking guarantees and carrying out drops |
+| talk, reply, slate, wording, page | Answering a line |
 | fortune, season | The ending |
 | game, main | Commands, input and output |
+| lines/ | The tests of what a typed line does, with a file for each subject. Their helpers are in broker, written and favours |
 | player.tests, tales/listener.tests, mornings/proofreader.tests | The tests' own readers, for what's printed and what's spoken |
