@@ -32,8 +32,8 @@ pub fn utterance_of(tale: Tale, slate: Deal, table: Side, line: [Text]) -> Utter
   }
 }
 
-// An opening such as "Hodan," or "the seller," calls on her, and is the subject of the terms too,
-// unless they have one of their own.
+// An opening such as "Hodan," or "the seller," calls on that trader, who is the subject of the
+// terms too, unless they have one of their own.
 fn dictation(tale: Tale, line: [Text]) -> Utterance {
   from line
 

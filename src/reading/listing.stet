@@ -92,6 +92,9 @@ fn headed_by(tale: Tale, clause: Clause, words: [Text]) -> Listing {
 // Returns the clause as a loan, if it's listed with one. Fails if it's a sum, since that may as
 // well be a price, and a loan of money can come only from the broker.
 pub fn Listing.with_loan(self, take clause: Clause) -> Clause {
+  // Rule 11: being lent never changes who gives a thing.
+  claim if succeeds { result.giver == (old clause).giver }
+
   lender = @lender else return clause
   if clause.verb == :lend or clause.is_for_good and clause.names_animal() { return clause }
   if clause.has_lift and not clause.is_lorry_itself { return clause }
